@@ -1,0 +1,30 @@
+// A burst of traffic that happens once, such as a customer's sale or a migration.
+import json { Json }
+import time
+import ./units { Mbps, Megabits, MinuteOfDay, Name, minutes_per_day, minutes_per_reading }
+
+pub type Minutes = Int where 1 <= it <= 44_640, "Enter a whole number from 1 to 44,640."
+
+// `rate` comes on top of all other traffic.
+pub data Spike is Json {
+  name: Name,
+  day: time.Day,
+  start: MinuteOfDay,
+  minutes: Minutes,
+  rate: Mbps,
+}
+
+// What the spike adds to one reading of the month. It may only cover a part of that reading.
+pub fn Spike.sent_in(self, reading: Size) -> Megabits {
+  claim 0 <= result <= @rate * 300
+
+  start = (@day - 1) * minutes_per_day + @start
+  reading_start = reading * minutes_per_reading
+  overlap = min(start + @minutes, reading_start + minutes_per_reading) - max(start, reading_start)
+  max(overlap, 0) * 60 * @rate
+}
+
+test "a spike fills the readings that it covers, and parts of those at its ends" {
+  spike = Spike { name: "Sale", day: 2, start: 3, minutes: 8, rate: 100 }
+  expect [287, 288, 289, 290, 291].map(at => spike.sent_in(at)) == [0, 12_000, 30_000, 6000, 0]
+}

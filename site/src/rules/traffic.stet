@@ -1,0 +1,50 @@
+// Adds a month's daily traffic, backups and spikes together, reading by reading.
+import json { Json }
+import time { YearMonth }
+import ./backup { Backup, Schedule }
+import ./calendar
+import ./daily { Daily }
+import ./spike { Spike }
+import ./units { Megabits, megabits_per_gigabyte, readings_per_day }
+
+pub data Traffic is Json { month: YearMonth, daily: Daily, backup: Backup, spikes: List<Spike> }
+
+// `at` is the reading's place in the month, from 0.
+pub data Reading { at: Size, daily: Megabits, backup: Megabits, spikes: Megabits }
+
+pub fn Reading.height(self) -> Megabits { @daily + @backup + @spikes }
+
+pub fn Traffic.readings(self) -> List<Reading> {
+  claim result.size == calendar.reading_count(@month)
+  claim every at, reading in result {
+    reading.at == at
+      and reading.height()
+        == @daily.by_reading(@month)[at]
+          + @backup.by_reading()[at % readings_per_day]
+          + @spikes.sum(spike => spike.sent_in(at))
+  }
+
+  // The schedule doesn't appear here, so no schedule changes what the month's backups send.
+  claim result.sum(reading => reading.backup)
+    == calendar.day_count(@month) * @backup.gigabytes * megabits_per_gigabyte
+
+  ordinary = @daily.by_reading(@month)
+  backups = repeated(@backup.by_reading(), calendar.day_count(@month))
+  List.filled_by(backups.size, at => Reading {
+    at,
+    daily: ordinary[at],
+    backup: backups[at],
+    spikes: @spikes.sum(spike => spike.sent_in(at)),
+  })
+}
+
+fn repeated(day: [Megabits], times: calendar.DayCount) -> List<Megabits> {
+  require day.size == readings_per_day
+  claim result.size == times * readings_per_day and result.sum() == times * day.sum()
+  claim every at, sent in result { sent == day[at % readings_per_day] }
+
+  var month = List<Megabits>()
+  for _ in 0..times { month.extend(day) }
+
+  month
+}
