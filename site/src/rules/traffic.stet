@@ -10,15 +10,24 @@ import ./units { Megabits, megabits_per_gigabyte, readings_per_day }
 pub data Traffic is Json { month: YearMonth, daily: Daily, backup: Backup, spikes: List<Spike> }
 
 // `at` is the reading's place in the month, from 0.
-pub data Reading { at: Size, daily: Megabits, backup: Megabits, spikes: Megabits }
+pub type Reading {
+  pub readonly at: Size,
+  pub readonly daily: Megabits,
+  pub readonly backup: Megabits,
+  pub readonly spikes: Megabits,
+  pub readonly height: Megabits,
+}
+  claim @height == @daily + @backup + @spikes
 
-pub fn Reading.height(self) -> Megabits { @daily + @backup + @spikes }
+pub fn Reading.new(at: Size, daily: Megabits, backup: Megabits, spikes: Megabits) -> Reading {
+  Reading { at, daily, backup, spikes, height: daily + backup + spikes }
+}
 
 pub fn Traffic.readings(self) -> List<Reading> {
   claim result.size == calendar.reading_count(@month)
   claim every at, reading in result {
     reading.at == at
-      and reading.height()
+      and reading.height
         == @daily.by_reading(@month)[at]
           + @backup.by_reading()[at % readings_per_day]
           + @spikes.sum(spike => spike.sent_in(at))
@@ -30,11 +39,8 @@ pub fn Traffic.readings(self) -> List<Reading> {
 
   ordinary = @daily.by_reading(@month)
   backups = repeated(@backup.by_reading(), calendar.day_count(@month))
-  List.filled_by(backups.size, at => Reading {
-    at,
-    daily: ordinary[at],
-    backup: backups[at],
-    spikes: @spikes.sum(spike => spike.sent_in(at)),
+  List.filled_by(backups.size, at => {
+    Reading(at, ordinary[at], backups[at], @spikes.sum(spike => spike.sent_in(at)))
   })
 }
 

@@ -17,7 +17,7 @@ test "traffic that overlaps is added" {
     Spike { name: "Sale", day: 2, start: 25, minutes: 10, rate: 400 },
     Spike { name: "Attack", day: 2, start: 20, minutes: 10, rate: 800 },
   ])
-  expect readings[291..296].map(it => it.height() / 300) == [300, 1100, 1500, 500, 100]
+  expect readings[291..296].map(it => it.height / 300) == [300, 1100, 1500, 500, 100]
 }
 
 test "a month has as many whole backups as nights" {

@@ -1,0 +1,54 @@
+// A month's readings in both of the orders that the page shows, and the one that's billed.
+import ./percentile { comes_after, discard_count }
+import ./traffic { Reading }
+
+// Of two readings that are equally tall, the earlier ranks first.
+pub type Ranking { pub readonly by_time: List<Reading>, pub readonly by_height: List<Reading> }
+  claim @by_height.size > 0 and is_permutation(@by_height, @by_time)
+  claim every later in 0..@by_height.size {
+    every earlier in 0..later { @by_height[earlier].height >= @by_height[later].height }
+  }
+
+pub fn Ranking.new(take readings: List<Reading>) -> Ranking {
+  require readings.size > 0
+  claim result.by_time == old readings
+
+  Ranking { by_height: readings.sorted_by(reading => -reading.height), by_time: readings }
+}
+
+pub fn Ranking.discarded(self) -> [Reading] {
+  claim result.size == discard_count(@by_time.size)
+
+  @by_height[..discard_count(@by_height.size)]
+}
+
+pub fn Ranking.billed(self) -> Reading {
+  spec heights = @by_time.map(reading => reading.height)
+  claim @by_time.has(result)
+  claim comes_after(heights, discard_count(heights.size), result.height)
+
+  proof ranks_by_position(@by_height, discard_count(@by_height.size))
+  @by_height[discard_count(@by_height.size)]
+}
+
+// The tallest reading has rank 1.
+pub fn Ranking.rank_of(self, reading: Reading) -> Int {
+  position = @by_height.find_where(other => other.at == reading.at)
+  1 + (position else panic("the reading is from another month"))
+}
+
+// Only the readings before `at` can be taller than it, and all of those are at least as tall.
+proof fn ranks_by_position(sorted: [Reading], at: Int) {
+  require 0 <= at < sorted.size
+  require every later in 0..sorted.size {
+    every earlier in 0..later { sorted[earlier].height >= sorted[later].height }
+  }
+
+  spec height = sorted[at].height
+  claim sorted.count(it => it.height > height) <= at < sorted.count(it => it.height >= height)
+
+  prove sorted[at..].count(it => it.height > height) == 0
+  prove sorted[..at + 1].count(it => it.height >= height) == at + 1
+  count_join(sorted[..at], sorted[at..], it => it.height > height)
+  count_join(sorted[..at + 1], sorted[at + 1..], it => it.height >= height)
+}
