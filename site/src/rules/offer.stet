@@ -1,0 +1,74 @@
+// What suppliers charge, and which of their commitments costs least.
+import json { Json }
+import ./units { Mbps, Megabits, Name, reading_at, seconds_per_reading }
+
+pub type Cents = Int
+pub type Euros = Decimal(2)
+pub type Price = Euros where 0 <= it <= 1_000_000, "Enter a price from 0 to 1,000,000."
+
+// The fee is owed however little is sent. The excess price is for each Mbps by which the billed
+// reading passes the commitment.
+pub data Offer is Json { supplier: Name, commitment: Mbps, fee: Price, excess_price: Price }
+
+pub fn Offer.excess(self, billed: Megabits) -> Megabits { max(billed - reading_at(@commitment), 0) }
+
+// Part of an Mbps is charged in proportion, to the nearest cent, and half a cent rounds up.
+pub fn Offer.excess_cost(self, billed: Megabits) -> Cents {
+  spec exact_times_300 = max(billed - @commitment * 300, 0) * @excess_price.units
+  claim result * 300 - 150 <= exact_times_300 < result * 300 + 150
+
+  (@excess(billed) * @excess_price.units + seconds_per_reading / 2) / seconds_per_reading
+}
+
+pub fn Offer.cost(self, billed: Megabits) -> Cents {
+  claim result >= @fee.units
+  claim if billed <= @commitment * 300 { result == @fee.units }
+
+  @fee.units + @excess_cost(billed)
+}
+
+pub proof fn less_traffic_never_costs_more(offer: Offer, less: Megabits, more: Megabits) {
+  claim if less <= more { offer.cost(less) <= offer.cost(more) }
+}
+
+// The position of the offer with the lowest bill. A tie goes to the larger commitment, which leaves
+// more room for the same money, and then to the offer that was entered first.
+pub fn cheapest(offers: [Offer], billed: Megabits) -> Size? {
+  claim (result is none) == offers.is_empty()
+  claim if result is some(chosen) {
+    chosen < offers.size
+      and every other in offers { offers[chosen].cost(billed) <= other.cost(billed) }
+  }
+
+  if offers.is_empty() { return none }
+  var chosen: Size = 0
+  for at, offer in offers {
+    (cost, lowest) = (offer.cost(billed), offers[chosen].cost(billed))
+    is_roomier = offer.commitment > offers[chosen].commitment
+    if cost < lowest or (cost == lowest and is_roomier) { chosen = at }
+  }
+
+  chosen
+}
+
+// The bill under whichever offer is cheapest.
+pub fn lowest_cost(offers: [Offer], billed: Megabits) -> Cents? {
+  offers[try cheapest(offers, billed)].cost(billed)
+}
+
+// How far the billed reading can fall and rise, in whole percents of up to 100, before another
+// offer costs less.
+pub data Leeway { down: Int, up: Int }
+
+pub fn Offer.leeway(self, offers: [Offer], billed: Megabits) -> Leeway {
+  Leeway { down: @leeway_toward(-1, offers, billed), up: @leeway_toward(1, offers, billed) }
+}
+
+fn Offer.leeway_toward(self, direction: Int, offers: [Offer], billed: Megabits) -> Int {
+  for percent in 1..=100 {
+    missed = billed * (100 + direction * percent) / 100
+    if offers.any(other => other.cost(missed) < @cost(missed)) { return percent - 1 }
+  }
+
+  100
+}

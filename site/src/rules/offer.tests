@@ -1,0 +1,31 @@
+const small = Offer { supplier: "Small", commitment: 100, fee: 100.00, excess_price: 2.00 }
+const medium = Offer { supplier: "Medium", commitment: 300, fee: 200.00, excess_price: 1.00 }
+const large = Offer { supplier: "Large", commitment: 1000, fee: 400.00, excess_price: 0.50 }
+
+test "only the traffic above the commitment is charged as excess" {
+  expect [0, 100, 101, 250].map(rate => small.cost(rate * 300)) == [10_000, 10_000, 10_200, 40_000]
+}
+
+test "part of an Mbps is charged to the nearest cent" {
+  offer = Offer { ..small, excess_price: 0.01 }
+  expect [149, 150, 449, 450].map(over => offer.excess_cost(30_000 + over)) == [0, 1, 1, 2]
+}
+
+test "the cheapest commitment can be below the billed reading" {
+  expect cheapest([large, small, medium], 120 * 300) == 1
+  expect cheapest([large, small, medium], 450 * 300) == 2
+  expect cheapest([large, small, medium], 501 * 300) == 0
+  expect lowest_cost([large, small, medium], 450 * 300) == 35_000
+  expect lowest_cost([], 450 * 300) is none
+}
+
+test "a tie goes to the larger commitment, and then to the first" {
+  expect cheapest([small, medium, medium], 150 * 300) == 1
+  expect cheapest([medium, small], 150 * 300) == 0
+}
+
+test "the leeway ends where another offer costs less" {
+  // Medium is cheapest from 150 to 500 Mbps.
+  expect medium.leeway([small, medium, large], 400 * 300) == Leeway { down: 62, up: 25 }
+  expect medium.leeway([medium], 400 * 300) == Leeway { down: 100, up: 100 }
+}
