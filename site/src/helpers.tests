@@ -1,0 +1,50 @@
+import json
+import test_tabs { BrowserTab, open_blank_tab }
+import time { YearMonth }
+import ./rules/backup { Backup, Schedule }
+import ./rules/daily { Daily }
+import ./rules/offer { Offer }
+import ./rules/plan { Plan }
+import ./rules/spike { Spike }
+import ./rules/traffic { Traffic }
+
+// A month that can be billed by hand. April has 8,640 readings, and 432 are thrown away.
+//
+//     1,100 Mbps   6 readings     the sale, on top of the backup on the 10th, from 22:00
+//       700 Mbps   6 readings     the sale before that, from 21:30
+//       500 Mbps   714 readings   the backup, from 22:00 until midnight
+//       100 Mbps   the rest
+//
+// So 500 Mbps is billed, which costs €900 with Small, €400 with Medium and €450 with Large.
+pub fn april() -> Plan {
+  Plan {
+    traffic: Traffic {
+      month: YearMonth { year: 2027, month: 4 },
+      daily: Daily {
+        quiet: 100,
+        weekday_peak: 100,
+        weekend_peak: 100,
+        busiest_at: 900,
+        variation: 0,
+      },
+      backup: Backup {
+        gigabytes: 360,
+        schedule: Schedule { start: 1320, speed: 400 },
+        top_speed: 400,
+      },
+      spikes: [Spike { name: "Sale", day: 10, start: 1290, minutes: 60, rate: 600 }],
+    },
+    offers: [
+      Offer { supplier: "Small", commitment: 100, fee: 100.00, excess_price: 2.00 },
+      Offer { supplier: "Medium", commitment: 300, fee: 200.00, excess_price: 1.00 },
+      Offer { supplier: "Large", commitment: 1000, fee: 450.00, excess_price: 0.50 },
+    ],
+  }
+}
+
+pub fn open_plan(saved: Plan) -> BrowserTab {
+  tab = open_blank_tab()
+  tab.store(:local, "plan", json.encode(saved))
+  tab.visit("/")
+  tab
+}

@@ -1,0 +1,48 @@
+// Everything that the owner enters. This is what the page saves.
+import json { Json }
+import time { YearMonth }
+import ./backup { Backup, Schedule }
+import ./daily { Daily }
+import ./offer { Offer }
+import ./spike { Spike }
+import ./traffic { Traffic }
+
+// The page bills the month afresh for each spike at every change, so their number has a limit.
+pub const max_spikes = 20
+pub const max_offers = 20
+
+pub data Plan is Json { traffic: Traffic, offers: List<Offer> }
+  where traffic.spikes.size <= max_spikes and offers.size <= max_offers
+
+// A small reseller whose backup is just long enough to be billed. The suppliers are made up.
+pub fn example(month: YearMonth) -> Plan {
+  Plan {
+    traffic: Traffic {
+      month,
+      daily: Daily {
+        quiet: 140,
+        weekday_peak: 620,
+        weekend_peak: 430,
+        busiest_at: 15 * 60,
+        variation: 8,
+      },
+      backup: Backup {
+        gigabytes: 720,
+        schedule: Schedule { start: 21 * 60, speed: 800 },
+        top_speed: 2000,
+      },
+      spikes: [
+        Spike { name: "Concert tickets", day: 8, start: 10 * 60, minutes: 90, rate: 1200 },
+        Spike { name: "DDoS attack", day: 17, start: 3 * 60 + 10, minutes: 40, rate: 1700 },
+        Spike { name: "Site migration", day: 23, start: 7 * 60, minutes: 240, rate: 400 },
+      ],
+    },
+    offers: [
+      Offer { supplier: "Liffey Transit", commitment: 500, fee: 290.00, excess_price: 0.95 },
+      Offer { supplier: "Liffey Transit", commitment: 1250, fee: 640.00, excess_price: 0.80 },
+      Offer { supplier: "Shannon Fibre", commitment: 750, fee: 385.00, excess_price: 1.10 },
+      Offer { supplier: "Shannon Fibre", commitment: 2000, fee: 890.00, excess_price: 0.60 },
+      Offer { supplier: "Atlantic Peering", commitment: 100, fee: 95.00, excess_price: 0.75 },
+    ],
+  }
+}

@@ -1,0 +1,44 @@
+// The answer: what to commit to, what it costs, and the figures that it rests on.
+import ../rules/units { minutes_per_reading }
+import ../state
+import ../words
+
+pub view Summary() {
+  live discarded = state.ranked.discarded().size
+  live tallest = state.ranked.by_height[0]
+
+  <section class="summary" aria-label="The bill">
+    <Advice/>
+    <dl class="figures">
+      <div>
+        <dt>"Billed reading"</dt>
+        <dd class="figure">{words.rate(state.billed.height)}</dd>
+        <dd>{words.moment(state.month, state.billed.at)}</dd>
+      </div>
+      <div>
+        <dt>"Thrown away"</dt>
+        <dd class="figure">"{@discarded} of {state.ranked.by_time.size.with_commas()}"</dd>
+        <dd>"{words.duration(@discarded * minutes_per_reading)} of readings"</dd>
+      </div>
+      <div>
+        <dt>"Tallest reading"</dt>
+        <dd class="figure">{words.rate(@tallest.height)}</dd>
+        <dd>{words.moment(state.month, @tallest.at)}</dd>
+      </div>
+    </dl>
+  </section>
+}
+
+view Advice() {
+  <div class="advice">
+    if state.chosen is some(offer) {
+      <div>
+        <p class="eyebrow">"Cheapest for {words.month(state.month)}"</p>
+        <h2>"Commit to {offer.commitment.with_commas()} Mbps with {offer.supplier}"</h2>
+      </div>
+      <p class="total">{words.euros(offer.cost(state.billed.height))}</p>
+    } else {
+      <h2>"Add a supplier's offer to see the bill"</h2>
+    }
+  </div>
+}

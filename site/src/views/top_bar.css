@@ -1,0 +1,21 @@
+header {
+  display: flex;
+  flex-wrap: wrap;
+  align-items: center;
+  gap: 0.5rem 1rem;
+  padding-block: 1rem;
+}
+
+hgroup { flex: 1 1 20rem }
+h1 { font-size: 1.35rem; letter-spacing: -0.015em }
+p { margin: 0; color: var(--muted-foreground); font-size: 0.9rem }
+
+.month {
+  display: flex;
+  align-items: center;
+  border: 1px solid var(--border);
+  border-radius: var(--radius);
+  background: var(--card);
+}
+
+.month strong { min-width: 8rem; text-align: center }

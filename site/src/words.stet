@@ -1,0 +1,47 @@
+// How the page writes its quantities. It's in Irish English, whatever the browser's language.
+import time { Date, YearMonth }
+import ./rules/calendar
+import ./rules/offer { Cents }
+import ./rules/units { Megabits, minutes_per_day, minutes_per_reading, seconds_per_reading }
+
+const weekdays: [Str; 7] = ["Mon", "Tue", "Wed", "Thu", "Fri", "Sat", "Sun"]
+
+// A reading as a number of Mbps. Most are whole, and the rest get two decimals.
+pub fn mbps(reading: Megabits) -> Text {
+  if reading % seconds_per_reading == 0 { return (reading / seconds_per_reading).with_commas() }
+  hundredths((reading * 100 + seconds_per_reading / 2) / seconds_per_reading)
+}
+
+pub fn rate(reading: Megabits) -> Text { "{mbps(reading)} Mbps" }
+
+pub fn euros(amount: Cents) -> Text { "€{hundredths(amount)}" }
+
+fn hundredths(count: Int) -> Text { "{(count / 100).with_commas()}.{(count % 100).zero_pad(2)}" }
+
+pub fn clock(minute: Int) -> Text {
+  of_day = minute % minutes_per_day
+  "{(of_day / 60).zero_pad(2)}:{(of_day % 60).zero_pad(2)}"
+}
+
+pub fn duration(minutes: Int) -> Text {
+  if minutes < 60 { return "{minutes} min" }
+  hours = "{(minutes / 60).with_commas()} h"
+  if minutes % 60 == 0 { hours } else { "{hours} {minutes % 60} min" }
+}
+
+pub fn month(shown: YearMonth) -> Text { "{time.month_names[shown.month - 1]} {shown.year}" }
+
+pub fn date(day: Date) -> Text {
+  "{weekdays[day.weekday() - 1]} {day.day} {time.month_names[day.month - 1].first_bytes(3)}"
+}
+
+// When a reading begins.
+pub fn moment(within: YearMonth, reading: Int) -> Text {
+  "{date(calendar.date_of(within, reading))}, {clock(reading * minutes_per_reading)}"
+}
+
+expect [0, 1, 299, 300, 450_000].map(it => mbps(it)) == ["0", "0.00", "1.00", "1", "1,500"]
+expect [5, 123_450].map(it => euros(it)) == ["€0.05", "€1,234.50"]
+expect [0, 605, 1445].map(it => clock(it)) == ["00:00", "10:05", "00:05"]
+expect [59, 60, 2230].map(it => duration(it)) == ["59 min", "1 h", "37 h 10 min"]
+expect moment(YearMonth { year: 2027, month: 1 }, 2 * 288 + 13) == "Sun 3 Jan, 01:05"
