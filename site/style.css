@@ -6,6 +6,13 @@
   --font-size: 15px;
   --card-radius: 14px;
   --card-padding: clamp(0.9rem, 2.5vw, 1.4rem);
+  --axis-width: 3.1rem;
+  --ink: light-dark(#14211c, #eef5f1);
+  --daily: light-dark(#5f97bd, #4b85ad);
+  --backup: light-dark(#f0a62b, #e0a03a);
+  --spikes: light-dark(#d6336c, #f0608f);
+  --commitment: light-dark(#0b7a5c, #4fd6a8);
+  --thrown-away: light-dark(#bfead566, #2a6b5055);
 }
 
 body {
@@ -18,3 +25,47 @@ body {
   margin-inline: auto;
   padding: 0 clamp(0.6rem, 2vw, 1.5rem) 3rem;
 }
+
+main { display: grid; gap: 1rem; grid-template-columns: minmax(0, 1fr); align-content: start }
+
+.panel {
+  padding: var(--card-padding);
+  border: 1px solid var(--border);
+  border-radius: var(--card-radius);
+  background: var(--card);
+}
+
+.panel > header {
+  display: flex;
+  flex-wrap: wrap;
+  align-items: start;
+  gap: 0.5rem 1rem;
+}
+
+.panel hgroup { flex: 1 1 18rem }
+.panel h2 { font-size: 1.1rem }
+.panel hgroup p { margin: 0.1rem 0 0; color: var(--muted-foreground); font-size: 0.875rem }
+
+/* Each kind of traffic and each line looks the same in the charts and in their legends. */
+.daily { --swatch: var(--daily) }
+.backup { --swatch: var(--backup) }
+.spikes { --swatch: var(--spikes) }
+.free { --swatch: var(--thrown-away) }
+.billed { --line: 2px solid var(--ink) }
+.commitment { --line: 2px dashed var(--commitment) }
+
+.legend {
+  display: flex;
+  flex-wrap: wrap;
+  gap: 0.15rem 1.1rem;
+  margin: 0.5rem 0 1.1rem;
+  padding: 0;
+  color: var(--muted-foreground);
+  font-size: 0.8rem;
+  list-style: none;
+}
+
+.legend li { display: flex; align-items: center; gap: 0.4rem; margin: 0 }
+.legend li::before { content: ""; width: 0.75rem; height: 0.75rem; border-radius: 3px; background: var(--swatch) }
+.legend .free::before { outline: 1px solid var(--border) }
+.legend .line::before { width: 1.2rem; height: 0; border-top: var(--line); border-radius: 0 }

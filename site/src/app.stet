@@ -1,3 +1,4 @@
+import ./views/month_charts { MonthCharts }
 import ./views/summary { Summary }
 import ./views/top_bar { TopBar }
 
@@ -6,6 +7,7 @@ view Page() {
     <TopBar/>
     <main>
       <Summary/>
+      <MonthCharts/>
     </main>
   </div>
 }

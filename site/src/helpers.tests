@@ -1,5 +1,5 @@
 import json
-import test_tabs { BrowserTab, open_blank_tab }
+import test_tabs { BrowserTab, css, open_blank_tab }
 import time { YearMonth }
 import ./rules/backup { Backup, Schedule }
 import ./rules/daily { Daily }
@@ -47,4 +47,17 @@ pub fn open_plan(saved: Plan) -> BrowserTab {
   tab.store(:local, "plan", json.encode(saved))
   tab.visit("/")
   tab
+}
+
+// The path along the top of one band of a chart, such as "#time-order .spikes".
+pub fn top_of(tab: BrowserTab, band: Str) -> Text {
+  path = tab.attribute(css(band), "d") else panic("there's no such band")
+  path.cut_text(" M").0
+}
+
+// A percentage in an element's style, in tenths, as in `tenths(tab, ".marker", "left")`.
+pub fn tenths(tab: BrowserTab, selector: Str, property: Str) -> Int? {
+  style = try tab.attribute(css(selector), "style")
+  value = try style.cut_text("{property}:").1
+  ((try value.cut('%').0.trim().to_float()) * 10.0).round().to_int()
 }

@@ -14,7 +14,7 @@
   padding: 1.1rem var(--card-padding);
 }
 
-h2 { font-size: 1.45rem; color: inherit; overflow-wrap: anywhere }
+h2 { margin: 0; font-size: 1.45rem; color: inherit; overflow-wrap: anywhere }
 p { margin: 0 }
 .eyebrow { color: var(--soft); font-size: 0.85rem }
 .total { font-size: 2.3rem; font-weight: 700; line-height: 1; letter-spacing: -0.02em }
