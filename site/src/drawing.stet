@@ -59,3 +59,11 @@ pub fn skyline(heights: [Int], axis: Axis) -> Text {
 
   "{path}H{heights.size}V{drawing_height}"
 }
+
+// The middle of one among `count` equal columns, as a percentage of their width.
+pub fn middle_of(position: Int, count: Int) -> F64 { percent_of(2 * position + 1, 2 * count) }
+
+// The column that's `fraction` of the way across, or the nearest one if that's outside them.
+pub fn column_at(fraction: F64, count: Int) -> Int {
+  (fraction * F64(count)).floor().to_int_clamped(0, count - 1)
+}

@@ -18,3 +18,7 @@ test "a column shows its tallest reading, and the last column may be short" {
 test "a skyline only turns where the height changes" {
   expect skyline([5, 5, 10, 0], Axis(10, 1)) == "M0 1000H0V500H2V0H3V1000H4V1000"
 }
+
+test "a pointer beyond either edge is on the nearest column" {
+  expect [-0.2, 0.0, 0.29, 0.3, 1.0, 7.0].map(at => column_at(at, 10)) == [0, 0, 2, 3, 9, 9]
+}

@@ -1,55 +1,65 @@
 // The month's readings in time order and by height, on the same scale.
-import ../drawing { Axis, Tick, percent_of, tallest_in_columns }
+import ../drawing { Tick, middle_of, percent_of }
 import ../rules/calendar
-import ../rules/units { reading_at, seconds_per_reading }
+import ../rules/traffic { Reading }
+import ../rules/units { readings_per_day }
 import ../state
 import ../words
-import ./plot { Level, Marker, Plot, Stack }
+import ./readings_chart { ReadingsChart }
 
 const readings_per_hour = 12
 
-live axis = Axis(state.ranked.by_height[0].height, seconds_per_reading)
+// Pointing at a reading in one chart shows it in the other too.
+var pointed: Size? = none
 
 pub view MonthCharts() {
   <section class="panel" aria-label="The month's readings">
-    <TimeOrder/>
-    <Legend/>
+    <TimeOrder key={state.month}/>
+    <Readout reading={state.ranked.by_time.get(@pointed else state.billed.at) else state.billed}/>
     <HeightOrder/>
+    <Legend/>
   </section>
 }
 
 view TimeOrder() {
-  live readings = state.ranked.by_time
-  live columns = tallest_in_columns(@readings, readings_per_hour)
+  var open_day: Int? = none
+  live days = calendar.day_count(state.month)
 
   <header>
     <hgroup>
       <h2>"The month in time order"</h2>
       <p>
-        "In Mbps, with the tallest reading of each hour. Whatever is above the line is thrown away."
+        if @open_day is none {
+          "Each hour's tallest reading, in Mbps. Click a day to see all of its readings."
+        } else {
+          "Every five-minute reading of the day, in Mbps."
+        }
       </p>
     </hgroup>
+    if @open_day is not none {
+      <button on.click={@open_day = none}>"Back to the month"</button>
+    }
+    <select aria-label="Days shown" value={edit @open_day}>
+      <option value="">"Whole month"</option>
+      for day in 1..=@days { <option value="{day}">{day_name(day)}</option> }
+    </select>
   </header>
-  <Plot
+  <ReadingsChart
     id="time-order"
-    role="img"
-    aria-label="Readings in time order"
-    across={day_ticks(calendar.day_count(state.month))}
-    up={@axis.ticks()}
-  >
-    <Stack columns={@columns} axis={@axis}/>
-    <div
-      class="thrown-away"
-      style.width="100%"
-      style.bottom="{@axis.percent(state.billed.height)}%"
-    ></div>
-    <Billed position={state.billed.at} count={@readings.size}/>
-  </Plot>
+    aria-label="Readings in time order. The arrow keys move through them."
+    readings={readings_on(@open_day)}
+    per_column={if @open_day is none { readings_per_hour } else { 1 }}
+    ticks={if @open_day is none { day_ticks(@days) } else { hour_ticks() }}
+    wash={:above_the_line}
+    pointed={edit @pointed}
+    on.pick={@open_day = value / readings_per_day + 1}
+  />
 }
 
 view HeightOrder() {
-  live readings = state.ranked.by_height
-  live columns = tallest_in_columns(@readings, readings_per_hour)
+  var is_zoomed = false
+  live all = state.ranked.by_height
+  live shown: List<Reading> = if @is_zoomed { @all[..@all.size / 10] } else { @all }
   live discarded = state.ranked.discarded().size
 
   <header>
@@ -57,37 +67,46 @@ view HeightOrder() {
       <h2>"The same readings, tallest first"</h2>
       <p>"The first {@discarded} are thrown away, and number {@discarded + 1} is billed."</p>
     </hgroup>
+    <div class="segmented" role="group" aria-label="Readings shown">
+      <button aria-pressed={not @is_zoomed} on.click={@is_zoomed = false}>"All"</button>
+      <button aria-pressed={@is_zoomed} on.click={@is_zoomed = true}>"Top 10%"</button>
+    </div>
   </header>
-  <Plot
+  <ReadingsChart
     id="height-order"
-    role="img"
-    aria-label="Readings sorted by height"
-    across={share_ticks([5, 25, 50, 75, 100], 100)}
-    up={@axis.ticks()}
-  >
-    <Stack columns={@columns} axis={@axis}/>
-    <div
-      class="thrown-away"
-      style.width="{percent_of(@discarded, @readings.size)}%"
-      style.bottom="0"
-    ></div>
-    <Billed position={@discarded} count={@readings.size}/>
-  </Plot>
+    aria-label="Readings sorted by height. The arrow keys move through them."
+    readings={@shown}
+    per_column={if @is_zoomed { 1 } else { readings_per_hour }}
+    ticks={
+      if @is_zoomed {
+        share_ticks([1, 3, 5, 7, 9], 10)
+      } else {
+        share_ticks([5, 25, 50, 75, 95], 100)
+      }
+    }
+    wash={:leftmost(percent_of(@discarded, @shown.size))}
+    pointed={edit @pointed}
+  />
 }
 
-// The commitment and the billed reading, which is at `position` among `count` that are drawn.
-view Billed(position: Int, count: Int) {
-  live height = @axis.percent(state.billed.height)
+view Readout(reading: Reading) {
+  live rank = state.ranked.rank_of(reading)
+  live discarded = state.ranked.discarded().size
 
-  if state.chosen is some(offer) {
-    <Level class="commitment" percent={@axis.percent(reading_at(offer.commitment))}/>
-  }
-  <Level class="billed" percent={@height}/>
-  <Marker
-    across={middle_of(position, count)}
-    up={@height}
-    label="Billed: {words.rate(state.billed.height)}"
-  />
+  <p class="readout" role="status">
+    <span>{words.moment(state.month, reading.at)}</span>
+    <span class="sum"><strong>{words.rate(reading.height)}</strong>" = {parts_of(reading)}"</span>
+    <span>
+      "No. {@rank.with_commas()}, "
+      if @rank <= @discarded {
+        "thrown away"
+      } else if @rank == @discarded + 1 {
+        "the billed reading"
+      } else {
+        "covered by the bill"
+      }
+    </span>
+  </p>
 }
 
 view Legend() {
@@ -103,12 +122,28 @@ view Legend() {
   </ul>
 }
 
-fn middle_of(position: Int, count: Int) -> F64 { percent_of(2 * position + 1, 2 * count) }
+fn readings_on(day: Int?) -> List<Reading> {
+  number = day else return state.ranked.by_time
+  state.ranked.by_time[(number - 1) * readings_per_day..number * readings_per_day]
+}
+
+fn parts_of(reading: Reading) -> Text {
+  var text = "{words.mbps(reading.daily)} daily"
+  if reading.backup > 0 { text.add(" + {words.mbps(reading.backup)} backup") }
+  if reading.spikes > 0 { text.add(" + {words.mbps(reading.spikes)} spike") }
+  text
+}
+
+fn day_name(day: Int) -> Text { words.date(state.month.first_day().with_day(day)) }
 
 fn day_ticks(days: Int) -> List<Tick> {
-  [1, 8, 15, 22, 29].filter(day => day <= days).map(day => Tick {
-    at: middle_of(day - 1, days),
-    label: words.date(state.month.first_day().with_day(day)),
+  [4, 11, 18, 25].map(day => Tick { at: middle_of(day - 1, days), label: day_name(day) })
+}
+
+fn hour_ticks() -> List<Tick> {
+  [0, 4, 8, 12, 16, 20].map(hour => Tick {
+    at: percent_of(hour, 24),
+    label: words.clock(hour * 60),
   })
 }
 
