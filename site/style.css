@@ -26,8 +26,6 @@ body {
   padding: 0 clamp(0.6rem, 2vw, 1.5rem) 3rem;
 }
 
-main { display: grid; gap: 1rem; grid-template-columns: minmax(0, 1fr); align-content: start }
-
 .panel {
   padding: var(--card-padding);
   border: 1px solid var(--border);
@@ -46,6 +44,19 @@ main { display: grid; gap: 1rem; grid-template-columns: minmax(0, 1fr); align-co
 .panel h2 { font-size: 1.1rem }
 .panel hgroup p { margin: 0.1rem 0 0; color: var(--muted-foreground); font-size: 0.875rem }
 
+.note { margin: 0.6rem 0 0; font-size: 0.85rem }
+.note:not(.warning) { color: var(--muted-foreground) }
+
+.fields {
+  display: grid;
+  grid-template-columns: repeat(2, minmax(0, 1fr));
+  gap: 0.55rem 0.7rem;
+  margin-top: 0.6rem;
+}
+
+.fields label { gap: 0.15rem; margin: 0; font-size: 0.85rem }
+.fields input { min-width: 0; width: 100% }
+
 /* Each kind of traffic and each line looks the same in the charts and in their legends. */
 .daily { --swatch: var(--daily) }
 .backup { --swatch: var(--backup) }
@@ -58,14 +69,23 @@ main { display: grid; gap: 1rem; grid-template-columns: minmax(0, 1fr); align-co
   display: flex;
   flex-wrap: wrap;
   gap: 0.15rem 1.1rem;
-  margin: 0.5rem 0 1.1rem;
+  margin: 0.5rem 0 0;
   padding: 0;
   color: var(--muted-foreground);
   font-size: 0.8rem;
   list-style: none;
 }
 
-.legend li { display: flex; align-items: center; gap: 0.4rem; margin: 0 }
-.legend li::before { content: ""; width: 0.75rem; height: 0.75rem; border-radius: 3px; background: var(--swatch) }
+.legend li, .keyed { display: flex; align-items: center; gap: 0.45rem; margin: 0 }
+
+.legend li::before, .keyed::before {
+  content: "";
+  flex: none;
+  width: 0.75rem;
+  height: 0.75rem;
+  border-radius: 3px;
+  background: var(--swatch);
+}
+
 .legend .free::before { outline: 1px solid var(--border) }
 .legend .line::before { width: 1.2rem; height: 0; border-top: var(--line); border-radius: 0 }

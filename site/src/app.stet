@@ -1,13 +1,20 @@
 import ./views/month_charts { MonthCharts }
 import ./views/summary { Summary }
 import ./views/top_bar { TopBar }
+import ./views/traffic_form { BackupForm, DailyForm }
 
 view Page() {
   <div class="page">
     <TopBar/>
     <main>
-      <Summary/>
-      <MonthCharts/>
+      <div class="overview">
+        <Summary/>
+        <MonthCharts/>
+      </div>
+      <aside aria-label="Your traffic">
+        <DailyForm/>
+        <BackupForm/>
+      </aside>
     </main>
   </div>
 }

@@ -61,3 +61,8 @@ pub fn tenths(tab: BrowserTab, selector: Str, property: Str) -> Int? {
   value = try style.cut_text("{property}:").1
   ((try value.cut('%').0.trim().to_float()) * 10.0).round().to_int()
 }
+
+pub fn enter(tab: BrowserTab, label: Str, text: Str) {
+  tab.type(label, text)
+  tab.press("enter")
+}

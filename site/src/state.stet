@@ -1,6 +1,8 @@
 // The plan that's saved in the browser, and the month and the bill that follow from it.
 import storage
 import time
+import ./rules/backup { Backup }
+import ./rules/daily { Daily }
 import ./rules/offer { Offer, cheapest }
 import ./rules/plan { Plan, example }
 import ./rules/ranking { Ranking }
@@ -18,6 +20,14 @@ pub live chosen_at = cheapest(@offers, @billed.height)
 pub live chosen: Offer? = @chosen_at.map(at => @offers[at])
 
 pub fn change(make_change: pure fn(edit Plan)) { @store.change(make_change) }
+
+pub fn change_daily(make_change: pure fn(edit Daily)) {
+  change(it => make_change(edit it.traffic.daily))
+}
+
+pub fn change_backup(make_change: pure fn(edit Backup)) {
+  change(it => make_change(edit it.traffic.backup))
+}
 
 pub fn step_month(months: Int) {
   next = @month.plus_months(months) else return

@@ -1,0 +1,27 @@
+// Labeled fields.
+import time { TimeOfDay }
+import ../rules/units { MinuteOfDay }
+
+// The child is an input, whose value's type decides what it accepts.
+pub view Field(label: Str, unit: Str, children: view()) {
+  <label>
+    {label}
+    <span class="input">
+      children()
+      <span class="muted" aria-hidden="true">{unit}</span>
+    </span>
+  </label>
+}
+
+pub view TimeField(label: Str, minute: MinuteOfDay, on.change: MinuteOfDay) {
+  <label>
+    {label}
+    <input type="time" required value={time_at(minute)} on.change={on.change(minute_of(value))}/>
+  </label>
+}
+
+pub fn time_at(minute: MinuteOfDay) -> TimeOfDay {
+  TimeOfDay.from_ms_since_midnight(minute * 60_000)
+}
+
+pub fn minute_of(of_day: TimeOfDay) -> MinuteOfDay { of_day.hour * 60 + of_day.minute }
