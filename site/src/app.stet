@@ -1,3 +1,5 @@
+import widgets/toasts
+import widgets/tooltips
 import ./views/month_charts { MonthCharts }
 import ./views/summary { Summary }
 import ./views/top_bar { TopBar }
@@ -16,5 +18,7 @@ view Page() {
         <BackupForm/>
       </aside>
     </main>
+    <toasts.ToastList/>
+    <tooltips.Tooltips/>
   </div>
 }

@@ -1,6 +1,7 @@
 // The plan that's saved in the browser, and the month and the bill that follow from it.
 import storage
 import time
+import extra/undo { History }
 import ./rules/backup { Backup }
 import ./rules/daily { Daily }
 import ./rules/offer { Offer, cheapest }
@@ -9,7 +10,13 @@ import ./rules/ranking { Ranking }
 
 var this_month = time.date(Clock.now()).year_month()
 
-live store = storage.slot("plan", example(@this_month))
+var history = History<Plan>.new(max_steps: 200)
+
+// Undoing past a change that another tab made would erase it, so the history ends there.
+live store = storage.slot("plan", example(@this_month), on.outside_change: @history.clear())
+
+pub live can_undo = @history.can_undo()
+pub live can_redo = @history.can_redo()
 
 pub live traffic = @store.value.traffic
 pub live offers = @store.value.offers
@@ -19,7 +26,26 @@ pub live billed = @ranked.billed()
 pub live chosen_at = cheapest(@offers, @billed.height)
 pub live chosen: Offer? = @chosen_at.map(at => @offers[at])
 
-pub fn change(make_change: pure fn(edit Plan)) { @store.change(make_change) }
+pub fn change(make_change: pure fn(edit Plan)) {
+  before = copy @store.value
+  @store.change(make_change)
+  if @store.value != before { @history.record(before) }
+}
+
+pub fn undo() {
+  var restored = copy @store.value
+  if @history.undo(edit restored) { @store.set(restored) }
+}
+
+pub fn redo() {
+  var restored = copy @store.value
+  if @history.redo(edit restored) { @store.set(restored) }
+}
+
+pub fn load_example() {
+  fresh = example(@this_month)
+  change(it => it = copy fresh)
+}
 
 pub fn change_daily(make_change: pure fn(edit Daily)) {
   change(it => make_change(edit it.traffic.daily))

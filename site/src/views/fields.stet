@@ -1,4 +1,5 @@
-// Labeled fields.
+// The small controls that several forms use.
+import icons { Icon }
 import time { TimeOfDay }
 import ../rules/units { MinuteOfDay }
 
@@ -18,6 +19,12 @@ pub view TimeField(label: Str, minute: MinuteOfDay, on.change: MinuteOfDay) {
     {label}
     <input type="time" required value={time_at(minute)} on.change={on.change(minute_of(value))}/>
   </label>
+}
+
+pub view IconButton(label: Str, icon: icons.Drawing, ...button) {
+  <button type="button" class="ghost icon" aria-label={label} data-tip={label} ...>
+    <Icon name={icon}/>
+  </button>
 }
 
 pub fn time_at(minute: MinuteOfDay) -> TimeOfDay {

@@ -19,3 +19,4 @@ p { margin: 0; color: var(--muted-foreground); font-size: 0.9rem }
 }
 
 .month strong { min-width: 8rem; text-align: center }
+.tools { display: flex; margin-left: auto }

@@ -1,6 +1,9 @@
 import icons { Icon }
+import widgets/menus
+import widgets/toasts
 import ../state
 import ../words
+import ./fields { IconButton }
 
 pub view TopBar() {
   <header>
@@ -9,13 +12,32 @@ pub view TopBar() {
       <p>"The busiest 5% of your month is free. The next reading sets the bill."</p>
     </hgroup>
     <div class="month" role="group" aria-label="Billing month">
-      <button class="ghost icon" aria-label="Previous month" on.click={state.step_month(-1)}>
-        <Icon name={icons.chevron_left}/>
-      </button>
+      <IconButton label="Previous month" icon={icons.chevron_left} on.click={state.step_month(-1)}/>
       <strong aria-live="polite">{words.month(state.month)}</strong>
-      <button class="ghost icon" aria-label="Next month" on.click={state.step_month(1)}>
-        <Icon name={icons.chevron_right}/>
-      </button>
+      <IconButton label="Next month" icon={icons.chevron_right} on.click={state.step_month(1)}/>
+    </div>
+    <div class="tools">
+      <IconButton
+        label="Undo"
+        icon={icons.undo_2}
+        disabled={not state.can_undo}
+        on.click={state.undo()}
+      />
+      <IconButton
+        label="Redo"
+        icon={icons.redo_2}
+        disabled={not state.can_redo}
+        on.click={state.redo()}
+      />
+      <menus.Menu class="ghost icon" aria-label="More">
+        view label() { <Icon name={icons.ellipsis}/> }
+        <menus.MenuItem on.click={start_again()}>"Start again from the example"</menus.MenuItem>
+      </menus.Menu>
     </div>
   </header>
+}
+
+fn start_again() {
+  state.load_example()
+  toasts.show("This is the example. Undo brings your numbers back.")
 }

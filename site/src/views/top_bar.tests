@@ -1,0 +1,45 @@
+import test_tabs { css, open_tab, wait }
+import ../helpers { april, enter, open_plan }
+
+with test_tabs
+
+test "changes are undone and redone one at a time" {
+  tab = open_plan(april())
+  expect tab.is_disabled("Undo") and tab.is_disabled("Redo")
+  enter(tab, "Speed", "800")
+  enter(tab, "Size", "720")
+  tab.click("Undo")
+  expect (tab.value("Speed"), tab.value("Size")) == ("800", "360")
+  tab.click("Undo")
+  expect tab.texts(css(".total")) == ["€400.00"] and tab.is_disabled("Undo")
+  tab.click("Redo")
+  tab.reload()
+  expect (tab.value("Speed"), tab.value("Size")) == ("800", "360")
+}
+
+test "starting again can be undone, even if it's done twice" {
+  tab = open_plan(april())
+  for _ in 0..2 {
+    tab.click("More")
+    tab.click("Start again from the example")
+  }
+
+  expect tab.value("Size") == "720"
+  tab.click("Undo")
+  expect tab.value("Size") == "360"
+}
+
+test "two tabs keep each other's changes, and neither can undo the other's" {
+  first = open_plan(april())
+  second = open_tab("/")
+  first.type("Speed", "800")
+  second.type("Size", "720")
+  first.press("enter")
+  second.press("enter")
+  wait(1s)
+  for tab in [first, second] {
+    expect (tab.value("Speed"), tab.value("Size")) == ("800", "720")
+  }
+
+  expect first.is_disabled("Undo")
+}
