@@ -89,3 +89,5 @@ body {
 
 .legend .free::before { outline: 1px solid var(--border) }
 .legend .line::before { width: 1.2rem; height: 0; border-top: var(--line); border-radius: 0 }
+
+.panel > header + .data-table { margin-top: 0.8rem }

@@ -1,6 +1,7 @@
 import widgets/toasts
 import widgets/tooltips
 import ./views/month_charts { MonthCharts }
+import ./views/offers { Offers }
 import ./views/summary { Summary }
 import ./views/top_bar { TopBar }
 import ./views/traffic_form { BackupForm, DailyForm }
@@ -17,6 +18,9 @@ view Page() {
         <DailyForm/>
         <BackupForm/>
       </aside>
+      <div class="details">
+        <Offers/>
+      </div>
     </main>
     <toasts.ToastList/>
     <tooltips.Tooltips/>

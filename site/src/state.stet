@@ -26,10 +26,11 @@ pub live billed = @ranked.billed()
 pub live chosen_at = cheapest(@offers, @billed.height)
 pub live chosen: Offer? = @chosen_at.map(at => @offers[at])
 
-pub fn change(make_change: pure fn(edit Plan)) {
+fn change<R: Owned>(make_change: pure fn(edit Plan) -> R) -> R {
   before = copy @store.value
-  @store.change(make_change)
+  outcome = @store.change(make_change)
   if @store.value != before { @history.record(before) }
+  outcome
 }
 
 pub fn undo() {
@@ -54,6 +55,13 @@ pub fn change_daily(make_change: pure fn(edit Daily)) {
 pub fn change_backup(make_change: pure fn(edit Backup)) {
   change(it => make_change(edit it.traffic.backup))
 }
+
+// Returns false if there's no room for it.
+pub fn put_offer(original: Offer?, offer: Offer) -> Bool {
+  change(it => it.put_offer(original, offer))
+}
+
+pub fn remove_offer(offer: Offer) { change(it => it.remove_offer(offer)) }
 
 pub fn step_month(months: Int) {
   next = @month.plus_months(months) else return

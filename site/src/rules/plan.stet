@@ -14,6 +14,32 @@ pub const max_offers = 20
 pub data Plan is Json { traffic: Traffic, offers: List<Offer> }
   where traffic.spikes.size <= max_spikes and offers.size <= max_offers
 
+// Replaces `original`, or adds the item if there's no original or another tab has removed it.
+// Returns false, and changes nothing, if there's no room.
+pub fn Plan.put_offer(edit self, original: Offer?, offer: Offer) -> Bool {
+  @offers = with_item(@offers, original, offer, max_offers) else return false
+  true
+}
+
+pub fn Plan.remove_offer(edit self, offer: Offer) {
+  if @offers.find(offer) is some(at) { @offers.remove(at) }
+}
+
+fn with_item<T: Equal + Copy + Owned>(items: [T], original: T?, item: T, limit: Int) -> List<T>? {
+  var changed: List<T> = items
+  if original is some(replaced) and items.find(replaced) is some(at) {
+    changed[at] = item
+  } else {
+    changed.push(item)
+  }
+
+  if changed.size <= limit { changed } else { none }
+}
+
+expect with_item([1, 2, 2], 2, 7, 3) == [1, 7, 2]
+expect with_item([1, 2], 5, 7, 3) == [1, 2, 7]
+expect with_item([1, 2, 3], none, 7, 3) is none
+
 // A small reseller whose backup is just long enough to be billed. The suppliers are made up.
 pub fn example(month: YearMonth) -> Plan {
   Plan {

@@ -3,7 +3,7 @@ import widgets/menus
 import widgets/toasts
 import ../state
 import ../words
-import ./fields { IconButton }
+import ./controls { IconButton }
 
 pub view TopBar() {
   <header>

@@ -3,7 +3,7 @@
 import ../rules/units { minutes_per_day }
 import ../state { change_backup, change_daily }
 import ../words
-import ./fields { Field, TimeField }
+import ./controls { Field, TimeField }
 
 pub view DailyForm() {
   live daily = state.traffic.daily

@@ -1,0 +1,33 @@
+// The dialog that adds or changes one item of a list. Nothing is kept until it's saved.
+import widgets/dialog
+
+pub view Editor(
+  noun: Str,
+  is_new: Bool,
+  is_full: Bool,
+  children: view(),
+  on.save,
+  on.remove,
+  on.close,
+) {
+  live title = if is_new { "New {noun}" } else { "Edit {noun}" }
+
+  <dialog.AlertDialog aria-label={@title} on.close={on.close()}>
+    <h2>{@title}</h2>
+    <form on.submit={on.save()}>
+      <div class="fields">children()</div>
+      if is_full {
+        <p class="alert danger" role="alert">
+          "There's no room for another {noun}. Remove one first."
+        </p>
+      }
+      <footer>
+        if not is_new {
+          <button type="button" class="ghost danger remove" on.click={on.remove()}>"Remove"</button>
+        }
+        <button type="button" on.click={on.close()}>"Cancel"</button>
+        <button class="primary">"Save"</button>
+      </footer>
+    </form>
+  </dialog.AlertDialog>
+}

@@ -1,0 +1,91 @@
+// What each supplier's offer would cost this month.
+import fields
+import icons { Icon }
+import extra/data_table { column }
+import ../rules/offer { Cents, Offer }
+import ../rules/plan { max_offers }
+import ../state
+import ../words
+import ./controls { IconButton }
+import ./offer_editor { OfferEditor }
+
+// `at` is the offer's position in the plan.
+data Row { at: Int, supplier: Text, commitment: Int, fee: Cents, excess: Cents, bill: Cents }
+Row is fields.Fields
+
+// The editor is open while this is set. It holds none for a new offer.
+var editing: Offer?? = none
+
+pub view Offers() {
+  live rows = List.filled_by(state.offers.size, at => row_for(at))
+  live columns = [
+    column("supplier", "Supplier"),
+    column("commitment", "Commitment"),
+    column("fee", "Its price"),
+    column("excess", "Excess"),
+    column("bill", "Bill"),
+    data_table.actions_column("Edit"),
+  ]
+  live table = data_table.table(@rows, row => "{row.at}", @columns, default_sort: "bill")
+
+  <section class="panel" id="offers">
+    <header>
+      <hgroup>
+        <h2>"How much should you commit to?"</h2>
+        <p>
+          "You pay for a commitment in full, and for each Mbps that the billed reading is above it."
+        </p>
+      </hgroup>
+      <button disabled={state.offers.size >= max_offers} on.click={@editing = some(none)}>
+        <Icon name={icons.plus}/>"Add offer"
+      </button>
+    </header>
+    <data_table.Table
+      table={@table}
+      label="Offers"
+      empty="Add the commitments that you've been quoted."
+    >
+      view cell(row, field) {
+        if state.offers.get(row.at) is some(offer) { <Cell offer={offer} row={row} field={field}/> }
+      }
+    </data_table.Table>
+    if @editing is some(original) {
+      <OfferEditor original={original} on.close={@editing = none}/>
+    }
+  </section>
+}
+
+view Cell(offer: Offer, row: Row, field: Str) {
+  match field {
+    "supplier" => {
+      <span>"{row.supplier} "</span>
+      if row.at == state.chosen_at { <span class="badge success">"Cheapest"</span> }
+    }
+    "commitment" => "{row.commitment.with_commas()} Mbps"
+    "fee" => "{words.euros(row.fee)}"
+    "excess" => <span>
+      <span class="muted">
+        "{words.mbps(offer.excess(state.billed.height))} × {words.euros(offer.excess_price.units)} = "
+      </span>
+      "{words.euros(row.excess)}"
+    </span>
+    "bill" => <strong>{words.euros(row.bill)}</strong>
+    else => <IconButton
+      label="Edit {row.supplier}, {row.commitment} Mbps"
+      icon={icons.pencil}
+      on.click={@editing = some(some(offer))}
+    />
+  }
+}
+
+fn row_for(at: Int) -> Row {
+  offer = state.offers[at]
+  Row {
+    at,
+    supplier: offer.supplier,
+    commitment: offer.commitment,
+    fee: offer.fee.units,
+    excess: offer.excess_cost(state.billed.height),
+    bill: offer.cost(state.billed.height),
+  }
+}

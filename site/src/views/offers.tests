@@ -1,0 +1,76 @@
+import test_tabs { BrowserTab, css, open_tab, role, wait }
+import ../helpers { april, enter, open_plan }
+import ../rules/plan { Plan }
+
+with test_tabs
+
+fn cells(tab: BrowserTab, place: Int) -> List<Text> {
+  tab.texts(css("#offers tbody td:nth-child({place})"))
+}
+
+fn fill_in(tab: BrowserTab, commitment: Str, fee: Str) {
+  tab.type("Supplier", "New")
+  tab.type("Commitment", commitment)
+  tab.type("Price of the commitment", fee)
+  tab.type("Excess price", "0.35")
+}
+
+test "each offer's bill is worked out, cheapest first" {
+  tab = open_plan(april())
+  expect cells(tab, 1) == ["Medium Cheapest", "Large", "Small"]
+  expect cells(tab, 2) == ["300 Mbps", "1,000 Mbps", "100 Mbps"]
+  expect cells(tab, 3) == ["€200.00", "€450.00", "€100.00"]
+  expect cells(tab, 4) == ["200 × €1.00 = €200.00", "0 × €0.50 = €0.00", "400 × €2.00 = €800.00"]
+  expect cells(tab, 5) == ["€400.00", "€450.00", "€900.00"]
+}
+
+test "a new offer that's cheaper is picked" {
+  tab = open_plan(april())
+  tab.click("Add offer")
+  fill_in(tab, "400", "310.50")
+  tab.click("Save")
+  expect tab.texts(css(".advice h2")) == ["Commit to 400 Mbps with New"]
+  expect cells(tab, 5) == ["€345.50", "€400.00", "€450.00", "€900.00"]
+}
+
+test "an offer that's half filled, wrong or canceled isn't added" {
+  tab = open_plan(april())
+  tab.click("Add offer")
+  for (commitment, fee) in [("400", ""), ("400", "-1"), ("lots", "10")] {
+    fill_in(tab, commitment, fee)
+    tab.click("Save")
+    expect tab.is_visible("New offer")
+  }
+
+  tab.click("Cancel")
+  expect cells(tab, 1).size == 3
+  tab.click("Add offer")
+  expect tab.value("Supplier") == ""
+}
+
+test "an offer is edited in place, and a removal can be undone" {
+  tab = open_plan(april())
+  tab.click("Edit Large, 1000 Mbps")
+  enter(tab, "Price of the commitment", "399.99")
+  expect cells(tab, 5) == ["€399.99", "€400.00", "€900.00"]
+  tab.click("Edit Large, 1000 Mbps")
+  tab.click("Remove")
+  expect cells(tab, 1) == ["Medium Cheapest", "Small"]
+  tab.click("Undo")
+  expect cells(tab, 1) == ["Large Cheapest", "Medium", "Small"]
+}
+
+test "a list that another tab has filled takes no more" {
+  first = open_plan(Plan { ..april(), offers: List.filled(19, april().offers[0]) })
+  second = open_tab("/")
+  for tab in [first, second] {
+    tab.click("Add offer")
+    fill_in(tab, "400", "10")
+  }
+
+  first.click("Save")
+  wait(1s)
+  second.click("Save")
+  expect first.is_disabled("Add offer") and cells(first, 1).size == 20
+  expect second.texts(role(:alert)) == ["There's no room for another offer. Remove one first."]
+}
