@@ -2,6 +2,7 @@ import widgets/toasts
 import widgets/tooltips
 import ./views/month_charts { MonthCharts }
 import ./views/offers { Offers }
+import ./views/spikes { Spikes }
 import ./views/summary { Summary }
 import ./views/top_bar { TopBar }
 import ./views/traffic_form { BackupForm, DailyForm }
@@ -17,6 +18,7 @@ view Page() {
       <aside aria-label="Your traffic">
         <DailyForm/>
         <BackupForm/>
+        <Spikes/>
       </aside>
       <div class="details">
         <Offers/>

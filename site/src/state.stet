@@ -7,6 +7,7 @@ import ./rules/daily { Daily }
 import ./rules/offer { Offer, cheapest }
 import ./rules/plan { Plan, example }
 import ./rules/ranking { Ranking }
+import ./rules/spike { Spike }
 
 var this_month = time.date(Clock.now()).year_month()
 
@@ -56,12 +57,18 @@ pub fn change_backup(make_change: pure fn(edit Backup)) {
   change(it => make_change(edit it.traffic.backup))
 }
 
-// Returns false if there's no room for it.
+// This and `put_spike` return false if there's no room.
 pub fn put_offer(original: Offer?, offer: Offer) -> Bool {
   change(it => it.put_offer(original, offer))
 }
 
 pub fn remove_offer(offer: Offer) { change(it => it.remove_offer(offer)) }
+
+pub fn put_spike(original: Spike?, spike: Spike) -> Bool {
+  change(it => it.put_spike(original, spike))
+}
+
+pub fn remove_spike(spike: Spike) { change(it => it.remove_spike(spike)) }
 
 pub fn step_month(months: Int) {
   next = @month.plus_months(months) else return

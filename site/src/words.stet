@@ -2,6 +2,7 @@
 import time { Date, YearMonth }
 import ./rules/calendar
 import ./rules/offer { Cents }
+import ./rules/spike { Spike }
 import ./rules/units { Megabits, minutes_per_day, minutes_per_reading, seconds_per_reading }
 
 const weekdays: [Str; 7] = ["Mon", "Tue", "Wed", "Thu", "Fri", "Sat", "Sun"]
@@ -38,6 +39,13 @@ pub fn date(day: Date) -> Text {
 // When a reading begins.
 pub fn moment(within: YearMonth, reading: Int) -> Text {
   "{date(calendar.date_of(within, reading))}, {clock(reading * minutes_per_reading)}"
+}
+
+pub fn spike_start(within: YearMonth, spike: Spike) -> Text {
+  day = Date.of(within.year, within.month, spike.day)
+    else return "Day {spike.day}, which this month doesn't have"
+
+  "{date(day)}, {clock(spike.start)}"
 }
 
 expect [0, 1, 299, 300, 450_000].map(it => mbps(it)) == ["0", "0.00", "1.00", "1", "1,500"]

@@ -25,6 +25,15 @@ pub fn Plan.remove_offer(edit self, offer: Offer) {
   if @offers.find(offer) is some(at) { @offers.remove(at) }
 }
 
+pub fn Plan.put_spike(edit self, original: Spike?, spike: Spike) -> Bool {
+  @traffic.spikes = with_item(@traffic.spikes, original, spike, max_spikes) else return false
+  true
+}
+
+pub fn Plan.remove_spike(edit self, spike: Spike) {
+  if @traffic.spikes.find(spike) is some(at) { @traffic.spikes.remove(at) }
+}
+
 fn with_item<T: Equal + Copy + Owned>(items: [T], original: T?, item: T, limit: Int) -> List<T>? {
   var changed: List<T> = items
   if original is some(replaced) and items.find(replaced) is some(at) {

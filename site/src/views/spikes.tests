@@ -1,0 +1,46 @@
+import test_tabs { css }
+import ../helpers { april, enter, open_plan }
+
+with test_tabs
+
+test "a new spike is added to the traffic that it overlaps" {
+  tab = open_plan(april())
+  tab.click("Add spike")
+  tab.type("Name", "Attack")
+  tab.type("Day of the month", "10")
+  tab.type("Begins at", "22:25")
+  tab.type("Extra traffic", "2000")
+  tab.click("Save")
+  expect tab.is_visible("New spike")
+  enter(tab, "Lasts", "90")
+  expect tab.texts(css("#spikes small"))[2..] == ["Sat 10 Apr, 22:25", "+2,000 Mbps for 1 h 30 min"]
+  expect tab.texts(css(".figures dd"))[4..] == ["3,100 Mbps", "Sat 10 Apr, 22:25"]
+}
+
+test "an edit that's abandoned changes nothing, and a removal does" {
+  tab = open_plan(april())
+  tab.click("Edit Sale")
+  tab.type("Extra traffic", "9000")
+  tab.press("escape")
+  expect tab.texts(css(".figure"))[2] == "1,100 Mbps"
+  tab.click("Edit Sale")
+  expect tab.value("Extra traffic") == "600"
+  tab.click("Remove")
+  expect tab.texts(css(".figure"))[2] == "500 Mbps"
+  expect tab.is_visible("Add a sale, an attack or a migration, to see if it's free.")
+}
+
+test "a spike keeps its day through a month that's too short for it" {
+  tab = open_plan(april())
+  tab.click("Next month")
+  tab.click("Edit Sale")
+  tab.type("Day of the month", "31")
+  tab.click("Save")
+  tab.click("Next month")
+  expect tab.is_visible("Day 31, which this month doesn't have")
+  expect tab.texts(css(".figure"))[2] == "500 Mbps"
+  tab.click("Edit Sale")
+  tab.click("Save")
+  tab.click("Next month")
+  expect tab.texts(css(".figures dd"))[4..] == ["1,100 Mbps", "Sat 31 Jul, 22:00"]
+}
