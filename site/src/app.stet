@@ -1,5 +1,6 @@
 import widgets/toasts
 import widgets/tooltips
+import ./views/free_bursts { FreeBursts }
 import ./views/month_charts { MonthCharts }
 import ./views/offers { Offers }
 import ./views/spikes { Spikes }
@@ -21,6 +22,7 @@ view Page() {
         <Spikes/>
       </aside>
       <div class="details">
+        <FreeBursts/>
         <Offers/>
       </div>
     </main>

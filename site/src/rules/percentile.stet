@@ -27,6 +27,30 @@ pub fn billed_height(heights: [Megabits]) -> Megabits {
   tallest_after(heights, discard_count(heights.size))
 }
 
+// Taking traffic away never raises the billed reading. With the two lists equal, this also shows
+// that only one height fits `comes_after`, so every way of finding it agrees.
+pub proof fn less_traffic_never_bills_more(
+  less: [Megabits],
+  more: [Megabits],
+  skipped: Int,
+  lower: Megabits,
+  higher: Megabits,
+) {
+  require less.size == more.size and every at in 0..less.size { less[at] <= more[at] }
+  require comes_after(less, skipped, lower) and comes_after(more, skipped, higher)
+  claim lower <= higher
+
+  if lower > higher { counts_follow(less, more, lower, higher) }
+}
+
+proof fn counts_follow(less: [Megabits], more: [Megabits], reached: Megabits, passed: Megabits) {
+  require less.size == more.size and every at in 0..less.size { less[at] <= more[at] }
+  require reached > passed
+  claim less.count(it => it >= reached) <= more.count(it => it > passed)
+
+  if less.size > 0 { counts_follow(less[1..], more[1..], reached, passed) }
+}
+
 // This is quickselect. The search for a better backup schedule bills hundreds of months, and
 // sorting each of them would be too slow.
 fn tallest_after(heights: [Megabits], skipped: Size) -> Megabits {

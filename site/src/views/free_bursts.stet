@@ -1,0 +1,87 @@
+import fields
+import extra/data_table { column }
+import ../rules/bursts { Effect, Finding, judge }
+import ../rules/offer { Cents }
+import ../rules/units { Megabits }
+import ../state
+import ../words
+
+// `at` is the position among the findings. The other fields are what the columns sort by.
+data Row { at: Int, name: Text, thrown_away: Int, lift: Megabits, cost: Cents? }
+Row is fields.Fields
+
+pub view FreeBursts() {
+  live findings = judge(state.ranked, state.traffic.spikes, state.offers)
+  live rows = List.filled_by(@findings.each.size, at => row_for(at, @findings.each[at]))
+  live columns = [
+    column("name", "Burst"),
+    column("thrown_away", "Readings thrown away"),
+    column("lift", "Lifts the billed reading by"),
+    column("cost", "Cost"),
+  ]
+  live table = data_table.table(@rows, row => "{row.at}", @columns)
+
+  <section class="panel" id="bursts">
+    <header>
+      <hgroup>
+        <h2>"Which bursts are free?"</h2>
+        <p>"A burst is free if the cheapest bill would be the same without it."</p>
+      </hgroup>
+    </header>
+    <data_table.Table table={@table} label="Bursts">
+      view cell(row, field) {
+        finding = @findings.each.get(row.at) else return
+        match field {
+          "name" => "{row.name}"
+          "thrown_away" => "{row.thrown_away} of {finding.readings.with_commas()}"
+          "lift" => "{words.rate(row.lift)}"
+          else => <Badge finding={finding}/>
+        }
+      }
+    </data_table.Table>
+    <p class="note">{together(@findings.together)}</p>
+    if @findings.each.any(it => it.verdict is :shared) {
+      <p class="note">
+        "Removing one burst whose cost is shared saves nothing, since the others keep the bill up."
+      </p>
+    }
+    if @findings.each.any(it => it.verdict is :charged and it.thrown_away == it.readings) {
+      <p class="note">
+        "A burst that's all thrown away can still cost money, by using up free readings that other traffic needed."
+      </p>
+    }
+  </section>
+}
+
+view Badge(finding: Finding) {
+  match finding.verdict {
+    :absent => <span class="badge">"No traffic"</span>
+    :free => <span class="badge success">"Free"</span>
+    :shared => <span class="badge warning">"Shared"</span>
+    :charged => <span class="badge danger">
+      if finding.effect.cost is some(cost) { "Adds {words.euros(cost)}" } else { "Billed" }
+    </span>
+  }
+}
+
+fn row_for(at: Int, finding: Finding) -> Row {
+  name = match finding.burst {
+    :backup => "Nightly backup"
+    :spike(spike) => spike.name
+  }
+
+  Row {
+    at,
+    name,
+    thrown_away: finding.thrown_away,
+    lift: finding.effect.lift,
+    cost: finding.effect.cost,
+  }
+}
+
+fn together(effect: Effect) -> Text {
+  if effect.lift == 0 { return "Daily traffic alone sets the billed reading." }
+  lift = "Together, the bursts lift the billed reading by {words.rate(effect.lift)}"
+  cost = effect.cost else return "{lift}."
+  "{lift} and the bill by {words.euros(cost)}."
+}

@@ -1,0 +1,38 @@
+import test_tabs { css }
+import ../helpers { april, enter, open_plan }
+
+with test_tabs
+
+test "each burst has its count, its lift and its cost" {
+  tab = open_plan(april())
+  expect tab.texts(css("#bursts td")) == [
+    "Nightly backup", "426 of 720", "400 Mbps", "Adds €300.00", "Sale", "12 of 12", "0 Mbps",
+    "Free",
+  ]
+  expect tab.texts(css("#bursts .note"))
+    == ["Together, the bursts lift the billed reading by 400 Mbps and the bill by €300.00."]
+}
+
+test "a backup of an hour is free, until it and the sale need too many readings" {
+  tab = open_plan(april())
+  enter(tab, "Size", "180")
+  expect tab.texts(css("#bursts .badge")) == ["Free", "Free"]
+  expect tab.texts(css("#bursts .note")) == ["Daily traffic alone sets the billed reading."]
+
+  // At seventy minutes the backups take 420 readings, and the sale's 18 make that 438.
+  enter(tab, "Size", "210")
+  tab.click("Edit Sale")
+  tab.type("Begins at", "12:00")
+  enter(tab, "Lasts", "90")
+  expect tab.texts(css("#bursts td"))[5..] == ["18 of 18", "400 Mbps", "Adds €300.00"]
+  expect tab.texts(css("#bursts .note"))[1].starts_with("A burst that's all thrown away")
+}
+
+test "a sale and a backup that each fill the free readings share the cost" {
+  tab = open_plan(april())
+  tab.click("Edit Sale")
+  tab.type("Extra traffic", "400")
+  enter(tab, "Lasts", "2400")
+  expect tab.texts(css("#bursts .badge")) == ["Shared", "Shared"]
+  expect tab.texts(css("#bursts .note"))[1].starts_with("Removing one burst")
+}
