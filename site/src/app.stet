@@ -1,5 +1,6 @@
 import widgets/toasts
 import widgets/tooltips
+import ./views/backup_trial { BackupTrial }
 import ./views/free_bursts { FreeBursts }
 import ./views/month_charts { MonthCharts }
 import ./views/offers { Offers }
@@ -24,6 +25,7 @@ view Page() {
       <div class="details">
         <FreeBursts/>
         <Offers/>
+        <BackupTrial/>
       </div>
     </main>
     <toasts.ToastList/>

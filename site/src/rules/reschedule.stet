@@ -1,0 +1,41 @@
+// What the month would be billed if the backup ran on another schedule.
+import ./backup { Backup, Schedule, Speed }
+import ./percentile { billed_height }
+import ./traffic { Reading }
+import ./units { Megabits, MinuteOfDay, minutes_per_day, readings_per_day }
+
+const noon = 720
+
+// How long the backup might take, in minutes. Seventy is the longest that's thrown away every
+// night, since five percent of a day is 72 minutes.
+const run_lengths = [15, 30, 45, 70, 90, 120, 180, 240, 360, 480, 720, 1440]
+
+// Everything but the backup.
+pub fn other_traffic(readings: [Reading]) -> List<Megabits> {
+  readings.map(reading => reading.height - reading.backup)
+}
+
+pub fn billed_with(other: [Megabits], backup: Backup) -> Megabits {
+  require other.size > 0
+
+  day = backup.by_reading()
+  billed_height(List.filled_by(other.size, at => other[at] + day[at % readings_per_day]))
+}
+
+// The speeds that are worth trying, fastest first. The top speed is always the first.
+pub fn speeds_to_try(backup: Backup) -> List<Speed> {
+  claim every speed in result { speed <= backup.top_speed }
+
+  var speeds: List<Speed> = [backup.top_speed]
+  for minutes in run_lengths {
+    speed = Speed.of(backup.megabits().ceil_div(minutes * 60)) else continue
+    if speed < speeds[speeds.size - 1] { speeds.push(speed) }
+  }
+
+  speeds
+}
+
+// Start times are shown from noon to noon, which keeps a night in one piece.
+pub fn minutes_after_noon(start: MinuteOfDay) -> MinuteOfDay { (start + noon) % minutes_per_day }
+
+pub fn start_after_noon(minutes: Int) -> MinuteOfDay { (minutes + noon).floor_mod(minutes_per_day) }

@@ -1,0 +1,122 @@
+// Moves and slows the backup, and sets the result beside the present bill.
+import widgets/toasts
+import ../rules/backup { Backup, Schedule, Speed }
+import ../rules/offer { cheapest, lowest_cost }
+import ../rules/reschedule { minutes_after_noon, start_after_noon }
+import ../rules/units { Megabits, megabits_per_gigabyte }
+import ../state
+import ../trial
+import ../words
+
+pub view BackupTrial() {
+  <section class="panel" id="trial" tabindex="-1">
+    <header>
+      <hgroup>
+        <h2>"What if the backup ran slower, or at another time?"</h2>
+        <p>"Try a schedule here. The rest of the page keeps yours until you adopt it."</p>
+      </hgroup>
+    </header>
+    if state.traffic.backup.gigabytes == 0 {
+      <p class="note">"Give the nightly backup a size, and you can try other schedules for it."</p>
+    } else {
+      <Sliders/>
+      <div class="outcomes">
+        <Outcome title="Now" backup={state.traffic.backup} billed={state.billed.height}/>
+        <Outcome title="Trial" backup={trial.backup} billed={trial.billed}/>
+      </div>
+      <Decision/>
+    }
+  </section>
+}
+
+view Sliders() {
+  live schedule = trial.schedule
+  live start: Int = minutes_after_noon(@schedule.start)
+  live fastest = max(trial.backup.top_speed, max(trial.current.speed, @schedule.speed))
+
+  <div class="sliders">
+    <label>
+      <span>"Start at " <strong>{words.clock(@schedule.start)}</strong></span>
+      <input
+        type="range"
+        aria-label="Trial start"
+        aria-valuetext={words.clock(@schedule.start)}
+        min="0"
+        max="1435"
+        step="5"
+        value={@start}
+        on.input={trial.attempt(Schedule { ..@schedule, start: start_after_noon(value) })}
+      />
+    </label>
+    <label>
+      <span>"Send at " <strong>"{@schedule.speed.with_commas()} Mbps"</strong></span>
+      <input
+        type="range"
+        aria-label="Trial speed"
+        min="1"
+        max={@fastest}
+        value={@schedule.speed}
+        on.input={trial.attempt(Schedule { ..@schedule, speed: value })}
+      />
+    </label>
+  </div>
+}
+
+view Outcome(title: Str, backup: Backup, billed: Megabits) {
+  // This adds up the readings, rather than repeating the size, so that it shows what was billed.
+  live nightly = backup.by_reading().sum() / megabits_per_gigabyte
+
+  <div class="outcome">
+    <h3>{title}</h3>
+    <dl>
+      <dt>"Runs"</dt>
+      <dd>"{words.duration(backup.minutes())} from {words.clock(backup.schedule.start)}"</dd>
+      <dt>"Sends"</dt>
+      <dd>"{@nightly.with_commas()} GB a night"</dd>
+      <dt>"Billed reading"</dt>
+      <dd>{words.rate(billed)}</dd>
+      if cheapest(state.offers, billed) is some(at) {
+        offer = state.offers[at]
+        <dt>"Commit to"</dt>
+        <dd>"{offer.commitment.with_commas()} Mbps, {offer.supplier}"</dd>
+        <dt>"Bill"</dt>
+        <dd><strong>{words.euros(offer.cost(billed))}</strong></dd>
+      }
+    </dl>
+  </div>
+}
+
+view Decision() {
+  fn adopt() {
+    trial.adopt()
+    toasts.show("The backup has its new schedule.", kind: :success)
+    Window.focus("trial")
+  }
+
+  <div class="decision">
+    <p role="status">{difference()}</p>
+    <button disabled={not trial.is_different} on.click={trial.abandon()}>"Reset the trial"</button>
+    <button class="primary" disabled={not trial.is_different} on.click={adopt()}>
+      "Adopt this schedule"
+    </button>
+  </div>
+}
+
+fn difference() -> Text {
+  if not trial.is_different { return "The trial is the schedule that you have now." }
+  held = state.chosen else return "Add an offer to see what this would cost."
+  now = held.cost(state.billed.height)
+  lowest = lowest_cost(state.offers, trial.billed) else panic("there's an offer")
+  verdict = if lowest < now {
+    "This saves {words.euros(now - lowest)} a month."
+  } else if lowest > now {
+    "This costs {words.euros(lowest - now)} more a month."
+  } else {
+    "The bill stays the same."
+  }
+
+  // A commitment is made in advance, so the owner may not be free to switch.
+  unswitched = held.cost(trial.billed)
+  if unswitched == lowest { return verdict }
+  "{verdict} If you stay on {held.commitment.with_commas()} Mbps with {held.supplier}, the bill is {words.euros(unswitched)}."
+}

@@ -1,0 +1,69 @@
+import test_tabs { BrowserTab, css }
+import ../helpers { april, enter, open_plan }
+import ../rules/plan { Plan }
+
+with test_tabs
+
+fn tried(tab: BrowserTab) -> List<Text> { tab.texts(css(".outcome:last-child dd")) }
+
+fn decision(tab: BrowserTab) -> Text { tab.texts(css(".decision p"))[0] }
+
+test "slowing the backup lowers the trial's bill, and sends just as much" {
+  tab = open_plan(april())
+  tab.type("Trial speed", "100")
+  expect tried(tab)
+    == ["8 h from 22:00", "360 GB a night", "200 Mbps", "300 Mbps, Medium", "€200.00"]
+  expect tab.texts(css(".outcome:first-child dd"))
+    == ["2 h from 22:00", "360 GB a night", "500 Mbps", "300 Mbps, Medium", "€400.00"]
+  expect decision(tab) == "This saves €200.00 a month."
+  expect tab.texts(css(".total")) == ["€400.00"]
+}
+
+test "a saving that needs another commitment says what staying would cost" {
+  tab = open_plan(april())
+  tab.type("Trial speed", "40")
+  expect tried(tab)[2..] == ["140 Mbps", "100 Mbps, Small", "€180.00"]
+  expect decision(tab)
+    == "This saves €220.00 a month. If you stay on 300 Mbps with Medium, the bill is €200.00."
+}
+
+test "moving the backup onto the daily peak costs more" {
+  var plan = april()
+  plan.traffic.daily.weekday_peak = 140
+  plan.traffic.daily.weekend_peak = 140
+  plan.traffic.backup.schedule.start = 2 * 60
+  tab = open_plan(plan)
+
+  // The slider counts minutes from noon. The curve is within half an Mbps of its ends for 45
+  // minutes either side of 03:00 and 15:00.
+  tab.type("Trial start", "120")
+  expect tried(tab)[..3] == ["2 h from 14:00", "360 GB a night", "540 Mbps"]
+  expect decision(tab) == "This costs €40.00 more a month."
+}
+
+test "a trial is reset, or adopted as one step that can be undone" {
+  tab = open_plan(april())
+  expect tab.is_disabled("Adopt this schedule")
+  tab.type("Trial start", "780")
+  expect decision(tab) == "The bill stays the same."
+  tab.click("Reset the trial")
+  expect tried(tab)[0] == "2 h from 22:00"
+
+  tab.type("Trial start", "780")
+  tab.type("Trial speed", "100")
+  tab.click("Adopt this schedule")
+  expect ["Starts at", "Speed", "Size"].map(it => tab.value(it)) == ["01:00", "100", "360"]
+  expect tab.texts(css(".total")) == ["€200.00"] and tab.is_disabled("Adopt this schedule")
+  tab.click("Undo")
+  expect tried(tab)[0] == "2 h from 22:00"
+}
+
+test "a trial follows the backup's size, and works without offers" {
+  tab = open_plan(Plan { ..april(), offers: [] })
+  tab.type("Trial speed", "100")
+  enter(tab, "Size", "45")
+  expect tried(tab) == ["1 h from 22:00", "45 GB a night", "100 Mbps"]
+  expect decision(tab) == "Add an offer to see what this would cost."
+  enter(tab, "Size", "0")
+  expect tried(tab).is_empty()
+}
