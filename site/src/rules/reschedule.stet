@@ -35,6 +35,35 @@ pub fn speeds_to_try(backup: Backup) -> List<Speed> {
   speeds
 }
 
+pub data Candidate { schedule: Schedule, billed: Megabits }
+
+// The backup at one speed, started on each hour from noon.
+pub fn at_each_hour(other: [Megabits], backup: Backup, speed: Speed) -> List<Candidate> {
+  require other.size > 0
+
+  List.filled_by(24, hour => {
+    schedule = Schedule { start: start_after_noon(hour * 60), speed }
+    Candidate { schedule, billed: billed_with(other, backup.rescheduled(schedule)) }
+  })
+}
+
+// The lowest billed reading is also the lowest bill, under any offer. A tie goes to the faster
+// backup, and then to the start that's nearest to the present one.
+pub fn best(candidates: [Candidate], present: Schedule) -> Candidate? {
+  claim (result is none) == candidates.is_empty()
+  claim if result is some(chosen) {
+    candidates.has(chosen) and every other in candidates { chosen.billed <= other.billed }
+  }
+
+  lowest = try candidates.map(it => it.billed).min()
+  tied = candidates.filter(it => it.billed == lowest)
+  tied.min_by(it => (-it.schedule.speed, minutes_apart(it.schedule.start, present.start)))
+}
+
+fn minutes_apart(a: MinuteOfDay, b: MinuteOfDay) -> Int {
+  min((a - b).abs(), minutes_per_day - (a - b).abs())
+}
+
 // Start times are shown from noon to noon, which keeps a night in one piece.
 pub fn minutes_after_noon(start: MinuteOfDay) -> MinuteOfDay { (start + noon) % minutes_per_day }
 

@@ -20,3 +20,15 @@ test "speeds run from the fastest possible down to one that takes all day" {
 test "a start time comes back from its place after noon" (start: MinuteOfDay) {
   expect start_after_noon(minutes_after_noon(start)) == start
 }
+
+fn candidate(start: MinuteOfDay, speed: Speed, billed: Megabits) -> Candidate {
+  Candidate { schedule: Schedule { start, speed }, billed }
+}
+
+test "the best is the lowest, then the fastest, then the nearest, even across midnight" {
+  candidates = [
+    candidate(1380, 900, 6), candidate(1380, 100, 5), candidate(1200, 200, 5),
+    candidate(60, 200, 5),
+  ]
+  expect best(candidates, Schedule { start: 1380, speed: 900 }) == candidate(60, 200, 5)
+}

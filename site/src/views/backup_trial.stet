@@ -7,6 +7,7 @@ import ../rules/units { Megabits, megabits_per_gigabyte }
 import ../state
 import ../trial
 import ../words
+import ./schedule_map { ScheduleMap }
 
 pub view BackupTrial() {
   <section class="panel" id="trial" tabindex="-1">
@@ -25,6 +26,7 @@ pub view BackupTrial() {
         <Outcome title="Trial" backup={trial.backup} billed={trial.billed}/>
       </div>
       <Decision/>
+      <ScheduleMap/>
     }
   </section>
 }

@@ -1,0 +1,106 @@
+// A heat map of the bill, with start times across and speeds down. The sliders reach the same
+// schedules from the keyboard, so its hundreds of cells stay out of the tab order.
+import icons { Icon }
+import ../rules/offer { lowest_cost }
+import ../rules/reschedule { Candidate, start_after_noon }
+import ../rules/units { Megabits, seconds_per_reading }
+import ../state
+import ../trial
+import ../words
+
+pub view ScheduleMap() {
+  live now = amount(state.billed.height)
+  live amounts = trial.survey.flat_map(row => row.map(it => amount(it.billed)))
+  live lowest = @amounts.min() else @now
+  live highest = @amounts.max() else @now
+
+  <div class="heading">
+    <hgroup>
+      <h3>
+        if state.offers.is_empty() {
+          "The billed Mbps on each schedule"
+        } else {
+          "The cheapest bill on each schedule, in euros"
+        }
+      </h3>
+      <p>"Green is less than now, and red is more. Pick a square to try it."</p>
+    </hgroup>
+    <Suggestion/>
+  </div>
+  <div class="map" role="group" aria-label="Schedules" aria-busy={trial.is_surveying}>
+    for i, row in trial.survey key i {
+      <RowLabel first={row[0]}/>
+      for hour, candidate in row key hour {
+        <Square
+          candidate={candidate}
+          shade={shade(amount(candidate.billed), @now, @lowest, @highest)}
+        />
+      }
+    }
+    <span></span>
+    for hour in 0..24 by 4 {
+      <span class="hour">{words.clock(start_after_noon(hour * 60))}</span>
+    }
+  </div>
+}
+
+view Suggestion() {
+  if trial.suggestion is some(best) {
+    if amount(best.billed) < amount(state.billed.height) {
+      <button on.click={trial.attempt(best.schedule)}>
+        <Icon name={icons.star}/>"Try the best"
+      </button>
+    } else {
+      <p class="badge success">"None of these beats your schedule"</p>
+    }
+  }
+}
+
+view RowLabel(first: Candidate) {
+  minutes = state.traffic.backup.rescheduled(first.schedule).minutes()
+
+  <span class="speed">
+    <strong>{words.duration(minutes)}</strong>
+    <span>"{first.schedule.speed.with_commas()} Mbps"</span>
+  </span>
+}
+
+view Square(candidate: Candidate, shade: Int) {
+  live schedule = candidate.schedule
+  live label = "{words.clock(@schedule.start)} at {@schedule.speed.with_commas()} Mbps: {exactly(candidate.billed)}"
+
+  <button
+    class="plain square"
+    class.dearer={shade > 0}
+    style.--depth="{shade.abs()}%"
+    tabindex="-1"
+    aria-label={@label}
+    data-tip={@label}
+    aria-pressed={@schedule == trial.schedule}
+    on.click={trial.attempt(@schedule)}
+  >
+    <span>{briefly(candidate.billed)}</span>
+  </button>
+}
+
+// What the squares compare: cents, or the billed reading until there are prices.
+fn amount(billed: Megabits) -> Int { lowest_cost(state.offers, billed) else billed }
+
+fn exactly(billed: Megabits) -> Text {
+  lowest_cost(state.offers, billed).map(cost => words.euros(cost)) else words.rate(billed)
+}
+
+fn briefly(billed: Megabits) -> Text {
+  unit = if state.offers.is_empty() { seconds_per_reading } else { 100 }
+  whole = (amount(billed) + unit / 2) / unit
+  if whole < 10_000 { "{whole}" } else { "{(whole + 500) / 1000}k" }
+}
+
+// From -100 for the lowest to 100 for the highest. Any change at all is deep enough to see.
+fn shade(value: Int, now: Int, lowest: Int, highest: Int) -> Int {
+  if value < now { return -15 - 85 * (now - value) / (now - lowest) }
+  if value > now { return 15 + 85 * (value - now) / (highest - now) }
+  0
+}
+
+expect [100, 399, 400, 401, 900].map(it => shade(it, 400, 100, 900)) == [-100, -15, 0, 15, 100]

@@ -1,0 +1,53 @@
+import test_tabs { css, wait }
+import ../helpers { april, enter, open_plan }
+import ../rules/plan { Plan }
+
+with test_tabs
+
+test "each square has the bill for its speed, and picking one tries it" {
+  tab = open_plan(april())
+  wait(1s)
+  expect tab.texts(css(".speed strong"))
+    == ["2 h", "3 h", "4 h", "5 h 59 min", "8 h", "11 h 57 min", "23 h 32 min"]
+
+  // The daily traffic is flat, so the start doesn't matter, and 100 Mbps plus the speed is billed.
+  expected =
+    ["400", "267", "200", "200", "200", "200", "168"].flat_map(it => List<Text>.filled(24, it))
+  expect tab.texts(css(".square")) == expected
+  expect tab.count(css(".dearer")) == 0
+  tab.click("03:00 at 267 Mbps: €267.00")
+  expect tab.texts(css(".sliders strong")) == ["03:00", "267 Mbps"]
+  expect tab.texts(css(".square[aria-pressed=true]")) == ["267"]
+}
+
+test "the best schedule is offered until it's adopted" {
+  tab = open_plan(april())
+  wait(1s)
+  tab.click("Try the best")
+  expect tab.texts(css(".sliders strong")) == ["22:00", "34 Mbps"]
+  tab.click("Adopt this schedule")
+  wait(1s)
+  expect tab.texts(css(".total")) == ["€168.00"]
+  expect tab.is_visible("None of these beats your schedule")
+  expect tab.count(css(".dearer")) == 6 * 24
+}
+
+test "a faster link makes a backup short enough to be free" {
+  tab = open_plan(april())
+  enter(tab, "Fastest possible", "2000")
+  enter(tab, "Fastest possible", "800")
+  wait(1s)
+  tab.click("Try the best")
+  expect tab.texts(css(".sliders strong")) == ["22:00", "800 Mbps"]
+  expect tab.texts(css(".outcome strong")) == ["€400.00", "€100.00"]
+}
+
+test "the map follows the traffic, and shows rates when there are no offers" {
+  tab = open_plan(Plan { ..april(), offers: [] })
+  wait(1s)
+  expect tab.is_visible("14:00 at 400 Mbps: 500 Mbps")
+  for label in ["Weekday peak", "Weekend peak"] { enter(tab, label, "140") }
+  wait(1s)
+  expect tab.is_visible("14:00 at 400 Mbps: 540 Mbps")
+    and tab.is_visible("02:00 at 400 Mbps: 500 Mbps")
+}
