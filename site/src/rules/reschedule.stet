@@ -1,10 +1,12 @@
 // What the month would be billed if the backup ran on another schedule.
+import time { YearMonth }
 import ./backup { Backup, Schedule, Speed }
 import ./percentile { billed_height }
 import ./traffic { Reading }
-import ./units { Megabits, MinuteOfDay, minutes_per_day, readings_per_day }
+import ./units { Megabits, MinuteOfDay, minutes_per_day, minutes_per_reading, readings_per_day }
 
 const noon = 720
+const tuesday = 2
 
 // How long the backup might take, in minutes. Seventy is the longest that's thrown away every
 // night, since five percent of a day is 72 minutes.
@@ -20,6 +22,18 @@ pub fn billed_with(other: [Megabits], backup: Backup) -> Megabits {
 
   day = backup.by_reading()
   billed_height(List.filled_by(other.size, at => other[at] + day[at % readings_per_day]))
+}
+
+// The same readings, with `backup` in place of the one that they had.
+pub fn with_backup(readings: [Reading], backup: Backup) -> List<Reading> {
+  day = backup.by_reading()
+  readings.map(it => Reading(it.at, it.daily, day[it.at % readings_per_day], it.spikes))
+}
+
+// The reading at noon on the month's first Tuesday, where an ordinary night's chart can begin.
+pub fn first_weeknight(month: YearMonth) -> Int {
+  days_before = (tuesday - month.first_day().weekday()).floor_mod(7)
+  days_before * readings_per_day + noon / minutes_per_reading
 }
 
 // The speeds that are worth trying, fastest first. The top speed is always the first.

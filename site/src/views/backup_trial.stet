@@ -7,6 +7,7 @@ import ../rules/units { Megabits, megabits_per_gigabyte }
 import ../state
 import ../trial
 import ../words
+import ./night_chart { NightChart }
 import ./schedule_map { ScheduleMap }
 
 pub view BackupTrial() {
@@ -20,6 +21,7 @@ pub view BackupTrial() {
     if state.traffic.backup.gigabytes == 0 {
       <p class="note">"Give the nightly backup a size, and you can try other schedules for it."</p>
     } else {
+      <NightChart/>
       <Sliders/>
       <div class="outcomes">
         <Outcome title="Now" backup={state.traffic.backup} billed={state.billed.height}/>

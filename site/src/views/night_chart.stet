@@ -1,0 +1,71 @@
+// One night of the month with the backup on its trial schedule, which can be dragged along.
+import ../drawing { Axis, Tick, column_at, drawing_height, percent_of, skyline }
+import ../rules/backup { Schedule }
+import ../rules/reschedule { first_weeknight, start_after_noon, with_backup }
+import ../rules/units {
+  minutes_per_day, minutes_per_reading, readings_per_day, seconds_per_reading,
+}
+import ../state
+import ../trial
+import ../words
+import ./plot { Level, Plot, Stack }
+
+pub view NightChart() {
+  // While the backup is being dragged, this is the schedule to go back to if the drag is cut off.
+  var before_drag: Schedule? = none
+
+  live first = first_weeknight(state.month)
+  live now = state.ranked.by_time[@first..@first + readings_per_day].map(it => it)
+  live tried = with_backup(@now, trial.backup)
+  live tallest = (@now + @tried).map(it => it.height).max() else 0
+  live axis = Axis(max(@tallest, max(state.billed.height, trial.billed)), seconds_per_reading)
+
+  // The middle of the run goes under the pointer.
+  fn move_to(event: PointerEvent) {
+    half_run = min(trial.backup.minutes(), minutes_per_day) / minutes_per_reading / 2
+    reading = column_at(event.x / event.width, readings_per_day) - half_run
+    trial.attempt(Schedule {
+      ..trial.schedule,
+      start: start_after_noon(reading * minutes_per_reading),
+    })
+  }
+
+  <Plot
+    id="night"
+    class="draggable"
+    role="img"
+    aria-label="One night's traffic, with the backup on its trial schedule"
+    across={hour_ticks()}
+    up={@axis.ticks()}
+    on.pointerdown={
+      if event.button != 0 { return }
+      @before_drag = trial.schedule
+      move_to(event)
+    }
+    on.pointermove={if @before_drag is not none { move_to(event) }}
+    on.pointerup={@before_drag = none}
+    on.pointercancel={if @before_drag.take() is some(schedule) { trial.attempt(schedule) }}
+  >
+    <Stack columns={@tried} axis={@axis}/>
+    if trial.is_different {
+      <svg viewBox="0 0 {readings_per_day} {drawing_height}" preserveAspectRatio="none">
+        <path class="outline" d={skyline(@now.map(it => it.height), @axis)}/>
+      </svg>
+      <Level class="before" percent={@axis.percent(state.billed.height)}/>
+    }
+    <Level class="billed" percent={@axis.percent(trial.billed)}/>
+  </Plot>
+  <ul class="legend">
+    <li>"Mbps from {words.moment(state.month, @first)}"</li>
+    <li class="backup">"Backup, which you can drag"</li>
+    <li class="line billed">"Billed"</li>
+    if trial.is_different { <li class="line before">"As it is now"</li> }
+  </ul>
+}
+
+fn hour_ticks() -> List<Tick> {
+  [0, 4, 8, 12, 16, 20].map(hour => Tick {
+    at: percent_of(hour, 24),
+    label: words.clock(start_after_noon(hour * 60)),
+  })
+}

@@ -1,0 +1,36 @@
+import test_tabs { css }
+import ../helpers { april, open_plan, tenths, top_of }
+
+with test_tabs
+
+test "the night shows the trial, with the present schedule behind it" {
+  tab = open_plan(april())
+  expect tab.is_visible("Mbps from Tue 6 Apr, 12:00") and tab.count(css("#night .outline")) == 0
+  tab.type("Trial start", "780")
+  tab.type("Trial speed", "200")
+
+  // The axis runs to 500 Mbps. The trial is from 01:00 to 05:00, in place of 22:00 to midnight.
+  expect top_of(tab, "#night .backup") == "M0 1000H0V800H156V400H204V800H288V1000"
+  expect top_of(tab, "#night .outline") == "M0 1000H0V800H120V0H144V800H288V1000"
+  expect tenths(tab, "#night .billed", "bottom") == 600
+  expect tenths(tab, "#night .before", "bottom") == 1000
+}
+
+test "dragging moves the backup until the button is let go" {
+  tab = open_plan(april())
+  reading = tab.bounding_box(css("#night")).width / 288.0
+  tab.point_at(css("#night"), 132.5 * reading, 50.0)
+  tab.pointer_down()
+  tab.point_at(css("#night"), 180.5 * reading, 50.0)
+  tab.pointer_up()
+  tab.point_at(css("#night"), 20.5 * reading, 50.0)
+  expect tab.texts(css(".sliders strong")) == ["02:00", "400 Mbps"]
+}
+
+test "a touch that turns into a scroll leaves the backup where it was" {
+  tab = open_plan(april())
+  tab.finger_down(css("#night"), 20.0, 50.0)
+  expect tab.is_enabled("Reset the trial")
+  tab.cancel_touch()
+  expect tab.texts(css(".sliders strong")) == ["22:00", "400 Mbps"]
+}
