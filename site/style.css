@@ -87,6 +87,7 @@ body {
   background: var(--swatch);
 }
 
+.legend .caption::before { display: none }
 .legend .free::before { outline: 1px solid var(--border) }
 .legend .line::before { width: 1.2rem; height: 0; border-top: var(--line); border-radius: 0 }
 

@@ -1,7 +1,7 @@
 // The geometry of the charts. A drawing is 1,000 units tall, and is stretched to fit its box.
 import ./rules/traffic { Reading }
 
-pub const drawing_height = 1000
+pub const drawing_size = 1000
 
 // A label on an axis. `at` is a percentage of the axis's length.
 pub data Tick { at: F64, label: Text }
@@ -25,10 +25,14 @@ fn round_step(least: Int) -> Int {
 
 pub fn Axis.percent(self, value: Int) -> F64 { percent_of(value, @top) }
 
-// In a drawing, y counts down from the top.
-pub fn Axis.y(self, value: Int) -> Int {
-  drawing_height - (value * drawing_height + @top / 2) / @top
+// An offer's line can climb far above the chart, so this multiplies in floats, which can't
+// overflow.
+pub fn Axis.x(self, value: Int) -> Int {
+  (F64(value) * F64(drawing_size) / F64(@top)).round().to_int_clamped(0, 1_000_000_000)
 }
+
+// In a drawing, y counts down from the top.
+pub fn Axis.y(self, value: Int) -> Int { drawing_size - @x(value) }
 
 pub fn Axis.ticks(self, prefix: Str = "") -> List<Tick> {
   List.filled_by(@top / @step + 1, at => Tick {
@@ -50,14 +54,14 @@ pub fn tallest_in_columns(readings: [Reading], per_column: Int) -> List<Reading>
 
 // An SVG path round columns that are each one unit wide.
 pub fn skyline(heights: [Int], axis: Axis) -> Text {
-  var path = "M0 {drawing_height}", level = drawing_height
+  var path = "M0 {drawing_size}", level = drawing_size
   for x, height in heights {
     y = axis.y(height)
     if y != level { path.add("H{x}V{y}") }
     level = y
   }
 
-  "{path}H{heights.size}V{drawing_height}"
+  "{path}H{heights.size}V{drawing_size}"
 }
 
 // The middle of one among `count` equal columns, as a percentage of their width.

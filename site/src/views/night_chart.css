@@ -1,6 +1,5 @@
 .draggable { cursor: ew-resize }
 .before { --line: 2px dotted var(--muted-foreground) }
-.legend li:first-child::before { display: none }
 
 .outline {
   fill: none;

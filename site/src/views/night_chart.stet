@@ -1,5 +1,5 @@
 // One night of the month with the backup on its trial schedule, which can be dragged along.
-import ../drawing { Axis, Tick, column_at, drawing_height, percent_of, skyline }
+import ../drawing { Axis, Tick, column_at, drawing_size, percent_of, skyline }
 import ../rules/backup { Schedule }
 import ../rules/reschedule { first_weeknight, start_after_noon, with_backup }
 import ../rules/units {
@@ -48,7 +48,7 @@ pub view NightChart() {
   >
     <Stack columns={@tried} axis={@axis}/>
     if trial.is_different {
-      <svg viewBox="0 0 {readings_per_day} {drawing_height}" preserveAspectRatio="none">
+      <svg viewBox="0 0 {readings_per_day} {drawing_size}" preserveAspectRatio="none">
         <path class="outline" d={skyline(@now.map(it => it.height), @axis)}/>
       </svg>
       <Level class="before" percent={@axis.percent(state.billed.height)}/>
@@ -56,7 +56,7 @@ pub view NightChart() {
     <Level class="billed" percent={@axis.percent(trial.billed)}/>
   </Plot>
   <ul class="legend">
-    <li>"Mbps from {words.moment(state.month, @first)}"</li>
+    <li class="caption">"Mbps from {words.moment(state.month, @first)}"</li>
     <li class="backup">"Backup, which you can drag"</li>
     <li class="line billed">"Billed"</li>
     if trial.is_different { <li class="line before">"As it is now"</li> }

@@ -7,6 +7,7 @@ import ../rules/plan { max_offers }
 import ../state
 import ../words
 import ./controls { IconButton }
+import ./cost_chart { CostChart }
 import ./offer_editor { OfferEditor }
 
 // `at` is the offer's position in the plan.
@@ -49,6 +50,7 @@ pub view Offers() {
         if state.offers.get(row.at) is some(offer) { <Cell offer={offer} row={row} field={field}/> }
       }
     </data_table.Table>
+    if state.chosen is some(offer) { <CostChart chosen={offer}/> }
     if @editing is some(original) {
       <OfferEditor original={original} on.close={@editing = none}/>
     }

@@ -45,3 +45,4 @@
 }
 
 .marker.flipped span { left: auto; right: 9px }
+.marker.below span { bottom: auto; top: 9px }

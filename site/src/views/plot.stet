@@ -1,6 +1,6 @@
 // The parts that the charts share. Shapes are in a stretched SVG, and words and dots are HTML on
 // top of it, so that they keep their proportions at any width.
-import ../drawing { Axis, Tick, drawing_height, skyline }
+import ../drawing { Axis, Tick, drawing_size, skyline }
 import ../rules/traffic { Reading }
 
 pub view Plot(across: List<Tick>, up: List<Tick>, children: view(), ...div) {
@@ -25,7 +25,7 @@ pub view Stack(columns: List<Reading>, axis: Axis) {
   live with_backup = skyline(columns.map(it => it.daily + it.backup), axis)
   live with_spikes = skyline(columns.map(it => it.height), axis)
 
-  <svg viewBox="0 0 {columns.size} {drawing_height}" preserveAspectRatio="none" aria-hidden="true">
+  <svg viewBox="0 0 {columns.size} {drawing_size}" preserveAspectRatio="none" aria-hidden="true">
     <path class="daily" d={@daily}/>
     <path class="backup" fill-rule="evenodd" d="{@with_backup} {@daily}"/>
     <path class="spikes" fill-rule="evenodd" d="{@with_spikes} {@with_backup}"/>
@@ -37,8 +37,14 @@ pub view Level(percent: F64, ...div) {
   if percent <= 100.0 { <div class="level" style.bottom="{percent}%" ...></div> }
 }
 
-pub view Marker(across: F64, up: F64, label: Str) {
-  <div class="marker" class.flipped={across > 60.0} style.left="{across}%" style.bottom="{up}%">
+pub view Marker(across: F64, up: F64, label: Str, is_below: Bool = false) {
+  <div
+    class="marker"
+    class.flipped={across > 55.0}
+    class.below={is_below or up > 90.0}
+    style.left="{across}%"
+    style.bottom="{up}%"
+  >
     <span>{label}</span>
   </div>
 }

@@ -1,0 +1,52 @@
+// Each offer's bill as the billed reading grows, since a commitment is made before the month is
+// known.
+import ../drawing { Axis, drawing_size }
+import ../rules/offer { Leeway, Offer }
+import ../rules/units { Megabits, reading_at, seconds_per_reading }
+import ../state
+import ../words
+import ./plot { Marker, Plot }
+
+pub view CostChart(chosen: Offer) {
+  live billed = state.billed.height
+  live across = Axis(max(2 * @billed, reading_at(chosen.commitment)), seconds_per_reading)
+  live up = Axis(chosen.cost(@across.top), 100)
+
+  <p class="leeway">{describe(chosen.leeway(state.offers, @billed))}</p>
+  <Plot
+    id="costs"
+    role="img"
+    aria-label="Each offer's bill against the billed reading"
+    across={@across.ticks()}
+    up={@up.ticks(prefix: "€")}
+  >
+    <svg viewBox="0 0 {drawing_size} {drawing_size}" preserveAspectRatio="none">
+      for at, offer in state.offers key at {
+        <polyline class="other" points={corners(offer, @across, @up)}/>
+      }
+      <polyline class="chosen" points={corners(chosen, @across, @up)}/>
+    </svg>
+    <Marker
+      is_below={true}
+      across={@across.percent(@billed)}
+      up={@up.percent(chosen.cost(@billed))}
+      label="This month: {words.euros(chosen.cost(@billed))}"
+    />
+  </Plot>
+  <ul class="legend">
+    <li class="caption">"The bill for each billed reading, in Mbps"</li>
+    <li class="line chosen">"{chosen.supplier}, {chosen.commitment.with_commas()} Mbps"</li>
+    if state.offers.size > 1 { <li class="line other">"The other offers"</li> }
+  </ul>
+}
+
+// A bill is flat up to the commitment, and then climbs in a straight line.
+fn corners(offer: Offer, across: Axis, up: Axis) -> Text {
+  bend = min(reading_at(offer.commitment), across.top)
+  [0, bend, across.top].map(billed => "{across.x(billed)},{up.y(offer.cost(billed))}").join(" ")
+}
+
+fn describe(leeway: Leeway) -> Text {
+  above = if leeway.up == 100 { "at least twice it" } else { "{leeway.up}% above it" }
+  "The cheapest offer holds from {leeway.down}% below the billed reading to {above}."
+}
