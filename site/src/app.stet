@@ -1,5 +1,8 @@
+import router
+import widgets/dialog
 import widgets/toasts
 import widgets/tooltips
+import ./sharing
 import ./views/backup_trial { BackupTrial }
 import ./views/free_bursts { FreeBursts }
 import ./views/month_charts { MonthCharts }
@@ -10,6 +13,14 @@ import ./views/top_bar { TopBar }
 import ./views/traffic_form { BackupForm, DailyForm }
 
 view Page() {
+  live fragment = router.fragment()
+
+  task follow_links {
+    restart on @fragment
+
+    await sharing.open_link(@fragment)
+  }
+
   <div class="page">
     <TopBar/>
     <main>
@@ -28,6 +39,7 @@ view Page() {
         <BackupTrial/>
       </div>
     </main>
+    <dialog.ConfirmDialog/>
     <toasts.ToastList/>
     <tooltips.Tooltips/>
   </div>

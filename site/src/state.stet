@@ -19,8 +19,10 @@ live store = storage.slot("plan", example(@this_month), on.outside_change: @hist
 pub live can_undo = @history.can_undo()
 pub live can_redo = @history.can_redo()
 
-pub live traffic = @store.value.traffic
-pub live offers = @store.value.offers
+pub live is_example = @plan == example(@this_month)
+pub live plan = @store.value
+pub live traffic = @plan.traffic
+pub live offers = @plan.offers
 pub live month = @traffic.month
 pub live ranked = Ranking(@traffic.readings())
 pub live billed = @ranked.billed()
@@ -44,10 +46,9 @@ pub fn redo() {
   if @history.redo(edit restored) { @store.set(restored) }
 }
 
-pub fn load_example() {
-  fresh = example(@this_month)
-  change(it => it = copy fresh)
-}
+pub fn load(other: Plan) { change(it => it = copy other) }
+
+pub fn load_example() { load(example(@this_month)) }
 
 pub fn change_daily(make_change: pure fn(edit Daily)) {
   change(it => make_change(edit it.traffic.daily))

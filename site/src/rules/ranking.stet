@@ -37,6 +37,13 @@ pub fn Ranking.rank_of(self, reading: Reading) -> Int {
   1 + (position else panic("the reading is from another month"))
 }
 
+pub type Standing = thrown_away | billed | covered
+
+pub fn Ranking.standing_of(self, rank: Int) -> Standing {
+  discarded = discard_count(@by_height.size)
+  if rank <= discarded { :thrown_away } else if rank == discarded + 1 { :billed } else { :covered }
+}
+
 // Only the readings before `at` can be taller than it, and all of those are at least as tall.
 proof fn ranks_by_position(sorted: [Reading], at: Int) {
   require 0 <= at < sorted.size

@@ -91,19 +91,16 @@ view HeightOrder() {
 
 view Readout(reading: Reading) {
   live rank = state.ranked.rank_of(reading)
-  live discarded = state.ranked.discarded().size
 
   <p class="readout" role="status">
     <span>{words.moment(state.month, reading.at)}</span>
     <span class="sum"><strong>{words.rate(reading.height)}</strong>" = {parts_of(reading)}"</span>
     <span>
       "No. {@rank.with_commas()}, "
-      if @rank <= @discarded {
-        "thrown away"
-      } else if @rank == @discarded + 1 {
-        "the billed reading"
-      } else {
-        "covered by the bill"
+      match state.ranked.standing_of(@rank) {
+        :thrown_away => "thrown away"
+        :billed => "the billed reading"
+        :covered => "covered by the bill"
       }
     </span>
   </p>

@@ -1,6 +1,7 @@
 import icons { Icon }
 import widgets/menus
 import widgets/toasts
+import ../sharing
 import ../state
 import ../words
 import ./controls { IconButton }
@@ -31,6 +32,12 @@ pub view TopBar() {
       />
       <menus.Menu class="ghost icon" aria-label="More">
         view label() { <Icon name={icons.ellipsis}/> }
+        <menus.MenuItem on.click={sharing.copy_link()}>
+          "Copy a link to these numbers"
+        </menus.MenuItem>
+        <menus.MenuItem on.click={sharing.download_readings()}>
+          "Download the readings as CSV"
+        </menus.MenuItem>
         <menus.MenuItem on.click={start_again()}>"Start again from the example"</menus.MenuItem>
       </menus.Menu>
     </div>

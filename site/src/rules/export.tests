@@ -1,0 +1,11 @@
+import ../helpers { april }
+
+test "a link gives back the plan that went into it" (plan: Plan) {
+  expect plan_in(fragment_for(plan)) == plan
+}
+
+test "a link that's cut short, or breaks a limit, isn't read" {
+  expect plan_in(fragment_for(april()).first_bytes(200)) is none
+  stalled = json.encode(april()).replace(`"speed":400`, `"speed":0`)
+  expect plan_in("plan={codec.base64_url(stalled)}") is none
+}

@@ -1,0 +1,45 @@
+// Takes a plan out of the browser, as a link or as a file of its readings, and opens such a link.
+import browser
+import router
+import widgets/dialog
+import widgets/toasts
+import ./rules/export { fragment_for, link_prefix, plan_in, readings_csv }
+import ./state
+
+pub action copy_link() {
+  skip if running
+
+  link = "{window.location.origin}{window.location.pathname}#{fragment_for(state.plan)}"
+  if await Clipboard.write(link) {
+    toasts.show("The link is copied. It holds your traffic and your prices.", kind: :success)
+  } else {
+    toasts.show("This browser wouldn't copy the link.", kind: :error)
+  }
+}
+
+pub fn download_readings() {
+  Files.download(File([readings_csv(state.month, state.ranked)], "readings-{state.month}.csv"))
+}
+
+// A link never replaces numbers that were saved here without asking.
+pub fn open_link(fragment: Str) {
+  if not fragment.starts_with(link_prefix) { return }
+  if plan_in(fragment) is some(shared) {
+    if state.is_example or shared == state.plan or await may_replace() { state.load(shared) }
+  } else {
+    toasts.show("That link is damaged, so your own numbers are shown.", kind: :error, duration: 0s)
+  }
+
+  router.replace("/")
+}
+
+fn may_replace() -> Bool {
+  // A question is declined when the address changes, so let the link's own arrival pass first.
+  _ = await Window.next_frame()
+  await dialog.confirm(
+    "Open the shared numbers?",
+    detail: "They replace the ones that are saved here. Undo brings yours back until you leave the page.",
+    accept: "Open them",
+    decline: "Keep mine",
+  )
+}

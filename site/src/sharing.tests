@@ -1,0 +1,53 @@
+import test_tabs { css, open_tab }
+import ./helpers { april, enter, open_plan }
+import ./rules/export { fragment_for }
+
+with test_tabs
+
+test "a copied link opens the same bill in another browser" {
+  mine = open_plan(april())
+  mine.click("More")
+  mine.click("Copy a link to these numbers")
+  link = mine.copied() else panic("nothing was copied")
+  theirs = open_tab("/#{link.cut('#').1 else ""}", browser: "phone")
+  expect theirs.texts(css(".total")) == ["€400.00"]
+
+  // The link is used up, so a reload doesn't put its numbers back.
+  enter(theirs, "Speed", "100")
+  theirs.reload()
+  expect theirs.address() == "/" and theirs.texts(css(".total")) == ["€200.00"]
+}
+
+test "a link asks before it replaces saved numbers" {
+  tab = open_plan(april())
+  enter(tab, "Speed", "100")
+  tab.visit("/#{fragment_for(april())}")
+  tab.click("Keep mine")
+  expect tab.value("Speed") == "100"
+  tab.visit("/#{fragment_for(april())}")
+  tab.click("Open them")
+  expect tab.value("Speed") == "400"
+  tab.click("Undo")
+  expect tab.value("Speed") == "100"
+}
+
+test "a damaged link says so, and changes nothing" {
+  tab = open_plan(april())
+  tab.visit("/#plan=abc")
+  expect tab.is_visible("That link is damaged, so your own numbers are shown.")
+  expect tab.texts(css(".total")) == ["€400.00"]
+}
+
+test "the download has every reading in time order, and one that's billed" {
+  tab = open_plan(april())
+  tab.click("More")
+  tab.click("Download the readings as CSV")
+  [file] = tab.downloads() else panic("there should be one file")
+  text = file.text()
+  lines = text.lines()
+  expect file.name == "readings-2027-04.csv" and lines.size == 8641
+  expect lines[1] == "2027-04-01T00:00:00.000Z,30000,0,0,30000,727,covered"
+  expect lines.count(line => line.ends_with("thrown_away")) == 432
+  expect lines.filter(line => line.ends_with("billed"))
+    == ["2027-04-18T23:30:00.000Z,30000,120000,0,150000,433,billed"]
+}
