@@ -51,3 +51,15 @@ test "the map follows the traffic, and shows rates when there are no offers" {
   expect tab.is_visible("14:00 at 400 Mbps: 540 Mbps")
     and tab.is_visible("02:00 at 400 Mbps: 500 Mbps")
 }
+
+test "the summary points to a saving, for as long as there is one" {
+  tab = open_plan(april())
+  wait(1s)
+  expect tab.texts(css(".saving p"))
+    == ["Run the backup at 34 Mbps from 22:00, and save €232.00 a month."]
+  tab.click("Show me")
+  tab.click("Adopt this schedule")
+  wait(1s)
+  expect tab.texts(css(".saving p"))
+    == ["None of the other backup schedules that were tried is cheaper."]
+}

@@ -30,3 +30,19 @@ p { margin: 0 }
 
 dt, dd { margin: 0; color: var(--soft); font-size: 0.8rem; font-weight: 400 }
 .figure { color: inherit; font-size: 1.15rem; font-weight: 650 }
+
+.saving {
+  display: flex;
+  align-items: center;
+  gap: 0.6rem;
+  min-height: 3rem;
+  padding: 0.5rem var(--card-padding);
+  border-radius: 0 0 var(--card-radius) var(--card-radius);
+  background: #00000033;
+  font-size: 0.925rem;
+}
+
+.saving > :global(svg) { flex: none; width: 1.1rem; color: #ffc861 }
+.saving p { flex: 1 }
+.saving strong { color: #ffc861 }
+.saving button { flex: none; background: #ffc861; color: #2b1d00 }

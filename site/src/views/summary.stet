@@ -1,6 +1,10 @@
 // The answer: what to commit to, what it costs, and the figures that it rests on.
+import icons { Icon }
+import ../rules/backup { Schedule }
+import ../rules/offer { lowest_cost }
 import ../rules/units { minutes_per_reading }
 import ../state
+import ../trial
 import ../words
 
 pub view Summary() {
@@ -26,6 +30,7 @@ pub view Summary() {
         <dd>{words.moment(state.month, @tallest.at)}</dd>
       </div>
     </dl>
+    <Saving/>
   </section>
 }
 
@@ -39,6 +44,34 @@ view Advice() {
       <p class="total">{words.euros(offer.cost(state.billed.height))}</p>
     } else {
       <h2>"Add a supplier's offer to see the bill"</h2>
+    }
+  </div>
+}
+
+// This row is always there, so that the charts below don't jump when a survey ends.
+view Saving() {
+  fn show(schedule: Schedule) {
+    trial.attempt(schedule)
+    Window.scroll_to("trial")
+  }
+
+  now = lowest_cost(state.offers, state.billed.height) else return
+  if state.traffic.backup.gigabytes == 0 { return }
+  <div class="saving">
+    <Icon name={icons.moon_star}/>
+    if trial.suggestion is some(best) and lowest_cost(state.offers, best.billed) is some(cost) {
+      if cost < now {
+        <p>
+          "Run the backup at {best.schedule.speed.with_commas()} Mbps from {words.clock(best.schedule.start)}, and save "
+          <strong>"{words.euros(now - cost)} a month"</strong>
+          "."
+        </p>
+        <button class="small" on.click={show(best.schedule)}>"Show me"</button>
+      } else {
+        <p>"None of the other backup schedules that were tried is cheaper."</p>
+      }
+    } else {
+      <p>"Trying other backup schedules…"</p>
     }
   </div>
 }
