@@ -6,7 +6,8 @@
   --font-size: 15px;
   --card-radius: 14px;
   --card-padding: clamp(0.9rem, 2.5vw, 1.4rem);
-  --axis-width: 3.1rem;
+  --paper: light-dark(#f4f5f1, #0d1210);
+  --bar-height: 5rem;
   --ink: light-dark(#14211c, #eef5f1);
   --daily: light-dark(#5f97bd, #4b85ad);
   --backup: light-dark(#f0a62b, #e0a03a);
@@ -16,7 +17,7 @@
 }
 
 body {
-  background: light-dark(#f4f5f1, #0d1210);
+  background: var(--paper);
   font-variant-numeric: tabular-nums;
 }
 
@@ -91,4 +92,4 @@ body {
 .legend .free::before { outline: 1px solid var(--border) }
 .legend .line::before { width: 1.2rem; height: 0; border-top: var(--line); border-radius: 0 }
 
-.panel > header + .data-table { margin-top: 0.8rem }
+.panel > header + .data-table { margin-top: 0.8rem; --background: var(--card) }

@@ -15,10 +15,18 @@ aside { grid-template-columns: repeat(auto-fit, minmax(16rem, 1fr)) }
   aside {
     grid-area: 1 / 1 / span 2;
     position: sticky;
-    top: 1rem;
-    max-height: calc(100dvh - 2rem);
+    top: var(--bar-height);
+    max-height: calc(100dvh - var(--bar-height) - 0.5rem);
     overflow-y: auto;
     scrollbar-width: thin;
     --card-padding: 1rem;
   }
+}
+
+footer {
+  max-width: 46rem;
+  margin: 1.5rem auto 0;
+  color: var(--muted-foreground);
+  font-size: 0.8rem;
+  text-align: center;
 }

@@ -39,8 +39,17 @@ view Page() {
         <BackupTrial/>
       </div>
     </main>
+    <Assumptions/>
     <dialog.ConfirmDialog/>
     <toasts.ToastList/>
     <tooltips.Tooltips/>
   </div>
+}
+
+view Assumptions() {
+  <footer>
+    "Times are in UTC, which is Irish winter time, so every day has 288 readings. "
+    "A gigabyte is 1,000,000,000 bytes. Prices are as you enter them, with no VAT added. "
+    "Your numbers are saved in this browser and sent nowhere. The example's suppliers are made up."
+  </footer>
 }

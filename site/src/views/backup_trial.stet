@@ -21,11 +21,15 @@ pub view BackupTrial() {
     if state.traffic.backup.gigabytes == 0 {
       <p class="note">"Give the nightly backup a size, and you can try other schedules for it."</p>
     } else {
-      <NightChart/>
-      <Sliders/>
-      <div class="outcomes">
-        <Outcome title="Now" backup={state.traffic.backup} billed={state.billed.height}/>
-        <Outcome title="Trial" backup={trial.backup} billed={trial.billed}/>
+      <div class="bench">
+        <div class="night">
+          <NightChart/>
+          <Sliders/>
+        </div>
+        <div class="outcomes">
+          <Outcome title="Now" backup={state.traffic.backup} billed={state.billed.height}/>
+          <Outcome title="Trial" backup={trial.backup} billed={trial.billed}/>
+        </div>
       </div>
       <Decision/>
       <ScheduleMap/>

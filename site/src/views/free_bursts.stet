@@ -15,8 +15,8 @@ pub view FreeBursts() {
   live rows = List.filled_by(@findings.each.size, at => row_for(at, @findings.each[at]))
   live columns = [
     column("name", "Burst"),
-    column("thrown_away", "Readings thrown away"),
-    column("lift", "Lifts the billed reading by"),
+    column("thrown_away", "Thrown away"),
+    column("lift", "Billed reading"),
     column("cost", "Cost"),
   ]
   live table = data_table.table(@rows, row => "{row.at}", @columns)
@@ -33,8 +33,8 @@ pub view FreeBursts() {
         finding = @findings.each.get(row.at) else return
         match field {
           "name" => "{row.name}"
-          "thrown_away" => "{row.thrown_away} of {finding.readings.with_commas()}"
-          "lift" => "{words.rate(row.lift)}"
+          "thrown_away" => "{row.thrown_away} of {finding.readings.with_commas()} readings"
+          "lift" => if row.lift == 0 { "No higher" } else { "{words.rate(row.lift)} higher" }
           else => <Badge finding={finding}/>
         }
       }

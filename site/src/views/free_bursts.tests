@@ -6,7 +6,13 @@ with test_tabs
 test "each burst has its count, its lift and its cost" {
   tab = open_plan(april())
   expect tab.texts(css("#bursts td")) == [
-    "Nightly backup", "426 of 720", "400 Mbps", "Adds €300.00", "Sale", "12 of 12", "0 Mbps",
+    "Nightly backup",
+    "426 of 720 readings",
+    "400 Mbps higher",
+    "Adds €300.00",
+    "Sale",
+    "12 of 12 readings",
+    "No higher",
     "Free",
   ]
   expect tab.texts(css("#bursts .note"))
@@ -24,7 +30,8 @@ test "a backup of an hour is free, until it and the sale need too many readings"
   tab.click("Edit Sale")
   tab.type("Begins at", "12:00")
   enter(tab, "Lasts", "90")
-  expect tab.texts(css("#bursts td"))[5..] == ["18 of 18", "400 Mbps", "Adds €300.00"]
+  expect tab.texts(css("#bursts td"))[5..]
+    == ["18 of 18 readings", "400 Mbps higher", "Adds €300.00"]
   expect tab.texts(css("#bursts .note"))[1].starts_with("A burst that's all thrown away")
 }
 

@@ -15,9 +15,9 @@ var pointed: Size? = none
 pub view MonthCharts() {
   <section class="panel" aria-label="The month's readings">
     <TimeOrder key={state.month}/>
+    <Legend/>
     <Readout reading={state.ranked.by_time.get(@pointed else state.billed.at) else state.billed}/>
     <HeightOrder/>
-    <Legend/>
   </section>
 }
 
@@ -134,7 +134,7 @@ fn parts_of(reading: Reading) -> Text {
 fn day_name(day: Int) -> Text { words.date(state.month.first_day().with_day(day)) }
 
 fn day_ticks(days: Int) -> List<Tick> {
-  [4, 11, 18, 25].map(day => Tick { at: middle_of(day - 1, days), label: day_name(day) })
+  [5, 15, 25].map(day => Tick { at: middle_of(day - 1, days), label: day_name(day) })
 }
 
 fn hour_ticks() -> List<Tick> {

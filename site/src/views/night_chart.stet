@@ -46,20 +46,21 @@ pub view NightChart() {
     on.pointerup={@before_drag = none}
     on.pointercancel={if @before_drag.take() is some(schedule) { trial.attempt(schedule) }}
   >
-    <Stack columns={@tried} axis={@axis}/>
     if trial.is_different {
       <svg viewBox="0 0 {readings_per_day} {drawing_size}" preserveAspectRatio="none">
-        <path class="outline" d={skyline(@now.map(it => it.height), @axis)}/>
+        <path class="ghost-run" d={skyline(@now.map(it => it.height), @axis)}/>
       </svg>
       <Level class="before" percent={@axis.percent(state.billed.height)}/>
     }
+    <Stack columns={@tried} axis={@axis}/>
     <Level class="billed" percent={@axis.percent(trial.billed)}/>
   </Plot>
   <ul class="legend">
     <li class="caption">"Mbps from {words.moment(state.month, @first)}"</li>
-    <li class="backup">"Backup, which you can drag"</li>
+    <li class="backup">"Backup (drag it)"</li>
     <li class="line billed">"Billed"</li>
-    if trial.is_different { <li class="line before">"As it is now"</li> }
+    <li class="ghost-run">"Backup now"</li>
+    <li class="line before">"Billed now"</li>
   </ul>
 }
 

@@ -5,13 +5,13 @@ with test_tabs
 
 test "the night shows the trial, with the present schedule behind it" {
   tab = open_plan(april())
-  expect tab.is_visible("Mbps from Tue 6 Apr, 12:00") and tab.count(css("#night .outline")) == 0
+  expect tab.is_visible("Mbps from Tue 6 Apr, 12:00") and tab.count(css("#night .ghost-run")) == 0
   tab.type("Trial start", "780")
   tab.type("Trial speed", "200")
 
   // The axis runs to 500 Mbps. The trial is from 01:00 to 05:00, in place of 22:00 to midnight.
   expect top_of(tab, "#night .backup") == "M0 1000H0V800H156V400H204V800H288V1000"
-  expect top_of(tab, "#night .outline") == "M0 1000H0V800H120V0H144V800H288V1000"
+  expect top_of(tab, "#night .ghost-run") == "M0 1000H0V800H120V0H144V800H288V1000"
   expect tenths(tab, "#night .billed", "bottom") == 600
   expect tenths(tab, "#night .before", "bottom") == 1000
 }

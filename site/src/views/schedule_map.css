@@ -30,7 +30,7 @@ h3 { margin: 0; font-size: 0.95rem }
 .square {
   --tone: light-dark(#5fcf9f, #14734f);
   min-width: 0;
-  min-height: 2rem;
+  min-height: 1.75rem;
   padding: 0;
   overflow: hidden;
   border-radius: 3px;

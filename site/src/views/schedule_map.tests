@@ -56,7 +56,7 @@ test "the summary points to a saving, for as long as there is one" {
   tab = open_plan(april())
   wait(1s)
   expect tab.texts(css(".saving p"))
-    == ["Run the backup at 34 Mbps from 22:00, and save €232.00 a month."]
+    == ["Run the backup at 34 Mbps from 22:00, and the cheapest bill falls by €232.00."]
   tab.click("Show me")
   tab.click("Adopt this schedule")
   wait(1s)

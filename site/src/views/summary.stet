@@ -56,14 +56,15 @@ view Saving() {
   }
 
   now = lowest_cost(state.offers, state.billed.height) else return
+
   if state.traffic.backup.gigabytes == 0 { return }
   <div class="saving">
     <Icon name={icons.moon_star}/>
     if trial.suggestion is some(best) and lowest_cost(state.offers, best.billed) is some(cost) {
       if cost < now {
         <p>
-          "Run the backup at {best.schedule.speed.with_commas()} Mbps from {words.clock(best.schedule.start)}, and save "
-          <strong>"{words.euros(now - cost)} a month"</strong>
+          "Run the backup at {best.schedule.speed.with_commas()} Mbps from {words.clock(best.schedule.start)}, and the cheapest bill falls by "
+          <strong>"{words.euros(now - cost)}"</strong>
           "."
         </p>
         <button class="small" on.click={show(best.schedule)}>"Show me"</button>

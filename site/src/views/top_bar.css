@@ -20,3 +20,8 @@ p { margin: 0; color: var(--muted-foreground); font-size: 0.9rem }
 
 .month strong { min-width: 8rem; text-align: center }
 .tools { display: flex; margin-left: auto }
+
+/* Undo and the month stay in reach from the bottom of the page. */
+@media screen and (width >= 66rem) {
+  header { position: sticky; top: 0; z-index: 5; height: var(--bar-height); padding: 0; background: var(--paper) }
+}
