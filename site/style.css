@@ -32,6 +32,9 @@ body {
   border: 1px solid var(--border);
   border-radius: var(--card-radius);
   background: var(--card);
+
+  /* A chart's label can't wrap, and a huge number in one mustn't widen the page. */
+  overflow-x: clip;
 }
 
 .panel > header {
@@ -75,6 +78,7 @@ body {
   color: var(--muted-foreground);
   font-size: 0.8rem;
   list-style: none;
+  overflow-wrap: anywhere;
 }
 
 .legend li, .keyed { display: flex; align-items: center; gap: 0.45rem; margin: 0 }

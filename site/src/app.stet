@@ -3,6 +3,7 @@ import widgets/dialog
 import widgets/toasts
 import widgets/tooltips
 import ./sharing
+import ./state
 import ./views/backup_trial { BackupTrial }
 import ./views/free_bursts { FreeBursts }
 import ./views/month_charts { MonthCharts }
@@ -25,6 +26,11 @@ view Page() {
     <TopBar/>
     <main>
       <div class="overview">
+        if state.is_unreadable {
+          <p class="alert warning" role="alert">
+            "The numbers that were saved here can't be read, so this is the example."
+          </p>
+        }
         <Summary/>
         <MonthCharts/>
       </div>

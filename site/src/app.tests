@@ -1,6 +1,10 @@
-import test_tabs { css, open_tab }
-import ./helpers { april, open_plan }
+import test_tabs { css, open_blank_tab, open_tab, wait }
+import ./helpers { april, enter, open_plan }
+import ./rules/backup { Backup, Schedule }
+import ./rules/daily { Daily }
+import ./rules/offer { Offer }
 import ./rules/plan { Plan }
+import ./rules/spike { Spike }
 
 with test_tabs
 
@@ -36,4 +40,84 @@ test "with no offers there's a billed reading, but no bill" {
   tab = open_plan(Plan { ..april(), offers: [] })
   expect tab.texts(css(".advice h2")) == ["Add a supplier's offer to see the bill"]
   expect tab.texts(css(".figure"))[0] == "500 Mbps"
+}
+
+// Every number is at its limit, and every list is full.
+fn largest() -> Plan {
+  var plan = april()
+  plan.traffic.daily = Daily {
+    quiet: 400_000,
+    weekday_peak: 400_000,
+    weekend_peak: 400_000,
+    busiest_at: 1439,
+    variation: 0,
+  }
+
+  plan.traffic.backup = Backup {
+    gigabytes: 100_000,
+    schedule: Schedule { start: 1439, speed: 400_000 },
+    top_speed: 400_000,
+  }
+
+  plan.traffic.spikes = List.filled(20, Spike {
+    name: "W".repeat(120),
+    day: 1,
+    start: 0,
+    minutes: 44_640,
+    rate: 400_000,
+  })
+
+  plan.offers = List.filled(20, Offer {
+    supplier: "W".repeat(120),
+    commitment: 0,
+    fee: 1_000_000.00,
+    excess_price: 1_000_000.00,
+  })
+
+  plan
+}
+
+test "the largest plan is billed to the cent" {
+  set_time_limit(120s)
+  tab = open_plan(largest())
+  wait(1s)
+  expect tab.texts(css(".total")) == ["€8,400,001,000,000.00"]
+  expect tab.count(css("#bursts tbody tr")) == 21 and tab.count(css("#costs polyline")) == 21
+  expect tab.count(css(".square")) == 11 * 24
+  enter(tab, "Varies by", "50")
+  expect tab.count(css("#costs polyline")) == 21
+}
+
+test "a month with no traffic costs the smallest fee" {
+  tab = open_plan(april())
+  for label in ["Size", "Weekday peak", "Weekend peak", "Quietest"] { enter(tab, label, "0") }
+  tab.click("Edit Sale")
+  tab.click("Remove")
+  expect tab.texts(css(".figure")) == ["0 Mbps", "432 of 8,640", "0 Mbps"]
+  expect tab.texts(css(".total")) == ["€100.00"]
+  expect tab.texts(css("#bursts .badge")) == ["No traffic"]
+}
+
+test "saved numbers that can't be read give way to the example" {
+  tab = open_blank_tab()
+  tab.store(:local, "plan", `{"traffic": 7}`)
+  tab.visit("/")
+  expect tab.value("Size") == "720"
+  expect tab.is_visible("The numbers that were saved here can't be read, so this is the example.")
+}
+
+test "the page fits a phone" {
+  set_time_limit(120s)
+  for plan in [april(), largest()] {
+    tab = open_plan(plan)
+    tab.resize(360, 740)
+    wait(1s)
+    expect not tab.overflows_horizontally(css("html"))
+    tab.close()
+  }
+}
+
+test "clicking and typing at random breaks nothing" {
+  set_time_limit(120s)
+  open_tab("/").run_random_steps(120)
 }

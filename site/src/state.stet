@@ -19,6 +19,7 @@ live store = storage.slot("plan", example(@this_month), on.outside_change: @hist
 pub live can_undo = @history.can_undo()
 pub live can_redo = @history.can_redo()
 
+pub live is_unreadable = @store.is_unreadable
 pub live is_example = @plan == example(@this_month)
 pub live plan = @store.value
 pub live traffic = @plan.traffic

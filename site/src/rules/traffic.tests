@@ -31,3 +31,42 @@ test "the part of a spike that's after the month's end is left out" {
   ])
   expect readings.sum(it => it.spikes) == 10 * 60 * 10
 }
+
+// Follows each night's run, and each spike, a minute at a time. It starts early enough to include
+// the runs that are still going when the month begins.
+fn bursts_by_minute(backup: Backup, spikes: [Spike], days: Int) -> List<Int> {
+  var minutes = List.filled(days * 1440, 0)
+  for night in -30..days {
+    var minute = night * 1440 + backup.schedule.start, unsent = backup.gigabytes * 8000
+    while unsent > 0 {
+      if 0 <= minute < minutes.size { minutes[minute] += min(unsent, backup.schedule.speed * 60) }
+      unsent -= backup.schedule.speed * 60
+      minute += 1
+    }
+  }
+
+  for spike in spikes {
+    start = (spike.day - 1) * 1440 + spike.start
+    for minute in start..min(start + spike.minutes, minutes.size) {
+      minutes[minute] += spike.rate * 60
+    }
+  }
+
+  minutes
+}
+
+test "a month matches one that's followed minute by minute" (
+  month: YearMonth,
+  size: u8,
+  schedule: Schedule,
+  first: Spike,
+  second: Spike,
+) {
+  set_time_limit(120s)
+  backup = Backup { gigabytes: size, schedule, top_speed: 1 }
+  daily = Daily { quiet: 7, weekday_peak: 7, weekend_peak: 7, busiest_at: 0, variation: 0 }
+  readings = Traffic { month, daily, backup, spikes: [first, second] }.readings()
+  minutes = bursts_by_minute(backup, [first, second], month.last_day().day)
+  expected = List.filled_by(minutes.size / 5, at => 2100 + minutes[at * 5..at * 5 + 5].sum())
+  expect readings.map(it => it.height) == expected
+}

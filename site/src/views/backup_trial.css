@@ -21,4 +21,4 @@ dt { margin: 0; color: var(--muted-foreground); font: inherit }
 dd { margin: 0; font: inherit; text-align: right; overflow-wrap: anywhere }
 
 .decision { display: flex; flex-wrap: wrap; align-items: center; gap: 0.5rem; margin-top: 0.8rem }
-.decision p { flex: 1 1 18rem; min-height: 2lh; align-content: center; margin: 0; font-weight: 550 }
+.decision p { flex: 1 1 18rem; min-height: 2lh; align-content: center; margin: 0; font-weight: 550; overflow-wrap: anywhere }
