@@ -83,7 +83,7 @@ test "the largest plan is billed to the cent" {
   wait(1s)
   expect tab.texts(css(".total")) == ["€8,400,001,000,000.00"]
   expect tab.count(css("#bursts tbody tr")) == 21 and tab.count(css("#costs polyline")) == 21
-  expect tab.count(css(".square")) == 11 * 24
+  expect tab.count(css(".square")) == 12 * 24
   enter(tab, "Varies by", "50")
   expect tab.count(css("#costs polyline")) == 21
 }

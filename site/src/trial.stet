@@ -27,7 +27,7 @@ pub live suggestion = if @is_surveying {
 live gigabytes = state.traffic.backup.gigabytes
 live speeds = speeds_to_try(state.traffic.backup)
 
-// This bills up to 312 months, so it does a row at a time and lets the page draw in between.
+// This bills up to 336 months, so it does a row at a time and lets the page draw in between.
 task keep_survey {
   restart on @other, @gigabytes, @speeds
 

@@ -9,8 +9,8 @@ const noon = 720
 const tuesday = 2
 
 // How long the backup might take, in minutes. Seventy is the longest that's thrown away every
-// night, since five percent of a day is 72 minutes.
-const run_lengths = [15, 30, 45, 70, 90, 120, 180, 240, 360, 480, 720, 1440]
+// night, since five percent of a day is 72 minutes, and sixty leaves some room for spikes.
+const run_lengths = [15, 30, 45, 60, 70, 90, 120, 180, 240, 360, 480, 720, 1440]
 
 // Everything but the backup.
 pub fn other_traffic(readings: [Reading]) -> List<Megabits> {
