@@ -87,3 +87,17 @@ test "an open day that the next month doesn't have is closed" {
   expect tab.value("Days shown") == ""
   expect top_of(tab, "#time-order .daily") == "M0 1000H0V933H672V1000"
 }
+
+test "the labels and the wash line up with the readings" {
+  tab = open_plan(april())
+  expect tenths(tab, "#time-order .thrown-away", "bottom") == 333
+  middle_day = "#time-order + .across span:nth-child(2)"
+  expect tab.texts(css(middle_day)) == ["Thu 15 Apr"] and tenths(tab, middle_day, "left") == 483
+
+  tab.type("Days shown", "Sat 10 Apr")
+  noon = "#time-order + .across span:nth-child(4)"
+  expect tab.texts(css(noon)) == ["12:00"] and tenths(tab, noon, "left") == 500
+
+  five_percent = "#height-order + .across span:first-child"
+  expect tab.texts(css(five_percent)) == ["5%"] and tenths(tab, five_percent, "left") == 50
+}

@@ -34,3 +34,9 @@ test "a touch that turns into a scroll leaves the backup where it was" {
   tab.cancel_touch()
   expect tab.texts(css(".sliders strong")) == ["22:00", "400 Mbps"]
 }
+
+test "midnight is in the middle of the night" {
+  tab = open_plan(april())
+  midnight = "#night + .across span:nth-child(4)"
+  expect tab.texts(css(midnight)) == ["00:00"] and tenths(tab, midnight, "left") == 500
+}

@@ -63,3 +63,22 @@ test "the summary points to a saving, for as long as there is one" {
   expect tab.texts(css(".saving p"))
     == ["None of the other backup schedules that were tried is cheaper."]
 }
+
+test "the columns run from noon to noon, under their labels" {
+  tab = open_plan(april())
+  wait(1s)
+  expect tab.texts(css(".hour")) == ["12:00", "16:00", "20:00", "00:00", "04:00", "08:00"]
+  expect tab.bounding_box("00:00 at 400 Mbps: €400.00").x == tab.bounding_boxes(css(".hour"))[3].x
+}
+
+test "the map follows the backup's size, even when its one speed stays the same" {
+  tab = open_plan(april())
+  enter(tab, "Fastest possible", "20")
+  wait(1s)
+
+  // At 40 hours two runs overlap for much of the day, and at 60 hours three do.
+  expect tab.texts(css(".square")) == List<Text>.filled(24, "180")
+  enter(tab, "Size", "540")
+  wait(1s)
+  expect tab.texts(css(".square")) == List<Text>.filled(24, "200")
+}
