@@ -39,16 +39,6 @@ pub proof fn less_traffic_never_bills_more(
   require less.size == more.size and every at in 0..less.size { less[at] <= more[at] }
   require comes_after(less, skipped, lower) and comes_after(more, skipped, higher)
   claim lower <= higher
-
-  if lower > higher { counts_follow(less, more, lower, higher) }
-}
-
-proof fn counts_follow(less: [Megabits], more: [Megabits], reached: Megabits, passed: Megabits) {
-  require less.size == more.size and every at in 0..less.size { less[at] <= more[at] }
-  require reached > passed
-  claim less.count(it => it >= reached) <= more.count(it => it > passed)
-
-  if less.size > 0 { counts_follow(less[1..], more[1..], reached, passed) }
 }
 
 // This is quickselect. The search for a better backup schedule bills hundreds of months, and

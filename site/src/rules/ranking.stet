@@ -27,7 +27,6 @@ pub fn Ranking.billed(self) -> Reading {
   claim @by_time.has(result)
   claim comes_after(heights, discard_count(heights.size), result.height)
 
-  proof ranks_by_position(@by_height, discard_count(@by_height.size))
   @by_height[discard_count(@by_height.size)]
 }
 
@@ -42,20 +41,4 @@ pub type Standing = thrown_away | billed | covered
 pub fn Ranking.standing_of(self, rank: Int) -> Standing {
   discarded = discard_count(@by_height.size)
   if rank <= discarded { :thrown_away } else if rank == discarded + 1 { :billed } else { :covered }
-}
-
-// Only the readings before `at` can be taller than it, and all of those are at least as tall.
-proof fn ranks_by_position(sorted: [Reading], at: Int) {
-  require 0 <= at < sorted.size
-  require every later in 0..sorted.size {
-    every earlier in 0..later { sorted[earlier].height >= sorted[later].height }
-  }
-
-  spec height = sorted[at].height
-  claim sorted.count(it => it.height > height) <= at < sorted.count(it => it.height >= height)
-
-  prove sorted[at..].count(it => it.height > height) == 0
-  prove sorted[..at + 1].count(it => it.height >= height) == at + 1
-  count_join(sorted[..at], sorted[at..], it => it.height > height)
-  count_join(sorted[..at + 1], sorted[at + 1..], it => it.height >= height)
 }
