@@ -42,8 +42,8 @@ These are proved for every input, of the functions in site/src/rules, for calls 
 - **No offer that you've entered has a lower bill than the one that's picked.** Excess is charged to
   the nearest cent, a reading within the commitment costs just the commitment's price, and a lower
   reading never costs more. (offer)
-- **The suggested schedule has the lowest billed reading of those that were tried,** and no speed
-  that's tried is above the fastest that you allow. (reschedule)
+- **The suggested schedule has the lowest billed reading of those that were tried,** and the list
+  of speeds to try has none above the fastest that you allow. (reschedule)
 
 These are only tested:
 

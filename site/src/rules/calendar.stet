@@ -15,7 +15,11 @@ pub fn day_count(month: YearMonth) -> DayCount {
   time.days_in_month(month.year, month.month)
 }
 
-pub fn reading_count(month: YearMonth) -> Size { day_count(month) * readings_per_day }
+pub fn reading_count(month: YearMonth) -> Size {
+  claim result * 5 == day_count(month) * 24 * 60
+
+  day_count(month) * readings_per_day
+}
 
 // The date on which a reading begins.
 pub fn date_of(month: YearMonth, reading: Int) -> Date {

@@ -21,6 +21,7 @@ pub fn Offer.excess_cost(self, billed: Megabits) -> Cents {
 }
 
 pub fn Offer.cost(self, billed: Megabits) -> Cents {
+  claim result == @fee.units + @excess_cost(billed)
   claim result >= @fee.units
   claim if billed <= @commitment * 300 { result == @fee.units }
 
