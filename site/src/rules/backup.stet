@@ -21,6 +21,23 @@ pub fn Backup.minutes(self) -> Int { @megabits().ceil_div(@schedule.speed * 60) 
 
 pub fn Backup.rescheduled(self, schedule: Schedule) -> Backup { Backup { ..self, schedule } }
 
+// What's sent in one minute of the day, by the latest run and by any earlier ones that are still
+// going.
+pub spec fn Backup.sent_in_minute(self, minute: Int) -> Megabits {
+  per_minute = @schedule.speed * 60
+  sent_by_runs(@gigabytes * 8000 - minutes_since(@schedule.start, minute) * per_minute, per_minute)
+}
+
+spec fn minutes_since(start: Int, minute: Int) -> Int {
+  if minute >= start { minute - start } else { minute + 1440 - start }
+}
+
+// A run goes at full speed until nothing is `unsent`. The run before it is a day further on.
+spec fn sent_by_runs(unsent: Megabits, per_minute: Megabits) -> Megabits {
+  if unsent <= 0 or per_minute <= 0 { return 0 }
+  min(unsent, per_minute) + sent_by_runs(unsent - per_minute * 1440, per_minute)
+}
+
 // What the backup adds to each reading of a day. A run that passes midnight comes round to the
 // start of the list, since that's where the previous night's run ends. A run of more than a day
 // overlaps the next, and both are counted.
@@ -28,14 +45,26 @@ pub fn Backup.by_reading(self) -> List<Megabits> {
   claim result.size == readings_per_day
   claim result.sum() == @gigabytes * megabits_per_gigabyte
   claim every sent in result { sent >= 0 }
+  claim every at, sent in result {
+    sent == [0, 1, 2, 3, 4].sum(minute => @sent_in_minute(at * 5 + minute))
+  }
 
   per_minute = @schedule.speed * 60
   whole_days = @megabits() / (per_minute * minutes_per_day)
   var day = List.filled(readings_per_day, whole_days * per_minute * minutes_per_reading)
   var unsent = @megabits() % (per_minute * minutes_per_day)
+  spec rest = unsent
   for elapsed in 0..minutes_per_day {
     invariant day.sum() + unsent == @megabits()
     invariant 0 <= unsent <= (minutes_per_day - elapsed) * per_minute
+    invariant unsent == max(rest - elapsed * per_minute, 0)
+    invariant every at, sent in day {
+      sent
+        == whole_days * per_minute * 5 + [0, 1, 2, 3, 4].sum(minute => {
+          since = minutes_since(@schedule.start, at * 5 + minute)
+          if since < elapsed { min(max(rest - since * per_minute, 0), per_minute) } else { 0 }
+        })
+    }
 
     minute = (@schedule.start + elapsed) % minutes_per_day
     sent = min(unsent, per_minute)
@@ -43,5 +72,25 @@ pub fn Backup.by_reading(self) -> List<Megabits> {
     unsent -= sent
   }
 
+  prove every minute in 0..1440 {
+    @sent_in_minute(minute)
+      == whole_days * per_minute
+        + min(max(rest - minutes_since(@schedule.start, minute) * per_minute, 0), per_minute)
+  } by {
+    whole_days_run_at_full_speed(
+      whole_days,
+      rest - minutes_since(@schedule.start, minute) * per_minute,
+      per_minute,
+    )
+  }
+
   day
+}
+
+proof fn whole_days_run_at_full_speed(days: Int, rest: Megabits, per_minute: Megabits) {
+  require days >= 0 and per_minute > 0 and -1439 * per_minute <= rest < 1440 * per_minute
+  claim sent_by_runs(days * per_minute * 1440 + rest, per_minute)
+    == days * per_minute + min(max(rest, 0), per_minute)
+
+  if days > 0 { whole_days_run_at_full_speed(days - 1, rest, per_minute) }
 }

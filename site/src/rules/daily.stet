@@ -24,6 +24,7 @@ pub data Daily is Json {
 // The month is the only seed, so a change to anything else is measured against the same traffic.
 pub fn Daily.by_reading(self, month: YearMonth) -> List<Megabits> {
   claim result.size == calendar.reading_count(month)
+  claim every sent in result { sent >= 0 }
 
   var chance = random.new(month.year * 12 + month.month)
   var sent = List<Megabits>()

@@ -14,9 +14,23 @@ pub data Spike is Json {
   rate: Mbps,
 }
 
+// Minutes count from the start of the month.
+pub spec fn Spike.first_minute(self) -> Int { (@day - 1) * 24 * 60 + @start }
+
+pub spec fn Spike.sent_in_minute(self, minute: Int) -> Megabits {
+  if @first_minute() <= minute < @first_minute() + @minutes { @rate * 60 } else { 0 }
+}
+
+// Its rate for its length, or for as much of that as comes before the minute `end`.
+pub spec fn Spike.sent_before(self, end: Int) -> Megabits {
+  @rate * 60 * min(@minutes, max(end - @first_minute(), 0))
+}
+
 // What the spike adds to one reading of the month. It may only cover a part of that reading.
 pub fn Spike.sent_in(self, reading: Size) -> Megabits {
   claim 0 <= result <= @rate * 300
+  claim result == [0, 1, 2, 3, 4].sum(minute => @sent_in_minute(reading * 5 + minute))
+  claim result == @sent_before(reading * 5 + 5) - @sent_before(reading * 5)
 
   start = (@day - 1) * minutes_per_day + @start
   reading_start = reading * minutes_per_reading

@@ -26,6 +26,12 @@ pub fn Reading.new(at: Size, daily: Megabits, backup: Megabits, spikes: Megabits
 pub fn Traffic.readings(self) -> List<Reading> {
   claim result.size == calendar.reading_count(@month)
   claim every at, reading in result {
+    reading.daily == @daily.by_reading(@month)[at]
+      and reading.backup == @backup.by_reading()[at % readings_per_day]
+      and reading.spikes == @spikes.sum(spike => spike.sent_in(at))
+  }
+
+  claim every at, reading in result {
     reading.at == at
       and reading.height
         == @daily.by_reading(@month)[at]
@@ -37,11 +43,34 @@ pub fn Traffic.readings(self) -> List<Reading> {
   claim result.sum(reading => reading.backup)
     == calendar.day_count(@month) * @backup.gigabytes * megabits_per_gigabyte
 
+  // Each spike sends its rate for its length, up to the month's end.
+  claim result.sum(reading => reading.spikes)
+    == @spikes.sum(spike => spike.sent_before(calendar.day_count(@month) * 24 * 60))
+
   ordinary = @daily.by_reading(@month)
   backups = repeated(@backup.by_reading(), calendar.day_count(@month))
-  List.filled_by(backups.size, at => {
+  readings = List.filled_by(backups.size, at => {
     Reading(at, ordinary[at], backups[at], @spikes.sum(spike => spike.sent_in(at)))
   })
+
+  proof spikes_add_up(readings, @spikes)
+  readings
+}
+
+proof fn spikes_add_up(readings: [Reading], spikes: [Spike]) {
+  require every at, reading in readings { reading.spikes == spikes.sum(spike => spike.sent_in(at)) }
+  claim readings.sum(reading => reading.spikes)
+    == spikes.sum(spike => spike.sent_before(readings.size * 5))
+
+  if readings.size > 0 {
+    spikes_add_up(readings[..readings.size - 1], spikes)
+    one_more_reading(spikes, readings.size - 1)
+  }
+}
+
+proof fn one_more_reading(spikes: [Spike], at: Size) {
+  claim spikes.sum(spike => spike.sent_before(at * 5 + 5))
+    == spikes.sum(spike => spike.sent_before(at * 5)) + spikes.sum(spike => spike.sent_in(at))
 }
 
 fn repeated(day: [Megabits], times: calendar.DayCount) -> List<Megabits> {
