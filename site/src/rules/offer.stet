@@ -12,6 +12,17 @@ pub data Offer is Json { supplier: Name, commitment: Mbps, fee: Price, excess_pr
 
 pub fn Offer.excess(self, billed: Megabits) -> Megabits { max(billed - reading_at(@commitment), 0) }
 
+// The bill, in numbers that have no limit.
+pub spec fn Offer.bill(self, billed: Megabits) -> Cents {
+  @fee.units + (max(billed - @commitment * 300, 0) * @excess_price.units + 150) / 300
+}
+
+// Whether some offer bills `cost`, and none bills less.
+pub spec fn is_lowest_bill(offers: [Offer], billed: Megabits, cost: Cents) -> Bool {
+  (any offer in offers { offer.bill(billed) == cost })
+    and every offer in offers { cost <= offer.bill(billed) }
+}
+
 // Part of an Mbps is charged in proportion, to the nearest cent, and half a cent rounds up.
 pub fn Offer.excess_cost(self, billed: Megabits) -> Cents {
   spec exact_times_300 = max(billed - @commitment * 300, 0) * @excess_price.units
@@ -22,6 +33,7 @@ pub fn Offer.excess_cost(self, billed: Megabits) -> Cents {
 
 pub fn Offer.cost(self, billed: Megabits) -> Cents {
   claim result == @fee.units + @excess_cost(billed)
+  claim result == @bill(billed)
   claim result >= @fee.units
   claim if billed <= @commitment * 300 { result == @fee.units }
 
@@ -30,6 +42,7 @@ pub fn Offer.cost(self, billed: Megabits) -> Cents {
 
 pub proof fn less_traffic_never_costs_more(offer: Offer, less: Megabits, more: Megabits) {
   claim if less <= more { offer.cost(less) <= offer.cost(more) }
+  claim if less <= more { offer.bill(less) <= offer.bill(more) }
 }
 
 // The position of the offer with the lowest bill. A tie goes to the larger commitment, which leaves
@@ -39,6 +52,15 @@ pub fn cheapest(offers: [Offer], billed: Megabits) -> Size? {
   claim if result is some(chosen) {
     chosen < offers.size
       and every other in offers { offers[chosen].cost(billed) <= other.cost(billed) }
+  }
+
+  claim if result is some(chosen) {
+    every at, other in offers {
+      if other.bill(billed) == offers[chosen].bill(billed) {
+        other.commitment < offers[chosen].commitment
+          or (other.commitment == offers[chosen].commitment and at >= chosen)
+      }
+    }
   }
 
   if offers.is_empty() { return none }
@@ -54,7 +76,24 @@ pub fn cheapest(offers: [Offer], billed: Megabits) -> Size? {
 
 // The bill under whichever offer is cheapest.
 pub fn lowest_cost(offers: [Offer], billed: Megabits) -> Cents? {
+  claim (result is none) == offers.is_empty()
+  claim if result is some(cost) { is_lowest_bill(offers, billed, cost) }
+
   offers[try cheapest(offers, billed)].cost(billed)
+}
+
+// So no burst has a cost below zero, and a lower billed reading is never a dearer schedule.
+pub proof fn less_traffic_never_raises_the_lowest_bill(
+  offers: [Offer],
+  less: Megabits,
+  more: Megabits,
+  lower: Cents,
+  higher: Cents,
+) {
+  require less <= more
+    and is_lowest_bill(offers, less, lower)
+    and is_lowest_bill(offers, more, higher)
+  claim lower <= higher
 }
 
 // How far the billed reading can fall and rise, in whole percents of up to 100, before another
@@ -62,7 +101,19 @@ pub fn lowest_cost(offers: [Offer], billed: Megabits) -> Cents? {
 pub data Leeway { down: Int, up: Int }
 
 pub fn Offer.leeway(self, offers: [Offer], billed: Megabits) -> Leeway {
+  claim 0 <= result.down <= 100 and 0 <= result.up <= 100
+  claim every percent in 100 - result.down..=100 + result.up {
+    percent == 100 or not @is_beaten(offers, billed * percent / 100)
+  }
+
+  claim result.down == 100 or @is_beaten(offers, billed * (99 - result.down) / 100)
+  claim result.up == 100 or @is_beaten(offers, billed * (101 + result.up) / 100)
+
   Leeway { down: @leeway_toward(-1, offers, billed), up: @leeway_toward(1, offers, billed) }
+}
+
+pub spec fn Offer.is_beaten(self, offers: [Offer], billed: Megabits) -> Bool {
+  any other in offers { other.bill(billed) < @bill(billed) }
 }
 
 fn Offer.leeway_toward(self, direction: Int, offers: [Offer], billed: Megabits) -> Int {

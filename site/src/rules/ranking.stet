@@ -19,6 +19,17 @@ pub fn Ranking.new(take readings: List<Reading>) -> Ranking {
 pub fn Ranking.discarded(self) -> [Reading] {
   claim result.size == discard_count(@by_time.size)
 
+  // They're the month's own readings, and none that's kept is taller than any of them.
+  spec kept = @by_height[result.size..]
+  claim is_permutation(result + kept, @by_time)
+  claim every gone in result {
+    every other in kept { gone.height >= other.height }
+  }
+
+  // Whatever is taller than the billed reading goes, and nothing that's shorter does.
+  claim every reading in @by_time { result.has(reading) or reading.height <= @billed().height }
+  claim every gone in result { gone.height >= @billed().height }
+
   @by_height[..discard_count(@by_height.size)]
 }
 
@@ -32,6 +43,8 @@ pub fn Ranking.billed(self) -> Reading {
 
 // The tallest reading has rank 1.
 pub fn Ranking.rank_of(self, reading: Reading) -> Int {
+  claim 1 <= result <= @by_height.size and @by_height[result - 1].at == reading.at
+
   position = @by_height.find_where(other => other.at == reading.at)
   1 + (position else panic("the reading is from another month"))
 }
@@ -39,6 +52,10 @@ pub fn Ranking.rank_of(self, reading: Reading) -> Int {
 pub type Standing = thrown_away | billed | covered
 
 pub fn Ranking.standing_of(self, rank: Int) -> Standing {
+  claim (result is :thrown_away) == (rank <= @discarded().size)
+  claim (result is :billed) == (rank == @discarded().size + 1)
+  claim if result is :billed { @by_height[rank - 1] == @billed() }
+
   discarded = discard_count(@by_height.size)
   if rank <= discarded { :thrown_away } else if rank == discarded + 1 { :billed } else { :covered }
 }
