@@ -49,6 +49,10 @@ pub fn open_plan(saved: Plan) -> BrowserTab {
   tab
 }
 
+pub fn saved_plan(tab: BrowserTab) -> Plan {
+  json.try_decode<Plan>(tab.stored(:local, "plan") else "") else panic("no plan is saved")
+}
+
 // The path along the top of one band of a chart, such as "#time-order .spikes".
 pub fn top_of(tab: BrowserTab, band: Str) -> Text {
   path = tab.attribute(css(band), "d") else panic("there's no such band")

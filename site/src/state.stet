@@ -2,7 +2,7 @@
 import storage
 import time
 import extra/undo { History }
-import ./rules/backup { Backup }
+import ./rules/backup { Backup, Schedule }
 import ./rules/daily { Daily }
 import ./rules/offer { Offer, cheapest }
 import ./rules/plan { Plan, example }
@@ -58,6 +58,8 @@ pub fn change_daily(make_change: pure fn(edit Daily)) {
 pub fn change_backup(make_change: pure fn(edit Backup)) {
   change(it => make_change(edit it.traffic.backup))
 }
+
+pub fn reschedule(schedule: Schedule) { change(it => it.reschedule(schedule)) }
 
 // This and `put_spike` return false if there's no room.
 pub fn put_offer(original: Offer?, offer: Offer) -> Bool {

@@ -48,7 +48,9 @@ pub fn attempt(next: Schedule) {
 pub fn abandon() { @tried = none }
 
 pub fn adopt() {
-  adopted = @schedule
-  state.change_backup(it => it.schedule = adopted)
+  // So it saves nothing but a new schedule, as `Plan.reschedule` claims.
+  claim never uses Storage except [state.reschedule]
+
+  state.reschedule(@schedule)
   @tried = none
 }

@@ -17,9 +17,19 @@ pub data Backup is Json { gigabytes: Gigabytes, schedule: Schedule, top_speed: S
 pub fn Backup.megabits(self) -> Megabits { @gigabytes * megabits_per_gigabyte }
 
 // How long one run takes, counting a minute that's only begun.
-pub fn Backup.minutes(self) -> Int { @megabits().ceil_div(@schedule.speed * 60) }
+pub fn Backup.minutes(self) -> Int {
+  claim (result - 1) * @schedule.speed * 60 < @gigabytes * 8000 <= result * @schedule.speed * 60
 
-pub fn Backup.rescheduled(self, schedule: Schedule) -> Backup { Backup { ..self, schedule } }
+  @megabits().ceil_div(@schedule.speed * 60)
+}
+
+pub fn Backup.rescheduled(self, schedule: Schedule) -> Backup {
+  claim result.schedule == schedule
+  claim result.gigabytes == @gigabytes and result.top_speed == @top_speed
+  claim result.by_reading().sum() == @by_reading().sum()
+
+  Backup { ..self, schedule }
+}
 
 // What's sent in one minute of the day, by the latest run and by any earlier ones that are still
 // going.

@@ -33,8 +33,12 @@ pub fn Daily.by_reading(self, month: YearMonth) -> List<Megabits> {
   // Half of the variation lasts all day, and the other half changes at each reading.
   reach = @variation * 5
   for day in 0..calendar.day_count(month) {
+    invariant sent.size == day * readings_per_day
+
     day_drift = chance.between(-reach, reach)
     for reading in 0..readings_per_day {
+      invariant sent.size == day * readings_per_day + reading
+
       smooth = @rate_at(first_weekday + day, reading * minutes_per_reading)
       per_thousand = 1000 + day_drift + chance.between(-reach, reach)
       sent.push((smooth * per_thousand + 500) / 1000 * seconds_per_reading)

@@ -14,6 +14,14 @@ pub const max_offers = 20
 pub data Plan is Json { traffic: Traffic, offers: List<Offer> }
   where traffic.spikes.size <= max_spikes and offers.size <= max_offers
 
+// Every change of the backup's start or speed comes through here, from the form or from a trial.
+pub fn Plan.reschedule(edit self, schedule: Schedule) {
+  claim @traffic == (old @traffic).on_schedule(schedule) and @offers == old @offers
+  claim @traffic.readings().sum(it => it.backup) == (old @traffic).readings().sum(it => it.backup)
+
+  @traffic.backup = @traffic.backup.rescheduled(schedule)
+}
+
 // Replaces `original`, or adds the item if there's no original or another tab has removed it.
 // Returns false, and changes nothing, if there's no room.
 pub fn Plan.put_offer(edit self, original: Offer?, offer: Offer) -> Bool {

@@ -1,8 +1,9 @@
 // What the month would be billed if the backup ran on another schedule.
 import time { YearMonth }
 import ./backup { Backup, Schedule, Speed }
-import ./percentile { billed_height }
-import ./traffic { Reading }
+import ./percentile { billed_height, comes_after, discard_count, less_traffic_never_bills_more }
+import ./ranking { Ranking }
+import ./traffic { Reading, Traffic }
 import ./units { Megabits, MinuteOfDay, minutes_per_day, minutes_per_reading, readings_per_day }
 
 const noon = 720
@@ -14,11 +15,21 @@ const run_lengths = [15, 30, 45, 60, 70, 90, 120, 180, 240, 360, 480, 720, 1440]
 
 // Everything but the backup.
 pub fn other_traffic(readings: [Reading]) -> List<Megabits> {
+  claim result == readings.map(reading => reading.daily + reading.spikes)
+
   readings.map(reading => reading.height - reading.backup)
+}
+
+// Whether `billed` is the billed reading once the backup has been added to every day of `other`.
+pub spec fn is_billed_with(other: [Megabits], backup: Backup, billed: Megabits) -> Bool {
+  day = backup.by_reading()
+  heights = range_list(0, other.size).map(at => other[at] + day[at % 288])
+  comes_after(heights, discard_count(other.size), billed)
 }
 
 pub fn billed_with(other: [Megabits], backup: Backup) -> Megabits {
   require other.size > 0
+  claim is_billed_with(other, backup, result)
 
   day = backup.by_reading()
   billed_height(List.filled_by(other.size, at => other[at] + day[at % readings_per_day]))
@@ -26,6 +37,14 @@ pub fn billed_with(other: [Megabits], backup: Backup) -> Megabits {
 
 // The same readings, with `backup` in place of the one that they had.
 pub fn with_backup(readings: [Reading], backup: Backup) -> List<Reading> {
+  claim result.size == readings.size
+  claim every i, now in readings {
+    result[i].at == now.at
+      and result[i].daily == now.daily
+      and result[i].spikes == now.spikes
+      and result[i].backup == backup.by_reading()[now.at % 288]
+  }
+
   day = backup.by_reading()
   readings.map(it => Reading(it.at, it.daily, day[it.at % readings_per_day], it.spikes))
 }
@@ -38,6 +57,7 @@ pub fn first_weeknight(month: YearMonth) -> Int {
 
 // The speeds that are worth trying, fastest first. The top speed is always the first.
 pub fn speeds_to_try(backup: Backup) -> List<Speed> {
+  claim result.first() == backup.top_speed
   claim every speed in result { speed <= backup.top_speed }
 
   var speeds: List<Speed> = [backup.top_speed]
@@ -54,6 +74,12 @@ pub data Candidate { schedule: Schedule, billed: Megabits }
 // The backup at one speed, started on each hour from noon.
 pub fn at_each_hour(other: [Megabits], backup: Backup, speed: Speed) -> List<Candidate> {
   require other.size > 0
+  claim result.size == 24
+  claim every hour, candidate in result {
+    candidate.schedule.start == (12 + hour) % 24 * 60
+      and candidate.schedule.speed == speed
+      and is_billed_with(other, Backup { ..backup, schedule: candidate.schedule }, candidate.billed)
+  }
 
   List.filled_by(24, hour => {
     schedule = Schedule { start: start_after_noon(hour * 60), speed }
@@ -69,6 +95,12 @@ pub fn best(candidates: [Candidate], present: Schedule) -> Candidate? {
     candidates.has(chosen) and every other in candidates { chosen.billed <= other.billed }
   }
 
+  claim if result is some(chosen) {
+    every other in candidates {
+      if other.billed == chosen.billed { other.schedule.speed <= chosen.schedule.speed }
+    }
+  }
+
   lowest = try candidates.map(it => it.billed).min()
   tied = candidates.filter(it => it.billed == lowest)
   tied.min_by(it => (-it.schedule.speed, minutes_apart(it.schedule.start, present.start)))
@@ -82,3 +114,41 @@ fn minutes_apart(a: MinuteOfDay, b: MinuteOfDay) -> Int {
 pub fn minutes_after_noon(start: MinuteOfDay) -> MinuteOfDay { (start + noon) % minutes_per_day }
 
 pub fn start_after_noon(minutes: Int) -> MinuteOfDay { (minutes + noon).floor_mod(minutes_per_day) }
+
+// A trial's readings and its figure are the very ones that the page would show once it's adopted.
+pub proof fn trial_is_billed_as_the_month_would_be(traffic: Traffic, schedule: Schedule) {
+  spec other = other_traffic(traffic.readings())
+  spec tried = traffic.backup.rescheduled(schedule)
+  spec adopted = traffic.on_schedule(schedule).readings()
+  claim billed_with(other, tried) == Ranking(adopted).billed().height
+  claim with_backup(traffic.readings(), tried) == adopted
+
+  only_one_figure_fits(traffic, schedule, billed_with(other, tried))
+}
+
+// So is the figure in each square of the map, and those are what `best` chooses from.
+pub proof fn map_is_billed_as_the_month_would_be(traffic: Traffic, speed: Speed, hour: Int) {
+  require 0 <= hour < 24
+
+  spec square = at_each_hour(other_traffic(traffic.readings()), traffic.backup, speed)[hour]
+  claim square.billed == Ranking(traffic.on_schedule(square.schedule).readings()).billed().height
+
+  only_one_figure_fits(traffic, square.schedule, square.billed)
+}
+
+proof fn only_one_figure_fits(traffic: Traffic, schedule: Schedule, billed: Megabits) {
+  spec other = other_traffic(traffic.readings())
+  spec moved = Backup { ..traffic.backup, schedule }
+
+  require is_billed_with(other, moved, billed)
+
+  spec adopted = traffic.on_schedule(schedule).readings()
+  claim billed == Ranking(adopted).billed().height
+
+  spec day = moved.by_reading()
+  spec heights = adopted.map(reading => reading.height)
+  spec actual = Ranking(adopted).billed().height
+  prove heights == range_list(0, other.size).map(at => other[at] + day[at % 288])
+  less_traffic_never_bills_more(heights, heights, discard_count(other.size), billed, actual)
+  less_traffic_never_bills_more(heights, heights, discard_count(other.size), actual, billed)
+}

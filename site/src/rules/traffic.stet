@@ -9,6 +9,11 @@ import ./units { Megabits, megabits_per_gigabyte, readings_per_day }
 
 pub data Traffic is Json { month: YearMonth, daily: Daily, backup: Backup, spikes: List<Spike> }
 
+// The same month, with nothing changed but the backup's start and speed.
+pub spec fn Traffic.on_schedule(self, schedule: Schedule) -> Traffic {
+  Traffic { ..self, backup: Backup { ..@backup, schedule } }
+}
+
 // `at` is the reading's place in the month, from 0.
 pub type Reading {
   pub readonly at: Size,
@@ -18,8 +23,11 @@ pub type Reading {
   pub readonly height: Megabits,
 }
   claim @height == @daily + @backup + @spikes
+  claim @daily >= 0 and @backup >= 0 and @spikes >= 0
 
 pub fn Reading.new(at: Size, daily: Megabits, backup: Megabits, spikes: Megabits) -> Reading {
+  proved require daily >= 0 and backup >= 0 and spikes >= 0
+
   Reading { at, daily, backup, spikes, height: daily + backup + spikes }
 }
 

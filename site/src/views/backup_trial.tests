@@ -1,6 +1,7 @@
-import test_tabs { BrowserTab, css }
-import ../helpers { april, enter, open_plan }
-import ../rules/plan { Plan }
+import test_tabs { BrowserTab, css, open_tab, wait }
+import ../helpers { april, enter, open_plan, saved_plan }
+import ../rules/backup { Schedule }
+import ../rules/plan { Plan, example }
 
 with test_tabs
 
@@ -66,4 +67,28 @@ test "a trial follows the backup's size, and works without offers" {
   expect decision(tab) == "Add an offer to see what this would cost."
   enter(tab, "Size", "0")
   expect tried(tab).is_empty()
+}
+
+test "adopting saves just the schedule, and bills what the trial and the map said" {
+  var plan = example(april().traffic.month)
+  tab = open_plan(plan)
+  wait(1s)
+  tab.click(css(`.square[aria-label^="17:00 at 400 Mbps"]`))
+  label = tab.name_of(css(".square[aria-pressed=true]"))
+  [_, _, reading, _, bill] = tried(tab) else panic("a trial has five figures")
+  expect label == "17:00 at 400 Mbps: {bill}" and tab.texts(css(".figure"))[0] != reading
+
+  tab.click("Adopt this schedule")
+  expect tab.texts(css(".figure"))[0] == reading and tab.texts(css(".total")) == [bill]
+  plan.traffic.backup.schedule = Schedule { start: 17 * 60, speed: 400 }
+  expect saved_plan(tab) == plan
+}
+
+test "adopting keeps a size that another tab has changed during the trial" {
+  tab = open_plan(april())
+  tab.type("Trial speed", "100")
+  enter(open_tab("/"), "Size", "90")
+  tab.click("Adopt this schedule")
+  expect saved_plan(tab).traffic.backup.gigabytes == 90
+  expect tried(tab)[..2] == ["2 h from 22:00", "90 GB a night"]
 }

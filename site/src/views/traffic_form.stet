@@ -1,5 +1,6 @@
 // The few numbers that describe the owner's daily traffic and backup. Each is taken when its field
 // is left, or at Enter, so the page never bills a number that's half typed.
+import ../rules/backup { Schedule }
 import ../rules/units { minutes_per_day }
 import ../state { change_backup, change_daily }
 import ../words
@@ -67,13 +68,13 @@ pub view BackupForm() {
       <TimeField
         label="Starts at"
         minute={@backup.schedule.start}
-        on.change={change_backup(it => it.schedule.start = value)}
+        on.change={state.reschedule(Schedule { ..@backup.schedule, start: value })}
       />
       <Field label="Speed" unit="Mbps">
         <input
           inputmode="numeric"
           value={@backup.schedule.speed}
-          on.change={change_backup(it => it.schedule.speed = value)}
+          on.change={state.reschedule(Schedule { ..@backup.schedule, speed: value })}
         />
       </Field>
       <Field label="Fastest possible" unit="Mbps">
