@@ -1,9 +1,10 @@
 // Which bursts are free. Each is judged by billing the month again without it.
-import ./offer { Cents, Offer, lowest_cost }
-import ./percentile { billed_height }
+import ./backup { Backup }
+import ./offer { Cents, Offer, less_traffic_never_owes_more, lowest_cost, owed }
+import ./percentile { billed_height, discard_count, height_after, less_traffic_never_bills_more }
 import ./ranking { Ranking }
 import ./spike { Spike }
-import ./traffic { Reading }
+import ./traffic { Reading, Traffic }
 import ./units { Megabits }
 
 pub type Burst = backup | spike(Spike)
@@ -20,21 +21,53 @@ pub data Finding { burst: Burst, readings: Int, thrown_away: Int, effect: Effect
 
 pub data Findings { each: List<Finding>, together: Effect }
 
-pub fn judge(ranked: Ranking, spikes: [Spike], offers: [Offer]) -> Findings {
-  bursts = [Burst.backup] + spikes.map(spike => Burst.spike(spike))
-  effects = bursts.map(burst => effect_of(ranked, offers, reading => burst.share_of(reading)))
-  together = effect_of(ranked, offers, reading => reading.backup + reading.spikes)
-  has_shared_cost = together.amount() > effects.sum(effect => effect.amount())
-  Findings {
-    each: List.filled_by(
-      bursts.size,
-      at => finding(ranked, bursts[at], effects[at], has_shared_cost),
-    ),
-    together,
-  }
+// Whether the effect is all that changes if the month's readings fall to `heights`.
+pub spec fn Effect.is_fall_to(self, heights: [Megabits], ranked: Ranking, offers: [Offer]) -> Bool {
+  billed = ranked.billed().height
+  without = height_after(heights, discard_count(ranked.by_time.size))
+  saving = owed(offers, billed) - owed(offers, without)
+  @lift == billed - without
+    and @lift >= 0
+    and saving >= 0
+    and (@cost else @lift) == saving
+    and (@cost is none) == offers.is_empty()
 }
 
-fn finding(ranked: Ranking, burst: Burst, effect: Effect, has_shared_cost: Bool) -> Finding {
+pub spec fn Finding.is_true_alone(self, ranked: Ranking, offers: [Offer]) -> Bool {
+  without = ranked.by_time.map(reading => reading.height - @burst.share_of(reading))
+  @effect.is_fall_to(without, ranked, offers)
+    and @readings == ranked.by_time.count(reading => @burst.share_of(reading) > 0)
+    and @thrown_away == ranked.discarded().count(reading => @burst.share_of(reading) > 0)
+    and (@verdict is :absent) == (@readings == 0)
+    and (@verdict is :charged) == ((@effect.cost else @effect.lift) > 0)
+}
+
+pub fn judge(ranked: Ranking, spikes: [Spike], offers: [Offer]) -> Findings {
+  claim result.each.map(it => it.burst) == [Burst.backup] + spikes.map(spike => Burst.spike(spike))
+  claim every found in result.each { found.is_true_alone(ranked, offers) }
+  claim result.together.is_fall_to(ranked.by_time.map(reading => reading.daily), ranked, offers)
+
+  bursts = [Burst.backup] + spikes.map(spike => Burst.spike(spike))
+  effects = bursts.map(
+    burst => effect_of(
+      ranked,
+      offers,
+      ranked.by_time.map(reading => reading.height - burst.share_of(reading)),
+    )
+  )
+  together = effect_of(ranked, offers, ranked.by_time.map(reading => reading.daily))
+  has_shared_cost = together.amount() > effects.sum(effect => effect.amount())
+  Findings { each: bursts.map(burst => finding(ranked, offers, burst, has_shared_cost)), together }
+}
+
+fn finding(ranked: Ranking, offers: [Offer], burst: Burst, has_shared_cost: Bool) -> Finding {
+  claim result.burst == burst and result.is_true_alone(ranked, offers)
+
+  effect = effect_of(
+    ranked,
+    offers,
+    ranked.by_time.map(reading => reading.height - burst.share_of(reading)),
+  )
   covered = ranked.by_time.filter(reading => burst.share_of(reading) > 0)
   line = ranked.billed().height
   reaches_line = covered.any(reading => reading.height >= line)
@@ -63,9 +96,21 @@ fn Burst.share_of(self, reading: Reading) -> Megabits {
 
 // The cheapest offer is picked again without the traffic. Otherwise a backup would look free inside
 // a large commitment that's only needed because of it.
-fn effect_of(ranked: Ranking, offers: [Offer], share_of: fn(Reading) -> Megabits) -> Effect {
+fn effect_of(ranked: Ranking, offers: [Offer], heights: [Megabits]) -> Effect {
+  proved require heights.size == ranked.by_time.size
+  proved require every at, height in heights { height <= ranked.by_time[at].height }
+  claim result.is_fall_to(heights, ranked, offers)
+
   billed = ranked.billed().height
-  without = billed_height(ranked.by_time.map(reading => reading.height - share_of(reading)))
+  without = billed_height(heights)
+  proof less_traffic_never_bills_more(
+    heights,
+    ranked.by_time.map(reading => reading.height),
+    discard_count(heights.size),
+    without,
+    billed,
+  )
+  proof less_traffic_never_owes_more(offers, without, billed)
   Effect { lift: billed - without, cost: cost_between(offers, without, billed) }
 }
 
@@ -75,3 +120,19 @@ fn cost_between(offers: [Offer], lower: Megabits, higher: Megabits) -> Cents? {
 
 // Until there are prices, a burst is judged by the billed reading alone.
 fn Effect.amount(self) -> Int { @cost else @lift }
+
+// Taking a burst's share off each reading gives the month that the page shows once it's removed.
+pub proof fn removing_a_spike_takes_its_share(traffic: Traffic, at: Size, fewer: Traffic) {
+  require at < traffic.spikes.size and fewer.spikes == traffic.spikes.without(at)
+  require fewer == Traffic { ..traffic, spikes: fewer.spikes }
+  claim every i, reading in traffic.readings() {
+    fewer.readings()[i].height == reading.height - Burst.spike(traffic.spikes[at]).share_of(reading)
+  }
+}
+
+pub proof fn removing_the_backup_takes_its_share(traffic: Traffic) {
+  spec fewer = Traffic { ..traffic, backup: Backup { ..traffic.backup, gigabytes: 0 } }
+  claim every i, reading in traffic.readings() {
+    fewer.readings()[i].height == reading.height - Burst.backup.share_of(reading)
+  }
+}

@@ -78,22 +78,24 @@ pub fn cheapest(offers: [Offer], billed: Megabits) -> Size? {
 pub fn lowest_cost(offers: [Offer], billed: Megabits) -> Cents? {
   claim (result is none) == offers.is_empty()
   claim if result is some(cost) { is_lowest_bill(offers, billed, cost) }
+  claim (result else billed) == owed(offers, billed)
 
   offers[try cheapest(offers, billed)].cost(billed)
 }
 
+// What bursts and schedules are compared by: the cheapest bill, or the billed reading itself until
+// there are prices.
+pub spec fn owed(offers: [Offer], billed: Megabits) -> Int {
+  claim if offers.is_empty() { result == billed } else { is_lowest_bill(offers, billed, result) }
+
+  last = offers.last() else return billed
+  if offers.size == 1 { return last.bill(billed) }
+  min(owed(offers[..offers.size - 1], billed), last.bill(billed))
+}
+
 // So no burst has a cost below zero, and a lower billed reading is never a dearer schedule.
-pub proof fn less_traffic_never_raises_the_lowest_bill(
-  offers: [Offer],
-  less: Megabits,
-  more: Megabits,
-  lower: Cents,
-  higher: Cents,
-) {
-  require less <= more
-    and is_lowest_bill(offers, less, lower)
-    and is_lowest_bill(offers, more, higher)
-  claim lower <= higher
+pub proof fn less_traffic_never_owes_more(offers: [Offer], less: Megabits, more: Megabits) {
+  claim if less <= more { owed(offers, less) <= owed(offers, more) }
 }
 
 // How far the billed reading can fall and rise, in whole percents of up to 100, before another

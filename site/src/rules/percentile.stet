@@ -16,10 +16,33 @@ pub spec fn comes_after(heights: [Megabits], skipped: Int, height: Megabits) -> 
   heights.count(it => it > height) <= skipped < heights.count(it => it >= height)
 }
 
+// The height that comes next, found the slow way: by taking off the tallest, a layer at a time.
+pub spec fn height_after(heights: [Megabits], skipped: Int) -> Megabits {
+  claim if 0 <= skipped < heights.size {
+    comes_after(heights, skipped, result) and heights.has(result)
+  }
+
+  if not (0 <= skipped < heights.size) { return 0 }
+  top = tallest(heights)
+  layer = heights.count(it => it >= top)
+  if skipped < layer { return top }
+  height_after(heights.filter(it => it < top), skipped - layer)
+}
+
+spec fn tallest(heights: [Megabits]) -> Megabits {
+  claim if heights.size > 0 {
+    heights.has(result) and every it in heights { it <= result }
+  }
+
+  last = heights.last() else return 0
+  if heights.size == 1 { last } else { max(tallest(heights[..heights.size - 1]), last) }
+}
+
 pub fn billed_height(heights: [Megabits]) -> Megabits {
   require heights.size > 0
   claim heights.has(result)
   claim comes_after(heights, discard_count(heights.size), result)
+  claim result == height_after(heights, discard_count(heights.size))
 
   // The customer is never billed for a height that only the top five percent reached.
   claim heights.count(it => it >= result) * 100 > heights.size * 5

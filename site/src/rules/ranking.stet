@@ -1,5 +1,5 @@
 // A month's readings in both of the orders that the page shows, and the one that's billed.
-import ./percentile { comes_after, discard_count }
+import ./percentile { comes_after, discard_count, height_after }
 import ./traffic { Reading }
 
 // Of two readings that are equally tall, the earlier ranks first.
@@ -37,6 +37,7 @@ pub fn Ranking.billed(self) -> Reading {
   spec heights = @by_time.map(reading => reading.height)
   claim @by_time.has(result)
   claim comes_after(heights, discard_count(heights.size), result.height)
+  claim result.height == height_after(heights, discard_count(heights.size))
 
   @by_height[discard_count(@by_height.size)]
 }
