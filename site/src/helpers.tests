@@ -42,6 +42,23 @@ pub fn april() -> Plan {
   }
 }
 
+// The plan with some of its bursts deleted. The backup is the first, and the spikes follow.
+pub fn with_bursts_removed(plan: Plan, gone: [Bool]) -> Plan {
+  var fewer = copy plan
+  if gone[0] { fewer.traffic.backup.gigabytes = 0 }
+  for at in reverse 1..gone.size {
+    if gone[at] { fewer.traffic.spikes.remove(at - 1) }
+  }
+
+  fewer
+}
+
+// The billed reading, by sorting the whole month.
+pub fn billed_by_sorting(plan: Plan) -> Int {
+  heights = plan.traffic.readings().map(it => it.height).sorted().reversed()
+  heights[heights.size * 5 / 100]
+}
+
 pub fn open_plan(saved: Plan) -> BrowserTab {
   tab = open_blank_tab()
   tab.store(:local, "plan", json.encode(saved))

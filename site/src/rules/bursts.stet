@@ -1,13 +1,10 @@
 // Which bursts are free. Each is judged by billing the month again without it.
-import ./backup { Backup }
+import ./burst { Burst }
 import ./offer { Cents, Offer, less_traffic_never_owes_more, lowest_cost, owed }
 import ./percentile { billed_height, discard_count, height_after, less_traffic_never_bills_more }
 import ./ranking { Ranking }
 import ./spike { Spike }
-import ./traffic { Reading, Traffic }
 import ./units { Megabits }
-
-pub type Burst = backup | spike(Spike)
 
 // What some traffic adds to the billed reading, and to the cheapest bill if there are any offers.
 pub data Effect { lift: Megabits, cost: Cents? }
@@ -87,13 +84,6 @@ table verdict_for(happens: Bool, costs_alone: Bool, costs_with_others: Bool) -> 
   true  | false | false => :free
 }
 
-fn Burst.share_of(self, reading: Reading) -> Megabits {
-  match self {
-    :backup => reading.backup
-    :spike(spike) => spike.sent_in(reading.at)
-  }
-}
-
 // The cheapest offer is picked again without the traffic. Otherwise a backup would look free inside
 // a large commitment that's only needed because of it.
 fn effect_of(ranked: Ranking, offers: [Offer], heights: [Megabits]) -> Effect {
@@ -120,19 +110,3 @@ fn cost_between(offers: [Offer], lower: Megabits, higher: Megabits) -> Cents? {
 
 // Until there are prices, a burst is judged by the billed reading alone.
 fn Effect.amount(self) -> Int { @cost else @lift }
-
-// Taking a burst's share off each reading gives the month that the page shows once it's removed.
-pub proof fn removing_a_spike_takes_its_share(traffic: Traffic, at: Size, fewer: Traffic) {
-  require at < traffic.spikes.size and fewer.spikes == traffic.spikes.without(at)
-  require fewer == Traffic { ..traffic, spikes: fewer.spikes }
-  claim every i, reading in traffic.readings() {
-    fewer.readings()[i].height == reading.height - Burst.spike(traffic.spikes[at]).share_of(reading)
-  }
-}
-
-pub proof fn removing_the_backup_takes_its_share(traffic: Traffic) {
-  spec fewer = Traffic { ..traffic, backup: Backup { ..traffic.backup, gigabytes: 0 } }
-  claim every i, reading in traffic.readings() {
-    fewer.readings()[i].height == reading.height - Burst.backup.share_of(reading)
-  }
-}

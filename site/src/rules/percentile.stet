@@ -66,7 +66,7 @@ pub proof fn less_traffic_never_bills_more(
 
 // This is quickselect. The search for a better backup schedule bills hundreds of months, and
 // sorting each of them would be too slow.
-fn tallest_after(heights: [Megabits], skipped: Size) -> Megabits {
+pub fn tallest_after(heights: [Megabits], skipped: Size) -> Megabits {
   require skipped < heights.size
   claim heights.has(result)
   claim comes_after(heights, skipped, result)
