@@ -68,7 +68,11 @@ The brief leaves these open. Check the first three against your contract.
 - A spike is cut off at the month's end, and is left out of a month that doesn't have its day.
 - Daily traffic varies in the same way each time for a given month. It's a model, and no forecast.
 - A burst is **free** if the cheapest bill would be the same without it. Its cost is **shared** if
-  that's only because other bursts would hold the bill up in its place.
+  that's only because other bursts would hold the bill up in its place, so that removing it would
+  save money once some of them were gone. Until there are offers, the billed reading stands for the
+  bill.
+- Twenty other bursts can be removed in a million ways, so the search for a shared cost has a limit,
+  which only more than seven spikes can reach. A burst that it couldn't settle is **free alone**.
 - Of two offers with the same bill, the larger commitment is picked.
 - The map tries each whole hour at up to 14 speeds, so a schedule between its squares may do better.
 - There can be 20 spikes and 20 offers.

@@ -42,6 +42,24 @@ pub fn april() -> Plan {
   }
 }
 
+// April with no backup, and a spike of 400 Mbps for each length. They begin at midnight, spread
+// evenly over the first twenty days.
+pub fn with_spikes(lengths: [Int]) -> Plan {
+  var plan = april()
+  plan.traffic.backup.gigabytes = 0
+  plan.traffic.spikes = List.filled_by(lengths.size, at => {
+    Spike {
+      name: "Spike",
+      day: 1 + 20 / lengths.size * at,
+      start: 0,
+      minutes: lengths[at],
+      rate: 400,
+    }
+  })
+
+  plan
+}
+
 // The plan with some of its bursts deleted. The backup is the first, and the spikes follow.
 pub fn with_bursts_removed(plan: Plan, gone: [Bool]) -> Plan {
   var fewer = copy plan

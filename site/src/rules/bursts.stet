@@ -3,15 +3,24 @@ import ./burst { Burst }
 import ./offer { Cents, Offer, less_traffic_never_owes_more, lowest_cost, owed }
 import ./percentile { billed_height, discard_count, height_after, less_traffic_never_bills_more }
 import ./ranking { Ranking }
+import ./removals { Removals, billed_without }
+import ./shared_cost { look_for_cost }
 import ./spike { Spike }
 import ./units { Megabits }
 
 // What some traffic adds to the billed reading, and to the cheapest bill if there are any offers.
 pub data Effect { lift: Megabits, cost: Cents? }
 
-// A burst is `shared` if removing it alone saves nothing, but only because other bursts would hold
-// the bill up in its place.
-pub type Verdict = absent | free | shared | charged
+// Every verdict is settled with this many spikes, since all choices of the others can be tried.
+pub const spikes_always_settled = 7
+
+// With more spikes, the searches share this many rows, counting each again at every try.
+const search_limit = 3_000_000
+
+// Removing a burst alone saves nothing unless it's `charged`. It's `shared` if it would save
+// something once some others were gone, and `free` if it never would. It's `free_alone` if there
+// were too many choices of the others to tell which.
+pub type Verdict = absent | free | free_alone | shared | charged
 
 // `thrown_away` is how many of the burst's `readings` are discarded.
 pub data Finding { burst: Burst, readings: Int, thrown_away: Int, effect: Effect, verdict: Verdict }
@@ -39,49 +48,108 @@ pub spec fn Finding.is_true_alone(self, ranked: Ranking, offers: [Offer]) -> Boo
     and (@verdict is :charged) == ((@effect.cost else @effect.lift) > 0)
 }
 
+// Whether removing the burst at `at` lowers the bill of a month that has lost those in `gone`.
+pub spec fn saves(
+  ranked: Ranking,
+  bursts: [Burst],
+  offers: [Offer],
+  at: Int,
+  gone: [Bool],
+) -> Bool {
+  0 <= at < gone.size
+    and gone.size == bursts.size
+    and owed(offers, billed_without(ranked.by_time, bursts, gone.with_item_at(at, true)))
+      < owed(offers, billed_without(ranked.by_time, bursts, gone))
+}
+
+pub spec fn Verdict.is_true_with_others(
+  self,
+  ranked: Ranking,
+  bursts: [Burst],
+  offers: [Offer],
+  at: Int,
+) -> Bool {
+  match self {
+    :shared => any gone: List<Bool> { saves(ranked, bursts, offers, at, gone) }
+    :free => every gone: List<Bool> { not saves(ranked, bursts, offers, at, gone) }
+    :free_alone => bursts.size > 1 + spikes_always_settled
+    :absent | :charged => true
+  }
+}
+
 pub fn judge(ranked: Ranking, spikes: [Spike], offers: [Offer]) -> Findings {
-  claim result.each.map(it => it.burst) == [Burst.backup] + spikes.map(spike => Burst.spike(spike))
+  spec judged = [Burst.backup] + spikes.map(spike => Burst.spike(spike))
+  claim result.each.map(it => it.burst) == judged
   claim every found in result.each { found.is_true_alone(ranked, offers) }
+  claim every at, found in result.each {
+    found.verdict.is_true_with_others(ranked, judged, offers, at)
+  }
+
   claim result.together.is_fall_to(ranked.by_time.map(reading => reading.daily), ranked, offers)
 
   bursts = [Burst.backup] + spikes.map(spike => Burst.spike(spike))
-  effects = bursts.map(
-    burst => effect_of(
-      ranked,
-      offers,
-      ranked.by_time.map(reading => reading.height - burst.share_of(reading)),
-    )
-  )
-  together = effect_of(ranked, offers, ranked.by_time.map(reading => reading.daily))
-  has_shared_cost = together.amount() > effects.sum(effect => effect.amount())
-  Findings { each: bursts.map(burst => finding(ranked, offers, burst, has_shared_cost)), together }
+  month = Removals(ranked.by_time, bursts)
+  Findings {
+    each: List.filled_by(bursts.size, at => finding(ranked, month, bursts, offers, at)),
+    together: effect_of(ranked, offers, ranked.by_time.map(reading => reading.daily)),
+  }
 }
 
-fn finding(ranked: Ranking, offers: [Offer], burst: Burst, has_shared_cost: Bool) -> Finding {
-  claim result.burst == burst and result.is_true_alone(ranked, offers)
+fn finding(
+  ranked: Ranking,
+  month: Removals,
+  bursts: [Burst],
+  offers: [Offer],
+  at: Size,
+) -> Finding {
+  proved require at < bursts.size and month.stands_for(ranked.by_time, bursts)
+  claim result.burst == bursts[at] and result.is_true_alone(ranked, offers)
+  claim result.verdict.is_true_with_others(ranked, bursts, offers, at)
 
+  burst = bursts[at]
+  readings = ranked.by_time.count(reading => burst.share_of(reading) > 0)
   effect = effect_of(
     ranked,
     offers,
     ranked.by_time.map(reading => reading.height - burst.share_of(reading)),
   )
-  covered = ranked.by_time.filter(reading => burst.share_of(reading) > 0)
-  line = ranked.billed().height
-  reaches_line = covered.any(reading => reading.height >= line)
-  Finding {
-    burst,
-    readings: covered.size,
-    thrown_away: ranked.discarded().count(reading => burst.share_of(reading) > 0),
-    effect,
-    verdict: verdict_for(covered.size > 0, effect.amount() > 0, has_shared_cost and reaches_line),
+  verdict: Verdict = if readings == 0 {
+    :absent
+  } else if effect.amount() > 0 {
+    :charged
+  } else {
+    verdict_with_others(ranked, month, bursts, offers, at)
   }
+
+  thrown_away = ranked.discarded().count(reading => burst.share_of(reading) > 0)
+  Finding { burst, readings, thrown_away, effect, verdict }
 }
 
-table verdict_for(happens: Bool, costs_alone: Bool, costs_with_others: Bool) -> Verdict {
-  false | _     | _     => :absent
-  true  | true  | _     => :charged
-  true  | false | true  => :shared
-  true  | false | false => :free
+fn verdict_with_others(
+  ranked: Ranking,
+  month: Removals,
+  bursts: [Burst],
+  offers: [Offer],
+  at: Size,
+) -> Verdict {
+  proved require at < bursts.size and month.stands_for(ranked.by_time, bursts)
+  claim result is :shared | :free | :free_alone
+  claim result.is_true_with_others(ranked, bursts, offers, at)
+
+  tries = if bursts.size <= 1 + spikes_always_settled {
+    1 << spikes_always_settled
+  } else {
+    search_limit / (bursts.size * month.rows.size)
+  }
+
+  match look_for_cost(month, offers, at, tries) {
+    :costs_without(gone) => {
+      prove saves(ranked, bursts, offers, at, gone)
+      :shared
+    }
+    :never_costs => :free
+    :too_many_choices => :free_alone
+  }
 }
 
 // The cheapest offer is picked again without the traffic. Otherwise a backup would look free inside

@@ -1,19 +1,9 @@
-import ../helpers { april }
-import ./plan { Plan }
+import ../helpers { april, with_spikes }
+import ./plan { Plan, example }
+import ./traffic { Reading }
 
 fn findings(plan: Plan) -> Findings {
   judge(Ranking(plan.traffic.readings()), plan.traffic.spikes, plan.offers)
-}
-
-// April with no backup, and a spike of 400 Mbps for each length, five days apart.
-fn with_spikes(lengths: [Int]) -> Plan {
-  var plan = april()
-  plan.traffic.backup.gigabytes = 0
-  plan.traffic.spikes = List.filled_by(lengths.size, at => {
-    Spike { name: "Spike", day: 1 + 5 * at, start: 0, minutes: lengths[at], rate: 400 }
-  })
-
-  plan
 }
 
 fn verdicts(plan: Plan) -> List<Verdict> { findings(plan).each.map(it => it.verdict) }
@@ -42,4 +32,114 @@ test "a burst is free under a commitment that would be the cheapest anyway" {
 
 test "with no offers, a burst is charged if it lifts the billed reading" {
   expect verdicts(Plan { ..april(), offers: [] }) == [:charged, :free]
+}
+
+test "a spike that changes no bill, whichever others are removed, is free" {
+  var plan = with_spikes([1200, 1200, 1200, 5])
+  plan.traffic.spikes[3].day = 20
+  expect verdicts(plan) == [:absent, :shared, :shared, :shared, :free]
+}
+
+test "a short spike is shared if it would use up the last free reading" {
+  // With just one long spike left, 240 + 192 readings are free and 240 + 193 aren't.
+  expect verdicts(with_spikes([1200, 1200, 1200, 960]))[4] == :free
+  expect verdicts(with_spikes([1200, 1200, 1200, 965]))[4] == :shared
+}
+
+test "a spike is shared even though another is charged for more than both" {
+  // The backup adds €300 to the bill by itself. Without it, the spike would add €100.
+  spike = Spike { name: "Long", day: 1, start: 0, minutes: 10_000, rate: 50 }
+  var plan = april()
+  plan.traffic.spikes = [spike]
+  expect verdicts(plan) == [:charged, :shared]
+}
+
+test "a spike that stays below the daily traffic's billed reading is free" {
+  var plan = april()
+  plan.traffic.daily.weekday_peak = 300
+  plan.traffic.spikes = [Spike { name: "Quiet", day: 1, start: 180, minutes: 5, rate: 50 }]
+  expect verdicts(plan) == [:charged, :free]
+}
+
+test "with seven spikes every verdict is settled, and with twenty one may not be" {
+  // Four spikes of ten hours are too many, and three leave plenty of room for the short one.
+  expect verdicts(with_spikes(List.filled(6, 600) + [5]))[1..]
+    == List.filled(6, Verdict.shared) + [Verdict.free]
+
+  // Here it takes eleven of the nineteen, and there are 92,378 ways to pick ten.
+  expect verdicts(with_spikes(List.filled(19, 200) + [5]))[1..]
+    == List.filled(19, Verdict.shared) + [Verdict.free_alone]
+}
+
+test "twenty ordinary spikes are all settled within the search's limit" {
+  var plan = example(april().traffic.month)
+  plan.traffic.spikes = List.filled_by(20, at => Spike {
+    name: "Spike",
+    day: 1 + at * 7 % 29,
+    start: at * 317 % 1440,
+    minutes: 10 + at * 53 % 300,
+    rate: 300 + at * 131 % 700,
+  })
+
+  found = verdicts(plan)
+  expect found.has(:free) and found.has(:shared) and not found.has(:free_alone)
+}
+
+// A month of just 100 readings, so that five are thrown away and every choice can be billed.
+type Small = Int where 0 <= it <= 7
+type Hundredth = Int where 0 <= it < 100
+data Bump { first: Hundredth, length: Small, rate: Small }
+type Bumps = List<Bump> where it.size <= 5
+
+fn Bump.at(self, reading: Int) -> Megabits {
+  if @first % 24 <= reading <= @first % 24 + @length { @rate * 50 * 300 } else { 0 }
+}
+
+// What's owed when only the bumps whose bits are set in `kept` happen.
+fn owed_by_sorting(daily: [Megabits], bumps: [Bump], kept: Int, offers: [Offer]) -> Int {
+  var heights: List<Megabits> = daily
+  for which, bump in bumps {
+    if ((kept >> which) & 1) == 0 { continue }
+    for at in 0..100 { heights[at] += bump.at(at) }
+  }
+
+  billed = heights.sorted()[94]
+  offers.map(offer => offer.cost(billed)).min() else billed
+}
+
+test "verdicts match trying every choice of the other bursts" (
+  backup: Bump,
+  others: Bumps,
+  slope: Small,
+  offer_count: Small,
+) {
+  bumps = [backup] + others
+  offers = april().offers[..offer_count % 4].map(it => it)
+  daily = List.filled_by(100, at => (100 + at * 7 % 20 * slope) * 300)
+  spikes = others.map(bump => Spike {
+    name: "Spike",
+    day: 1,
+    start: bump.first % 24 * 5,
+    minutes: (bump.length + 1) * 5,
+    rate: bump.rate * 50,
+  })
+
+  readings =
+    List.filled_by(100, at => Reading(at, daily[at], backup.at(at), others.sum(it => it.at(at))))
+
+  all = (1 << bumps.size) - 1
+  bills = List.filled_by(all + 1, kept => owed_by_sorting(daily, bumps, kept, offers))
+  for which, found in judge(Ranking(readings), spikes, offers).each {
+    savings = List.filled_by(all + 1, kept => bills[kept] - bills[kept & ~(1 << which)])
+    expect found.effect.amount() == savings[all]
+    if bumps[which].rate == 0 {
+      expect found.verdict == :absent
+    } else if savings[all] > 0 {
+      expect found.verdict == :charged
+    } else if savings.any(saving => saving > 0) {
+      expect found.verdict == :shared
+    } else {
+      expect found.verdict == :free
+    }
+  }
 }

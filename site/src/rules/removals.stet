@@ -24,6 +24,8 @@ pub data Part { burst: Size, sent: Megabits } where sent > 0
 
 pub data Row { height: Megabits, parts: List<Part> }
 
+pub fn Row.has(self, burst: Size) -> Bool { @parts.any(part => part.burst == burst) }
+
 pub spec fn Row.left(self, gone: [Bool]) -> Megabits {
   @height - @parts.sum(part => if gone.get(part.burst) == true { part.sent } else { 0 })
 }
@@ -31,12 +33,22 @@ pub spec fn Row.left(self, gone: [Bool]) -> Megabits {
 pub fn Row.without(self, gone: [Bool]) -> Megabits {
   claim result == @left(gone)
 
-  @height - @parts.sum(part => if gone.get(part.burst) == true { part.sent } else { 0 })
+  @height - @parts.sum(part => if gone[part.burst] { part.sent } else { 0 })
 }
 
-// Most readings are too low to be billed under any choice, so they have no row.
-pub type Removals { pub readonly rows: List<Row>, pub readonly skipped: Size }
+// Most readings are too low to be billed under any choice, so they have no row. `weights` has what
+// each burst adds to the rows.
+pub type Removals {
+  pub readonly rows: List<Row>,
+  pub readonly skipped: Size,
+  pub readonly weights: List<Megabits>,
+}
   claim @skipped < @rows.size
+
+pub spec fn Removals.stands_for(self, readings: [Reading], bursts: [Burst]) -> Bool {
+  @weights.size == bursts.size
+    and every gone: List<Bool> { @billed(gone) == billed_without(readings, bursts, gone) }
+}
 
 pub spec fn Removals.billed(self, gone: [Bool]) -> Megabits {
   height_after(@rows.map(row => row.left(gone)), @skipped)
@@ -55,9 +67,7 @@ pub fn Removals.bill(self, gone: [Bool]) -> Megabits {
 
 pub fn Removals.new(readings: [Reading], bursts: [Burst]) -> Removals {
   require readings.size > 0
-  claim every gone: List<Bool> {
-    result.billed(gone) == billed_without(readings, bursts, gone)
-  }
+  claim result.stands_for(readings, bursts)
 
   all_rows = readings.map(reading => row_for(reading, bursts))
   everything = List.filled(bursts.size, true)
@@ -87,7 +97,12 @@ pub fn Removals.new(readings: [Reading], bursts: [Burst]) -> Removals {
     low_rows_change_nothing(all_rows, padded, gone, skipped, floor)
   }
 
-  Removals { rows, skipped }
+  var weights = List.filled(bursts.size, 0)
+  for row in rows {
+    for part in row.parts { weights[part.burst] += part.sent }
+  }
+
+  Removals { rows, skipped, weights }
 }
 
 fn row_for(reading: Reading, bursts: [Burst]) -> Row {

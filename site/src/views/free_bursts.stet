@@ -45,6 +45,11 @@ pub view FreeBursts() {
         "Removing one burst whose cost is shared saves nothing, since the others keep the bill up."
       </p>
     }
+    if @findings.each.any(it => it.verdict is :free_alone) {
+      <p class="note">
+        "Removing a burst that's free alone saves nothing now. There are too many other bursts to tell whether it would once some of them were gone."
+      </p>
+    }
     if @findings.each.any(it => it.verdict is :charged and it.thrown_away == it.readings) {
       <p class="note">
         "A burst that's all thrown away can still cost money, by using up free readings that other traffic needed."
@@ -57,6 +62,7 @@ view Badge(finding: Finding) {
   match finding.verdict {
     :absent => <span class="badge">"No traffic"</span>
     :free => <span class="badge success">"Free"</span>
+    :free_alone => <span class="badge">"Free alone"</span>
     :shared => <span class="badge warning">"Shared"</span>
     :charged => <span class="badge danger">
       if finding.effect.cost is some(cost) { "Adds {words.euros(cost)}" } else { "Billed" }

@@ -1,5 +1,5 @@
 import test_tabs { css }
-import ../helpers { april, enter, open_plan }
+import ../helpers { april, enter, open_plan, with_spikes }
 
 with test_tabs
 
@@ -42,4 +42,16 @@ test "a sale and a backup that each fill the free readings share the cost" {
   enter(tab, "Lasts", "2400")
   expect tab.texts(css("#bursts .badge")) == ["Shared", "Shared"]
   expect tab.texts(css("#bursts .note"))[1].starts_with("Removing one burst")
+}
+
+test "a spike that could change no bill is free beside others that share a cost" {
+  tab = open_plan(with_spikes([1200, 1200, 1200, 5]))
+  expect tab.texts(css("#bursts .badge")) == ["No traffic", "Shared", "Shared", "Shared", "Free"]
+  expect tab.count(css("#bursts .note")) == 2
+}
+
+test "a verdict that couldn't be settled says so" {
+  tab = open_plan(with_spikes(List.filled(19, 200) + [5]))
+  expect tab.texts(css("#bursts .badge"))[19..] == ["Shared", "Free alone"]
+  expect tab.texts(css("#bursts .note"))[2].starts_with("Removing a burst that's free alone")
 }
