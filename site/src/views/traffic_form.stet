@@ -4,7 +4,8 @@ import ../rules/backup { Schedule }
 import ../rules/units { minutes_per_day }
 import ../state { change_backup, change_daily }
 import ../words
-import ./controls { Field, TimeField }
+import ./controls { TimeField }
+import ./number_field { NumberField }
 
 pub view DailyForm() {
   live daily = state.traffic.daily
@@ -12,39 +13,35 @@ pub view DailyForm() {
   <section class="panel">
     <h2 class="keyed daily">"Daily traffic"</h2>
     <div class="fields">
-      <Field label="Weekday peak" unit="Mbps">
-        <input
-          inputmode="numeric"
-          value={@daily.weekday_peak}
-          on.change={change_daily(it => it.weekday_peak = value)}
-        />
-      </Field>
-      <Field label="Weekend peak" unit="Mbps">
-        <input
-          inputmode="numeric"
-          value={@daily.weekend_peak}
-          on.change={change_daily(it => it.weekend_peak = value)}
-        />
-      </Field>
-      <Field label="Quietest" unit="Mbps">
-        <input
-          inputmode="numeric"
-          value={@daily.quiet}
-          on.change={change_daily(it => it.quiet = value)}
-        />
-      </Field>
+      <NumberField
+        label="Weekday peak"
+        unit="Mbps"
+        number={@daily.weekday_peak}
+        on.change={change_daily(it => it.weekday_peak = value)}
+      />
+      <NumberField
+        label="Weekend peak"
+        unit="Mbps"
+        number={@daily.weekend_peak}
+        on.change={change_daily(it => it.weekend_peak = value)}
+      />
+      <NumberField
+        label="Quietest"
+        unit="Mbps"
+        number={@daily.quiet}
+        on.change={change_daily(it => it.quiet = value)}
+      />
       <TimeField
         label="Busiest at"
         minute={@daily.busiest_at}
         on.change={change_daily(it => it.busiest_at = value)}
       />
-      <Field label="Varies by" unit="± %">
-        <input
-          inputmode="numeric"
-          value={@daily.variation}
-          on.change={change_daily(it => it.variation = value)}
-        />
-      </Field>
+      <NumberField
+        label="Varies by"
+        unit="± %"
+        number={@daily.variation}
+        on.change={change_daily(it => it.variation = value)}
+      />
     </div>
     if @daily.quiet > min(@daily.weekday_peak, @daily.weekend_peak) {
       <p class="note warning">"A peak is below the quietest rate, so it's drawn as a dip."</p>
@@ -58,32 +55,29 @@ pub view BackupForm() {
   <section class="panel">
     <h2 class="keyed backup">"Nightly backup"</h2>
     <div class="fields">
-      <Field label="Size" unit="GB">
-        <input
-          inputmode="numeric"
-          value={@backup.gigabytes}
-          on.change={change_backup(it => it.gigabytes = value)}
-        />
-      </Field>
+      <NumberField
+        label="Size"
+        unit="GB"
+        number={@backup.gigabytes}
+        on.change={change_backup(it => it.gigabytes = value)}
+      />
       <TimeField
         label="Starts at"
         minute={@backup.schedule.start}
         on.change={state.reschedule(Schedule { ..@backup.schedule, start: value })}
       />
-      <Field label="Speed" unit="Mbps">
-        <input
-          inputmode="numeric"
-          value={@backup.schedule.speed}
-          on.change={state.reschedule(Schedule { ..@backup.schedule, speed: value })}
-        />
-      </Field>
-      <Field label="Fastest possible" unit="Mbps">
-        <input
-          inputmode="numeric"
-          value={@backup.top_speed}
-          on.change={change_backup(it => it.top_speed = value)}
-        />
-      </Field>
+      <NumberField
+        label="Speed"
+        unit="Mbps"
+        number={@backup.schedule.speed}
+        on.change={state.reschedule(Schedule { ..@backup.schedule, speed: value })}
+      />
+      <NumberField
+        label="Fastest possible"
+        unit="Mbps"
+        number={@backup.top_speed}
+        on.change={change_backup(it => it.top_speed = value)}
+      />
     </div>
     if @backup.gigabytes == 0 {
       <p class="note">"There's no backup."</p>

@@ -1,5 +1,5 @@
-import test_tabs { css }
-import ../helpers { april, enter, open_plan }
+import test_tabs { BrowserTab, css }
+import ../helpers { april, enter, open_plan, saved_plan }
 
 with test_tabs
 
@@ -35,6 +35,43 @@ test "a speed that can't be right changes nothing" {
   tab.focus("Size")
   expect tab.value("Speed") == "400"
   expect tab.texts(css(".total")) == ["€400.00"]
+}
+
+// Their words, without the button that dismisses each.
+fn toasts(tab: BrowserTab) -> List<Text> {
+  tab.texts(css(".toast")).map(it => it.replace(" ×", ""))
+}
+
+// Each field, with its lowest and its highest number.
+const limits: List<(Text, Int, Int)> = [
+  ("Weekday peak", 0, 400_000), ("Weekend peak", 0, 400_000), ("Quietest", 0, 400_000),
+  ("Varies by", 0, 50), ("Size", 0, 100_000), ("Speed", 1, 400_000),
+  ("Fastest possible", 1, 400_000),
+]
+
+test "a number that's just outside its limits is refused with them, and one at them is taken" {
+  (label, lowest, highest) = limits[each(0..limits.size)]
+  tab = open_plan(april())
+  before = tab.value(label)
+  enter(tab, label, "{highest + 1}")
+  enter(tab, label, "{lowest - 1}")
+  told = "{label}: Enter a whole number from {lowest} to {highest.with_commas()}."
+  expect toasts(tab) == [told, told]
+  expect tab.value(label) == before and saved_plan(tab) == april()
+
+  for number in [highest, lowest] {
+    enter(tab, label, number.with_commas())
+    tab.reload()
+    expect tab.value(label) == "{number}"
+  }
+}
+
+test "text that isn't a whole number is refused as the field is left" {
+  tab = open_plan(april())
+  tab.type("Size", each("", "lots", "1.5", "1,5", "99999999999999999999"))
+  tab.focus("Speed")
+  expect toasts(tab) == ["Size: Enter a whole number."]
+  expect tab.value("Size") == "360" and saved_plan(tab) == april()
 }
 
 test "odd traffic is billed, with a warning" {
