@@ -3,15 +3,18 @@ import icons { Icon }
 import time { TimeOfDay }
 import ../rules/units { MinuteOfDay }
 
-// The child is an input, whose value's type decides what it accepts.
+// The child is an input. A form puts a refusal after the label, and the div keeps the two in one
+// cell of the grid.
 pub view Field(label: Str, unit: Str, children: view()) {
-  <label>
-    {label}
-    <span class="input">
-      children()
-      <span class="muted" aria-hidden="true">{unit}</span>
-    </span>
-  </label>
+  <div>
+    <label>
+      {label}
+      <span class="input">
+        children()
+        <span class="muted" aria-hidden="true">{unit}</span>
+      </span>
+    </label>
+  </div>
 }
 
 pub view TimeField(label: Str, minute: MinuteOfDay, on.change: MinuteOfDay) {

@@ -1,4 +1,6 @@
 // The dialog that adds or changes one item of a list. Nothing is kept until it's saved.
+// Its fields are named and not tied to vars, since only then does a refusal give the type's
+// sentence.
 import widgets/dialog
 
 pub view Editor(
@@ -6,15 +8,15 @@ pub view Editor(
   is_new: Bool,
   is_full: Bool,
   children: view(),
-  on.save,
   on.remove,
   on.close,
+  ...form,
 ) {
   live title = if is_new { "New {noun}" } else { "Edit {noun}" }
 
   <dialog.AlertDialog aria-label={@title} on.close={on.close()}>
     <h2>{@title}</h2>
-    <form on.submit={on.save()}>
+    <form ...>
       <div class="fields">children()</div>
       if is_full {
         <p class="alert danger" role="alert">

@@ -1,5 +1,6 @@
-// A field for a whole number that isn't part of a form. Stet's own notice for such a field only says
-// that a number isn't valid, so this reads the text itself, and passes on the sentence in the type.
+// A field for a whole number that isn't part of a form. Stet's own notice for such a field only
+// says that a number isn't valid, so this reads the text itself, and passes on the sentence in the
+// type.
 import fields
 import widgets/toasts
 import ./controls { Field }
@@ -8,13 +9,23 @@ data Entry<T> { number: T }
 Entry<T: fields.Fields> is fields.Fields
 
 // What's refused gives way to `number` again.
-pub view NumberField<T: Shown + Copy + Owned + fields.Fields>(label: Str, unit: Str, number: T, on.change: T) {
+pub view NumberField<T: Shown + Copy + Owned + fields.Fields>(
+  label: Str,
+  unit: Str,
+  number: T,
+  on.change: T,
+) {
   fn take_entry(typed: Str) {
     texts = Map.of(["number"], name => (Text(name), without_commas(typed.trim())))
     if fields.read<Entry<T>>(texts) is some(entry) { return on.change(entry.number) }
 
     problem = fields.inspect<Entry<T>>(texts).filter_map(field => field.problem).first()
-    reason = if problem is some(:breaks(rule)) { "{rule.describe()}" } else { "Enter a whole number." }
+    reason = if problem is some(:breaks(rule)) {
+      "{rule.describe()}"
+    } else {
+      "Enter a whole number."
+    }
+
     toasts.show("{label}: {reason}", kind: :error, duration: 10s)
   }
 
@@ -29,4 +40,5 @@ fn without_commas(typed: Str) -> Text {
   if plain.to_int() is some(number) and number.with_commas() == typed { plain } else { typed }
 }
 
-expect ["400,000", "1,5", "1,0000", "12"].map(it => without_commas(it)) == ["400000", "1,5", "1,0000", "12"]
+expect ["400,000", "1,5", "1,0000", "12"].map(it => without_commas(it))
+  == ["400000", "1,5", "1,0000", "12"]

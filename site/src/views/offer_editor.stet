@@ -1,27 +1,12 @@
-import ../rules/offer { Offer, Price }
-import ../rules/units { Mbps, Name }
+import ../rules/offer { Offer }
 import ../state
 import ./editor { Editor }
 import ./controls { Field }
 
 pub view OfferEditor(original: Offer?, on.close) {
-  var supplier: Name? = original?.supplier
-  var commitment: Mbps? = original?.commitment
-  var fee: Price? = original?.fee
-  var excess_price: Price? = original?.excess_price
   var is_full = false
 
-  fn entered() -> Offer? {
-    Offer {
-      supplier: try @supplier,
-      commitment: try @commitment,
-      fee: try @fee,
-      excess_price: try @excess_price,
-    }
-  }
-
-  fn save() {
-    offer = entered() else return
+  fn save(offer: Offer) {
     if state.put_offer(original, offer) { on.close() } else { @is_full = true }
   }
 
@@ -30,23 +15,26 @@ pub view OfferEditor(original: Offer?, on.close) {
     on.close()
   }
 
+  // allow(unchecked-edit): a save only replaces an item that still equals `original`.
   <Editor
     noun="offer"
     is_new={original is none}
     is_full={@is_full}
-    on.save={save()}
+    on.submit={save(form)}
     on.remove={remove()}
     on.close={on.close()}
   >
-    <label>"Supplier" <input required value={edit @supplier}/></label>
+    <div>
+      <label>"Supplier" <input required name="supplier" value={original?.supplier}/></label>
+    </div>
     <Field label="Commitment" unit="Mbps">
-      <input required inputmode="numeric" value={edit @commitment}/>
+      <input required inputmode="numeric" name="commitment" value={original?.commitment}/>
     </Field>
     <Field label="Price of the commitment" unit="€ a month">
-      <input required inputmode="decimal" value={edit @fee}/>
+      <input required inputmode="decimal" name="fee" value={original?.fee}/>
     </Field>
     <Field label="Excess price" unit="€ per Mbps">
-      <input required inputmode="decimal" value={edit @excess_price}/>
+      <input required inputmode="decimal" name="excess_price" value={original?.excess_price}/>
     </Field>
   </Editor>
 }

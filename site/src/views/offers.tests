@@ -1,5 +1,5 @@
 import test_tabs { BrowserTab, css, open_tab, role, wait }
-import ../helpers { april, enter, open_plan }
+import ../helpers { april, enter, open_plan, saved_plan }
 import ../rules/plan { Plan }
 
 with test_tabs
@@ -73,4 +73,48 @@ test "a list that another tab has filled takes no more" {
   second.click("Save")
   expect first.is_disabled("Add offer") and cells(first, 1).size == 20
   expect second.texts(role(:alert)) == ["There's no room for another offer. Remove one first."]
+}
+
+test "an offer that's refused says why, beside the field" {
+  (label, typed, told) = each(
+    ("Supplier", " ", "Enter a short name."),
+    ("Commitment", "400001", "Enter a whole number from 0 to 400,000."),
+    ("Commitment", "lots", "Enter a whole number."),
+    ("Price of the commitment", "-0.01", "Enter a price from 0 to 1,000,000."),
+    ("Excess price", "1000000.01", "Enter a price from 0 to 1,000,000."),
+    ("Excess price", "0.355", "Enter a plain number such as 1.50, with at most 2 decimal places."),
+  )
+  tab = open_plan(april())
+  tab.click("Edit Large, 1000 Mbps")
+  enter(tab, label, typed)
+  expect tab.texts(css(".field-error")) == [told] and tab.is_focused(label)
+  expect tab.value(label) == typed and saved_plan(tab) == april()
+}
+
+test "an offer that's saved untouched is the same offer" {
+  tab = open_plan(april())
+  tab.click("Edit Large, 1000 Mbps")
+  tab.click("Save")
+  expect not tab.is_visible("Edit offer") and saved_plan(tab) == april()
+}
+
+test "each refusal is drawn under its own field" {
+  tab = open_plan(april())
+  tab.click("Add offer")
+  tab.click("Save")
+  fields = tab.bounding_boxes(css("dialog label"))
+  refusals = tab.bounding_boxes(css(".field-error"))
+  expect refusals.size == 4
+  for at, field in fields {
+    expect refusals[at].x == field.x and 0.0 <= refusals[at].y - field.y - field.height < 12.0
+  }
+}
+
+test "saving an offer that another tab has changed keeps both" {
+  first = open_plan(april())
+  second = open_tab("/")
+  for tab in [first, second] { tab.click("Edit Large, 1000 Mbps") }
+  enter(first, "Price of the commitment", "460")
+  enter(second, "Price of the commitment", "470")
+  expect saved_plan(first).offers.map(it => it.fee.units) == [10_000, 20_000, 46_000, 47_000]
 }

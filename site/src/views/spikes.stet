@@ -52,28 +52,13 @@ pub view Spikes() {
 }
 
 view SpikeEditor(original: Spike?, on.close) {
-  var name: Name? = original?.name
-  var day: time.Day = original?.day else 15
-  var start: TimeOfDay? = time_at(original?.start else (12 * 60))
-  var minutes: Minutes? = original?.minutes
-  var rate: Mbps? = original?.rate
   var is_full = false
 
   // A spike from a longer month keeps its day among the choices.
   live last_day = max(calendar.day_count(state.month), original?.day else 1)
 
-  fn entered() -> Spike? {
-    Spike {
-      name: try @name,
-      day: @day,
-      start: minute_of(try @start),
-      minutes: try @minutes,
-      rate: try @rate,
-    }
-  }
-
-  fn save() {
-    spike = entered() else return
+  fn save(name: Name, day: time.Day, start: TimeOfDay, rate: Mbps, minutes: Minutes) {
+    spike = Spike { name, day, start: minute_of(start), minutes, rate }
     if state.put_spike(original, spike) { on.close() } else { @is_full = true }
   }
 
@@ -82,27 +67,37 @@ view SpikeEditor(original: Spike?, on.close) {
     on.close()
   }
 
+  // allow(unchecked-edit): a save only replaces an item that still equals `original`.
   <Editor
     noun="spike"
     is_new={original is none}
     is_full={@is_full}
-    on.save={save()}
+    on.submit={save(form)}
     on.remove={remove()}
     on.close={on.close()}
   >
-    <label class="whole-row">"Name" <input required value={edit @name}/></label>
-    <label>
-      "Day of the month"
-      <select value={edit @day}>
-        for number in 1..=@last_day { <option value="{number}">"{number}"</option> }
-      </select>
-    </label>
-    <label>"Begins at" <input type="time" required value={edit @start}/></label>
+    <div class="whole-row">
+      <label>"Name" <input required name="name" value={original?.name}/></label>
+    </div>
+    <div>
+      <label>
+        "Day of the month"
+        <select name="day" value={original?.day else 15}>
+          for number in 1..=@last_day { <option value="{number}">"{number}"</option> }
+        </select>
+      </label>
+    </div>
+    <div>
+      <label>
+        "Begins at"
+        <input type="time" required name="start" value={time_at(original?.start else (12 * 60))}/>
+      </label>
+    </div>
     <Field label="Extra traffic" unit="Mbps">
-      <input required inputmode="numeric" value={edit @rate}/>
+      <input required inputmode="numeric" name="rate" value={original?.rate}/>
     </Field>
     <Field label="Lasts" unit="minutes">
-      <input required inputmode="numeric" value={edit @minutes}/>
+      <input required inputmode="numeric" name="minutes" value={original?.minutes}/>
     </Field>
   </Editor>
 }

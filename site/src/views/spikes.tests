@@ -1,5 +1,5 @@
 import test_tabs { css }
-import ../helpers { april, enter, open_plan }
+import ../helpers { april, enter, open_plan, saved_plan }
 
 with test_tabs
 
@@ -43,4 +43,27 @@ test "a spike keeps its day through a month that's too short for it" {
   tab.click("Save")
   tab.click("Next month")
   expect tab.texts(css(".figures dd"))[4..] == ["1,100 Mbps", "Sat 31 Jul, 22:00"]
+}
+
+test "a spike that's refused says why, beside the field" {
+  (label, typed, told) = each(
+    ("Name", " ", "Enter a short name."),
+    ("Extra traffic", "400001", "Enter a whole number from 0 to 400,000."),
+    ("Lasts", "0", "Enter a whole number from 1 to 44,640."),
+    ("Lasts", "44641", "Enter a whole number from 1 to 44,640."),
+  )
+  tab = open_plan(april())
+  tab.click("Edit Sale")
+  enter(tab, label, typed)
+  expect tab.texts(css(".field-error")) == [told] and tab.is_focused(label)
+  expect tab.value(label) == typed and saved_plan(tab) == april()
+}
+
+test "an edit changes only the field that was typed in" {
+  var plan = april()
+  tab = open_plan(plan)
+  tab.click("Edit Sale")
+  enter(tab, "Lasts", "44640")
+  plan.traffic.spikes[0].minutes = 44_640
+  expect saved_plan(tab) == plan
 }
