@@ -53,3 +53,5 @@ pub fn readings_csv(month: YearMonth, ranked: Ranking) -> Text {
 
   out.take_text()
 }
+
+pub proof fn a_link_gives_back_its_plan(plan: Plan) { claim plan_in(fragment_for(plan)) == plan }

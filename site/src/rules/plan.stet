@@ -25,21 +25,53 @@ pub fn Plan.reschedule(edit self, schedule: Schedule) {
 // Replaces `original`, or adds the item if there's no original or another tab has removed it.
 // Returns false, and changes nothing, if there's no room.
 pub fn Plan.put_offer(edit self, original: Offer?, offer: Offer) -> Bool {
+  claim @traffic == old @traffic
+  claim if result { is_put(old @offers, original, offer, @offers) } else { @offers == old @offers }
+  claim result or (old @offers).size == max_offers
+
   @offers = with_item(@offers, original, offer, max_offers) else return false
   true
 }
 
 pub fn Plan.remove_offer(edit self, offer: Offer) {
+  claim @traffic == old @traffic and is_removed(old @offers, offer, @offers)
+
   if @offers.find(offer) is some(at) { @offers.remove(at) }
 }
 
 pub fn Plan.put_spike(edit self, original: Spike?, spike: Spike) -> Bool {
+  claim self == Plan { ..old self, traffic: Traffic { ..old @traffic, spikes: @traffic.spikes } }
+  claim if result {
+    is_put(old @traffic.spikes, original, spike, @traffic.spikes)
+  } else {
+    self == old self
+  }
+
+  claim result or (old @traffic.spikes).size == max_spikes
+
   @traffic.spikes = with_item(@traffic.spikes, original, spike, max_spikes) else return false
   true
 }
 
 pub fn Plan.remove_spike(edit self, spike: Spike) {
+  claim self == Plan { ..old self, traffic: Traffic { ..old @traffic, spikes: @traffic.spikes } }
+  claim is_removed(old @traffic.spikes, spike, @traffic.spikes)
+
   if @traffic.spikes.find(spike) is some(at) { @traffic.spikes.remove(at) }
+}
+
+// Nothing is lost but one copy of `original`.
+pub spec fn is_put<T: Exact + Equal>(before: [T], original: T?, item: T, after: [T]) -> Bool {
+  if original is some(replaced) and before.has(replaced) {
+    any at, it in before { it == replaced and after == before.with_item_at(at, item) }
+  } else {
+    after == before + [item]
+  }
+}
+
+pub spec fn is_removed<T: Exact + Equal>(before: [T], item: T, after: [T]) -> Bool {
+  if not before.has(item) { return after == before }
+  any at, it in before { it == item and after == before.without(at) }
 }
 
 fn with_item<T: Equal + Copy + Owned>(items: [T], original: T?, item: T, limit: Int) -> List<T>? {
