@@ -33,14 +33,15 @@ pub fn Daily.by_reading(self, month: YearMonth) -> List<Megabits> {
   // Half of the variation lasts all day, and the other half changes at each reading.
   reach = @variation * 5
   for day in 0..calendar.day_count(month) {
-    invariant sent.size == day * readings_per_day
+    invariant sent.size == day * readings_per_day and every it in sent { it >= 0 }
 
     day_drift = chance.between(-reach, reach)
     for reading in 0..readings_per_day {
-      invariant sent.size == day * readings_per_day + reading
+      invariant sent.size == day * readings_per_day + reading and every it in sent { it >= 0 }
 
       smooth = @rate_at(first_weekday + day, reading * minutes_per_reading)
       per_thousand = 1000 + day_drift + chance.between(-reach, reach)
+      prove smooth * per_thousand >= 0
       sent.push((smooth * per_thousand + 500) / 1000 * seconds_per_reading)
     }
   }
@@ -51,7 +52,11 @@ pub fn Daily.by_reading(self, month: YearMonth) -> List<Megabits> {
 // The smooth curve, in whole Mbps. A minute follows the peak that's nearest to it, even on another
 // day, so that the curve doesn't jump at midnight on Friday. `day` counts from a Monday, which
 // is 1.
-fn Daily.rate_at(self, day: Int, minute: Int) -> Int {
+fn Daily.rate_at(self, day: Int, minute: Int) -> Mbps {
+  claim min(@quiet, min(@weekday_peak, @weekend_peak))
+    <= result
+    <= max(@quiet, max(@weekday_peak, @weekend_peak))
+
   since_quietest = minute - @busiest_at + half_day
   peak_day = day + since_quietest.floor_div(minutes_per_day)
   peak = if peak_day.floor_mod(7) is 6 | 0 { @weekend_peak } else { @weekday_peak }
@@ -62,6 +67,9 @@ fn Daily.rate_at(self, day: Int, minute: Int) -> Int {
 // An S-shaped climb that takes half a day. It's a cubic, and not a cosine, so that every browser
 // gets the very same readings.
 fn ease(from: Mbps, to: Mbps, climbed: Int) -> Int {
+  proved require 0 <= climbed <= half_day
+  claim min(from, to) <= result <= max(from, to)
+
   whole = half_day * half_day * half_day
   part = climbed * climbed * (3 * half_day - 2 * climbed)
   (from * (whole - part) + to * part + whole / 2) / whole

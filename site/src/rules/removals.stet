@@ -8,6 +8,8 @@ import ./percentile {
 import ./traffic { Reading }
 import ./units { Megabits }
 
+part proofs/removals
+
 // The billed reading, worked out from the whole month.
 pub spec fn billed_without(readings: [Reading], bursts: [Burst], gone: [Bool]) -> Megabits {
   heights = readings.map(reading => height_without(reading, bursts, gone))
@@ -26,6 +28,7 @@ pub data Row { height: Megabits, parts: List<Part> }
 
 pub fn Row.has(self, burst: Size) -> Bool { @parts.any(part => part.burst == burst) }
 
+// What's left of the row once the bursts are gone. `without` works out the same for the code.
 pub spec fn Row.left(self, gone: [Bool]) -> Megabits {
   @height - @parts.sum(part => if gone.get(part.burst) == true { part.sent } else { 0 })
 }
@@ -61,7 +64,6 @@ pub fn Removals.bill(self, gone: [Bool]) -> Megabits {
   prove heights == @rows.map(row => row.left(gone))
   billed = tallest_after(heights, @skipped)
   proof less_traffic_never_bills_more(heights, heights, @skipped, billed, @billed(gone))
-  proof less_traffic_never_bills_more(heights, heights, @skipped, @billed(gone), billed)
   billed
 }
 
@@ -83,9 +85,6 @@ pub fn Removals.new(readings: [Reading], bursts: [Burst]) -> Removals {
   } by {
     prove all_rows.map(row => row.left(gone))
       == readings.map(reading => height_without(reading, bursts, gone))
-    prove every row in all_rows { row.left(everything) <= row.left(gone) } by {
-      removing_more_leaves_less(row, gone, everything)
-    }
 
     less_traffic_never_bills_more(
       all_rows.map(row => row.left(everything)),
@@ -112,57 +111,9 @@ fn row_for(reading: Reading, bursts: [Burst]) -> Row {
 
   var parts = List<Part>()
   for at, burst in bursts {
-    invariant every gone: List<Bool> {
-      parts.sum(part => if gone.get(part.burst) == true { part.sent } else { 0 })
-        == range_list(0, at)
-          .sum(i => if gone.get(i) == true { bursts[i].share_of(reading) } else { 0 })
-    }
-
     sent = burst.share_of(reading)
     if sent > 0 { parts.push(Part { burst: at, sent }) }
   }
 
   Row { height: reading.height, parts }
-}
-
-pub proof fn removing_more_leaves_less(row: Row, fewer: [Bool], more: [Bool]) {
-  require every part in row.parts {
-    if fewer.get(part.burst) == true { more.get(part.burst) == true }
-  }
-
-  claim row.left(more) <= row.left(fewer) <= row.height
-}
-
-proof fn low_rows_change_nothing(
-  rows: [Row],
-  padding: [Row],
-  gone: [Bool],
-  skipped: Size,
-  floor: Megabits,
-) {
-  spec billed = height_after(rows.map(row => row.left(gone)), skipped)
-
-  require skipped < rows.size and floor <= billed
-  require padding.size == skipped + 1
-    and every row in padding { row.height == floor and row.parts.is_empty() }
-
-  spec tall = rows.filter(row => row.height > floor)
-  spec heights = (tall + padding).map(row => row.left(gone))
-  claim height_after(heights, skipped) == billed
-
-  prove every row in rows { row.left(gone) <= row.height }
-  prove every row in padding { row.left(gone) == floor }
-  prove tall.count(row => row.left(gone) > billed) == rows.count(row => row.left(gone) > billed)
-  prove if billed > floor {
-    tall.count(row => row.left(gone) >= billed) == rows.count(row => row.left(gone) >= billed)
-  }
-
-  prove padding.count(row => row.left(gone) > billed) == 0
-  prove if billed == floor {
-    padding.count(row => row.left(gone) >= billed) == padding.size
-  }
-
-  prove comes_after(heights, skipped, billed)
-  less_traffic_never_bills_more(heights, heights, skipped, billed, height_after(heights, skipped))
-  less_traffic_never_bills_more(heights, heights, skipped, height_after(heights, skipped), billed)
 }

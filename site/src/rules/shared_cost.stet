@@ -1,9 +1,10 @@
 // Whether a burst would cost money once some of the others were gone. Twenty others can be removed
 // in a million ways, so the search rules out whole ranges of choices, and has a limit.
 import ./offer { Offer, less_traffic_never_owes_more, lowest_cost, owed }
-import ./percentile { less_traffic_never_bills_more }
-import ./removals { Removals, Row, removing_more_leaves_less }
+import ./removals { Removals }
 import ./units { Megabits }
+
+part proofs/shared_cost
 
 pub type Answer = costs_without(gone: List<Bool>) | never_costs | too_many_choices
 
@@ -30,7 +31,6 @@ pub fn look_for_cost(month: Removals, offers: [Offer], burst: Size, tries: Size)
   var tries_left = tries
   fullest = search.probe(List.filled(month.weights.size, false))
   emptiest = search.probe(List.filled_by(month.weights.size, at => at != burst))
-  proof count_differs_at(range_list(0, month.weights.size), burst, at => true, at => at != burst)
   prove emptiest.gone == List.filled(month.weights.size, true).with_item_at(burst, false)
   prove emptiest.gone.count(it => it) == month.weights.size - 1
   prove fullest.gone.count(it => it) == 0
@@ -82,6 +82,8 @@ fn Search.between(self, full: Probe, empty: Probe, edit tries: Size) -> Answer {
 
   if full.costs { return :costs_without(copy full.gone) }
   if empty.costs { return :costs_without(copy empty.gone) }
+
+  // Any move that the burst makes is between these two, so it's free if they're billed alike.
   if empty.floor >= full.ceiling or @amount(empty.floor) >= @amount(full.ceiling) {
     prove every gone: List<Bool> {
       if removes_no_more(full.gone, gone) and removes_no_more(gone, empty.gone) { not @costs(gone) }
@@ -142,6 +144,7 @@ fn Search.probe(self, gone: [Bool]) -> Probe {
   // If the burst has no rows, this leaves the floor above the ceiling.
   var shortest = Int.max_value(), tallest = Int.min_value()
   for at, row in @month.rows {
+    // These two bound each of the burst's rows so far, which is all that the lemmas below need.
     invariant every done in @month.rows[..at] {
       if done.has(@burst) {
         shortest <= done.left(also_gone) and done.left(gone) <= tallest
@@ -188,79 +191,4 @@ fn with_choice(gone: [Bool], at: Size, is_gone: Bool) -> List<Bool> {
   var changed: List<Bool> = gone
   changed[at] = is_gone
   changed
-}
-
-proof fn floor_holds(
-  month: Removals,
-  offers: [Offer],
-  burst: Size,
-  fewer: [Bool],
-  more: [Bool],
-  shortest: Megabits,
-) {
-  require removes_no_more(fewer, more) and would_cost(month, offers, burst, fewer)
-
-  spec (fewer_too, more_too) = (fewer.with_item_at(burst, true), more.with_item_at(burst, true))
-
-  require every row in month.rows {
-    if row.has(burst) { shortest <= row.left(more_too) }
-  }
-
-  claim max(month.billed(more_too), shortest) <= month.billed(fewer_too)
-
-  removing_more_bills_less(month, fewer_too, more_too)
-  one_of_its_rows_crosses(month, offers, burst, fewer)
-}
-
-proof fn ceiling_holds(
-  month: Removals,
-  offers: [Offer],
-  burst: Size,
-  fewer: [Bool],
-  more: [Bool],
-  tallest: Megabits,
-) {
-  require removes_no_more(fewer, more) and would_cost(month, offers, burst, more)
-  require every row in month.rows {
-    if row.has(burst) { row.left(fewer) <= tallest }
-  }
-
-  claim month.billed(more) <= min(month.billed(fewer), tallest)
-
-  removing_more_bills_less(month, fewer, more)
-  one_of_its_rows_crosses(month, offers, burst, more)
-}
-
-proof fn removing_more_bills_less(month: Removals, fewer: [Bool], more: [Bool]) {
-  require removes_no_more(fewer, more)
-  claim every row in month.rows { row.left(more) <= row.left(fewer) }
-  claim month.billed(more) <= month.billed(fewer)
-
-  prove every row in month.rows { row.left(more) <= row.left(fewer) } by {
-    removing_more_leaves_less(row, fewer, more)
-  }
-
-  less_traffic_never_bills_more(
-    month.rows.map(row => row.left(more)),
-    month.rows.map(row => row.left(fewer)),
-    month.skipped,
-    month.billed(more),
-    month.billed(fewer),
-  )
-}
-
-proof fn one_of_its_rows_crosses(month: Removals, offers: [Offer], burst: Size, gone: [Bool]) {
-  require would_cost(month, offers, burst, gone)
-
-  spec also_gone = gone.with_item_at(burst, true)
-  spec (lower, higher) = (month.billed(also_gone), month.billed(gone))
-  claim any row in month.rows {
-    row.has(burst) and row.left(also_gone) <= lower and higher <= row.left(gone)
-  }
-
-  less_traffic_never_owes_more(offers, higher, lower)
-  prove every row in month.rows { row.has(burst) or row.left(also_gone) == row.left(gone) }
-  prove month.rows.count(row => row.left(gone) >= higher) > month.skipped
-  prove month.rows.count(row => row.left(also_gone) > lower) <= month.skipped
-  counts_overlap(month.rows, row => row.left(gone) >= higher, row => row.left(also_gone) <= lower)
 }

@@ -70,15 +70,7 @@ proof fn spikes_add_up(readings: [Reading], spikes: [Spike]) {
   claim readings.sum(reading => reading.spikes)
     == spikes.sum(spike => spike.sent_before(readings.size * 5))
 
-  if readings.size > 0 {
-    spikes_add_up(readings[..readings.size - 1], spikes)
-    one_more_reading(spikes, readings.size - 1)
-  }
-}
-
-proof fn one_more_reading(spikes: [Spike], at: Size) {
-  claim spikes.sum(spike => spike.sent_before(at * 5 + 5))
-    == spikes.sum(spike => spike.sent_before(at * 5)) + spikes.sum(spike => spike.sent_in(at))
+  if readings.size > 0 { spikes_add_up(readings[..readings.size - 1], spikes) }
 }
 
 fn repeated(day: [Megabits], times: calendar.DayCount) -> List<Megabits> {

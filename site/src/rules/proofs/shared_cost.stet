@@ -1,0 +1,65 @@
+part of shared_cost
+
+proof fn floor_holds(
+  month: Removals,
+  offers: [Offer],
+  burst: Size,
+  fewer: [Bool],
+  more: [Bool],
+  shortest: Megabits,
+) {
+  require removes_no_more(fewer, more) and would_cost(month, offers, burst, fewer)
+
+  spec (fewer_too, more_too) = (fewer.with_item_at(burst, true), more.with_item_at(burst, true))
+
+  require every row in month.rows {
+    if row.has(burst) { shortest <= row.left(more_too) }
+  }
+
+  claim max(month.billed(more_too), shortest) <= month.billed(fewer_too)
+
+  removing_more_bills_less(month, fewer_too, more_too)
+  one_of_its_rows_crosses(month, offers, burst, fewer)
+}
+
+proof fn ceiling_holds(
+  month: Removals,
+  offers: [Offer],
+  burst: Size,
+  fewer: [Bool],
+  more: [Bool],
+  tallest: Megabits,
+) {
+  require removes_no_more(fewer, more) and would_cost(month, offers, burst, more)
+  require every row in month.rows {
+    if row.has(burst) { row.left(fewer) <= tallest }
+  }
+
+  claim month.billed(more) <= min(month.billed(fewer), tallest)
+
+  removing_more_bills_less(month, fewer, more)
+  one_of_its_rows_crosses(month, offers, burst, more)
+}
+
+proof fn removing_more_bills_less(month: Removals, fewer: [Bool], more: [Bool]) {
+  require removes_no_more(fewer, more)
+  claim every row in month.rows { row.left(more) <= row.left(fewer) }
+  claim month.billed(more) <= month.billed(fewer)
+}
+
+// More than the discarded number of rows reach the higher reading, and no more than that number
+// pass the lower one without the burst. So one row is in the first group and not the second.
+proof fn one_of_its_rows_crosses(month: Removals, offers: [Offer], burst: Size, gone: [Bool]) {
+  require would_cost(month, offers, burst, gone)
+
+  spec also_gone = gone.with_item_at(burst, true)
+  spec (lower, higher) = (month.billed(also_gone), month.billed(gone))
+  claim any row in month.rows {
+    row.has(burst) and row.left(also_gone) <= lower and higher <= row.left(gone)
+  }
+
+  less_traffic_never_owes_more(offers, higher, lower)
+  prove every row in month.rows { row.has(burst) or row.left(also_gone) == row.left(gone) }
+  prove month.rows.count(row => row.left(also_gone) > lower) <= month.skipped
+  counts_overlap(month.rows, row => row.left(gone) >= higher, row => row.left(also_gone) <= lower)
+}
