@@ -30,29 +30,50 @@ These are proved for every input, of the functions in site/src/rules, for calls 
 
 - **The number of discarded readings is exact.** A month has 288 readings for each of its days, leap
   years included, and the most whole readings that fit in five percent are thrown away. That's 403,
-  417, 432 or 446. (calendar, percentile)
+  417, 432 or 446. They're the month's own readings, and none that's kept is taller than any of
+  them. (calendar, percentile, ranking)
 - **The billed value is one of the readings.** No more than the discarded number are taller, and
   more than that number are at least as tall. Taking traffic away never raises it. (ranking,
   percentile)
-- **Overlapping traffic is added before ranking.** Each reading is the sum of the daily traffic, the
-  backup and every spike, and the ranking is those same readings in order of their sums. (traffic,
-  ranking)
+- **Overlapping traffic is added before ranking.** Each reading holds the daily traffic, the backup
+  and the spikes of its five minutes, and their sum. The ranking is those same readings in order of
+  their sums. (traffic, ranking)
+- **A spike sends its rate in each of its minutes,** up to the month's end, and nothing in any
+  other. A backup runs at its speed from its start until it's all sent. (spike, backup, traffic)
 - **Rescheduling never changes how much a backup sends.** At any start and speed, a day's readings
-  hold exactly its size, and a month's hold that once for each day. (backup, traffic)
-- **No offer that you've entered has a lower bill than the one that's picked.** Excess is charged to
-  the nearest cent, a reading within the commitment costs just the commitment's price, and a lower
-  reading never costs more. (offer)
-- **The suggested schedule has the lowest billed reading of those that were tried,** and the list
-  of speeds to try has none above the fastest that you allow. (reschedule)
+  hold exactly its size, and a month's hold that once for each day. Giving a plan a new schedule
+  changes nothing else in it. The compiler checks that adopting a trial saves in no other way.
+  (backup, traffic, plan, and trial.stet)
+- **A trial is billed just as the month would be on its schedule,** and so is each square of the
+  map. The suggested schedule has the lowest billed reading of those that were tried, and the list
+  of speeds to try begins at the fastest that you allow and has none above it. (reschedule)
+- **No offer that you've entered has a lower bill than the one that's picked,** and a tie goes to
+  the larger commitment. Costs and savings are worked out from that lowest bill. Excess is charged
+  to the nearest cent, a reading within the commitment costs just the commitment's price, and a
+  lower reading never costs more. The range in which the offer is said to hold ends just before the
+  first whole percent at which another costs less. (offer)
+- **Each burst's verdict is true.** Its lift and its cost are what deleting it would take off the
+  billed reading and the cheapest bill, and it's charged exactly when that saves something. One
+  that's called shared would save something once some others were gone, and one that's called free
+  wouldn't, whichever were gone. With up to seven spikes, none is left as free alone. (bursts,
+  burst, removals, shared_cost)
+- **Saving or removing a spike or an offer loses nothing else,** and saving is only refused when the
+  list is full. A link reads back as the plan that went into it. (plan, export)
 
-These are only tested:
+The proofs stop at those functions. These are only tested:
 
-- Which readings a backup or a spike falls in, against a model that goes minute by minute, and the
-  shape of the daily curve.
-- That a trial schedule is billed just as the month would be on it.
-- Each burst's verdict, how far the cheapest offer holds, how ties are broken, links and the CSV.
-- All that the page shows and does. Its tests read back the figures, tables and drawings for a month
-  that's worked out by hand, in site/src/helpers.tests.
+- That the page gives them the saved plan, and shows what they return. That includes which schedule
+  is adopted, and that the map has a row for each speed and is made again after a change. The tests
+  read back the figures, tables and drawings for a month that's worked out by hand, in
+  site/src/helpers.tests.
+- That no sum is too large to hold, which is tried on the largest plan.
+- The shape of the daily curve, and how far it varies. It's only proved that the smooth curve stays
+  between the rates that you gave, and that no reading is below zero.
+- That twenty ordinary spikes are settled within the search's limit.
+- Which of two equal readings ranks first, which of two equal schedules is nearer, and the CSV.
+
+Each number's limits are in its type, and are checked at run time as it's typed, loaded or read from
+a link. The tests read what you're told when one is refused.
 
 ## What it assumes
 
@@ -75,12 +96,15 @@ The brief leaves these open. Check the first three against your contract.
   which only more than seven spikes can reach. A burst that it couldn't settle is **free alone**.
 - Of two offers with the same bill, the larger commitment is picked.
 - The map tries each whole hour at up to 14 speeds, so a schedule between its squares may do better.
+- A traffic number that's refused gives way to the one before it, with a notice. It's read in the
+  digits 0 to 9, and only a comma can mark its thousands.
 - There can be 20 spikes and 20 offers.
 
 ## The code
 
-site/src/rules has the rules, with no vars or views. state.stet holds the saved plan, and trial.stet
-the schedule that's being tried. views/ has the panels, each beside its styles and its tests.
+site/src/rules has the rules, with no vars or views, and its proofs/ has the longer lemmas.
+state.stet holds the saved plan, and trial.stet the schedule that's being tried. views/ has the
+panels, each beside its styles and its tests.
 
 The tables, dialogs, menu, toasts, tooltips, icons and undo are Stet's own parts. These were left:
 
