@@ -1,5 +1,6 @@
 import test_tabs { css }
 import ../helpers { april, enter, open_plan, with_spikes }
+import ../rules/plan { Plan }
 
 with test_tabs
 
@@ -54,4 +55,19 @@ test "a verdict that couldn't be settled says so" {
   tab = open_plan(with_spikes(List.filled(19, 200) + [5]))
   expect tab.texts(css("#bursts .badge"))[19..] == ["Shared", "Free alone"]
   expect tab.texts(css("#bursts .note"))[2].starts_with("Removing a burst that's free alone")
+}
+
+test "a burst's cost is between the cheapest offers with it and without it" {
+  // At 800 Mbps for 90 minutes, Large costs €450. Without the backup, Small costs €100.
+  tab = open_plan(april())
+  enter(tab, "Size", "540")
+  enter(tab, "Speed", "800")
+  expect tab.texts(css("#bursts .badge")) == ["Adds €350.00", "Free"]
+}
+
+test "with no offers, a burst that lifts the billed reading is billed, and has no price" {
+  tab = open_plan(Plan { ..april(), offers: [] })
+  expect tab.texts(css("#bursts .badge")) == ["Billed", "Free"]
+  expect tab.texts(css("#bursts .note"))
+    == ["Together, the bursts lift the billed reading by 400 Mbps."]
 }

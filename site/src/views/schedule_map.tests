@@ -82,3 +82,11 @@ test "the map follows the backup's size, even when its one speed stays the same"
   wait(1s)
   expect tab.texts(css(".square")) == List<Text>.filled(24, "200")
 }
+
+test "a tie goes to the start nearest the saved one, whatever is being tried" {
+  tab = open_plan(april())
+  wait(1s)
+  tab.click("03:00 at 267 Mbps: €267.00")
+  tab.click("Try the best")
+  expect tab.texts(css(".sliders strong")) == ["22:00", "34 Mbps"]
+}

@@ -1,5 +1,5 @@
-import test_tabs { css }
-import ../helpers { april, enter, open_plan, saved_plan }
+import test_tabs { css, open_tab, role }
+import ../helpers { april, enter, open_plan, saved_plan, with_spikes }
 
 with test_tabs
 
@@ -66,4 +66,20 @@ test "an edit changes only the field that was typed in" {
   enter(tab, "Lasts", "44640")
   plan.traffic.spikes[0].minutes = 44_640
   expect saved_plan(tab) == plan
+}
+
+test "a list that another tab has filled takes no more spikes" {
+  first = open_plan(with_spikes(List.filled(19, 5)))
+  second = open_tab("/")
+  for (tab, name) in [(first, "First"), (second, "Second")] {
+    tab.click("Add spike")
+    tab.type("Name", name)
+    tab.type("Extra traffic", "10")
+    tab.type("Lasts", "10")
+  }
+
+  first.click("Save")
+  second.click("Save")
+  expect second.texts(role(:alert)) == ["There's no room for another spike. Remove one first."]
+  expect saved_plan(first).traffic.spikes[19..].map(it => it.name) == ["First"]
 }
