@@ -29,3 +29,11 @@ test "the leeway ends where another offer costs less" {
   expect medium.leeway([small, medium, large], 400 * 300) == Leeway { down: 62, up: 25 }
   expect medium.leeway([medium], 400 * 300) == Leeway { down: 100, up: 100 }
 }
+
+test "the leeway ends before an offer that's only cheaper between two whole percents" {
+  // Narrow is cheaper from just over 601 Mbps to just under 604, and 1% of 500 Mbps is 5.
+  metered = Offer { supplier: "Metered", commitment: 0, fee: 0.00, excess_price: 1.00 }
+  narrow = Offer { supplier: "Narrow", commitment: 603, fee: 601.00, excess_price: 3.00 }
+  expect metered.leeway([metered, narrow], 500 * 300) == Leeway { down: 100, up: 20 }
+  expect metered.leeway([metered, narrow], 1000 * 300) == Leeway { down: 39, up: 100 }
+}
