@@ -103,19 +103,25 @@ pub proof fn less_traffic_never_owes_more(offers: [Offer], less: Megabits, more:
 pub data Leeway { down: Int, up: Int }
 
 pub fn Offer.leeway(self, offers: [Offer], billed: Megabits) -> Leeway {
+  require billed >= 0
   claim 0 <= result.down <= 100 and 0 <= result.up <= 100
-  claim every percent in 100 - result.down..=100 + result.up {
-    percent == 100 or not @is_beaten(offers, billed * percent / 100)
+
+  // An offer that's the cheapest now is the cheapest at every reading in the range.
+  claim if @holds(offers, billed, billed) {
+    @holds(offers, billed * (100 - result.down) / 100, billed * (100 + result.up) / 100)
   }
 
-  claim result.down == 100 or @is_beaten(offers, billed * (99 - result.down) / 100)
-  claim result.up == 100 or @is_beaten(offers, billed * (101 + result.up) / 100)
+  // One more percent would reach a reading at which it isn't.
+  claim result.down == 100 or not @holds(offers, billed * (99 - result.down) / 100, billed)
+  claim result.up == 100 or not @holds(offers, billed, billed * (101 + result.up) / 100)
 
   Leeway { down: @leeway_toward(-1, offers, billed), up: @leeway_toward(1, offers, billed) }
 }
 
-pub spec fn Offer.is_beaten(self, offers: [Offer], billed: Megabits) -> Bool {
-  any other in offers { other.bill(billed) < @bill(billed) }
+pub spec fn Offer.holds(self, offers: [Offer], low: Megabits, high: Megabits) -> Bool {
+  every other in offers {
+    every billed in low..=high { @bill(billed) <= other.bill(billed) }
+  }
 }
 
 fn Offer.leeway_toward(self, direction: Int, offers: [Offer], billed: Megabits) -> Int {
