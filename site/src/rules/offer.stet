@@ -127,8 +127,54 @@ pub spec fn Offer.holds(self, offers: [Offer], low: Megabits, high: Megabits) ->
 fn Offer.leeway_toward(self, direction: Int, offers: [Offer], billed: Megabits) -> Int {
   for percent in 1..=100 {
     missed = billed * (100 + direction * percent) / 100
-    if offers.any(other => other.cost(missed) < @cost(missed)) { return percent - 1 }
+    (low, high) = (min(billed, missed), max(billed, missed))
+    if not offers.all(other => @holds_against(other, low, high)) { return percent - 1 }
   }
 
   100
+}
+
+fn Offer.holds_against(self, other: Offer, low: Megabits, high: Megabits) -> Bool {
+  claim result == every billed in low..=high { @bill(billed) <= other.bill(billed) }
+
+  if low > high { return true }
+
+  // The other offer is at its best at an end of the range, or right at its commitment.
+  bend = reading_at(other.commitment).clamp(low, high)
+  if [low, bend, high].all(billed => @unrounded(billed) <= other.unrounded(billed)) {
+    prove every billed in low..=high { @bill(billed) <= other.bill(billed) } by {
+      if billed <= bend {
+        no_dearer_between(self, other, low, billed, bend)
+      } else {
+        no_dearer_between(self, other, bend, billed, high)
+      }
+    }
+
+    return true
+  }
+
+  // It may be ahead by less than a cent, which only shows in the bill at some readings.
+  middle = low + (high - low) / 2
+  @cost(middle) <= other.cost(middle)
+    and @holds_against(other, low, middle - 1)
+    and @holds_against(other, middle + 1, high)
+}
+
+// The bill in 300ths of a cent.
+fn Offer.unrounded(self, billed: Megabits) -> Int {
+  @fee.units * seconds_per_reading + @excess(billed) * @excess_price.units
+}
+
+spec fn Offer.exact_bill(self, billed: Megabits) -> Int {
+  @fee.units * 300 + max(billed - @commitment * 300, 0) * @excess_price.units
+}
+
+// A bill only bends upward, so if it's under a straight line at both ends, it is in between.
+proof fn no_dearer_between(offer: Offer, other: Offer, low: Int, billed: Int, high: Int) {
+  require low <= billed <= high and not (low < other.commitment * 300 < high)
+  require offer.exact_bill(low) <= other.exact_bill(low)
+  require offer.exact_bill(high) <= other.exact_bill(high)
+  claim offer.bill(billed) <= other.bill(billed)
+
+  prove offer.exact_bill(billed) <= other.exact_bill(billed)
 }

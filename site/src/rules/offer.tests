@@ -37,3 +37,10 @@ test "the leeway ends before an offer that's only cheaper between two whole perc
   expect metered.leeway([metered, narrow], 500 * 300) == Leeway { down: 100, up: 20 }
   expect metered.leeway([metered, narrow], 1000 * 300) == Leeway { down: 39, up: 100 }
 }
+
+test "the leeway goes by the bills as they're rounded" {
+  // Up to 1.5 Mbps, Metered's bill rounds to the cent that Flat costs.
+  metered = Offer { supplier: "Metered", commitment: 0, fee: 0.00, excess_price: 0.01 }
+  flat = Offer { supplier: "Flat", commitment: 0, fee: 0.01, excess_price: 0.00 }
+  expect metered.leeway([metered, flat], 300) == Leeway { down: 100, up: 49 }
+}
