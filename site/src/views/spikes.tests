@@ -83,3 +83,13 @@ test "a list that another tab has filled takes no more spikes" {
   expect second.texts(role(:alert)) == ["There's no room for another spike. Remove one first."]
   expect saved_plan(first).traffic.spikes[19..].map(it => it.name) == ["First"]
 }
+
+test "a spike that another tab has changed isn't doubled without a warning" {
+  first = open_plan(april())
+  second = open_tab("/")
+  for tab in [first, second] { tab.click("Edit Sale") }
+  enter(first, "Lasts", "70")
+  expect second.texts(role(:alert)) == [
+    "This spike has been changed or removed since you opened it. Saving adds yours as another spike.",
+  ]
+}
