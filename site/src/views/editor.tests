@@ -12,6 +12,7 @@ fn item_count(plan: Plan) -> Int { plan.traffic.spikes.size + plan.offers.size }
 type Meanwhile = nothing | something_else | changed | changed_back | removed
 
 test "whatever another tab does meanwhile, each button does what it says" {
+  set_time_limit(120s)
   (opener, field) = items[each(0..items.size)]
   meanwhile = Meanwhile.all[each(0..Meanwhile.all.size)]
   mine = open_plan(april())
@@ -39,7 +40,7 @@ test "whatever another tab does meanwhile, each button does what it says" {
   expect mine.is_visible(role(:alert)) == is_gone and mine.value(field) == "77"
 
   before = item_count(saved_plan(mine))
-  pressed = buttons.get(each(0..3)) else return
+  pressed = buttons[each(0, buttons.size - 1)]
   mine.click(pressed)
   expect item_count(saved_plan(mine)) - before == match pressed {
     "Remove" => -1

@@ -19,6 +19,7 @@ pub view OfferEditor(original: Offer?, on.close) {
   <Editor
     noun="offer"
     is_new={original is none}
+    is_outdated={original is some(offer) and not state.offers.has(offer)}
     is_full={@is_full}
     on.submit={save(form)}
     on.remove={remove()}

@@ -71,6 +71,7 @@ view SpikeEditor(original: Spike?, on.close) {
   <Editor
     noun="spike"
     is_new={original is none}
+    is_outdated={original is some(spike) and not state.traffic.spikes.has(spike)}
     is_full={@is_full}
     on.submit={save(form)}
     on.remove={remove()}
