@@ -1,4 +1,4 @@
-import test_tabs { css, open_tab }
+import test_tabs { css, open_blank_tab, open_tab }
 import ./helpers { april, enter, open_plan }
 import ./rules/export { fragment_for }
 
@@ -50,4 +50,12 @@ test "the download has every reading in time order, and one that's billed" {
   expect lines.count(line => line.ends_with("thrown_away")) == 432
   expect lines.filter(line => line.ends_with("billed"))
     == ["2027-04-18T23:30:00.000Z,30000,120000,0,150000,433,billed"]
+}
+
+test "a link asks before it replaces saved numbers that can't be read" {
+  tab = open_blank_tab()
+  tab.store(:local, "plan", `{"traffic": 7}`)
+  tab.visit("/#{fragment_for(april())}")
+  tab.click("Keep mine")
+  expect tab.stored(:local, "plan") == `{"traffic": 7}`
 }

@@ -1,5 +1,5 @@
 import test_tabs { css, open_tab, wait }
-import ../helpers { april, enter, open_plan }
+import ../helpers { april, enter, open_plan, saved_plan }
 
 with test_tabs
 
@@ -42,4 +42,12 @@ test "two tabs keep each other's changes, and neither can undo the other's" {
   }
 
   expect first.is_disabled("Undo")
+}
+
+test "a slip onto Start again, and then a reload, loses nothing" {
+  tab = open_plan(april())
+  tab.click("More")
+  tab.click("Start again from the example")
+  tab.reload()
+  expect saved_plan(tab) == april()
 }
