@@ -13,6 +13,11 @@ import ./views/summary { Summary }
 import ./views/top_bar { TopBar }
 import ./views/traffic_form { BackupForm, DailyForm }
 
+// Undo doesn't outlast the page, so the owner's numbers are only replaced once they've said yes.
+claim before state.load(other) {
+  state.would_lose_numbers(other) returned false or dialog.confirm returned true
+}
+
 view Page() {
   live fragment = router.fragment()
 

@@ -25,7 +25,7 @@ pub fn download_readings() {
 pub fn open_link(fragment: Str) {
   if not fragment.starts_with(link_prefix) { return }
   if plan_in(fragment) is some(shared) {
-    if state.is_example or shared == state.plan or await may_replace() { state.load(shared) }
+    if not state.would_lose_numbers(shared) or await may_replace() { state.load(shared) }
   } else {
     toasts.show("That link is damaged, so your own numbers are shown.", kind: :error, duration: 0s)
   }

@@ -20,7 +20,6 @@ pub live can_undo = @history.can_undo()
 pub live can_redo = @history.can_redo()
 
 pub live is_unreadable = @store.is_unreadable
-pub live is_example = @plan == example(@this_month)
 pub live plan = @store.value
 pub live traffic = @plan.traffic
 pub live offers = @plan.offers
@@ -46,6 +45,8 @@ pub fn redo() {
   var restored = copy @store.value
   if @history.redo(edit restored) { @store.set(restored) }
 }
+
+pub fn would_lose_numbers(other: Plan) -> Bool { @plan != example(@this_month) and @plan != other }
 
 pub fn load(other: Plan) { change(it => it = copy other) }
 
