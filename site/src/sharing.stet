@@ -1,8 +1,8 @@
 // Takes a plan out of the browser, as a link or as a file of its readings, and opens such a link.
 import browser
 import router
-import widgets/dialog
 import widgets/toasts
+import ./replacing { replace_numbers }
 import ./rules/export { fragment_for, link_prefix, plan_in, readings_csv }
 import ./state
 
@@ -21,25 +21,15 @@ pub fn download_readings() {
   Files.download(File([readings_csv(state.month, state.ranked)], "readings-{state.month}.csv"))
 }
 
-// A link never replaces numbers that were saved here without asking.
 pub fn open_link(fragment: Str) {
   if not fragment.starts_with(link_prefix) { return }
   if plan_in(fragment) is some(shared) {
-    if not state.would_lose_numbers(shared) or await may_replace() { state.load(shared) }
+    // A question is declined when the address changes, so let the link's own arrival pass first.
+    if state.would_lose_numbers(shared) { _ = await Window.next_frame() }
+    await replace_numbers(shared, "Open the shared numbers?", "Open them")
   } else {
     toasts.show("That link is damaged, so your own numbers are shown.", kind: :error, duration: 0s)
   }
 
   router.replace("/")
-}
-
-fn may_replace() -> Bool {
-  // A question is declined when the address changes, so let the link's own arrival pass first.
-  _ = await Window.next_frame()
-  await dialog.confirm(
-    "Open the shared numbers?",
-    detail: "They replace the ones that are saved here. Undo brings yours back until you leave the page.",
-    accept: "Open them",
-    decline: "Keep mine",
-  )
 }

@@ -20,6 +20,7 @@ pub live can_undo = @history.can_undo()
 pub live can_redo = @history.can_redo()
 
 pub live is_unreadable = @store.is_unreadable
+pub live example_plan = example(@this_month)
 pub live plan = @store.value
 pub live traffic = @plan.traffic
 pub live offers = @plan.offers
@@ -46,11 +47,9 @@ pub fn redo() {
   if @history.redo(edit restored) { @store.set(restored) }
 }
 
-pub fn would_lose_numbers(other: Plan) -> Bool { @plan != example(@this_month) and @plan != other }
+pub fn would_lose_numbers(other: Plan) -> Bool { @is_unreadable or (@plan != @example_plan and @plan != other) }
 
 pub fn load(other: Plan) { change(it => it = copy other) }
-
-pub fn load_example() { load(example(@this_month)) }
 
 pub fn change_daily(make_change: pure fn(edit Daily)) {
   change(it => make_change(edit it.traffic.daily))

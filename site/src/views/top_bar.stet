@@ -1,6 +1,6 @@
 import icons { Icon }
 import widgets/menus
-import widgets/toasts
+import ../replacing { replace_numbers }
 import ../sharing
 import ../state
 import ../words
@@ -44,7 +44,9 @@ pub view TopBar() {
   </header>
 }
 
-fn start_again() {
-  state.load_example()
-  toasts.show("This is the example. Undo brings your numbers back.")
+action start_again() {
+  skip if running
+
+  example = copy state.example_plan
+  await replace_numbers(example, "Start again from the example?", "Start again")
 }

@@ -19,9 +19,10 @@ test "changes are undone and redone one at a time" {
 
 test "starting again can be undone, even if it's done twice" {
   tab = open_plan(april())
-  for _ in 0..2 {
+  for has_own_numbers in [true, false] {
     tab.click("More")
     tab.click("Start again from the example")
+    if has_own_numbers { tab.click("Start again") }
   }
 
   expect tab.value("Size") == "720"
