@@ -105,3 +105,11 @@ pub fn enter(tab: BrowserTab, label: Str, text: Str) {
   tab.type(label, text)
   tab.press("enter")
 }
+
+// Presses keys one by one, as in "0 3 enter". Only Chromium has the parts of a time field, and
+// asking for the layout moves the test there.
+pub fn press_keys(tab: BrowserTab, label: Str, keys: Str) {
+  _ = tab.bounding_box(label)
+  tab.focus(label)
+  for key in keys.split(' ') { tab.press(key) }
+}

@@ -1,5 +1,5 @@
 import test_tabs { BrowserTab, css }
-import ../helpers { april, enter, open_plan, saved_plan }
+import ../helpers { april, enter, open_plan, press_keys, saved_plan }
 
 with test_tabs
 
@@ -83,4 +83,12 @@ test "odd traffic is billed, with a warning" {
     "A peak is below the quietest rate, so it's drawn as a dip.",
     "It takes 40 h, so each run overlaps the next, and they add up.",
   ]
+}
+
+test "Undo takes back the whole of a time that was typed" {
+  tab = open_plan(april())
+  press_keys(tab, "Starts at", "0 3 4 5 enter")
+  expect tab.value("Starts at") == "15:45"
+  tab.click("Undo")
+  expect tab.value("Starts at") == "22:00"
 }
