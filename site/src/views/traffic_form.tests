@@ -92,3 +92,19 @@ test "Undo takes back the whole of a time that was typed" {
   tab.click("Undo")
   expect tab.value("Starts at") == "22:00"
 }
+
+test "no field is saved while it's being typed in, and each entry is one step to undo" {
+  set_time_limit(120s)
+  ends_with_enter = each(true, false)
+  tab = open_plan(april())
+  labels = limits.map(it => it.0) + ["Busiest at", "Starts at"]
+  expect labels.size == tab.count(css("aside input"))
+  for label in labels {
+    press_keys(tab, label, if label.ends_with(" at") { "0 4 4 5" } else { "ctrl+a 4 5" })
+    expect saved_plan(tab) == april()
+    if ends_with_enter { tab.press("enter") } else { tab.focus("Add spike") }
+    expect saved_plan(tab) != april()
+    tab.click("Undo")
+    expect saved_plan(tab) == april()
+  }
+}
