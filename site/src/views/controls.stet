@@ -1,7 +1,9 @@
 // The small controls that several forms use.
 import icons { Icon }
 import time { TimeOfDay }
+import widgets/toasts
 import ../rules/units { MinuteOfDay }
+import ../words
 
 // The child is an input. A form puts a refusal after the label, and the div keeps the two in one
 // cell of the grid.
@@ -17,10 +19,31 @@ pub view Field(label: Str, unit: Str, children: view()) {
   </div>
 }
 
+// The browser reports a change at each key, so a typed time waits for Enter or for the field to be
+// left. One that's picked from the browser's list is taken at once.
 pub view TimeField(label: Str, minute: MinuteOfDay, on.change: MinuteOfDay) {
+  var is_typing = false
+  var entry: Text? = none
+
+  fn take_entry() {
+    @is_typing = false
+    text = @entry.take() else return
+    if TimeOfDay.parse(text) is some(of_day) { return on.change(minute_of(of_day)) }
+    toasts.show("{label}: Enter a whole time.", kind: :error, duration: 10s)
+  }
+
   <label>
     {label}
-    <input type="time" required value={time_at(minute)} on.change={on.change(minute_of(value))}/>
+    <input
+      type="time"
+      value={@entry else words.clock(minute)}
+      on.keydown={if event.key == "Enter" { take_entry() } else { @is_typing = true }}
+      on.input={
+        @entry = value
+        if not @is_typing { take_entry() }
+      }
+      on.blur={take_entry()}
+    />
   </label>
 }
 

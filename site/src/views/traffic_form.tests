@@ -108,3 +108,11 @@ test "no field is saved while it's being typed in, and each entry is one step to
     expect saved_plan(tab) == april()
   }
 }
+
+test "a time that's left unfinished gives way to the one before it" {
+  tab = open_plan(april())
+  press_keys(tab, "Starts at", "0 3 backspace")
+  tab.focus("Size")
+  expect toasts(tab) == ["Starts at: Enter a whole time."]
+  expect tab.value("Starts at") == "22:00" and saved_plan(tab) == april()
+}
