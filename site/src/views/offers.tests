@@ -118,3 +118,11 @@ test "saving an offer that another tab has changed keeps both" {
   enter(second, "Price of the commitment", "470")
   expect saved_plan(first).offers.map(it => it.fee.units) == [10_000, 20_000, 46_000, 47_000]
 }
+
+test "the browser asks before a reload loses an offer that isn't saved" {
+  tab = open_plan(april())
+  tab.click("Add offer")
+  fill_in(tab, "400", "310.50")
+  tab.reload()
+  expect tab.browser_messages() == ["Leave site?"]
+}
