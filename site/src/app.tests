@@ -1,5 +1,5 @@
 import test_tabs { css, open_blank_tab, open_tab, wait }
-import ./helpers { april, enter, open_plan }
+import ./helpers { april, enter, open_plan, saved_plan }
 import ./rules/backup { Backup, Schedule }
 import ./rules/daily { Daily }
 import ./rules/offer { Offer }
@@ -120,4 +120,22 @@ test "the page fits a phone" {
 test "clicking and typing at random breaks nothing" {
   set_time_limit(120s)
   open_tab("/").run_random_steps(120)
+}
+
+test "the browser asks before leaving just while something typed isn't saved" {
+  set_time_limit(120s)
+  (opener, label, typed) = each(
+    ("", "Size", "90"),
+    ("", "Starts at", "03:00"),
+    ("Edit Sale", "Lasts", "90"),
+    ("Edit Large, 1000 Mbps", "Supplier", "Huge"),
+  )
+  is_finished = each(false, true)
+  tab = open_plan(april())
+  if opener != "" { tab.click(opener) }
+  tab.type(label, typed)
+  if is_finished { tab.press("enter") }
+  tab.reload()
+  expect (saved_plan(tab) != april()) == is_finished
+  expect tab.browser_messages().is_empty() == is_finished
 }
