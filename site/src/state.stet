@@ -47,7 +47,9 @@ pub fn redo() {
   if @history.redo(edit restored) { @store.set(restored) }
 }
 
-pub fn would_lose_numbers(other: Plan) -> Bool { @is_unreadable or (@plan != @example_plan and @plan != other) }
+pub fn would_lose_numbers(other: Plan) -> Bool {
+  @is_unreadable or (@plan != @example_plan and @plan != other)
+}
 
 pub fn load(other: Plan) { change(it => it = copy other) }
 

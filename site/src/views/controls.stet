@@ -1,5 +1,6 @@
 // The small controls that several forms use.
 import icons { Icon }
+import router
 import time { TimeOfDay }
 import widgets/toasts
 import ../rules/units { MinuteOfDay }
@@ -7,8 +8,8 @@ import ../words
 
 // The child is an input. A form puts a refusal after the label, and the div keeps the two in one
 // cell of the grid.
-pub view Field(label: Str, unit: Str, children: view()) {
-  <div>
+pub view Field(label: Str, unit: Str, children: view(), ...div) {
+  <div ...>
     <label>
       {label}
       <span class="input">
@@ -24,6 +25,12 @@ pub view Field(label: Str, unit: Str, children: view()) {
 pub view TimeField(label: Str, minute: MinuteOfDay, on.change: MinuteOfDay) {
   var is_typing = false
   var entry: Text? = none
+
+  task keep_typing {
+    run while @entry is not none
+
+    await ask_before_leaving()
+  }
 
   fn take_entry() {
     @is_typing = false
@@ -51,6 +58,11 @@ pub view IconButton(label: Str, icon: icons.Drawing, ...button) {
   <button type="button" class="ghost icon" aria-label={label} data-tip={label} ...>
     <Icon name={icon}/>
   </button>
+}
+
+// A view awaits this for as long as it holds typing that isn't saved.
+pub fn ask_before_leaving() {
+  await router.ask_before_leaving("Leave without saving what you typed?")
 }
 
 pub fn time_at(minute: MinuteOfDay) -> TimeOfDay {

@@ -2,6 +2,7 @@
 // Its fields are named and not tied to vars, since only then does a refusal give the type's
 // sentence.
 import widgets/dialog
+import ./controls { ask_before_leaving }
 
 // An item is outdated if the list no longer has the one that the dialog was opened on.
 pub view Editor(
@@ -14,12 +15,19 @@ pub view Editor(
   on.close,
   ...form,
 ) {
+  var has_typing = false
   live title = if is_new { "New {noun}" } else { "Edit {noun}" }
+
+  task keep_typing {
+    run while @has_typing
+
+    await ask_before_leaving()
+  }
 
   <dialog.AlertDialog aria-label={@title} on.close={on.close()}>
     <h2>{@title}</h2>
     <form ...>
-      <div class="fields">children()</div>
+      <div class="fields" on.input={@has_typing = true}>children()</div>
       if is_outdated {
         <p class="alert warning" role="alert">
           "This {noun} has been changed or removed since you opened it. Saving adds yours as another {noun}."

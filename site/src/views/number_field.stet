@@ -3,7 +3,7 @@
 // type.
 import fields
 import widgets/toasts
-import ./controls { Field }
+import ./controls { Field, ask_before_leaving }
 
 data Entry<T> { number: T }
 Entry<T: fields.Fields> is fields.Fields
@@ -15,6 +15,14 @@ pub view NumberField<T: Shown + Copy + Owned + fields.Fields>(
   number: T,
   on.change: T,
 ) {
+  var has_typing = false
+
+  task keep_typing {
+    run while @has_typing
+
+    await ask_before_leaving()
+  }
+
   fn take_entry(typed: Str) {
     texts = Map.of(["number"], name => (Text(name), without_commas(typed.trim())))
     if fields.read<Entry<T>>(texts) is some(entry) { return on.change(entry.number) }
@@ -29,7 +37,13 @@ pub view NumberField<T: Shown + Copy + Owned + fields.Fields>(
     toasts.show("{label}: {reason}", kind: :error, duration: 10s)
   }
 
-  <Field label={label} unit={unit}>
+  <Field
+    label={label}
+    unit={unit}
+    on.input={@has_typing = true}
+    on.change={@has_typing = false}
+    on.focusout={@has_typing = false}
+  >
     <input inputmode="numeric" value="{number}" on.change={take_entry(value)}/>
   </Field>
 }
