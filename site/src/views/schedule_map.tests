@@ -90,3 +90,12 @@ test "a tie goes to the start nearest the saved one, whatever is being tried" {
   tab.click("Try the best")
   expect tab.texts(css(".sliders strong")) == ["22:00", "34 Mbps"]
 }
+
+test "after Show me, Tab goes on from the trial" {
+  tab = open_plan(april())
+  wait(1s)
+  tab.press_in("Show me", "enter")
+  tab.press("tab")
+  expect tab.is_focused("Trial start")
+  expect 0.0 <= tab.bounding_box(css("#trial")).y < 400.0
+}
