@@ -52,6 +52,7 @@ view Advice() {
 view Saving() {
   fn show(schedule: Schedule) {
     trial.attempt(schedule)
+    Window.focus("trial")
     Window.scroll_to("trial")
   }
 
