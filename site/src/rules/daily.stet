@@ -25,6 +25,7 @@ pub data Daily is Json {
 pub fn Daily.by_reading(self, month: YearMonth) -> List<Megabits> {
   claim result.size == calendar.reading_count(month)
   claim every sent in result { sent >= 0 }
+  claim every at, sent in result { @follows_curve(month, at, sent) }
 
   var chance = random.new(month.year * 12 + month.month)
   var sent = List<Megabits>()
@@ -34,10 +35,12 @@ pub fn Daily.by_reading(self, month: YearMonth) -> List<Megabits> {
   reach = @variation * 5
   for day in 0..calendar.day_count(month) {
     invariant sent.size == day * readings_per_day and every it in sent { it >= 0 }
+    invariant every at, it in sent { @follows_curve(month, at, it) }
 
     day_drift = chance.between(-reach, reach)
     for reading in 0..readings_per_day {
       invariant sent.size == day * readings_per_day + reading and every it in sent { it >= 0 }
+      invariant every at, it in sent { @follows_curve(month, at, it) }
 
       smooth = @rate_at(first_weekday + day, reading * minutes_per_reading)
       per_thousand = 1000 + day_drift + chance.between(-reach, reach)
@@ -47,6 +50,13 @@ pub fn Daily.by_reading(self, month: YearMonth) -> List<Megabits> {
   }
 
   sent
+}
+
+// A reading is within the variation of the curve, before it's rounded to a whole Mbps.
+spec fn Daily.follows_curve(self, month: YearMonth, at: Int, sent: Megabits) -> Bool {
+  smooth = @rate_at(month.first_day().weekday() + at / 288, at % 288 * 5) * 300
+  reach = smooth * @variation + 150 * 100
+  smooth * 100 - reach <= sent * 100 <= smooth * 100 + reach
 }
 
 // The smooth curve, in whole Mbps. A minute follows the peak that's nearest to it, even on another

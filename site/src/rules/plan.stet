@@ -27,7 +27,7 @@ pub fn Plan.reschedule(edit self, schedule: Schedule) {
 pub fn Plan.put_offer(edit self, original: Offer?, offer: Offer) -> Bool {
   claim @traffic == old @traffic
   claim if result { is_put(old @offers, original, offer, @offers) } else { @offers == old @offers }
-  claim result or (old @offers).size == max_offers
+  claim result == has_room(old @offers, original, max_offers)
 
   @offers = with_item(@offers, original, offer, max_offers) else return false
   true
@@ -47,7 +47,7 @@ pub fn Plan.put_spike(edit self, original: Spike?, spike: Spike) -> Bool {
     self == old self
   }
 
-  claim result or (old @traffic.spikes).size == max_spikes
+  claim result == has_room(old @traffic.spikes, original, max_spikes)
 
   @traffic.spikes = with_item(@traffic.spikes, original, spike, max_spikes) else return false
   true
@@ -58,6 +58,11 @@ pub fn Plan.remove_spike(edit self, spike: Spike) {
   claim is_removed(old @traffic.spikes, spike, @traffic.spikes)
 
   if @traffic.spikes.find(spike) is some(at) { @traffic.spikes.remove(at) }
+}
+
+// An item of a full list can still be edited.
+pub spec fn has_room<T: Exact + Equal>(items: [T], original: T?, limit: Int) -> Bool {
+  items.size < limit or (original is some(replaced) and items.has(replaced))
 }
 
 // Nothing is lost but one copy of `original`.
