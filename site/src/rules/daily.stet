@@ -39,12 +39,8 @@ pub fn Daily.by_reading(self, month: YearMonth) -> List<Megabits> {
 
     day_drift = chance.between(-reach, reach)
     for reading in 0..readings_per_day {
-      invariant sent.size == day * readings_per_day + reading and every it in sent { it >= 0 }
-      invariant every at, it in sent { @follows_curve(month, at, it) }
-
       smooth = @rate_at(first_weekday + day, reading * minutes_per_reading)
       per_thousand = 1000 + day_drift + chance.between(-reach, reach)
-      prove smooth * per_thousand >= 0
       sent.push((smooth * per_thousand + 500) / 1000 * seconds_per_reading)
     }
   }

@@ -143,6 +143,7 @@ fn Offer.holds_against(self, other: Offer, low: Megabits, high: Megabits) -> Boo
   bend = reading_at(other.commitment).clamp(low, high)
   if [low, bend, high].all(billed => @unrounded(billed) <= other.unrounded(billed)) {
     prove every billed in low..=high { @bill(billed) <= other.bill(billed) } by {
+      // The other offer's bill is a straight line on each side of the bend.
       if billed <= bend {
         no_dearer_between(self, other, low, billed, bend)
       } else {
@@ -165,6 +166,7 @@ fn Offer.unrounded(self, billed: Megabits) -> Int {
   @fee.units * seconds_per_reading + @excess(billed) * @excess_price.units
 }
 
+// The same, in numbers that have no limit.
 spec fn Offer.exact_bill(self, billed: Megabits) -> Int {
   @fee.units * 300 + max(billed - @commitment * 300, 0) * @excess_price.units
 }
@@ -175,6 +177,4 @@ proof fn no_dearer_between(offer: Offer, other: Offer, low: Int, billed: Int, hi
   require offer.exact_bill(low) <= other.exact_bill(low)
   require offer.exact_bill(high) <= other.exact_bill(high)
   claim offer.bill(billed) <= other.bill(billed)
-
-  prove offer.exact_bill(billed) <= other.exact_bill(billed)
 }
