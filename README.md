@@ -10,9 +10,28 @@ server. It's written in Stet, whose pages are experimental, and has only been tr
     stet prove          # proves the claims
     stet release        # writes the site to site/dist, to be served at the top of a site
 
+## Questions for the owner
+
+The brief doesn't settle these, and each can change the advice.
+
+1. **Should a spike that passes the month's end count in the next month?** The rest of it is dropped
+   with no notice. So 50 hours from late on the 30th can be called free, though the next month would
+   have too much of it to throw away.
+2. **Is any excess price quoted in parts of a cent?** €0.085 is refused, and entering €0.09 adds 6%
+   to the excess. Prices could have four decimals.
+3. **Does a supplier bill by Irish time?** The page uses UTC. By Irish time, 445 readings would be
+   thrown away in March and 447 in October, and not 446.
+4. **Must the backup end by a certain time?** The page may suggest one that runs nearly all day. If
+   even "Fastest possible" needs more than a day, it suggests runs that overlap, and so add up to
+   more than that speed. It could suggest nothing there, or take a deadline.
+5. **Should "Fastest possible" limit every speed?** It only limits those that are suggested. A
+   faster one can be typed with no warning, or adopted from a trial that began before it was lowered.
+
 ## Using it
 
-It opens on an example. Your changes are saved in the browser, and Undo takes them back.
+It opens on an example. Your changes are saved in the browser, and Undo takes them back until
+you leave the page or another tab changes them. The browser asks before you leave with typing that
+isn't saved.
 
 1. Describe your daily traffic, your backup and any spikes, and pick a month.
 2. See the month in time order and by height. Point at a reading, or use the arrow keys, to see
@@ -42,33 +61,37 @@ These are proved for every input, of the functions in site/src/rules, for calls 
   other. A backup runs at its speed from its start until it's all sent. (spike, backup, traffic)
 - **Rescheduling never changes how much a backup sends.** At any start and speed, a day's readings
   hold exactly its size, and a month's hold that once for each day. Giving a plan a new schedule
-  changes nothing else in it. The compiler checks that adopting a trial saves in no other way.
-  (backup, traffic, plan, and trial.stet)
+  changes nothing else in it. The compiler checks that adopting a trial only saves through
+  `state.reschedule`. (backup, traffic, plan, and trial.stet)
 - **A trial is billed just as the month would be on its schedule,** and so is each square of the
   map. The suggested schedule has the lowest billed reading of those that were tried, and the list
   of speeds to try begins at the fastest that you allow and has none above it. (reschedule)
 - **No offer that you've entered has a lower bill than the one that's picked,** and a tie goes to
   the larger commitment. Costs and savings are worked out from that lowest bill. Excess is charged
   to the nearest cent, a reading within the commitment costs just the commitment's price, and a
-  lower reading never costs more. The range in which the offer is said to hold ends just before the
-  first whole percent at which another costs less. (offer)
+  lower reading never costs more. No other offer costs less at any reading in the range in which
+  the cheapest is said to hold, and one more percent, up to 100, would reach one that does. (offer)
+- **Daily traffic follows its curve.** The curve stays between the rates that you gave, and each
+  reading is within your percentage of it, give or take half an Mbps. (daily)
 - **Each burst's verdict is true.** Its lift and its cost are what deleting it would take off the
   billed reading and the cheapest bill, and it's charged exactly when that saves something. One
   that's called shared would save something once some others were gone, and one that's called free
   wouldn't, whichever were gone. With up to seven spikes, none is left as free alone. (bursts,
   burst, removals, shared_cost)
-- **Saving or removing a spike or an offer loses nothing else,** and saving is only refused when the
-  list is full. A link reads back as the plan that went into it. (plan, export)
+- **Saving or removing a spike or an offer loses nothing else,** and saving is refused just when
+  it would add to a full list. A link reads back as the plan that went into it. (plan, export)
 
-The proofs stop at those functions. These are only tested:
+One rule is proved of the whole page: it only loads a link or the example once you've said yes, or
+it has found nothing of yours to lose. Finding that is only tested. (app.stet)
+
+The proofs stop there. These are only tested:
 
 - That the page gives them the saved plan, and shows what they return. That includes which schedule
-  is adopted, and that the map has a row for each speed and is made again after a change. The tests
-  read back the figures, tables and drawings for a month that's worked out by hand, in
-  site/src/helpers.tests.
+  is adopted, that state.stet saves each change as its rule made it, and that the map has slower
+  speeds, has a row for each and is made again after a change. The tests read back the figures,
+  tables and drawings for a month that's worked out by hand, in site/src/helpers.tests.
 - That no sum is too large to hold, which is tried on the largest plan.
-- The shape of the daily curve, and how far it varies. It's only proved that the smooth curve stays
-  between the rates that you gave, and that no reading is below zero.
+- The shape of the daily curve, that it reaches each peak on the right days, and that readings vary.
 - That twenty ordinary spikes are settled within the search's limit.
 - Which of two equal readings ranks first, which of two equal schedules is nearer, and the CSV.
 
@@ -97,7 +120,9 @@ The brief leaves these open. Check the first three against your contract.
 - Of two offers with the same bill, the larger commitment is picked.
 - The map tries each whole hour at up to 14 speeds, so a schedule between its squares may do better.
 - A traffic number that's refused gives way to the one before it, with a notice. It's read in the
-  digits 0 to 9, and only a comma can mark its thousands.
+  digits 0 to 9, and only a comma can mark its thousands. An unfinished time gives way too.
+- If another tab changes a spike or an offer while you're editing it, the dialog says so, and offers
+  to save yours as a new one. Of two that are exactly alike, editing either changes the first.
 - There can be 20 spikes and 20 offers.
 
 ## The code
