@@ -10,23 +10,6 @@ server. It's written in Stet, whose pages are experimental, and has only been tr
     stet prove          # proves the claims
     stet release        # writes the site to site/dist, to be served at the top of a site
 
-## Questions for the owner
-
-The brief doesn't settle these, and each can change the advice.
-
-1. **Should a spike that passes the month's end count in the next month?** The rest of it is dropped
-   with no notice. So 50 hours from late on the 30th can be called free, though the next month would
-   have too much of it to throw away.
-2. **Is any excess price quoted in parts of a cent?** €0.085 is refused, and entering €0.09 adds 6%
-   to the excess. Prices could have four decimals.
-3. **Does a supplier bill by Irish time?** The page uses UTC. By Irish time, 445 readings would be
-   thrown away in March and 447 in October, and not 446.
-4. **Must the backup end by a certain time?** The page may suggest one that runs nearly all day. If
-   even "Fastest possible" needs more than a day, it suggests runs that overlap, and so add up to
-   more than that speed. It could suggest nothing there, or take a deadline.
-5. **Should "Fastest possible" limit every speed?** It only limits those that are suggested. A
-   faster one can be typed with no warning, or adopted from a trial that began before it was lowered.
-
 ## Using it
 
 It opens on an example. Your changes are saved in the browser, and Undo takes them back until
@@ -98,18 +81,26 @@ The proofs stop there. These are only tested:
 Each number's limits are in its type, and are checked at run time as it's typed, loaded or read from
 a link. The tests read what you're told when one is refused.
 
-## What it assumes
+## Other rules and assumptions
 
-The brief leaves these open. Check the first three against your contract.
+The brief leaves these open. Check the first three against any new contract.
 
 - Months and times are in UTC, so the clock changes in March and October add or remove no readings.
 - Five percent is rounded down to whole readings, and the billed reading isn't rounded at all. It's
   shown to two decimals, and the bill uses its exact value.
-- An offer is a monthly price, plus a price in whole cents for each Mbps above the commitment.
-  There's one direction of traffic, no VAT and no limit on the port's speed.
+- An offer is a monthly price in whole cents, plus a price of up to four decimals for each Mbps above
+  the commitment. That's shown with two decimals, or as many more as it needs. There's one direction
+  of traffic, no VAT and no limit on the port's speed.
 - The backup runs every night, and ran before the month began. So a run that passes the month's end
   is balanced by the one that passes its start. A run of more than a day overlaps the next.
-- A spike is cut off at the month's end, and is left out of a month that doesn't have its day.
+- A schedule is only suggested, or offered on the map, if it's no faster than "Fastest possible" and
+  takes 24 hours at most. If there's none, the summary and the map give the lowest whole speed that
+  would finish within a day. There's no set time by which the backup must end.
+- A speed of your own is billed as typed, with a warning if it's above "Fastest possible" or takes
+  more than a day. A trial has the same warnings, and can still be adopted. A backup of 0 GB has none.
+- A spike is cut off at the month's end, and the rest isn't carried into the next month. Its entry
+  and its row among the bursts say how long it runs on, and "Free" then reads **Free this month**.
+  A spike is left out of a month that doesn't have its day, and its entry says so.
 - Daily traffic varies in the same way each time for a given month. It's a model, and no forecast.
 - A burst is **free** if the cheapest bill would be the same without it. Its cost is **shared** if
   that's only because other bursts would hold the bill up in its place, so that removing it would
@@ -118,7 +109,8 @@ The brief leaves these open. Check the first three against your contract.
 - Twenty other bursts can be removed in a million ways, so the search for a shared cost has a limit,
   which only more than seven spikes can reach. A burst that it couldn't settle is **free alone**.
 - Of two offers with the same bill, the larger commitment is picked.
-- The map tries each whole hour at up to 14 speeds, so a schedule between its squares may do better.
+- The suggestion is the best of the map's squares. Those are each whole hour at up to 14 speeds, so
+  a schedule between them may do better.
 - A traffic number that's refused gives way to the one before it, with a notice. It's read in the
   digits 0 to 9, and only a comma can mark its thousands. An unfinished time gives way too.
 - If another tab changes a spike or an offer while you're editing it, the dialog says so, and offers
