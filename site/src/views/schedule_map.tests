@@ -99,3 +99,32 @@ test "after Show me, Tab goes on from the trial" {
   expect tab.is_focused("Trial start")
   expect 0.0 <= tab.bounding_box(css("#trial")).y < 400.0
 }
+
+test "a backup that can't finish within a day has no suggestion, and says what it would need" {
+  tab = open_plan(april())
+  for top_speed in ["10", "33"] {
+    enter(tab, "Fastest possible", top_speed)
+    wait(1s)
+    told = "The backup can't finish within a day at {top_speed} Mbps. Finishing within a day needs 34 Mbps."
+    expect tab.texts(css(".saving p")) == [told] and tab.texts(css("#trial .unfinished")) == [told]
+    expect tab.count(css(".square")) == 0
+    expect not tab.is_visible("Show me") and not tab.is_visible("Try the best")
+    expect tab.texts(css(".total")) == ["€400.00"]
+  }
+
+  enter(tab, "Fastest possible", "34")
+  wait(1s)
+  expect tab.texts(css(".saving p"))
+    == ["Run the backup at 34 Mbps from 22:00, and the cheapest bill falls by €232.00."]
+  expect tab.count(css(".square")) == 24 and tab.count(css("#trial .unfinished")) == 0
+  expect tab.is_visible("Show me") and tab.is_visible("Try the best")
+}
+
+test "a run of exactly 24 hours is suggested" {
+  tab = open_plan(april())
+  enter(tab, "Size", "432")
+  enter(tab, "Fastest possible", "40")
+  wait(1s)
+  expect tab.texts(css(".saving p"))
+    == ["Run the backup at 40 Mbps from 22:00, and the cheapest bill falls by €220.00."]
+}
