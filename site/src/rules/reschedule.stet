@@ -58,7 +58,9 @@ pub fn first_weeknight(month: YearMonth) -> Int {
 // The speeds that are worth trying, fastest first. The top speed is always the first.
 pub fn speeds_to_try(backup: Backup) -> List<Speed> {
   claim result.first() == backup.top_speed
-  claim every speed in result { speed <= backup.top_speed }
+  claim every speed in result {
+    speed <= backup.top_speed and backup.gigabytes * 8000 <= speed * 24 * 60 * 60
+  }
 
   var speeds: List<Speed> = [backup.top_speed]
   for minutes in run_lengths {
@@ -134,6 +136,16 @@ pub proof fn map_is_billed_as_the_month_would_be(traffic: Traffic, speed: Speed,
   claim square.billed == Ranking(traffic.on_schedule(square.schedule).readings()).billed().height
 
   only_one_figure_fits(traffic, square.schedule, square.billed)
+}
+
+// No square sends faster than is possible in any minute of the day, with all of its runs together.
+pub proof fn map_never_sends_too_fast(other: [Megabits], backup: Backup, speed: Speed) {
+  require other.size > 0 and speeds_to_try(backup).has(speed)
+  claim every square in at_each_hour(other, backup, speed) {
+    every minute in 0..1440 {
+      Backup { ..backup, schedule: square.schedule }.sent_in_minute(minute) <= backup.top_speed * 60
+    }
+  }
 }
 
 proof fn only_one_figure_fits(traffic: Traffic, schedule: Schedule, billed: Megabits) {

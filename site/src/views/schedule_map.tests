@@ -1,5 +1,6 @@
-import test_tabs { css, wait }
-import ../helpers { april, enter, open_plan }
+import sim { always }
+import test_tabs { BrowserTab, css, wait }
+import ../helpers { april, enter, open_plan, saved_plan }
 import ../rules/plan { Plan }
 
 with test_tabs
@@ -127,4 +128,41 @@ test "a run of exactly 24 hours is suggested" {
   wait(1s)
   expect tab.texts(css(".saving p"))
     == ["Run the backup at 40 Mbps from 22:00, and the cheapest bill falls by €220.00."]
+}
+
+// The speed in each of the map's rows and in the summary's advice.
+fn offered_speeds(tab: BrowserTab) -> List<Int> {
+  advice = tab.texts(css(".saving p")).filter(it => it.starts_with("Run "))
+  (tab.texts(css(".speed span")) + advice).map(text => {
+    number = text.cut_text(" Mbps").0.split(' ').list().last() else ""
+    number.replace(",", "").to_int() else panic("there's no speed in it")
+  })
+}
+
+// This goes by what's saved, so it holds the page to a number as soon as that's entered.
+fn offers_only_what_can_be_run(tab: BrowserTab) -> Bool {
+  backup = saved_plan(tab).traffic.backup
+  offered_speeds(tab).all(speed => {
+    speed <= backup.top_speed and backup.gigabytes * 8000 <= speed * 86_400
+  })
+}
+
+test "only what can be run is offered, even while the map is made again" (size: u16, spare: i8) {
+  set_time_limit(120s)
+
+  // The limit is drawn from near the speed that takes a whole day.
+  gigabytes = Int(size) + 1
+  top_speed = max(gigabytes * 8000 / 86_400 + spare, 1)
+  tab = open_plan(april())
+  wait(1s)
+  always(
+    () => offers_only_what_can_be_run(tab),
+    () => {
+      enter(tab, "Fastest possible", "{top_speed}")
+      enter(tab, "Size", "{gigabytes}")
+      wait(1s)
+    },
+  )
+
+  expect offered_speeds(tab).is_empty() == (gigabytes * 8000 > top_speed * 86_400)
 }
