@@ -47,8 +47,11 @@ These are proved for every input, of the functions in site/src/rules, for calls 
   changes nothing else in it. The compiler checks that adopting a trial only saves through
   `state.reschedule`. (backup, traffic, plan, and trial.stet)
 - **A trial is billed just as the month would be on its schedule,** and so is each square of the
-  map. The suggested schedule has the lowest billed reading of those that were tried, and the list
-  of speeds to try begins at the fastest that you allow and has none above it. (reschedule)
+  map. The suggested schedule has the lowest billed reading of those that were tried. (reschedule)
+- **Every schedule that's tried for the map can be run.** It takes 24 hours at most, and in no minute
+  sends faster than "Fastest possible", counting all of its runs together. The speeds begin at that
+  one, and there are none just when it needs more than a day. The speed that's then said to be
+  needed is the lowest whole one that would do. (reschedule, backup)
 - **No offer that you've entered has a lower bill than the one that's picked,** and a tie goes to
   the larger commitment. Costs and savings are worked out from that lowest bill. Excess is charged
   to the nearest cent, a reading within the commitment costs just the commitment's price, and a

@@ -14,9 +14,12 @@ pub live backup = state.traffic.backup.rescheduled(@schedule)
 pub live other = other_traffic(state.ranked.by_time)
 pub live billed = billed_with(@other, @backup)
 
-// A row for each speed that's worth trying. It's out of date while `is_surveying` is true.
-pub var survey: List<List<Candidate>> = []
+var surveyed: List<List<Candidate>> = []
 pub var is_surveying = true
+
+// A row for each speed that's worth trying. It's out of date while `is_surveying` is true, but a row
+// that can no longer be run goes at once.
+pub live survey = @surveyed.filter(row => state.traffic.backup.can_run_at(row[0].schedule.speed))
 
 pub live suggestion = if @is_surveying {
   none
@@ -26,6 +29,8 @@ pub live suggestion = if @is_surveying {
 
 live gigabytes = state.traffic.backup.gigabytes
 live speeds = speeds_to_try(state.traffic.backup)
+
+pub live can_finish = not @speeds.is_empty()
 
 // This bills up to 336 months, so it does a row at a time and lets the page draw in between.
 task keep_survey {
@@ -38,7 +43,7 @@ task keep_survey {
     rows.push(at_each_hour(@other, state.traffic.backup, speed))
   }
 
-  (@survey, @is_surveying) = (rows, false)
+  (@surveyed, @is_surveying) = (rows, false)
 }
 
 pub fn attempt(next: Schedule) {

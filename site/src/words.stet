@@ -1,5 +1,6 @@
 // How the page writes its quantities. It's in Irish English, whatever the browser's language.
 import time { Date, YearMonth }
+import ./rules/backup { Backup }
 import ./rules/calendar
 import ./rules/offer { Cents }
 import ./rules/spike { Spike }
@@ -46,6 +47,11 @@ pub fn spike_start(within: YearMonth, spike: Spike) -> Text {
     else return "Day {spike.day}, which this month doesn't have"
 
   "{date(day)}, {clock(spike.start)}"
+}
+
+pub fn cannot_finish(backup: Backup) -> Text {
+  "The backup can't finish within a day at {backup.top_speed.with_commas()} Mbps. "
+    + "Finishing within a day needs {backup.slowest_speed().with_commas()} Mbps."
 }
 
 expect [0, 1, 299, 300, 450_000].map(it => mbps(it)) == ["0", "0.00", "1.00", "1", "1,500"]

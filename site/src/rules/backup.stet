@@ -23,6 +23,20 @@ pub fn Backup.minutes(self) -> Int {
   @megabits().ceil_div(@schedule.speed * 60)
 }
 
+// The lowest whole speed at which a run takes 24 hours at most.
+pub fn Backup.slowest_speed(self) -> Int {
+  claim (result - 1) * 24 * 60 * 60 < @gigabytes * 8000 <= result * 24 * 60 * 60
+
+  @megabits().ceil_div(minutes_per_day * 60)
+}
+
+// Whether the page may suggest this speed. A slower run would overlap the next, and they'd add up.
+pub fn Backup.can_run_at(self, speed: Speed) -> Bool {
+  claim result == (speed <= @top_speed and @gigabytes * 8000 <= speed * 24 * 60 * 60)
+
+  @slowest_speed() <= speed <= @top_speed
+}
+
 pub fn Backup.rescheduled(self, schedule: Schedule) -> Backup {
   claim result.schedule == schedule
   claim result.gigabytes == @gigabytes and result.top_speed == @top_speed

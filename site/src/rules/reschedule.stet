@@ -55,13 +55,16 @@ pub fn first_weeknight(month: YearMonth) -> Int {
   days_before * readings_per_day + noon / minutes_per_reading
 }
 
-// The speeds that are worth trying, fastest first. The top speed is always the first.
+// The speeds that are worth trying, from the top speed down. There are none if even that needs more
+// than a day.
 pub fn speeds_to_try(backup: Backup) -> List<Speed> {
-  claim result.first() == backup.top_speed
+  claim result.is_empty() == (backup.gigabytes * 8000 > backup.top_speed * 24 * 60 * 60)
+  claim result.is_empty() or result[0] == backup.top_speed
   claim every speed in result {
     speed <= backup.top_speed and backup.gigabytes * 8000 <= speed * 24 * 60 * 60
   }
 
+  if not backup.can_run_at(backup.top_speed) { return [] }
   var speeds: List<Speed> = [backup.top_speed]
   for minutes in run_lengths {
     speed = Speed.of(backup.megabits().ceil_div(minutes * 60)) else continue

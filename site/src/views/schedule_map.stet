@@ -9,11 +9,6 @@ import ../trial
 import ../words
 
 pub view ScheduleMap() {
-  live now = amount(state.billed.height)
-  live amounts = trial.survey.flat_map(row => row.map(it => amount(it.billed)))
-  live lowest = @amounts.min() else @now
-  live highest = @amounts.max() else @now
-
   <div class="heading">
     <hgroup>
       <h3>
@@ -23,10 +18,25 @@ pub view ScheduleMap() {
           "The cheapest bill on each schedule, in euros"
         }
       </h3>
-      <p>"Green is less than now, and red is more. Pick a square to try it."</p>
+      if trial.can_finish {
+        <p>"Green is less than now, and red is more. Pick a square to try it."</p>
+      }
     </hgroup>
     <Suggestion/>
   </div>
+  if trial.can_finish {
+    <Squares/>
+  } else {
+    <p class="note warning unfinished">{words.cannot_finish(state.traffic.backup)}</p>
+  }
+}
+
+view Squares() {
+  live now = amount(state.billed.height)
+  live amounts = trial.survey.flat_map(row => row.map(it => amount(it.billed)))
+  live lowest = @amounts.min() else @now
+  live highest = @amounts.max() else @now
+
   <div class="map" role="group" aria-label="Schedules" aria-busy={trial.is_surveying}>
     for i, row in trial.survey key i {
       <RowLabel first={row[0]}/>

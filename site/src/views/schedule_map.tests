@@ -72,16 +72,18 @@ test "the columns run from noon to noon, under their labels" {
   expect tab.bounding_box("00:00 at 400 Mbps: €400.00").x == tab.bounding_boxes(css(".hour"))[3].x
 }
 
-test "the map follows the backup's size, even when its one speed stays the same" {
+test "the map follows the backup's size, even when its speeds stay the same" {
   tab = open_plan(april())
-  enter(tab, "Fastest possible", "20")
-  wait(1s)
+  enter(tab, "Fastest possible", "2")
 
-  // At 40 hours two runs overlap for much of the day, and at 60 hours three do.
-  expect tab.texts(css(".square")) == List<Text>.filled(24, "180")
-  enter(tab, "Size", "540")
-  wait(1s)
-  expect tab.texts(css(".square")) == List<Text>.filled(24, "200")
+  // At 2 Mbps, 1 GB takes 67 minutes, which are thrown away with the sale. 2 GB takes twice that.
+  for (size, fastest) in [("1", "100"), ("2", "104")] {
+    enter(tab, "Size", size)
+    wait(1s)
+    expect tab.texts(css(".speed span")) == ["2 Mbps", "1 Mbps"]
+    expect tab.texts(css(".square"))
+      == List<Text>.filled(24, fastest) + List<Text>.filled(24, "102")
+  }
 }
 
 test "a tie goes to the start nearest the saved one, whatever is being tried" {
@@ -121,6 +123,16 @@ test "a backup that can't finish within a day has no suggestion, and says what i
   expect tab.is_visible("Show me") and tab.is_visible("Try the best")
 }
 
+test "a backup that can't finish says so before there are any offers, unless its size is 0" {
+  tab = open_plan(Plan { ..april(), offers: [] })
+  enter(tab, "Size", "100000")
+  told =
+    "The backup can't finish within a day at 400 Mbps. Finishing within a day needs 9,260 Mbps."
+  expect tab.texts(css(".saving p")) == [told] and tab.texts(css("#trial .unfinished")) == [told]
+  enter(tab, "Size", "0")
+  expect not tab.is_visible(told)
+}
+
 test "a run of exactly 24 hours is suggested" {
   tab = open_plan(april())
   enter(tab, "Size", "432")
@@ -147,12 +159,12 @@ fn offers_only_what_can_be_run(tab: BrowserTab) -> Bool {
   })
 }
 
-test "only what can be run is offered, even while the map is made again" (size: u16, spare: i8) {
+test "only what can be run is offered, even while the map is made again" {
   set_time_limit(120s)
 
-  // The limit is drawn from near the speed that takes a whole day.
-  gigabytes = Int(size) + 1
-  top_speed = max(gigabytes * 8000 / 86_400 + spare, 1)
+  // The limit is near the speed that takes a whole day, which is a whole number for 432 GB.
+  gigabytes = each(1, 360, 432, 100_000)
+  top_speed = max(gigabytes * 8000 / 86_400 + each(-1, 0, 1, 50), 1)
   tab = open_plan(april())
   wait(1s)
   always(

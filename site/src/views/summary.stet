@@ -30,7 +30,14 @@ pub view Summary() {
         <dd>{words.moment(state.month, @tallest.at)}</dd>
       </div>
     </dl>
-    <Saving/>
+    if trial.can_finish {
+      <Saving/>
+    } else {
+      <div class="saving">
+        <Icon name={icons.triangle_alert}/>
+        <p>{words.cannot_finish(state.traffic.backup)}</p>
+      </div>
+    }
   </section>
 }
 
