@@ -1,4 +1,4 @@
-import test_tabs { css }
+import test_tabs { BrowserTab, css }
 import ../helpers { april, enter, open_plan, with_spikes }
 import ../rules/plan { Plan }
 
@@ -70,4 +70,45 @@ test "with no offers, a burst that lifts the billed reading is billed, and has n
   expect tab.texts(css("#bursts .badge")) == ["Billed", "Free"]
   expect tab.texts(css("#bursts .note"))
     == ["Together, the bursts lift the billed reading by 400 Mbps."]
+}
+
+// April with no backup, once the sale has been moved in its dialog.
+fn with_sale_moved(day: Str, start: Str, minutes: Str) -> BrowserTab {
+  tab = open_plan(april())
+  enter(tab, "Size", "0")
+  tab.click("Edit Sale")
+  tab.type("Day of the month", day)
+  tab.type("Begins at", start)
+  enter(tab, "Lasts", minutes)
+  tab
+}
+
+// What the spikes' entries and their rows say is left out.
+fn notices(tab: BrowserTab) -> (List<Text>, List<Text>) {
+  (tab.texts(css("#spikes .uncounted")), tab.texts(css("#bursts .uncounted")))
+}
+
+fn running_on(length: Str) -> List<Text> {
+  ["Runs {length} past the month's end, and that part isn't counted."]
+}
+
+test "a spike that runs past the month's end is only free this month, and says what's left out" {
+  (minutes, told, verdict) = each(
+    ("3000", running_on("47 h 30 min"), "Free this month"),
+    ("151", running_on("1 min"), "Free this month"),
+    ("150", List<Text>(), "Free"),
+  )
+  tab = with_sale_moved("30", "21:30", minutes)
+  expect tab.texts(css("#bursts .badge")) == ["No traffic", verdict]
+  expect notices(tab) == (told, told)
+  expect tab.texts(css(".total")) == ["€100.00"]
+  expect tab.texts(css(".advice h2")) == ["Commit to 100 Mbps with Small"]
+}
+
+test "a charged spike that runs past the month's end keeps its verdict, and says what's left out" {
+  tab = with_sale_moved("29", "00:00", "3000")
+  expect tab.texts(css(".figure"))[0] == "700 Mbps" and tab.texts(css(".total")) == ["€450.00"]
+  expect tab.texts(css(".advice h2")) == ["Commit to 1,000 Mbps with Large"]
+  expect tab.texts(css("#bursts .badge")) == ["No traffic", "Adds €350.00"]
+  expect notices(tab) == (running_on("2 h"), running_on("2 h"))
 }
