@@ -1,6 +1,11 @@
+import random
 import test_tabs { BrowserTab, css }
+import time { YearMonth }
 import ../helpers { april, enter, open_plan, with_spikes }
 import ../rules/plan { Plan }
+import ../rules/spike { Spike }
+import ../rules/traffic { Traffic }
+import ../words
 
 with test_tabs
 
@@ -111,4 +116,33 @@ test "a charged spike that runs past the month's end keeps its verdict, and says
   expect tab.texts(css(".advice h2")) == ["Commit to 1,000 Mbps with Large"]
   expect tab.texts(css("#bursts .badge")) == ["No traffic", "Adds €350.00"]
   expect notices(tab) == (running_on("2 h"), running_on("2 h"))
+}
+
+test "every minute of a spike is in the month's readings, or the owner is told that it isn't" {
+  set_time_limit(120s)
+  (year, month) = each((2027, 2), (2028, 2), (2027, 4), (2027, 12))
+  var plan = with_spikes([]), rng = random.new(each(1, 2))
+  plan.traffic.month = YearMonth { year, month }
+  for at in 0..20 {
+    plan.traffic.spikes.push(Spike {
+      name: "Spike {at}",
+      day: 31 - rng.below(6),
+      start: rng.below(1440),
+      minutes: 1 + rng.below([60, 1440, 4320, 44_640][at % 4]),
+      rate: 1 + rng.below(900),
+    })
+  }
+
+  tab = open_plan(plan)
+  for at, spike in plan.traffic.spikes {
+    sent = Traffic { ..plan.traffic, spikes: [spike] }.readings().sum(it => it.spikes)
+    left_out = spike.minutes - sent / (spike.rate * 60)
+    entry = "#spikes li:nth-child({at + 1})"
+    row = "#bursts tbody tr:nth-child({at + 2})"
+    told = if sent > 0 and left_out > 0 { running_on(words.duration(left_out)) } else { [] }
+    expect tab.texts(css("{entry} .uncounted")) == told
+    expect tab.texts(css("{row} .uncounted")) == told
+    expect tab.has_text(css(entry), "which this month doesn't have") == (sent == 0)
+    expect tab.texts(css("{row} .badge")) != [if told == [] { "Free this month" } else { "Free" }]
+  }
 }
