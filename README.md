@@ -41,7 +41,8 @@ These are proved for every input, of the functions in site/src/rules, for calls 
   and the spikes of its five minutes, and their sum. The ranking is those same readings in order of
   their sums. (traffic, ranking)
 - **A spike sends its rate in each of its minutes,** up to the month's end, and nothing in any
-  other. A backup runs at its speed from its start until it's all sent. (spike, backup, traffic)
+  other. The time that it's said to run on is exactly what the readings leave out, in a month that
+  has its day. A backup runs at its speed from its start until it's all sent. (spike, backup, traffic)
 - **Rescheduling never changes how much a backup sends.** At any start and speed, a day's readings
   hold exactly its size, and a month's hold that once for each day. Giving a plan a new schedule
   changes nothing else in it. The compiler checks that adopting a trial only saves through

@@ -49,6 +49,10 @@ pub fn spike_start(within: YearMonth, spike: Spike) -> Text {
   "{date(day)}, {clock(spike.start)}"
 }
 
+pub fn overrun(minutes: Int) -> Text {
+  "Runs {duration(minutes)} past the month's end, and that part isn't counted."
+}
+
 pub fn cannot_finish(backup: Backup) -> Text {
   "The backup can't finish within a day at {backup.top_speed.with_commas()} Mbps. "
     + "Finishing within a day needs {backup.slowest_speed().with_commas()} Mbps."

@@ -1,6 +1,7 @@
 // A burst of traffic that happens once, such as a customer's sale or a migration.
 import json { Json }
-import time
+import time { YearMonth }
+import ./calendar
 import ./units { Mbps, Megabits, MinuteOfDay, Name, minutes_per_day, minutes_per_reading }
 
 pub type Minutes = Int where 1 <= it <= 44_640, "Enter a whole number from 1 to 44,640."
@@ -24,6 +25,17 @@ pub spec fn Spike.sent_in_minute(self, minute: Int) -> Megabits {
 // Its rate for its length, or for as much of that as comes before the minute `end`.
 pub spec fn Spike.sent_before(self, end: Int) -> Megabits {
   @rate * 60 * min(@minutes, max(end - @first_minute(), 0))
+}
+
+// How long it runs on after the month's end. It doesn't run at all in a month that lacks its day.
+pub fn Spike.overrun(self, month: YearMonth) -> Minutes? {
+  spec end = calendar.day_count(month) * 24 * 60
+  claim (result is some(_)) == (@first_minute() < end < @first_minute() + @minutes)
+  claim if result is some(minutes) { end + minutes == @first_minute() + @minutes }
+
+  days_left = calendar.day_count(month) - @day + 1
+  if days_left <= 0 { return none }
+  Minutes.of(@start + @minutes - days_left * minutes_per_day)
 }
 
 // What the spike adds to one reading of the month. It may only cover a part of that reading.

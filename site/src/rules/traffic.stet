@@ -65,6 +65,13 @@ pub fn Traffic.readings(self) -> List<Reading> {
   readings
 }
 
+// All that the spikes send is in the month's readings or in an overrun, if the month has their days.
+pub proof fn no_part_of_a_spike_is_lost(traffic: Traffic) {
+  require every spike in traffic.spikes { spike.day <= calendar.day_count(traffic.month) }
+  claim traffic.readings().sum(reading => reading.spikes)
+    == traffic.spikes.sum(it => it.rate * 60 * (it.minutes - (it.overrun(traffic.month) else 0)))
+}
+
 proof fn spikes_add_up(readings: [Reading], spikes: [Spike]) {
   require every at, reading in readings { reading.spikes == spikes.sum(spike => spike.sent_in(at)) }
   claim readings.sum(reading => reading.spikes)

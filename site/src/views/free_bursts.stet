@@ -2,6 +2,7 @@ import fields
 import extra/data_table { column }
 import ../rules/bursts { Effect, Finding, judge }
 import ../rules/offer { Cents }
+import ../rules/spike { Minutes }
 import ../rules/units { Megabits }
 import ../state
 import ../words
@@ -32,7 +33,12 @@ pub view FreeBursts() {
       view cell(row, field) {
         finding = @findings.each.get(row.at) else return
         match field {
-          "name" => "{row.name}"
+          "name" => {
+            "{row.name}"
+            if overrun_of(finding) is some(minutes) {
+              <small class="uncounted warning">{words.overrun(minutes)}</small>
+            }
+          }
           "thrown_away" => "{row.thrown_away} of {finding.readings.with_commas()} readings"
           "lift" => if row.lift == 0 { "No higher" } else { "{words.rate(row.lift)} higher" }
           else => <Badge finding={finding}/>
@@ -61,13 +67,19 @@ pub view FreeBursts() {
 view Badge(finding: Finding) {
   match finding.verdict {
     :absent => <span class="badge">"No traffic"</span>
-    :free => <span class="badge success">"Free"</span>
+    :free => <span class="badge success">
+      if overrun_of(finding) is none { "Free" } else { "Free this month" }
+    </span>
     :free_alone => <span class="badge">"Free alone"</span>
     :shared => <span class="badge warning">"Shared"</span>
     :charged => <span class="badge danger">
       if finding.effect.cost is some(cost) { "Adds {words.euros(cost)}" } else { "Billed" }
     </span>
   }
+}
+
+fn overrun_of(finding: Finding) -> Minutes? {
+  if finding.burst is :spike(spike) { spike.overrun(state.month) } else { none }
 }
 
 fn row_for(at: Int, finding: Finding) -> Row {

@@ -118,6 +118,15 @@ test "a charged spike that runs past the month's end keeps its verdict, and says
   expect notices(tab) == (running_on("2 h"), running_on("2 h"))
 }
 
+test "the notice follows the month, and a month that lacks the spike's day has none" {
+  tab = with_sale_moved("30", "21:30", "3000")
+  tab.click("Previous month")
+  expect notices(tab) == (running_on("23 h 30 min"), running_on("23 h 30 min"))
+  tab.click("Previous month")
+  expect notices(tab) == ([], []) and tab.is_visible("Day 30, which this month doesn't have")
+  expect tab.texts(css("#bursts .badge")) == ["No traffic", "No traffic"]
+}
+
 test "every minute of a spike is in the month's readings, or the owner is told that it isn't" {
   set_time_limit(120s)
   (year, month) = each((2027, 2), (2028, 2), (2027, 4), (2027, 12))

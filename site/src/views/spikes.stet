@@ -36,6 +36,9 @@ pub view Spikes() {
             <strong>{spike.name}</strong>
             <small>{words.spike_start(state.month, spike)}</small>
             <small>"+{spike.rate.with_commas()} Mbps for {words.duration(spike.minutes)}"</small>
+            if spike.overrun(state.month) is some(minutes) {
+              <small class="uncounted warning">{words.overrun(minutes)}</small>
+            }
           </div>
           <IconButton
             label="Edit {spike.name}"
