@@ -53,6 +53,8 @@ These are proved for every input, of the functions in site/src/rules, for calls 
   sends faster than "Fastest possible", counting all of its runs together. The speeds begin at that
   one, and there are none just when it needs more than a day. The speed that's then said to be
   needed is the lowest whole one that would do. (reschedule, backup)
+- **A backup or a trial earns a warning just when it's too fast or takes more than a day,** and never
+  at a size of 0. One that earns none never sends faster than "Fastest possible". (backup)
 - **No offer that you've entered has a lower bill than the one that's picked,** and a tie goes to
   the larger commitment. Costs and savings are worked out from that lowest bill. Excess is charged
   to the nearest cent, a reading within the commitment costs just the commitment's price, and a

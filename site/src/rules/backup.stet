@@ -11,7 +11,7 @@ pub type Speed = Int where 1 <= it <= 400_000, "Enter a whole number from 1 to 4
 // A schedule has no size and no duration, so changing one can't change how much is sent.
 pub data Schedule is Json { start: MinuteOfDay, speed: Speed }
 
-// `top_speed` only limits which schedules are suggested.
+// `top_speed` limits which schedules are suggested. The owner's own may be faster, with a warning.
 pub data Backup is Json { gigabytes: Gigabytes, schedule: Schedule, top_speed: Speed }
 
 pub fn Backup.megabits(self) -> Megabits { @gigabytes * megabits_per_gigabyte }
@@ -35,6 +35,19 @@ pub fn Backup.can_run_at(self, speed: Speed) -> Bool {
   claim result == (speed <= @top_speed and @gigabytes * 8000 <= speed * 24 * 60 * 60)
 
   @slowest_speed() <= speed <= @top_speed
+}
+
+pub fn Backup.is_too_fast(self) -> Bool { @gigabytes > 0 and @schedule.speed > @top_speed }
+
+pub fn Backup.takes_over_a_day(self) -> Bool { @minutes() > minutes_per_day }
+
+// The owner is warned of just the speeds that the page wouldn't suggest, unless there's no backup.
+// So one that has no warning never sends faster than is possible.
+pub proof fn warns_of_what_cannot_be_run(backup: Backup) {
+  spec is_warned = backup.is_too_fast() or backup.takes_over_a_day()
+  claim is_warned == (backup.gigabytes > 0 and not backup.can_run_at(backup.schedule.speed))
+  claim is_warned
+    or every minute in 0..1440 { backup.sent_in_minute(minute) <= backup.top_speed * 60 }
 }
 
 pub fn Backup.rescheduled(self, schedule: Schedule) -> Backup {

@@ -20,5 +20,7 @@ dl { display: grid; grid-template-columns: auto 1fr; gap: 0 0.75rem; margin: 0; 
 dt { margin: 0; color: var(--muted-foreground); font: inherit }
 dd { margin: 0; font: inherit; text-align: right; overflow-wrap: anywhere }
 
+.alert { margin: 0.8rem 0 0 }
+
 .decision { display: flex; flex-wrap: wrap; align-items: center; gap: 0.5rem; margin-top: 0.8rem }
 .decision p { flex: 1 1 18rem; min-height: 2lh; align-content: center; margin: 0; font-weight: 550; overflow-wrap: anywhere }

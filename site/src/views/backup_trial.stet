@@ -31,6 +31,7 @@ pub view BackupTrial() {
           <Outcome title="Trial" backup={trial.backup} billed={trial.billed}/>
         </div>
       </div>
+      <Warnings backup={trial.backup}/>
       <Decision/>
       <ScheduleMap/>
     }
@@ -91,6 +92,21 @@ view Outcome(title: Str, backup: Backup, billed: Megabits) {
         <dd><strong>{words.euros(offer.cost(billed))}</strong></dd>
       }
     </dl>
+  </div>
+}
+
+view Warnings(backup: Backup) {
+  <div role="status">
+    if backup.is_too_fast() {
+      <p class="alert warning">
+        "The trial is too fast, since only {backup.top_speed.with_commas()} Mbps is possible."
+      </p>
+    }
+    if backup.takes_over_a_day() {
+      <p class="alert warning">
+        "The trial takes more than a day, so each run overlaps the next, and they add up."
+      </p>
+    }
   </div>
 }
 

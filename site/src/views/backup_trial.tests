@@ -92,3 +92,49 @@ test "adopting keeps a size that another tab has changed during the trial" {
   expect saved_plan(tab).traffic.backup.gigabytes == 90
   expect tried(tab)[..2] == ["2 h from 22:00", "90 GB a night"]
 }
+
+fn warnings(tab: BrowserTab) -> List<Text> { tab.texts(css("#trial .alert")) }
+
+const too_fast = "The trial is too fast, since only 300 Mbps is possible."
+const too_long = "The trial takes more than a day, so each run overlaps the next, and they add up."
+
+test "a trial that has become too fast warns, and can still be adopted" {
+  var plan = april()
+  tab = open_plan(plan)
+  tab.type("Trial start", "780")
+  expect warnings(tab) == []
+  enter(tab, "Fastest possible", "300")
+  expect warnings(tab) == [too_fast]
+
+  tab.click("Adopt this schedule")
+  plan.traffic.backup.schedule = Schedule { start: 60, speed: 400 }
+  plan.traffic.backup.top_speed = 300
+  expect saved_plan(tab) == plan
+  expect tab.texts(css("aside .warning"))
+    == ["This speed is faster than the 300 Mbps that's possible. It's billed as typed."]
+}
+
+test "a trial of more than a day warns, and can still be adopted" {
+  tab = open_plan(april())
+  tab.type("Trial speed", "34")
+  expect warnings(tab) == []
+  tab.type("Trial speed", "33")
+  expect warnings(tab) == [too_long] and tab.count(css("aside .warning")) == 0
+  tab.click("Adopt this schedule")
+  expect saved_plan(tab).traffic.backup.schedule.speed == 33
+}
+
+test "a trial's warnings follow the numbers that are changed after it began" {
+  tab = open_plan(april())
+  tab.type("Trial speed", "350")
+
+  // At 350 Mbps, 3,780 GB takes exactly 24 hours.
+  enter(tab, "Size", "3780")
+  expect warnings(tab) == []
+  enter(tab, "Size", "3781")
+  expect warnings(tab) == [too_long]
+  enter(open_tab("/"), "Fastest possible", "300")
+  expect warnings(tab) == [too_fast, too_long]
+  enter(tab, "Size", "0")
+  expect warnings(tab) == []
+}

@@ -1,7 +1,6 @@
 // The few numbers that describe the owner's daily traffic and backup. Each is taken when its field
 // is left, or at Enter, so the page never bills a number that's half typed.
 import ../rules/backup { Schedule }
-import ../rules/units { minutes_per_day }
 import ../state { change_backup, change_daily }
 import ../words
 import ./controls { TimeField }
@@ -79,9 +78,14 @@ pub view BackupForm() {
         on.change={change_backup(it => it.top_speed = value)}
       />
     </div>
+    if @backup.is_too_fast() {
+      <p class="note warning">
+        "This speed is faster than the {@backup.top_speed.with_commas()} Mbps that's possible. It's billed as typed."
+      </p>
+    }
     if @backup.gigabytes == 0 {
       <p class="note">"There's no backup."</p>
-    } else if @backup.minutes() > minutes_per_day {
+    } else if @backup.takes_over_a_day() {
       <p class="note warning">
         "It takes {words.duration(@backup.minutes())}, so each run overlaps the next, and they add up."
       </p>

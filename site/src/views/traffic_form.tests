@@ -116,3 +116,25 @@ test "a time that's left unfinished gives way to the one before it" {
   expect toasts(tab) == ["Starts at: Enter a whole time."]
   expect tab.value("Starts at") == "22:00" and saved_plan(tab) == april()
 }
+
+test "a speed above the fastest possible is billed as typed, with a warning" {
+  tab = open_plan(april())
+  enter(tab, "Speed", "401")
+  expect tab.texts(css("aside .warning"))
+    == ["This speed is faster than the 400 Mbps that's possible. It's billed as typed."]
+  expect tab.texts(css(".figure"))[0] == "501 Mbps" and tab.texts(css(".total")) == ["€401.00"]
+  enter(tab, "Speed", "400")
+  expect tab.count(css(".warning")) == 0
+}
+
+test "a backup can have both warnings, and has neither once its size is 0" {
+  tab = open_plan(april())
+  enter(tab, "Speed", "20")
+  enter(tab, "Fastest possible", "10")
+  expect tab.texts(css("aside .warning")) == [
+    "This speed is faster than the 10 Mbps that's possible. It's billed as typed.",
+    "It takes 40 h, so each run overlaps the next, and they add up.",
+  ]
+  enter(tab, "Size", "0")
+  expect tab.count(css(".warning")) == 0
+}
