@@ -77,8 +77,9 @@ pub fn billed_by_sorting(plan: Plan) -> Int {
   heights[heights.size * 5 / 100]
 }
 
-pub fn open_plan(saved: Plan) -> BrowserTab {
+pub fn open_plan(saved: Plan, language: Str = "en-US") -> BrowserTab {
   tab = open_blank_tab()
+  tab.set_language(language)
   tab.store(:local, "plan", json.encode(saved))
   tab.visit("/")
   tab

@@ -1,5 +1,6 @@
+import codec
 import test_tabs { css, open_blank_tab, open_tab }
-import ./helpers { april, enter, open_plan }
+import ./helpers { april, enter, open_plan, saved_plan }
 import ./rules/export { fragment_for }
 
 with test_tabs
@@ -58,4 +59,25 @@ test "a link asks before it replaces saved numbers that can't be read" {
   tab.visit("/#{fragment_for(april())}")
   tab.click("Keep mine")
   expect tab.stored(:local, "plan") == `{"traffic": 7}`
+}
+
+// April, as it was saved and shared while excess prices were in whole cents.
+const old_april = `{"traffic":{"month":"2027-04","daily":{"quiet":100,"weekday_peak":100,"weekend_peak":100,"busiest_at":900,"variation":0},"backup":{"gigabytes":360,"schedule":{"start":1320,"speed":400},"top_speed":400},"spikes":[{"name":"Sale","day":10,"start":1290,"minutes":60,"rate":600}]},"offers":[{"supplier":"Small","commitment":100,"fee":100.00,"excess_price":2.00},{"supplier":"Medium","commitment":300,"fee":200.00,"excess_price":1.00},{"supplier":"Large","commitment":1000,"fee":450.00,"excess_price":0.50}]}`
+
+test "numbers that were saved or shared in whole cents open with the same bills" {
+  tab = open_blank_tab()
+  if each(true, false) {
+    tab.store(:local, "plan", old_april)
+    tab.visit("/")
+  } else {
+    tab.visit("/#plan={codec.base64_url(old_april)}")
+  }
+
+  expect tab.texts(css("#offers td strong")) == ["€400.00", "€450.00", "€900.00"]
+  expect saved_plan(tab) == april()
+
+  // Saving them again doesn't convert them twice.
+  enter(tab, "Fastest possible", "500")
+  tab.reload()
+  expect tab.texts(css("#offers td strong")) == ["€400.00", "€450.00", "€900.00"]
 }

@@ -17,8 +17,8 @@ pub live billed = billed_with(@other, @backup)
 var surveyed: List<List<Candidate>> = []
 pub var is_surveying = true
 
-// A row for each speed that's worth trying. It's out of date while `is_surveying` is true, but a row
-// that can no longer be run goes at once.
+// A row for each speed that's worth trying. It's out of date while `is_surveying` is true, but a
+// row that can no longer be run goes at once.
 pub live survey = @surveyed.filter(row => state.traffic.backup.can_run_at(row[0].schedule.speed))
 
 pub live suggestion = if @is_surveying {

@@ -2,7 +2,7 @@
 import time { Date, YearMonth }
 import ./rules/backup { Backup }
 import ./rules/calendar
-import ./rules/offer { Cents }
+import ./rules/offer { Cents, ExcessPrice, FineEuros }
 import ./rules/spike { Spike }
 import ./rules/units { Megabits, minutes_per_day, minutes_per_reading, seconds_per_reading }
 
@@ -17,6 +17,16 @@ pub fn mbps(reading: Megabits) -> Text {
 pub fn rate(reading: Megabits) -> Text { "{mbps(reading)} Mbps" }
 
 pub fn euros(amount: Cents) -> Text { "€{hundredths(amount)}" }
+
+// Two decimals, or as many more as it needs.
+pub fn price(amount: ExcessPrice) -> Text {
+  rest = amount.units % 100
+  more = if rest == 0 { "" } else if rest % 10 == 0 { "{rest / 10}" } else { rest.zero_pad(2) }
+  euros(amount.units / 100) + more
+}
+
+// The same as it's typed, with no euro sign and no commas.
+pub fn plain_price(amount: ExcessPrice) -> Text { price(amount).replace("€", "").replace(",", "") }
 
 fn hundredths(count: Int) -> Text { "{(count / 100).with_commas()}.{(count % 100).zero_pad(2)}" }
 
@@ -60,6 +70,14 @@ pub fn cannot_finish(backup: Backup) -> Text {
 
 expect [0, 1, 299, 300, 450_000].map(it => mbps(it)) == ["0", "0.00", "1.00", "1", "1,500"]
 expect [5, 123_450].map(it => euros(it)) == ["€0.05", "€1,234.50"]
+
+expect [price(0), price(0.5), price(0.085), price(0.0001), price(1234.5678)]
+  == ["€0.00", "€0.50", "€0.085", "€0.0001", "€1,234.5678"]
+
 expect [0, 605, 1445].map(it => clock(it)) == ["00:00", "10:05", "00:05"]
 expect [59, 60, 2230].map(it => duration(it)) == ["59 min", "1 h", "37 h 10 min"]
 expect moment(YearMonth { year: 2027, month: 1 }, 2 * 288 + 13) == "Sun 3 Jan, 01:05"
+
+test "a price reads back from the way that it's typed" (amount: ExcessPrice) {
+  expect FineEuros.read(plain_price(amount)) == amount
+}

@@ -6,15 +6,39 @@ pub type Cents = Int
 pub type Euros = Decimal(2)
 pub type Price = Euros where 0 <= it <= 1_000_000, "Enter a price from 0 to 1,000,000."
 
+// An excess price may be quoted in hundredths of a cent.
+pub type FineEuros = Decimal(4)
+pub type ExcessPrice = FineEuros where 0 <= it <= 1_000_000, "Enter a price from 0 to 1,000,000."
+
+// An exact bill is counted in these parts: megabits, which are 300ths of an Mbps, times hundredths
+// of a cent. The largest bills have too many for an Int.
+const parts_per_cent = seconds_per_reading * 100
+
 // The fee is owed however little is sent. The excess price is for each Mbps by which the billed
 // reading passes the commitment.
-pub data Offer is Json { supplier: Name, commitment: Mbps, fee: Price, excess_price: Price }
+pub data Offer { supplier: Name, commitment: Mbps, fee: Price, excess_price: ExcessPrice }
+
+pub Offer is Json {
+  version = 2
+  fn upgrade(take old: OfferV1) -> Offer {
+    Offer {
+      supplier: old.supplier,
+      commitment: old.commitment,
+      fee: old.fee,
+      excess_price: FineEuros.units(old.excess_price.units * 100),
+    }
+  }
+}
+
+// Older saves and links hold this, with the excess price in whole cents.
+data OfferV1 { supplier: Name, commitment: Mbps, fee: Price, excess_price: Price }
+pub OfferV1 is Json
 
 pub fn Offer.excess(self, billed: Megabits) -> Megabits { max(billed - reading_at(@commitment), 0) }
 
 // The bill, in numbers that have no limit.
 pub spec fn Offer.bill(self, billed: Megabits) -> Cents {
-  @fee.units + (max(billed - @commitment * 300, 0) * @excess_price.units + 150) / 300
+  @fee.units + (max(billed - @commitment * 300, 0) * @excess_price.units + 15_000) / 30_000
 }
 
 // Whether some offer bills `cost`, and none bills less.
@@ -25,10 +49,10 @@ pub spec fn is_lowest_bill(offers: [Offer], billed: Megabits, cost: Cents) -> Bo
 
 // Part of an Mbps is charged in proportion, to the nearest cent, and half a cent rounds up.
 pub fn Offer.excess_cost(self, billed: Megabits) -> Cents {
-  spec exact_times_300 = max(billed - @commitment * 300, 0) * @excess_price.units
-  claim result * 300 - 150 <= exact_times_300 < result * 300 + 150
+  spec exact = max(billed - @commitment * 300, 0) * @excess_price.units
+  claim result * 30_000 - 15_000 <= exact < result * 30_000 + 15_000
 
-  (@excess(billed) * @excess_price.units + seconds_per_reading / 2) / seconds_per_reading
+  Int((i128(@excess(billed)) * @excess_price.units + parts_per_cent / 2) / parts_per_cent)
 }
 
 pub fn Offer.cost(self, billed: Megabits) -> Cents {
@@ -161,14 +185,14 @@ fn Offer.holds_against(self, other: Offer, low: Megabits, high: Megabits) -> Boo
     and @holds_against(other, middle + 1, high)
 }
 
-// The bill in 300ths of a cent.
-fn Offer.unrounded(self, billed: Megabits) -> Int {
-  @fee.units * seconds_per_reading + @excess(billed) * @excess_price.units
+// The bill in parts of a cent.
+fn Offer.unrounded(self, billed: Megabits) -> i128 {
+  i128(@excess(billed)) * @excess_price.units + @fee.units * parts_per_cent
 }
 
 // The same, in numbers that have no limit.
 spec fn Offer.exact_bill(self, billed: Megabits) -> Int {
-  @fee.units * 300 + max(billed - @commitment * 300, 0) * @excess_price.units
+  @fee.units * 30_000 + max(billed - @commitment * 300, 0) * @excess_price.units
 }
 
 // A bill only bends upward, so if it's under a straight line at both ends, it is in between.

@@ -11,6 +11,14 @@ test "part of an Mbps is charged to the nearest cent" {
   expect [149, 150, 449, 450].map(over => offer.excess_cost(30_000 + over)) == [0, 1, 1, 2]
 }
 
+test "the excess is rounded once, from the exact price and the exact reading" {
+  // At €0.0003, half a cent takes 16⅔ Mbps, which is 5,000 megabits.
+  offer = Offer { ..small, excess_price: 0.0003 }
+  expect [4999, 5000].map(over => offer.excess_cost(30_000 + over)) == [0, 1]
+  expect Offer { ..small, excess_price: 999_999.9999 }.excess_cost(30_000 + 3_000_000_001)
+    == 999_999_999_900_000 + 333_333
+}
+
 test "the cheapest commitment can be below the billed reading" {
   expect cheapest([large, small, medium], 120 * 300) == 1
   expect cheapest([large, small, medium], 450 * 300) == 2

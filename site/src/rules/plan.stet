@@ -11,8 +11,10 @@ import ./traffic { Traffic }
 pub const max_spikes = 20
 pub const max_offers = 20
 
-pub data Plan is Json { traffic: Traffic, offers: List<Offer> }
+pub data Plan { traffic: Traffic, offers: List<Offer> }
   where traffic.spikes.size <= max_spikes and offers.size <= max_offers
+
+pub Plan is Json { is_saved = true }
 
 // Every change of the backup's start or speed comes through here, from the form or from a trial.
 pub fn Plan.reschedule(edit self, schedule: Schedule) {

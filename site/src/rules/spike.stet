@@ -30,7 +30,7 @@ pub spec fn Spike.sent_before(self, end: Int) -> Megabits {
 // How long it runs on after the month's end. It doesn't run at all in a month that lacks its day.
 pub fn Spike.overrun(self, month: YearMonth) -> Minutes? {
   spec end = calendar.day_count(month) * 24 * 60
-  claim (result is some(_)) == (@first_minute() < end < @first_minute() + @minutes)
+  claim (result is not none) == (@first_minute() < end < @first_minute() + @minutes)
   claim if result is some(minutes) { end + minutes == @first_minute() + @minutes }
 
   days_left = calendar.day_count(month) - @day + 1

@@ -65,7 +65,8 @@ pub fn Traffic.readings(self) -> List<Reading> {
   readings
 }
 
-// All that the spikes send is in the month's readings or in an overrun, if the month has their days.
+// All that the spikes send is in the month's readings or in an overrun, if the month has their
+// days.
 pub proof fn no_part_of_a_spike_is_lost(traffic: Traffic) {
   require every spike in traffic.spikes { spike.day <= calendar.day_count(traffic.month) }
   claim traffic.readings().sum(reading => reading.spikes)

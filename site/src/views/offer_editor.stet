@@ -1,5 +1,6 @@
 import ../rules/offer { Offer }
 import ../state
+import ../words
 import ./editor { Editor }
 import ./controls { Field }
 
@@ -35,7 +36,12 @@ pub view OfferEditor(original: Offer?, on.close) {
       <input required inputmode="decimal" name="fee" value={original?.fee}/>
     </Field>
     <Field label="Excess price" unit="€ per Mbps">
-      <input required inputmode="decimal" name="excess_price" value={original?.excess_price}/>
+      <input
+        required
+        inputmode="decimal"
+        name="excess_price"
+        value={original.map(it => words.plain_price(it.excess_price))}
+      />
     </Field>
   </Editor>
 }

@@ -67,7 +67,7 @@ view Cell(offer: Offer, row: Row, field: Str) {
     "fee" => "{words.euros(row.fee)}"
     "excess" => <span>
       <span class="muted">
-        "{words.mbps(offer.excess(state.billed.height))} × {words.euros(offer.excess_price.units)} = "
+        "{words.mbps(offer.excess(state.billed.height))} × {words.price(offer.excess_price)} = "
       </span>
       "{words.euros(row.excess)}"
     </span>

@@ -1,5 +1,6 @@
 import test_tabs { BrowserTab, css, open_tab, role, wait }
 import ../helpers { april, enter, open_plan, saved_plan }
+import ../rules/offer { FineEuros }
 import ../rules/plan { Plan }
 
 with test_tabs
@@ -82,7 +83,18 @@ test "an offer that's refused says why, beside the field" {
     ("Commitment", "lots", "Enter a whole number."),
     ("Price of the commitment", "-0.01", "Enter a price from 0 to 1,000,000."),
     ("Excess price", "1000000.01", "Enter a price from 0 to 1,000,000."),
-    ("Excess price", "0.355", "Enter a plain number such as 1.50, with at most 2 decimal places."),
+    ("Excess price", "1000000.0001", "Enter a price from 0 to 1,000,000."),
+    ("Excess price", "-0.0001", "Enter a price from 0 to 1,000,000."),
+    (
+      "Excess price",
+      "0.08505",
+      "Enter a plain number such as 1.5000, with at most 4 decimal places.",
+    ),
+    (
+      "Price of the commitment",
+      "200.005",
+      "Enter a plain number such as 1.50, with at most 2 decimal places.",
+    ),
   )
   tab = open_plan(april())
   tab.click("Edit Large, 1000 Mbps")
@@ -125,4 +137,43 @@ test "the browser asks before a reload loses an offer that isn't saved" {
   fill_in(tab, "400", "310.50")
   tab.reload()
   expect tab.browser_messages() == ["Leave site?"]
+}
+
+test "an excess price in parts of a cent is billed, saved and shared" {
+  mine = open_plan(april())
+  mine.click("Edit Medium, 300 Mbps")
+  enter(mine, "Excess price", "0.085")
+  expect mine.texts(css(".total")) == ["€217.00"]
+  mine.reload()
+  mine.click("More")
+  mine.click("Copy a link to these numbers")
+  link = mine.copied() else panic("nothing was copied")
+  for tab in [mine, open_tab("/#{link.cut('#').1 else ""}", browser: "phone")] {
+    expect cells(tab, 4) == ["200 × €0.085 = €17.00", "0 × €0.50 = €0.00", "400 × €2.00 = €800.00"]
+    expect tab.texts(css(".total")) == ["€217.00"]
+  }
+}
+
+test "half a cent of excess rounds up, and less rounds down" {
+  tab = open_plan(april())
+  tab.click("Edit Medium, 300 Mbps")
+  tab.type("Commitment", "499")
+  enter(tab, "Excess price", "0.005")
+  expect tab.texts(css(".total")) == ["€200.01"] and cells(tab, 4)[0] == "1 × €0.005 = €0.01"
+  tab.click("Edit Medium, 499 Mbps")
+  enter(tab, "Excess price", "0.0049")
+  expect tab.texts(css(".total")) == ["€200.00"] and cells(tab, 4)[0] == "1 × €0.0049 = €0.00"
+}
+
+test "the dialog shows an excess price with the decimals that it needs, and saves it unchanged" {
+  price = each("2.00", "1.085", "1234.5678")
+  var plan = april()
+  plan.offers[1].excess_price = FineEuros.read(price) else panic("that's a price")
+
+  // In German, a point can mark thousands.
+  tab = open_plan(plan, language: each("en-IE", "de"))
+  tab.click("Edit Medium, 300 Mbps")
+  expect tab.value("Excess price") == price
+  tab.click("Save")
+  expect tab.texts(css(".field-error")) == [] and saved_plan(tab) == plan
 }
