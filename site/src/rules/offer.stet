@@ -148,11 +148,17 @@ pub spec fn Offer.holds(self, offers: [Offer], low: Megabits, high: Megabits) ->
   }
 }
 
+// Each percent is only looked at once, since two bills can be within a cent for 30,000 readings.
 fn Offer.leeway_toward(self, direction: Int, offers: [Offer], billed: Megabits) -> Int {
+  var reached = billed
   for percent in 1..=100 {
+    invariant reached == billed * (100 + direction * (percent - 1)) / 100
+    invariant percent == 1 or @holds(offers, min(billed, reached), max(billed, reached))
+
     missed = billed * (100 + direction * percent) / 100
-    (low, high) = (min(billed, missed), max(billed, missed))
+    (low, high) = (min(reached, missed), max(reached, missed))
     if not offers.all(other => @holds_against(other, low, high)) { return percent - 1 }
+    reached = missed
   }
 
   100

@@ -52,3 +52,11 @@ test "the leeway goes by the bills as they're rounded" {
   flat = Offer { supplier: "Flat", commitment: 0, fee: 0.01, excess_price: 0.00 }
   expect metered.leeway([metered, flat], 300) == Leeway { down: 100, up: 49 }
 }
+
+test "the leeway ends at the first cent between prices that differ by a hundredth of one" {
+  // Each megabit costs a cent under both, until Dearer's extra reaches half a cent at 15,000.
+  dearer = Offer { supplier: "Dearer", commitment: 0, fee: 0.00, excess_price: 3.0001 }
+  offers = [dearer] + List.filled(19, Offer { ..dearer, excess_price: 3.00 })
+  expect cheapest(offers, 14_999) == 0 and cheapest(offers, 15_000) == 1
+  expect dearer.leeway(offers, 10_000) == Leeway { down: 100, up: 49 }
+}
