@@ -56,10 +56,11 @@ These are proved for every input, of the functions in site/src/rules, for calls 
 - **A backup or a trial earns a warning just when it's too fast or takes more than a day,** and never
   at a size of 0. One that earns none never sends faster than "Fastest possible". (backup)
 - **No offer that you've entered has a lower bill than the one that's picked,** and a tie goes to
-  the larger commitment. Costs and savings are worked out from that lowest bill. Excess is charged
-  to the nearest cent, a reading within the commitment costs just the commitment's price, and a
-  lower reading never costs more. No other offer costs less at any reading in the range in which
-  the cheapest is said to hold, and one more percent, up to 100, would reach one that does. (offer)
+  the larger commitment. Costs and savings are worked out from that lowest bill. The excess comes
+  from the exact price and the exact reading, and is rounded once, to the nearest cent, with half a
+  cent going up. A reading within the commitment costs just the commitment's price, and a lower
+  reading never costs more. No other offer costs less at any reading in the range in which the
+  cheapest is said to hold, and one more percent, up to 100, would reach one that does. (offer)
 - **Daily traffic follows its curve.** The curve stays between the rates that you gave, and each
   reading is within your percentage of it, give or take half an Mbps. (daily)
 - **Each burst's verdict is true.** Its lift and its cost are what deleting it would take off the
@@ -79,6 +80,9 @@ The proofs stop there. These are only tested:
   is adopted, that state.stet saves each change as its rule made it, and that the map has slower
   speeds, has a row for each and is made again after a change. The tests read back the figures,
   tables and drawings for a month that's worked out by hand, in site/src/helpers.tests.
+- That each warning and each notice of a spike that runs on is drawn when it's due, and that the map
+  and the summary offer only the schedules that were tried and can still be run.
+- That older saves and links, whose excess prices are in whole cents, open with the same bills.
 - That no sum is too large to hold, which is tried on the largest plan.
 - The shape of the daily curve, that it reaches each peak on the right days, and that readings vary.
 - That twenty ordinary spikes are settled within the search's limit.
@@ -95,8 +99,9 @@ The brief leaves these open. Check the first three against any new contract.
 - Five percent is rounded down to whole readings, and the billed reading isn't rounded at all. It's
   shown to two decimals, and the bill uses its exact value.
 - An offer is a monthly price in whole cents, plus a price of up to four decimals for each Mbps above
-  the commitment. That's shown with two decimals, or as many more as it needs. There's one direction
-  of traffic, no VAT and no limit on the port's speed.
+  the commitment. That's shown with two decimals, or as many more as it needs, and "1,000" is
+  refused there, as it could be two numbers. There's one direction of traffic, no VAT and no limit
+  on the port's speed.
 - The backup runs every night, and ran before the month began. So a run that passes the month's end
   is balanced by the one that passes its start. A run of more than a day overlaps the next.
 - A schedule is only suggested, or offered on the map, if it's no faster than "Fastest possible" and
