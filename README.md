@@ -102,26 +102,42 @@ The brief leaves these open. Check the first three against any new contract.
   the commitment. That's shown with two decimals, or as many more as it needs, and "1,000" is
   refused there, as it could be two numbers. There's one direction of traffic, no VAT and no limit
   on the port's speed.
-- The backup runs every night, and ran before the month began. So a run that passes the month's end
-  is balanced by the one that passes its start. A run of more than a day overlaps the next.
+- A term lasts 1 to 36 months. An offer's total is its setup fee, in whole cents, plus each month's
+  bill. The range in which an offer holds is only given for one month, and counts setup fees.
+- The charts of readings, the CSV and every figure about readings are of the open month. That's the
+  first until you open another. It keeps its place in the term when the term moves, and isn't saved.
+- Daily traffic and the backup's size each grow by -20% to 20% a month, with one decimal. The first
+  month is as typed. Later ones are compounded exactly from that, and rounded once to a whole Mbps
+  or GB, with a half going up. One that would pass its field's limit stays there, with a notice.
+  Spikes and the backup's speed don't grow.
+- The backup runs every night, and each month is billed as if its own size had always run. So a run
+  that passes the month's end is balanced by the one that passes its start. A run of more than a day
+  overlaps the next.
+- One schedule serves the whole term, so the 24-hour limit, the speed that's needed, the warnings
+  and the lengths beside the map go by the largest backup.
 - A schedule is only suggested, or offered on the map, if it's no faster than "Fastest possible" and
   takes 24 hours at most. If there's none, the summary and the map give the lowest whole speed that
   would finish within a day. There's no set time by which the backup must end.
 - A speed of your own is billed as typed, with a warning if it's above "Fastest possible" or takes
   more than a day. A trial has the same warnings, and can still be adopted. A backup of 0 GB has none.
-- A spike is cut off at the month's end, and the rest isn't carried into the next month. Its entry
-  and its row among the bursts say how long it runs on, and "Free" then reads **Free this month**.
-  A spike is left out of a month that doesn't have its day, and its entry says so.
+- A spike happens monthly or once. Only a run that begins in the term counts, and a monthly spike
+  skips months that lack its day. Its entry says so in both cases. What passes a month's end is
+  added into the following months, on top of the spike's next run if it reaches that.
+- A spike is cut off at the term's end. Its entry and its row among the bursts say how long it runs
+  on, and "Free" then reads **Free this term**, or **Free this month** if the term is one month.
 - Daily traffic varies in the same way each time for a given month. It's a model, and no forecast.
-- A burst is **free** if the cheapest bill would be the same without it. Its cost is **shared** if
-  that's only because other bursts would hold the bill up in its place, so that removing it would
-  save money once some of them were gone. Until there are offers, the billed reading stands for the
-  bill.
+- A burst is **free** if the cheapest total would be the same without it. Its cost is **shared** if
+  that's only because other bursts would hold the total up in its place, so that removing it would
+  save money once some of them were gone. Until there are offers, the sum of the billed readings
+  stands for the total.
 - Twenty other bursts can be removed in a million ways, so the search for a shared cost has a limit,
   which only more than seven spikes can reach. A burst that it couldn't settle is **free alone**.
-- Of two offers with the same bill, the larger commitment is picked.
+- Of two offers with the same total, the larger commitment is picked.
 - The suggestion is the best of the map's squares. Those are each whole hour at up to 14 speeds, so
-  a schedule between them may do better.
+  a schedule between them may do better. Of two with the same total, it's the one whose billed
+  readings have the lower sum, then the faster, and then the one that starts nearer to yours.
+- The map and the verdicts follow a change a moment later, and are marked as out of date meanwhile.
+- Older saves and links open as one month, with no growth, no setup fees and monthly spikes.
 - A traffic number that's refused gives way to the one before it, with a notice. It's read in the
   digits 0 to 9, and only a comma can mark its thousands. An unfinished time gives way too.
 - If another tab changes a spike or an offer while you're editing it, the dialog says so, and offers
