@@ -27,7 +27,7 @@ pub live offers = @plan.offers
 pub live month = @traffic.month
 pub live ranked = Ranking(@traffic.readings())
 pub live billed = @ranked.billed()
-pub live chosen_at = cheapest(@offers, @billed.height)
+pub live chosen_at = cheapest(@offers, [@billed.height])
 pub live chosen: Offer? = @chosen_at.map(at => @offers[at])
 
 fn change<R: Owned>(make_change: pure fn(edit Plan) -> R) -> R {

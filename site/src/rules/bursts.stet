@@ -1,6 +1,6 @@
 // Which bursts are free. Each is judged by billing the month again without it.
 import ./burst { Burst }
-import ./offer { Cents, Offer, less_traffic_never_owes_more, lowest_cost, owed }
+import ./offer { Cents, Offer, less_traffic_never_owes_more, lowest_total, owed }
 import ./percentile { billed_height, discard_count, height_after, less_traffic_never_bills_more }
 import ./ranking { Ranking }
 import ./removals { Removals, billed_without }
@@ -31,7 +31,7 @@ pub data Findings { each: List<Finding>, together: Effect }
 pub spec fn Effect.is_fall_to(self, heights: [Megabits], ranked: Ranking, offers: [Offer]) -> Bool {
   billed = ranked.billed().height
   without = height_after(heights, discard_count(ranked.by_time.size))
-  saving = owed(offers, billed) - owed(offers, without)
+  saving = owed(offers, [billed]) - owed(offers, [without])
   @lift == billed - without
     and @lift >= 0
     and saving >= 0
@@ -58,8 +58,8 @@ pub spec fn saves(
 ) -> Bool {
   0 <= at < gone.size
     and gone.size == bursts.size
-    and owed(offers, billed_without(ranked.by_time, bursts, gone.with_item_at(at, true)))
-      < owed(offers, billed_without(ranked.by_time, bursts, gone))
+    and owed(offers, [billed_without(ranked.by_time, bursts, gone.with_item_at(at, true))])
+      < owed(offers, [billed_without(ranked.by_time, bursts, gone)])
 }
 
 pub spec fn Verdict.is_true_with_others(
@@ -168,12 +168,12 @@ fn effect_of(ranked: Ranking, offers: [Offer], heights: [Megabits]) -> Effect {
     without,
     billed,
   )
-  proof less_traffic_never_owes_more(offers, without, billed)
+  proof less_traffic_never_owes_more(offers, [without], [billed])
   Effect { lift: billed - without, cost: cost_between(offers, without, billed) }
 }
 
 fn cost_between(offers: [Offer], lower: Megabits, higher: Megabits) -> Cents? {
-  (try lowest_cost(offers, higher)) - (try lowest_cost(offers, lower))
+  (try lowest_total(offers, [higher])) - (try lowest_total(offers, [lower]))
 }
 
 // Until there are prices, a burst is judged by the billed reading alone.

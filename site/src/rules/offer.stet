@@ -15,8 +15,14 @@ pub type ExcessPrice = FineEuros where 0 <= it <= 1_000_000, "Enter a price from
 const parts_per_cent = seconds_per_reading * 100
 
 // The fee is owed however little is sent. The excess price is for each Mbps by which the billed
-// reading passes the commitment.
-pub data Offer { supplier: Name, commitment: Mbps, fee: Price, excess_price: ExcessPrice }
+// reading passes the commitment. Both are owed each month, and the setup fee only once.
+pub data Offer {
+  supplier: Name,
+  commitment: Mbps,
+  fee: Price,
+  excess_price: ExcessPrice,
+  setup_fee: Price = 0.00,
+}
 
 pub Offer is Json {
   version = 2
@@ -41,10 +47,15 @@ pub spec fn Offer.bill(self, billed: Megabits) -> Cents {
   @fee.units + (max(billed - @commitment * 300, 0) * @excess_price.units + 15_000) / 30_000
 }
 
-// Whether some offer bills `cost`, and none bills less.
-pub spec fn is_lowest_bill(offers: [Offer], billed: Megabits, cost: Cents) -> Bool {
-  (any offer in offers { offer.bill(billed) == cost })
-    and every offer in offers { cost <= offer.bill(billed) }
+// The total for a term, in the same numbers. `billed` has each month's billed reading.
+pub spec fn Offer.term_bill(self, billed: [Megabits]) -> Cents {
+  @setup_fee.units + billed.sum(reading => @bill(reading))
+}
+
+// Whether some offer's total is `cost`, and none is less.
+pub spec fn is_lowest_total(offers: [Offer], billed: [Megabits], cost: Cents) -> Bool {
+  (any offer in offers { offer.term_bill(billed) == cost })
+    and every offer in offers { cost <= offer.term_bill(billed) }
 }
 
 // Part of an Mbps is charged in proportion, to the nearest cent, and half a cent rounds up.
@@ -69,18 +80,27 @@ pub proof fn less_traffic_never_costs_more(offer: Offer, less: Megabits, more: M
   claim if less <= more { offer.bill(less) <= offer.bill(more) }
 }
 
-// The position of the offer with the lowest bill. A tie goes to the larger commitment, which leaves
-// more room for the same money, and then to the offer that was entered first.
-pub fn cheapest(offers: [Offer], billed: Megabits) -> Size? {
+pub fn Offer.total(self, billed: [Megabits]) -> Cents {
+  claim result == @term_bill(billed)
+
+  var total: Cents = @setup_fee.units
+  for reading in billed { total += @cost(reading) }
+
+  total
+}
+
+// The position of the offer with the lowest total. A tie goes to the larger commitment, which
+// leaves more room for the same money, and then to the offer that was entered first.
+pub fn cheapest(offers: [Offer], billed: [Megabits]) -> Size? {
   claim (result is none) == offers.is_empty()
   claim if result is some(chosen) {
     chosen < offers.size
-      and every other in offers { offers[chosen].cost(billed) <= other.cost(billed) }
+      and every other in offers { offers[chosen].term_bill(billed) <= other.term_bill(billed) }
   }
 
   claim if result is some(chosen) {
     every at, other in offers {
-      if other.bill(billed) == offers[chosen].bill(billed) {
+      if other.term_bill(billed) == offers[chosen].term_bill(billed) {
         other.commitment < offers[chosen].commitment
           or (other.commitment == offers[chosen].commitment and at >= chosen)
       }
@@ -88,42 +108,57 @@ pub fn cheapest(offers: [Offer], billed: Megabits) -> Size? {
   }
 
   if offers.is_empty() { return none }
+  totals = offers.map(offer => offer.total(billed))
   var chosen: Size = 0
   for at, offer in offers {
-    (cost, lowest) = (offer.cost(billed), offers[chosen].cost(billed))
+    (total, lowest) = (totals[at], totals[chosen])
     is_roomier = offer.commitment > offers[chosen].commitment
-    if cost < lowest or (cost == lowest and is_roomier) { chosen = at }
+    if total < lowest or (total == lowest and is_roomier) { chosen = at }
   }
 
   chosen
 }
 
-// The bill under whichever offer is cheapest.
-pub fn lowest_cost(offers: [Offer], billed: Megabits) -> Cents? {
+// The total under whichever offer is cheapest.
+pub fn lowest_total(offers: [Offer], billed: [Megabits]) -> Cents? {
   claim (result is none) == offers.is_empty()
-  claim if result is some(cost) { is_lowest_bill(offers, billed, cost) }
-  claim (result else billed) == owed(offers, billed)
+  claim if result is some(cost) { is_lowest_total(offers, billed, cost) }
+  claim (result else billed.sum()) == owed(offers, billed)
 
-  offers[try cheapest(offers, billed)].cost(billed)
+  offers[try cheapest(offers, billed)].total(billed)
 }
 
-// What bursts and schedules are compared by: the cheapest bill, or the billed reading itself until
-// there are prices.
-pub spec fn owed(offers: [Offer], billed: Megabits) -> Int {
-  claim if offers.is_empty() { result == billed } else { is_lowest_bill(offers, billed, result) }
+// What bursts and schedules are compared by: the cheapest total, or the sum of the billed readings
+// until there are prices.
+pub spec fn owed(offers: [Offer], billed: [Megabits]) -> Int {
+  claim if offers.is_empty() {
+    result == billed.sum()
+  } else {
+    is_lowest_total(offers, billed, result)
+  }
 
-  last = offers.last() else return billed
-  if offers.size == 1 { return last.bill(billed) }
-  min(owed(offers[..offers.size - 1], billed), last.bill(billed))
+  last = offers.last() else return billed.sum()
+  if offers.size == 1 { return last.term_bill(billed) }
+  min(owed(offers[..offers.size - 1], billed), last.term_bill(billed))
 }
 
-// So no burst has a cost below zero, and a lower billed reading is never a dearer schedule.
-pub proof fn less_traffic_never_owes_more(offers: [Offer], less: Megabits, more: Megabits) {
-  claim if less <= more { owed(offers, less) <= owed(offers, more) }
+pub fn amount_owed(offers: [Offer], billed: [Megabits]) -> Int {
+  claim result == owed(offers, billed)
+
+  lowest_total(offers, billed) else billed.sum()
+}
+
+pub spec fn is_never_taller(less: [Megabits], more: [Megabits]) -> Bool {
+  less.size == more.size and every at in 0..less.size { less[at] <= more[at] }
+}
+
+// So no burst has a cost below zero.
+pub proof fn less_traffic_never_owes_more(offers: [Offer], less: [Megabits], more: [Megabits]) {
+  claim if is_never_taller(less, more) { owed(offers, less) <= owed(offers, more) }
 }
 
 // How far the billed reading can fall and rise, in whole percents of up to 100, before another
-// offer costs less.
+// offer has a lower total for a term of one month.
 pub data Leeway { down: Int, up: Int }
 
 pub fn Offer.leeway(self, offers: [Offer], billed: Megabits) -> Leeway {
@@ -144,8 +179,14 @@ pub fn Offer.leeway(self, offers: [Offer], billed: Megabits) -> Leeway {
 
 pub spec fn Offer.holds(self, offers: [Offer], low: Megabits, high: Megabits) -> Bool {
   every other in offers {
-    every billed in low..=high { @bill(billed) <= other.bill(billed) }
+    every billed in low..=high { @only_bill(billed) <= other.only_bill(billed) }
   }
+}
+
+spec fn Offer.only_bill(self, billed: Megabits) -> Cents {
+  claim result == @term_bill([billed])
+
+  @setup_fee.units + @bill(billed)
 }
 
 // Each percent is only looked at once, since two bills can be within a cent for 30,000 readings.
@@ -165,14 +206,14 @@ fn Offer.leeway_toward(self, direction: Int, offers: [Offer], billed: Megabits) 
 }
 
 fn Offer.holds_against(self, other: Offer, low: Megabits, high: Megabits) -> Bool {
-  claim result == every billed in low..=high { @bill(billed) <= other.bill(billed) }
+  claim result == every billed in low..=high { @only_bill(billed) <= other.only_bill(billed) }
 
   if low > high { return true }
 
   // The other offer is at its best at an end of the range, or right at its commitment.
   bend = reading_at(other.commitment).clamp(low, high)
   if [low, bend, high].all(billed => @unrounded(billed) <= other.unrounded(billed)) {
-    prove every billed in low..=high { @bill(billed) <= other.bill(billed) } by {
+    prove every billed in low..=high { @only_bill(billed) <= other.only_bill(billed) } by {
       // The other offer's bill is a straight line on each side of the bend.
       if billed <= bend {
         no_dearer_between(self, other, low, billed, bend)
@@ -186,19 +227,20 @@ fn Offer.holds_against(self, other: Offer, low: Megabits, high: Megabits) -> Boo
 
   // It may be ahead by less than a cent, which only shows in the bill at some readings.
   middle = low + (high - low) / 2
-  @cost(middle) <= other.cost(middle)
+  @total([middle]) <= other.total([middle])
     and @holds_against(other, low, middle - 1)
     and @holds_against(other, middle + 1, high)
 }
 
-// The bill in parts of a cent.
+// The total for one month, in parts of a cent.
 fn Offer.unrounded(self, billed: Megabits) -> i128 {
-  i128(@excess(billed)) * @excess_price.units + @fee.units * parts_per_cent
+  i128(@excess(billed)) * @excess_price.units + (@setup_fee.units + @fee.units) * parts_per_cent
 }
 
 // The same, in numbers that have no limit.
 spec fn Offer.exact_bill(self, billed: Megabits) -> Int {
-  @fee.units * 30_000 + max(billed - @commitment * 300, 0) * @excess_price.units
+  (@setup_fee.units + @fee.units) * 30_000
+    + max(billed - @commitment * 300, 0) * @excess_price.units
 }
 
 // A bill only bends upward, so if it's under a straight line at both ends, it is in between.
@@ -206,5 +248,5 @@ proof fn no_dearer_between(offer: Offer, other: Offer, low: Int, billed: Int, hi
   require low <= billed <= high and not (low < other.commitment * 300 < high)
   require offer.exact_bill(low) <= other.exact_bill(low)
   require offer.exact_bill(high) <= other.exact_bill(high)
-  claim offer.bill(billed) <= other.bill(billed)
+  claim offer.only_bill(billed) <= other.only_bill(billed)
 }

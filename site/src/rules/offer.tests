@@ -20,16 +20,16 @@ test "the excess is rounded once, from the exact price and the exact reading" {
 }
 
 test "the cheapest commitment can be below the billed reading" {
-  expect cheapest([large, small, medium], 120 * 300) == 1
-  expect cheapest([large, small, medium], 450 * 300) == 2
-  expect cheapest([large, small, medium], 501 * 300) == 0
-  expect lowest_cost([large, small, medium], 450 * 300) == 35_000
-  expect lowest_cost([], 450 * 300) is none
+  expect cheapest([large, small, medium], [120 * 300]) == 1
+  expect cheapest([large, small, medium], [450 * 300]) == 2
+  expect cheapest([large, small, medium], [501 * 300]) == 0
+  expect lowest_total([large, small, medium], [450 * 300]) == 35_000
+  expect lowest_total([], [450 * 300]) is none
 }
 
 test "a tie goes to the larger commitment, and then to the first" {
-  expect cheapest([small, medium, medium], 150 * 300) == 1
-  expect cheapest([medium, small], 150 * 300) == 0
+  expect cheapest([small, medium, medium], [150 * 300]) == 1
+  expect cheapest([medium, small], [150 * 300]) == 0
 }
 
 test "the leeway ends where another offer costs less" {
@@ -57,6 +57,25 @@ test "the leeway ends at the first cent between prices that differ by a hundredt
   // Each megabit costs a cent under both, until Dearer's extra reaches half a cent at 15,000.
   dearer = Offer { supplier: "Dearer", commitment: 0, fee: 0.00, excess_price: 3.0001 }
   offers = [dearer] + List.filled(19, Offer { ..dearer, excess_price: 3.00 })
-  expect cheapest(offers, 14_999) == 0 and cheapest(offers, 15_000) == 1
+  expect cheapest(offers, [14_999]) == 0 and cheapest(offers, [15_000]) == 1
   expect dearer.leeway(offers, 10_000) == Leeway { down: 100, up: 49 }
+}
+
+test "a total is the setup fee once, and each month's bill rounded by itself" {
+  offer = Offer { ..small, excess_price: 0.01, setup_fee: 7.50 }
+  expect offer.total([30_150, 30_150, 0]) == 750 + 10_001 + 10_001 + 10_000
+}
+
+test "the cheapest over a term needn't be the cheapest in any of its months" {
+  offers = [small, medium, large]
+  expect [100, 550].map(rate => cheapest(offers, [rate * 300])) == [0, 2]
+  expect cheapest(offers, [100 * 300, 550 * 300]) == 1
+  expect amount_owed(offers, [100 * 300, 550 * 300]) == 65_000
+  expect amount_owed([], [100 * 300, 550 * 300]) == 650 * 300
+}
+
+test "the leeway counts setup fees" {
+  // Small is now cheaper below 170 Mbps, and Large above 480.
+  offers = [small, Offer { ..medium, setup_fee: 40.00 }, Offer { ..large, setup_fee: 20.00 }]
+  expect offers[1].leeway(offers, 400 * 300) == Leeway { down: 57, up: 20 }
 }

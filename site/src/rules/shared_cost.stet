@@ -1,6 +1,6 @@
 // Whether a burst would cost money once some of the others were gone. Twenty others can be removed
 // in a million ways, so the search rules out whole ranges of choices, and has a limit.
-import ./offer { Offer, less_traffic_never_owes_more, lowest_cost, owed }
+import ./offer { Offer, amount_owed, less_traffic_never_owes_more, owed }
 import ./removals { Removals }
 import ./units { Megabits }
 
@@ -11,8 +11,8 @@ pub type Answer = costs_without(gone: List<Bool>) | never_costs | too_many_choic
 // Whether removing `burst` lowers the bill of a month that has already lost the bursts in `gone`.
 pub spec fn would_cost(month: Removals, offers: [Offer], burst: Size, gone: [Bool]) -> Bool {
   burst < gone.size
-    and owed(offers, month.billed(gone.with_item_at(burst, true)))
-      < owed(offers, month.billed(gone))
+    and owed(offers, [month.billed(gone.with_item_at(burst, true))])
+      < owed(offers, [month.billed(gone)])
 }
 
 // `tries` is how many times the search may split the choices in two.
@@ -91,10 +91,10 @@ fn Search.between(self, full: Probe, empty: Probe, edit tries: Size) -> Answer {
       if gone.size == @month.weights.size {
         less_traffic_never_owes_more(
           @offers,
-          empty.floor,
-          @month.billed(gone.with_item_at(@burst, true)),
+          [empty.floor],
+          [@month.billed(gone.with_item_at(@burst, true))],
         )
-        less_traffic_never_owes_more(@offers, @month.billed(gone), full.ceiling)
+        less_traffic_never_owes_more(@offers, [@month.billed(gone)], [full.ceiling])
       }
     }
 
@@ -179,9 +179,9 @@ fn Search.probe(self, gone: [Bool]) -> Probe {
 }
 
 fn Search.amount(self, billed: Megabits) -> Int {
-  claim result == owed(@offers, billed)
+  claim result == owed(@offers, [billed])
 
-  lowest_cost(@offers, billed) else billed
+  amount_owed(@offers, [billed])
 }
 
 fn with_choice(gone: [Bool], at: Size, is_gone: Bool) -> List<Bool> {

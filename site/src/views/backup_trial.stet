@@ -1,7 +1,7 @@
 // Moves and slows the backup, and sets the result beside the present bill.
 import widgets/toasts
 import ../rules/backup { Backup, Schedule, Speed }
-import ../rules/offer { cheapest, lowest_cost }
+import ../rules/offer { cheapest, lowest_total }
 import ../rules/reschedule { minutes_after_noon, start_after_noon }
 import ../rules/units { Megabits, megabits_per_gigabyte }
 import ../state
@@ -84,12 +84,12 @@ view Outcome(title: Str, backup: Backup, billed: Megabits) {
       <dd>"{@nightly.with_commas()} GB a night"</dd>
       <dt>"Billed reading"</dt>
       <dd>{words.rate(billed)}</dd>
-      if cheapest(state.offers, billed) is some(at) {
+      if cheapest(state.offers, [billed]) is some(at) {
         offer = state.offers[at]
         <dt>"Commit to"</dt>
         <dd>"{offer.commitment.with_commas()} Mbps, {offer.supplier}"</dd>
         <dt>"Bill"</dt>
-        <dd><strong>{words.euros(offer.cost(billed))}</strong></dd>
+        <dd><strong>{words.euros(offer.total([billed]))}</strong></dd>
       }
     </dl>
   </div>
@@ -129,8 +129,8 @@ view Decision() {
 fn difference() -> Text {
   if not trial.is_different { return "The trial is the schedule that you have now." }
   held = state.chosen else return "Add an offer to see what this would cost."
-  now = held.cost(state.billed.height)
-  lowest = lowest_cost(state.offers, trial.billed) else panic("there's an offer")
+  now = held.total([state.billed.height])
+  lowest = lowest_total(state.offers, [trial.billed]) else panic("there's an offer")
   verdict = if lowest < now {
     "This saves {words.euros(now - lowest)} a month."
   } else if lowest > now {
@@ -140,7 +140,7 @@ fn difference() -> Text {
   }
 
   // A commitment is made in advance, so the owner may not be free to switch.
-  unswitched = held.cost(trial.billed)
+  unswitched = held.total([trial.billed])
   if unswitched == lowest { return verdict }
   "{verdict} If you stay on {held.commitment.with_commas()} Mbps with {held.supplier}, the bill is {words.euros(unswitched)}."
 }

@@ -10,7 +10,7 @@ import ./plot { Marker, Plot }
 pub view CostChart(chosen: Offer) {
   live billed = state.billed.height
   live across = Axis(max(2 * @billed, reading_at(chosen.commitment)), seconds_per_reading)
-  live up = Axis(chosen.cost(@across.top), 100)
+  live up = Axis(chosen.total([@across.top]), 100)
 
   <p class="leeway">{describe(chosen.leeway(state.offers, @billed))}</p>
   <Plot
@@ -29,8 +29,8 @@ pub view CostChart(chosen: Offer) {
     <Marker
       is_below={true}
       across={@across.percent(@billed)}
-      up={@up.percent(chosen.cost(@billed))}
-      label="This month: {words.euros(chosen.cost(@billed))}"
+      up={@up.percent(chosen.total([@billed]))}
+      label="This month: {words.euros(chosen.total([@billed]))}"
     />
   </Plot>
   <ul class="legend">
@@ -43,7 +43,7 @@ pub view CostChart(chosen: Offer) {
 // A bill is flat up to the commitment, and then climbs in a straight line.
 fn corners(offer: Offer, across: Axis, up: Axis) -> Text {
   bend = min(reading_at(offer.commitment), across.top)
-  [0, bend, across.top].map(billed => "{across.x(billed)},{up.y(offer.cost(billed))}").join(" ")
+  [0, bend, across.top].map(billed => "{across.x(billed)},{up.y(offer.total([billed]))}").join(" ")
 }
 
 fn describe(leeway: Leeway) -> Text {

@@ -1,4 +1,5 @@
-import ../rules/offer { Offer }
+import ../rules/offer { ExcessPrice, Offer, Price }
+import ../rules/units { Mbps, Name }
 import ../state
 import ../words
 import ./editor { Editor }
@@ -7,7 +8,8 @@ import ./controls { Field }
 pub view OfferEditor(original: Offer?, on.close) {
   var is_full = false
 
-  fn save(offer: Offer) {
+  fn save(supplier: Name, commitment: Mbps, fee: Price, excess_price: ExcessPrice, setup_fee: Price?) {
+    offer = Offer { supplier, commitment, fee, excess_price, setup_fee: setup_fee else 0.00 }
     if state.put_offer(original, offer) { on.close() } else { @is_full = true }
   }
 
@@ -42,6 +44,9 @@ pub view OfferEditor(original: Offer?, on.close) {
         name="excess_price"
         value={original.map(it => words.plain_price(it.excess_price))}
       />
+    </Field>
+    <Field label="Setup fee" unit="€ once">
+      <input inputmode="decimal" name="setup_fee" placeholder="0.00" value={original?.setup_fee}/>
     </Field>
   </Editor>
 }

@@ -11,7 +11,17 @@ import ./cost_chart { CostChart }
 import ./offer_editor { OfferEditor }
 
 // `at` is the offer's position in the plan.
-data Row { at: Int, supplier: Text, commitment: Int, fee: Cents, excess: Cents, bill: Cents }
+data Row {
+  at: Int,
+  supplier: Text,
+  commitment: Int,
+  fee: Cents,
+  excess: Cents,
+  bill: Cents,
+  setup_fee: Cents,
+  total: Cents,
+}
+
 Row is fields.Fields
 
 // The editor is open while this is set. It holds none for a new offer.
@@ -25,9 +35,11 @@ pub view Offers() {
     column("fee", "Its price"),
     column("excess", "Excess"),
     column("bill", "Bill"),
+    column("setup_fee", "Setup fee"),
+    column("total", "Total"),
     data_table.actions_column("Edit"),
   ]
-  live table = data_table.table(@rows, row => "{row.at}", @columns, default_sort: "bill")
+  live table = data_table.table(@rows, row => "{row.at}", @columns, default_sort: "total")
 
   <section class="panel" id="offers">
     <header>
@@ -71,7 +83,9 @@ view Cell(offer: Offer, row: Row, field: Str) {
       </span>
       "{words.euros(row.excess)}"
     </span>
-    "bill" => <strong>{words.euros(row.bill)}</strong>
+    "bill" => "{words.euros(row.bill)}"
+    "setup_fee" => "{words.euros(row.setup_fee)}"
+    "total" => <strong>{words.euros(row.total)}</strong>
     else => <IconButton
       label="Edit {row.supplier}, {row.commitment} Mbps"
       icon={icons.pencil}
@@ -89,5 +103,7 @@ fn row_for(at: Int) -> Row {
     fee: offer.fee.units,
     excess: offer.excess_cost(state.billed.height),
     bill: offer.cost(state.billed.height),
+    setup_fee: offer.setup_fee.units,
+    total: offer.total([state.billed.height]),
   }
 }

@@ -82,6 +82,8 @@ test "an offer that's refused says why, beside the field" {
     ("Commitment", "400001", "Enter a whole number from 0 to 400,000."),
     ("Commitment", "lots", "Enter a whole number."),
     ("Price of the commitment", "-0.01", "Enter a price from 0 to 1,000,000."),
+    ("Setup fee", "-0.01", "Enter a price from 0 to 1,000,000."),
+    ("Setup fee", "0.005", "Enter a plain number such as 1.50, with at most 2 decimal places."),
     ("Excess price", "1000000.01", "Enter a price from 0 to 1,000,000."),
     ("Excess price", "1000000.0001", "Enter a price from 0 to 1,000,000."),
     ("Excess price", "-0.0001", "Enter a price from 0 to 1,000,000."),
@@ -113,10 +115,11 @@ test "an offer that's saved untouched is the same offer" {
 test "each refusal is drawn under its own field" {
   tab = open_plan(april())
   tab.click("Add offer")
+  tab.type("Setup fee", "-1")
   tab.click("Save")
   fields = tab.bounding_boxes(css("dialog label"))
   refusals = tab.bounding_boxes(css(".field-error"))
-  expect refusals.size == 4
+  expect refusals.size == 5
   for at, field in fields {
     expect refusals[at].x == field.x and 0.0 <= refusals[at].y - field.y - field.height < 12.0
   }
@@ -176,4 +179,20 @@ test "the dialog shows an excess price with the decimals that it needs, and save
   expect tab.value("Excess price") == price
   tab.click("Save")
   expect tab.texts(css(".field-error")) == [] and saved_plan(tab) == plan
+}
+
+test "a setup fee counts in the total and in the range, and a blank one is nothing" {
+  tab = open_plan(april())
+  tab.click("Edit Medium, 300 Mbps")
+  enter(tab, "Setup fee", "50.01")
+  expect cells(tab, 1) == ["Large Cheapest", "Medium", "Small"]
+  expect cells(tab, 5) == ["€450.00", "€400.00", "€900.00"]
+  expect cells(tab, 6) == ["€0.00", "€50.01", "€0.00"]
+  expect cells(tab, 7) == ["€450.00", "€450.01", "€900.00"]
+  expect tab.texts(css(".leeway"))
+    == ["The cheapest offer holds from 0% below the billed reading to at least twice it."]
+
+  tab.click("Edit Medium, 300 Mbps")
+  enter(tab, "Setup fee", "")
+  expect saved_plan(tab) == april()
 }

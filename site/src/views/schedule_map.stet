@@ -1,7 +1,7 @@
 // A heat map of the bill, with start times across and speeds down. The sliders reach the same
 // schedules from the keyboard, so its hundreds of cells stay out of the tab order.
 import icons { Icon }
-import ../rules/offer { lowest_cost }
+import ../rules/offer { lowest_total }
 import ../rules/reschedule { Candidate, start_after_noon }
 import ../rules/units { Megabits, seconds_per_reading }
 import ../state
@@ -94,10 +94,10 @@ view Square(candidate: Candidate, shade: Int) {
 }
 
 // What the squares compare: cents, or the billed reading until there are prices.
-fn amount(billed: Megabits) -> Int { lowest_cost(state.offers, billed) else billed }
+fn amount(billed: Megabits) -> Int { lowest_total(state.offers, [billed]) else billed }
 
 fn exactly(billed: Megabits) -> Text {
-  lowest_cost(state.offers, billed).map(cost => words.euros(cost)) else words.rate(billed)
+  lowest_total(state.offers, [billed]).map(cost => words.euros(cost)) else words.rate(billed)
 }
 
 fn briefly(billed: Megabits) -> Text {

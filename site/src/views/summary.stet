@@ -1,7 +1,7 @@
 // The answer: what to commit to, what it costs, and the figures that it rests on.
 import icons { Icon }
 import ../rules/backup { Schedule }
-import ../rules/offer { lowest_cost }
+import ../rules/offer { lowest_total }
 import ../rules/units { minutes_per_reading }
 import ../state
 import ../trial
@@ -48,7 +48,7 @@ view Advice() {
         <p class="eyebrow">"Cheapest for {words.month(state.month)}"</p>
         <h2>"Commit to {offer.commitment.with_commas()} Mbps with {offer.supplier}"</h2>
       </div>
-      <p class="total">{words.euros(offer.cost(state.billed.height))}</p>
+      <p class="total">{words.euros(offer.total([state.billed.height]))}</p>
     } else {
       <h2>"Add a supplier's offer to see the bill"</h2>
     }
@@ -63,12 +63,12 @@ view Saving() {
     Window.scroll_to("trial")
   }
 
-  now = lowest_cost(state.offers, state.billed.height) else return
+  now = lowest_total(state.offers, [state.billed.height]) else return
 
   if state.traffic.backup.gigabytes == 0 { return }
   <div class="saving">
     <Icon name={icons.moon_star}/>
-    if trial.suggestion is some(best) and lowest_cost(state.offers, best.billed) is some(cost) {
+    if trial.suggestion is some(best) and lowest_total(state.offers, [best.billed]) is some(cost) {
       if cost < now {
         <p>
           "Run the backup at {best.schedule.speed.with_commas()} Mbps from {words.clock(best.schedule.start)}, and the cheapest bill falls by "

@@ -58,7 +58,7 @@ proof fn one_of_its_rows_crosses(month: Removals, offers: [Offer], burst: Size, 
     row.has(burst) and row.left(also_gone) <= lower and higher <= row.left(gone)
   }
 
-  less_traffic_never_owes_more(offers, higher, lower)
+  less_traffic_never_owes_more(offers, [higher], [lower])
   prove every row in month.rows { row.has(burst) or row.left(also_gone) == row.left(gone) }
   prove month.rows.count(row => row.left(also_gone) > lower) <= month.skipped
   counts_overlap(month.rows, row => row.left(gone) >= higher, row => row.left(also_gone) <= lower)
