@@ -1,5 +1,5 @@
 // The geometry of the charts. A drawing is 1,000 units tall, and is stretched to fit its box.
-import ./rules/traffic { Reading }
+import ./rules/month { Reading }
 
 pub const drawing_size = 1000
 

@@ -6,6 +6,7 @@ import ./rules/daily { Daily }
 import ./rules/offer { Offer }
 import ./rules/plan { Plan }
 import ./rules/spike { Spike }
+import ./rules/term { MonthCount, Term }
 import ./rules/traffic { Traffic }
 
 // A month that can be billed by hand. April has 8,640 readings, and 432 are thrown away.
@@ -19,7 +20,7 @@ import ./rules/traffic { Traffic }
 pub fn april() -> Plan {
   Plan {
     traffic: Traffic {
-      month: YearMonth { year: 2027, month: 4 },
+      term: Term { first: YearMonth { year: 2027, month: 4 }, length: 1 },
       daily: Daily {
         quiet: 100,
         weekday_peak: 100,
@@ -40,6 +41,13 @@ pub fn april() -> Plan {
       Offer { supplier: "Large", commitment: 1000, fee: 450.00, excess_price: 0.50 },
     ],
   }
+}
+
+// The same numbers for a term that begins in that April.
+pub fn from_april(months: MonthCount) -> Plan {
+  var plan = april()
+  plan.traffic.term.length = months
+  plan
 }
 
 // April with no backup, and a spike of 400 Mbps for each length. They begin at midnight, spread
@@ -71,10 +79,12 @@ pub fn with_bursts_removed(plan: Plan, gone: [Bool]) -> Plan {
   fewer
 }
 
-// The billed reading, by sorting the whole month.
-pub fn billed_by_sorting(plan: Plan) -> Int {
-  heights = plan.traffic.readings().map(it => it.height).sorted().reversed()
-  heights[heights.size * 5 / 100]
+// Each month's billed reading, by sorting the whole month.
+pub fn billed_by_sorting(plan: Plan) -> List<Int> {
+  plan.traffic.months().map(month => {
+    heights = month.readings().map(it => it.height).sorted().reversed()
+    heights[heights.size * 5 / 100]
+  })
 }
 
 pub fn open_plan(saved: Plan, language: Str = "en-US") -> BrowserTab {

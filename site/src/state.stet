@@ -8,6 +8,7 @@ import ./rules/offer { Offer, cheapest }
 import ./rules/plan { Plan, example }
 import ./rules/ranking { Ranking }
 import ./rules/spike { Spike }
+import ./rules/term { Term }
 
 var this_month = time.date(Clock.now()).year_month()
 
@@ -24,8 +25,10 @@ pub live example_plan = example(@this_month)
 pub live plan = @store.value
 pub live traffic = @plan.traffic
 pub live offers = @plan.offers
-pub live month = @traffic.month
-pub live ranked = Ranking(@traffic.readings())
+pub live term = @traffic.term
+pub live month_traffic = @traffic.in_month(0)
+pub live month = @month_traffic.month
+pub live ranked = Ranking(@month_traffic.readings())
 pub live billed = @ranked.billed()
 pub live chosen_at = cheapest(@offers, [@billed.height])
 pub live chosen: Offer? = @chosen_at.map(at => @offers[at])
@@ -77,6 +80,7 @@ pub fn put_spike(original: Spike?, spike: Spike) -> Bool {
 pub fn remove_spike(spike: Spike) { change(it => it.remove_spike(spike)) }
 
 pub fn step_month(months: Int) {
-  next = @month.plus_months(months) else return
-  change(it => it.traffic.month = next)
+  first = @term.first.plus_months(months) else return
+  next = Term.starting(first, @term.length) else return
+  change(it => it.traffic.term = next)
 }

@@ -5,7 +5,7 @@ import ./percentile { billed_height, discard_count, height_after, less_traffic_n
 import ./ranking { Ranking }
 import ./removals { Removals, billed_without }
 import ./shared_cost { look_for_cost }
-import ./spike { Spike }
+import ./run { Runs }
 import ./units { Megabits }
 
 // What some traffic adds to the billed reading, and to the cheapest bill if there are any offers.
@@ -77,7 +77,7 @@ pub spec fn Verdict.is_true_with_others(
   }
 }
 
-pub fn judge(ranked: Ranking, spikes: [Spike], offers: [Offer]) -> Findings {
+pub fn judge(ranked: Ranking, spikes: [Runs], offers: [Offer]) -> Findings {
   spec judged = [Burst.backup] + spikes.map(spike => Burst.spike(spike))
   claim result.each.map(it => it.burst) == judged
   claim every found in result.each { found.is_true_alone(ranked, offers) }

@@ -1,9 +1,12 @@
 import ../helpers { april, with_spikes }
 import ./plan { Plan, example }
-import ./traffic { Reading }
+import ./run { Run }
+import ./spike { Spike }
+import ./month { Reading }
 
 fn findings(plan: Plan) -> Findings {
-  judge(Ranking(plan.traffic.readings()), plan.traffic.spikes, plan.offers)
+  month = plan.traffic.in_month(0)
+  judge(Ranking(month.readings()), month.spikes, plan.offers)
 }
 
 fn verdicts(plan: Plan) -> List<Verdict> { findings(plan).each.map(it => it.verdict) }
@@ -72,7 +75,7 @@ test "with seven spikes every verdict is settled, and with twenty one may not be
 }
 
 test "twenty ordinary spikes are all settled within the search's limit" {
-  var plan = example(april().traffic.month)
+  var plan = example(april().traffic.term.first)
   plan.traffic.spikes = List.filled_by(20, at => Spike {
     name: "Spike",
     day: 1 + at * 7 % 29,
@@ -93,6 +96,10 @@ type Bumps = List<Bump> where it.size <= 5
 
 fn Bump.at(self, reading: Int) -> Megabits {
   if @first % 24 <= reading <= @first % 24 + @length { @rate * 50 * 300 } else { 0 }
+}
+
+fn Bump.runs(self) -> Runs {
+  [Run { start: @first % 24 * 5, minutes: (@length + 1) * 5, rate: @rate * 50 }]
 }
 
 // What's owed when only the bumps whose bits are set in `kept` happen.
@@ -116,13 +123,7 @@ test "verdicts match trying every choice of the other bursts" (
   bumps = [backup] + others
   offers = april().offers[..offer_count % 4].map(it => it)
   daily = List.filled_by(100, at => (100 + at * 7 % 20 * slope) * 300)
-  spikes = others.map(bump => Spike {
-    name: "Spike",
-    day: 1,
-    start: bump.first % 24 * 5,
-    minutes: (bump.length + 1) * 5,
-    rate: bump.rate * 50,
-  })
+  spikes = others.map(bump => bump.runs())
 
   readings =
     List.filled_by(100, at => Reading(at, daily[at], backup.at(at), others.sum(it => it.at(at))))

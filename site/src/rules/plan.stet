@@ -5,6 +5,7 @@ import ./backup { Backup, Schedule }
 import ./daily { Daily }
 import ./offer { Offer }
 import ./spike { Spike }
+import ./term { Term }
 import ./traffic { Traffic }
 
 // The page bills the month afresh for each spike at every change, so their number has a limit.
@@ -19,7 +20,10 @@ pub Plan is Json { is_saved = true }
 // Every change of the backup's start or speed comes through here, from the form or from a trial.
 pub fn Plan.reschedule(edit self, schedule: Schedule) {
   claim @traffic == (old @traffic).on_schedule(schedule) and @offers == old @offers
-  claim @traffic.readings().sum(it => it.backup) == (old @traffic).readings().sum(it => it.backup)
+  claim every at in 0..@traffic.term.length {
+    @traffic.in_month(at).readings().sum(it => it.backup)
+      == (old @traffic).in_month(at).readings().sum(it => it.backup)
+  }
 
   @traffic.backup = @traffic.backup.rescheduled(schedule)
 }
@@ -100,7 +104,7 @@ expect with_item([1, 2, 3], none, 7, 3) is none
 pub fn example(month: YearMonth) -> Plan {
   Plan {
     traffic: Traffic {
-      month,
+      term: Term { first: month, length: 1 },
       daily: Daily {
         quiet: 140,
         weekday_peak: 620,

@@ -1,6 +1,6 @@
 // A month's readings in both of the orders that the page shows, and the one that's billed.
 import ./percentile { comes_after, discard_count, height_after }
-import ./traffic { Reading }
+import ./month { Reading }
 
 // Of two readings that are equally tall, the earlier ranks first.
 pub type Ranking { pub readonly by_time: List<Reading>, pub readonly by_height: List<Reading> }

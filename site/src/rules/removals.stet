@@ -5,7 +5,7 @@ import ./percentile {
   billed_height, comes_after, discard_count, height_after, less_traffic_never_bills_more,
   tallest_after,
 }
-import ./traffic { Reading }
+import ./month { Reading }
 import ./units { Megabits }
 
 part proofs/removals

@@ -2,13 +2,14 @@ import ../helpers { april, billed_by_sorting, with_bursts_removed }
 import ./plan { Plan, example }
 
 fn removals_for(plan: Plan) -> Removals {
-  Removals(plan.traffic.readings(), [Burst.backup] + plan.traffic.spikes.map(it => Burst.spike(it)))
+  month = plan.traffic.in_month(0)
+  Removals(month.readings(), [Burst.backup] + month.spikes.map(it => Burst.spike(it)))
 }
 
 test "each choice of bursts is billed as the month would be with those deleted" {
-  plan = example(april().traffic.month)
+  plan = example(april().traffic.term.first)
   gone = [each(false, true), each(false, true), each(false, true), each(false, true)]
-  expect removals_for(plan).bill(gone) == billed_by_sorting(with_bursts_removed(plan, gone))
+  expect removals_for(plan).bill(gone) == billed_by_sorting(with_bursts_removed(plan, gone))[0]
 }
 
 test "a reading that no burst lifts above the daily traffic's bill has no row" {

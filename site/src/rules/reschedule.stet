@@ -3,7 +3,7 @@ import time { YearMonth }
 import ./backup { Backup, Schedule, Speed }
 import ./percentile { billed_height, comes_after, discard_count, less_traffic_never_bills_more }
 import ./ranking { Ranking }
-import ./traffic { Reading, Traffic }
+import ./month { MonthTraffic, Reading }
 import ./units { Megabits, MinuteOfDay, minutes_per_day, minutes_per_reading, readings_per_day }
 
 const noon = 720
@@ -121,7 +121,7 @@ pub fn minutes_after_noon(start: MinuteOfDay) -> MinuteOfDay { (start + noon) % 
 pub fn start_after_noon(minutes: Int) -> MinuteOfDay { (minutes + noon).floor_mod(minutes_per_day) }
 
 // A trial's readings and its figure are the very ones that the page would show once it's adopted.
-pub proof fn trial_is_billed_as_the_month_would_be(traffic: Traffic, schedule: Schedule) {
+pub proof fn trial_is_billed_as_the_month_would_be(traffic: MonthTraffic, schedule: Schedule) {
   spec other = other_traffic(traffic.readings())
   spec tried = traffic.backup.rescheduled(schedule)
   spec adopted = traffic.on_schedule(schedule).readings()
@@ -132,7 +132,7 @@ pub proof fn trial_is_billed_as_the_month_would_be(traffic: Traffic, schedule: S
 }
 
 // So is the figure in each square of the map, and those are what `best` chooses from.
-pub proof fn map_is_billed_as_the_month_would_be(traffic: Traffic, speed: Speed, hour: Int) {
+pub proof fn map_is_billed_as_the_month_would_be(traffic: MonthTraffic, speed: Speed, hour: Int) {
   require 0 <= hour < 24
 
   spec square = at_each_hour(other_traffic(traffic.readings()), traffic.backup, speed)[hour]
@@ -151,7 +151,7 @@ pub proof fn map_never_sends_too_fast(other: [Megabits], backup: Backup, speed: 
   }
 }
 
-proof fn only_one_figure_fits(traffic: Traffic, schedule: Schedule, billed: Megabits) {
+proof fn only_one_figure_fits(traffic: MonthTraffic, schedule: Schedule, billed: Megabits) {
   spec other = other_traffic(traffic.readings())
   spec moved = Backup { ..traffic.backup, schedule }
 

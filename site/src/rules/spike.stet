@@ -1,10 +1,10 @@
-// A burst of traffic that happens once, such as a customer's sale or a migration.
+// A burst of traffic such as a customer's sale or a migration, and its runs in a term.
 import json { Json }
 import time { YearMonth }
 import ./calendar
-import ./units { Mbps, Megabits, MinuteOfDay, Name, minutes_per_day, minutes_per_reading }
-
-pub type Minutes = Int where 1 <= it <= 44_640, "Enter a whole number from 1 to 44,640."
+import ./run { Minutes, Run, Runs }
+import ./term { max_months, minutes_in }
+import ./units { Mbps, Megabits, MinuteOfDay, Name, minutes_per_day }
 
 // `rate` comes on top of all other traffic.
 pub data Spike is Json {
@@ -15,42 +15,86 @@ pub data Spike is Json {
   rate: Mbps,
 }
 
-// Minutes count from the start of the month.
-pub spec fn Spike.first_minute(self) -> Int { (@day - 1) * 24 * 60 + @start }
+// The day on which a run begins in this month, if one does.
+pub fn Spike.day_in(self, month: YearMonth) -> time.Day? {
+  claim if result is some(day) { day <= calendar.day_count(month) }
 
-pub spec fn Spike.sent_in_minute(self, minute: Int) -> Megabits {
-  if @first_minute() <= minute < @first_minute() + @minutes { @rate * 60 } else { 0 }
+  if @day <= calendar.day_count(month) { @day } else { none }
 }
 
-// Its rate for its length, or for as much of that as comes before the minute `end`.
-pub spec fn Spike.sent_before(self, end: Int) -> Megabits {
-  @rate * 60 * min(@minutes, max(end - @first_minute(), 0))
+// When each run begins. Here `months` are a term's, and minutes count from the start of the first.
+pub spec fn Spike.starts(self, months: [YearMonth]) -> [Int] {
+  claim result.size <= months.size
+  claim every start in result { 0 <= start < minutes_in(months) }
+
+  last = months.last() else return []
+  earlier = months[..months.size - 1]
+  day = @day_in(last) else return @starts(earlier)
+  @starts(earlier) + [minutes_in(earlier) + (day - 1) * 24 * 60 + @start]
 }
 
-// How long it runs on after the month's end. It doesn't run at all in a month that lacks its day.
-pub fn Spike.overrun(self, month: YearMonth) -> Minutes? {
-  spec end = calendar.day_count(month) * 24 * 60
-  claim (result is not none) == (@first_minute() < end < @first_minute() + @minutes)
-  claim if result is some(minutes) { end + minutes == @first_minute() + @minutes }
-
-  days_left = calendar.day_count(month) - @day + 1
-  if days_left <= 0 { return none }
-  Minutes.of(@start + @minutes - days_left * minutes_per_day)
+// A long run can reach the next one, and then they add up.
+pub spec fn Spike.sent_in_minute(self, months: [YearMonth], minute: Int) -> Megabits {
+  @starts(months).sum(start => if start <= minute < start + @minutes { @rate * 60 } else { 0 })
 }
 
-// What the spike adds to one reading of the month. It may only cover a part of that reading.
-pub fn Spike.sent_in(self, reading: Size) -> Megabits {
-  claim 0 <= result <= @rate * 300
-  claim result == [0, 1, 2, 3, 4].sum(minute => @sent_in_minute(reading * 5 + minute))
-  claim result == @sent_before(reading * 5 + 5) - @sent_before(reading * 5)
-
-  start = (@day - 1) * minutes_per_day + @start
-  reading_start = reading * minutes_per_reading
-  overlap = min(start + @minutes, reading_start + minutes_per_reading) - max(start, reading_start)
-  max(overlap, 0) * 60 * @rate
+// Its rate for the length of each run, or for as much of that as comes before the minute `end`.
+pub spec fn Spike.sent_before(self, months: [YearMonth], end: Int) -> Megabits {
+  @starts(months).sum(start => @rate * 60 * min(@minutes, max(end - start, 0)))
 }
 
-test "a spike fills the readings that it covers, and parts of those at its ends" {
-  spike = Spike { name: "Sale", day: 2, start: 3, minutes: 8, rate: 100 }
-  expect [287, 288, 289, 290, 291].map(at => spike.sent_in(at)) == [0, 12_000, 30_000, 6000, 0]
+pub spec fn Spike.minutes_past_end(self, months: [YearMonth]) -> Int {
+  @starts(months).sum(start => max(start + @minutes - minutes_in(months), 0))
+}
+
+fn Spike.run_starts(self, months: [YearMonth]) -> List<Int> {
+  claim result == @starts(months)
+
+  var starts = List<Int>(), elapsed = 0
+  for at, month in months {
+    invariant elapsed == minutes_in(months[..at]) and starts == @starts(months[..at])
+
+    if @day_in(month) is some(day) { starts.push(elapsed + (day - 1) * minutes_per_day + @start) }
+    elapsed += calendar.day_count(month) * minutes_per_day
+  }
+
+  starts
+}
+
+// The runs that reach into the month at `at`, whether they begin in it or in an earlier one.
+pub fn Spike.runs_during(self, months: [YearMonth], at: Size) -> Runs {
+  require at < months.size <= max_months
+  spec from = minutes_in(months[..at])
+  spec to = minutes_in(months[..at + 1])
+  claim every minute in 0..to - from {
+    result.sum(run => run.sent_in_minute(minute)) == @sent_in_minute(months, from + minute)
+  }
+
+  claim result.sum(run => run.sent_before(to - from))
+    == @sent_before(months, to) - @sent_before(months, from)
+
+  (begins, ends) = (length_of(months[..at]), length_of(months[..at + 1]))
+  var runs = List<Run>()
+  for start in @run_starts(months) {
+    if start < ends and begins < start + @minutes {
+      runs.push(Run { start: start - begins, minutes: @minutes, rate: @rate })
+    }
+  }
+
+  runs
+}
+
+// How long it runs on after the term's end.
+pub fn Spike.overrun(self, months: [YearMonth]) -> Int? {
+  claim (result else 0) == @minutes_past_end(months) and result != 0
+
+  end = length_of(months)
+  minutes = @run_starts(months).sum(start => max(start + @minutes - end, 0))
+  if minutes > 0 { minutes } else { none }
+}
+
+fn length_of(months: [YearMonth]) -> Int {
+  claim result == minutes_in(months)
+
+  months.sum(month => calendar.day_count(month) * minutes_per_day)
 }

@@ -1,93 +1,65 @@
-// Adds a month's daily traffic, backups and spikes together, reading by reading.
+// The traffic that the owner describes, and what it comes to in each month of the term.
 import json { Json }
 import time { YearMonth }
 import ./backup { Backup, Schedule }
-import ./calendar
 import ./daily { Daily }
+import ./month { MonthTraffic, Reading }
 import ./spike { Spike }
-import ./units { Megabits, megabits_per_gigabyte, readings_per_day }
+import ./term { Term, minutes_in }
 
-pub data Traffic is Json { month: YearMonth, daily: Daily, backup: Backup, spikes: List<Spike> }
+pub data Traffic { term: Term, daily: Daily, backup: Backup, spikes: List<Spike> }
 
-// The same month, with nothing changed but the backup's start and speed.
+// The new version stops a tab of an older release from billing a term as if it were one month.
+pub Traffic is Json {
+  version = 2
+  fn upgrade(take old: TrafficV1) -> Traffic {
+    Traffic {
+      term: Term { first: old.month, length: 1 },
+      daily: old.daily,
+      backup: old.backup,
+      spikes: old.spikes,
+    }
+  }
+}
+
+// Older saves and links hold this, which is one month.
+data TrafficV1 { month: YearMonth, daily: Daily, backup: Backup, spikes: List<Spike> }
+pub TrafficV1 is Json
+
+// The same term, with nothing changed but the backup's start and speed.
 pub spec fn Traffic.on_schedule(self, schedule: Schedule) -> Traffic {
   Traffic { ..self, backup: Backup { ..@backup, schedule } }
 }
 
-// `at` is the reading's place in the month, from 0.
-pub type Reading {
-  pub readonly at: Size,
-  pub readonly daily: Megabits,
-  pub readonly backup: Megabits,
-  pub readonly spikes: Megabits,
-  pub readonly height: Megabits,
-}
-  claim @height == @daily + @backup + @spikes
-  claim @daily >= 0 and @backup >= 0 and @spikes >= 0
+// `at` is the month's place in the term, from 0.
+pub fn Traffic.in_month(self, at: Size) -> MonthTraffic {
+  require at < @term.length
+  claim @term.first.months_until(result.month) == at
+  claim result.spikes.size == @spikes.size
+  claim every i, spike in @spikes { result.spikes[i] == spike.runs_during(@term.months(), at) }
 
-pub fn Reading.new(at: Size, daily: Megabits, backup: Megabits, spikes: Megabits) -> Reading {
-  proved require daily >= 0 and backup >= 0 and spikes >= 0
-
-  Reading { at, daily, backup, spikes, height: daily + backup + spikes }
-}
-
-pub fn Traffic.readings(self) -> List<Reading> {
-  claim result.size == calendar.reading_count(@month)
-  claim every at, reading in result {
-    reading.daily == @daily.by_reading(@month)[at]
-      and reading.backup == @backup.by_reading()[at % readings_per_day]
-      and reading.spikes == @spikes.sum(spike => spike.sent_in(at))
+  months = @term.months()
+  MonthTraffic {
+    month: months[at],
+    daily: @daily,
+    backup: @backup,
+    spikes: @spikes.map(spike => spike.runs_during(months, at)),
   }
+}
 
-  claim every at, reading in result {
-    reading.at == at
-      and reading.height
-        == @daily.by_reading(@month)[at]
-          + @backup.by_reading()[at % readings_per_day]
-          + @spikes.sum(spike => spike.sent_in(at))
-  }
+pub fn Traffic.months(self) -> List<MonthTraffic> {
+  claim result.size == @term.length and every at, month in result { month == @in_month(at) }
 
-  // The schedule doesn't appear here, so no schedule changes what the month's backups send.
-  claim result.sum(reading => reading.backup)
-    == calendar.day_count(@month) * @backup.gigabytes * megabits_per_gigabyte
+  List.filled_by(@term.length, at => @in_month(at))
+}
 
-  // Each spike sends its rate for its length, up to the month's end.
-  claim result.sum(reading => reading.spikes)
-    == @spikes.sum(spike => spike.sent_before(calendar.day_count(@month) * 24 * 60))
+// All that the spikes' runs send is in the months' readings, once, or else in an overrun.
+pub proof fn no_part_of_a_spike_is_lost(traffic: Traffic, readings: [List<Reading>]) {
+  require readings.size == traffic.term.length
+  require every at, month in readings { month == traffic.in_month(at).readings() }
 
-  ordinary = @daily.by_reading(@month)
-  backups = repeated(@backup.by_reading(), calendar.day_count(@month))
-  readings = List.filled_by(backups.size, at => {
-    Reading(at, ordinary[at], backups[at], @spikes.sum(spike => spike.sent_in(at)))
+  spec months = traffic.term.months()
+  claim readings.sum(month => month.sum(reading => reading.spikes)) == traffic.spikes.sum(it => {
+    it.rate * 60 * (it.starts(months).size * it.minutes - it.minutes_past_end(months))
   })
-
-  proof spikes_add_up(readings, @spikes)
-  readings
-}
-
-// All that the spikes send is in the month's readings or in an overrun, if the month has their
-// days.
-pub proof fn no_part_of_a_spike_is_lost(traffic: Traffic) {
-  require every spike in traffic.spikes { spike.day <= calendar.day_count(traffic.month) }
-  claim traffic.readings().sum(reading => reading.spikes)
-    == traffic.spikes.sum(it => it.rate * 60 * (it.minutes - (it.overrun(traffic.month) else 0)))
-}
-
-proof fn spikes_add_up(readings: [Reading], spikes: [Spike]) {
-  require every at, reading in readings { reading.spikes == spikes.sum(spike => spike.sent_in(at)) }
-  claim readings.sum(reading => reading.spikes)
-    == spikes.sum(spike => spike.sent_before(readings.size * 5))
-
-  if readings.size > 0 { spikes_add_up(readings[..readings.size - 1], spikes) }
-}
-
-fn repeated(day: [Megabits], times: calendar.DayCount) -> List<Megabits> {
-  require day.size == readings_per_day
-  claim result.size == times * readings_per_day and result.sum() == times * day.sum()
-  claim every at, sent in result { sent == day[at % readings_per_day] }
-
-  var month = List<Megabits>()
-  for _ in 0..times { month.extend(day) }
-
-  month
 }

@@ -1,7 +1,7 @@
 // A flat 100 Mbps, and a backup that adds 200 Mbps from 23:30 until 00:30.
 fn april(spikes: List<Spike>) -> List<Reading> {
   Traffic {
-    month: YearMonth { year: 2027, month: 4 },
+    term: Term { first: YearMonth { year: 2027, month: 4 }, length: 1 },
     daily: Daily { quiet: 100, weekday_peak: 100, weekend_peak: 100, busiest_at: 0, variation: 0 },
     backup: Backup {
       gigabytes: 90,
@@ -9,7 +9,7 @@ fn april(spikes: List<Spike>) -> List<Reading> {
       top_speed: 200,
     },
     spikes,
-  }.readings()
+  }.in_month(0).readings()
 }
 
 test "traffic that overlaps is added" {
@@ -24,7 +24,7 @@ test "a month has as many whole backups as nights" {
   expect april([]).sum(it => it.backup) == 30 * 90 * 8000
 }
 
-test "the part of a spike that's after the month's end is left out" {
+test "the part of a spike that's after the term's end is left out" {
   readings = april([
     Spike { name: "Late", day: 30, start: 1430, minutes: 60, rate: 10 },
     Spike { name: "Never", day: 31, start: 0, minutes: 60, rate: 10 },
@@ -65,8 +65,52 @@ test "a month matches one that's followed minute by minute" (
   set_time_limit(120s)
   backup = Backup { gigabytes: size, schedule, top_speed: 1 }
   daily = Daily { quiet: 7, weekday_peak: 7, weekend_peak: 7, busiest_at: 0, variation: 0 }
-  readings = Traffic { month, daily, backup, spikes: [first, second] }.readings()
+  term = Term { first: month, length: 1 }
+  readings = Traffic { term, daily, backup, spikes: [first, second] }.in_month(0).readings()
   minutes = bursts_by_minute(backup, [first, second], month.last_day().day)
   expected = List.filled_by(minutes.size / 5, at => 2100 + minutes[at * 5..at * 5 + 5].sum())
   expect readings.map(it => it.height) == expected
+}
+
+// Walks through the calendar, and counts the runs that are going in each minute. The list goes on
+// for 31 days after the term.
+fn runs_by_minute(spike: Spike, term: Term) -> List<Int> {
+  days = term.first.first_day().through(term.month(term.length - 1).last_day())
+  var going = List.filled((days.size + 32) * 1440, 0)
+  for elapsed, date in days {
+    if date.day != spike.day { continue }
+    for minute in 0..spike.minutes { going[elapsed * 1440 + spike.start + minute] += 1 }
+  }
+
+  going
+}
+
+type Few = Int where 1 <= it <= 4
+
+test "every minute of a run is in one month's readings, or in the overrun" (
+  start: u8,
+  length: Few,
+  drawn: Spike,
+  is_long: Bool,
+) {
+  set_time_limit(120s)
+  spike = if is_long { Spike { ..drawn, minutes: 44_641 - drawn.minutes } } else { drawn }
+  term = Term { first: YearMonth { year: 2027 + start / 12 % 2, month: start % 12 + 1 }, length }
+  daily = Daily { quiet: 0, weekday_peak: 0, weekend_peak: 0, busiest_at: 0, variation: 0 }
+  backup = Backup { gigabytes: 0, schedule: Schedule { start: 0, speed: 1 }, top_speed: 1 }
+  months = Traffic { term, daily, backup, spikes: [spike] }.months()
+  sent = months.flat_map(month => month.readings().map(it => it.height))
+  going = runs_by_minute(spike, term)
+  expect sent == List.filled_by(sent.size, at => going[at * 5..at * 5 + 5].sum() * spike.rate * 60)
+  expect (spike.overrun(term.months()) else 0) == going[sent.size * 5..].sum()
+}
+
+test "a run passes right through February, and the next can begin before one has ended" {
+  months = Term { first: YearMonth { year: 2027, month: 1 }, length: 3 }.months()
+  late = Spike { name: "Late", day: 31, start: 23 * 60, minutes: 44_640, rate: 600 }
+  expect [0, 1, 2].map(at => late.runs_during(months, at).map(it => it.start))
+    == [[44_580], [-60], [-60 - 28 * 1440, 44_580]]
+  expect [1, 2, 3].map(count => late.overrun(months[..count])) == [743 * 60, 71 * 60, 743 * 60]
+  expect Spike { ..late, day: 1 }.runs_during(months, 2).map(it => it.start)
+    == [1380 - 28 * 1440, 1380]
 }

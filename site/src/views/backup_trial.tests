@@ -70,7 +70,7 @@ test "a trial follows the backup's size, and works without offers" {
 }
 
 test "adopting saves just the schedule, and bills what the trial and the map said" {
-  var plan = example(april().traffic.month)
+  var plan = example(april().traffic.term.first)
   tab = open_plan(plan)
   wait(1s)
   tab.click(css(`.square[aria-label^="17:00 at 400 Mbps"]`))

@@ -2,7 +2,6 @@ import fields
 import extra/data_table { column }
 import ../rules/bursts { Effect, Finding, judge }
 import ../rules/offer { Cents }
-import ../rules/spike { Minutes }
 import ../rules/units { Megabits }
 import ../state
 import ../words
@@ -12,7 +11,7 @@ data Row { at: Int, name: Text, thrown_away: Int, lift: Megabits, cost: Cents? }
 Row is fields.Fields
 
 pub view FreeBursts() {
-  live findings = judge(state.ranked, state.traffic.spikes, state.offers)
+  live findings = judge(state.ranked, state.month_traffic.spikes, state.offers)
   live rows = List.filled_by(@findings.each.size, at => row_for(at, @findings.each[at]))
   live columns = [
     column("name", "Burst"),
@@ -35,13 +34,13 @@ pub view FreeBursts() {
         match field {
           "name" => {
             "{row.name}"
-            if overrun_of(finding) is some(minutes) {
+            if overrun_of(row.at) is some(minutes) {
               <small class="uncounted warning">{words.overrun(minutes)}</small>
             }
           }
           "thrown_away" => "{row.thrown_away} of {finding.readings.with_commas()} readings"
           "lift" => if row.lift == 0 { "No higher" } else { "{words.rate(row.lift)} higher" }
-          else => <Badge finding={finding}/>
+          else => <Badge finding={finding} runs_on={overrun_of(row.at) is not none}/>
         }
       }
     </data_table.Table>
@@ -64,11 +63,11 @@ pub view FreeBursts() {
   </section>
 }
 
-view Badge(finding: Finding) {
+view Badge(finding: Finding, runs_on: Bool) {
   match finding.verdict {
     :absent => <span class="badge">"No traffic"</span>
     :free => <span class="badge success">
-      if overrun_of(finding) is none { "Free" } else { "Free this month" }
+      if runs_on { "Free this month" } else { "Free" }
     </span>
     :free_alone => <span class="badge">"Free alone"</span>
     :shared => <span class="badge warning">"Shared"</span>
@@ -78,16 +77,13 @@ view Badge(finding: Finding) {
   }
 }
 
-fn overrun_of(finding: Finding) -> Minutes? {
-  if finding.burst is :spike(spike) { spike.overrun(state.month) } else { none }
+// The backup's finding is the first, and the spikes' follow.
+fn overrun_of(at: Int) -> Int? {
+  (try state.traffic.spikes.get(at - 1)).overrun(state.term.months())
 }
 
 fn row_for(at: Int, finding: Finding) -> Row {
-  name = match finding.burst {
-    :backup => "Nightly backup"
-    :spike(spike) => spike.name
-  }
-
+  name = state.traffic.spikes.get(at - 1)?.name else "Nightly backup"
   Row {
     at,
     name,

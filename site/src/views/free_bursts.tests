@@ -131,7 +131,7 @@ test "every minute of a spike is in the month's readings, or the owner is told t
   set_time_limit(120s)
   (year, month) = each((2027, 2), (2028, 2), (2027, 4), (2027, 12))
   var plan = with_spikes([]), rng = random.new(each(1, 2))
-  plan.traffic.month = YearMonth { year, month }
+  plan.traffic.term.first = YearMonth { year, month }
   for at in 0..20 {
     plan.traffic.spikes.push(Spike {
       name: "Spike {at}",
@@ -144,7 +144,7 @@ test "every minute of a spike is in the month's readings, or the owner is told t
 
   tab = open_plan(plan)
   for at, spike in plan.traffic.spikes {
-    sent = Traffic { ..plan.traffic, spikes: [spike] }.readings().sum(it => it.spikes)
+    sent = Traffic { ..plan.traffic, spikes: [spike] }.in_month(0).readings().sum(it => it.spikes)
     left_out = spike.minutes - sent / (spike.rate * 60)
     entry = "#spikes li:nth-child({at + 1})"
     row = "#bursts tbody tr:nth-child({at + 2})"

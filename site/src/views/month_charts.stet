@@ -1,7 +1,7 @@
 // The month's readings in time order and by height, on the same scale.
 import ../drawing { Tick, middle_of, percent_of }
 import ../rules/calendar
-import ../rules/traffic { Reading }
+import ../rules/month { Reading }
 import ../rules/units { readings_per_day }
 import ../state
 import ../words

@@ -8,7 +8,13 @@ import ./controls { Field }
 pub view OfferEditor(original: Offer?, on.close) {
   var is_full = false
 
-  fn save(supplier: Name, commitment: Mbps, fee: Price, excess_price: ExcessPrice, setup_fee: Price?) {
+  fn save(
+    supplier: Name,
+    commitment: Mbps,
+    fee: Price,
+    excess_price: ExcessPrice,
+    setup_fee: Price?,
+  ) {
     offer = Offer { supplier, commitment, fee, excess_price, setup_fee: setup_fee else 0.00 }
     if state.put_offer(original, offer) { on.close() } else { @is_full = true }
   }

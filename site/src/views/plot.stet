@@ -1,7 +1,7 @@
 // The parts that the charts share. Shapes are in a stretched SVG, and words and dots are HTML on
 // top of it, so that they keep their proportions at any width.
 import ../drawing { Axis, Tick, drawing_size, skyline }
-import ../rules/traffic { Reading }
+import ../rules/month { Reading }
 
 pub view Plot(across: List<Tick>, up: List<Tick>, children: view(), ...div) {
   <div class="plot">

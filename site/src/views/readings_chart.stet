@@ -1,7 +1,7 @@
 // Some of the month's readings in any order, with the billed one marked if it's among them. The
 // pointer and the arrow keys pick one out.
 import ../drawing { Axis, Tick, column_at, middle_of, tallest_in_columns }
-import ../rules/traffic { Reading }
+import ../rules/month { Reading }
 import ../rules/units { reading_at, seconds_per_reading }
 import ../state
 import ../words

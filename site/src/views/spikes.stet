@@ -3,7 +3,8 @@ import icons
 import time { TimeOfDay }
 import ../rules/calendar
 import ../rules/plan { max_spikes }
-import ../rules/spike { Minutes, Spike }
+import ../rules/run { Minutes }
+import ../rules/spike { Spike }
 import ../rules/units { Mbps, Name }
 import ../state
 import ../words
@@ -36,7 +37,7 @@ pub view Spikes() {
             <strong>{spike.name}</strong>
             <small>{words.spike_start(state.month, spike)}</small>
             <small>"+{spike.rate.with_commas()} Mbps for {words.duration(spike.minutes)}"</small>
-            if spike.overrun(state.month) is some(minutes) {
+            if spike.overrun(state.term.months()) is some(minutes) {
               <small class="uncounted warning">{words.overrun(minutes)}</small>
             }
           </div>
