@@ -11,7 +11,7 @@ import ./views/offers { Offers }
 import ./views/spikes { Spikes }
 import ./views/summary { Summary }
 import ./views/top_bar { TopBar }
-import ./views/traffic_form { BackupForm, DailyForm }
+import ./views/traffic_form { BackupForm, DailyForm, TermForm }
 
 // Undo doesn't outlast the page, so the owner's numbers are only replaced once they've said yes.
 claim before state.load(other) {
@@ -40,6 +40,7 @@ view Page() {
         <MonthCharts/>
       </div>
       <aside aria-label="Your traffic">
+        <TermForm/>
         <DailyForm/>
         <BackupForm/>
         <Spikes/>

@@ -112,6 +112,9 @@ pub fn tenths(tab: BrowserTab, selector: Str, property: Str) -> Int? {
   ((try value.cut('%').0.trim().to_float()) * 10.0).round().to_int()
 }
 
+// Each offer's total, in the order of the table.
+pub fn totals(tab: BrowserTab) -> List<Text> { tab.texts(css("#offers td strong")) }
+
 pub fn enter(tab: BrowserTab, label: Str, text: Str) {
   tab.type(label, text)
   tab.press("enter")

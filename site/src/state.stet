@@ -1,16 +1,20 @@
-// The plan that's saved in the browser, and the month and the bill that follow from it.
+// The plan that's saved in the browser, its totals, and the month of its term that's open.
 import storage
 import time
 import extra/undo { History }
 import ./rules/backup { Backup, Schedule }
 import ./rules/daily { Daily }
+import ./rules/load { billed_on, loads_of }
 import ./rules/offer { Offer, cheapest }
 import ./rules/plan { Plan, example }
 import ./rules/ranking { Ranking }
 import ./rules/spike { Spike }
-import ./rules/term { Term }
+import ./rules/term { MonthCount }
 
 var this_month = time.date(Clock.now()).year_month()
+
+// The place in the term of the month that was last opened.
+var opened: Size = 0
 
 var history = History<Plan>.new(max_steps: 200)
 
@@ -26,12 +30,22 @@ pub live plan = @store.value
 pub live traffic = @plan.traffic
 pub live offers = @plan.offers
 pub live term = @traffic.term
-pub live month_traffic = @traffic.in_month(0)
+pub live loads = loads_of(@traffic)
+pub live billed_by_month = billed_on(@loads, @traffic.backup.schedule)
+pub live chosen_at = cheapest(@offers, @billed_by_month)
+pub live chosen: Offer? = @chosen_at.map(at => @offers[at])
+
+// Whether every total is just one month's bill, and can be called that.
+pub live is_one_bill = @term.length == 1 and @offers.all(offer => offer.setup_fee == 0)
+
+// These are of the open month, and no total depends on them.
+pub live open_at: Size = if @opened < @term.length { @opened } else { 0 }
+pub live month_traffic = @traffic.in_month(@open_at)
 pub live month = @month_traffic.month
 pub live ranked = Ranking(@month_traffic.readings())
 pub live billed = @ranked.billed()
-pub live chosen_at = cheapest(@offers, [@billed.height])
-pub live chosen: Offer? = @chosen_at.map(at => @offers[at])
+
+pub fn open_month(at: Size) { @opened = at }
 
 fn change<R: Owned>(make_change: pure fn(edit Plan) -> R) -> R {
   before = copy @store.value
@@ -54,7 +68,10 @@ pub fn would_lose_numbers(other: Plan) -> Bool {
   @is_unreadable or (@plan != @example_plan and @plan != other)
 }
 
-pub fn load(other: Plan) { change(it => it = copy other) }
+pub fn load(other: Plan) {
+  change(it => it = copy other)
+  @opened = 0
+}
 
 pub fn change_daily(make_change: pure fn(edit Daily)) {
   change(it => make_change(edit it.traffic.daily))
@@ -81,6 +98,10 @@ pub fn remove_spike(spike: Spike) { change(it => it.remove_spike(spike)) }
 
 pub fn step_month(months: Int) {
   first = @term.first.plus_months(months) else return
-  next = Term.starting(first, @term.length) else return
-  change(it => it.traffic.term = next)
+  _ = change(it => it.set_term(first, it.traffic.term.length))
+}
+
+// Returns false if the term would pass the calendar's end.
+pub fn set_length(length: MonthCount) -> Bool {
+  change(it => it.set_term(it.traffic.term.first, length))
 }

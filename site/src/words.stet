@@ -4,6 +4,7 @@ import ./rules/backup { Backup }
 import ./rules/calendar
 import ./rules/offer { Cents, ExcessPrice, FineEuros }
 import ./rules/spike { Spike }
+import ./rules/term { Term }
 import ./rules/units { Megabits, minutes_per_day, minutes_per_reading, seconds_per_reading }
 
 const weekdays: [Str; 7] = ["Mon", "Tue", "Wed", "Thu", "Fri", "Sat", "Sun"]
@@ -42,6 +43,15 @@ pub fn duration(minutes: Int) -> Text {
 }
 
 pub fn month(shown: YearMonth) -> Text { "{time.month_names[shown.month - 1]} {shown.year}" }
+
+pub fn short_month(shown: YearMonth) -> Text {
+  "{time.month_names[shown.month - 1].first_bytes(3)} {shown.year}"
+}
+
+pub fn span(term: Term) -> Text {
+  if term.length == 1 { return month(term.first) }
+  "{month(term.first)} to {month(term.month(term.length - 1))}"
+}
 
 pub fn date(day: Date) -> Text {
   "{weekdays[day.weekday() - 1]} {day.day} {time.month_names[day.month - 1].first_bytes(3)}"

@@ -5,7 +5,7 @@ import ./backup { Backup, Schedule }
 import ./daily { Daily }
 import ./offer { Offer }
 import ./spike { Spike }
-import ./term { Term }
+import ./term { MonthCount, Term }
 import ./traffic { Traffic }
 
 // The page bills the month afresh for each spike at every change, so their number has a limit.
@@ -26,6 +26,12 @@ pub fn Plan.reschedule(edit self, schedule: Schedule) {
   }
 
   @traffic.backup = @traffic.backup.rescheduled(schedule)
+}
+
+// Returns false, and changes nothing, if the term would pass the calendar's end.
+pub fn Plan.set_term(edit self, first: YearMonth, length: MonthCount) -> Bool {
+  @traffic.term = Term.starting(first, length) else return false
+  true
 }
 
 // Replaces `original`, or adds the item if there's no original or another tab has removed it.

@@ -1,7 +1,7 @@
 // Each offer's bill as the billed reading grows, since a commitment is made before the month is
 // known.
 import ../drawing { Axis, drawing_size }
-import ../rules/offer { Leeway, Offer }
+import ../rules/offer { Cents, Leeway, Offer }
 import ../rules/units { Megabits, reading_at, seconds_per_reading }
 import ../state
 import ../words
@@ -10,9 +10,11 @@ import ./plot { Marker, Plot }
 pub view CostChart(chosen: Offer) {
   live billed = state.billed.height
   live across = Axis(max(2 * @billed, reading_at(chosen.commitment)), seconds_per_reading)
-  live up = Axis(chosen.total([@across.top]), 100)
+  live up = Axis(drawn_cost(chosen, @across.top), 100)
 
-  <p class="leeway">{describe(chosen.leeway(state.offers, @billed))}</p>
+  if state.term.length == 1 {
+    <p class="leeway">{describe(chosen.leeway(state.offers, @billed))}</p>
+  }
   <Plot
     id="costs"
     role="img"
@@ -29,21 +31,31 @@ pub view CostChart(chosen: Offer) {
     <Marker
       is_below={true}
       across={@across.percent(@billed)}
-      up={@up.percent(chosen.total([@billed]))}
-      label="This month: {words.euros(chosen.total([@billed]))}"
+      up={@up.percent(drawn_cost(chosen, @billed))}
+      label="{words.month(state.month)}: {words.euros(drawn_cost(chosen, @billed))}"
     />
   </Plot>
   <ul class="legend">
-    <li class="caption">"The bill for each billed reading, in Mbps"</li>
+    <li class="caption">
+      "One month's bill for each billed reading, in Mbps"
+      if state.term.length == 1 and not state.is_one_bill { ", with setup fees" }
+    </li>
     <li class="line chosen">"{chosen.supplier}, {chosen.commitment.with_commas()} Mbps"</li>
     if state.offers.size > 1 { <li class="line other">"The other offers"</li> }
   </ul>
 }
 
+// In a term of one month the setup fee counts, so that the lines cross where the leeway ends.
+fn drawn_cost(offer: Offer, billed: Megabits) -> Cents {
+  if state.term.length == 1 { offer.total([billed]) } else { offer.cost(billed) }
+}
+
 // A bill is flat up to the commitment, and then climbs in a straight line.
 fn corners(offer: Offer, across: Axis, up: Axis) -> Text {
   bend = min(reading_at(offer.commitment), across.top)
-  [0, bend, across.top].map(billed => "{across.x(billed)},{up.y(offer.total([billed]))}").join(" ")
+  [0, bend, across.top]
+    .map(billed => "{across.x(billed)},{up.y(drawn_cost(offer, billed))}")
+    .join(" ")
 }
 
 fn describe(leeway: Leeway) -> Text {

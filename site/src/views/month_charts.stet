@@ -1,4 +1,4 @@
-// The month's readings in time order and by height, on the same scale.
+// The open month's readings in time order and by height, on the same scale.
 import ../drawing { Tick, middle_of, percent_of }
 import ../rules/calendar
 import ../rules/month { Reading }
@@ -27,7 +27,7 @@ view TimeOrder() {
 
   <header>
     <hgroup>
-      <h2>"The month in time order"</h2>
+      <h2>"{words.month(state.month)} in time order"</h2>
       <p>
         if @open_day is none {
           "Each hour's tallest reading, in Mbps. Click a day to see all of its readings."
@@ -64,7 +64,7 @@ view HeightOrder() {
 
   <header>
     <hgroup>
-      <h2>"The same readings, tallest first"</h2>
+      <h2>"{words.month(state.month)}, tallest first"</h2>
       <p>"The first {@discarded} are thrown away, and number {@discarded + 1} is billed."</p>
     </hgroup>
     <div class="segmented" role="group" aria-label="Readings shown">

@@ -56,6 +56,7 @@ pub view NightChart() {
     <Level class="billed" percent={@axis.percent(trial.billed)}/>
   </Plot>
   <ul class="legend">
+    <li class="caption">"A night in {words.month(state.month)}"</li>
     <li class="caption">"Mbps from {words.moment(state.month, @first)}"</li>
     <li class="backup">"Backup (drag it)"</li>
     <li class="line billed">"Billed"</li>

@@ -1,4 +1,4 @@
-// What each supplier's offer would cost this month.
+// What each supplier's offer would cost in the open month, and over the term.
 import fields
 import icons { Icon }
 import extra/data_table { column }
@@ -33,8 +33,8 @@ pub view Offers() {
     column("supplier", "Supplier"),
     column("commitment", "Commitment"),
     column("fee", "Its price"),
-    column("excess", "Excess"),
-    column("bill", "Bill"),
+    column("excess", "Excess in {words.short_month(state.month)}"),
+    column("bill", "Bill for {words.short_month(state.month)}"),
     column("setup_fee", "Setup fee"),
     column("total", "Total"),
     data_table.actions_column("Edit"),
@@ -46,7 +46,8 @@ pub view Offers() {
       <hgroup>
         <h2>"How much should you commit to?"</h2>
         <p>
-          "You pay for a commitment in full, and for each Mbps that the billed reading is above it."
+          "You pay for a commitment in full, and for each Mbps that the billed reading is above it. "
+          "The total is the setup fee and every month's bill."
         </p>
       </hgroup>
       <button disabled={state.offers.size >= max_offers} on.click={@editing = some(none)}>
@@ -104,6 +105,6 @@ fn row_for(at: Int) -> Row {
     excess: offer.excess_cost(state.billed.height),
     bill: offer.cost(state.billed.height),
     setup_fee: offer.setup_fee.units,
-    total: offer.total([state.billed.height]),
+    total: offer.total(state.billed_by_month),
   }
 }

@@ -17,6 +17,7 @@
 h2 { margin: 0; font-size: 1.45rem; color: inherit; overflow-wrap: anywhere }
 p { margin: 0 }
 .eyebrow { color: var(--soft); font-size: 0.85rem }
+.sum { margin-inline-start: auto; text-align: end }
 .total { overflow-wrap: anywhere; font-size: 2.3rem; font-weight: 700; line-height: 1; letter-spacing: -0.02em }
 
 .figures {

@@ -1,7 +1,7 @@
 // The answer: what to commit to, what it costs, and the figures that it rests on.
 import icons { Icon }
 import ../rules/backup { Schedule }
-import ../rules/offer { lowest_total }
+import ../rules/offer { Offer, lowest_total }
 import ../rules/units { minutes_per_reading }
 import ../state
 import ../trial
@@ -10,22 +10,23 @@ import ../words
 pub view Summary() {
   live discarded = state.ranked.discarded().size
   live tallest = state.ranked.by_height[0]
+  live month = words.month(state.month)
 
   <section class="summary" aria-label="The bill">
     <Advice/>
     <dl class="figures">
       <div>
-        <dt>"Billed reading"</dt>
+        <dt>"Billed reading in {@month}"</dt>
         <dd class="figure">{words.rate(state.billed.height)}</dd>
         <dd>{words.moment(state.month, state.billed.at)}</dd>
       </div>
       <div>
-        <dt>"Thrown away"</dt>
+        <dt>"Thrown away in {@month}"</dt>
         <dd class="figure">"{@discarded} of {state.ranked.by_time.size.with_commas()}"</dd>
         <dd>"{words.duration(@discarded * minutes_per_reading)} of readings"</dd>
       </div>
       <div>
-        <dt>"Tallest reading"</dt>
+        <dt>"Tallest reading in {@month}"</dt>
         <dd class="figure">{words.rate(@tallest.height)}</dd>
         <dd>{words.moment(state.month, @tallest.at)}</dd>
       </div>
@@ -45,14 +46,26 @@ view Advice() {
   <div class="advice">
     if state.chosen is some(offer) {
       <div>
-        <p class="eyebrow">"Cheapest for {words.month(state.month)}"</p>
+        <p class="eyebrow">"Cheapest for {words.span(state.term)}"</p>
         <h2>"Commit to {offer.commitment.with_commas()} Mbps with {offer.supplier}"</h2>
       </div>
-      <p class="total">{words.euros(offer.total([state.billed.height]))}</p>
+      <div class="sum">
+        if not state.is_one_bill { <p class="eyebrow">{what_it_covers(offer)}</p> }
+        <p class="total">{words.euros(offer.total(state.billed_by_month))}</p>
+      </div>
     } else {
       <h2>"Add a supplier's offer to see the bill"</h2>
     }
   </div>
+}
+
+fn what_it_covers(offer: Offer) -> Text {
+  months = "Total for {state.term.length.with_noun("month", "months")}"
+  if offer.setup_fee == 0 {
+    months
+  } else {
+    "{months}, with {words.euros(offer.setup_fee.units)} setup"
+  }
 }
 
 // This row is always there, so that the charts below don't jump when a survey ends.

@@ -19,6 +19,8 @@ p { margin: 0; color: var(--muted-foreground); font-size: 0.9rem }
 }
 
 .month strong { min-width: 8rem; text-align: center }
+.open { display: flex; align-items: center; gap: 0.5rem; margin: 0; font-size: 0.85rem; white-space: nowrap }
+.open select { width: auto }
 .tools { display: flex; margin-left: auto }
 
 /* Undo and the month stay in reach from the bottom of the page. */

@@ -12,11 +12,12 @@ pub view TopBar() {
       <h1>"Bandwidth Bills by Percentile"</h1>
       <p>"The busiest 5% of your month is free. The next reading sets the bill."</p>
     </hgroup>
-    <div class="month" role="group" aria-label="Billing month">
+    <div class="month" role="group" aria-label="Billing months">
       <IconButton label="Previous month" icon={icons.chevron_left} on.click={state.step_month(-1)}/>
-      <strong aria-live="polite">{words.month(state.month)}</strong>
+      <strong aria-live="polite">{words.span(state.term)}</strong>
       <IconButton label="Next month" icon={icons.chevron_right} on.click={state.step_month(1)}/>
     </div>
+    if state.term.length > 1 { <MonthPicker/> }
     <div class="tools">
       <IconButton
         label="Undo"
@@ -37,11 +38,23 @@ pub view TopBar() {
         </menus.MenuItem>
         <menus.MenuItem on.click={sharing.download_readings()}>
           "Download the readings as CSV"
+          if state.term.length > 1 { " ({words.short_month(state.month)})" }
         </menus.MenuItem>
         <menus.MenuItem on.click={start_again()}>"Start again from the example"</menus.MenuItem>
       </menus.Menu>
     </div>
   </header>
+}
+
+view MonthPicker() {
+  <label class="open">
+    "Open month"
+    <select value={state.open_at} on.change={state.open_month(value)}>
+      for at, month in state.term.months() key at {
+        <option value="{at}">{words.month(month)}</option>
+      }
+    </select>
+  </label>
 }
 
 action start_again() {

@@ -1,10 +1,32 @@
-// The few numbers that describe the owner's daily traffic and backup. Each is taken when its field
-// is left, or at Enter, so the page never bills a number that's half typed.
+// The few numbers that describe the owner's term, daily traffic and backup. Each is taken when its
+// field is left, or at Enter, so the page never bills a number that's half typed.
+import widgets/toasts
 import ../rules/backup { Schedule }
+import ../rules/term { MonthCount }
 import ../state { change_backup, change_daily }
 import ../words
 import ./controls { TimeField }
 import ./number_field { NumberField }
+
+pub view TermForm() {
+  fn set_length(length: MonthCount) {
+    if state.set_length(length) { return }
+    toasts.show("Term: It has to end by December 9999.", kind: :error, duration: 10s)
+  }
+
+  <section class="panel">
+    <h2>"The contract"</h2>
+    <div class="fields">
+      <NumberField
+        label="Term"
+        unit="months"
+        number={state.term.length}
+        on.change={set_length(value)}
+      />
+      <p class="note">"The arrows at the top move its first month."</p>
+    </div>
+  </section>
+}
 
 pub view DailyForm() {
   live daily = state.traffic.daily

@@ -46,7 +46,7 @@ fn toasts(tab: BrowserTab) -> List<Text> {
 const limits: List<(Text, Int, Int)> = [
   ("Weekday peak", 0, 400_000), ("Weekend peak", 0, 400_000), ("Quietest", 0, 400_000),
   ("Varies by", 0, 50), ("Size", 0, 100_000), ("Speed", 1, 400_000),
-  ("Fastest possible", 1, 400_000),
+  ("Fastest possible", 1, 400_000), ("Term", 1, 36),
 ]
 
 test "a number that's just outside its limits is refused with them, and one at them is taken" {
@@ -100,7 +100,7 @@ test "no field is saved while it's being typed in, and each entry is one step to
   labels = limits.map(it => it.0) + ["Busiest at", "Starts at"]
   expect labels.size == tab.count(css("aside input"))
   for label in labels {
-    press_keys(tab, label, if label.ends_with(" at") { "0 4 4 5" } else { "ctrl+a 4 5" })
+    press_keys(tab, label, if label.ends_with(" at") { "0 4 4 5" } else { "ctrl+a 1 5" })
     expect saved_plan(tab) == april()
     if ends_with_enter { tab.press("enter") } else { tab.focus("Add spike") }
     expect saved_plan(tab) != april()

@@ -1,0 +1,43 @@
+// Bills each month of a term, with the backup on any schedule. This is quicker than ranking them.
+import ./backup { Backup, Schedule }
+import ./ranking { Ranking }
+import ./reschedule {
+  billed_with, is_billed_with, other_traffic, trial_is_billed_as_the_month_would_be,
+}
+import ./traffic { Traffic }
+import ./units { Megabits }
+
+// One month's backup, and what everything else adds to each of its readings.
+pub data Load { backup: Backup, other: List<Megabits> } where other.size > 0
+
+pub fn loads_of(traffic: Traffic) -> List<Load> {
+  claim result.size == traffic.term.length
+  claim every at, load in result {
+    load.backup == traffic.in_month(at).backup
+      and load.other == other_traffic(traffic.in_month(at).readings())
+  }
+
+  traffic.months()
+    .map(month => Load { backup: month.backup, other: other_traffic(month.readings()) })
+}
+
+pub fn billed_on(loads: [Load], schedule: Schedule) -> List<Megabits> {
+  claim result.size == loads.size
+  claim every at, load in loads {
+    result[at] == billed_with(load.other, load.backup.rescheduled(schedule))
+  }
+
+  loads.map(load => billed_with(load.other, load.backup.rescheduled(schedule)))
+}
+
+// Whether `billed` has the very reading that the page marks in each month, once that's open.
+pub spec fn is_billed(traffic: Traffic, billed: [Megabits]) -> Bool {
+  billed.size == traffic.term.length and every at, height in billed {
+    height == Ranking(traffic.in_month(at).readings()).billed().height
+  }
+}
+
+// Each month is ranked alone. That goes for the owner's schedule, and for any that's tried.
+pub proof fn each_month_is_ranked_alone(traffic: Traffic, schedule: Schedule) {
+  claim is_billed(traffic.on_schedule(schedule), billed_on(loads_of(traffic), schedule))
+}
