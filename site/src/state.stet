@@ -37,6 +37,7 @@ pub live chosen: Offer? = @chosen_at.map(at => @offers[at])
 
 // Whether every total is just one month's bill, and can be called that.
 pub live is_one_bill = @term.length == 1 and @offers.all(offer => offer.setup_fee == 0)
+pub live sum_noun = if @is_one_bill { "bill" } else { "total" }
 
 // These are of the open month, and no total depends on them.
 pub live open_at: Size = if @opened < @term.length { @opened } else { 0 }

@@ -1,8 +1,10 @@
 // The backup schedule that's being tried. It changes nothing until it's adopted.
+import ./background { in_background }
 import ./rules/backup { Schedule }
-import ./rules/reschedule {
-  Candidate, at_each_hour, best, billed_with, other_traffic, speeds_to_try,
-}
+import ./rules/load { billed_on }
+import ./rules/offer { amount_owed }
+import ./rules/survey { Candidate, best, speeds_to_try, survey_of }
+import ./rules/traffic { Traffic }
 import ./state
 
 var tried: Schedule? = none
@@ -10,16 +12,28 @@ var tried: Schedule? = none
 pub live current = state.traffic.backup.schedule
 pub live schedule = @tried else @current
 pub live is_different = @schedule != @current
-pub live backup = state.traffic.backup.rescheduled(@schedule)
-pub live other = other_traffic(state.ranked.by_time)
-pub live billed = billed_with(@other, @backup)
+pub live billed_by_month = billed_on(state.loads, @schedule)
 
-var surveyed: List<List<Candidate>> = []
-pub var is_surveying = true
+// These two are of the open month.
+pub live backup = state.month_traffic.backup.rescheduled(@schedule)
+pub live billed = @billed_by_month[state.open_at]
+
+// The map doesn't depend on the owner's own schedule, so adopting one doesn't make it again.
+live to_survey = Traffic {
+  ..state.traffic,
+  backup: state.traffic.backup.rescheduled(Schedule { start: 0, speed: 1 }),
+}
+
+var surveyed: Traffic? = none
+var rows: List<List<Candidate>> = []
+
+pub live is_surveying = @surveyed != @to_survey
+
+live priced = @rows.map(row => row.map(it => it.priced(state.offers)))
 
 // A row for each speed that's worth trying. It's out of date while `is_surveying` is true, but a
 // row that can no longer be run goes at once.
-pub live survey = @surveyed.filter(row => state.traffic.backup.can_run_at(row[0].schedule.speed))
+pub live survey = @priced.filter(row => state.traffic.backup.can_run_at(row[0].schedule.speed))
 
 pub live suggestion = if @is_surveying {
   none
@@ -27,23 +41,18 @@ pub live suggestion = if @is_surveying {
   best(@survey.flat_map(row => row), @current)
 }
 
-live gigabytes = state.traffic.backup.gigabytes
-live speeds = speeds_to_try(state.traffic.backup)
+// What the squares and the suggestion are compared with.
+pub live amount_now = amount_owed(state.offers, state.billed_by_month)
 
-pub live can_finish = not @speeds.is_empty()
+pub live can_finish = not speeds_to_try(state.traffic.backup).is_empty()
 
-// This bills up to 336 months, so it does a row at a time and lets the page draw in between.
 task keep_survey {
-  restart on @other, @gigabytes, @speeds
+  run while @is_surveying
+  restart on @to_survey
 
-  @is_surveying = true
-  var rows = List<List<Candidate>>()
-  for speed in copy @speeds {
-    _ = await Window.next_frame()
-    rows.push(at_each_hour(@other, state.traffic.backup, speed))
-  }
-
-  (@surveyed, @is_surveying) = (rows, false)
+  traffic = copy @to_survey
+  found = await in_background(() => survey_of(traffic))
+  (@rows, @surveyed) = (found, traffic)
 }
 
 pub fn attempt(next: Schedule) {

@@ -1,4 +1,4 @@
-// Moves and slows the backup, and sets the result beside the present bill.
+// Moves and slows the backup, and sets the result beside the present total.
 import widgets/toasts
 import ../rules/backup { Backup, Schedule, Speed }
 import ../rules/offer { cheapest, lowest_total }
@@ -27,8 +27,8 @@ pub view BackupTrial() {
           <Sliders/>
         </div>
         <div class="outcomes">
-          <Outcome title="Now" backup={state.traffic.backup} billed={state.billed.height}/>
-          <Outcome title="Trial" backup={trial.backup} billed={trial.billed}/>
+          <Outcome title="Now" backup={state.month_traffic.backup} billed={state.billed_by_month}/>
+          <Outcome title="Trial" backup={trial.backup} billed={trial.billed_by_month}/>
         </div>
       </div>
       <Warnings backup={trial.backup}/>
@@ -71,25 +71,30 @@ view Sliders() {
   </div>
 }
 
-view Outcome(title: Str, backup: Backup, billed: Megabits) {
+view Outcome(title: Str, backup: Backup, billed: List<Megabits>) {
   // This adds up the readings, rather than repeating the size, so that it shows what was billed.
   live nightly = backup.by_reading().sum() / megabits_per_gigabyte
 
   <div class="outcome">
-    <h3>{title}</h3>
+    <h3>"{title} " <small class="muted">"in {words.month(state.month)}"</small></h3>
     <dl>
       <dt>"Runs"</dt>
       <dd>"{words.duration(backup.minutes())} from {words.clock(backup.schedule.start)}"</dd>
       <dt>"Sends"</dt>
       <dd>"{@nightly.with_commas()} GB a night"</dd>
       <dt>"Billed reading"</dt>
-      <dd>{words.rate(billed)}</dd>
-      if cheapest(state.offers, [billed]) is some(at) {
+      <dd>{words.rate(billed[state.open_at])}</dd>
+      if cheapest(state.offers, billed) is some(at) {
         offer = state.offers[at]
         <dt>"Commit to"</dt>
         <dd>"{offer.commitment.with_commas()} Mbps, {offer.supplier}"</dd>
-        <dt>"Bill"</dt>
-        <dd><strong>{words.euros(offer.total([billed]))}</strong></dd>
+        <dt>
+          if state.is_one_bill { "Bill" } else { "Total for the term" }
+        </dt>
+        <dd><strong>{words.euros(offer.total(billed))}</strong></dd>
+      } else if billed.size > 1 {
+        <dt>"Sum for the term"</dt>
+        <dd><strong>{words.rate(billed.sum())}</strong></dd>
       }
     </dl>
   </div>
@@ -129,18 +134,19 @@ view Decision() {
 fn difference() -> Text {
   if not trial.is_different { return "The trial is the schedule that you have now." }
   held = state.chosen else return "Add an offer to see what this would cost."
-  now = held.total([state.billed.height])
-  lowest = lowest_total(state.offers, [trial.billed]) else panic("there's an offer")
+  now = held.total(state.billed_by_month)
+  lowest = lowest_total(state.offers, trial.billed_by_month) else panic("there's an offer")
+  period = if state.is_one_bill { "a month" } else { "over the term" }
   verdict = if lowest < now {
-    "This saves {words.euros(now - lowest)} a month."
+    "This saves {words.euros(now - lowest)} {period}."
   } else if lowest > now {
-    "This costs {words.euros(lowest - now)} more a month."
+    "This costs {words.euros(lowest - now)} more {period}."
   } else {
-    "The bill stays the same."
+    "The {state.sum_noun} stays the same."
   }
 
   // A commitment is made in advance, so the owner may not be free to switch.
-  unswitched = held.total([trial.billed])
+  unswitched = held.total(trial.billed_by_month)
   if unswitched == lowest { return verdict }
-  "{verdict} If you stay on {held.commitment.with_commas()} Mbps with {held.supplier}, the bill is {words.euros(unswitched)}."
+  "{verdict} If you stay on {held.commitment.with_commas()} Mbps with {held.supplier}, the {state.sum_noun} is {words.euros(unswitched)}."
 }

@@ -60,6 +60,11 @@ pub view IconButton(label: Str, icon: icons.Drawing, ...button) {
   </button>
 }
 
+// Marks figures that are still from before the last change.
+pub view OutOfDate() {
+  <span class="badge out-of-date">"Out of date, working it out…"</span>
+}
+
 // A view awaits this for as long as it holds typing that isn't saved.
 pub fn ask_before_leaving() {
   await router.ask_before_leaving("Leave without saving what you typed?")

@@ -1,21 +1,24 @@
-// A heat map of the bill, with start times across and speeds down. The sliders reach the same
+// A heat map of the total, with start times across and speeds down. The sliders reach the same
 // schedules from the keyboard, so its hundreds of cells stay out of the tab order.
 import icons { Icon }
-import ../rules/offer { lowest_total }
-import ../rules/reschedule { Candidate, start_after_noon }
-import ../rules/units { Megabits, seconds_per_reading }
+import ../rules/reschedule { start_after_noon }
+import ../rules/survey { Priced }
+import ../rules/units { seconds_per_reading }
 import ../state
 import ../trial
 import ../words
+import ./controls { OutOfDate }
 
 pub view ScheduleMap() {
   <div class="heading">
     <hgroup>
       <h3>
-        if state.offers.is_empty() {
+        if not state.offers.is_empty() {
+          "The cheapest {state.sum_noun} on each schedule, in euros"
+        } else if state.term.length == 1 {
           "The billed Mbps on each schedule"
         } else {
-          "The cheapest bill on each schedule, in euros"
+          "The sum of the months' billed Mbps on each schedule"
         }
       </h3>
       if trial.can_finish {
@@ -32,8 +35,8 @@ pub view ScheduleMap() {
 }
 
 view Squares() {
-  live now = amount(state.billed.height)
-  live amounts = trial.survey.flat_map(row => row.map(it => amount(it.billed)))
+  live now = trial.amount_now
+  live amounts = trial.survey.flat_map(row => row.map(it => it.amount))
   live lowest = @amounts.min() else @now
   live highest = @amounts.max() else @now
 
@@ -41,10 +44,7 @@ view Squares() {
     for i, row in trial.survey key i {
       <RowLabel first={row[0]}/>
       for hour, candidate in row key hour {
-        <Square
-          candidate={candidate}
-          shade={shade(amount(candidate.billed), @now, @lowest, @highest)}
-        />
+        <Square candidate={candidate} shade={shade(candidate.amount, @now, @lowest, @highest)}/>
       }
     }
     <span></span>
@@ -56,17 +56,19 @@ view Squares() {
 
 view Suggestion() {
   if trial.suggestion is some(best) {
-    if amount(best.billed) < amount(state.billed.height) {
+    if best.amount < trial.amount_now {
       <button on.click={trial.attempt(best.schedule)}>
         <Icon name={icons.star}/>"Try the best"
       </button>
     } else {
       <p class="badge success">"None of these beats your schedule"</p>
     }
+  } else if trial.can_finish {
+    <OutOfDate/>
   }
 }
 
-view RowLabel(first: Candidate) {
+view RowLabel(first: Priced) {
   minutes = state.traffic.backup.rescheduled(first.schedule).minutes()
 
   <span class="speed">
@@ -75,9 +77,9 @@ view RowLabel(first: Candidate) {
   </span>
 }
 
-view Square(candidate: Candidate, shade: Int) {
+view Square(candidate: Priced, shade: Int) {
   live schedule = candidate.schedule
-  live label = "{words.clock(@schedule.start)} at {@schedule.speed.with_commas()} Mbps: {exactly(candidate.billed)}"
+  live label = "{words.clock(@schedule.start)} at {@schedule.speed.with_commas()} Mbps: {exactly(candidate.amount)}"
 
   <button
     class="plain square"
@@ -89,20 +91,18 @@ view Square(candidate: Candidate, shade: Int) {
     aria-pressed={@schedule == trial.schedule}
     on.click={trial.attempt(@schedule)}
   >
-    <span>{briefly(candidate.billed)}</span>
+    <span>{briefly(candidate.amount)}</span>
   </button>
 }
 
-// What the squares compare: cents, or the billed reading until there are prices.
-fn amount(billed: Megabits) -> Int { lowest_total(state.offers, [billed]) else billed }
-
-fn exactly(billed: Megabits) -> Text {
-  lowest_total(state.offers, [billed]).map(cost => words.euros(cost)) else words.rate(billed)
+// The squares compare cents, or billed readings until there are prices.
+fn exactly(amount: Int) -> Text {
+  if state.offers.is_empty() { words.rate(amount) } else { words.euros(amount) }
 }
 
-fn briefly(billed: Megabits) -> Text {
+fn briefly(amount: Int) -> Text {
   unit = if state.offers.is_empty() { seconds_per_reading } else { 100 }
-  whole = (amount(billed) + unit / 2) / unit
+  whole = (amount + unit / 2) / unit
   if whole < 10_000 { "{whole}" } else { "{(whole + 500) / 1000}k" }
 }
 

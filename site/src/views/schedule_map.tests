@@ -1,6 +1,6 @@
 import sim { always }
 import test_tabs { BrowserTab, css, wait }
-import ../helpers { april, enter, open_plan, saved_plan }
+import ../helpers { april, enter, from_april, open_plan, saved_plan }
 import ../rules/plan { Plan }
 
 with test_tabs
@@ -177,4 +177,31 @@ test "only what can be run is offered, even while the map is made again" {
   )
 
   expect offered_speeds(tab).is_empty() == (gigabytes * 8000 > top_speed * 86_400)
+}
+
+test "the map and the saving are for the whole term, and say when they're out of date" {
+  tab = open_plan(april())
+  wait(1s)
+  expect tab.count(css("#trial .out-of-date")) == 0
+  enter(tab, "Term", "12")
+  expect tab.count(css("#trial .out-of-date")) == 1
+  expect tab.texts(css(".saving p")) == ["Trying other backup schedules…"]
+
+  wait(1s)
+  expect tab.count(css("#trial .out-of-date")) == 0
+  expect tab.texts(css(".saving p"))
+    == ["Run the backup at 34 Mbps from 22:00, and the cheapest total falls by €2,784.00."]
+  expect tab.is_visible("03:00 at 267 Mbps: €3,204.00")
+  tab.click("Show me")
+  expect tab.texts(css(".decision p")) == [
+    "This saves €2,784.00 over the term. If you stay on 300 Mbps with Medium, the total is €2,400.00.",
+  ]
+}
+
+test "without offers, the sum of the billed readings stands in for the total" {
+  tab = open_plan(Plan { ..from_april(3), offers: [] })
+  wait(1s)
+  expect tab.is_visible("14:00 at 400 Mbps: 1,500 Mbps")
+  tab.click("Try the best")
+  expect tab.texts(css(".outcome strong")) == ["1,500 Mbps", "402 Mbps"]
 }

@@ -1,7 +1,7 @@
 // The answer: what to commit to, what it costs, and the figures that it rests on.
 import icons { Icon }
 import ../rules/backup { Schedule }
-import ../rules/offer { Offer, lowest_total }
+import ../rules/offer { Offer }
 import ../rules/units { minutes_per_reading }
 import ../state
 import ../trial
@@ -76,16 +76,14 @@ view Saving() {
     Window.scroll_to("trial")
   }
 
-  now = lowest_total(state.offers, [state.billed.height]) else return
-
-  if state.traffic.backup.gigabytes == 0 { return }
+  if state.offers.is_empty() or state.traffic.backup.gigabytes == 0 { return }
   <div class="saving">
     <Icon name={icons.moon_star}/>
-    if trial.suggestion is some(best) and lowest_total(state.offers, [best.billed]) is some(cost) {
-      if cost < now {
+    if trial.suggestion is some(best) {
+      if best.amount < trial.amount_now {
         <p>
-          "Run the backup at {best.schedule.speed.with_commas()} Mbps from {words.clock(best.schedule.start)}, and the cheapest bill falls by "
-          <strong>"{words.euros(now - cost)}"</strong>
+          "Run the backup at {best.schedule.speed.with_commas()} Mbps from {words.clock(best.schedule.start)}, and the cheapest {state.sum_noun} falls by "
+          <strong>"{words.euros(trial.amount_now - best.amount)}"</strong>
           "."
         </p>
         <button class="small" on.click={show(best.schedule)}>"Show me"</button>
