@@ -1,5 +1,5 @@
 import test_tabs { css, open_blank_tab, open_tab, wait }
-import ./helpers { april, enter, open_plan, saved_plan }
+import ./helpers { april, enter, in_bursts, open_plan, saved_plan }
 import ./rules/backup { Backup, Schedule }
 import ./rules/daily { Daily }
 import ./rules/offer { Offer }
@@ -95,7 +95,7 @@ test "a month with no traffic costs the smallest fee" {
   tab.click("Remove")
   expect tab.texts(css(".figure")) == ["0 Mbps", "432 of 8,640", "0 Mbps"]
   expect tab.texts(css(".total")) == ["€100.00"]
-  expect tab.texts(css("#bursts .badge")) == ["No traffic"]
+  expect in_bursts(tab, ".badge") == ["No traffic"]
 }
 
 test "saved numbers that can't be read give way to the example" {

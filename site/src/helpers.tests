@@ -1,5 +1,5 @@
 import json
-import test_tabs { BrowserTab, css, open_blank_tab }
+import test_tabs { BrowserTab, css, open_blank_tab, wait }
 import time { YearMonth }
 import ./rules/backup { Backup, Schedule }
 import ./rules/daily { Daily }
@@ -110,6 +110,13 @@ pub fn tenths(tab: BrowserTab, selector: Str, property: Str) -> Int? {
   style = try tab.attribute(css(selector), "style")
   value = try style.cut_text("{property}:").1
   ((try value.cut('%').0.trim().to_float()) * 10.0).round().to_int()
+}
+
+// The texts in the panel of bursts, once that has caught up.
+pub fn in_bursts(tab: BrowserTab, selector: Str) -> List<Text> {
+  wait(100ms)
+  expect tab.count(css("#bursts .out-of-date")) == 0
+  tab.texts(css("#bursts {selector}"))
 }
 
 // Each offer's total, in the order of the table.

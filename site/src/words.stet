@@ -69,8 +69,12 @@ pub fn spike_start(within: YearMonth, spike: Spike) -> Text {
   "{date(day)}, {clock(spike.start)}"
 }
 
-pub fn overrun(minutes: Int) -> Text {
-  "Runs {duration(minutes)} past the month's end, and that part isn't counted."
+pub fn period(term: Term) -> Str {
+  if term.length == 1 { "month" } else { "term" }
+}
+
+pub fn overrun(minutes: Int, term: Term) -> Text {
+  "Runs {duration(minutes)} past the {period(term)}'s end, and that part isn't counted."
 }
 
 pub fn cannot_finish(backup: Backup) -> Text {

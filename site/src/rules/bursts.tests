@@ -1,21 +1,20 @@
+import random
 import ../helpers { april, with_spikes }
+import ./offer { Euros }
 import ./plan { Plan, example }
-import ./run { Run }
+import ./run { Run, Runs }
 import ./spike { Spike }
 import ./month { Reading }
 
-fn findings(plan: Plan) -> Findings {
-  month = plan.traffic.in_month(0)
-  judge(Ranking(month.readings()), month.spikes, plan.offers)
-}
+fn findings(plan: Plan) -> Findings { judge(months_to_judge(plan.traffic), plan.offers) }
 
 fn verdicts(plan: Plan) -> List<Verdict> { findings(plan).each.map(it => it.verdict) }
 
 test "a long backup is charged, and a short spike on top of it is free" {
   [backup, sale] = findings(april()).each else panic("there are two bursts")
-  expect (backup.readings, backup.thrown_away, backup.verdict) == (720, 426, :charged)
-  expect backup.effect == Effect { lift: 400 * 300, cost: 30_000 }
-  expect (sale.readings, sale.thrown_away, sale.verdict) == (12, 12, :free)
+  expect (backup.tallies, backup.verdict) == ([Tally { readings: 720, thrown_away: 426 }], :charged)
+  expect backup.effect == Effect { lifts: [400 * 300], cost: 30_000 }
+  expect (sale.tallies, sale.verdict) == ([Tally { readings: 12, thrown_away: 12 }], :free)
 }
 
 test "a spike is free for thirty-six hours, and not a minute more" {
@@ -102,38 +101,38 @@ fn Bump.runs(self) -> Runs {
   [Run { start: @first % 24 * 5, minutes: (@length + 1) * 5, rate: @rate * 50 }]
 }
 
-// What's owed when only the bumps whose bits are set in `kept` happen.
-fn owed_by_sorting(daily: [Megabits], bumps: [Bump], kept: Int, offers: [Offer]) -> Int {
+// The billed reading when only the bumps whose bits are set in `kept` happen.
+fn billed_with_bumps(daily: [Megabits], bumps: [Bump], kept: Int) -> Megabits {
   var heights: List<Megabits> = daily
   for which, bump in bumps {
     if ((kept >> which) & 1) == 0 { continue }
     for at in 0..100 { heights[at] += bump.at(at) }
   }
 
-  billed = heights.sorted()[94]
-  offers.map(offer => offer.cost(billed)).min() else billed
+  heights.sorted()[94]
 }
 
-test "verdicts match trying every choice of the other bursts" (
-  backup: Bump,
-  others: Bumps,
-  slope: Small,
-  offer_count: Small,
-) {
-  bumps = [backup] + others
-  offers = april().offers[..offer_count % 4].map(it => it)
+// `months` has the same number of bumps for each month, of which the first is the backup.
+fn check_against_every_choice(months: [List<Bump>], slope: Small, offers: [Offer]) {
   daily = List.filled_by(100, at => (100 + at * 7 % 20 * slope) * 300)
-  spikes = others.map(bump => bump.runs())
+  judged = months.map(bumps => Month {
+    ranked: Ranking(List.filled_by(100, at => {
+      Reading(at, daily[at], bumps[0].at(at), bumps[1..].sum(it => it.at(at)))
+    })),
+    bursts: [Burst.backup] + bumps[1..].map(bump => Burst.spike(bump.runs())),
+  })
 
-  readings =
-    List.filled_by(100, at => Reading(at, daily[at], backup.at(at), others.sum(it => it.at(at))))
+  all = (1 << months[0].size) - 1
+  totals = List.filled_by(all + 1, kept => {
+    billed = months.map(bumps => billed_with_bumps(daily, bumps, kept))
+    offers.map(it => it.setup_fee.units + billed.sum(reading => it.cost(reading))).min()
+      else billed.sum()
+  })
 
-  all = (1 << bumps.size) - 1
-  bills = List.filled_by(all + 1, kept => owed_by_sorting(daily, bumps, kept, offers))
-  for which, found in judge(Ranking(readings), spikes, offers).each {
-    savings = List.filled_by(all + 1, kept => bills[kept] - bills[kept & ~(1 << which)])
+  for which, found in judge(judged, offers).each {
+    savings = List.filled_by(all + 1, kept => totals[kept] - totals[kept & ~(1 << which)])
     expect found.effect.amount() == savings[all]
-    if bumps[which].rate == 0 {
+    if months.all(bumps => bumps[which].rate == 0) {
       expect found.verdict == :absent
     } else if savings[all] > 0 {
       expect found.verdict == :charged
@@ -143,4 +142,26 @@ test "verdicts match trying every choice of the other bursts" (
       expect found.verdict == :free
     }
   }
+}
+
+test "verdicts match trying every choice of the other bursts" (
+  backup: Bump,
+  others: Bumps,
+  slope: Small,
+  offer_count: Small,
+) {
+  check_against_every_choice([[backup] + others], slope, april().offers[..offer_count % 4])
+}
+
+test "over several months too, with setup fees" (seed: u32, slope: Small, offer_count: Small) {
+  var rng = random.new(seed), offers = april().offers, months = List<List<Bump>>()
+  for edit offer in offers { offer.setup_fee = Euros.units(rng.below(3) * 10_000) }
+  count = rng.between(2, 6)
+  for _ in 0..rng.between(2, 4) {
+    months.push(List.filled_by(count, _ => {
+      Bump { first: rng.below(100), length: rng.below(8), rate: rng.below(8) * rng.below(2) }
+    }))
+  }
+
+  check_against_every_choice(months, slope, offers[..offer_count % 4])
 }

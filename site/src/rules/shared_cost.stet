@@ -1,6 +1,6 @@
 // Whether a burst would cost money once some of the others were gone. Twenty others can be removed
 // in a million ways, so the search rules out whole ranges of choices, and has a limit.
-import ./offer { Offer, amount_owed, less_traffic_never_owes_more, owed }
+import ./offer { Offer, amount_owed, is_never_taller, less_traffic_never_owes_more, owed }
 import ./removals { Removals }
 import ./units { Megabits }
 
@@ -8,59 +8,92 @@ part proofs/shared_cost
 
 pub type Answer = costs_without(gone: List<Bool>) | never_costs | too_many_choices
 
-// Whether removing `burst` lowers the bill of a month that has already lost the bursts in `gone`.
-pub spec fn would_cost(month: Removals, offers: [Offer], burst: Size, gone: [Bool]) -> Bool {
-  burst < gone.size
-    and owed(offers, [month.billed(gone.with_item_at(burst, true))])
-      < owed(offers, [month.billed(gone)])
+pub spec fn billed_in_each(months: [Removals], gone: [Bool]) -> [Megabits] {
+  months.map(month => month.billed(gone))
 }
 
-// `tries` is how many times the search may split the choices in two.
-pub fn look_for_cost(month: Removals, offers: [Offer], burst: Size, tries: Size) -> Answer {
-  require burst < month.weights.size
+// Whether removing `burst` lowers the total of a term that has already lost the bursts in `gone`.
+pub spec fn would_cost(months: [Removals], offers: [Offer], burst: Size, gone: [Bool]) -> Bool {
+  burst < gone.size
+    and owed(offers, billed_in_each(months, gone.with_item_at(burst, true)))
+      < owed(offers, billed_in_each(months, gone))
+}
+
+// There are `count` bursts, and `tries` is how many times the search may split the choices in two.
+pub fn look_for_cost(
+  months: [Removals],
+  offers: [Offer],
+  burst: Size,
+  count: Size,
+  tries: Size,
+) -> Answer {
+  require burst < count
   claim match result {
-    :costs_without(gone) =>
-      gone.size == month.weights.size and would_cost(month, offers, burst, gone)
+    :costs_without(gone) => gone.size == count and would_cost(months, offers, burst, gone)
     :never_costs => every gone: List<Bool> {
-      if gone.size == month.weights.size { not would_cost(month, offers, burst, gone) }
+      if gone.size == count { not would_cost(months, offers, burst, gone) }
     }
-    :too_many_choices => tries < pow2(month.weights.size - 1) - 1
+    :too_many_choices => tries < pow2(count - 1) - 1
   }
 
-  search = Search { month, offers, burst }
+  weights = List.filled_by(count, other => weight_beside(months, burst, other))
+  search = Search { months, offers, burst, weights }
   var tries_left = tries
-  fullest = search.probe(List.filled(month.weights.size, false))
-  emptiest = search.probe(List.filled_by(month.weights.size, at => at != burst))
-  prove emptiest.gone == List.filled(month.weights.size, true).with_item_at(burst, false)
-  prove emptiest.gone.count(it => it) == month.weights.size - 1
+  fullest = search.probe(List.filled(count, false))
+  emptiest = search.probe(List.filled_by(count, at => at != burst))
+  prove emptiest.gone == List.filled(count, true).with_item_at(burst, false)
+  prove emptiest.gone.count(it => it) == count - 1
   prove fullest.gone.count(it => it) == 0
   search.between(fullest, emptiest, edit tries_left)
 }
 
-data Search { month: read Removals, offers: [Offer], burst: Size }
+// What `other` adds to the months in which `burst` could matter.
+fn weight_beside(months: [Removals], burst: Size, other: Size) -> Megabits {
+  months.sum(month => if month.weights[burst] > 0 { month.weights[other] } else { 0 })
+}
 
-// One choice of the other bursts. If the burst moves the billed reading under a choice that removes
-// less, it's from `floor` or above, and under one that removes more, it's to `ceiling` or below.
-data Probe { gone: List<Bool>, costs: Bool, floor: Megabits, ceiling: Megabits }
+data Search { months: [Removals], offers: [Offer], burst: Size, weights: [Megabits] }
+
+// One choice of the other bursts, with a reach for each month.
+data Probe { gone: List<Bool>, costs: Bool, reaches: List<Reach> }
+
+// A month's billed reading under one choice, with the burst and without it. If the burst moves that
+// under a choice that removes less, it's from `floor` or above, and under one that removes more,
+// it's to `ceiling` or below.
+data Reach { billed: Megabits, without: Megabits, floor: Megabits, ceiling: Megabits }
 
 spec fn removes_no_more(fewer: [Bool], more: [Bool]) -> Bool {
   fewer.size == more.size and every at in 0..fewer.size { not fewer[at] or more[at] }
 }
 
-spec fn Search.costs(self, gone: [Bool]) -> Bool { would_cost(@month, @offers, @burst, gone) }
+spec fn moves(month: Removals, burst: Size, gone: [Bool]) -> Bool {
+  burst < gone.size and month.billed(gone.with_item_at(burst, true)) < month.billed(gone)
+}
 
-spec fn Search.is_true(self, probe: Probe) -> Bool {
-  probe.gone.size == @month.weights.size
-    and @burst < @month.weights.size
-    and probe.costs == @costs(probe.gone)
+spec fn Reach.is_true(self, month: Removals, burst: Size, choice: [Bool]) -> Bool {
+  burst < choice.size
+    and @billed == month.billed(choice)
+    and @without == month.billed(choice.with_item_at(burst, true))
     and (every gone: List<Bool> {
-      if removes_no_more(gone, probe.gone) and @costs(gone) {
-        probe.floor <= @month.billed(gone.with_item_at(@burst, true))
+      if removes_no_more(gone, choice) and moves(month, burst, gone) {
+        @floor <= month.billed(gone.with_item_at(burst, true))
       }
     })
     and every gone: List<Bool> {
-      if removes_no_more(probe.gone, gone) and @costs(gone) { @month.billed(gone) <= probe.ceiling }
+      if removes_no_more(choice, gone) and moves(month, burst, gone) {
+        month.billed(gone) <= @ceiling
+      }
     }
+}
+
+spec fn Search.costs(self, gone: [Bool]) -> Bool { would_cost(@months, @offers, @burst, gone) }
+
+spec fn Search.is_true(self, probe: Probe) -> Bool {
+  probe.gone.size == @weights.size
+    and @burst < @weights.size
+    and probe.costs == @costs(probe.gone)
+    and probe.reaches.size == @months.size
+    and every at, reach in probe.reaches { reach.is_true(@months[at], @burst, probe.gone) }
 }
 
 spec fn open_count(fewer: [Bool], more: [Bool]) -> Int {
@@ -73,7 +106,7 @@ fn Search.between(self, full: Probe, empty: Probe, edit tries: Size) -> Answer {
   spec splits = pow2(open_count(full.gone, empty.gone)) - 1
   claim old tries - tries <= splits
   claim match result {
-    :costs_without(gone) => gone.size == @month.weights.size and @costs(gone)
+    :costs_without(gone) => gone.size == @weights.size and @costs(gone)
     :never_costs => every gone: List<Bool> {
       if removes_no_more(full.gone, gone) and removes_no_more(gone, empty.gone) { not @costs(gone) }
     }
@@ -83,19 +116,11 @@ fn Search.between(self, full: Probe, empty: Probe, edit tries: Size) -> Answer {
   if full.costs { return :costs_without(copy full.gone) }
   if empty.costs { return :costs_without(copy empty.gone) }
 
-  // Any move that the burst makes is between these two, so it's free if they're billed alike.
-  if empty.floor >= full.ceiling or @amount(empty.floor) >= @amount(full.ceiling) {
+  if not could_cost(@offers, full.reaches, empty.reaches) {
     prove every gone: List<Bool> {
       if removes_no_more(full.gone, gone) and removes_no_more(gone, empty.gone) { not @costs(gone) }
     } by {
-      if gone.size == @month.weights.size {
-        less_traffic_never_owes_more(
-          @offers,
-          [empty.floor],
-          [@month.billed(gone.with_item_at(@burst, true))],
-        )
-        less_traffic_never_owes_more(@offers, [@month.billed(gone)], [full.ceiling])
-      }
+      no_cost_is_missed(self, full, empty, gone)
     }
 
     return :never_costs
@@ -105,17 +130,17 @@ fn Search.between(self, full: Probe, empty: Probe, edit tries: Size) -> Answer {
   if tries == 0 { return :too_many_choices }
   tries -= 1
 
-  with_next = @probe(with_choice(empty.gone, next, false))
+  with_next = @probe(with_item(empty.gone, next, false))
   if with_next.costs { return :costs_without(copy with_next.gone) }
 
-  if_removed = @between(@probe(with_choice(full.gone, next, true)), empty, edit tries)
+  if_removed = @between(@probe(with_item(full.gone, next, true)), empty, edit tries)
   if if_removed is not :never_costs { return if_removed }
   @between(full, with_next, edit tries)
 }
 
 // Deciding the heaviest burst first narrows the range of bills the most.
 fn Search.heaviest_open(self, fewer: [Bool], more: [Bool]) -> Size? {
-  proved require removes_no_more(fewer, more) and fewer.size == @month.weights.size
+  proved require removes_no_more(fewer, more) and fewer.size == @weights.size
   claim if result is some(at) {
     at < fewer.size and more[at] and not fewer[at]
   } else {
@@ -123,72 +148,106 @@ fn Search.heaviest_open(self, fewer: [Bool], more: [Bool]) -> Size? {
   }
 
   var heaviest: Size? = none
-  for at, weight in @month.weights {
+  for at, weight in @weights {
     if fewer[at] == more[at] { continue }
-    if heaviest is some(other) and @month.weights[other] >= weight { continue }
+    if heaviest is some(other) and @weights[other] >= weight { continue }
     heaviest = at
   }
 
   heaviest
 }
 
-// A burst only moves the billed reading by lifting a reading of its own from at or below the old
-// one to at or above the new one. So its own shortest and tallest readings limit the move too.
+// If the burst costs anything between two choices, take the offer that's cheapest without it. The
+// burst raises that offer's bill in some month, by a move between that month's floor and ceiling,
+// and the offer's total without the burst beats every total with it.
+fn could_cost(offers: [Offer], full: [Reach], empty: [Reach]) -> Bool {
+  proved require full.size == empty.size
+  claim result or every at in 0..full.size { not could_cost_in(offers, full, empty, at) }
+
+  (lowest, highest) = (empty.map(it => it.without), full.map(it => it.billed))
+  for at in 0..full.size {
+    (floor, ceiling) = (empty[at].floor, full[at].ceiling)
+    if floor >= ceiling { continue }
+    if offers.is_empty() { return true }
+
+    least = with_item(lowest, at, floor)
+    most = amount_owed(offers, with_item(highest, at, ceiling))
+    if offers.any(it => it.cost(floor) < it.cost(ceiling) and it.total(least) < most) {
+      return true
+    }
+  }
+
+  false
+}
+
+spec fn could_cost_in(offers: [Offer], full: [Reach], empty: [Reach], at: Int) -> Bool {
+  if not (0 <= at < full.size and full.size == empty.size) { return false }
+  (floor, ceiling) = (empty[at].floor, full[at].ceiling)
+  least = empty.map(it => it.without).with_item_at(at, floor)
+  most = owed(offers, full.map(it => it.billed).with_item_at(at, ceiling))
+  floor < ceiling
+    and (offers.is_empty() or any offer in offers {
+      offer.bill(floor) < offer.bill(ceiling) and offer.term_bill(least) < most
+    })
+}
+
 fn Search.probe(self, gone: [Bool]) -> Probe {
-  proved require gone.size == @month.weights.size and @burst < gone.size
+  proved require gone.size == @weights.size and @burst < gone.size
   claim result.gone == gone and @is_true(result)
 
-  also_gone = with_choice(gone, @burst, true)
-  (billed, billed_without) = (@month.bill(gone), @month.bill(also_gone))
+  reaches = @months.map(month => reach_in(month, @burst, gone))
+  (without, billed) = (reaches.map(it => it.without), reaches.map(it => it.billed))
+  Probe { gone, costs: amount_owed(@offers, without) < amount_owed(@offers, billed), reaches }
+}
+
+// A burst only moves the billed reading by lifting a reading of its own from at or below the old
+// one to at or above the new one. So its own shortest and tallest readings limit the move too.
+fn reach_in(month: Removals, burst: Size, gone: [Bool]) -> Reach {
+  proved require burst < gone.size
+  claim result.is_true(month, burst, gone)
+
+  also_gone = with_item(gone, burst, true)
+  (billed, without) = (month.bill(gone), month.bill(also_gone))
 
   // If the burst has no rows, this leaves the floor above the ceiling.
   var shortest = Int.max_value(), tallest = Int.min_value()
-  for at, row in @month.rows {
+  for at, row in month.rows {
     // These two bound each of the burst's rows so far, which is all that the lemmas below need.
-    invariant every done in @month.rows[..at] {
-      if done.has(@burst) {
+    invariant every done in month.rows[..at] {
+      if done.has(burst) {
         shortest <= done.left(also_gone) and done.left(gone) <= tallest
       }
     }
 
-    if not row.has(@burst) { continue }
+    if not row.has(burst) { continue }
     shortest = min(shortest, row.without(also_gone))
     tallest = max(tallest, row.without(gone))
   }
 
   prove every fewer: List<Bool> {
-    if removes_no_more(fewer, gone) and @costs(fewer) {
-      max(billed_without, shortest) <= @month.billed(fewer.with_item_at(@burst, true))
+    if removes_no_more(fewer, gone) and moves(month, burst, fewer) {
+      max(without, shortest) <= month.billed(fewer.with_item_at(burst, true))
     }
   } by {
-    floor_holds(@month, @offers, @burst, fewer, gone, shortest)
+    floor_holds(month, burst, fewer, gone, shortest)
   }
 
   prove every more: List<Bool> {
-    if removes_no_more(gone, more) and @costs(more) { @month.billed(more) <= min(billed, tallest) }
+    if removes_no_more(gone, more) and moves(month, burst, more) {
+      month.billed(more) <= min(billed, tallest)
+    }
   } by {
-    ceiling_holds(@month, @offers, @burst, gone, more, tallest)
+    ceiling_holds(month, burst, gone, more, tallest)
   }
 
-  Probe {
-    gone,
-    costs: @amount(billed_without) < @amount(billed),
-    floor: max(billed_without, shortest),
-    ceiling: min(billed, tallest),
-  }
+  Reach { billed, without, floor: max(without, shortest), ceiling: min(billed, tallest) }
 }
 
-fn Search.amount(self, billed: Megabits) -> Int {
-  claim result == owed(@offers, [billed])
+fn with_item<T: Equal + Copy + Owned>(items: [T], at: Size, item: T) -> List<T> {
+  require at < items.size
+  claim result == items.with_item_at(at, item)
 
-  amount_owed(@offers, [billed])
-}
-
-fn with_choice(gone: [Bool], at: Size, is_gone: Bool) -> List<Bool> {
-  require at < gone.size
-  claim result == gone.with_item_at(at, is_gone)
-
-  var changed: List<Bool> = gone
-  changed[at] = is_gone
+  var changed: List<T> = items
+  changed[at] = item
   changed
 }

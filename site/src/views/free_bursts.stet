@@ -1,53 +1,72 @@
 import fields
 import extra/data_table { column }
-import ../rules/bursts { Effect, Finding, judge }
+import ../rules/bursts { Effect, Finding }
 import ../rules/offer { Cents }
+import ../rules/term { Term }
 import ../rules/units { Megabits }
 import ../state
+import ../verdicts { Judged }
 import ../words
+import ./controls { OutOfDate }
 
 // `at` is the position among the findings. The other fields are what the columns sort by.
 data Row { at: Int, name: Text, thrown_away: Int, lift: Megabits, cost: Cents? }
 Row is fields.Fields
 
 pub view FreeBursts() {
-  live findings = judge(state.ranked, state.month_traffic.spikes, state.offers)
-  live rows = List.filled_by(@findings.each.size, at => row_for(at, @findings.each[at]))
-  live columns = [
-    column("name", "Burst"),
-    column("thrown_away", "Thrown away"),
-    column("lift", "Billed reading"),
-    column("cost", "Cost"),
-  ]
-  live table = data_table.table(@rows, row => "{row.at}", @columns)
-
-  <section class="panel" id="bursts">
+  <section class="panel" id="bursts" aria-busy={verdicts.is_out_of_date}>
     <header>
       <hgroup>
         <h2>"Which bursts are free?"</h2>
-        <p>"A burst is free if the cheapest bill would be the same without it."</p>
+        <p>"A burst is free if the cheapest {state.sum_noun} would be the same without it."</p>
       </hgroup>
+      if verdicts.is_out_of_date { <OutOfDate/> }
     </header>
+    if verdicts.latest is some(judged) { <Verdicts judged={judged}/> }
+  </section>
+}
+
+// All of this is of the plan that was judged, which may be from before the last change.
+view Verdicts(judged: Judged) {
+  live findings = judged.findings
+  live term = judged.plan.traffic.term
+  live open_at: Size = if state.open_at < @term.length { state.open_at } else { 0 }
+  live month = @term.month(@open_at)
+  live rows = List.filled_by(@findings.each.size, at => row_for(judged, at, @open_at))
+  live columns = [
+    column("name", "Burst"),
+    column("thrown_away", "Thrown away in {words.short_month(@month)}"),
+    column("lift", "Billed reading in {words.short_month(@month)}"),
+    column("cost", if @term.length == 1 { "Cost" } else { "Cost over the term" }),
+  ]
+  live table = data_table.table(@rows, row => "{row.at}", @columns)
+
+  <div class="verdicts">
     <data_table.Table table={@table} label="Bursts">
       view cell(row, field) {
         finding = @findings.each.get(row.at) else return
+        tally = finding.tallies.get(@open_at) else return
         match field {
           "name" => {
             "{row.name}"
-            if overrun_of(row.at) is some(minutes) {
-              <small class="uncounted warning">{words.overrun(minutes)}</small>
+            if overrun_of(judged, row.at) is some(minutes) {
+              <small class="uncounted warning">{words.overrun(minutes, @term)}</small>
             }
           }
-          "thrown_away" => "{row.thrown_away} of {finding.readings.with_commas()} readings"
+          "thrown_away" => "{tally.thrown_away} of {tally.readings.with_commas()} readings"
           "lift" => if row.lift == 0 { "No higher" } else { "{words.rate(row.lift)} higher" }
-          else => <Badge finding={finding} runs_on={overrun_of(row.at) is not none}/>
+          else => <Badge
+            finding={finding}
+            runs_on={overrun_of(judged, row.at) is not none}
+            period={words.period(@term)}
+          />
         }
       }
     </data_table.Table>
-    <p class="note">{together(@findings.together)}</p>
+    <p class="note">{together(@findings.together, @term, @open_at)}</p>
     if @findings.each.any(it => it.verdict is :shared) {
       <p class="note">
-        "Removing one burst whose cost is shared saves nothing, since the others keep the bill up."
+        "Removing one burst whose cost is shared saves nothing, since the others keep the {state.sum_noun} up."
       </p>
     }
     if @findings.each.any(it => it.verdict is :free_alone) {
@@ -55,19 +74,21 @@ pub view FreeBursts() {
         "Removing a burst that's free alone saves nothing now. There are too many other bursts to tell whether it would once some of them were gone."
       </p>
     }
-    if @findings.each.any(it => it.verdict is :charged and it.thrown_away == it.readings) {
+    if @findings.each.any(
+      it => it.verdict is :charged and it.tallies.all(tally => tally.thrown_away == tally.readings)
+    ) {
       <p class="note">
         "A burst that's all thrown away can still cost money, by using up free readings that other traffic needed."
       </p>
     }
-  </section>
+  </div>
 }
 
-view Badge(finding: Finding, runs_on: Bool) {
+view Badge(finding: Finding, runs_on: Bool, period: Str) {
   match finding.verdict {
     :absent => <span class="badge">"No traffic"</span>
     :free => <span class="badge success">
-      if runs_on { "Free this month" } else { "Free" }
+      if runs_on { "Free this {period}" } else { "Free" }
     </span>
     :free_alone => <span class="badge">"Free alone"</span>
     :shared => <span class="badge warning">"Shared"</span>
@@ -78,24 +99,34 @@ view Badge(finding: Finding, runs_on: Bool) {
 }
 
 // The backup's finding is the first, and the spikes' follow.
-fn overrun_of(at: Int) -> Int? {
-  (try state.traffic.spikes.get(at - 1)).overrun(state.term.months())
+fn overrun_of(judged: Judged, at: Int) -> Int? {
+  traffic = judged.plan.traffic
+  (try traffic.spikes.get(at - 1)).overrun(traffic.term.months())
 }
 
-fn row_for(at: Int, finding: Finding) -> Row {
-  name = state.traffic.spikes.get(at - 1)?.name else "Nightly backup"
+fn row_for(judged: Judged, at: Int, open_at: Size) -> Row {
+  finding = judged.findings.each[at]
   Row {
     at,
-    name,
-    thrown_away: finding.thrown_away,
-    lift: finding.effect.lift,
+    name: if at == 0 { "Nightly backup" } else { judged.plan.traffic.spikes[at - 1].name },
+    thrown_away: finding.tallies[open_at].thrown_away,
+    lift: finding.effect.lifts[open_at],
     cost: finding.effect.cost,
   }
 }
 
-fn together(effect: Effect) -> Text {
-  if effect.lift == 0 { return "Daily traffic alone sets the billed reading." }
-  lift = "Together, the bursts lift the billed reading by {words.rate(effect.lift)}"
+fn together(effect: Effect, term: Term, open_at: Size) -> Text {
+  reading = if term.length == 1 {
+    "the billed reading"
+  } else {
+    "{words.month(term.month(open_at))}'s billed reading"
+  }
+
+  if effect.lifts.all(lift => lift == 0) {
+    return "Daily traffic alone sets {if term.length == 1 { reading } else { "every billed reading" }}."
+  }
+
+  lift = "Together, the bursts lift {reading} by {words.rate(effect.lifts[open_at])}"
   cost = effect.cost else return "{lift}."
-  "{lift} and the bill by {words.euros(cost)}."
+  "{lift} and the {if term.length == 1 { state.sum_noun } else { "term's total" }} by {words.euros(cost)}."
 }

@@ -38,7 +38,7 @@ pub view Spikes() {
             <small>{words.spike_start(state.month, spike)}</small>
             <small>"+{spike.rate.with_commas()} Mbps for {words.duration(spike.minutes)}"</small>
             if spike.overrun(state.term.months()) is some(minutes) {
-              <small class="uncounted warning">{words.overrun(minutes)}</small>
+              <small class="uncounted warning">{words.overrun(minutes, state.term)}</small>
             }
           </div>
           <IconButton

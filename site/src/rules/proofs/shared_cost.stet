@@ -2,13 +2,12 @@ part of shared_cost
 
 proof fn floor_holds(
   month: Removals,
-  offers: [Offer],
   burst: Size,
   fewer: [Bool],
   more: [Bool],
   shortest: Megabits,
 ) {
-  require removes_no_more(fewer, more) and would_cost(month, offers, burst, fewer)
+  require removes_no_more(fewer, more) and moves(month, burst, fewer)
 
   spec (fewer_too, more_too) = (fewer.with_item_at(burst, true), more.with_item_at(burst, true))
 
@@ -19,18 +18,17 @@ proof fn floor_holds(
   claim max(month.billed(more_too), shortest) <= month.billed(fewer_too)
 
   removing_more_bills_less(month, fewer_too, more_too)
-  one_of_its_rows_crosses(month, offers, burst, fewer)
+  one_of_its_rows_crosses(month, burst, fewer)
 }
 
 proof fn ceiling_holds(
   month: Removals,
-  offers: [Offer],
   burst: Size,
   fewer: [Bool],
   more: [Bool],
   tallest: Megabits,
 ) {
-  require removes_no_more(fewer, more) and would_cost(month, offers, burst, more)
+  require removes_no_more(fewer, more) and moves(month, burst, more)
   require every row in month.rows {
     if row.has(burst) { row.left(fewer) <= tallest }
   }
@@ -38,7 +36,7 @@ proof fn ceiling_holds(
   claim month.billed(more) <= min(month.billed(fewer), tallest)
 
   removing_more_bills_less(month, fewer, more)
-  one_of_its_rows_crosses(month, offers, burst, more)
+  one_of_its_rows_crosses(month, burst, more)
 }
 
 proof fn removing_more_bills_less(month: Removals, fewer: [Bool], more: [Bool]) {
@@ -49,8 +47,8 @@ proof fn removing_more_bills_less(month: Removals, fewer: [Bool], more: [Bool]) 
 
 // More than the discarded number of rows reach the higher reading, and no more than that number
 // pass the lower one without the burst. So one row is in the first group and not the second.
-proof fn one_of_its_rows_crosses(month: Removals, offers: [Offer], burst: Size, gone: [Bool]) {
-  require would_cost(month, offers, burst, gone)
+proof fn one_of_its_rows_crosses(month: Removals, burst: Size, gone: [Bool]) {
+  require moves(month, burst, gone)
 
   spec also_gone = gone.with_item_at(burst, true)
   spec (lower, higher) = (month.billed(also_gone), month.billed(gone))
@@ -58,8 +56,17 @@ proof fn one_of_its_rows_crosses(month: Removals, offers: [Offer], burst: Size, 
     row.has(burst) and row.left(also_gone) <= lower and higher <= row.left(gone)
   }
 
-  less_traffic_never_owes_more(offers, [higher], [lower])
   prove every row in month.rows { row.has(burst) or row.left(also_gone) == row.left(gone) }
   prove month.rows.count(row => row.left(also_gone) > lower) <= month.skipped
   counts_overlap(month.rows, row => row.left(gone) >= higher, row => row.left(also_gone) <= lower)
+}
+
+proof fn no_cost_is_missed(search: Search, full: Probe, empty: Probe, gone: [Bool]) {
+  require search.is_true(full) and search.is_true(empty)
+  require removes_no_more(full.gone, gone) and removes_no_more(gone, empty.gone)
+  claim if search.costs(gone) {
+    any at in 0..search.months.size {
+      could_cost_in(search.offers, full.reaches, empty.reaches, at)
+    }
+  }
 }

@@ -1,0 +1,20 @@
+// The bursts' verdicts. A long term takes a while to judge, so they follow the plan.
+import ./background { in_background }
+import ./rules/bursts { Findings, judge, months_to_judge }
+import ./rules/plan { Plan }
+import ./state
+
+pub data Judged { plan: Plan, findings: Findings }
+
+pub var latest: Judged? = none
+
+pub live is_out_of_date = @latest?.plan != state.plan
+
+task keep_judging {
+  run while @is_out_of_date
+  restart on state.plan
+
+  plan = copy state.plan
+  findings = await in_background(() => judge(months_to_judge(plan.traffic), plan.offers))
+  @latest = Judged { plan, findings }
+}
