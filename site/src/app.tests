@@ -61,7 +61,7 @@ fn largest() -> Plan {
 
   plan.traffic.spikes = List.filled(20, Spike {
     name: "W".repeat(120),
-    day: 1,
+    when: :monthly(1),
     start: 0,
     minutes: 44_640,
     rate: 400_000,

@@ -1,11 +1,11 @@
 import json
 import test_tabs { BrowserTab, css, open_blank_tab, wait }
-import time { YearMonth }
+import time { Date, YearMonth }
 import ./rules/backup { Backup, Schedule }
 import ./rules/daily { Daily }
 import ./rules/offer { Offer }
 import ./rules/plan { Plan }
-import ./rules/spike { Spike }
+import ./rules/spike { Spike, When }
 import ./rules/term { MonthCount, Term }
 import ./rules/traffic { Traffic }
 
@@ -33,7 +33,7 @@ pub fn april() -> Plan {
         schedule: Schedule { start: 1320, speed: 400 },
         top_speed: 400,
       },
-      spikes: [Spike { name: "Sale", day: 10, start: 1290, minutes: 60, rate: 600 }],
+      spikes: [Spike { name: "Sale", when: :monthly(10), start: 1290, minutes: 60, rate: 600 }],
     },
     offers: [
       Offer { supplier: "Small", commitment: 100, fee: 100.00, excess_price: 2.00 },
@@ -50,6 +50,8 @@ pub fn from_april(months: MonthCount) -> Plan {
   plan
 }
 
+pub fn once_on(date: Str) -> When { :once(Date.parse(date) else panic("that's a date")) }
+
 // April with no backup, and a spike of 400 Mbps for each length. They begin at midnight, spread
 // evenly over the first twenty days.
 pub fn with_spikes(lengths: [Int]) -> Plan {
@@ -58,7 +60,7 @@ pub fn with_spikes(lengths: [Int]) -> Plan {
   plan.traffic.spikes = List.filled_by(lengths.size, at => {
     Spike {
       name: "Spike",
-      day: 1 + 20 / lengths.size * at,
+      when: :monthly(1 + 20 / lengths.size * at),
       start: 0,
       minutes: lengths[at],
       rate: 400,

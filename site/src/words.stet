@@ -62,11 +62,29 @@ pub fn moment(within: YearMonth, reading: Int) -> Text {
   "{date(calendar.date_of(within, reading))}, {clock(reading * minutes_per_reading)}"
 }
 
-pub fn spike_start(within: YearMonth, spike: Spike) -> Text {
-  day = Date.of(within.year, within.month, spike.day)
-    else return "Day {spike.day}, which this month doesn't have"
+pub fn spike_start(term: Term, spike: Spike) -> Text {
+  match spike.when {
+    :once(day) => "Once, on {date(day)} {day.year}, {clock(spike.start)}"
+    :monthly(day) if term.length > 1 => "Monthly, on day {day}, {clock(spike.start)}"
+    :monthly(day) => {
+      only = Date.of(term.first.year, term.first.month, day)
+        else return "Day {day}, which this month doesn't have"
 
-  "{date(day)}, {clock(spike.start)}"
+      "{date(only)}, {clock(spike.start)}"
+    }
+  }
+}
+
+// What a spike's entry says of the months that it doesn't happen in, if it needs to.
+pub fn skipped(term: Term, spike: Spike) -> Text? {
+  months = spike.skipped(term.months())
+  if months.size == term.length { return "It doesn't begin in the term, so it isn't counted." }
+  :monthly(day) = spike.when else return none
+  match months {
+    [] => none
+    [only] => "Skips {month(only)}, which has no day {day}."
+    else => "Skips the {months.size} months that have no day {day}."
+  }
 }
 
 pub fn period(term: Term) -> Str {

@@ -38,7 +38,7 @@ test "with no offers, a burst is charged if it lifts the billed reading" {
 
 test "a spike that changes no bill, whichever others are removed, is free" {
   var plan = with_spikes([1200, 1200, 1200, 5])
-  plan.traffic.spikes[3].day = 20
+  plan.traffic.spikes[3].when = :monthly(20)
   expect verdicts(plan) == [:absent, :shared, :shared, :shared, :free]
 }
 
@@ -50,7 +50,7 @@ test "a short spike is shared if it would use up the last free reading" {
 
 test "a spike is shared even though another is charged for more than both" {
   // The backup adds €300 to the bill by itself. Without it, the spike would add €100.
-  spike = Spike { name: "Long", day: 1, start: 0, minutes: 10_000, rate: 50 }
+  spike = Spike { name: "Long", when: :monthly(1), start: 0, minutes: 10_000, rate: 50 }
   var plan = april()
   plan.traffic.spikes = [spike]
   expect verdicts(plan) == [:charged, :shared]
@@ -59,7 +59,9 @@ test "a spike is shared even though another is charged for more than both" {
 test "a spike that stays below the daily traffic's billed reading is free" {
   var plan = april()
   plan.traffic.daily.weekday_peak = 300
-  plan.traffic.spikes = [Spike { name: "Quiet", day: 1, start: 180, minutes: 5, rate: 50 }]
+  plan.traffic.spikes = [
+    Spike { name: "Quiet", when: :monthly(1), start: 180, minutes: 5, rate: 50 },
+  ]
   expect verdicts(plan) == [:charged, :free]
 }
 
@@ -77,7 +79,7 @@ test "twenty ordinary spikes are all settled within the search's limit" {
   var plan = example(april().traffic.term.first)
   plan.traffic.spikes = List.filled_by(20, at => Spike {
     name: "Spike",
-    day: 1 + at * 7 % 29,
+    when: :monthly(1 + at * 7 % 29),
     start: at * 317 % 1440,
     minutes: 10 + at * 53 % 300,
     rate: 300 + at * 131 % 700,

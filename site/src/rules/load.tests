@@ -6,7 +6,14 @@ test "each month is billed as sorting it alone would, on any schedule" {
   var plan = from_april(12)
   plan.traffic.daily.weekday_peak = 900
   plan.traffic.daily.variation = 20
-  plan.traffic.spikes.push(Spike { name: "Long", day: 31, start: 0, minutes: 4000, rate: 300 })
+  plan.traffic.spikes.push(Spike {
+    name: "Long",
+    when: :monthly(31),
+    start: 0,
+    minutes: 4000,
+    rate: 300,
+  })
+
   loads = loads_of(plan.traffic)
   plan.traffic.backup.schedule = schedule
   expect billed_on(loads, schedule) == billed_by_sorting(plan)

@@ -124,9 +124,27 @@ pub fn example(month: YearMonth) -> Plan {
         top_speed: 2000,
       },
       spikes: [
-        Spike { name: "Concert tickets", day: 8, start: 10 * 60, minutes: 90, rate: 1200 },
-        Spike { name: "DDoS attack", day: 17, start: 3 * 60 + 10, minutes: 40, rate: 1700 },
-        Spike { name: "Site migration", day: 23, start: 7 * 60, minutes: 240, rate: 400 },
+        Spike {
+          name: "Concert tickets",
+          when: :monthly(8),
+          start: 10 * 60,
+          minutes: 90,
+          rate: 1200,
+        },
+        Spike {
+          name: "DDoS attack",
+          when: :monthly(17),
+          start: 3 * 60 + 10,
+          minutes: 40,
+          rate: 1700,
+        },
+        Spike {
+          name: "Site migration",
+          when: :monthly(23),
+          start: 7 * 60,
+          minutes: 240,
+          rate: 400,
+        },
       ],
     },
     offers: [

@@ -1,25 +1,53 @@
 // A burst of traffic such as a customer's sale or a migration, and its runs in a term.
 import json { Json }
-import time { YearMonth }
+import time { Date, YearMonth }
 import ./calendar
 import ./run { Minutes, Run, Runs }
 import ./term { max_months, minutes_in }
 import ./units { Mbps, Megabits, MinuteOfDay, Name, minutes_per_day }
 
+pub type When = monthly(time.Day) | once(Date)
+pub When is Json
+
 // `rate` comes on top of all other traffic.
-pub data Spike is Json {
-  name: Name,
-  day: time.Day,
-  start: MinuteOfDay,
-  minutes: Minutes,
-  rate: Mbps,
+pub data Spike { name: Name, when: When, start: MinuteOfDay, minutes: Minutes, rate: Mbps }
+
+pub Spike is Json {
+  version = 2
+  fn upgrade(take old: SpikeV1) -> Spike {
+    Spike {
+      name: old.name,
+      when: :monthly(old.day),
+      start: old.start,
+      minutes: old.minutes,
+      rate: old.rate,
+    }
+  }
 }
+
+// Older saves and links hold this, which happens every month.
+data SpikeV1 { name: Name, day: time.Day, start: MinuteOfDay, minutes: Minutes, rate: Mbps }
+pub SpikeV1 is Json
 
 // The day on which a run begins in this month, if one does.
 pub fn Spike.day_in(self, month: YearMonth) -> time.Day? {
   claim if result is some(day) { day <= calendar.day_count(month) }
 
-  if @day <= calendar.day_count(month) { @day } else { none }
+  match @when {
+    :monthly(day) => if day <= calendar.day_count(month) { day } else { none }
+    :once(date) => if date.year == month.year and date.month == month.month {
+      date.day
+    } else {
+      none
+    }
+  }
+}
+
+// The months in which no run begins.
+pub fn Spike.skipped(self, months: [YearMonth]) -> List<YearMonth> {
+  claim result.size + @starts(months).size == months.size
+
+  months.filter(month => @day_in(month) is none)
 }
 
 // When each run begins. Here `months` are a term's, and minutes count from the start of the first.

@@ -14,8 +14,8 @@ fn april(spikes: List<Spike>) -> List<Reading> {
 
 test "traffic that overlaps is added" {
   readings = april([
-    Spike { name: "Sale", day: 2, start: 25, minutes: 10, rate: 400 },
-    Spike { name: "Attack", day: 2, start: 20, minutes: 10, rate: 800 },
+    Spike { name: "Sale", when: :monthly(2), start: 25, minutes: 10, rate: 400 },
+    Spike { name: "Attack", when: :monthly(2), start: 20, minutes: 10, rate: 800 },
   ])
   expect readings[291..296].map(it => it.height / 300) == [300, 1100, 1500, 500, 100]
 }
@@ -26,15 +26,26 @@ test "a month has as many whole backups as nights" {
 
 test "the part of a spike that's after the term's end is left out" {
   readings = april([
-    Spike { name: "Late", day: 30, start: 1430, minutes: 60, rate: 10 },
-    Spike { name: "Never", day: 31, start: 0, minutes: 60, rate: 10 },
+    Spike { name: "Late", when: :monthly(30), start: 1430, minutes: 60, rate: 10 },
+    Spike { name: "Never", when: :monthly(31), start: 0, minutes: 60, rate: 10 },
   ])
   expect readings.sum(it => it.spikes) == 10 * 60 * 10
 }
 
+fn begins_on(spike: Spike, date: time.Date) -> Bool {
+  spike.when == :monthly(date.day) or spike.when == :once(date)
+}
+
+// A drawn date is seldom in the term, so this moves it to within two months of the term's start.
+fn near(first: YearMonth, spike: Spike) -> Spike {
+  :once(date) = spike.when else return spike
+  Spike { ..spike, when: :once(first.first_day().plus_days(date.day_number() % 62) else date) }
+}
+
 // Follows each night's run, and each spike, a minute at a time. It starts early enough to include
 // the runs that are still going when the month begins.
-fn bursts_by_minute(backup: Backup, spikes: [Spike], days: Int) -> List<Int> {
+fn bursts_by_minute(backup: Backup, spikes: [Spike], month: YearMonth) -> List<Int> {
+  days = month.last_day().day
   var minutes = List.filled(days * 1440, 0)
   for night in -30..days {
     var minute = night * 1440 + backup.schedule.start, unsent = backup.gigabytes * 8000
@@ -46,7 +57,10 @@ fn bursts_by_minute(backup: Backup, spikes: [Spike], days: Int) -> List<Int> {
   }
 
   for spike in spikes {
-    start = (spike.day - 1) * 1440 + spike.start
+    date = month.first_day().through(month.last_day()).first_where(it => begins_on(spike, it))
+      else continue
+
+    start = (date.day - 1) * 1440 + spike.start
     for minute in start..min(start + spike.minutes, minutes.size) {
       minutes[minute] += spike.rate * 60
     }
@@ -66,8 +80,9 @@ test "a month matches one that's followed minute by minute" (
   backup = Backup { gigabytes: size, schedule, top_speed: 1 }
   daily = Daily { quiet: 7, weekday_peak: 7, weekend_peak: 7, busiest_at: 0, variation: 0 }
   term = Term { first: month, length: 1 }
-  readings = Traffic { term, daily, backup, spikes: [first, second] }.in_month(0).readings()
-  minutes = bursts_by_minute(backup, [first, second], month.last_day().day)
+  spikes: List<Spike> = [near(month, first), second]
+  readings = Traffic { term, daily, backup, spikes }.in_month(0).readings()
+  minutes = bursts_by_minute(backup, spikes, month)
   expected = List.filled_by(minutes.size / 5, at => 2100 + minutes[at * 5..at * 5 + 5].sum())
   expect readings.map(it => it.height) == expected
 }
@@ -78,7 +93,7 @@ fn runs_by_minute(spike: Spike, term: Term) -> List<Int> {
   days = term.first.first_day().through(term.month(term.length - 1).last_day())
   var going = List.filled((days.size + 32) * 1440, 0)
   for elapsed, date in days {
-    if date.day != spike.day { continue }
+    if not begins_on(spike, date) { continue }
     for minute in 0..spike.minutes { going[elapsed * 1440 + spike.start + minute] += 1 }
   }
 
@@ -94,8 +109,12 @@ test "every minute of a run is in one month's readings, or in the overrun" (
   is_long: Bool,
 ) {
   set_time_limit(120s)
-  spike = if is_long { Spike { ..drawn, minutes: 44_641 - drawn.minutes } } else { drawn }
   term = Term { first: YearMonth { year: 2027 + start / 12 % 2, month: start % 12 + 1 }, length }
+  spike = near(term.first, Spike {
+    ..drawn,
+    minutes: if is_long { 44_641 - drawn.minutes } else { drawn.minutes },
+  })
+
   daily = Daily { quiet: 0, weekday_peak: 0, weekend_peak: 0, busiest_at: 0, variation: 0 }
   backup = Backup { gigabytes: 0, schedule: Schedule { start: 0, speed: 1 }, top_speed: 1 }
   months = Traffic { term, daily, backup, spikes: [spike] }.months()
@@ -107,10 +126,10 @@ test "every minute of a run is in one month's readings, or in the overrun" (
 
 test "a run passes right through February, and the next can begin before one has ended" {
   months = Term { first: YearMonth { year: 2027, month: 1 }, length: 3 }.months()
-  late = Spike { name: "Late", day: 31, start: 23 * 60, minutes: 44_640, rate: 600 }
+  late = Spike { name: "Late", when: :monthly(31), start: 23 * 60, minutes: 44_640, rate: 600 }
   expect [0, 1, 2].map(at => late.runs_during(months, at).map(it => it.start))
     == [[44_580], [-60], [-60 - 28 * 1440, 44_580]]
   expect [1, 2, 3].map(count => late.overrun(months[..count])) == [743 * 60, 71 * 60, 743 * 60]
-  expect Spike { ..late, day: 1 }.runs_during(months, 2).map(it => it.start)
+  expect Spike { ..late, when: :monthly(1) }.runs_during(months, 2).map(it => it.start)
     == [1380 - 28 * 1440, 1380]
 }

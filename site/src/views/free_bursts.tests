@@ -133,7 +133,7 @@ test "every minute of a spike is in the month's readings, or the owner is told t
   for at in 0..20 {
     plan.traffic.spikes.push(Spike {
       name: "Spike {at}",
-      day: 31 - rng.below(6),
+      when: :monthly(31 - rng.below(6)),
       start: rng.below(1440),
       minutes: 1 + rng.below([60, 1440, 4320, 44_640][at % 4]),
       rate: 1 + rng.below(900),
@@ -188,7 +188,9 @@ test "a monthly spike of 31 days fills the months after its first" {
   var plan = from_april(3)
   plan.traffic.term.first.month = 1
   plan.traffic.backup.gigabytes = 0
-  plan.traffic.spikes = [Spike { name: "Sale", day: 31, start: 1380, minutes: 44_640, rate: 600 }]
+  plan.traffic.spikes = [
+    Spike { name: "Sale", when: :monthly(31), start: 1380, minutes: 44_640, rate: 600 },
+  ]
   tab = open_plan(plan)
   expect tab.texts(css(".advice h2, .total")) == ["Commit to 1,000 Mbps with Large", "€1,350.00"]
   expect in_bursts(tab, ".badge") == ["No traffic", "Adds €1,050.00"]

@@ -1,6 +1,5 @@
 .heading, li { display: flex; align-items: center; justify-content: space-between; gap: 0.5rem }
 .heading { margin-block: -0.35rem }
-.whole-row { grid-column: 1 / -1 }
 
 ul { margin: 0.5rem 0 0; padding: 0; outline: none }
 li { margin: 0; padding-block: 0.4rem; border-top: 1px solid var(--border) }

@@ -1,10 +1,10 @@
 // The list of occasional spikes, and the dialog that edits one.
 import icons
-import time { TimeOfDay }
+import time { Date, TimeOfDay }
 import ../rules/calendar
 import ../rules/plan { max_spikes }
 import ../rules/run { Minutes }
-import ../rules/spike { Spike }
+import ../rules/spike { Spike, When }
 import ../rules/units { Mbps, Name }
 import ../state
 import ../words
@@ -35,8 +35,11 @@ pub view Spikes() {
         <li>
           <div>
             <strong>{spike.name}</strong>
-            <small>{words.spike_start(state.month, spike)}</small>
+            <small>{words.spike_start(state.term, spike)}</small>
             <small>"+{spike.rate.with_commas()} Mbps for {words.duration(spike.minutes)}"</small>
+            if words.skipped(state.term, spike) is some(notice) {
+              <small class="skipped warning">{notice}</small>
+            }
             if spike.overrun(state.term.months()) is some(minutes) {
               <small class="uncounted warning">{words.overrun(minutes, state.term)}</small>
             }
@@ -55,14 +58,38 @@ pub view Spikes() {
   </section>
 }
 
+type Repeat = monthly | once
+
 view SpikeEditor(original: Spike?, on.close) {
   var is_full = false
+  var repeat: Repeat = if original?.when is some(:once(_)) { :once } else { :monthly }
+
+  // The fields start from the spike's own day or date, which is kept if the other kind is chosen.
+  live first_day: time.Day = match original?.when {
+    some(:monthly(day)) => day
+    some(:once(date)) => date.day
+    none => 15
+  }
+
+  live first_date = if original?.when is some(:once(date)) {
+    date
+  } else {
+    state.month.first_day().with_day(min(@first_day, calendar.day_count(state.month)))
+  }
 
   // A spike from a longer month keeps its day among the choices.
-  live last_day = max(calendar.day_count(state.month), original?.day else 1)
+  live last_day =
+    max(state.term.months().map(it => calendar.day_count(it)).max() else 28, @first_day)
 
-  fn save(name: Name, day: time.Day, start: TimeOfDay, rate: Mbps, minutes: Minutes) {
-    spike = Spike { name, day, start: minute_of(start), minutes, rate }
+  // Just one of `day` and `date` has a field.
+  fn save(name: Name, day: time.Day?, date: Date?, start: TimeOfDay, rate: Mbps, minutes: Minutes) {
+    when: When = if date is some(chosen) {
+      :once(chosen)
+    } else {
+      :monthly(day else panic("there's a day"))
+    }
+
+    spike = Spike { name, when, start: minute_of(start), minutes, rate }
     if state.put_spike(original, spike) { on.close() } else { @is_full = true }
   }
 
@@ -81,16 +108,29 @@ view SpikeEditor(original: Spike?, on.close) {
     on.remove={remove()}
     on.close={on.close()}
   >
-    <div class="whole-row">
+    <div>
       <label>"Name" <input required name="name" value={original?.name}/></label>
     </div>
     <div>
       <label>
-        "Day of the month"
-        <select name="day" value={original?.day else 15}>
-          for number in 1..=@last_day { <option value="{number}">"{number}"</option> }
+        "Happens"
+        <select value={edit @repeat}>
+          <option value="monthly">"Monthly"</option>
+          <option value="once">"Once"</option>
         </select>
       </label>
+    </div>
+    <div>
+      if @repeat is :once {
+        <label>"Date" <input type="date" required name="date" value={@first_date}/></label>
+      } else {
+        <label>
+          "Day of the month"
+          <select name="day" value={@first_day}>
+            for number in 1..=@last_day { <option value="{number}">"{number}"</option> }
+          </select>
+        </label>
+      }
     </div>
     <div>
       <label>
