@@ -4,6 +4,7 @@ import time
 import extra/undo { History }
 import ./rules/backup { Backup, Schedule }
 import ./rules/daily { Daily }
+import ./rules/growth { Growth }
 import ./rules/load { billed_on, loads_of }
 import ./rules/offer { Offer, cheapest }
 import ./rules/plan { Plan, example }
@@ -30,6 +31,8 @@ pub live plan = @store.value
 pub live traffic = @plan.traffic
 pub live offers = @plan.offers
 pub live term = @traffic.term
+pub live largest_backup = @traffic.largest_backup()
+pub live does_backup_vary = @traffic.backup_in(@term.length - 1) != @traffic.backup
 pub live loads = loads_of(@traffic)
 pub live billed_by_month = billed_on(@loads, @traffic.backup.schedule)
 pub live chosen_at = cheapest(@offers, @billed_by_month)
@@ -81,6 +84,10 @@ pub fn change_daily(make_change: pure fn(edit Daily)) {
 pub fn change_backup(make_change: pure fn(edit Backup)) {
   change(it => make_change(edit it.traffic.backup))
 }
+
+pub fn set_daily_growth(growth: Growth) { change(it => it.traffic.daily_growth = growth) }
+
+pub fn set_backup_growth(growth: Growth) { change(it => it.traffic.backup_growth = growth) }
 
 pub fn reschedule(schedule: Schedule) { change(it => it.reschedule(schedule)) }
 

@@ -33,7 +33,7 @@ live priced = @rows.map(row => row.map(it => it.priced(state.offers)))
 
 // A row for each speed that's worth trying. It's out of date while `is_surveying` is true, but a
 // row that can no longer be run goes at once.
-pub live survey = @priced.filter(row => state.traffic.backup.can_run_at(row[0].schedule.speed))
+pub live survey = @priced.filter(row => state.largest_backup.can_run_at(row[0].schedule.speed))
 
 pub live suggestion = if @is_surveying {
   none
@@ -44,7 +44,7 @@ pub live suggestion = if @is_surveying {
 // What the squares and the suggestion are compared with.
 pub live amount_now = amount_owed(state.offers, state.billed_by_month)
 
-pub live can_finish = not speeds_to_try(state.traffic.backup).is_empty()
+pub live can_finish = not speeds_to_try(state.largest_backup).is_empty()
 
 task keep_survey {
   run while @is_surveying

@@ -1,6 +1,6 @@
-import test_tabs { css }
+import test_tabs { css, wait }
 import time { YearMonth }
-import ./helpers { april, enter, from_april, open_plan, saved_plan, totals }
+import ./helpers { april, enter, from_april, in_bursts, open_plan, saved_plan, totals }
 
 with test_tabs
 
@@ -53,4 +53,54 @@ test "a term can't be made to pass the calendar's end" {
   enter(tab, "Term", "3")
   expect tab.has_text(css(".toast"), "Term: It has to end by December 9999.")
   expect saved_plan(tab) == plan and tab.value("Term") == "2"
+}
+
+test "a growing year picks an offer that isn't the first month's, and a trial is for the year" {
+  tab = open_plan(from_april(12))
+  enter(tab, "Traffic growth", "10")
+  expect totals(tab) == ["€5,400.00", "€5,737.00", "€12,674.00"]
+  expect tab.texts(css("#offers td:nth-child(5)")) == ["€450.00", "€400.00", "€900.00"]
+  expect tab.texts(css(".advice h2")) == ["Commit to 1,000 Mbps with Large"]
+  expect in_bursts(tab, ".badge")[0] == "Adds €3,000.00"
+
+  tab.type("Trial speed", "200")
+  expect tab.texts(css(".outcome:last-child dd"))[2..]
+    == ["300 Mbps", "300 Mbps, Medium", "€3,337.00"]
+  tab.click("Adopt this schedule")
+  expect tab.texts(css(".advice h2, .total")) == ["Commit to 300 Mbps with Medium", "€3,337.00"]
+  for _ in 0..2 { tab.click("Undo") }
+  expect saved_plan(tab) == from_april(12)
+}
+
+test "the advice on a growing backup goes by its largest size, whichever month is open" {
+  tab = open_plan(from_april(4))
+  enter(tab, "Size", "180")
+  enter(tab, "Backup growth", "10")
+  expect tab.texts(css(".advice h2, .total")) == ["Commit to 300 Mbps with Medium", "€1,013.33"]
+  expect in_bursts(tab, "td")[2..4] == ["No higher", "Adds €613.33"]
+  expect tab.is_visible("At its largest, 240 GB, it takes 1 h 20 min, and ends at 23:20.")
+  for (month, size, billed) in [
+    ("July", 240, "500"), ("June", 218, "313.33"), ("May", 198, "100"), ("April", 180, "100"),
+  ] {
+    tab.type("Open month", "{month} 2027")
+    expect tab.texts(css(".outcome:first-child dd"))[1..3] == ["{size} GB a night", "{billed} Mbps"]
+    expect tab.texts(css(".figure"))[0] == "{billed} Mbps"
+  }
+
+  enter(tab, "Fastest possible", "22")
+  wait(1s)
+  expect tab.texts(css(".saving p"))
+    == ["The backup can't finish within a day at 22 Mbps. Finishing within a day needs 23 Mbps."]
+  expect tab.count(css(".square")) == 0
+  enter(tab, "Fastest possible", "23")
+  wait(1s)
+  expect tab.texts(css(".saving p"))
+    == ["Run the backup at 23 Mbps from 22:00, and the cheapest total falls by €429.33."]
+  expect tab.texts(css(".speed strong")) == ["23 h 12 min"]
+
+  enter(tab, "Speed", "22")
+  expect tab.texts(css("aside .warning, #trial .alert")) == [
+    "At its largest, 240 GB, it takes 24 h 15 min, so each run overlaps the next, and they add up.",
+    "The trial takes more than a day when the backup is 240 GB, so each run overlaps the next, and they add up.",
+  ]
 }

@@ -5,7 +5,9 @@ import ./units {
   readings_per_day, seconds_per_reading,
 }
 
-pub type Gigabytes = Int where 0 <= it <= 100_000, "Enter a whole number from 0 to 100,000."
+pub const max_gigabytes = 100_000
+
+pub type Gigabytes = Int where 0 <= it <= max_gigabytes, "Enter a whole number from 0 to 100,000."
 pub type Speed = Int where 1 <= it <= 400_000, "Enter a whole number from 1 to 400,000."
 
 // A schedule has no size and no duration, so changing one can't change how much is sent.

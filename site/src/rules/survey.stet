@@ -34,7 +34,7 @@ pub data Candidate { schedule: Schedule, billed: List<Megabits> }
 
 // A row for each speed. This bills up to 336 terms, so the page leaves it to a worker.
 pub fn survey_of(traffic: Traffic) -> List<List<Candidate>> {
-  spec speeds = speeds_to_try(traffic.backup)
+  spec speeds = speeds_to_try(traffic.largest_backup())
   claim result.size == speeds.size
   claim every at, row in result {
     row.size == 24 and every hour, square in row {
@@ -44,7 +44,7 @@ pub fn survey_of(traffic: Traffic) -> List<List<Candidate>> {
   }
 
   loads = loads_of(traffic)
-  speeds_to_try(traffic.backup).map(speed => at_each_hour(loads, speed))
+  speeds_to_try(traffic.largest_backup()).map(speed => at_each_hour(loads, speed))
 }
 
 // The backup at one speed, started on each hour from noon.

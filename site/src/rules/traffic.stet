@@ -1,13 +1,23 @@
 // The traffic that the owner describes, and what it comes to in each month of the term.
 import json { Json }
 import time { YearMonth }
-import ./backup { Backup, Schedule }
+import ./backup { Backup, Schedule, max_gigabytes }
 import ./daily { Daily }
+import ./growth { Growth, compounded, grown }
 import ./month { MonthTraffic, Reading }
 import ./spike { Spike }
 import ./term { Term, minutes_in }
+import ./units { max_mbps }
 
-pub data Traffic { term: Term, daily: Daily, backup: Backup, spikes: List<Spike> }
+// `daily` and `backup` are the first month's.
+pub data Traffic {
+  term: Term,
+  daily: Daily,
+  daily_growth: Growth = 0.0,
+  backup: Backup,
+  backup_growth: Growth = 0.0,
+  spikes: List<Spike>,
+}
 
 // The new version stops a tab of an older release from billing a term as if it were one month.
 pub Traffic is Json {
@@ -32,17 +42,53 @@ pub spec fn Traffic.on_schedule(self, schedule: Schedule) -> Traffic {
 }
 
 // `at` is the month's place in the term, from 0.
+pub fn Traffic.daily_in(self, at: Size) -> Daily {
+  claim result.quiet == min(compounded(@daily.quiet, @daily_growth, at), 400_000)
+  claim result.weekday_peak == min(compounded(@daily.weekday_peak, @daily_growth, at), 400_000)
+  claim result.weekend_peak == min(compounded(@daily.weekend_peak, @daily_growth, at), 400_000)
+  claim result.busiest_at == @daily.busiest_at and result.variation == @daily.variation
+
+  Daily {
+    ..@daily,
+    quiet: grown(@daily.quiet, @daily_growth, at, max_mbps),
+    weekday_peak: grown(@daily.weekday_peak, @daily_growth, at, max_mbps),
+    weekend_peak: grown(@daily.weekend_peak, @daily_growth, at, max_mbps),
+  }
+}
+
+pub fn Traffic.backup_in(self, at: Size) -> Backup {
+  claim result.gigabytes == min(compounded(@backup.gigabytes, @backup_growth, at), 100_000)
+  claim result.schedule == @backup.schedule and result.top_speed == @backup.top_speed
+
+  Backup { ..@backup, gigabytes: grown(@backup.gigabytes, @backup_growth, at, max_gigabytes) }
+}
+
+// One schedule serves the whole term, so it has to suit this one.
+pub fn Traffic.largest_backup(self) -> Backup {
+  claim any at in 0..@term.length { result == @backup_in(at) }
+  claim every at in 0..@term.length { @backup_in(at).gigabytes <= result.gigabytes }
+
+  var largest = @backup_in(0)
+  for at in 1..@term.length {
+    backup = @backup_in(at)
+    if backup.gigabytes > largest.gigabytes { largest = backup }
+  }
+
+  largest
+}
+
 pub fn Traffic.in_month(self, at: Size) -> MonthTraffic {
   require at < @term.length
   claim @term.first.months_until(result.month) == at
+  claim result.daily == @daily_in(at) and result.backup == @backup_in(at)
   claim result.spikes.size == @spikes.size
   claim every i, spike in @spikes { result.spikes[i] == spike.runs_during(@term.months(), at) }
 
   months = @term.months()
   MonthTraffic {
     month: months[at],
-    daily: @daily,
-    backup: @backup,
+    daily: @daily_in(at),
+    backup: @backup_in(at),
     spikes: @spikes.map(spike => spike.runs_during(months, at)),
   }
 }

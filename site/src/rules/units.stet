@@ -9,8 +9,10 @@ pub const readings_per_day = 288
 // A gigabyte is a thousand million bytes, as it is on a supplier's invoice.
 pub const megabits_per_gigabyte = 8000
 
+pub const max_mbps = 400_000
+
 pub type Megabits = Int
-pub type Mbps = Int where 0 <= it <= 400_000, "Enter a whole number from 0 to 400,000."
+pub type Mbps = Int where 0 <= it <= max_mbps, "Enter a whole number from 0 to 400,000."
 pub type MinuteOfDay = Int where 0 <= it < minutes_per_day
 pub type Name = Text where not it.is_blank() and it.size <= 120, "Enter a short name."
 

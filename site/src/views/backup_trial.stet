@@ -31,7 +31,7 @@ pub view BackupTrial() {
           <Outcome title="Trial" backup={trial.backup} billed={trial.billed_by_month}/>
         </div>
       </div>
-      <Warnings backup={trial.backup}/>
+      <Warnings backup={state.largest_backup.rescheduled(trial.schedule)}/>
       <Decision/>
       <ScheduleMap/>
     }
@@ -109,7 +109,9 @@ view Warnings(backup: Backup) {
     }
     if backup.takes_over_a_day() {
       <p class="alert warning">
-        "The trial takes more than a day, so each run overlaps the next, and they add up."
+        "The trial takes more than a day"
+        if state.does_backup_vary { " when the backup is {backup.gigabytes.with_commas()} GB" }
+        ", so each run overlaps the next, and they add up."
       </p>
     }
   </div>

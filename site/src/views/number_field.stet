@@ -1,4 +1,4 @@
-// A field for a whole number that isn't part of a form. Stet's own notice for such a field only
+// A field for a number that isn't part of a form. Stet's own notice for such a field only
 // says that a number isn't valid, so this reads the text itself, and passes on the sentence in the
 // type.
 import fields
@@ -8,12 +8,15 @@ import ./controls { Field, ask_before_leaving }
 data Entry<T> { number: T }
 Entry<T: fields.Fields> is fields.Fields
 
-// What's refused gives way to `number` again.
+// What's refused gives way to `number` again. `misread` is said of text that isn't such a number.
+// A phone's number pads have no minus sign, so a signed number gets the whole keyboard.
 pub view NumberField<T: Shown + Copy + Owned + fields.Fields>(
   label: Str,
   unit: Str,
   number: T,
   on.change: T,
+  misread: Str = "Enter a whole number.",
+  is_signed: Bool = false,
 ) {
   var has_typing = false
 
@@ -28,11 +31,7 @@ pub view NumberField<T: Shown + Copy + Owned + fields.Fields>(
     if fields.read<Entry<T>>(texts) is some(entry) { return on.change(entry.number) }
 
     problem = fields.inspect<Entry<T>>(texts).filter_map(field => field.problem).first()
-    reason = if problem is some(:breaks(rule)) {
-      "{rule.describe()}"
-    } else {
-      "Enter a whole number."
-    }
+    reason = if problem is some(:breaks(rule)) { "{rule.describe()}" } else { Text(misread) }
 
     toasts.show("{label}: {reason}", kind: :error, duration: 10s)
   }
@@ -44,7 +43,11 @@ pub view NumberField<T: Shown + Copy + Owned + fields.Fields>(
     on.change={@has_typing = false}
     on.focusout={@has_typing = false}
   >
-    <input inputmode="numeric" value="{number}" on.change={take_entry(value)}/>
+    <input
+      inputmode={if is_signed { "text" } else { "numeric" }}
+      value="{number}"
+      on.change={take_entry(value)}
+    />
   </Field>
 }
 

@@ -22,7 +22,12 @@ pub view ScheduleMap() {
         }
       </h3>
       if trial.can_finish {
-        <p>"Green is less than now, and red is more. Pick a square to try it."</p>
+        <p>
+          "Green is less than now, and red is more. Pick a square to try it."
+          if state.does_backup_vary {
+            " The lengths are for the largest backup, of {state.largest_backup.gigabytes.with_commas()} GB."
+          }
+        </p>
       }
     </hgroup>
     <Suggestion/>
@@ -30,7 +35,7 @@ pub view ScheduleMap() {
   if trial.can_finish {
     <Squares/>
   } else {
-    <p class="note warning unfinished">{words.cannot_finish(state.traffic.backup)}</p>
+    <p class="note warning unfinished">{words.cannot_finish(state.largest_backup)}</p>
   }
 }
 
@@ -69,7 +74,7 @@ view Suggestion() {
 }
 
 view RowLabel(first: Priced) {
-  minutes = state.traffic.backup.rescheduled(first.schedule).minutes()
+  minutes = state.largest_backup.rescheduled(first.schedule).minutes()
 
   <span class="speed">
     <strong>{words.duration(minutes)}</strong>

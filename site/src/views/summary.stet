@@ -36,7 +36,7 @@ pub view Summary() {
     } else {
       <div class="saving">
         <Icon name={icons.triangle_alert}/>
-        <p>{words.cannot_finish(state.traffic.backup)}</p>
+        <p>{words.cannot_finish(state.largest_backup)}</p>
       </div>
     }
   </section>

@@ -1,8 +1,10 @@
 // The few numbers that describe the owner's term, daily traffic and backup. Each is taken when its
 // field is left, or at Enter, so the page never bills a number that's half typed.
 import widgets/toasts
-import ../rules/backup { Schedule }
+import ../rules/backup { Schedule, max_gigabytes }
+import ../rules/growth { Growth, first_held }
 import ../rules/term { MonthCount }
+import ../rules/units { max_mbps }
 import ../state { change_backup, change_daily }
 import ../words
 import ./controls { TimeField }
@@ -30,6 +32,7 @@ pub view TermForm() {
 
 pub view DailyForm() {
   live daily = state.traffic.daily
+  live growth = state.traffic.daily_growth
 
   <section class="panel">
     <h2 class="keyed daily">"Daily traffic"</h2>
@@ -63,7 +66,33 @@ pub view DailyForm() {
         number={@daily.variation}
         on.change={change_daily(it => it.variation = value)}
       />
+      <GrowthField
+        label="Traffic growth"
+        growth={@growth}
+        on.change={state.set_daily_growth(value)}
+      />
     </div>
+    <Held
+      what="The weekday peak"
+      typed={@daily.weekday_peak}
+      growth={@growth}
+      limit={max_mbps}
+      unit="Mbps"
+    />
+    <Held
+      what="The weekend peak"
+      typed={@daily.weekend_peak}
+      growth={@growth}
+      limit={max_mbps}
+      unit="Mbps"
+    />
+    <Held
+      what="The quietest rate"
+      typed={@daily.quiet}
+      growth={@growth}
+      limit={max_mbps}
+      unit="Mbps"
+    />
     if @daily.quiet > min(@daily.weekday_peak, @daily.weekend_peak) {
       <p class="note warning">"A peak is below the quietest rate, so it's drawn as a dip."</p>
     }
@@ -72,6 +101,13 @@ pub view DailyForm() {
 
 pub view BackupForm() {
   live backup = state.traffic.backup
+  live growth = state.traffic.backup_growth
+  live largest = state.largest_backup
+  live takes = if state.does_backup_vary {
+    "At its largest, {@largest.gigabytes.with_commas()} GB, it takes {words.duration(@largest.minutes())}"
+  } else {
+    "It takes {words.duration(@largest.minutes())}"
+  }
 
   <section class="panel">
     <h2 class="keyed backup">"Nightly backup"</h2>
@@ -99,22 +135,54 @@ pub view BackupForm() {
         number={@backup.top_speed}
         on.change={change_backup(it => it.top_speed = value)}
       />
+      <GrowthField
+        label="Backup growth"
+        growth={@growth}
+        on.change={state.set_backup_growth(value)}
+      />
     </div>
-    if @backup.is_too_fast() {
+    <Held
+      what="The size"
+      typed={@backup.gigabytes}
+      growth={@growth}
+      limit={max_gigabytes}
+      unit="GB"
+    />
+    if @largest.is_too_fast() {
       <p class="note warning">
         "This speed is faster than the {@backup.top_speed.with_commas()} Mbps that's possible. It's billed as typed."
       </p>
     }
     if @backup.gigabytes == 0 {
       <p class="note">"There's no backup."</p>
-    } else if @backup.takes_over_a_day() {
-      <p class="note warning">
-        "It takes {words.duration(@backup.minutes())}, so each run overlaps the next, and they add up."
-      </p>
+    } else if @largest.takes_over_a_day() {
+      <p class="note warning">"{@takes}, so each run overlaps the next, and they add up."</p>
     } else {
       <p class="note">
-        "It takes {words.duration(@backup.minutes())}, and ends at {words.clock(@backup.schedule.start + @backup.minutes())}."
+        "{@takes}, and ends at {words.clock(@backup.schedule.start + @largest.minutes())}."
       </p>
     }
   </section>
+}
+
+view GrowthField(label: Str, growth: Growth, on.change: Growth) {
+  <NumberField
+    label={label}
+    unit="% a month"
+    number={growth}
+    misread="Enter a percentage from -20 to 20, with at most one decimal."
+    is_signed={true}
+    on.change={on.change(value)}
+  />
+}
+
+// Says when a number that grows stops at its limit.
+view Held(what: Str, typed: Size, growth: Growth, limit: Size, unit: Str) {
+  live held_at = first_held(typed, growth, state.term.length, limit)
+
+  if @held_at is some(at) {
+    <p class="note warning">
+      "{what} would pass the limit of {limit.with_commas()} {unit} in {words.month(state.term.month(at))}, so it stays there."
+    </p>
+  }
 }

@@ -1,5 +1,5 @@
 import test_tabs { BrowserTab, css }
-import ../helpers { april, enter, open_plan, press_keys, saved_plan }
+import ../helpers { april, enter, from_april, open_plan, press_keys, saved_plan }
 
 with test_tabs
 
@@ -97,7 +97,7 @@ test "no field is saved while it's being typed in, and each entry is one step to
   set_time_limit(120s)
   ends_with_enter = each(true, false)
   tab = open_plan(april())
-  labels = limits.map(it => it.0) + ["Busiest at", "Starts at"]
+  labels = limits.map(it => it.0) + ["Traffic growth", "Backup growth", "Busiest at", "Starts at"]
   expect labels.size == tab.count(css("aside input"))
   for label in labels {
     press_keys(tab, label, if label.ends_with(" at") { "0 4 4 5" } else { "ctrl+a 1 5" })
@@ -137,4 +137,34 @@ test "a backup can have both warnings, and has neither once its size is 0" {
   ]
   enter(tab, "Size", "0")
   expect tab.count(css(".warning")) == 0
+}
+
+test "growth is refused outside its limits or with a second decimal, and is taken at them" {
+  label = each("Traffic growth", "Backup growth")
+  tab = open_plan(april())
+  for typed in ["20.1", "-20.1", "0.55"] { enter(tab, label, typed) }
+  told = "{label}: Enter a percentage from -20 to 20, with at most one decimal."
+  expect toasts(tab) == [told, told, told] and saved_plan(tab) == april()
+
+  for (typed, shown) in [("20", "20.0"), ("-20", "-20.0"), ("0.5", "0.5")] {
+    enter(tab, label, typed)
+    tab.reload()
+    expect tab.value(label) == shown
+  }
+}
+
+test "a number that would grow past its limit says when it stops" {
+  tab = open_plan(from_april(4))
+  enter(tab, "Weekend peak", "300000")
+  enter(tab, "Traffic growth", "20")
+  enter(tab, "Size", "100000")
+  enter(tab, "Fastest possible", "10000")
+  enter(tab, "Speed", "10000")
+  told = "The weekend peak would pass the limit of 400,000 Mbps in June 2027, so it stays there."
+  expect tab.texts(css("aside .warning")) == [told]
+  enter(tab, "Backup growth", "0.1")
+  expect tab.texts(css("aside .warning"))
+    == [told, "The size would pass the limit of 100,000 GB in May 2027, so it stays there."]
+  enter(tab, "Term", "1")
+  expect tab.count(css("aside .warning")) == 0
 }
