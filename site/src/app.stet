@@ -10,6 +10,7 @@ import ./views/month_charts { MonthCharts }
 import ./views/offers { Offers }
 import ./views/spikes { Spikes }
 import ./views/summary { Summary }
+import ./views/term_months { TermMonths }
 import ./views/top_bar { TopBar }
 import ./views/traffic_form { BackupForm, DailyForm, TermForm }
 
@@ -37,6 +38,7 @@ view Page() {
           </p>
         }
         <Summary/>
+        <TermMonths/>
         <MonthCharts/>
       </div>
       <aside aria-label="Your traffic">

@@ -7,7 +7,7 @@ with test_tabs
 
 test "the month is drawn hour by hour, with the sale on top of the tenth backup" {
   tab = open_plan(april())
-  expect tab.texts(css(".up span"))[..4] == ["0", "500", "1,000", "1,500"]
+  expect tab.texts(css(".plot:has(#time-order) .up span")) == ["0", "500", "1,000", "1,500"]
   expect top_of(tab, "#time-order .daily") == "M0 1000H0V933H720V1000"
   expect top_of(tab, "#time-order .backup").starts_with("M0 1000H0V933H22V667H24V933H46V667")
   expect top_of(tab, "#time-order .spikes").contains("H216V933H237V533H238V267H239V667H240V933")

@@ -1,6 +1,6 @@
 .plot {
   display: grid;
-  grid-template: 11.5rem 1.4rem / 3.1rem minmax(0, 1fr);
+  grid-template: var(--plot-height, 11.5rem) 1.4rem / 3.1rem minmax(0, 1fr);
   margin: 1rem 0.4rem 0 0;
   color: var(--muted-foreground);
   font-size: 0.75rem;
