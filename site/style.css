@@ -12,7 +12,7 @@
   --daily: light-dark(#5f97bd, #4b85ad);
   --backup: light-dark(#f0a62b, #e0a03a);
   --spikes: light-dark(#d6336c, #f0608f);
-  --above: light-dark(#c2512b, #f08a5d);
+  --above: light-dark(#b0431f, #f08a5d);
   --commitment: light-dark(#0b7a5c, #4fd6a8);
   --thrown-away: light-dark(#bfead566, #2a6b5055);
 }

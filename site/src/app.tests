@@ -11,6 +11,8 @@ with test_tabs
 test "the first visit shows an example with a bill" {
   tab = open_tab("/")
   expect tab.texts(css(".advice h2")) == ["Commit to 1,250 Mbps with Liffey Transit"]
+  expect ["Term", "Traffic growth"].map(it => tab.value(it)) == ["12", "4.0"]
+  expect tab.texts(css("#spikes small")).count(it => it.starts_with("Once")) == 3
 }
 
 test "the summary has the cheapest offer and the figures behind it" {

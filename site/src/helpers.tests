@@ -136,3 +136,54 @@ pub fn press_keys(tab: BrowserTab, label: Str, keys: Str) {
   tab.focus(label)
   for key in keys.split(' ') { tab.press(key) }
 }
+
+// An April that varies, whose backup is just long enough to be billed.
+pub fn busy_april() -> Plan {
+  Plan {
+    traffic: Traffic {
+      term: april().traffic.term,
+      daily: Daily {
+        quiet: 140,
+        weekday_peak: 620,
+        weekend_peak: 430,
+        busiest_at: 15 * 60,
+        variation: 8,
+      },
+      backup: Backup {
+        gigabytes: 720,
+        schedule: Schedule { start: 21 * 60, speed: 800 },
+        top_speed: 2000,
+      },
+      spikes: [
+        Spike {
+          name: "Concert tickets",
+          when: :monthly(8),
+          start: 10 * 60,
+          minutes: 90,
+          rate: 1200,
+        },
+        Spike {
+          name: "DDoS attack",
+          when: :monthly(17),
+          start: 3 * 60 + 10,
+          minutes: 40,
+          rate: 1700,
+        },
+        Spike {
+          name: "Site migration",
+          when: :monthly(23),
+          start: 7 * 60,
+          minutes: 240,
+          rate: 400,
+        },
+      ],
+    },
+    offers: [
+      Offer { supplier: "Liffey Transit", commitment: 500, fee: 290.00, excess_price: 0.95 },
+      Offer { supplier: "Liffey Transit", commitment: 1250, fee: 640.00, excess_price: 0.80 },
+      Offer { supplier: "Shannon Fibre", commitment: 750, fee: 385.00, excess_price: 1.10 },
+      Offer { supplier: "Shannon Fibre", commitment: 2000, fee: 890.00, excess_price: 0.60 },
+      Offer { supplier: "Atlantic Peering", commitment: 100, fee: 95.00, excess_price: 0.75 },
+    ],
+  }
+}

@@ -1,7 +1,7 @@
 import random
-import ../helpers { april, with_spikes }
+import ../helpers { april, busy_april, with_spikes }
 import ./offer { Euros }
-import ./plan { Plan, example }
+import ./plan { Plan }
 import ./run { Run, Runs }
 import ./spike { Spike }
 import ./month { Reading }
@@ -76,7 +76,7 @@ test "with seven spikes every verdict is settled, and with twenty one may not be
 }
 
 test "twenty ordinary spikes are all settled within the search's limit" {
-  var plan = example(april().traffic.term.first)
+  var plan = busy_april()
   plan.traffic.spikes = List.filled_by(20, at => Spike {
     name: "Spike",
     when: :monthly(1 + at * 7 % 29),

@@ -106,11 +106,13 @@ expect with_item([1, 2, 2], 2, 7, 3) == [1, 7, 2]
 expect with_item([1, 2], 5, 7, 3) == [1, 2, 7]
 expect with_item([1, 2, 3], none, 7, 3) is none
 
-// A small reseller whose backup is just long enough to be billed. The suppliers are made up.
+// A small, growing reseller whose backup is just long enough to be billed. The suppliers are made
+// up.
 pub fn example(month: YearMonth) -> Plan {
+  term = Term.starting(month, 12) else panic("the clock is at the calendar's end")
   Plan {
     traffic: Traffic {
-      term: Term { first: month, length: 1 },
+      term,
       daily: Daily {
         quiet: 140,
         weekday_peak: 620,
@@ -118,39 +120,53 @@ pub fn example(month: YearMonth) -> Plan {
         busiest_at: 15 * 60,
         variation: 8,
       },
+      daily_growth: 4.0,
       backup: Backup {
         gigabytes: 720,
         schedule: Schedule { start: 21 * 60, speed: 800 },
         top_speed: 2000,
       },
+      backup_growth: 2.0,
       spikes: [
         Spike {
           name: "Concert tickets",
-          when: :monthly(8),
+          when: :once(month.first_day().with_day(8)),
           start: 10 * 60,
           minutes: 90,
           rate: 1200,
         },
         Spike {
           name: "DDoS attack",
-          when: :monthly(17),
+          when: :once(term.month(2).first_day().with_day(17)),
           start: 3 * 60 + 10,
           minutes: 40,
           rate: 1700,
         },
         Spike {
           name: "Site migration",
-          when: :monthly(23),
+          when: :once(term.month(7).first_day().with_day(23)),
           start: 7 * 60,
-          minutes: 240,
-          rate: 400,
+          minutes: 2880,
+          rate: 900,
         },
       ],
     },
     offers: [
       Offer { supplier: "Liffey Transit", commitment: 500, fee: 290.00, excess_price: 0.95 },
-      Offer { supplier: "Liffey Transit", commitment: 1250, fee: 640.00, excess_price: 0.80 },
-      Offer { supplier: "Shannon Fibre", commitment: 750, fee: 385.00, excess_price: 1.10 },
+      Offer {
+        supplier: "Liffey Transit",
+        commitment: 1250,
+        fee: 640.00,
+        excess_price: 0.80,
+        setup_fee: 150.00,
+      },
+      Offer {
+        supplier: "Shannon Fibre",
+        commitment: 750,
+        fee: 385.00,
+        excess_price: 1.10,
+        setup_fee: 250.00,
+      },
       Offer { supplier: "Shannon Fibre", commitment: 2000, fee: 890.00, excess_price: 0.60 },
       Offer { supplier: "Atlantic Peering", commitment: 100, fee: 95.00, excess_price: 0.75 },
     ],

@@ -1,5 +1,5 @@
-import ../helpers { april, billed_by_sorting, with_bursts_removed }
-import ./plan { Plan, example }
+import ../helpers { april, busy_april, billed_by_sorting, with_bursts_removed }
+import ./plan { Plan }
 
 fn removals_for(plan: Plan) -> Removals {
   month = plan.traffic.in_month(0)
@@ -7,7 +7,7 @@ fn removals_for(plan: Plan) -> Removals {
 }
 
 test "each choice of bursts is billed as the month would be with those deleted" {
-  plan = example(april().traffic.term.first)
+  plan = busy_april()
   gone = [each(false, true), each(false, true), each(false, true), each(false, true)]
   expect removals_for(plan).bill(gone) == billed_by_sorting(with_bursts_removed(plan, gone))[0]
 }

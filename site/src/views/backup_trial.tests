@@ -1,7 +1,7 @@
 import test_tabs { BrowserTab, css, open_tab, wait }
-import ../helpers { april, enter, open_plan, saved_plan }
+import ../helpers { april, busy_april, enter, open_plan, saved_plan }
 import ../rules/backup { Schedule }
-import ../rules/plan { Plan, example }
+import ../rules/plan { Plan }
 
 with test_tabs
 
@@ -70,7 +70,7 @@ test "a trial follows the backup's size, and works without offers" {
 }
 
 test "adopting saves just the schedule, and bills what the trial and the map said" {
-  var plan = example(april().traffic.term.first)
+  var plan = busy_april()
   tab = open_plan(plan)
   wait(1s)
   tab.click(css(`.square[aria-label^="17:00 at 400 Mbps"]`))

@@ -14,6 +14,8 @@ pub view CostChart(chosen: Offer) {
 
   if state.term.length == 1 {
     <p class="leeway">{describe(chosen.leeway(state.offers, @billed))}</p>
+  } else {
+    <p class="heading">"Each offer's bill in {words.month(state.month)}, before its setup fee."</p>
   }
   <Plot
     id="costs"

@@ -17,7 +17,7 @@ pub view TermMonths() {
   var query = Query { page_size: max_months }
   live rows = List.filled_by(state.term.length, at => row_for(at))
   live columns = [
-    column("at", "Month", numeric: false),
+    column("at", "Month"),
     column("billed", "Billed reading"),
     column("bill", "Bill", hidden: state.chosen is none),
   ]
@@ -57,7 +57,7 @@ view Cell(row: Row, field: Str) {
       {words.short_month(state.term.month(row.at))}
     </button>
     "billed" => {
-      if row.excess > 0 { <span class="badge warning">"Above"</span>" " }
+      if row.excess > 0 { <span class="badge mark">"Above"</span>" " }
       "{words.rate(row.billed)}"
     }
     else => if row.bill is some(bill) { "{words.euros(bill)}" }
