@@ -1,5 +1,5 @@
 import test_tabs { css, open_blank_tab, open_tab, wait }
-import ./helpers { april, enter, in_bursts, open_plan, saved_plan }
+import ./helpers { april, enter, from_april, in_bursts, open_plan, saved_plan }
 import ./rules/backup { Backup, Schedule }
 import ./rules/daily { Daily }
 import ./rules/offer { Offer }
@@ -90,6 +90,20 @@ test "the largest plan is billed to the cent" {
   expect tab.count(css("#costs polyline")) == 21
 }
 
+test "the largest plan is totaled to the cent over the longest term" {
+  set_time_limit(120s)
+  var plan = largest()
+  plan.traffic.term.length = 36
+  (plan.traffic.daily_growth, plan.traffic.backup_growth) = (20.0, 20.0)
+  for edit offer in plan.offers { offer.setup_fee = 1_000_000.00 }
+  tab = open_plan(plan)
+
+  // After a short month, two runs of each spike overlap. So March bills 16,400,000 Mbps, the twelve
+  // months after one of 30 days bill 8,800,000, and the other 21 bill 8,400,000.
+  expect tab.texts(css(".total")) == ["€331,200,037,000,000.00"]
+  expect in_bursts(tab, ".badge").size == 21 and tab.count(css(".square")) == 12 * 24
+}
+
 test "a month with no traffic costs the smallest fee" {
   tab = open_plan(april())
   for label in ["Size", "Weekday peak", "Weekend peak", "Quietest"] { enter(tab, label, "0") }
@@ -110,7 +124,7 @@ test "saved numbers that can't be read give way to the example" {
 
 test "the page fits a phone" {
   set_time_limit(120s)
-  for plan in [april(), largest()] {
+  for plan in [april(), largest(), from_april(36)] {
     tab = open_plan(plan)
     tab.resize(360, 740)
     wait(1s)

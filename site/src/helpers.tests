@@ -116,7 +116,7 @@ pub fn tenths(tab: BrowserTab, selector: Str, property: Str) -> Int? {
 
 // The texts in the panel of bursts, once that has caught up.
 pub fn in_bursts(tab: BrowserTab, selector: Str) -> List<Text> {
-  wait(100ms)
+  wait(1s)
   expect tab.count(css("#bursts .out-of-date")) == 0
   tab.texts(css("#bursts {selector}"))
 }

@@ -51,7 +51,7 @@ task keep_survey {
   restart on @to_survey
 
   traffic = copy @to_survey
-  found = await in_background(() => survey_of(traffic))
+  found = await in_background(traffic.term, () => survey_of(traffic))
   (@rows, @surveyed) = (found, traffic)
 }
 

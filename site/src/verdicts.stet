@@ -15,6 +15,7 @@ task keep_judging {
   restart on state.plan
 
   plan = copy state.plan
-  findings = await in_background(() => judge(months_to_judge(plan.traffic), plan.offers))
+  findings =
+    await in_background(plan.traffic.term, () => judge(months_to_judge(plan.traffic), plan.offers))
   @latest = Judged { plan, findings }
 }

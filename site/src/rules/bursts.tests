@@ -1,7 +1,7 @@
 import random
 import ../helpers { april, busy_april, with_spikes }
 import ./offer { Euros }
-import ./plan { Plan }
+import ./plan { Plan, example }
 import ./run { Run, Runs }
 import ./spike { Spike }
 import ./month { Reading }
@@ -80,6 +80,32 @@ test "twenty ordinary spikes are all settled within the search's limit" {
   plan.traffic.spikes = List.filled_by(20, at => Spike {
     name: "Spike",
     when: :monthly(1 + at * 7 % 29),
+    start: at * 317 % 1440,
+    minutes: 10 + at * 53 % 300,
+    rate: 300 + at * 131 % 700,
+  })
+
+  found = verdicts(plan)
+  expect found.has(:free) and found.has(:shared) and not found.has(:free_alone)
+}
+
+test "a longer term settles every verdict with five spikes, or with four beyond a year" {
+  set_time_limit(120s)
+  (months, spikes) = each((12, 5), (13, 4))
+
+  // Three spikes of 16 hours are too many in any month, and two leave room for the short one.
+  var plan = with_spikes(List.filled(spikes - 1, 960) + [5])
+  plan.traffic.term.length = months
+  others: Verdict = if spikes == 4 { :charged } else { :shared }
+  expect verdicts(plan)[1..] == List.filled(spikes - 1, others) + [Verdict.free]
+}
+
+test "twenty ordinary one-off spikes in a growing year are all settled" {
+  set_time_limit(120s)
+  var plan = example(april().traffic.term.first)
+  plan.traffic.spikes = List.filled_by(20, at => Spike {
+    name: "Spike",
+    when: :once(plan.traffic.term.month(at * 5 % 12).first_day().with_day(1 + at * 7 % 28)),
     start: at * 317 % 1440,
     minutes: 10 + at * 53 % 300,
     rate: 300 + at * 131 % 700,

@@ -1,9 +1,7 @@
 // Bills each month of a term, with the backup on any schedule. This is quicker than ranking them.
 import ./backup { Backup, Schedule }
 import ./ranking { Ranking }
-import ./reschedule {
-  billed_with, is_billed_with, other_traffic, trial_is_billed_as_the_month_would_be,
-}
+import ./reschedule { billed_with, is_billed_with, trial_is_billed_as_the_month_would_be }
 import ./traffic { Traffic }
 import ./units { Megabits }
 
@@ -14,11 +12,10 @@ pub fn loads_of(traffic: Traffic) -> List<Load> {
   claim result.size == traffic.term.length
   claim every at, load in result {
     load.backup == traffic.in_month(at).backup
-      and load.other == other_traffic(traffic.in_month(at).readings())
+      and load.other == traffic.in_month(at).other_traffic()
   }
 
-  traffic.months()
-    .map(month => Load { backup: month.backup, other: other_traffic(month.readings()) })
+  traffic.months().map(month => Load { backup: month.backup, other: month.other_traffic() })
 }
 
 pub fn billed_on(loads: [Load], schedule: Schedule) -> List<Megabits> {

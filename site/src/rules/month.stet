@@ -64,6 +64,22 @@ pub fn MonthTraffic.readings(self) -> List<Reading> {
   readings
 }
 
+// Everything but the backup. The page needs this for every month at each change, so it only visits
+// the readings that a run covers.
+pub fn MonthTraffic.other_traffic(self) -> List<Megabits> {
+  claim result.size == calendar.reading_count(@month)
+  claim every at, sent in result {
+    sent == @daily.by_reading(@month)[at] + @spikes.sum(runs => runs.sum(run => run.sent_in(at)))
+  }
+
+  var heights = @daily.by_reading(@month)
+  for runs in @spikes {
+    for run in runs { run.add_to(edit heights) }
+  }
+
+  heights
+}
+
 proof fn spikes_add_up(readings: [Reading], spikes: [Runs]) {
   require every at, reading in readings {
     reading.spikes == spikes.sum(runs => runs.sum(run => run.sent_in(at)))

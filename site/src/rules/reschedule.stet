@@ -9,13 +9,6 @@ import ./units { Megabits, MinuteOfDay, minutes_per_day, minutes_per_reading, re
 const noon = 720
 const tuesday = 2
 
-// Everything but the backup.
-pub fn other_traffic(readings: [Reading]) -> List<Megabits> {
-  claim result == readings.map(reading => reading.daily + reading.spikes)
-
-  readings.map(reading => reading.height - reading.backup)
-}
-
 // Whether `billed` is the billed reading once the backup has been added to every day of `other`.
 pub spec fn is_billed_with(other: [Megabits], backup: Backup, billed: Megabits) -> Bool {
   day = backup.by_reading()
@@ -58,7 +51,7 @@ pub fn start_after_noon(minutes: Int) -> MinuteOfDay { (minutes + noon).floor_mo
 
 // A trial's readings and its figure are the very ones that the page would show once it's adopted.
 pub proof fn trial_is_billed_as_the_month_would_be(traffic: MonthTraffic, schedule: Schedule) {
-  spec other = other_traffic(traffic.readings())
+  spec other = traffic.other_traffic()
   spec tried = traffic.backup.rescheduled(schedule)
   spec adopted = traffic.on_schedule(schedule).readings()
   claim billed_with(other, tried) == Ranking(adopted).billed().height
@@ -68,7 +61,7 @@ pub proof fn trial_is_billed_as_the_month_would_be(traffic: MonthTraffic, schedu
 }
 
 proof fn only_one_figure_fits(traffic: MonthTraffic, schedule: Schedule, billed: Megabits) {
-  spec other = other_traffic(traffic.readings())
+  spec other = traffic.other_traffic()
   spec moved = Backup { ..traffic.backup, schedule }
 
   require is_billed_with(other, moved, billed)

@@ -32,6 +32,13 @@ pub fn Run.sent_in(self, reading: Size) -> Megabits {
   max(overlap, 0) * 60 * @rate
 }
 
+pub fn Run.add_to(self, edit heights: [Megabits]) {
+  claim every at, height in heights { height == (old heights)[at] + @sent_in(at) }
+
+  end = min((@start + @minutes).ceil_div(minutes_per_reading), heights.size)
+  for at in max(@start, 0) / minutes_per_reading..end { heights[at] += @sent_in(at) }
+}
+
 test "a run fills the readings that it covers, and parts of those at its ends" {
   run = Run { start: 1443, minutes: 8, rate: 100 }
   expect [287, 288, 289, 290, 291].map(at => run.sent_in(at)) == [0, 12_000, 30_000, 6000, 0]

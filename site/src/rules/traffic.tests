@@ -120,6 +120,7 @@ test "every minute of a run is in one month's readings, or in the overrun" (
   months = Traffic { term, daily, backup, spikes: [spike] }.months()
   sent = months.flat_map(month => month.readings().map(it => it.height))
   going = runs_by_minute(spike, term)
+  expect months.flat_map(month => month.other_traffic()) == sent
   expect sent == List.filled_by(sent.size, at => going[at * 5..at * 5 + 5].sum() * spike.rate * 60)
   expect (spike.overrun(term.months()) else 0) == going[sent.size * 5..].sum()
 }
