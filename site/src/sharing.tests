@@ -1,6 +1,6 @@
 import codec
 import test_tabs { css, open_blank_tab, open_tab }
-import ./helpers { april, enter, open_plan, saved_plan }
+import ./helpers { april, enter, from_april, open_plan, saved_plan }
 import ./rules/export { fragment_for }
 
 with test_tabs
@@ -80,4 +80,31 @@ test "numbers that were saved or shared in whole cents open with the same bills"
   enter(tab, "Fastest possible", "500")
   tab.reload()
   expect tab.texts(css("#offers td strong")) == ["€400.00", "€450.00", "€900.00"]
+}
+
+// April, as it was saved and shared before there were terms.
+const one_month_april = `{"traffic":{"month":"2027-04","daily":{"quiet":100,"weekday_peak":100,"weekend_peak":100,"busiest_at":900,"variation":0},"backup":{"gigabytes":360,"schedule":{"start":1320,"speed":400},"top_speed":400},"spikes":[{"name":"Sale","day":10,"start":1290,"minutes":60,"rate":600}]},"offers":[{"stet_version":2,"supplier":"Small","commitment":100,"fee":100.00,"excess_price":2.0000},{"stet_version":2,"supplier":"Medium","commitment":300,"fee":200.00,"excess_price":1.0000},{"stet_version":2,"supplier":"Large","commitment":1000,"fee":450.00,"excess_price":0.5000}]}`
+
+test "numbers from before there were terms open as one month, and can be made a year" {
+  tab = open_blank_tab()
+  if each(true, false) {
+    tab.store(:local, "plan", one_month_april)
+    tab.visit("/")
+  } else {
+    tab.visit("/#plan={codec.base64_url(one_month_april)}")
+  }
+
+  expect tab.texts(css(".advice h2, .total")) == ["Commit to 300 Mbps with Medium", "€400.00"]
+  expect saved_plan(tab) == april()
+  enter(tab, "Term", "12")
+  tab.reload()
+  expect saved_plan(tab) == from_april(12) and tab.texts(css(".total")) == ["€4,800.00"]
+}
+
+test "a link opens on its first month" {
+  tab = open_plan(from_april(3))
+  tab.type("Open month", "June 2027")
+  tab.visit("/#{fragment_for(from_april(12))}")
+  tab.click("Open them")
+  expect tab.is_visible("April 2027 in time order")
 }
