@@ -155,6 +155,16 @@ fn finding(
 
   tallies = months.map(month => tally(month, at))
   effect = effect_of(months, offers, months.map(month => billed_less(month, at)))
+  prove every i, month in months {
+    tallies[i].readings > 0 or month.billed_less(at) == month.billed()
+  } by {
+    no_readings_lift_nothing(month, at, tallies[i])
+  }
+
+  prove if tallies.all(it => it.readings == 0) {
+    months.map(month => month.billed_less(at)) == months.map(month => month.billed())
+  }
+
   verdict: Verdict = if tallies.all(it => it.readings == 0) {
     :absent
   } else if effect.amount() > 0 {
@@ -164,6 +174,16 @@ fn finding(
   }
 
   Finding { tallies, effect, verdict }
+}
+
+proof fn no_readings_lift_nothing(month: Month, at: Size, counted: Tally) {
+  require counted.is_true(month, at)
+  claim counted.readings > 0 or month.billed_less(at) == month.billed()
+
+  prove if counted.readings <= 0 {
+    month.ranked.by_time.map(reading => reading.height - month.bursts[at].share_of(reading))
+      == month.ranked.by_time.map(reading => reading.height)
+  }
 }
 
 fn tally(month: Month, at: Size) -> Tally {

@@ -25,8 +25,6 @@ pub fn compounded(typed: Size, growth: Growth, months: Size) -> Size {
 
 // A number that would pass its field's limit stays there.
 pub fn grown(typed: Size, growth: Growth, months: Size, limit: Size) -> Size {
-  claim result == min(compounded(typed, growth, months), limit)
-
   min(compounded(typed, growth, months), limit)
 }
 

@@ -1,7 +1,7 @@
 // Bills each month of a term, with the backup on any schedule. This is quicker than ranking them.
 import ./backup { Backup, Schedule }
 import ./ranking { Ranking }
-import ./reschedule { billed_with, is_billed_with, trial_is_billed_as_the_month_would_be }
+import ./reschedule { billed_with, is_billed_with, only_one_figure_fits }
 import ./traffic { Traffic }
 import ./units { Megabits }
 
@@ -11,7 +11,9 @@ pub data Load { backup: Backup, other: List<Megabits> } where other.size > 0
 pub fn loads_of(traffic: Traffic) -> List<Load> {
   claim result.size == traffic.term.length
   claim every at, load in result {
-    load.backup == traffic.in_month(at).backup
+    traffic.in_month(at) returns _
+      and traffic.in_month(at).other_traffic() returns _
+      and load.backup == traffic.in_month(at).backup
       and load.other == traffic.in_month(at).other_traffic()
   }
 
@@ -21,7 +23,7 @@ pub fn loads_of(traffic: Traffic) -> List<Load> {
 pub fn billed_on(loads: [Load], schedule: Schedule) -> List<Megabits> {
   claim result.size == loads.size
   claim every at, load in loads {
-    result[at] == billed_with(load.other, load.backup.rescheduled(schedule))
+    is_billed_with(load.other, Backup { ..load.backup, schedule }, result[at])
   }
 
   loads.map(load => billed_with(load.other, load.backup.rescheduled(schedule)))
@@ -30,11 +32,34 @@ pub fn billed_on(loads: [Load], schedule: Schedule) -> List<Megabits> {
 // Whether `billed` has the very reading that the page marks in each month, once that's open.
 pub spec fn is_billed(traffic: Traffic, billed: [Megabits]) -> Bool {
   billed.size == traffic.term.length and every at, height in billed {
-    height == Ranking(traffic.in_month(at).readings()).billed().height
+    if traffic.in_month(at) returns month
+        and month.readings() returns readings
+        and Ranking(readings) returns ranked {
+      height == ranked.billed().height
+    }
   }
 }
 
 // Each month is ranked alone. That goes for the owner's schedule, and for any that's tried.
 pub proof fn each_month_is_ranked_alone(traffic: Traffic, schedule: Schedule) {
-  claim is_billed(traffic.on_schedule(schedule), billed_on(loads_of(traffic), schedule))
+  claim if loads_of(traffic) returns loads and billed_on(loads, schedule) returns billed {
+    is_billed(traffic.on_schedule(schedule), billed)
+  }
+
+  if loads_of(traffic) returns loads and billed_on(loads, schedule) returns billed {
+    prove every at, height in billed {
+      if traffic.on_schedule(schedule).in_month(at) returns month
+          and month.readings() returns readings
+          and Ranking(readings) returns ranked {
+        height == ranked.billed().height
+      }
+    } by {
+      if traffic.on_schedule(schedule).in_month(at) returns month
+          and month.readings() returns readings
+          and Ranking(readings) returns _ {
+        prove month == traffic.in_month(at).on_schedule(schedule)
+        only_one_figure_fits(traffic.in_month(at), loads[at].other, schedule, height)
+      }
+    }
+  }
 }

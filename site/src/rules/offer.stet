@@ -152,6 +152,10 @@ pub spec fn is_never_taller(less: [Megabits], more: [Megabits]) -> Bool {
   less.size == more.size and every at in 0..less.size { less[at] <= more[at] }
 }
 
+pub proof fn less_traffic_never_totals_more(offer: Offer, less: [Megabits], more: [Megabits]) {
+  claim if is_never_taller(less, more) { offer.term_bill(less) <= offer.term_bill(more) }
+}
+
 // So no burst has a cost below zero.
 pub proof fn less_traffic_never_owes_more(offers: [Offer], less: [Megabits], more: [Megabits]) {
   claim if is_never_taller(less, more) { owed(offers, less) <= owed(offers, more) }
@@ -249,4 +253,15 @@ proof fn no_dearer_between(offer: Offer, other: Offer, low: Int, billed: Int, hi
   require offer.exact_bill(low) <= other.exact_bill(low)
   require offer.exact_bill(high) <= other.exact_bill(high)
   claim offer.only_bill(billed) <= other.only_bill(billed)
+
+  exactly_no_dearer_between(offer, other, low, billed, high)
+  prove offer.only_bill(billed) == (offer.exact_bill(billed) + 15_000) / 30_000
+  prove other.only_bill(billed) == (other.exact_bill(billed) + 15_000) / 30_000
+}
+
+proof fn exactly_no_dearer_between(offer: Offer, other: Offer, low: Int, billed: Int, high: Int) {
+  require low <= billed <= high and not (low < other.commitment * 300 < high)
+  require offer.exact_bill(low) <= other.exact_bill(low)
+  require offer.exact_bill(high) <= other.exact_bill(high)
+  claim offer.exact_bill(billed) <= other.exact_bill(billed)
 }

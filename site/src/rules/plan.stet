@@ -21,8 +21,10 @@ pub Plan is Json { is_saved = true }
 pub fn Plan.reschedule(edit self, schedule: Schedule) {
   claim @traffic == (old @traffic).on_schedule(schedule) and @offers == old @offers
   claim every at in 0..@traffic.term.length {
-    @traffic.in_month(at).readings().sum(it => it.backup)
-      == (old @traffic).in_month(at).readings().sum(it => it.backup)
+    if @traffic.in_month(at).readings() returns now
+        and (old @traffic).in_month(at).readings() returns before {
+      now.sum(it => it.backup) == before.sum(it => it.backup)
+    }
   }
 
   @traffic.backup = @traffic.backup.rescheduled(schedule)
@@ -30,6 +32,14 @@ pub fn Plan.reschedule(edit self, schedule: Schedule) {
 
 // Returns false, and changes nothing, if the term would pass the calendar's end.
 pub fn Plan.set_term(edit self, first: YearMonth, length: MonthCount) -> Bool {
+  claim self == Plan { ..old self, traffic: Traffic { ..old @traffic, term: @traffic.term } }
+  claim result == (first.plus_months(length - 1) is not none)
+  claim if result {
+    @traffic.term.first == first and @traffic.term.length == length
+  } else {
+    self == old self
+  }
+
   @traffic.term = Term.starting(first, length) else return false
   true
 }

@@ -51,19 +51,28 @@ pub fn start_after_noon(minutes: Int) -> MinuteOfDay { (minutes + noon).floor_mo
 
 // A trial's readings and its figure are the very ones that the page would show once it's adopted.
 pub proof fn trial_is_billed_as_the_month_would_be(traffic: MonthTraffic, schedule: Schedule) {
-  spec other = traffic.other_traffic()
   spec tried = traffic.backup.rescheduled(schedule)
   spec adopted = traffic.on_schedule(schedule).readings()
-  claim billed_with(other, tried) == Ranking(adopted).billed().height
+  claim if traffic.other_traffic() returns other {
+    billed_with(other, tried) == Ranking(adopted).billed().height
+  }
+
   claim with_backup(traffic.readings(), tried) == adopted
 
-  only_one_figure_fits(traffic, schedule, billed_with(other, tried))
+  if traffic.other_traffic() returns other {
+    only_one_figure_fits(traffic, other, schedule, billed_with(other, tried))
+  }
 }
 
-proof fn only_one_figure_fits(traffic: MonthTraffic, schedule: Schedule, billed: Megabits) {
-  spec other = traffic.other_traffic()
+pub proof fn only_one_figure_fits(
+  traffic: MonthTraffic,
+  other: List<Megabits>,
+  schedule: Schedule,
+  billed: Megabits,
+) {
   spec moved = Backup { ..traffic.backup, schedule }
 
+  require other == traffic.other_traffic()
   require is_billed_with(other, moved, billed)
 
   spec adopted = traffic.on_schedule(schedule).readings()

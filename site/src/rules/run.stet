@@ -32,6 +32,11 @@ pub fn Run.sent_in(self, reading: Size) -> Megabits {
   max(overlap, 0) * 60 * @rate
 }
 
+pub proof fn a_reading_is_five_minutes(runs: [Run], reading: Size) {
+  claim runs.sum(run => run.sent_in(reading))
+    == [0, 1, 2, 3, 4].sum(minute => runs.sum(run => run.sent_in_minute(reading * 5 + minute)))
+}
+
 pub fn Run.add_to(self, edit heights: [Megabits]) {
   claim every at, height in heights { height == (old heights)[at] + @sent_in(at) }
 

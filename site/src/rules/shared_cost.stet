@@ -1,6 +1,9 @@
 // Whether a burst would cost money once some of the others were gone. Twenty others can be removed
 // in a million ways, so the search rules out whole ranges of choices, and has a limit.
-import ./offer { Offer, amount_owed, is_never_taller, less_traffic_never_owes_more, owed }
+import ./offer {
+  Offer, amount_owed, is_never_taller, less_traffic_never_owes_more, less_traffic_never_totals_more,
+  owed,
+}
 import ./removals { Removals }
 import ./units { Megabits }
 

@@ -31,7 +31,11 @@ pub SpikeV1 is Json
 
 // The day on which a run begins in this month, if one does.
 pub fn Spike.day_in(self, month: YearMonth) -> time.Day? {
-  claim if result is some(day) { day <= calendar.day_count(month) }
+  claim every day in 1..=31 {
+    (result == day)
+      == (Date.of(month.year, month.month, day) is some(date)
+        and (@when == :monthly(day) or @when == :once(date)))
+  }
 
   match @when {
     :monthly(day) => if day <= calendar.day_count(month) { day } else { none }
@@ -68,7 +72,11 @@ pub spec fn Spike.sent_in_minute(self, months: [YearMonth], minute: Int) -> Mega
 
 // Its rate for the length of each run, or for as much of that as comes before the minute `end`.
 pub spec fn Spike.sent_before(self, months: [YearMonth], end: Int) -> Megabits {
-  @starts(months).sum(start => @rate * 60 * min(@minutes, max(end - start, 0)))
+  @starts(months).sum(start => @run_sent_before(start, end))
+}
+
+spec fn Spike.run_sent_before(self, start: Int, end: Int) -> Megabits {
+  @rate * 60 * min(@minutes, max(end - start, 0))
 }
 
 pub spec fn Spike.minutes_past_end(self, months: [YearMonth]) -> Int {
@@ -103,7 +111,12 @@ pub fn Spike.runs_during(self, months: [YearMonth], at: Size) -> Runs {
 
   (begins, ends) = (length_of(months[..at]), length_of(months[..at + 1]))
   var runs = List<Run>()
-  for start in @run_starts(months) {
+  starts = @run_starts(months)
+  for i, start in starts {
+    invariant runs.sum(run => run.sent_before(ends - begins))
+      == starts[..i].sum(it => @run_sent_before(it, ends))
+        - starts[..i].sum(it => @run_sent_before(it, begins))
+
     if start < ends and begins < start + @minutes {
       runs.push(Run { start: start - begins, minutes: @minutes, rate: @rate })
     }
@@ -119,6 +132,25 @@ pub fn Spike.overrun(self, months: [YearMonth]) -> Int? {
   end = length_of(months)
   minutes = @run_starts(months).sum(start => max(start + @minutes - end, 0))
   if minutes > 0 { minutes } else { none }
+}
+
+// Nothing is sent before the term, and what isn't sent by its end is the overrun.
+pub proof fn each_minute_is_sent_or_told(spike: Spike, months: [YearMonth]) {
+  claim spike.sent_before(months, 0) == 0
+  claim spike.sent_before(months, minutes_in(months))
+    == spike.rate * 60
+      * (spike.starts(months).size * spike.minutes - spike.minutes_past_end(months))
+
+  runs_add_up(spike, spike.starts(months), minutes_in(months))
+}
+
+proof fn runs_add_up(spike: Spike, starts: [Int], end: Int) {
+  require every start in starts { start < end }
+  claim starts.sum(start => spike.run_sent_before(start, end))
+    == spike.rate * 60
+      * (starts.size * spike.minutes - starts.sum(start => max(start + spike.minutes - end, 0)))
+
+  if starts.size > 0 { runs_add_up(spike, starts[..starts.size - 1], end) }
 }
 
 fn length_of(months: [YearMonth]) -> Int {

@@ -64,9 +64,119 @@ proof fn one_of_its_rows_crosses(month: Removals, burst: Size, gone: [Bool]) {
 proof fn no_cost_is_missed(search: Search, full: Probe, empty: Probe, gone: [Bool]) {
   require search.is_true(full) and search.is_true(empty)
   require removes_no_more(full.gone, gone) and removes_no_more(gone, empty.gone)
-  claim if search.costs(gone) {
-    any at in 0..search.months.size {
-      could_cost_in(search.offers, full.reaches, empty.reaches, at)
+  require every at in 0..full.reaches.size {
+    not could_cost_in(search.offers, full.reaches, empty.reaches, at)
+  }
+
+  claim not search.costs(gone)
+
+  spec lower = billed_in_each(search.months, gone.with_item_at(search.burst, true))
+  spec higher = billed_in_each(search.months, gone)
+  prove every at, month in search.months {
+    is_within(full.reaches[at], empty.reaches[at], lower[at], higher[at])
+  } by {
+    month_is_within(
+      month,
+      search.burst,
+      full.gone,
+      gone,
+      empty.gone,
+      full.reaches[at],
+      empty.reaches[at],
+    )
+  }
+
+  nothing_within_costs(search.offers, full.reaches, empty.reaches, lower, higher)
+}
+
+// Whether a month's billed readings without the burst and with it are as two reaches allow.
+spec fn is_within(full: Reach, empty: Reach, lower: Megabits, higher: Megabits) -> Bool {
+  empty.without <= lower <= higher <= full.billed
+    and (lower == higher or (empty.floor <= lower and higher <= full.ceiling))
+}
+
+proof fn month_is_within(
+  month: Removals,
+  burst: Size,
+  fewer: [Bool],
+  gone: [Bool],
+  more: [Bool],
+  full: Reach,
+  empty: Reach,
+) {
+  require full.is_true(month, burst, fewer) and empty.is_true(month, burst, more)
+  require removes_no_more(fewer, gone) and removes_no_more(gone, more)
+  claim is_within(full, empty, month.billed(gone.with_item_at(burst, true)), month.billed(gone))
+
+  removing_more_bills_less(month, fewer, gone)
+  removing_more_bills_less(month, gone, gone.with_item_at(burst, true))
+  removing_more_bills_less(month, gone.with_item_at(burst, true), more.with_item_at(burst, true))
+}
+
+proof fn nothing_within_costs(
+  offers: [Offer],
+  full: [Reach],
+  empty: [Reach],
+  lower: [Megabits],
+  higher: [Megabits],
+) {
+  require full.size == empty.size and lower.size == full.size and higher.size == full.size
+  require every at in 0..full.size { is_within(full[at], empty[at], lower[at], higher[at]) }
+  require every at in 0..full.size { not could_cost_in(offers, full, empty, at) }
+  claim owed(offers, higher) <= owed(offers, lower)
+
+  if offers.is_empty() {
+    prove every at in 0..full.size { lower[at] == higher[at] } by {
+      prove not could_cost_in(offers, full, empty, at)
     }
+
+    prove lower == higher
+  } else {
+    prove every offer in offers { owed(offers, higher) <= offer.term_bill(lower) } by {
+      if offer.term_bill(lower) < owed(offers, higher) {
+        prove every at in 0..full.size { offer.bill(higher[at]) <= offer.bill(lower[at]) } by {
+          no_bill_rises(offers, offer, full, empty, lower, higher, at)
+        }
+
+        totals_follow_bills(offer, higher, lower)
+      }
+    }
+  }
+}
+
+proof fn totals_follow_bills(offer: Offer, less: [Megabits], more: [Megabits]) {
+  require less.size == more.size
+    and every at in 0..less.size { offer.bill(less[at]) <= offer.bill(more[at]) }
+  claim offer.term_bill(less) <= offer.term_bill(more)
+
+  if less.size > 0 {
+    totals_follow_bills(offer, less[..less.size - 1], more[..more.size - 1])
+  }
+}
+
+proof fn no_bill_rises(
+  offers: [Offer],
+  offer: Offer,
+  full: [Reach],
+  empty: [Reach],
+  lower: [Megabits],
+  higher: [Megabits],
+  at: Int,
+) {
+  require full.size == empty.size and lower.size == full.size and higher.size == full.size
+  require every i in 0..full.size { is_within(full[i], empty[i], lower[i], higher[i]) }
+  require 0 <= at < full.size and not could_cost_in(offers, full, empty, at)
+  require offers.has(offer) and offer.term_bill(lower) < owed(offers, higher)
+  claim offer.bill(higher[at]) <= offer.bill(lower[at])
+
+  if lower[at] < higher[at] {
+    spec least = empty.map(it => it.without).with_item_at(at, empty[at].floor)
+    spec most = full.map(it => it.billed).with_item_at(at, full[at].ceiling)
+    prove is_never_taller(least, lower) and is_never_taller(higher, most)
+    less_traffic_never_totals_more(offer, least, lower)
+    less_traffic_never_owes_more(offers, higher, most)
+    prove offer.bill(full[at].ceiling) <= offer.bill(empty[at].floor)
+    prove offer.bill(empty[at].floor) <= offer.bill(lower[at])
+    prove offer.bill(higher[at]) <= offer.bill(full[at].ceiling)
   }
 }
