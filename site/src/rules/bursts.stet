@@ -176,14 +176,10 @@ fn finding(
   Finding { tallies, effect, verdict }
 }
 
+// So a burst that has no traffic is never also charged.
 proof fn no_readings_lift_nothing(month: Month, at: Size, counted: Tally) {
   require counted.is_true(month, at)
   claim counted.readings > 0 or month.billed_less(at) == month.billed()
-
-  prove if counted.readings <= 0 {
-    month.ranked.by_time.map(reading => reading.height - month.bursts[at].share_of(reading))
-      == month.ranked.by_time.map(reading => reading.height)
-  }
 }
 
 fn tally(month: Month, at: Size) -> Tally {

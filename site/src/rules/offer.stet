@@ -255,10 +255,9 @@ proof fn no_dearer_between(offer: Offer, other: Offer, low: Int, billed: Int, hi
   claim offer.only_bill(billed) <= other.only_bill(billed)
 
   exactly_no_dearer_between(offer, other, low, billed, high)
-  prove offer.only_bill(billed) == (offer.exact_bill(billed) + 15_000) / 30_000
-  prove other.only_bill(billed) == (other.exact_bill(billed) + 15_000) / 30_000
 }
 
+// The same before rounding, which is quicker to prove by itself.
 proof fn exactly_no_dearer_between(offer: Offer, other: Offer, low: Int, billed: Int, high: Int) {
   require low <= billed <= high and not (low < other.commitment * 300 < high)
   require offer.exact_bill(low) <= other.exact_bill(low)

@@ -61,6 +61,7 @@ proof fn one_of_its_rows_crosses(month: Removals, burst: Size, gone: [Bool]) {
   counts_overlap(month.rows, row => row.left(gone) >= higher, row => row.left(also_gone) <= lower)
 }
 
+// Where `could_cost` says no, the burst costs nothing under any choice between the two probes.
 proof fn no_cost_is_missed(search: Search, full: Probe, empty: Probe, gone: [Bool]) {
   require search.is_true(full) and search.is_true(empty)
   require removes_no_more(full.gone, gone) and removes_no_more(gone, empty.gone)
@@ -125,35 +126,19 @@ proof fn nothing_within_costs(
   require every at in 0..full.size { not could_cost_in(offers, full, empty, at) }
   claim owed(offers, higher) <= owed(offers, lower)
 
-  if offers.is_empty() {
-    prove every at in 0..full.size { lower[at] == higher[at] } by {
-      prove not could_cost_in(offers, full, empty, at)
-    }
-
-    prove lower == higher
-  } else {
+  if not offers.is_empty() {
     prove every offer in offers { owed(offers, higher) <= offer.term_bill(lower) } by {
       if offer.term_bill(lower) < owed(offers, higher) {
         prove every at in 0..full.size { offer.bill(higher[at]) <= offer.bill(lower[at]) } by {
           no_bill_rises(offers, offer, full, empty, lower, higher, at)
         }
-
-        totals_follow_bills(offer, higher, lower)
       }
     }
   }
 }
 
-proof fn totals_follow_bills(offer: Offer, less: [Megabits], more: [Megabits]) {
-  require less.size == more.size
-    and every at in 0..less.size { offer.bill(less[at]) <= offer.bill(more[at]) }
-  claim offer.term_bill(less) <= offer.term_bill(more)
-
-  if less.size > 0 {
-    totals_follow_bills(offer, less[..less.size - 1], more[..more.size - 1])
-  }
-}
-
+// An offer that would save money passes `could_cost_in`'s test of totals in any month that moves.
+// So it must fail the other test, and bill that month alike from its floor to its ceiling.
 proof fn no_bill_rises(
   offers: [Offer],
   offer: Offer,
@@ -176,7 +161,5 @@ proof fn no_bill_rises(
     less_traffic_never_totals_more(offer, least, lower)
     less_traffic_never_owes_more(offers, higher, most)
     prove offer.bill(full[at].ceiling) <= offer.bill(empty[at].floor)
-    prove offer.bill(empty[at].floor) <= offer.bill(lower[at])
-    prove offer.bill(higher[at]) <= offer.bill(full[at].ceiling)
   }
 }
