@@ -116,17 +116,16 @@ fn row_for(judged: Judged, at: Int, open_at: Size) -> Row {
 }
 
 fn together(effect: Effect, term: Term, open_at: Size) -> Text {
-  reading = if term.length == 1 {
-    "the billed reading"
-  } else {
-    "{words.month(term.month(open_at))}'s billed reading"
-  }
-
   if effect.lifts.all(lift => lift == 0) {
-    return "Daily traffic alone sets {if term.length == 1 { reading } else { "every billed reading" }}."
+    return "Daily traffic alone sets {if term.length == 1 { "the" } else { "every" }} billed reading."
   }
 
-  lift = "Together, the bursts lift {reading} by {words.rate(effect.lifts[open_at])}"
-  cost = effect.cost else return "{lift}."
-  "{lift} and the {if term.length == 1 { state.sum_noun } else { "term's total" }} by {words.euros(cost)}."
+  whose = if term.length == 1 { Text("the") } else { "{words.month(term.month(open_at))}'s" }
+  lift = "Together, the bursts lift {whose} billed reading by {words.rate(effect.lifts[open_at])}"
+  match effect.cost {
+    some(cost) if term.length == 1 => "{lift} and the {state.sum_noun} by {words.euros(cost)}."
+    some(cost) => "{lift} and the term's total by {words.euros(cost)}."
+    none if term.length == 1 => "{lift}."
+    none => "{lift} and the sum of the term's by {words.rate(effect.lifts.sum())}."
+  }
 }

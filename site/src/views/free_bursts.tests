@@ -201,3 +201,12 @@ test "a monthly spike of 31 days fills the months after its first" {
     expect tab.texts(css(".figure"))[0] == "{billed} Mbps"
   }
 }
+
+test "with no offers, a burst is billed if it lifts any month's reading, whichever is open" {
+  var plan = Plan { ..from_april(4), offers: [] }
+  (plan.traffic.backup.gigabytes, plan.traffic.backup_growth) = (180, 10.0)
+  tab = open_plan(plan)
+  expect in_bursts(tab, "td")[2..4] == ["No higher", "Billed"]
+  expect in_bursts(tab, ".note")[0]
+    == "Together, the bursts lift April 2027's billed reading by 0 Mbps and the sum of the term's by 613.33 Mbps."
+}
