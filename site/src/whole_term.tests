@@ -26,6 +26,7 @@ test "a year is totaled, whichever month is open, and the open month is named" {
     expect tab.is_visible(named)
   }
 
+  expect tab.has_text(css("#offers"), "The excess and the bill are for February 2028.")
   tab.click("More")
   tab.click("Download the readings as CSV (Feb 2028)")
   [file] = tab.downloads() else panic("there should be one file")
@@ -38,7 +39,7 @@ test "the arrows move the whole term, and a month that's no longer in it is clos
   tab = open_plan(from_april(3))
   tab.type("Open month", "June 2027")
   tab.click("Next month")
-  expect tab.is_visible("May 2027 to July 2027") and tab.is_visible("July 2027 in time order")
+  expect tab.is_visible("May 2027 to Jul 2027") and tab.is_visible("July 2027 in time order")
   enter(tab, "Term", "2")
   expect tab.is_visible("May 2027 in time order") and tab.texts(css(".total")) == ["€800.00"]
   for _ in 0..2 { tab.click("Undo") }

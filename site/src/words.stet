@@ -53,6 +53,11 @@ pub fn span(term: Term) -> Text {
   "{month(term.first)} to {month(term.month(term.length - 1))}"
 }
 
+pub fn short_span(term: Term) -> Text {
+  if term.length == 1 { return month(term.first) }
+  "{short_month(term.first)} to {short_month(term.month(term.length - 1))}"
+}
+
 pub fn date(day: Date) -> Text {
   "{weekdays[day.weekday() - 1]} {day.day} {time.month_names[day.month - 1].first_bytes(3)}"
 }

@@ -37,7 +37,7 @@ view Verdicts(judged: Judged) {
     column("name", "Burst"),
     column("thrown_away", "Thrown away in {words.short_month(@month)}"),
     column("lift", "Billed reading in {words.short_month(@month)}"),
-    column("cost", if @term.length == 1 { "Cost" } else { "Cost over the term" }),
+    column("cost", if @term.length == 1 { "Cost" } else { "Term's cost" }),
   ]
   live table = data_table.table(@rows, row => "{row.at}", @columns)
 

@@ -33,8 +33,8 @@ pub view Offers() {
     column("supplier", "Supplier"),
     column("commitment", "Commitment"),
     column("fee", "Its price"),
-    column("excess", "Excess in {words.short_month(state.month)}"),
-    column("bill", "Bill for {words.short_month(state.month)}"),
+    column("excess", "Excess"),
+    column("bill", "Bill"),
     column("setup_fee", "Setup fee"),
     column("total", "Total"),
     data_table.actions_column("Edit"),
@@ -47,7 +47,7 @@ pub view Offers() {
         <h2>"How much should you commit to?"</h2>
         <p>
           "You pay for a commitment in full, and for each Mbps that the billed reading is above it. "
-          "The total is the setup fee and every month's bill."
+          "The excess and the bill are for {words.month(state.month)}. The total is the setup fee and every month's bill."
         </p>
       </hgroup>
       <button disabled={state.offers.size >= max_offers} on.click={@editing = some(none)}>
@@ -79,7 +79,7 @@ view Cell(offer: Offer, row: Row, field: Str) {
     "commitment" => "{row.commitment.with_commas()} Mbps"
     "fee" => "{words.euros(row.fee)}"
     "excess" => <span>
-      <span class="muted">
+      <span class="muted working">
         "{words.mbps(offer.excess(state.billed.height))} × {words.price(offer.excess_price)} = "
       </span>
       "{words.euros(row.excess)}"

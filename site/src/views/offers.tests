@@ -1,7 +1,7 @@
 import test_tabs { BrowserTab, css, open_tab, role, wait }
 import ../helpers { april, enter, open_plan, saved_plan }
 import ../rules/offer { FineEuros }
-import ../rules/plan { Plan }
+import ../rules/plan { Plan, example }
 
 with test_tabs
 
@@ -195,4 +195,12 @@ test "a setup fee counts in the total and in the range, and a blank one is nothi
   tab.click("Edit Medium, 300 Mbps")
   enter(tab, "Setup fee", "")
   expect saved_plan(tab) == april()
+}
+
+test "each offer's total is in sight on a small laptop" {
+  tab = open_plan(example(april().traffic.term.first))
+  tab.resize(1060, 800)
+  (panel, total) =
+    (tab.bounding_box(css("#offers")), tab.bounding_boxes(css("#offers td strong"))[0])
+  expect total.x + total.width < panel.x + panel.width
 }

@@ -20,7 +20,7 @@ p { margin: 0; color: var(--muted-foreground); font-size: 0.9rem }
 
 .month strong { min-width: 8rem; text-align: center }
 /* The arrows stay under the pointer as the names change. */
-.month .several { min-width: min(18rem, 62vw) }
+.month .several { min-width: 11.5rem }
 .open { display: flex; align-items: center; gap: 0.5rem; margin: 0; font-size: 0.85rem; white-space: nowrap }
 .open select { width: auto }
 .tools { display: flex; margin-left: auto }

@@ -15,7 +15,7 @@ pub view TopBar() {
     <div class="month" role="group" aria-label="Billing months">
       <IconButton label="Previous month" icon={icons.chevron_left} on.click={state.step_month(-1)}/>
       <strong aria-live="polite" class.several={state.term.length > 1}>
-        {words.span(state.term)}
+        {words.short_span(state.term)}
       </strong>
       <IconButton label="Next month" icon={icons.chevron_right} on.click={state.step_month(1)}/>
     </div>
