@@ -2,8 +2,9 @@
 
 A calculator for a hosting reseller who's billed on the busiest five-minute reading of the month,
 after the top five percent are thrown away. It shows which bursts are free, which commitment is
-cheapest, and what moving or slowing the nightly backup would save. It runs in the browser, with no
-server. It's written in Stet, whose pages are experimental, and has only been tried in Chromium.
+cheapest over a whole term, and what moving or slowing the nightly backup would save. It runs in the
+browser, with no server. It's written in Stet, whose pages are experimental, and has only been tried
+in Chromium.
 
     stet run --watch    # serves it at http://127.0.0.1:8080 (needs Node 22.15 or later)
     stet test           # runs the tests, some of them in Chromium
@@ -16,15 +17,16 @@ It opens on an example. Your changes are saved in the browser, and Undo takes th
 you leave the page or another tab changes them. The browser asks before you leave with typing that
 isn't saved.
 
-1. Describe your daily traffic, your backup and any spikes, and pick a month.
-2. See the month in time order and by height. Point at a reading, or use the arrow keys, to see
-   what it's made of. Click a day to open it.
-3. Enter each commitment that you've been quoted. The page picks the cheapest, and says how far the
-   billed reading can move before another one is cheaper.
+1. Set the term, and describe your daily traffic, your backup, their growth and any spikes.
+2. Enter each commitment that you've been quoted. The page picks the lowest total, and gives each
+   month's billed reading and bill under it. For a term of one month, it says how far the billed
+   reading can move before another one is cheaper.
+3. Open a month to see it in time order and by height. Point at a reading, or use the arrow keys, to
+   see what it's made of. Click a day to open it.
 4. Drag the backup, use the sliders or pick a square of the map to try another schedule. Adopt it if
-   you like the bill.
+   you like the total.
 
-The "…" menu copies a link to your numbers, or downloads every reading as CSV.
+The "…" menu copies a link to your numbers, or downloads the open month's readings as CSV.
 
 ## The rules, and what's proved
 
@@ -37,37 +39,47 @@ These are proved for every input, of the functions in site/src/rules, for calls 
 - **The billed value is one of the readings.** No more than the discarded number are taller, and
   more than that number are at least as tall. Taking traffic away never raises it. (ranking,
   percentile)
+- **Each month is ranked alone.** The reading that goes into the totals for a month is the one that
+  ranking just that month's readings gives, as the page does when you open it. (load)
 - **Overlapping traffic is added before ranking.** Each reading holds the daily traffic, the backup
   and the spikes of its five minutes, and their sum. The ranking is those same readings in order of
-  their sums. (traffic, ranking)
-- **A spike sends its rate in each of its minutes,** up to the month's end, and nothing in any
-  other. The time that it's said to run on is exactly what the readings leave out, in a month that
-  has its day. A backup runs at its speed from its start until it's all sent. (spike, backup, traffic)
+  their sums. (month, ranking)
+- **Every minute of a spike's run is counted in exactly one month, or is past the term's end.** A
+  run begins on each of the spike's dates in the term, sends its rate in each of its minutes, and
+  sends nothing in any other. The time that it's said to run on is exactly what all the months'
+  readings leave out. A backup runs at its speed from its start until it's all sent. (spike, run,
+  traffic, backup)
+- **Growth is exact.** Each month's three daily rates and backup size are the whole numbers nearest
+  to the typed ones compounded, with a half going up, or their limits if those are lower. The month
+  that's named for passing a limit is the first that would. (growth, traffic)
 - **Rescheduling never changes how much a backup sends.** At any start and speed, a day's readings
-  hold exactly its size, and a month's hold that once for each day. Giving a plan a new schedule
-  changes nothing else in it. The compiler checks that adopting a trial only saves through
-  `state.reschedule`. (backup, traffic, plan, and trial.stet)
-- **A trial is billed just as the month would be on its schedule,** and so is each square of the
-  map. The suggested schedule has the lowest billed reading of those that were tried. (reschedule)
-- **Every schedule that's tried for the map can be run.** It takes 24 hours at most, and in no minute
-  sends faster than "Fastest possible", counting all of its runs together. The speeds begin at that
-  one, and there are none just when it needs more than a day. The speed that's then said to be
-  needed is the lowest whole one that would do. (reschedule, backup)
+  hold exactly that month's size, and a month's hold that once for each day. Giving a plan a new
+  schedule changes nothing else in it. The compiler checks that adopting a trial only saves through
+  `state.reschedule`. (backup, month, plan, and trial.stet)
+- **A trial is billed just as each month would be on its schedule,** and so is each square of the
+  map. The suggested schedule has the lowest total of those that were tried, and of those the lowest
+  sum of billed readings. (load, survey)
+- **Every schedule that's tried for the map can be run, in every month.** It takes 24 hours at most,
+  and in no minute sends faster than "Fastest possible", counting all of its runs together. The
+  speeds begin at that one, and there are none just when the largest backup needs more than a day at
+  it. The speed that's then said to be needed is the lowest whole one that would do. (survey, backup)
 - **A backup or a trial earns a warning just when it's too fast or takes more than a day,** and never
-  at a size of 0. One that earns none never sends faster than "Fastest possible". (backup)
-- **No offer that you've entered has a lower bill than the one that's picked,** and a tie goes to
-  the larger commitment. Costs and savings are worked out from that lowest bill. The excess comes
-  from the exact price and the exact reading, and is rounded once, to the nearest cent, with half a
-  cent going up. A reading within the commitment costs just the commitment's price, and a lower
-  reading never costs more. No other offer costs less at any reading in the range in which the
-  cheapest is said to hold, and one more percent, up to 100, would reach one that does. (offer)
+  at a size of 0. One that earns none never sends faster than "Fastest possible", and a schedule that
+  earns none at the largest size earns none in any month. (backup, traffic)
+- **No offer that you've entered has a lower total than the one that's picked,** and a tie goes to
+  the larger commitment. A total is exactly the setup fee plus the months' bills, and costs and
+  savings are worked out from the lowest. A month's excess comes from the exact price and the exact
+  reading, and is rounded once, to the nearest cent, with half a cent going up. A reading within the
+  commitment costs just the commitment's price, and a lower reading never costs more. For one month,
+  no other offer has a lower total at any reading in the range in which the cheapest is said to
+  hold, and one more percent, up to 100, would reach one that does. (offer)
 - **Daily traffic follows its curve.** The curve stays between the rates that you gave, and each
   reading is within your percentage of it, give or take half an Mbps. (daily)
-- **Each burst's verdict is true.** Its lift and its cost are what deleting it would take off the
-  billed reading and the cheapest bill, and it's charged exactly when that saves something. One
-  that's called shared would save something once some others were gone, and one that's called free
-  wouldn't, whichever were gone. With up to seven spikes, none is left as free alone. (bursts,
-  burst, removals, shared_cost)
+- **Each burst's verdict is true.** Its lifts and its cost are what deleting it would take off each
+  month's billed reading and the cheapest total, and it's charged exactly when that saves something.
+  One that's called shared would save something once some others were gone, and one that's called
+  free wouldn't, whichever were gone. None is left as free alone with up to seven spikes in one
+  month, five in up to 12 months, or four in a longer term. (bursts, burst, removals, shared_cost)
 - **Saving or removing a spike or an offer loses nothing else,** and saving is refused just when
   it would add to a full list. A link reads back as the plan that went into it. (plan, export)
 
@@ -76,17 +88,23 @@ it has found nothing of yours to lose. Finding that is only tested. (app.stet)
 
 The proofs stop there. These are only tested:
 
-- That the page gives them the saved plan, and shows what they return. That includes which schedule
-  is adopted, that state.stet saves each change as its rule made it, and that the map has slower
-  speeds, has a row for each and is made again after a change. The tests read back the figures,
-  tables and drawings for a month that's worked out by hand, in site/src/helpers.tests.
-- That each warning and each notice of a spike that runs on is drawn when it's due, and that the map
-  and the summary offer only the schedules that were tried and can still be run.
-- That older saves and links, whose excess prices are in whole cents, open with the same bills.
-- That no sum is too large to hold, which is tried on the largest plan.
+- That the page gives them the saved plan, and shows what they return. That includes that no total
+  depends on the open month, that the warnings are given the largest backup, which schedule is
+  adopted, that state.stet saves each change as its rule made it, and that the map has slower speeds.
+  The tests read back the figures, tables and drawings for a month that's worked out by hand, in
+  site/src/helpers.tests, and for terms that begin with it.
+- That the map and the verdicts are made again after a change, and marked until they are.
+- That each warning and notice is drawn when it's due, that the months above the commitment are
+  marked, and that the map and the summary offer only schedules that were tried and can still be run.
+- That older saves and links open as one month, with the same bills.
+- That no sum is too large to hold, which is tried on the largest plan over 36 months.
 - The shape of the daily curve, that it reaches each peak on the right days, and that readings vary.
-- That twenty ordinary spikes are settled within the search's limit.
+- That twenty ordinary spikes are settled within the search's limit, in a month and in a year.
 - Which of two equal readings ranks first, which of two equal schedules is nearer, and the CSV.
+
+The speed was measured by hand, in Chromium on four cores. With 36 months, 20 spikes and 20 offers,
+an entered number is billed and drawn in 0.1 to 0.3 s. The map follows in about 2 s, and the verdicts
+in 1 s, or 5 s if every spike lasts all month.
 
 Each number's limits are in its type, and are checked at run time as it's typed, loaded or read from
 a link. The tests read what you're told when one is refused.
@@ -102,10 +120,12 @@ The brief leaves these open. Check the first three against any new contract.
   the commitment. That's shown with two decimals, or as many more as it needs, and "1,000" is
   refused there, as it could be two numbers. There's one direction of traffic, no VAT and no limit
   on the port's speed.
-- A term lasts 1 to 36 months. An offer's total is its setup fee, in whole cents, plus each month's
-  bill. The range in which an offer holds is only given for one month, and counts setup fees.
+- A term lasts 1 to 36 months, and ends by December 9999. An offer's total is its setup fee, in whole
+  cents, plus each month's bill. A blank setup fee is 0. The range in which an offer holds is only
+  given for a term of one month, where it and the chart of offers count setup fees.
 - The charts of readings, the CSV and every figure about readings are of the open month. That's the
-  first until you open another. It keeps its place in the term when the term moves, and isn't saved.
+  first until you open another. It keeps its place in the term when the term moves, gives way to the
+  first while the term is too short for it, and isn't saved.
 - Daily traffic and the backup's size each grow by -20% to 20% a month, with one decimal. The first
   month is as typed. Later ones are compounded exactly from that, and rounded once to a whole Mbps
   or GB, with a half going up. One that would pass its field's limit stays there, with a notice.
@@ -131,7 +151,8 @@ The brief leaves these open. Check the first three against any new contract.
   save money once some of them were gone. Until there are offers, the sum of the billed readings
   stands for the total.
 - Twenty other bursts can be removed in a million ways, so the search for a shared cost has a limit,
-  which only more than seven spikes can reach. A burst that it couldn't settle is **free alone**.
+  which only more than seven spikes can reach in one month. In a term of 2 to 12 months that's more
+  than five, and in a longer one more than four. A burst that it couldn't settle is **free alone**.
 - Of two offers with the same total, the larger commitment is picked.
 - The suggestion is the best of the map's squares. Those are each whole hour at up to 14 speeds, so
   a schedule between them may do better. Of two with the same total, it's the one whose billed
@@ -147,13 +168,14 @@ The brief leaves these open. Check the first three against any new contract.
 ## The code
 
 site/src/rules has the rules, with no vars or views, and its proofs/ has the longer lemmas.
-state.stet holds the saved plan, and trial.stet the schedule that's being tried. views/ has the
-panels, each beside its styles and its tests.
+state.stet holds the saved plan and the open month, and trial.stet the schedule that's being tried.
+The map and verdicts.stet do their work in workers, through background.stet. views/ has the panels,
+each beside its styles and its tests.
 
 The tables, dialogs, menu, toasts, tooltips, icons and undo are Stet's own parts. These were left:
 
 - extra/zoomable enlarges a picture, but opening a day has to draw more readings and new labels.
 - widgets/range_slider has two thumbs, which would suggest that a backup's end is set apart from its
   speed.
-- extra/data_table draws both tables, but not the map of schedules, which is a chart and has nothing
-  to sort or filter.
+- extra/data_table draws the three tables, but not the map of schedules, which is a chart and has
+  nothing to sort or filter.
