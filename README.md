@@ -137,9 +137,22 @@ The brief leaves these open. Check the first three against any new contract.
   and the lengths beside the map go by the largest backup.
 - A schedule is only suggested, or offered on the map, if it's no faster than "Fastest possible" and
   takes 24 hours at most. If there's none, the summary and the map give the lowest whole speed that
-  would finish within a day. There's no set time by which the backup must end.
+  would finish within a day.
 - A speed of your own is billed as typed, with a warning if it's above "Fastest possible" or takes
   more than a day. A trial has the same warnings, and can still be adopted. A backup of 0 GB has none.
+- The backup can have a window, which opens and closes to the minute and may pass midnight. It's
+  22:00 to 06:00 each time that it's switched on, and equal times are refused with a notice. A
+  schedule is inside it if, in every month, a run starts at or after the opening and ends by the
+  closing that follows.
+- The window never moves your schedule or a trial. One that's outside it has a warning, is billed as
+  it is, and can still be adopted. A backup of 0 GB is never outside.
+- "Fit to window" tries the run that starts at the opening, at the lowest whole speed that gets the
+  largest backup done in time. If that's above "Fastest possible", no schedule fits. The button is
+  then disabled, nothing is suggested, and the summary and the map give the speed that the window
+  needs, in place of the one that a day needs.
+- With a window, the map's squares that are outside it are blank and can't be picked, and the fitted
+  schedule competes with the rest to be suggested. If your schedule is outside, the suggestion is
+  offered even when it saves nothing, and the summary says what it costs extra, once there are offers.
 - A spike happens monthly or once. Only a run that begins in the term counts, and a monthly spike
   skips months that lack its day. Its entry says so in both cases. What passes a month's end is
   added into the following months, on top of the spike's next run if it reaches that.
@@ -158,7 +171,8 @@ The brief leaves these open. Check the first three against any new contract.
   a schedule between them may do better. Of two with the same total, it's the one whose billed
   readings have the lower sum, then the faster, and then the one that starts nearer to yours.
 - The map and the verdicts follow a change a moment later, and are marked as out of date meanwhile.
-- Older saves and links open as one month, with no growth, no setup fees and monthly spikes.
+- Saves and links from before there were terms open as one month, with no growth, no setup fees and
+  monthly spikes. Those from before there were windows have none, and nor does the example.
 - A traffic number that's refused gives way to the one before it, with a notice. It's read in the
   digits 0 to 9, and only a comma can mark its thousands. An unfinished time gives way too.
 - If another tab changes a spike or an offer while you're editing it, the dialog says so, and offers
