@@ -1,13 +1,15 @@
 import json
 import test_tabs { BrowserTab, css, open_blank_tab, wait }
-import time { Date, YearMonth }
+import time { Date, TimeOfDay, YearMonth }
 import ./rules/backup { Backup, Schedule }
+import ./rules/backup_window { BackupWindow }
 import ./rules/daily { Daily }
 import ./rules/offer { Offer }
 import ./rules/plan { Plan }
 import ./rules/spike { Spike, When }
 import ./rules/term { MonthCount, Term }
 import ./rules/traffic { Traffic }
+import ./rules/units { MinuteOfDay }
 
 // A month that can be billed by hand. April has 8,640 readings, and 432 are thrown away.
 //
@@ -48,6 +50,15 @@ pub fn from_april(months: MonthCount) -> Plan {
   var plan = april()
   plan.traffic.term.length = months
   plan
+}
+
+pub fn with_window(plan: Plan, opens: Str, closes: Str) -> Plan {
+  Plan { ..plan, window: BackupWindow { opens: minute_at(opens), closes: minute_at(closes) } }
+}
+
+pub fn minute_at(clock: Str) -> MinuteOfDay {
+  of_day = TimeOfDay.parse(clock) else panic("that's a time")
+  of_day.hour * 60 + of_day.minute
 }
 
 pub fn once_on(date: Str) -> When { :once(Date.parse(date) else panic("that's a date")) }

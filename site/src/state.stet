@@ -11,6 +11,7 @@ import ./rules/plan { Plan, example }
 import ./rules/ranking { Ranking }
 import ./rules/spike { Spike }
 import ./rules/term { MonthCount }
+import ./rules/units { MinuteOfDay }
 
 var this_month = time.date(Clock.now()).year_month()
 
@@ -30,6 +31,7 @@ pub live example_plan = example(@this_month)
 pub live plan = @store.value
 pub live traffic = @plan.traffic
 pub live offers = @plan.offers
+pub live backup_window = @plan.window
 pub live term = @traffic.term
 pub live largest_backup = @traffic.largest_backup()
 pub live does_backup_vary = @traffic.backup_in(@term.length - 1) != @traffic.backup
@@ -90,6 +92,13 @@ pub fn set_daily_growth(growth: Growth) { change(it => it.traffic.daily_growth =
 pub fn set_backup_growth(growth: Growth) { change(it => it.traffic.backup_growth = growth) }
 
 pub fn reschedule(schedule: Schedule) { change(it => it.reschedule(schedule)) }
+
+pub fn switch_window(is_on: Bool) { change(it => it.switch_window(is_on)) }
+
+// Returns false if the window's times would be equal.
+pub fn move_window(opens: MinuteOfDay? = none, closes: MinuteOfDay? = none) -> Bool {
+  change(it => it.move_window(opens, closes))
+}
 
 // This and `put_spike` return false if there's no room.
 pub fn put_offer(original: Offer?, offer: Offer) -> Bool {

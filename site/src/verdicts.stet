@@ -8,13 +8,16 @@ pub data Judged { plan: Plan, findings: Findings }
 
 pub var latest: Judged? = none
 
-pub live is_out_of_date = @latest?.plan != state.plan
+// No verdict depends on the backup's window, so changing that doesn't judge them again.
+live to_judge = Plan { ..state.plan, window: none }
+
+pub live is_out_of_date = @latest?.plan != @to_judge
 
 task keep_judging {
   run while @is_out_of_date
-  restart on state.plan
+  restart on @to_judge
 
-  plan = copy state.plan
+  plan = copy @to_judge
   findings =
     await in_background(plan.traffic.term, () => judge(months_to_judge(plan.traffic), plan.offers))
   @latest = Judged { plan, findings }

@@ -2,24 +2,27 @@
 import json { Json }
 import time { YearMonth }
 import ./backup { Backup, Schedule }
+import ./backup_window { BackupWindow, overnight }
 import ./daily { Daily }
 import ./offer { Offer }
 import ./spike { Spike }
 import ./term { MonthCount, Term }
 import ./traffic { Traffic }
+import ./units { MinuteOfDay }
 
 // The page bills the month afresh for each spike at every change, so their number has a limit.
 pub const max_spikes = 20
 pub const max_offers = 20
 
-pub data Plan { traffic: Traffic, offers: List<Offer> }
+// The window is no part of the traffic, so no reading and no bill can depend on it.
+pub data Plan { traffic: Traffic, offers: List<Offer>, window: BackupWindow? = none }
   where traffic.spikes.size <= max_spikes and offers.size <= max_offers
 
 pub Plan is Json { is_saved = true }
 
 // Every change of the backup's start or speed comes through here, from the form or from a trial.
 pub fn Plan.reschedule(edit self, schedule: Schedule) {
-  claim @traffic == (old @traffic).on_schedule(schedule) and @offers == old @offers
+  claim self == Plan { ..old self, traffic: (old @traffic).on_schedule(schedule) }
   claim every at in 0..@traffic.term.length {
     if @traffic.in_month(at).readings() returns now
         and (old @traffic).in_month(at).readings() returns before {
@@ -44,10 +47,30 @@ pub fn Plan.set_term(edit self, first: YearMonth, length: MonthCount) -> Bool {
   true
 }
 
+// A window that another tab has already switched on keeps its times.
+pub fn Plan.switch_window(edit self, is_on: Bool) {
+  claim self == Plan { ..old self, window: @window } and (@window is not none) == is_on
+
+  @window = if is_on { @window else overnight } else { none }
+}
+
+// Changes the times that are given, if there's a window. Returns false, and changes nothing, if
+// they'd then be equal.
+pub fn Plan.move_window(edit self, opens: MinuteOfDay?, closes: MinuteOfDay?) -> Bool {
+  claim self == Plan { ..old self, window: @window }
+  claim result or self == old self
+
+  before = @window else return true
+  (from, until) = (opens else before.opens, closes else before.closes)
+  if from == until { return false }
+  @window = BackupWindow { opens: from, closes: until }
+  true
+}
+
 // Replaces `original`, or adds the item if there's no original or another tab has removed it.
 // Returns false, and changes nothing, if there's no room.
 pub fn Plan.put_offer(edit self, original: Offer?, offer: Offer) -> Bool {
-  claim @traffic == old @traffic
+  claim self == Plan { ..old self, offers: @offers }
   claim if result { is_put(old @offers, original, offer, @offers) } else { @offers == old @offers }
   claim result == has_room(old @offers, original, max_offers)
 
@@ -56,7 +79,7 @@ pub fn Plan.put_offer(edit self, original: Offer?, offer: Offer) -> Bool {
 }
 
 pub fn Plan.remove_offer(edit self, offer: Offer) {
-  claim @traffic == old @traffic and is_removed(old @offers, offer, @offers)
+  claim self == Plan { ..old self, offers: @offers } and is_removed(old @offers, offer, @offers)
 
   if @offers.find(offer) is some(at) { @offers.remove(at) }
 }

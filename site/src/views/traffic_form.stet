@@ -162,7 +162,39 @@ pub view BackupForm() {
         "{@takes}, and ends at {words.clock(@backup.schedule.start + @largest.minutes())}."
       </p>
     }
+    <WindowFields/>
   </section>
+}
+
+view WindowFields() {
+  fn refuse(label: Str) {
+    notice = "{label}: The window can't open and close at the same time."
+    toasts.show(notice, kind: :error, duration: 10s)
+  }
+
+  <label class="switch">
+    <input
+      type="checkbox"
+      role="switch"
+      checked={state.backup_window is not none}
+      on.change={state.switch_window(checked)}
+    />
+    "Backup window"
+  </label>
+  if state.backup_window is some(window) {
+    <div class="fields">
+      <TimeField
+        label="Opens at"
+        minute={window.opens}
+        on.change={if not state.move_window(opens: value) { refuse("Opens at") }}
+      />
+      <TimeField
+        label="Closes at"
+        minute={window.closes}
+        on.change={if not state.move_window(closes: value) { refuse("Closes at") }}
+      />
+    </div>
+  }
 }
 
 view GrowthField(label: Str, growth: Growth, on.change: Growth) {

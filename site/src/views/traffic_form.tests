@@ -1,5 +1,5 @@
 import test_tabs { BrowserTab, css }
-import ../helpers { april, enter, from_april, open_plan, press_keys, saved_plan }
+import ../helpers { april, enter, from_april, open_plan, press_keys, saved_plan, with_window }
 
 with test_tabs
 
@@ -96,16 +96,18 @@ test "Undo takes back the whole of a time that was typed" {
 test "no field is saved while it's being typed in, and each entry is one step to undo" {
   set_time_limit(120s)
   ends_with_enter = each(true, false)
-  tab = open_plan(april())
-  labels = limits.map(it => it.0) + ["Traffic growth", "Backup growth", "Busiest at", "Starts at"]
-  expect labels.size == tab.count(css("aside input"))
+  plan = with_window(april(), "22:00", "06:00")
+  tab = open_plan(plan)
+  labels = limits.map(it => it.0)
+    + ["Traffic growth", "Backup growth", "Busiest at", "Starts at", "Opens at", "Closes at"]
+  expect labels.size == tab.count(css("aside input:not([role=switch])"))
   for label in labels {
     press_keys(tab, label, if label.ends_with(" at") { "0 4 4 5" } else { "ctrl+a 1 5" })
-    expect saved_plan(tab) == april()
+    expect saved_plan(tab) == plan
     if ends_with_enter { tab.press("enter") } else { tab.focus("Add spike") }
-    expect saved_plan(tab) != april()
+    expect saved_plan(tab) != plan
     tab.click("Undo")
-    expect saved_plan(tab) == april()
+    expect saved_plan(tab) == plan
   }
 }
 

@@ -1,0 +1,75 @@
+import codec
+import test_tabs { css, open_blank_tab, open_tab }
+import ./helpers { april, enter, open_plan, press_keys, saved_plan, with_window }
+
+with test_tabs
+
+// April, as it was saved and shared before there were windows.
+const windowless_april = `{"traffic":{"stet_version":2,"term":{"first":"2027-04","length":1},"daily":{"quiet":100,"weekday_peak":100,"weekend_peak":100,"busiest_at":900,"variation":0},"daily_growth":0.0,"backup":{"gigabytes":360,"schedule":{"start":1320,"speed":400},"top_speed":400},"backup_growth":0.0,"spikes":[{"stet_version":2,"name":"Sale","when":{"monthly":10},"start":1290,"minutes":60,"rate":600}]},"offers":[{"stet_version":2,"supplier":"Small","commitment":100,"fee":100.00,"excess_price":2.0000,"setup_fee":0.00},{"stet_version":2,"supplier":"Medium","commitment":300,"fee":200.00,"excess_price":1.0000,"setup_fee":0.00},{"stet_version":2,"supplier":"Large","commitment":1000,"fee":450.00,"excess_price":0.5000,"setup_fee":0.00}]}`
+
+test "older numbers have no window, and switching one on changes no bill and can be undone" {
+  tab = open_blank_tab()
+  if each(true, false) {
+    tab.store(:local, "plan", windowless_april)
+    tab.visit("/")
+  } else {
+    tab.visit("/#plan={codec.base64_url(windowless_april)}")
+  }
+
+  expect saved_plan(tab) == april()
+  expect not tab.is_checked("Backup window") and not tab.is_visible("Opens at")
+
+  tab.click("Backup window")
+  expect ["Opens at", "Closes at"].map(it => tab.value(it)) == ["22:00", "06:00"]
+  expect saved_plan(tab) == with_window(april(), "22:00", "06:00")
+  expect tab.texts(css(".total")) == ["€400.00"]
+
+  tab.click("Undo")
+  expect saved_plan(tab) == april() and not tab.is_checked("Backup window")
+}
+
+test "the example has no window" { expect not open_tab("/").is_checked("Backup window") }
+
+test "a reload and a copied link keep the window, and so does undoing its removal" {
+  tab = open_plan(april())
+  tab.click("Backup window")
+  enter(tab, "Opens at", "22:30")
+  enter(tab, "Closes at", "05:30")
+  tab.reload()
+  tab.click("More")
+  tab.click("Copy a link to these numbers")
+  link = tab.copied() else panic("nothing was copied")
+  theirs = open_tab("/#{link.cut('#').1 else ""}", browser: "phone")
+  expect ["Opens at", "Closes at"].map(it => theirs.value(it)) == ["22:30", "05:30"]
+
+  tab.click("Backup window")
+  expect saved_plan(tab) == april()
+  tab.click("Undo")
+  expect ["Opens at", "Closes at"].map(it => tab.value(it)) == ["22:30", "05:30"]
+}
+
+test "equal times are refused with a notice, and the window stays as it was" {
+  (label, other_time) = each(("Closes at", "09:00"), ("Opens at", "17:00"))
+  plan = with_window(april(), "09:00", "17:00")
+  tab = open_plan(plan)
+  enter(tab, label, other_time)
+  expect tab.has_text(css(".toast"), "{label}: The window can't open and close at the same time.")
+  expect ["Opens at", "Closes at"].map(it => tab.value(it)) == ["09:00", "17:00"]
+  expect saved_plan(tab) == plan and tab.is_disabled("Undo")
+}
+
+test "a time may equal the other one until it's entered" {
+  tab = open_plan(with_window(april(), "09:00", "11:00"))
+  press_keys(tab, "Closes at", "0 9 3 0 enter")
+  expect tab.count(css(".toast")) == 0 and tab.value("Closes at") == "09:30"
+}
+
+test "two tabs that each change one time keep both, unless they'd be equal" {
+  (typed, closes) = each(("05:00", "05:00"), ("23:00", "06:00"))
+  tab = open_plan(with_window(april(), "22:00", "06:00"))
+  other = open_tab("/")
+  tab.type("Closes at", typed)
+  enter(other, "Opens at", "23:00")
+  tab.press("enter")
+  expect saved_plan(tab) == with_window(april(), "23:00", closes)
+}
