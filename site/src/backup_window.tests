@@ -1,8 +1,21 @@
 import codec
-import test_tabs { css, open_blank_tab, open_tab }
-import ./helpers { april, enter, open_plan, press_keys, saved_plan, with_window }
+import test_tabs { BrowserTab, css, open_blank_tab, open_tab }
+import ./rules/backup { Schedule }
+import ./rules/plan { Plan }
+import ./helpers { april, enter, from_april, open_plan, press_keys, saved_plan, with_window }
 
 with test_tabs
+
+// Those of the owner's schedule, and then those of the trial.
+fn warnings(tab: BrowserTab) -> List<Text> { tab.texts(css("aside .warning, #trial .alert")) }
+
+// The backup is 180, 198, 218 and 240 GB.
+fn growing() -> Plan {
+  var plan = with_window(from_april(4), "23:00", "05:00")
+  plan.traffic.backup.gigabytes = 180
+  plan.traffic.backup_growth = 10.0
+  plan
+}
 
 // April, as it was saved and shared before there were windows.
 const windowless_april = `{"traffic":{"stet_version":2,"term":{"first":"2027-04","length":1},"daily":{"quiet":100,"weekday_peak":100,"weekend_peak":100,"busiest_at":900,"variation":0},"daily_growth":0.0,"backup":{"gigabytes":360,"schedule":{"start":1320,"speed":400},"top_speed":400},"backup_growth":0.0,"spikes":[{"stet_version":2,"name":"Sale","when":{"monthly":10},"start":1290,"minutes":60,"rate":600}]},"offers":[{"stet_version":2,"supplier":"Small","commitment":100,"fee":100.00,"excess_price":2.0000,"setup_fee":0.00},{"stet_version":2,"supplier":"Medium","commitment":300,"fee":200.00,"excess_price":1.0000,"setup_fee":0.00},{"stet_version":2,"supplier":"Large","commitment":1000,"fee":450.00,"excess_price":0.5000,"setup_fee":0.00}]}`
@@ -22,7 +35,7 @@ test "older numbers have no window, and switching one on changes no bill and can
   tab.click("Backup window")
   expect ["Opens at", "Closes at"].map(it => tab.value(it)) == ["22:00", "06:00"]
   expect saved_plan(tab) == with_window(april(), "22:00", "06:00")
-  expect tab.texts(css(".total")) == ["€400.00"]
+  expect tab.texts(css(".total")) == ["€400.00"] and warnings(tab) == []
 
   tab.click("Undo")
   expect saved_plan(tab) == april() and not tab.is_checked("Backup window")
@@ -72,4 +85,54 @@ test "two tabs that each change one time keep both, unless they'd be equal" {
   enter(other, "Opens at", "23:00")
   tab.press("enter")
   expect saved_plan(tab) == with_window(april(), "23:00", closes)
+}
+
+test "a schedule that starts too early is warned of, and isn't moved" {
+  tab = open_plan(with_window(april(), "22:00", "05:30"))
+  enter(tab, "Opens at", "22:30")
+  told = "is outside the window of 22:30 to 05:30, since it starts while that's closed."
+  expect warnings(tab) == ["Your schedule {told}", "The trial {told}"]
+  expect saved_plan(tab) == with_window(april(), "22:30", "05:30")
+  expect tab.texts(css(".total")) == ["€400.00"]
+}
+
+test "a trial that ends seconds late is warned of, isn't moved, and can still be adopted" {
+  var plan = with_window(april(), "22:00", "00:00")
+  tab = open_plan(april())
+  tab.type("Trial speed", "399")
+  tab.click("Backup window")
+  expect warnings(tab) == []
+  enter(tab, "Closes at", "00:00")
+  told = "is outside the window of 22:00 to 00:00, since it runs past the closing."
+  expect warnings(tab) == ["The trial {told}"]
+
+  tab.click("Adopt this schedule")
+  plan.traffic.backup.schedule.speed = 399
+  expect saved_plan(tab) == plan and warnings(tab) == ["Your schedule {told}", "The trial {told}"]
+  tab.click("Backup window")
+  expect warnings(tab) == []
+}
+
+test "the warnings go by the largest backup, whichever month is open" {
+  var plan = growing()
+  plan.traffic.backup.schedule = Schedule { start: 23 * 60, speed: 400 }
+  tab = open_plan(plan)
+  tab.type("Open month", each("April 2027", "July 2027"))
+  expect warnings(tab) == []
+
+  // At 67 Mbps, April's run ends at 04:59.
+  tab.type("Trial speed", "67")
+  told = "is outside the window of 23:00 to 05:00, since it runs past the closing when the backup is 240 GB."
+  expect warnings(tab) == ["The trial {told}"]
+  tab.click("Adopt this schedule")
+  expect warnings(tab) == ["Your schedule {told}", "The trial {told}"]
+  enter(tab, "Term", "1")
+  expect warnings(tab) == []
+}
+
+test "a backup of 0 GB isn't warned of" {
+  tab = open_plan(with_window(april(), "09:00", "17:00"))
+  expect warnings(tab).size == 2
+  enter(tab, "Size", "0")
+  expect tab.count(css(".warning")) == 0
 }

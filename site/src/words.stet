@@ -1,6 +1,7 @@
 // How the page writes its quantities. It's in Irish English, whatever the browser's language.
 import time { Date, YearMonth }
 import ./rules/backup { Backup }
+import ./rules/backup_window { BackupWindow }
 import ./rules/calendar
 import ./rules/offer { Cents, ExcessPrice, FineEuros }
 import ./rules/spike { Spike }
@@ -103,6 +104,21 @@ pub fn overrun(minutes: Int, term: Term) -> Text {
 pub fn cannot_finish(backup: Backup) -> Text {
   "The backup can't finish within a day at {backup.top_speed.with_commas()} Mbps. "
     + "Finishing within a day needs {backup.slowest_speed().with_commas()} Mbps."
+}
+
+pub fn hours(window: BackupWindow) -> Text { "{clock(window.opens)} to {clock(window.closes)}" }
+
+// Why the largest backup is outside the window, as the end of a sentence.
+pub fn outside(window: BackupWindow, largest: Backup, does_vary: Bool) -> Text {
+  reason = if not window.is_open_at(largest.schedule.start) {
+    "it starts while that's closed"
+  } else if does_vary {
+    "it runs past the closing when the backup is {largest.gigabytes.with_commas()} GB"
+  } else {
+    "it runs past the closing"
+  }
+
+  "outside the window of {hours(window)}, since {reason}"
 }
 
 expect [0, 1, 299, 300, 450_000].map(it => mbps(it)) == ["0", "0.00", "1.00", "1", "1,500"]

@@ -2,6 +2,7 @@
 import json { Json }
 import time { YearMonth }
 import ./backup { Backup, Schedule, max_gigabytes }
+import ./backup_window { BackupWindow, sends_outside }
 import ./calendar
 import ./daily { Daily }
 import ./growth { Growth, compounded, grown }
@@ -92,6 +93,16 @@ pub proof fn the_largest_backup_speaks_for_all(traffic: Traffic, schedule: Sched
         or Backup { ..largest, schedule }.is_too_fast())
       and (not Backup { ..backup, schedule }.takes_over_a_day()
         or Backup { ..largest, schedule }.takes_over_a_day())
+  }
+}
+
+// A schedule is warned of being outside the window just when it sends outside it in some month.
+pub proof fn warns_of_what_is_outside(traffic: Traffic, window: BackupWindow, schedule: Schedule) {
+  claim if traffic.largest_backup() returns largest {
+    window.excludes(Backup { ..largest, schedule }) == any at in 0..traffic.term.length {
+      traffic.backup_in(at) returns _
+        and sends_outside(Backup { ..traffic.backup_in(at), schedule }, window)
+    }
   }
 }
 

@@ -114,6 +114,11 @@ view Warnings(backup: Backup) {
         ", so each run overlaps the next, and they add up."
       </p>
     }
+    if state.backup_window is some(window) and window.excludes(backup) {
+      <p class="alert warning">
+        "The trial is {words.outside(window, backup, state.does_backup_vary)}."
+      </p>
+    }
   </div>
 }
 

@@ -1,0 +1,43 @@
+import ../helpers { minute_at }
+import ./backup { Gigabytes, Schedule, Speed }
+
+fn between(opens: Str, closes: Str) -> BackupWindow {
+  BackupWindow { opens: minute_at(opens), closes: minute_at(closes) }
+}
+
+fn backup_of(gigabytes: Gigabytes, start: Str, speed: Speed) -> Backup {
+  Backup { gigabytes, schedule: Schedule { start: minute_at(start), speed }, top_speed: 400 }
+}
+
+test "a run may start at the opening and end at the closing, and not a moment beyond" {
+  // 360 GB takes two hours at 400 Mbps, and 18 seconds more at 399.
+  window = between("22:00", "06:00")
+  expect ["21:59", "22:00", "00:00", "04:00", "04:01", "06:00"].map(
+    start => window.excludes(backup_of(360, start, 400))
+  ) == [true, false, false, false, true, true]
+  expect window.excludes(backup_of(360, "04:00", 399))
+  expect not window.excludes(backup_of(0, "12:00", 400))
+}
+
+test "a run that ends in the next night's window is outside" {
+  expect between("22:00", "06:00").excludes(backup_of(360, "23:00", 34))
+  expect between("00:01", "00:00").excludes(backup_of(432, "00:01", 40))
+}
+
+// The ticket's words, on a clock that doesn't wrap. The window may have opened the day before.
+fn is_inside_plainly(window: BackupWindow, backup: Backup) -> Bool {
+  (start, speed) = (backup.schedule.start, backup.schedule.speed)
+  [window.opens - 1440, window.opens].any(opening => {
+    var closing = window.closes - 1440
+    while closing <= opening { closing += 1440 }
+
+    opening <= start and backup.gigabytes * 8000 <= (closing - start) * 60 * speed
+  })
+}
+
+test "a backup is outside just when the plain rule says so" (window: BackupWindow, backup: Backup) {
+  for start in 0..1440 {
+    moved = Backup { ..backup, schedule: Schedule { ..backup.schedule, start } }
+    expect window.excludes(moved) == (backup.gigabytes > 0 and not is_inside_plainly(window, moved))
+  }
+}
