@@ -1,13 +1,17 @@
 import codec
-import test_tabs { BrowserTab, css, open_blank_tab, open_tab }
+import test_tabs { BrowserTab, css, open_blank_tab, open_tab, wait }
 import ./rules/backup { Schedule }
 import ./rules/plan { Plan }
-import ./helpers { april, enter, from_april, open_plan, press_keys, saved_plan, with_window }
+import ./helpers {
+  april, billed_by_sorting, enter, from_april, open_plan, press_keys, saved_plan, with_window,
+}
 
 with test_tabs
 
 // Those of the owner's schedule, and then those of the trial.
 fn warnings(tab: BrowserTab) -> List<Text> { tab.texts(css("aside .warning, #trial .alert")) }
+
+fn tried(tab: BrowserTab) -> List<Text> { tab.texts(css(".sliders strong")) }
 
 // The backup is 180, 198, 218 and 240 GB.
 fn growing() -> Plan {
@@ -135,4 +139,41 @@ test "a backup of 0 GB isn't warned of" {
   expect warnings(tab).size == 2
   enter(tab, "Size", "0")
   expect tab.count(css(".warning")) == 0
+}
+
+test "a fitted trial starts at the opening, and is adopted like any other" {
+  tab = open_plan(with_window(april(), "22:30", "05:30"))
+  tab.click("Fit to window")
+  expect tried(tab) == ["22:30", "115 Mbps"] and tab.value("Speed") == "400"
+  tab.click("Adopt this schedule")
+  expect tab.is_visible("It takes 6 h 58 min, and ends at 05:28.") and warnings(tab) == []
+  expect tab.texts(css(".figure"))[0] == "215 Mbps" and tab.texts(css(".total")) == ["€200.00"]
+  tab.click("Backup window")
+  expect not tab.is_visible("Fit to window")
+}
+
+test "a growing backup is fitted at its largest, whichever month is open" {
+  tab = open_plan(growing())
+  tab.type("Open month", each("April 2027", "June 2027", "July 2027"))
+  tab.click("Fit to window")
+  expect tried(tab) == ["23:00", "89 Mbps"]
+  tab.click("Adopt this schedule")
+  expect billed_by_sorting(saved_plan(tab)) == List.filled(4, 189 * 300)
+  expect tab.texts(css(".figure"))[0] == "189 Mbps" and warnings(tab) == []
+  expect tab.texts(css(".advice h2, .total")) == ["Commit to 300 Mbps with Medium", "€800.00"]
+}
+
+test "a backup that can't fit isn't fitted, and says what the window needs" {
+  // The first of these can't finish within a day either.
+  top_speed = each(33, 99)
+  tab = open_plan(with_window(april(), "22:00", "06:00"))
+  enter(tab, "Fastest possible", "{top_speed}")
+  wait(1s)
+  told = "The backup can't finish inside its window at {top_speed} Mbps. Finishing inside it needs 100 Mbps."
+  expect tab.texts(css(".saving p, #trial .unfinished")) == [told, told]
+  expect tab.is_disabled("Fit to window")
+
+  enter(tab, "Fastest possible", "100")
+  tab.click("Fit to window")
+  expect tried(tab) == ["22:00", "100 Mbps"] and not tab.is_visible(told)
 }

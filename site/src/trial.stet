@@ -46,6 +46,14 @@ pub live amount_now = amount_owed(state.offers, state.billed_by_month)
 
 pub live can_finish = not speeds_to_try(state.largest_backup).is_empty()
 
+pub live fitted = if state.backup_window is some(window) {
+  window.fit(state.largest_backup)
+} else {
+  none
+}
+
+pub live can_suggest = if state.backup_window is none { @can_finish } else { @fitted is not none }
+
 task keep_survey {
   run while @is_surveying
   restart on @to_survey

@@ -101,7 +101,12 @@ pub fn overrun(minutes: Int, term: Term) -> Text {
   "Runs {duration(minutes)} past the {period(term)}'s end, and that part isn't counted."
 }
 
-pub fn cannot_finish(backup: Backup) -> Text {
+pub fn cannot_finish(backup: Backup, window: BackupWindow?) -> Text {
+  if window is some(allowed) {
+    return "The backup can't finish inside its window at {backup.top_speed.with_commas()} Mbps. "
+      + "Finishing inside it needs {allowed.speed_needed(backup).with_commas()} Mbps."
+  }
+
   "The backup can't finish within a day at {backup.top_speed.with_commas()} Mbps. "
     + "Finishing within a day needs {backup.slowest_speed().with_commas()} Mbps."
 }

@@ -1,6 +1,6 @@
 // The hours in which the backup is allowed to run.
 import json { Json }
-import ./backup { Backup }
+import ./backup { Backup, Schedule }
 import ./units { MinuteOfDay, minutes_per_day }
 
 // It passes midnight if it closes at an earlier time of day than it opens.
@@ -30,4 +30,34 @@ pub fn BackupWindow.excludes(self, backup: Backup) -> Bool {
 
   start = backup.schedule.start
   backup.gigabytes > 0 and (not @is_open_at(start) or backup.minutes() > @minutes_left(start))
+}
+
+// The lowest whole speed at which a run from the opening ends in time. It may not be possible.
+pub fn BackupWindow.speed_needed(self, backup: Backup) -> Int {
+  spec closing = if @opens < @closes { @closes } else { @closes + 1440 }
+  spec seconds = (closing - @opens) * 60
+  claim (result - 1) * seconds < backup.gigabytes * 8000 <= result * seconds
+
+  backup.megabits().ceil_div(@minutes_left(@opens) * 60)
+}
+
+// The slowest run from the opening that ends in time. There's none just when no schedule that's
+// possible is inside the window, since a run that's cut off at the closing would send less.
+pub fn BackupWindow.fit(self, backup: Backup) -> Schedule? {
+  claim if result is some(schedule) {
+    schedule.start == @opens
+      and backup.can_run_at(schedule.speed)
+      and not @excludes(Backup { ..backup, schedule })
+  }
+
+  claim every other: Schedule {
+    if other.speed <= backup.top_speed and not @excludes(Backup { ..backup, schedule: other }) {
+      result is some(schedule) and schedule.speed <= other.speed
+    }
+  }
+
+  // Even a backup of 0 GB has to have a speed.
+  speed = max(@speed_needed(backup), 1)
+  if speed > backup.top_speed { return none }
+  Schedule { start: @opens, speed }
 }

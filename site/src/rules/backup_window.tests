@@ -1,5 +1,5 @@
 import ../helpers { minute_at }
-import ./backup { Gigabytes, Schedule, Speed }
+import ./backup { Gigabytes, Speed }
 
 fn between(opens: Str, closes: Str) -> BackupWindow {
   BackupWindow { opens: minute_at(opens), closes: minute_at(closes) }
@@ -40,4 +40,14 @@ test "a backup is outside just when the plain rule says so" (window: BackupWindo
     moved = Backup { ..backup, schedule: Schedule { ..backup.schedule, start } }
     expect window.excludes(moved) == (backup.gigabytes > 0 and not is_inside_plainly(window, moved))
   }
+}
+
+test "the fitted speed is the lowest whole one, up to the fastest possible" {
+  backup = backup_of(360, "12:00", 7)
+  expect between("22:00", "06:00").fit(backup) == Schedule { start: 1320, speed: 100 }
+  expect between("22:01", "06:00").fit(backup) == Schedule { start: 1321, speed: 101 }
+  expect between("22:00", "00:00").fit(backup) == Schedule { start: 1320, speed: 400 }
+  expect between("22:00", "23:59").fit(backup) is none
+  expect between("23:59", "00:00").fit(backup_of(100_000, "12:00", 7)) is none
+  expect between("23:59", "00:00").fit(backup_of(0, "12:00", 7))?.speed == 1
 }

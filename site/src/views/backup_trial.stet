@@ -131,6 +131,14 @@ view Decision() {
 
   <div class="decision">
     <p role="status">{difference()}</p>
+    if state.backup_window is not none {
+      <button
+        disabled={trial.fitted is none}
+        on.click={if trial.fitted is some(schedule) { trial.attempt(schedule) }}
+      >
+        "Fit to window"
+      </button>
+    }
     <button disabled={not trial.is_different} on.click={trial.abandon()}>"Reset the trial"</button>
     <button class="primary" disabled={not trial.is_different} on.click={adopt()}>
       "Adopt this schedule"

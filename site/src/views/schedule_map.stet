@@ -21,7 +21,7 @@ pub view ScheduleMap() {
           "The sum of the months' billed Mbps on each schedule"
         }
       </h3>
-      if trial.can_finish {
+      if trial.can_suggest {
         <p>
           "Green is less than now, and red is more. Pick a square to try it."
           if state.does_backup_vary {
@@ -32,11 +32,12 @@ pub view ScheduleMap() {
     </hgroup>
     <Suggestion/>
   </div>
-  if trial.can_finish {
-    <Squares/>
-  } else {
-    <p class="note warning unfinished">{words.cannot_finish(state.largest_backup)}</p>
+  if not trial.can_suggest {
+    <p class="note warning unfinished">
+      {words.cannot_finish(state.largest_backup, state.backup_window)}
+    </p>
   }
+  if trial.can_finish { <Squares/> }
 }
 
 view Squares() {

@@ -31,12 +31,12 @@ pub view Summary() {
         <dd>{words.moment(state.month, @tallest.at)}</dd>
       </div>
     </dl>
-    if trial.can_finish {
+    if trial.can_suggest {
       <Saving/>
     } else {
       <div class="saving">
         <Icon name={icons.triangle_alert}/>
-        <p>{words.cannot_finish(state.largest_backup)}</p>
+        <p>{words.cannot_finish(state.largest_backup, state.backup_window)}</p>
       </div>
     }
   </section>
