@@ -13,6 +13,12 @@ fn warnings(tab: BrowserTab) -> List<Text> { tab.texts(css("aside .warning, #tri
 
 fn tried(tab: BrowserTab) -> List<Text> { tab.texts(css(".sliders strong")) }
 
+// The summary's advice on the backup, once the map has caught up.
+fn advice(tab: BrowserTab) -> Text {
+  wait(1s)
+  tab.texts(css(".saving p")).join("\n")
+}
+
 // The backup is 180, 198, 218 and 240 GB.
 fn growing() -> Plan {
   var plan = with_window(from_april(4), "23:00", "05:00")
@@ -33,16 +39,21 @@ test "older numbers have no window, and switching one on changes no bill and can
     tab.visit("/#plan={codec.base64_url(windowless_april)}")
   }
 
-  expect saved_plan(tab) == april()
+  all_day = "Run the backup at 34 Mbps from 22:00, and the cheapest bill falls by €232.00."
+  expect saved_plan(tab) == april() and advice(tab) == all_day and tab.count(css(".square")) == 168
   expect not tab.is_checked("Backup window") and not tab.is_visible("Opens at")
 
   tab.click("Backup window")
   expect ["Opens at", "Closes at"].map(it => tab.value(it)) == ["22:00", "06:00"]
   expect saved_plan(tab) == with_window(april(), "22:00", "06:00")
   expect tab.texts(css(".total")) == ["€400.00"] and warnings(tab) == []
+  expect tab.count(css(".square")) == 22 and tab.count(css(".out-of-date")) == 0
+  expect advice(tab)
+    == "Run the backup at 100 Mbps from 22:00, and the cheapest bill falls by €200.00."
 
   tab.click("Undo")
   expect saved_plan(tab) == april() and not tab.is_checked("Backup window")
+  expect advice(tab) == all_day
 }
 
 test "the example has no window" { expect not open_tab("/").is_checked("Backup window") }
@@ -171,9 +182,83 @@ test "a backup that can't fit isn't fitted, and says what the window needs" {
   wait(1s)
   told = "The backup can't finish inside its window at {top_speed} Mbps. Finishing inside it needs 100 Mbps."
   expect tab.texts(css(".saving p, #trial .unfinished")) == [told, told]
-  expect tab.is_disabled("Fit to window")
+  expect tab.is_disabled("Fit to window") and tab.count(css(".square, .out-of-date")) == 0
+  expect not tab.is_visible("Show me") and not tab.is_visible("Try the best")
 
   enter(tab, "Fastest possible", "100")
   tab.click("Fit to window")
   expect tried(tab) == ["22:00", "100 Mbps"] and not tab.is_visible(told)
+  wait(1s)
+  expect tab.is_visible("Show me") and tab.is_visible("Try the best")
+}
+
+test "the map keeps its rows and hours, and is blank outside the window" {
+  tab = open_plan(with_window(april(), "22:00", "06:00"))
+  wait(1s)
+  expect tab.count(css(".speed")) == 7 and tab.count(css(".hour")) == 6
+
+  // The columns run from noon, so 22:00 is the eleventh.
+  rows = [("400", 7), ("267", 6), ("200", 5), ("200", 3), ("200", 1), ("", 0), ("", 0)]
+  expect tab.texts(css(".square, .outside")) == rows.flat_map(((figure, count)) => {
+    List<Text>.filled_by(24, hour => if 10 <= hour < 10 + count { figure } else { "" })
+  })
+
+  tab.click(css(".outside:nth-child(2)"))
+  expect tried(tab) == ["22:00", "400 Mbps"]
+  tab.click("04:00 at 400 Mbps: €400.00")
+  expect tried(tab) == ["04:00", "400 Mbps"]
+}
+
+test "the suggestion is the best of the squares that are left and the fitted schedule" {
+  (opens, closes, squares, speed, saving) = each(
+    ("22:30", "05:30", 13, 115, "€200.00"),
+    ("22:15", "00:30", 0, 356, "€44.00"),
+    ("09:00", "17:00", 22, 100, "€200.00"),
+  )
+  tab = open_plan(with_window(april(), opens, closes))
+  expect advice(tab)
+    == "Run the backup at {speed} Mbps from {opens}, and the cheapest bill falls by {saving}."
+  expect tab.count(css(".square")) == squares
+  tab.click("Try the best")
+  expect tried(tab) == ["{opens}", "{speed} Mbps"]
+  expect tab.texts(css(".outcome:last-child dd"))[2] == "{100 + speed} Mbps"
+}
+
+test "a square that's cheaper than the fitted schedule is suggested" {
+  tab = open_plan(with_window(april(), "22:30", "05:30"))
+  enter(tab, "Fastest possible", "800")
+  expect advice(tab)
+    == "Run the backup at 800 Mbps from 23:00, and the cheapest bill falls by €300.00."
+}
+
+test "a schedule that just fills the window is the only square, and the fitted one too" {
+  tab = open_plan(with_window(april(), "22:00", "00:00"))
+  expect advice(tab)
+    == "None of the other backup schedules that were tried inside the window is cheaper."
+  expect tab.is_visible("None of these beats your schedule") and warnings(tab) == []
+  expect tab.name_of(css(".square")) == "22:00 at 400 Mbps: €400.00"
+  tab.type("Trial speed", "399")
+  tab.click("Fit to window")
+  expect tried(tab) == ["22:00", "400 Mbps"] and tab.is_disabled("Adopt this schedule")
+}
+
+test "a square that a larger backup no longer fits goes blank before the map is made again" {
+  tab = open_plan(with_window(april(), "22:00", "06:00"))
+  wait(1s)
+  expect tab.is_visible("04:00 at 400 Mbps: €400.00")
+  enter(tab, "Size", "361")
+  expect tab.count(css("#trial .out-of-date")) == 1 and not tab.is_visible("Show me")
+
+  // Each row but the one for 134 Mbps loses its latest start.
+  expect tab.count(css(".square")) == 18 and not tab.is_visible("04:00 at 400 Mbps: €400.00")
+}
+
+test "the map and the suggestion go by the largest backup" {
+  tab = open_plan(growing())
+  expect advice(tab)
+    == "Run the backup at 89 Mbps from 23:00, and the cheapest total falls by €213.33."
+
+  // At 400 Mbps, April's run takes an hour, and July's takes 20 minutes more.
+  expect tab.is_visible("03:00 at 400 Mbps: €1,013.33")
+  expect not tab.is_visible("04:00 at 400 Mbps: €1,013.33")
 }

@@ -3,7 +3,7 @@ import ./background { in_background }
 import ./rules/backup { Schedule }
 import ./rules/load { billed_on }
 import ./rules/offer { amount_owed }
-import ./rules/survey { Candidate, best, speeds_to_try, survey_of }
+import ./rules/survey { Candidate, best, can_offer, contenders, speeds_to_try, survey_of }
 import ./rules/traffic { Traffic }
 import ./state
 
@@ -35,10 +35,20 @@ live priced = @rows.map(row => row.map(it => it.priced(state.offers)))
 // row that can no longer be run goes at once.
 pub live survey = @priced.filter(row => state.largest_backup.can_run_at(row[0].schedule.speed))
 
+// This goes by the plan as it is now, so a square that's outside the window goes blank at once.
+pub fn can_pick(schedule: Schedule) -> Bool {
+  can_offer(schedule, state.largest_backup, state.backup_window)
+}
+
+pub live squares = @survey.flat_map(row => row)
+
 pub live suggestion = if @is_surveying {
   none
 } else {
-  best(@survey.flat_map(row => row), @current)
+  best(
+    contenders(@squares, state.largest_backup, state.backup_window, state.loads, state.offers),
+    @current,
+  )
 }
 
 // What the squares and the suggestion are compared with.

@@ -1,5 +1,6 @@
 // The map of schedules: which are tried, what each would cost over the term, and which is best.
 import ./backup { Backup, Schedule, Speed }
+import ./backup_window { BackupWindow, sends_outside }
 import ./load { Load, billed_on, each_month_is_ranked_alone, is_billed, loads_of }
 import ./offer { Offer, amount_owed, owed }
 import ./reschedule { start_after_noon }
@@ -72,6 +73,41 @@ pub fn Candidate.priced(self, offers: [Offer]) -> Priced {
   Priced { schedule: @schedule, amount: amount_owed(offers, @billed), billed_sum: @billed.sum() }
 }
 
+// Whether a schedule may be picked on the map or suggested.
+pub fn can_offer(schedule: Schedule, largest: Backup, window: BackupWindow?) -> Bool {
+  claim result
+    == (largest.can_run_at(schedule.speed)
+      and (if window is some(allowed) { not sends_outside(Backup { ..largest, schedule }, allowed) }))
+
+  if window is some(allowed) and allowed.excludes(largest.rescheduled(schedule)) { return false }
+  largest.can_run_at(schedule.speed)
+}
+
+// What the suggestion is chosen from: the squares that are left, and the fitted schedule.
+pub fn contenders(
+  squares: [Priced],
+  largest: Backup,
+  window: BackupWindow?,
+  loads: [Load],
+  offers: [Offer],
+) -> List<Priced> {
+  spec left = squares.filter(it => can_offer(it.schedule, largest, window))
+  claim if window is some(allowed) and allowed.fit(largest) is some(schedule) {
+    result == left + [Candidate { schedule, billed: billed_on(loads, schedule) }.priced(offers)]
+  } else {
+    result == left
+  }
+
+  claim every it in result { can_offer(it.schedule, largest, window) }
+
+  var found = squares.filter(it => can_offer(it.schedule, largest, window))
+  if window is some(allowed) and allowed.fit(largest) is some(schedule) {
+    found.push(Candidate { schedule, billed: billed_on(loads, schedule) }.priced(offers))
+  }
+
+  found
+}
+
 // A tie goes to the lower sum of billed readings, then to the faster backup, and then to the start
 // that's nearest to the present one.
 pub fn best(candidates: [Priced], present: Schedule) -> Priced? {
@@ -121,5 +157,26 @@ pub proof fn map_never_sends_too_fast(traffic: Traffic, row: Size, hour: Size, a
   claim not backup.takes_over_a_day()
   claim every minute in 0..1440 {
     backup.sent_in_minute(minute) <= traffic.backup.top_speed * 60
+  }
+}
+
+// Whatever is picked on the map, suggested or fitted sends nothing while the window is closed, and
+// never faster than is possible, in any minute of any month.
+pub proof fn what_is_offered_stays_inside(
+  traffic: Traffic,
+  window: BackupWindow,
+  schedule: Schedule,
+  at: Size,
+) {
+  spec largest = traffic.largest_backup()
+
+  require at < traffic.term.length
+  require can_offer(schedule, largest, window) or window.fit(largest) == schedule
+
+  spec backup = Backup { ..traffic.in_month(at).backup, schedule }
+  claim schedule.speed <= traffic.backup.top_speed
+  claim every minute in 0..1440 {
+    backup.sent_in_minute(minute)
+      <= if window.is_open_at(minute) { traffic.backup.top_speed * 60 } else { 0 }
   }
 }

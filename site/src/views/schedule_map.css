@@ -40,6 +40,7 @@ h3 { margin: 0; font-size: 0.95rem }
   text-align: center;
 }
 
+.outside { min-height: 1.75rem; border: 1px dashed var(--border); border-radius: 3px }
 .square.dearer { --tone: light-dark(#f58f7c, #a3392a) }
 .square:hover { outline: 1px solid var(--ink); z-index: 1 }
 .square[aria-pressed="true"] { outline: 2px solid var(--ink); z-index: 1; font-weight: 700 }

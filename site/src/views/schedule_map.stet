@@ -24,6 +24,7 @@ pub view ScheduleMap() {
       if trial.can_suggest {
         <p>
           "Green is less than now, and red is more. Pick a square to try it."
+          if state.backup_window is not none { " The blank ones are outside the window." }
           if state.does_backup_vary {
             " The lengths are for the largest backup, of {state.largest_backup.gigabytes.with_commas()} GB."
           }
@@ -42,7 +43,7 @@ pub view ScheduleMap() {
 
 view Squares() {
   live now = trial.amount_now
-  live amounts = trial.survey.flat_map(row => row.map(it => it.amount))
+  live amounts = trial.squares.filter(it => trial.can_pick(it.schedule)).map(it => it.amount)
   live lowest = @amounts.min() else @now
   live highest = @amounts.max() else @now
 
@@ -50,7 +51,11 @@ view Squares() {
     for i, row in trial.survey key i {
       <RowLabel first={row[0]}/>
       for hour, candidate in row key hour {
-        <Square candidate={candidate} shade={shade(candidate.amount, @now, @lowest, @highest)}/>
+        if trial.can_pick(candidate.schedule) {
+          <Square candidate={candidate} shade={shade(candidate.amount, @now, @lowest, @highest)}/>
+        } else {
+          <span class="outside"></span>
+        }
       }
     }
     <span></span>
@@ -69,7 +74,7 @@ view Suggestion() {
     } else {
       <p class="badge success">"None of these beats your schedule"</p>
     }
-  } else if trial.can_finish {
+  } else if trial.can_suggest {
     <OutOfDate/>
   }
 }

@@ -88,7 +88,11 @@ view Saving() {
         </p>
         <button class="small" on.click={show(best.schedule)}>"Show me"</button>
       } else {
-        <p>"None of the other backup schedules that were tried is cheaper."</p>
+        <p>
+          "None of the other backup schedules that were tried"
+          if state.backup_window is not none { " inside the window" }
+          " is cheaper."
+        </p>
       }
     } else {
       <p>"Trying other backup schedules…"</p>
