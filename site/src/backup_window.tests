@@ -149,7 +149,7 @@ test "a backup of 0 GB isn't warned of" {
   tab = open_plan(with_window(april(), "09:00", "17:00"))
   expect warnings(tab).size == 2
   enter(tab, "Size", "0")
-  expect tab.count(css(".warning")) == 0
+  expect tab.count(css(".warning")) == 0 and advice(tab) == ""
 }
 
 test "a fitted trial starts at the opening, and is adopted like any other" {
@@ -261,4 +261,42 @@ test "the map and the suggestion go by the largest backup" {
   // At 400 Mbps, April's run takes an hour, and July's takes 20 minutes more.
   expect tab.is_visible("03:00 at 400 Mbps: €1,013.33")
   expect not tab.is_visible("04:00 at 400 Mbps: €1,013.33")
+}
+
+test "a schedule that's outside is offered a dearer one, and told what that costs" {
+  (months, extra) = each((1, "€32.00 more a month"), (3, "€96.00 more over the term"))
+  tab = open_plan(from_april(months))
+  enter(tab, "Speed", "34")
+  expect tab.texts(css(".total")) == ["€{168 * months}.00"]
+  tab.click("Backup window")
+  expect warnings(tab).size == 2
+  expect advice(tab)
+    == "Run the backup at 100 Mbps from 22:00 to keep it inside its window. That costs {extra}."
+
+  tab.click(each("Show me", "Try the best"))
+  expect tried(tab) == ["22:00", "100 Mbps"]
+  tab.click("Adopt this schedule")
+  expect warnings(tab) == [] and tab.is_visible("None of these beats your schedule")
+  expect not tab.is_visible("Show me")
+}
+
+test "a schedule that's outside is offered one that costs the same, and one that's inside isn't" {
+  tab = open_plan(with_window(april(), "22:00", "06:00"))
+  enter(tab, "Speed", "200")
+  wait(1s)
+  expect not tab.is_visible("Show me") and not tab.is_visible("Try the best")
+  enter(tab, "Starts at", "03:00")
+  expect advice(tab)
+    == "Run the backup at 100 Mbps from 22:00 to keep it inside its window. That costs the same."
+  expect tab.is_visible("Show me") and tab.is_visible("Try the best")
+}
+
+test "a schedule that's outside is offered another before there are any prices" {
+  tab = open_plan(Plan { ..with_window(april(), "22:00", "06:00"), offers: [] })
+  expect advice(tab) == ""
+  enter(tab, "Speed", each("34", "399"))
+  enter(tab, "Starts at", "21:00")
+  expect advice(tab)
+    == "Run the backup at 100 Mbps from 22:00 to keep it inside its window. Add an offer to see what that costs."
+  expect tab.is_visible("Show me") and tab.is_visible("Try the best")
 }

@@ -35,6 +35,7 @@ pub live backup_window = @plan.window
 pub live term = @traffic.term
 pub live largest_backup = @traffic.largest_backup()
 pub live does_backup_vary = @traffic.backup_in(@term.length - 1) != @traffic.backup
+pub live is_outside_window = @backup_window is some(window) and window.excludes(@largest_backup)
 pub live loads = loads_of(@traffic)
 pub live billed_by_month = billed_on(@loads, @traffic.backup.schedule)
 pub live chosen_at = cheapest(@offers, @billed_by_month)
@@ -43,6 +44,7 @@ pub live chosen: Offer? = @chosen_at.map(at => @offers[at])
 // Whether every total is just one month's bill, and can be called that.
 pub live is_one_bill = @term.length == 1 and @offers.all(offer => offer.setup_fee == 0)
 pub live sum_noun = if @is_one_bill { "bill" } else { "total" }
+pub live sum_period = if @is_one_bill { "a month" } else { "over the term" }
 
 // These are of the open month, and no total depends on them.
 pub live open_at: Size = if @opened < @term.length { @opened } else { 0 }

@@ -151,11 +151,10 @@ fn difference() -> Text {
   held = state.chosen else return "Add an offer to see what this would cost."
   now = held.total(state.billed_by_month)
   lowest = lowest_total(state.offers, trial.billed_by_month) else panic("there's an offer")
-  period = if state.is_one_bill { "a month" } else { "over the term" }
   verdict = if lowest < now {
-    "This saves {words.euros(now - lowest)} {period}."
+    "This saves {words.euros(now - lowest)} {state.sum_period}."
   } else if lowest > now {
-    "This costs {words.euros(lowest - now)} more {period}."
+    "This costs {words.euros(lowest - now)} more {state.sum_period}."
   } else {
     "The {state.sum_noun} stays the same."
   }

@@ -67,7 +67,7 @@ view Squares() {
 
 view Suggestion() {
   if trial.suggestion is some(best) {
-    if best.amount < trial.amount_now {
+    if best.amount < trial.amount_now or state.is_outside_window {
       <button on.click={trial.attempt(best.schedule)}>
         <Icon name={icons.star}/>"Try the best"
       </button>

@@ -76,16 +76,13 @@ view Saving() {
     Window.scroll_to("trial")
   }
 
-  if state.offers.is_empty() or state.traffic.backup.gigabytes == 0 { return }
+  if state.traffic.backup.gigabytes == 0 { return }
+  if state.offers.is_empty() and not state.is_outside_window { return }
   <div class="saving">
     <Icon name={icons.moon_star}/>
     if trial.suggestion is some(best) {
-      if best.amount < trial.amount_now {
-        <p>
-          "Run the backup at {best.schedule.speed.with_commas()} Mbps from {words.clock(best.schedule.start)}, and the cheapest {state.sum_noun} falls by "
-          <strong>"{words.euros(trial.amount_now - best.amount)}"</strong>
-          "."
-        </p>
+      if best.amount < trial.amount_now or state.is_outside_window {
+        <Suggested schedule={best.schedule} saving={trial.amount_now - best.amount}/>
         <button class="small" on.click={show(best.schedule)}>"Show me"</button>
       } else {
         <p>
@@ -98,4 +95,24 @@ view Saving() {
       <p>"Trying other backup schedules…"</p>
     }
   </div>
+}
+
+// A suggestion that saves nothing is only made when the owner's schedule is outside the window.
+view Suggested(schedule: Schedule, saving: Int) {
+  <p>
+    "Run the backup at {schedule.speed.with_commas()} Mbps from {words.clock(schedule.start)}"
+    if state.offers.is_empty() {
+      " to keep it inside its window. Add an offer to see what that costs."
+    } else if saving > 0 {
+      ", and the cheapest {state.sum_noun} falls by "
+      <strong>{words.euros(saving)}</strong>
+      "."
+    } else if saving < 0 {
+      " to keep it inside its window. That costs "
+      <strong>{words.euros(-saving)}</strong>
+      " more {state.sum_period}."
+    } else {
+      " to keep it inside its window. That costs the same."
+    }
+  </p>
 }

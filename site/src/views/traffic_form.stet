@@ -194,7 +194,7 @@ view WindowFields() {
         on.change={if not state.move_window(closes: value) { refuse("Closes at") }}
       />
     </div>
-    if window.excludes(state.largest_backup) {
+    if state.is_outside_window {
       <p class="note warning">
         "Your schedule is {words.outside(window, state.largest_backup, state.does_backup_vary)}."
       </p>
