@@ -1,7 +1,8 @@
 // One night of the month with the backup on its trial schedule, which can be dragged along.
 import ../drawing { Axis, Tick, column_at, drawing_size, percent_of, skyline }
 import ../rules/backup { Schedule }
-import ../rules/reschedule { first_weeknight, start_after_noon, with_backup }
+import ../rules/backup_window { BackupWindow }
+import ../rules/reschedule { first_weeknight, minutes_after_noon, start_after_noon, with_backup }
 import ../rules/units {
   minutes_per_day, minutes_per_reading, readings_per_day, seconds_per_reading,
 }
@@ -46,6 +47,15 @@ pub view NightChart() {
     on.pointerup={@before_drag = none}
     on.pointercancel={if @before_drag.take() is some(schedule) { trial.attempt(schedule) }}
   >
+    if state.backup_window is some(window) {
+      for i, part in open_parts(window) key i {
+        <div
+          class="window"
+          style.left="{percent_of(part.0, minutes_per_day)}%"
+          style.width="{percent_of(part.1 - part.0, minutes_per_day)}%"
+        ></div>
+      }
+    }
     if trial.is_different {
       <svg viewBox="0 0 {readings_per_day} {drawing_size}" preserveAspectRatio="none">
         <path class="ghost-run" d={skyline(@now.map(it => it.height), @axis)}/>
@@ -62,7 +72,17 @@ pub view NightChart() {
     <li class="line billed">"Billed"</li>
     <li class="ghost-run">"Backup now"</li>
     <li class="line before">"Billed now"</li>
+    if state.backup_window is some(window) {
+      <li class="window">"Window, {words.hours(window)}"</li>
+    }
   </ul>
+}
+
+// In minutes after noon. A window that passes noon is at both ends of the chart.
+fn open_parts(window: BackupWindow) -> List<(Int, Int)> {
+  (from, until) = (Int(minutes_after_noon(window.opens)), Int(minutes_after_noon(window.closes)))
+  if from < until { return [(from, until)] }
+  [(0, until), (from, minutes_per_day)].filter(part => part.0 < part.1)
 }
 
 fn hour_ticks() -> List<Tick> {

@@ -1,5 +1,5 @@
-import test_tabs { css }
-import ../helpers { april, open_plan, tenths, top_of }
+import test_tabs { BrowserTab, css }
+import ../helpers { april, open_plan, tenths, top_of, with_window }
 
 with test_tabs
 
@@ -39,4 +39,29 @@ test "midnight is in the middle of the night" {
   tab = open_plan(april())
   midnight = "#night + .across span:nth-child(4)"
   expect tab.texts(css(midnight)) == ["00:00"] and tenths(tab, midnight, "left") == 500
+}
+
+// Where each part of the window begins and how long it is, in hours after noon.
+fn window_parts(tab: BrowserTab) -> List<(F64, F64)> {
+  night = tab.bounding_box(css("#night"))
+  tab.bounding_boxes(css("#night .window")).map(part => {
+    (
+      ((part.x - night.x) / night.width * 96.0).round() / 4.0,
+      (part.width / night.width * 96.0).round() / 4.0,
+    )
+  })
+}
+
+test "the night shows the window, at both ends if it passes noon" {
+  cases: List<(Text, Text, List<(F64, F64)>)> = [
+    ("22:30", "05:15", [(10.5, 6.75)]),
+    ("09:00", "17:00", [(0.0, 5.0), (21.0, 3.0)]),
+    ("09:00", "12:00", [(21.0, 3.0)]),
+    ("12:00", "17:00", [(0.0, 5.0)]),
+  ]
+  (opens, closes, parts) = cases[each(0..cases.size)]
+  tab = open_plan(with_window(april(), opens, closes))
+  expect window_parts(tab) == parts and tab.is_visible("Window, {opens} to {closes}")
+  tab.click("Backup window")
+  expect tab.count(css(".window")) == 0
 }
