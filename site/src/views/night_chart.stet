@@ -47,6 +47,13 @@ pub view NightChart() {
     on.pointerup={@before_drag = none}
     on.pointercancel={if @before_drag.take() is some(schedule) { trial.attempt(schedule) }}
   >
+    if trial.is_different {
+      <svg viewBox="0 0 {readings_per_day} {drawing_size}" preserveAspectRatio="none">
+        <path class="ghost-run" d={skyline(@now.map(it => it.height), @axis)}/>
+      </svg>
+      <Level class="before" percent={@axis.percent(state.billed.height)}/>
+    }
+    <Stack columns={@tried} axis={@axis}/>
     if state.backup_window is some(window) {
       for i, part in open_parts(window) key i {
         <div
@@ -56,13 +63,6 @@ pub view NightChart() {
         ></div>
       }
     }
-    if trial.is_different {
-      <svg viewBox="0 0 {readings_per_day} {drawing_size}" preserveAspectRatio="none">
-        <path class="ghost-run" d={skyline(@now.map(it => it.height), @axis)}/>
-      </svg>
-      <Level class="before" percent={@axis.percent(state.billed.height)}/>
-    }
-    <Stack columns={@tried} axis={@axis}/>
     <Level class="billed" percent={@axis.percent(trial.billed)}/>
   </Plot>
   <ul class="legend">
