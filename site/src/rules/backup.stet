@@ -73,6 +73,8 @@ spec fn minutes_since(start: Int, minute: Int) -> Int {
 
 // A run goes at full speed until nothing is `unsent`. The run before it is a day further on.
 spec fn sent_by_runs(unsent: Megabits, per_minute: Megabits) -> Megabits {
+  claim result >= 0
+
   if unsent <= 0 or per_minute <= 0 { return 0 }
   min(unsent, per_minute) + sent_by_runs(unsent - per_minute * 1440, per_minute)
 }

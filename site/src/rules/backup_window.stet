@@ -18,6 +18,17 @@ fn BackupWindow.minutes_left(self, minute: MinuteOfDay) -> Int {
   (@closes - minute).floor_mod(minutes_per_day)
 }
 
+// The run starts at or after an opening, which may be yesterday's, and ends by the closing that
+// follows.
+spec fn runs_inside(backup: Backup, window: BackupWindow) -> Bool {
+  (start, speed) = (backup.schedule.start, backup.schedule.speed)
+  closing = if window.opens < window.closes { window.closes } else { window.closes + 1440 }
+  any day in 0..2 {
+    window.opens <= start + day * 1440
+      and backup.gigabytes * 8000 <= (closing - start - day * 1440) * 60 * speed
+  }
+}
+
 pub spec fn sends_outside(backup: Backup, window: BackupWindow) -> Bool {
   any minute in 0..1440 {
     not window.is_open_at(minute) and backup.sent_in_minute(minute) > 0
@@ -26,10 +37,23 @@ pub spec fn sends_outside(backup: Backup, window: BackupWindow) -> Bool {
 
 // A backup of 0 GB is never outside, wherever it starts.
 pub fn BackupWindow.excludes(self, backup: Backup) -> Bool {
+  claim result == (backup.gigabytes > 0 and not runs_inside(backup, self))
   claim result == sends_outside(backup, self)
 
   start = backup.schedule.start
+
+  // A run that's outside sends in its first minute, or in the first minute after the closing.
+  prove backup.gigabytes == 0 or backup.sent_in_minute(start) > 0
+  prove backup.minutes() <= @minutes_left(start) or backup.sent_in_minute(@closes) > 0
   backup.gigabytes > 0 and (not @is_open_at(start) or backup.minutes() > @minutes_left(start))
+}
+
+pub proof fn less_stays_inside(window: BackupWindow, larger: Backup, smaller: Backup) {
+  require smaller.schedule == larger.schedule and smaller.gigabytes <= larger.gigabytes
+  require not window.excludes(larger)
+  claim not sends_outside(smaller, window)
+
+  prove not window.excludes(smaller)
 }
 
 // The lowest whole speed at which a run from the opening ends in time. It may not be possible.

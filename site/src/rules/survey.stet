@@ -1,7 +1,8 @@
 // The map of schedules: which are tried, what each would cost over the term, and which is best.
-import ./backup { Backup, Schedule, Speed }
-import ./backup_window { BackupWindow, sends_outside }
+import ./backup { Backup, Schedule, Speed, warns_of_what_cannot_be_run }
+import ./backup_window { BackupWindow, less_stays_inside, sends_outside }
 import ./load { Load, billed_on, each_month_is_ranked_alone, is_billed, loads_of }
+import ./month { MonthTraffic }
 import ./offer { Offer, amount_owed, owed }
 import ./reschedule { start_after_noon }
 import ./traffic { Traffic }
@@ -77,7 +78,9 @@ pub fn Candidate.priced(self, offers: [Offer]) -> Priced {
 pub fn can_offer(schedule: Schedule, largest: Backup, window: BackupWindow?) -> Bool {
   claim result
     == (largest.can_run_at(schedule.speed)
-      and (if window is some(allowed) { not sends_outside(Backup { ..largest, schedule }, allowed) }))
+      and (if window is some(allowed) {
+        not sends_outside(Backup { ..largest, schedule }, allowed)
+      }))
 
   if window is some(allowed) and allowed.excludes(largest.rescheduled(schedule)) { return false }
   largest.can_run_at(schedule.speed)
@@ -166,17 +169,21 @@ pub proof fn what_is_offered_stays_inside(
   traffic: Traffic,
   window: BackupWindow,
   schedule: Schedule,
+  largest: Backup,
   at: Size,
+  month: MonthTraffic,
 ) {
-  spec largest = traffic.largest_backup()
-
-  require at < traffic.term.length
+  require largest == traffic.largest_backup()
+  require at < traffic.term.length and month == traffic.in_month(at)
   require can_offer(schedule, largest, window) or window.fit(largest) == schedule
 
-  spec backup = Backup { ..traffic.in_month(at).backup, schedule }
+  spec backup = Backup { ..month.backup, schedule }
   claim schedule.speed <= traffic.backup.top_speed
   claim every minute in 0..1440 {
     backup.sent_in_minute(minute)
       <= if window.is_open_at(minute) { traffic.backup.top_speed * 60 } else { 0 }
   }
+
+  less_stays_inside(window, Backup { ..largest, schedule }, backup)
+  warns_of_what_cannot_be_run(backup)
 }

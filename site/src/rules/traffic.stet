@@ -2,7 +2,7 @@
 import json { Json }
 import time { YearMonth }
 import ./backup { Backup, Schedule, max_gigabytes }
-import ./backup_window { BackupWindow, sends_outside }
+import ./backup_window { BackupWindow, less_stays_inside, sends_outside }
 import ./calendar
 import ./daily { Daily }
 import ./growth { Growth, compounded, grown }
@@ -97,11 +97,36 @@ pub proof fn the_largest_backup_speaks_for_all(traffic: Traffic, schedule: Sched
 }
 
 // A schedule is warned of being outside the window just when it sends outside it in some month.
-pub proof fn warns_of_what_is_outside(traffic: Traffic, window: BackupWindow, schedule: Schedule) {
-  claim if traffic.largest_backup() returns largest {
-    window.excludes(Backup { ..largest, schedule }) == any at in 0..traffic.term.length {
-      traffic.backup_in(at) returns _
-        and sends_outside(Backup { ..traffic.backup_in(at), schedule }, window)
+pub proof fn warns_of_what_is_outside(
+  traffic: Traffic,
+  window: BackupWindow,
+  schedule: Schedule,
+  largest: Backup,
+) {
+  require largest == traffic.largest_backup()
+
+  spec is_warned = window.excludes(Backup { ..largest, schedule })
+  claim if is_warned {
+    any at in 0..traffic.term.length {
+      sends_outside(Backup { ..traffic.backup_in(at), schedule }, window)
+    }
+  } else {
+    every at in 0..traffic.term.length {
+      if traffic.backup_in(at) returns backup {
+        not sends_outside(Backup { ..backup, schedule }, window)
+      }
+    }
+  }
+
+  if not is_warned {
+    prove every at in 0..traffic.term.length {
+      if traffic.backup_in(at) returns backup {
+        not sends_outside(Backup { ..backup, schedule }, window)
+      }
+    } by {
+      if traffic.backup_in(at) returns backup {
+        less_stays_inside(window, Backup { ..largest, schedule }, Backup { ..backup, schedule })
+      }
     }
   }
 }
