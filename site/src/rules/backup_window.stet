@@ -52,8 +52,6 @@ pub proof fn less_stays_inside(window: BackupWindow, larger: Backup, smaller: Ba
   require smaller.schedule == larger.schedule and smaller.gigabytes <= larger.gigabytes
   require not window.excludes(larger)
   claim not sends_outside(smaller, window)
-
-  prove not window.excludes(smaller)
 }
 
 // The lowest whole speed at which a run from the opening ends in time. It may not be possible.

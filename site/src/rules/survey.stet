@@ -1,5 +1,5 @@
 // The map of schedules: which are tried, what each would cost over the term, and which is best.
-import ./backup { Backup, Schedule, Speed, warns_of_what_cannot_be_run }
+import ./backup { Backup, Schedule, Speed }
 import ./backup_window { BackupWindow, less_stays_inside, sends_outside }
 import ./load { Load, billed_on, each_month_is_ranked_alone, is_billed, loads_of }
 import ./month { MonthTraffic }
@@ -185,5 +185,4 @@ pub proof fn what_is_offered_stays_inside(
   }
 
   less_stays_inside(window, Backup { ..largest, schedule }, backup)
-  warns_of_what_cannot_be_run(backup)
 }
