@@ -1,5 +1,5 @@
 import test_tabs { css, open_blank_tab, open_tab, wait }
-import ./helpers { april, enter, from_april, in_bursts, open_plan, saved_plan }
+import ./helpers { april, enter, from_april, in_bursts, open_plan, saved_plan, with_window }
 import ./rules/backup { Backup, Schedule }
 import ./rules/daily { Daily }
 import ./rules/offer { Offer }
@@ -104,6 +104,21 @@ test "the largest plan is totaled to the cent over the longest term" {
   expect in_bursts(tab, ".badge").size == 21 and tab.count(css(".square")) == 12 * 24
 }
 
+test "the largest plan is fitted to the longest window, and told what the shortest needs" {
+  set_time_limit(120s)
+  var plan = with_window(largest(), "00:00", "23:59")
+  plan.traffic.term.length = 36
+  tab = open_plan(plan)
+  tab.click("Fit to window")
+  expect tab.texts(css(".sliders strong")) == ["00:00", "9,266 Mbps"]
+  wait(1s)
+  expect tab.is_visible("Show me")
+  enter(tab, "Closes at", "00:01")
+  expect tab.texts(css(".saving p")) == [
+    "The backup can't finish inside its window at 400,000 Mbps. Finishing inside it needs 13,333,334 Mbps.",
+  ]
+}
+
 test "a month with no traffic costs the smallest fee" {
   tab = open_plan(april())
   for label in ["Size", "Weekday peak", "Weekend peak", "Quietest"] { enter(tab, label, "0") }
@@ -124,7 +139,7 @@ test "saved numbers that can't be read give way to the example" {
 
 test "the page fits a phone" {
   set_time_limit(120s)
-  for plan in [april(), largest(), from_april(36)] {
+  for plan in [april(), largest(), from_april(36), with_window(largest(), "09:00", "17:00")] {
     tab = open_plan(plan)
     tab.resize(360, 740)
     wait(1s)
@@ -136,6 +151,11 @@ test "the page fits a phone" {
 test "clicking and typing at random breaks nothing" {
   set_time_limit(120s)
   open_tab("/").run_random_steps(120)
+}
+
+test "clicking and typing at random breaks nothing while there's a window" {
+  set_time_limit(120s)
+  open_plan(with_window(april(), "22:30", "05:30")).run_random_steps(60)
 }
 
 test "the browser asks before leaving just while something typed isn't saved" {
