@@ -17,14 +17,15 @@ It opens on an example. Your changes are saved in the browser, and Undo takes th
 you leave the page or another tab changes them. The browser asks before you leave with typing that
 isn't saved.
 
-1. Set the term, and describe your daily traffic, your backup, their growth and any spikes.
+1. Set the term, and describe your daily traffic, your backup, their growth and any spikes. If the
+   backup has to keep to certain hours, switch on its window.
 2. Enter each commitment that you've been quoted. The page picks the lowest total, and gives each
    month's billed reading and bill under it. For a term of one month, it says how far the billed
    reading can move before another one is cheaper.
 3. Open a month to see it in time order and by height. Point at a reading, or use the arrow keys, to
    see what it's made of. Click a day to open it.
-4. Drag the backup, use the sliders or pick a square of the map to try another schedule. Adopt it if
-   you like the total.
+4. Drag the backup, use the sliders, pick a square of the map or press "Fit to window" to try another
+   schedule. Adopt it if you like the total.
 
 The "…" menu copies a link to your numbers, or downloads the open month's readings as CSV.
 
@@ -57,15 +58,23 @@ These are proved for every input, of the functions in site/src/rules, for calls 
   schedule changes nothing else in it. The compiler checks that adopting a trial only saves through
   `state.reschedule`. (backup, month, plan, and trial.stet)
 - **A trial is billed just as each month would be on its schedule,** and so is each square of the
-  map. The suggested schedule has the lowest total of those that were tried, and of those the lowest
-  sum of billed readings. (load, survey)
+  map. The suggested schedule has the lowest total of the squares that can be picked and any fitted
+  schedule, and of those the lowest sum of billed readings. (load, survey)
 - **Every schedule that's tried for the map can be run, in every month.** It takes 24 hours at most,
   and in no minute sends faster than "Fastest possible", counting all of its runs together. The
   speeds begin at that one, and there are none just when the largest backup needs more than a day at
   it. The speed that's then said to be needed is the lowest whole one that would do. (survey, backup)
-- **A backup or a trial earns a warning just when it's too fast or takes more than a day,** and never
-  at a size of 0. One that earns none never sends faster than "Fastest possible", and a schedule that
-  earns none at the largest size earns none in any month. (backup, traffic)
+- **A backup or a trial earns a warning about its speed just when it's too fast or takes more than a
+  day,** and never at a size of 0. One that earns none never sends faster than "Fastest possible",
+  and a schedule that earns none at the largest size earns none in any month. (backup, traffic)
+- **A schedule that's suggested, fitted or can be picked on the map sends nothing while the window is
+  closed,** and is never faster than "Fastest possible", in any minute of any month. The fitted one
+  starts at the opening, and nothing slower is inside the window. There's none just when no possible
+  schedule is inside it, and the speed that's then said to be needed is the lowest whole one that
+  would do. (backup_window, survey)
+- **A backup or a trial earns the window's warning exactly when it's outside,** which is when it
+  sends something while the window is closed, in some month. Switching the window or changing its
+  times changes nothing else in the plan. (backup_window, traffic, plan)
 - **No offer that you've entered has a lower total than the one that's picked,** and a tie goes to
   the larger commitment. A total is exactly the setup fee plus the months' bills, and costs and
   savings are worked out from the lowest. A month's excess comes from the exact price and the exact
@@ -89,14 +98,16 @@ it has found nothing of yours to lose. Finding that is only tested. (app.stet)
 The proofs stop there. These are only tested:
 
 - That the page gives them the saved plan, and shows what they return. That includes that no total
-  depends on the open month, that the warnings are given the largest backup, which schedule is
-  adopted, that state.stet saves each change as its rule made it, and that the map has slower speeds.
-  The tests read back the figures, tables and drawings for a month that's worked out by hand, in
-  site/src/helpers.tests, and for terms that begin with it.
+  depends on the open month, that the warnings, the map and the fit are given the largest backup,
+  which schedule is adopted, that state.stet saves each change as its rule made it, and that the map
+  has slower speeds. The tests read back the figures, tables and drawings for a month that's worked
+  out by hand, in site/src/helpers.tests, and for terms that begin with it.
 - That the map and the verdicts are made again after a change, and marked until they are.
 - That each warning and notice is drawn when it's due, that the months above the commitment are
   marked, and that the map and the summary offer only schedules that were tried and can still be run.
-- That older saves and links open as one month, with the same bills.
+- That the window gets the times that you enter, that the night's chart shows it, that the map is
+  blank outside it, and that a schedule that's outside is offered the suggestion, with its cost.
+- That older saves and links open with the same bills and no window, and the oldest as one month.
 - That no sum is too large to hold, which is tried on the largest plan over 36 months.
 - The shape of the daily curve, that it reaches each peak on the right days, and that readings vary.
 - That twenty ordinary spikes are settled within the search's limit, in a month and in a year.
@@ -104,7 +115,7 @@ The proofs stop there. These are only tested:
 
 The speed was measured by hand, in Chromium on four cores. With 36 months, 20 spikes and 20 offers,
 an entered number is billed and drawn in 0.1 to 0.3 s. The map follows in about 2 s, and the verdicts
-in 1 s, or 5 s if every spike lasts all month.
+in 1 s, or 5 s if every spike lasts all month. A change of the window is drawn at once, map and all.
 
 Each number's limits are in its type, and are checked at run time as it's typed, loaded or read from
 a link. The tests read what you're told when one is refused.
@@ -167,9 +178,10 @@ The brief leaves these open. Check the first three against any new contract.
   which only more than seven spikes can reach in one month. In a term of 2 to 12 months that's more
   than five, and in a longer one more than four. A burst that it couldn't settle is **free alone**.
 - Of two offers with the same total, the larger commitment is picked.
-- The suggestion is the best of the map's squares. Those are each whole hour at up to 14 speeds, so
-  a schedule between them may do better. Of two with the same total, it's the one whose billed
-  readings have the lower sum, then the faster, and then the one that starts nearer to yours.
+- The suggestion is the best of the map's squares and any fitted schedule. The squares are each whole
+  hour at up to 14 speeds, so a schedule between them may do better. Of two with the same total, it's
+  the one whose billed readings have the lower sum, then the faster, and then the one that starts
+  nearer to yours.
 - The map and the verdicts follow a change a moment later, and are marked as out of date meanwhile.
 - Saves and links from before there were terms open as one month, with no growth, no setup fees and
   monthly spikes. Those from before there were windows have none, and nor does the example.
