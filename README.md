@@ -31,86 +31,92 @@ The "…" menu copies a link to your numbers, or downloads the open month's read
 
 ## The rules, and what's proved
 
-These are proved for every input, of the functions in site/src/rules, for calls that return.
+These rules are proved of the page's calculations, for every input on which they give an answer. That
+the page uses them rightly is only tested, as the next list says. The names in brackets are files in
+site/src/rules.
 
 - **The number of discarded readings is exact.** A month has 288 readings for each of its days, leap
   years included, and the most whole readings that fit in five percent are thrown away. That's 403,
   417, 432 or 446. They're the month's own readings, and none that's kept is taller than any of
   them. (calendar, percentile, ranking)
-- **The billed value is one of the readings.** No more than the discarded number are taller, and
-  more than that number are at least as tall. Taking traffic away never raises it. (ranking,
-  percentile)
-- **Each month is ranked alone.** The reading that goes into the totals for a month is the one that
-  ranking just that month's readings gives, as the page does when you open it. (load)
-- **Overlapping traffic is added before ranking.** Each reading holds the daily traffic, the backup
-  and the spikes of its five minutes, and their sum. The ranking is those same readings in order of
-  their sums. (month, ranking)
-- **Every minute of a spike's run is counted in exactly one month, or is past the term's end.** A
-  run begins on each of the spike's dates in the term, sends its rate in each of its minutes, and
-  sends nothing in any other. The time that it's said to run on is exactly what all the months'
-  readings leave out. A backup runs at its speed from its start until it's all sent. (spike, run,
-  traffic, backup)
-- **Growth is exact.** Each month's three daily rates and backup size are the whole numbers nearest
-  to the typed ones compounded, with a half going up, or their limits if those are lower. The month
-  that's named for passing a limit is the first that would. (growth, traffic)
-- **Rescheduling never changes how much a backup sends.** At any start and speed, a day's readings
-  hold exactly that month's size, and a month's hold that once for each day. Giving a plan a new
-  schedule changes nothing else in it. The compiler checks that adopting a trial only saves through
-  `state.reschedule`. (backup, month, plan, and trial.stet)
-- **A trial is billed just as each month would be on its schedule,** and so is each square of the
-  map. The suggested schedule has the lowest total of the squares that can be picked and any fitted
-  schedule, and of those the lowest sum of billed readings. (load, survey)
-- **Every schedule that's tried for the map can be run, in every month.** It takes 24 hours at most,
-  and in no minute sends faster than "Fastest possible", counting all of its runs together. The
-  speeds begin at that one, and there are none just when the largest backup needs more than a day at
-  it. The speed that's then said to be needed is the lowest whole one that would do. (survey, backup)
-- **A backup or a trial earns a warning about its speed just when it's too fast or takes more than a
-  day,** and never at a size of 0. One that earns none never sends faster than "Fastest possible",
-  and a schedule that earns none at the largest size earns none in any month. (backup, traffic)
+- **The billed value is one of the readings.** It's the tallest that's left once those are thrown
+  away. Taking traffic away never raises it. (ranking, percentile)
+- **Each month is ranked alone.** A month adds to the totals the same billed reading that it has
+  when you open it. (load)
+- **Overlapping traffic is added before ranking.** Each reading is the sum of the daily traffic, the
+  backup and the spikes of its five minutes, and it's those sums that are ranked. (month, ranking)
+- **A spike that begins in the term is counted once, up to the term's end.** On each of its dates, it
+  sends its rate for just as long as it lasts. The time that it's said to run past the end is exactly
+  what's left out. A run that begins before the term isn't counted at all. (spike, run, traffic)
+- **Growth is exact.** Each month's daily rates and backup size are the typed ones, compounded and
+  then rounded once, with a half going up. They stop at their limits, and the month that's named for
+  passing a limit is the first that would. (growth, traffic)
+- **Rescheduling never changes how much a backup sends.** It runs at its speed from its start until
+  it's all sent, and each day's readings hold exactly that month's size. A new schedule changes none
+  of your other numbers. (backup, month, plan)
+- **A trial, or a square of the map, is billed just as your own schedule would be.** The suggestion
+  has the lowest total of the squares that can be picked and any fitted schedule, and of those the
+  lowest sum of billed readings. A schedule that wasn't tried may be much cheaper. (load, survey)
+- **Every schedule on the map can be run, in every month.** It takes 24 hours at most, and never
+  sends faster than "Fastest possible", which is the map's first speed. The map has no speeds only
+  when the largest backup needs more than a day at that one. The speed that's then said to be needed
+  is the lowest whole one that would do. (survey, backup)
+- **A backup or a trial earns a warning about its speed exactly when it's too fast or takes more than
+  a day** in some month, and never at a size of 0. Without a warning, it never sends faster than
+  "Fastest possible". (backup, traffic)
 - **A schedule that's suggested, fitted or can be picked on the map sends nothing while the window is
   closed,** and is never faster than "Fastest possible", in any minute of any month. The fitted one
-  starts at the opening, and nothing slower is inside the window. There's none just when no possible
+  starts at the opening, and nothing slower is inside the window. The fit only fails when no possible
   schedule is inside it, and the speed that's then said to be needed is the lowest whole one that
   would do. (backup_window, survey)
 - **A backup or a trial earns the window's warning exactly when it's outside,** which is when it
   sends something while the window is closed, in some month. Switching the window or changing its
-  times changes nothing else in the plan. (backup_window, traffic, plan)
+  times changes none of your other numbers. (backup_window, traffic, plan)
 - **No offer that you've entered has a lower total than the one that's picked,** and a tie goes to
-  the larger commitment. A total is exactly the setup fee plus the months' bills, and costs and
-  savings are worked out from the lowest. A month's excess comes from the exact price and the exact
-  reading, and is rounded once, to the nearest cent, with half a cent going up. A reading within the
-  commitment costs just the commitment's price, and a lower reading never costs more. For one month,
-  no other offer has a lower total at any reading in the range in which the cheapest is said to
-  hold, and one more percent, up to 100, would reach one that does. (offer)
-- **Daily traffic follows its curve.** The curve stays between the rates that you gave, and each
-  reading is within your percentage of it, give or take half an Mbps. (daily)
-- **Each burst's verdict is true.** Its lifts and its cost are what deleting it would take off each
-  month's billed reading and the cheapest total, and it's charged exactly when that saves something.
-  One that's called shared would save something once some others were gone, and one that's called
-  free wouldn't, whichever were gone. None is left as free alone with up to seven spikes in one
-  month, five in up to 12 months, or four in a longer term. (bursts, burst, removals, shared_cost)
-- **Saving or removing a spike or an offer loses nothing else,** and saving is refused just when
-  it would add to a full list. A link reads back as the plan that went into it. (plan, export)
+  the larger commitment. For a term of one month, that stays true over the whole range in which the
+  offer is said to hold. One more percent, up to 100, would reach a cheaper offer. (offer)
+- **A total is exactly the setup fee plus the months' bills.** A month's excess comes from the exact
+  price and the exact reading, and is rounded once, to the nearest cent, with half a cent going up. A
+  reading within the commitment costs just the commitment's price, and a lower reading never costs
+  more. (offer)
+- **Daily traffic stays near a curve that keeps between the month's lowest and highest rates.** Each
+  reading is within your percentage of that curve, give or take half an Mbps. (daily)
+- **Each burst's verdict is true.** What it's said to add to each month's billed reading, and to the
+  cheapest total, is what deleting it would take off. If that saves nothing, it's "Shared" only if it
+  would save something once some other bursts were gone, and "Free" only if it never would. None is
+  left unsettled, as "Free alone", with up to seven spikes in one month, five in up to 12 months, or
+  four in a longer term. (bursts, burst, removals, shared_cost)
+- **Adding, editing or removing a spike or an offer changes none of your other numbers.** A valid one
+  is refused only when it would add to a full list. (plan)
+- **A link reads back as the numbers that went into it.** (export)
 
-One rule is proved of the whole page: it only loads a link or the example once you've said yes, or
-it has found nothing of yours to lose. Finding that is only tested. (app.stet)
+Two rules are proved of the page itself:
+
+- **A link or "Start again" only replaces your numbers once you've said yes,** or the page has found
+  nothing of yours to lose. Finding that is only tested. It doesn't protect a save that can't be
+  read, which your next change replaces without asking. (app.stet)
+- **Adopting a trial only saves by way of the step that changes the schedule.** (trial.stet)
 
 The proofs stop there. These are only tested:
 
-- That the page gives them the saved plan, and shows what they return. That includes that no total
-  depends on the open month, that the warnings, the map and the fit are given the largest backup,
-  which schedule is adopted, that state.stet saves each change as its rule made it, and that the map
-  has slower speeds. The tests read back the figures, tables and drawings for a month that's worked
-  out by hand, in site/src/helpers.tests, and for terms that begin with it.
+- That the page gives the calculations your saved numbers, and shows their answers. That includes
+  that no total depends on the open month, and that the warnings, the map and the fit go by the
+  largest backup. The tests read back the figures, tables and drawings for a month that's worked out
+  by hand, in site/src/helpers.tests, and for terms that begin with it.
+- How much a trial or the suggestion is said to save, or to cost extra, and that the schedule that's
+  adopted is the one that you tried.
+- That each change is saved in the browser, and that Undo takes it back.
 - That the map and the verdicts are made again after a change, and marked until they are.
-- That each warning and notice is drawn when it's due, that the months above the commitment are
-  marked, and that the map and the summary offer only schedules that were tried and can still be run.
+- That each warning and notice is drawn when it's due, and that the months above the commitment are
+  marked.
+- That the map has slower speeds than "Fastest possible", and that it and the summary offer only
+  schedules that were tried and can still be run.
 - That the window gets the times that you enter, that the night's chart shows it, that the map is
-  blank outside it, and that a schedule that's outside is offered the suggestion, with its cost.
+  blank outside it, and that a schedule that's outside is offered the suggestion.
 - That older saves and links open with the same bills and no window, and the oldest as one month.
 - That no sum is too large to hold, which is tried on the largest plan over 36 months.
 - The shape of the daily curve, that it reaches each peak on the right days, and that readings vary.
-- That twenty ordinary spikes are settled within the search's limit, in a month and in a year.
+- That twenty ordinary spikes all get a settled verdict, in a month and in a year.
 - Which of two equal readings ranks first, which of two equal schedules is nearer, and the CSV.
 
 The speed was measured by hand, in Chromium on four cores. With 36 months, 20 spikes and 20 offers,
