@@ -58,3 +58,56 @@ Each of these was seen, and follows README.md or the ticket, or isn't settled by
   storage as "plan.unread", which the page never mentions.
 - **The window is in UTC,** which only the footer says. In Irish summer time, a backup that's set by
   UTC to end at 06:00 ends at 07:00 for your customers.
+
+## 9 January 2027, second review, at 1e6ca87
+
+No wrong figure was found here either. There are two small bugs, and the first is the last review's
+lost press in more ordinary places. "April" is the same plan as above.
+
+### What was tried
+
+This looked where the last review didn't, on the released site in Chromium.
+
+- 120 random plans of 1 to 13 months with a daily curve, against a separate model. The months, the
+  offers' table, the range in which an offer holds, the billed line, the reading under the pointer,
+  and what a dragged trial saves all agreed. "Varies by" was 0.
+- 30 runs of 40 quick changes, with Undo and Redo. Each step back gave the right plan, and at the end
+  the text, fields and drawn curves matched those of a reload.
+- Saves and links made by four earlier releases, which all opened with the same bill.
+- A worker's script that's missing, cut short, slow or replaced by HTML, and going offline.
+- Odd prices in English and German, odd dates, double clicks in the dialogs, sorting by each column,
+  the highest rates and prices over 36 months, touch, and widths from 320 pixels up.
+- Two gaps that README.md names. With no window, a finer search of five plans beat the map by €2.00
+  at most. Three plans of 10 to 20 spikes left no burst "Free alone".
+
+### Bugs
+
+1. **A click on "Backup window" or "Add spike" is lost if the number just typed changes a note above
+   it.** Open April, type 500 in "Speed" without Enter, and click "Backup window".
+   - Right: the speed is 500 and the window is on, as happens with a speed of 300.
+   - Seen: the speed's warning pushes the switch 48 pixels down during the press, and the window
+     stays off. A second click works. "Add spike" is missed in the same way. So is the switch after
+     typing a "Backup growth" of 5 in a term of 12 months, which earns no warning. All three happened
+     at widths of 1,366, 1,400 and 1,920.
+2. **The page says that your own numbers are shown while it shows a link's.** Save April, and go to
+   `#plan=abc`. In the same tab, go to a good link with a size of 111 GB, and press "Open them".
+   - Right: the notice about the first link goes, since it's no longer true.
+   - Seen: the size is 111 and is saved over yours, but "That link is damaged, so your own numbers
+     are shown." stays on the screen.
+
+### For the owner to decide
+
+- **With two tabs open, a link can cost you your numbers for good.** Have April open in one tab.
+  Open a link with a size of 111 GB in a second, and press "Open them". In the first tab, press "Next
+  month" and then Undo. Both tabs now have 111 GB with Undo disabled, and your plan is nowhere in
+  the browser's storage. README.md says that another tab ends Undo, but the question said "Undo
+  brings yours back until you leave the page". Should replaced numbers be kept, or a link be viewable
+  without saving it?
+- **Going back to an earlier release loses what it doesn't know.** Switch the window on, and then
+  serve a8cac6f, the release before windows. Its first change drops the window without a notice, and
+  it's still off once today's release is back. The three older ones show the example with a notice,
+  and their first change replaces the whole plan.
+- **Escape in a dialog drops a fully typed offer without asking,** though leaving the page does ask.
+- **Two drawings are empty on paper.** Print the example without background graphics. The map has
+  its labels but no squares or figures, and "Month by month" has only the open month's bars. Those
+  other bars also vanish in a high-contrast theme. Nothing promises either use.
