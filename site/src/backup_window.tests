@@ -231,6 +231,38 @@ test "a square that's cheaper than the fitted schedule is suggested" {
     == "Run the backup at 800 Mbps from 23:00, and the cheapest bill falls by €300.00."
 }
 
+test "a window that's too short for any square is tried at the map's speeds from its opening" {
+  (months, growth, noun) = each((1, "0", "bill"), (3, "5", "total"))
+  tab = open_plan(with_window(from_april(months), "22:15", "23:45"))
+  enter(tab, "Fastest possible", "800")
+  enter(tab, "Backup growth", growth)
+  expect advice(tab)
+    == "Run the backup at 800 Mbps from 22:15, and the cheapest {noun} falls by €{300 * months}.00."
+  expect tab.count(css(".square")) == 0
+  expect tab.texts(css(".total")) == ["€{(400 * months).with_commas()}.00"]
+  tab.click("Fit to window")
+  expect tried(tab) == ["22:15", if months == 1 { "534 Mbps" } else { "589 Mbps" }]
+
+  tab.click(each("Show me", "Try the best"))
+  expect tried(tab) == ["22:15", "800 Mbps"]
+  tab.click("Adopt this schedule")
+  expect tab.texts(css(".advice h2, .total"))
+    == ["Commit to 100 Mbps with Small", "€{100 * months}.00"]
+  expect tab.texts(css(".figure"))[0] == "100 Mbps"
+  expect months > 1 or tab.is_visible("It takes 1 h, and ends at 23:15.")
+}
+
+test "the fitted schedule isn't called unbeaten when a faster one from the opening is cheaper" {
+  var plan = with_window(april(), "22:15", "23:59")
+  plan.traffic.spikes = []
+  plan.traffic.backup.top_speed = 700
+  plan.traffic.backup.schedule = Schedule { start: 22 * 60 + 15, speed: 462 }
+  tab = open_plan(plan)
+  expect tab.texts(css(".total")) == ["€450.00"]
+  expect advice(tab)
+    == "Run the backup at 700 Mbps from 22:15, and the cheapest bill falls by €350.00."
+}
+
 test "a schedule that just fills the window is the only square, and the fitted one too" {
   tab = open_plan(with_window(april(), "22:00", "00:00"))
   expect advice(tab)
