@@ -103,6 +103,15 @@ pub fn contenders(
 
   claim every it in result { can_offer(it.schedule, largest, window) }
 
+  // A window hides none of the map's speeds that it has room for, whenever that run would start.
+  claim every schedule: Schedule {
+    if window is not none
+        and speeds_to_try(largest).has(schedule.speed)
+        and can_offer(schedule, largest, window) {
+      any it in result { it.schedule.speed == schedule.speed }
+    }
+  }
+
   var found = squares.filter(it => can_offer(it.schedule, largest, window))
   if window is some(allowed) and allowed.fit(largest) is some(schedule) {
     found.push(Candidate { schedule, billed: billed_on(loads, schedule) }.priced(offers))
