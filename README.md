@@ -55,8 +55,9 @@ site/src/rules.
   it's all sent, and each day's readings hold exactly that month's size. A new schedule changes none
   of your other numbers. (backup, month, plan)
 - **A trial, or a square of the map, is billed just as your own schedule would be.** The suggestion
-  has the lowest total of the squares that can be picked and any fitted schedule, and of those the
-  lowest sum of billed readings. A schedule that wasn't tried may be much cheaper. (load, survey)
+  has the lowest total of the schedules that are tried, can be run and are inside any window, and of
+  those the lowest sum of billed readings. A window hides none of the map's speeds that it has room
+  for. A schedule that wasn't tried may be much cheaper. (load, survey)
 - **Every schedule on the map can be run, in every month.** It takes 24 hours at most, and never
   sends faster than "Fastest possible", which is the map's first speed. The map has no speeds only
   when the largest backup needs more than a day at that one. The speed that's then said to be needed
@@ -121,7 +122,7 @@ The proofs stop there. These are only tested:
 
 The speed was measured by hand, in Chromium on four cores. With 36 months, 20 spikes and 20 offers,
 an entered number is billed and drawn in 0.1 to 0.3 s. The map follows in about 2 s, and the verdicts
-in 1 s, or 5 s if every spike lasts all month. A change of the window is drawn at once, map and all.
+in 1 s, or 5 s if every spike lasts all month. A change of the window is drawn in 0.1 s, map and all.
 
 Each number's limits are in its type, and are checked at run time as it's typed, loaded or read from
 a link. The tests read what you're told when one is refused.
@@ -167,9 +168,9 @@ The brief leaves these open. Check the first three against any new contract.
   largest backup done in time. If that's above "Fastest possible", no schedule fits. The button is
   then disabled, nothing is suggested, and the summary and the map give the speed that the window
   needs, in place of the one that a day needs.
-- With a window, the map's squares that are outside it are blank and can't be picked, and the fitted
-  schedule competes with the rest to be suggested. If your schedule is outside, the suggestion is
-  offered even when it saves nothing, and the summary says what it costs extra, once there are offers.
+- With a window, the map's squares that are outside it are blank and can't be picked. If your
+  schedule is outside, the suggestion is offered even when it saves nothing, and the summary says
+  what it costs extra, once there are offers.
 - A spike happens monthly or once. Only a run that begins in the term counts, and a monthly spike
   skips months that lack its day. Its entry says so in both cases. What passes a month's end is
   added into the following months, on top of the spike's next run if it reaches that.
@@ -184,10 +185,11 @@ The brief leaves these open. Check the first three against any new contract.
   which only more than seven spikes can reach in one month. In a term of 2 to 12 months that's more
   than five, and in a longer one more than four. A burst that it couldn't settle is **free alone**.
 - Of two offers with the same total, the larger commitment is picked.
-- The suggestion is the best of the map's squares and any fitted schedule. The squares are each whole
-  hour at up to 14 speeds, so a schedule between them may do better. Of two with the same total, it's
-  the one whose billed readings have the lower sum, then the faster, and then the one that starts
-  nearer to yours.
+- The suggestion is the best of the schedules that are tried. Those are the map's squares, which are
+  each whole hour at up to 14 speeds. With a window, they're the squares that are inside it, the
+  fitted schedule, and each of the map's speeds from the opening, if that's inside. Other schedules
+  may do better. Of two with the same total, it's the one whose billed readings have the lower sum,
+  then the faster, and then the one that starts nearer to yours.
 - The map and the verdicts follow a change a moment later, and are marked as out of date meanwhile.
 - Saves and links from before there were terms open as one month, with no growth, no setup fees and
   monthly spikes. Those from before there were windows have none, and nor does the example.

@@ -224,11 +224,13 @@ test "the suggestion is the best of the squares that are left and the fitted sch
   expect tab.texts(css(".outcome:last-child dd"))[2] == "{100 + speed} Mbps"
 }
 
-test "a square that's cheaper than the fitted schedule is suggested" {
+test "a square or a run from the opening beats the fitted schedule, and a tie goes to the nearer" {
+  (own, nearest) = each(("22:00", "22:30"), ("22:50", "23:00"))
   tab = open_plan(with_window(april(), "22:30", "05:30"))
   enter(tab, "Fastest possible", "800")
+  enter(tab, "Starts at", own)
   expect advice(tab)
-    == "Run the backup at 800 Mbps from 23:00, and the cheapest bill falls by €300.00."
+    == "Run the backup at 800 Mbps from {nearest}, and the cheapest bill falls by €300.00."
 }
 
 test "a window that's too short for any square is tried at the map's speeds from its opening" {

@@ -86,7 +86,24 @@ pub fn can_offer(schedule: Schedule, largest: Backup, window: BackupWindow?) -> 
   largest.can_run_at(schedule.speed)
 }
 
-// What the suggestion is chosen from: the squares that are left, and the fitted schedule.
+// What's tried from a window's opening: each of the map's speeds, and the fitted one. They're all
+// inside it.
+fn from_opening(largest: Backup, window: BackupWindow) -> List<Schedule> {
+  claim every schedule: Schedule {
+    result.has(schedule)
+      == (can_offer(schedule, largest, window)
+        and schedule.start == window.opens
+        and (speeds_to_try(largest).has(schedule.speed) or window.fit(largest) == schedule))
+  }
+
+  var found = speeds_to_try(largest)
+    .map(speed => Schedule { start: window.opens, speed })
+    .filter(schedule => can_offer(schedule, largest, window))
+  if window.fit(largest) is some(schedule) { found.push(schedule) }
+  found
+}
+
+// What the suggestion is chosen from: the squares that are left, and the runs from the opening.
 pub fn contenders(
   squares: [Priced],
   largest: Backup,
@@ -95,8 +112,10 @@ pub fn contenders(
   offers: [Offer],
 ) -> List<Priced> {
   spec left = squares.filter(it => can_offer(it.schedule, largest, window))
-  claim if window is some(allowed) and allowed.fit(largest) is some(schedule) {
-    result == left + [Candidate { schedule, billed: billed_on(loads, schedule) }.priced(offers)]
+  claim if window is some(allowed) {
+    result
+      == left + from_opening(largest, allowed)
+        .map(schedule => Candidate { schedule, billed: billed_on(loads, schedule) }.priced(offers))
   } else {
     result == left
   }
@@ -113,7 +132,8 @@ pub fn contenders(
   }
 
   var found = squares.filter(it => can_offer(it.schedule, largest, window))
-  if window is some(allowed) and allowed.fit(largest) is some(schedule) {
+  allowed = window else return found
+  for schedule in from_opening(largest, allowed) {
     found.push(Candidate { schedule, billed: billed_on(loads, schedule) }.priced(offers))
   }
 
