@@ -1,6 +1,6 @@
 import sim { always }
 import test_tabs { BrowserTab, css, wait }
-import ../helpers { april, enter, from_april, open_plan, saved_plan }
+import ../helpers { april, enter, from_april, open_plan, saved_plan, with_window }
 import ../rules/plan { Plan }
 
 with test_tabs
@@ -140,6 +140,52 @@ test "a run of exactly 24 hours is suggested" {
   wait(1s)
   expect tab.texts(css(".saving p"))
     == ["Run the backup at 40 Mbps from 22:00, and the cheapest bill falls by €220.00."]
+}
+
+test "a schedule that can't be run is offered one that can, with the reason and the cost" {
+  set_time_limit(120s)
+  (speed, bill, why) = each(
+    ("2,000", "€100.00", "is too fast. That costs €68.00 more a month."),
+    ("33", "€166.00", "takes more than a day. That costs €2.00 more a month."),
+    ("1", "€168.00", "takes more than a day. That costs the same."),
+  )
+  tab = open_plan(april())
+  enter(tab, "Speed", speed)
+  wait(1s)
+  expect tab.texts(css(".total")) == [bill]
+  expect tab.texts(css(".saving p"))
+    == ["Run the backup at 34 Mbps from 22:00, since your schedule {why}"]
+  expect not tab.is_visible("None of these beats your schedule")
+
+  tab.click(each("Show me", "Try the best"))
+  tab.click("Adopt this schedule")
+  expect tab.value("Speed") == "34" and tab.is_visible("None of these beats your schedule")
+  expect not tab.is_visible("Show me")
+}
+
+test "a schedule that's too fast is only said to be outside the window if it is" {
+  (start, why) =
+    each(("22:00", ", since your schedule is too fast"), ("03:00", " to keep it inside its window"))
+  tab = open_plan(with_window(april(), "22:00", "23:30"))
+  enter(tab, "Fastest possible", "600")
+  enter(tab, "Speed", "2000")
+  enter(tab, "Starts at", start)
+  wait(1s)
+  expect tab.texts(css(".saving p"))
+    == ["Run the backup at 534 Mbps from 22:00{why}. That costs €350.00 more a month."]
+}
+
+test "a schedule that can't be run is offered another before there are any prices" {
+  tab = open_plan(Plan { ..april(), offers: [] })
+  enter(tab, "Speed", "33")
+  wait(1s)
+  expect tab.texts(css(".saving p")) == [
+    "Run the backup at 34 Mbps from 22:00, since your schedule takes more than a day. Add an offer to see what that costs.",
+  ]
+  expect tab.is_visible("Show me") and tab.is_visible("Try the best")
+  enter(tab, "Size", "0")
+  wait(1s)
+  expect tab.count(css(".saving")) == 0
 }
 
 // The speed in each of the map's rows and in the summary's advice.
