@@ -3,7 +3,9 @@ import ./background { in_background }
 import ./rules/backup { Schedule }
 import ./rules/load { billed_on }
 import ./rules/offer { amount_owed }
-import ./rules/survey { Candidate, best, can_offer, contenders, speeds_to_try, survey_of }
+import ./rules/survey {
+  Candidate, Priced, best, can_offer, contenders, fault_of, speeds_to_try, survey_of,
+}
 import ./rules/traffic { Traffic }
 import ./state
 
@@ -53,6 +55,16 @@ pub live suggestion = if @is_surveying {
 
 // What the squares and the suggestion are compared with.
 pub live amount_now = amount_owed(state.offers, state.billed_by_month)
+
+pub live fault = fault_of(state.largest_backup, state.backup_window)
+
+// The suggestion, if the owner has a reason to take it.
+pub live offered: Priced? = if @suggestion is some(it)
+    and (it.amount < @amount_now or @fault is not none) {
+  it
+} else {
+  none
+}
 
 pub live can_finish = not speeds_to_try(state.largest_backup).is_empty()
 

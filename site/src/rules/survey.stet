@@ -86,6 +86,17 @@ pub fn can_offer(schedule: Schedule, largest: Backup, window: BackupWindow?) -> 
   largest.can_run_at(schedule.speed)
 }
 
+// What's wrong with the owner's schedule, so that another is offered even if it saves nothing.
+pub type Fault = outside_window
+
+pub fn fault_of(largest: Backup, window: BackupWindow?) -> Fault? {
+  // The page never leaves the owner on a schedule that it wouldn't offer them.
+  claim (result is none) == (largest.gigabytes == 0 or can_offer(largest.schedule, largest, window))
+
+  if window is some(allowed) and allowed.excludes(largest) { return :outside_window }
+  none
+}
+
 // What's tried from a window's opening: each of the map's speeds, and the fitted one. They're all
 // inside it.
 fn from_opening(largest: Backup, window: BackupWindow) -> List<Schedule> {
@@ -167,6 +178,26 @@ pub fn best(candidates: [Priced], present: Schedule) -> Priced? {
 
 fn minutes_apart(a: MinuteOfDay, b: MinuteOfDay) -> Int {
   min((a - b).abs(), minutes_per_day - (a - b).abs())
+}
+
+// If any schedule at all can be run, inside any window, then the map leads to a suggestion.
+pub proof fn something_is_suggested(
+  traffic: Traffic,
+  largest: Backup,
+  window: BackupWindow?,
+  possible: Schedule,
+  squares: [Priced],
+  loads: [Load],
+  offers: [Offer],
+) {
+  require largest == traffic.largest_backup() and can_offer(possible, largest, window)
+  require every row in survey_of(traffic) {
+    every square in row {
+      any it in squares { it.schedule == square.schedule }
+    }
+  }
+
+  claim best(contenders(squares, largest, window, loads, offers), largest.schedule) is not none
 }
 
 // Each square has the very readings that the page would bill once its schedule was adopted.

@@ -66,14 +66,10 @@ view Squares() {
 }
 
 view Suggestion() {
-  if trial.suggestion is some(best) {
-    if best.amount < trial.amount_now or state.is_outside_window {
-      <button on.click={trial.attempt(best.schedule)}>
-        <Icon name={icons.star}/>"Try the best"
-      </button>
-    } else {
-      <p class="badge success">"None of these beats your schedule"</p>
-    }
+  if trial.offered is some(best) {
+    <button on.click={trial.attempt(best.schedule)}><Icon name={icons.star}/>"Try the best"</button>
+  } else if trial.suggestion is not none {
+    <p class="badge success">"None of these beats your schedule"</p>
   } else if trial.can_suggest {
     <OutOfDate/>
   }

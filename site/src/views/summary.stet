@@ -77,20 +77,18 @@ view Saving() {
   }
 
   if state.traffic.backup.gigabytes == 0 { return }
-  if state.offers.is_empty() and not state.is_outside_window { return }
+  if state.offers.is_empty() and trial.fault is none { return }
   <div class="saving">
     <Icon name={icons.moon_star}/>
-    if trial.suggestion is some(best) {
-      if best.amount < trial.amount_now or state.is_outside_window {
-        <Suggested schedule={best.schedule} saving={trial.amount_now - best.amount}/>
-        <button class="small" on.click={show(best.schedule)}>"Show me"</button>
-      } else {
-        <p>
-          "None of the other backup schedules that were tried"
-          if state.backup_window is not none { " inside the window" }
-          " is cheaper."
-        </p>
-      }
+    if trial.offered is some(best) {
+      <Suggested schedule={best.schedule} saving={trial.amount_now - best.amount}/>
+      <button class="small" on.click={show(best.schedule)}>"Show me"</button>
+    } else if trial.suggestion is not none {
+      <p>
+        "None of the other backup schedules that were tried"
+        if state.backup_window is not none { " inside the window" }
+        " is cheaper."
+      </p>
     } else {
       <p>"Trying other backup schedules…"</p>
     }
