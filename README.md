@@ -70,6 +70,9 @@ site/src/rules.
   starts at the opening, and nothing slower is inside the window. The fit only fails when no possible
   schedule is inside it, and the speed that's then said to be needed is the lowest whole one that
   would do. (backup_window, survey)
+- **If your schedule can't be run or is outside the window, the page finds a true reason,** and it
+  finds none otherwise, or at a size of 0. If some schedule can be run, inside any window, there's a
+  suggestion. (survey)
 - **A backup or a trial earns the window's warning exactly when it's outside,** which is when it
   sends something while the window is closed, in some month. Switching the window or changing its
   times changes none of your other numbers. (backup_window, traffic, plan)
@@ -112,8 +115,10 @@ The proofs stop there. These are only tested:
   marked.
 - That the map has slower speeds than "Fastest possible", and that it and the summary offer only
   schedules that were tried and can still be run.
-- That the window gets the times that you enter, that the night's chart shows it, that the map is
-  blank outside it, and that a schedule that's outside is offered the suggestion.
+- That the window gets the times that you enter, that the night's chart shows it, and that the map
+  is blank outside it.
+- That the summary and the map offer the suggestion when it saves money, or when your schedule can't
+  be run or is outside the window.
 - That older saves and links open with the same bills and no window, and the oldest as one month.
 - That no sum is too large to hold, which is tried on the largest plan over 36 months.
 - The shape of the daily curve, that it reaches each peak on the right days, and that readings vary.
@@ -168,9 +173,10 @@ The brief leaves these open. Check the first three against any new contract.
   largest backup done in time. If that's above "Fastest possible", no schedule fits. The button is
   then disabled, nothing is suggested, and the summary and the map give the speed that the window
   needs, in place of the one that a day needs.
-- With a window, the map's squares that are outside it are blank and can't be picked. If your
-  schedule is outside, the suggestion is offered even when it saves nothing, and the summary says
-  what it costs extra, once there are offers.
+- With a window, the map's squares that are outside it are blank and can't be picked.
+- If your schedule is outside the window, is too fast or takes more than a day, the suggestion is
+  offered even when it saves nothing. The summary then gives the first of those reasons that's true,
+  and says what the suggestion costs extra, once there are offers.
 - A spike happens monthly or once. Only a run that begins in the term counts, and a monthly spike
   skips months that lack its day. Its entry says so in both cases. What passes a month's end is
   added into the following months, on top of the spike's next run if it reaches that.

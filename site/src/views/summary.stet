@@ -2,6 +2,7 @@
 import icons { Icon }
 import ../rules/backup { Schedule }
 import ../rules/offer { Offer }
+import ../rules/survey { Fault }
 import ../rules/units { minutes_per_reading }
 import ../state
 import ../trial
@@ -95,22 +96,29 @@ view Saving() {
   </div>
 }
 
-// A suggestion that saves nothing is only made when the owner's schedule is outside the window.
+// A suggestion that saves nothing is only made when the owner's schedule has a fault.
 view Suggested(schedule: Schedule, saving: Int) {
   <p>
     "Run the backup at {schedule.speed.with_commas()} Mbps from {words.clock(schedule.start)}"
-    if state.offers.is_empty() {
-      " to keep it inside its window. Add an offer to see what that costs."
-    } else if saving > 0 {
+    if trial.fault is some(fault) and (state.offers.is_empty() or saving <= 0) {
+      "{reason_for(fault)}. "
+      if state.offers.is_empty() {
+        "Add an offer to see what that costs."
+      } else if saving < 0 {
+        "That costs " <strong>{words.euros(-saving)}</strong> " more {state.sum_period}."
+      } else {
+        "That costs the same."
+      }
+    } else {
       ", and the cheapest {state.sum_noun} falls by "
       <strong>{words.euros(saving)}</strong>
       "."
-    } else if saving < 0 {
-      " to keep it inside its window. That costs "
-      <strong>{words.euros(-saving)}</strong>
-      " more {state.sum_period}."
-    } else {
-      " to keep it inside its window. That costs the same."
     }
   </p>
+}
+
+table reason_for(fault: Fault) -> Str {
+  :outside_window => " to keep it inside its window"
+  :too_fast => ", since your schedule is too fast"
+  :over_a_day => ", since your schedule takes more than a day"
 }
