@@ -92,11 +92,13 @@ pub type Fault = outside_window | too_fast | over_a_day
 pub fn fault_of(largest: Backup, window: BackupWindow?) -> Fault? {
   // The page never leaves the owner on a schedule that it wouldn't offer them.
   claim (result is none) == (largest.gigabytes == 0 or can_offer(largest.schedule, largest, window))
-  claim if result is some(fault) { match fault {
-    :outside_window => window is some(allowed) and sends_outside(largest, allowed)
-    :too_fast => largest.schedule.speed > largest.top_speed
-    :over_a_day => largest.gigabytes * 8000 > largest.schedule.speed * 24 * 60 * 60
-  } }
+  claim if result is some(fault) {
+    match fault {
+      :outside_window => window is some(allowed) and sends_outside(largest, allowed)
+      :too_fast => largest.schedule.speed > largest.top_speed
+      :over_a_day => largest.gigabytes * 8000 > largest.schedule.speed * 24 * 60 * 60
+    }
+  }
 
   if window is some(allowed) and allowed.excludes(largest) { return :outside_window }
   if largest.is_too_fast() { return :too_fast }

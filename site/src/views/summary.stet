@@ -119,6 +119,6 @@ view Suggested(schedule: Schedule, saving: Int) {
 
 table reason_for(fault: Fault) -> Str {
   :outside_window => " to keep it inside its window"
-  :too_fast => ", since your schedule is too fast"
-  :over_a_day => ", since your schedule takes more than a day"
+  :too_fast       => ", since your schedule is too fast"
+  :over_a_day     => ", since your schedule takes more than a day"
 }
