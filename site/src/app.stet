@@ -2,6 +2,7 @@ import router
 import widgets/dialog
 import widgets/toasts
 import widgets/tooltips
+import ./earlier
 import ./sharing
 import ./state
 import ./views/backup_trial { BackupTrial }
@@ -14,9 +15,16 @@ import ./views/term_months { TermMonths }
 import ./views/top_bar { TopBar }
 import ./views/traffic_form { BackupForm, DailyForm, TermForm }
 
-// Undo doesn't outlast the page, so the owner's numbers are only replaced once they've said yes.
+// The owner's numbers are only replaced once they've said yes.
 claim before state.load(other) {
   state.would_lose_numbers(other) returned false or dialog.confirm returned true
+}
+
+// Undo can end at any time, so the browser has to have taken a copy of them first.
+claim before state.load(other) {
+  any state.numbers_lost_to(given) returned lost {
+    given == other and if lost is some(numbers) { earlier.keep(numbers) returned true }
+  }
 }
 
 view Page() {

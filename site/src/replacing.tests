@@ -1,7 +1,11 @@
+import json
+import random
 import test_tabs { BrowserTab, css, open_tab }
+import time { YearMonth }
 import ./helpers { april, open_plan, saved_plan, with_window }
 import ./rules/backup { Gigabytes }
 import ./rules/export { fragment_for }
+import ./rules/plan { example }
 
 with test_tabs
 
@@ -114,4 +118,89 @@ test "numbers that the browser won't keep aren't replaced, and the page says so"
   pick(tab, bring_back)
   tab.click("Bring them back")
   expect saved_plan(tab) == april()
+}
+
+test "a tab that has missed another's saves keeps and brings back the newest numbers" {
+  tab = open_tab("/")
+  tab.store(:local, "plan", json.encode(april()), is_heard: false)
+  pick(tab, "Start again from the example")
+  tab.store(:local, "plan", json.encode(april_of(111)), is_heard: false)
+  tab.click("Start again")
+  pick(tab, bring_back)
+  expect saved_plan(tab) == april_of(111)
+
+  tab.store(:local, "earlier", json.encode(april_of(222)), is_heard: false)
+  pick(tab, bring_back)
+  tab.click("Bring them back")
+  expect saved_plan(tab) == april_of(222)
+}
+
+test "agreeing to the same link in two tabs keeps the numbers that it replaced" {
+  first = open_plan(april())
+  tabs = [open_tab(link_to(april_of(111))), open_tab(link_to(april_of(111)))]
+  for tab in tabs { tab.click("Open them") }
+  pick(first, bring_back)
+  first.click("Bring them back")
+  expect saved_plan(first) == april()
+}
+
+// A question stays open until its tab's next turn, so the other tab may act meanwhile.
+test "whatever two tabs do, the last numbers that the owner agreed to replace come back" {
+  set_time_limit(120s)
+  var dice = random.new(each(1, 2, 3))
+  tabs = [open_plan(april()), open_tab("/")]
+  fresh = example(YearMonth { year: 2027, month: 3 })
+  var earlier: Plan? = none
+  var asked_about: List<Plan?> = [none, none]
+
+  for _ in 0..50 {
+    at = dice.below(2)
+    tab = tabs[at]
+    before = saved_plan(tab)
+    if asked_about[at].take() is some(other) {
+      is_agreed = dice.below(4) > 0
+      answers = tab.texts(css("dialog button"))
+      tab.click(answers.first_where(it => (it != "Keep mine") == is_agreed) else panic("it asks"))
+      expect saved_plan(tab) == if is_agreed { other } else { before }
+      if is_agreed and before != fresh and before != other { earlier = before }
+      continue
+    }
+
+    var other = copy fresh
+    match dice.below(8) {
+      0 | 1 => {
+        other = april_of(111 * dice.below(3))
+        tab.visit(link_to(other))
+      }
+      2 => pick(tab, "Start again from the example")
+      3 | 4 => {
+        expect offers_earlier(tab) == (earlier is not none)
+        other = earlier else continue
+        pick(tab, bring_back)
+      }
+      5 => {
+        tab.click("Next month")
+        continue
+      }
+      6 => {
+        if tab.is_enabled("Undo") { tab.click("Undo") }
+        continue
+      }
+      else => {
+        tab.reload()
+        continue
+      }
+    }
+
+    if before != fresh and before != other {
+      asked_about[at] = other
+    } else {
+      expect saved_plan(tab) == other
+    }
+  }
+
+  last = open_tab("/")
+  pick(last, bring_back)
+  if saved_plan(last) != earlier { last.click("Bring them back") }
+  expect saved_plan(last) == earlier
 }

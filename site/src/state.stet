@@ -76,6 +76,11 @@ pub fn would_lose_numbers(other: Plan) -> Bool {
   @is_unreadable or (@plan != @example_plan and @plan != other)
 }
 
+// The numbers that `other` would lose, if they can be read.
+pub fn numbers_lost_to(other: Plan) -> Plan? {
+  if would_lose_numbers(other) and not @is_unreadable { @plan } else { none }
+}
+
 pub fn load(other: Plan) {
   change(it => it = copy other)
   @opened = 0
