@@ -13,9 +13,9 @@ in Chromium.
 
 ## Using it
 
-It opens on an example. Your changes are saved in the browser, and Undo takes them back until
-you leave the page or another tab changes them. The browser asks before you leave with typing that
-isn't saved.
+It opens on an example. Your changes are saved in the browser, and Undo takes back the last 200 of
+them, until you leave the page or another tab changes your numbers. The browser asks before you
+leave with typing that isn't saved.
 
 1. Set the term, and describe your daily traffic, your backup, their growth and any spikes. If the
    backup has to keep to certain hours, switch on its window.
@@ -27,7 +27,8 @@ isn't saved.
 4. Drag the backup, use the sliders, pick a square of the map or press "Fit to window" to try another
    schedule. Adopt it if you like the total.
 
-The "…" menu copies a link to your numbers, or downloads the open month's readings as CSV.
+The "…" menu copies a link to your numbers, or downloads the open month's readings as CSV. Once
+you've agreed to a link or "Start again", it also has "Bring back my earlier numbers".
 
 ## The rules, and what's proved
 
@@ -94,11 +95,14 @@ site/src/rules.
   is refused only when it would add to a full list. (plan)
 - **A link reads back as the numbers that went into it.** (export)
 
-Two rules are proved of the page itself:
+Three rules are proved of the page itself:
 
-- **A link or "Start again" only replaces your numbers once you've said yes,** or the page has found
-  nothing of yours to lose. Finding that is only tested. It doesn't protect a save that can't be
-  read, which your next change replaces without asking. (app.stet)
+- **A link, "Start again" or bringing back only replaces your numbers once you've said yes,** or the
+  page has found nothing of yours to lose. Finding that is only tested. It doesn't protect a save
+  that can't be read, which your next change replaces without asking. (app.stet)
+- **They only replace your numbers once the browser has taken an exact copy** of any readable ones
+  that the page has found to lose. Finding those, and bringing the copy back, are only tested.
+  (app.stet, earlier.stet)
 - **Adopting a trial only saves by way of the step that changes the schedule.** (trial.stet)
 
 The proofs stop there. These are only tested:
@@ -110,6 +114,7 @@ The proofs stop there. These are only tested:
 - How much a trial or the suggestion is said to save, or to cost extra, and that the schedule that's
   adopted is the one that you tried.
 - That each change is saved in the browser, and that Undo takes it back.
+- That the earlier numbers stay until you agree to replace others, whatever two tabs do.
 - That the map and the verdicts are made again after a change, and marked until they are.
 - That each warning and notice is drawn when it's due, and that the months above the commitment are
   marked.
@@ -199,6 +204,11 @@ The brief leaves these open. Check the first three against any new contract.
 - The map and the verdicts follow a change a moment later, and are marked as out of date meanwhile.
 - Saves and links from before there were terms open as one month, with no growth, no setup fees and
   monthly spikes. Those from before there were windows have none, and nor does the example.
+- When you agree to replace your numbers, they're kept in the browser, for every tab, in place of
+  any that were kept before. Bringing them back replaces yours as a link does, so doing it twice
+  swaps them again. There's no question if yours are the example or the very same numbers, and what's
+  kept then stays. It also stays if you replace a save that can't be read, which can't be brought back.
+- If the browser won't keep your numbers, a notice says so, and they aren't replaced.
 - A traffic number that's refused gives way to the one before it, with a notice. It's read in the
   digits 0 to 9, and only a comma can mark its thousands. An unfinished time gives way too.
 - If another tab changes a spike or an offer while you're editing it, the dialog says so, and offers
@@ -208,7 +218,8 @@ The brief leaves these open. Check the first three against any new contract.
 ## The code
 
 site/src/rules has the rules, with no vars or views, and its proofs/ has the longer lemmas.
-state.stet holds the saved plan and the open month, and trial.stet the schedule that's being tried.
+state.stet holds the saved plan and the open month, earlier.stet the numbers that were last replaced,
+and trial.stet the schedule that's being tried.
 The map and verdicts.stet do their work in workers, through background.stet. views/ has the panels,
 each beside its styles and its tests.
 

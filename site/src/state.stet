@@ -73,6 +73,8 @@ pub fn redo() {
 }
 
 pub fn would_lose_numbers(other: Plan) -> Bool {
+  // A tab that was asleep may have missed another's saves.
+  @store.read_again()
   @is_unreadable or (@plan != @example_plan and @plan != other)
 }
 
@@ -83,6 +85,9 @@ pub fn numbers_lost_to(other: Plan) -> Plan? {
 
 pub fn load(other: Plan) {
   change(it => it = copy other)
+
+  // The example stands in for a save that can't be read, so loading it isn't seen as a change.
+  if @is_unreadable { @store.set(other) }
   @opened = 0
 }
 

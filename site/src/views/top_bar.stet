@@ -1,5 +1,6 @@
 import icons { Icon }
 import widgets/menus
+import ../earlier
 import ../replacing { replace_numbers }
 import ../sharing
 import ../state
@@ -43,6 +44,9 @@ pub view TopBar() {
           if state.term.length > 1 { " ({words.short_month(state.month)})" }
         </menus.MenuItem>
         <menus.MenuItem on.click={start_again()}>"Start again from the example"</menus.MenuItem>
+        if earlier.are_kept {
+          <menus.MenuItem on.click={bring_back()}>"Bring back my earlier numbers"</menus.MenuItem>
+        }
       </menus.Menu>
     </div>
   </header>
@@ -64,4 +68,11 @@ action start_again() {
 
   example = copy state.example_plan
   await replace_numbers(example, "Start again from the example?", "Start again")
+}
+
+action bring_back() {
+  skip if running
+
+  numbers = earlier.numbers() else return
+  await replace_numbers(numbers, "Bring back your earlier numbers?", "Bring them back")
 }
