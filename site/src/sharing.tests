@@ -39,6 +39,19 @@ test "a damaged link says so, and changes nothing" {
   expect tab.texts(css(".total")) == ["€400.00"]
 }
 
+const damaged = "That link is damaged, so your own numbers are shown."
+
+test "the notice of a damaged link goes once a good link has replaced the numbers" {
+  tab = open_plan(april())
+  tab.visit("/#plan=abc")
+  tab.visit("/#{fragment_for(from_april(3))}")
+  tab.click("Keep mine")
+  expect tab.is_visible(damaged)
+  tab.visit("/#{fragment_for(from_april(3))}")
+  tab.click("Open them")
+  expect tab.value("Term") == "3" and not tab.is_visible(damaged)
+}
+
 test "the download has every reading in time order, and one that's billed" {
   tab = open_plan(april())
   tab.click("More")
