@@ -209,6 +209,8 @@ The brief leaves these open. Check the first three against any new contract.
   swaps them again. There's no question if yours are the example or the very same numbers, and what's
   kept then stays. It also stays if you replace a save that can't be read, which can't be brought back.
 - If the browser won't keep your numbers, a notice says so, and they aren't replaced.
+- The notice of a damaged link stays until you dismiss it, or until your numbers give way to others,
+  which includes Undo, Redo and another tab's change.
 - A traffic number that's refused gives way to the one before it, with a notice. It's read in the
   digits 0 to 9, and only a comma can mark its thousands. An unfinished time gives way too.
 - If another tab changes a spike or an offer while you're editing it, the dialog says so, and offers

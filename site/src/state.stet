@@ -20,8 +20,10 @@ var opened: Size = 0
 
 var history = History<Plan>.new(max_steps: 200)
 
-// Undoing past a change that another tab made would erase it, so the history ends there.
-live store = storage.slot("plan", example(@this_month), on.outside_change: @history.clear())
+// How often the plan has given way to another, as against being edited in this tab.
+pub var replacements = 0
+
+live store = storage.slot("plan", example(@this_month), on.outside_change: follow_other_tab())
 
 pub live can_undo = @history.can_undo()
 pub live can_redo = @history.can_redo()
@@ -62,14 +64,25 @@ fn change<R: Owned>(make_change: pure fn(edit Plan) -> R) -> R {
   outcome
 }
 
+// Undoing past a change that another tab made would erase it, so the history ends there.
+fn follow_other_tab() {
+  @history.clear()
+  @replacements += 1
+}
+
+fn restore(other: Plan) {
+  @store.set(other)
+  @replacements += 1
+}
+
 pub fn undo() {
   var restored = copy @store.value
-  if @history.undo(edit restored) { @store.set(restored) }
+  if @history.undo(edit restored) { restore(restored) }
 }
 
 pub fn redo() {
   var restored = copy @store.value
-  if @history.redo(edit restored) { @store.set(restored) }
+  if @history.redo(edit restored) { restore(restored) }
 }
 
 pub fn would_lose_numbers(other: Plan) -> Bool {
@@ -88,6 +101,7 @@ pub fn load(other: Plan) {
 
   // The example stands in for a save that can't be read, so loading it isn't seen as a change.
   if @is_unreadable { @store.set(other) }
+  @replacements += 1
   @opened = 0
 }
 
