@@ -45,3 +45,78 @@ test "one click at the page's end takes a size, and fits that size to the window
   hold_click(tab, "Fit to window")
   expect tab.texts(css(".sliders strong")) == ["22:00", "200 Mbps"]
 }
+
+// Each kind of control, with an entry that moves it, changes what it does or takes it away.
+const presses: List<(Text, Text, Text)> = [
+  ("Speed", "500", css("input[role=switch]")),
+  ("Speed", "500", "Edit Sale"),
+  ("Speed", "500", css("label", text: "Opens at")),
+  ("Speed", "300", "Trial start"),
+  ("Starts at", "23:00", "Trial speed"),
+  ("Speed", "300", css("#night")),
+  ("Speed", "500", "Undo"),
+  ("Starts at", "21:00", "Add spike"),
+  ("Closes at", "23:00", "Backup window"),
+  ("Size", "720", "Show me"),
+  ("Size", "720", "Try the best"),
+  ("Size", "720", "Edit Medium, 300 Mbps"),
+  ("Size", "lots", "Add offer"),
+  ("Fastest possible", "300", "23:00 at 200 Mbps: €600.00"),
+  ("Term", "12", "Top 10%"),
+  ("Term", "12", css("#time-order")),
+  ("Term", "12", "More"),
+]
+
+// All that the page says and saves, once it has caught up and the pointer is out of the way.
+fn outcome(tab: BrowserTab) -> (List<Text>, Plan) {
+  wait(1s)
+  said = tab.texts(
+    css(
+      ".summary, aside, header:has(select), .segmented [aria-pressed=true], #trial, dialog, [role=menu], .toast"
+    )
+  )
+  (said + tab.texts(css("label:has(:focus)")), saved_plan(tab))
+}
+
+test "whatever is clicked after typing does what it would have done after Enter" {
+  set_time_limit(120s)
+  (label, typed, target) = presses[each(0..presses.size)]
+  var outcomes = List<(List<Text>, Plan)>()
+  for is_entered in [true, false] {
+    tab = open_wide(with_window(from_april(3), "22:00", "06:00"))
+    tab.click("Next month")
+    wait(1s)
+    tab.type(label, typed)
+    if is_entered {
+      tab.press("enter")
+      wait(1s)
+    }
+
+    hold_click(tab, target)
+    outcomes.push(outcome(tab))
+    tab.close()
+  }
+
+  expect outcomes[1] == outcomes[0]
+}
+
+test "a finger's tap isn't lost either" {
+  tab = open_wide(april())
+  tab.type("Speed", "500")
+  tab.tap("Backup window")
+  expect tab.is_checked("Backup window") and saved_plan(tab).traffic.backup.schedule.speed == 500
+}
+
+test "a press that slides off its control takes the number, and does nothing else" {
+  var plan = april()
+  tab = open_wide(plan)
+  tab.type("Speed", "500")
+  tab.hover("Add spike")
+  tab.pointer_down()
+  expect tab.value("Speed") == "500"
+  tab.hover(each("Redo", css("h1")))
+  tab.pointer_up()
+  wait(100ms)
+  plan.traffic.backup.schedule.speed = 500
+  expect saved_plan(tab) == plan and not tab.is_visible("New spike")
+}
