@@ -18,7 +18,9 @@ pub fn numbers() -> Plan? {
 
 // Returns false, and leaves the ones before them, if the browser won't keep them.
 pub fn keep(replaced: Plan) -> Bool {
-  claim if result { Storage.set(:local, key, json.encode(replaced)) returned true }
+  claim if result {
+    Storage.set(:local, key, json.encode(replaced)) returned true
+  }
 
   Storage.set(:local, key, json.encode(replaced))
 }
