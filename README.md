@@ -115,6 +115,7 @@ The proofs stop there. These are only tested:
   adopted is the one that you tried.
 - That each change is saved in the browser, and that Undo takes it back.
 - That the earlier numbers stay until you agree to replace others, whatever two tabs do.
+- That a click or a tap straight after typing isn't lost, which is tried on each kind of control.
 - That the map and the verdicts are made again after a change, and marked until they are.
 - That each warning and notice is drawn when it's due, and that the months above the commitment are
   marked.
@@ -211,6 +212,9 @@ The brief leaves these open. Check the first three against any new contract.
 - If the browser won't keep your numbers, a notice says so, and they aren't replaced.
 - The notice of a damaged link stays until you dismiss it, or until your numbers give way to others,
   which includes Undo, Redo and another tab's change.
+- A click straight after typing takes the entry, and then works the control that was pressed. So
+  "Show me" and "Try the best" wait for the suggestion for the new numbers, and try nothing if none
+  is then offered. A square that the new numbers rule out isn't tried either.
 - A traffic number that's refused gives way to the one before it, with a notice. It's read in the
   digits 0 to 9, and only a comma can mark its thousands. An unfinished time gives way too.
 - If another tab changes a spike or an offer while you're editing it, the dialog says so, and offers
@@ -222,8 +226,9 @@ The brief leaves these open. Check the first three against any new contract.
 site/src/rules has the rules, with no vars or views, and its proofs/ has the longer lemmas.
 state.stet holds the saved plan and the open month, earlier.stet the numbers that were last replaced,
 and trial.stet the schedule that's being tried.
-The map and verdicts.stet do their work in workers, through background.stet. views/ has the panels,
-each beside its styles and its tests.
+The map and verdicts.stet do their work in workers, through background.stet. pressing.stet holds
+an entry back until the click that ended it. views/ has the panels, each beside its styles and its
+tests.
 
 The tables, dialogs, menu, toasts, tooltips, icons and undo are Stet's own parts. These were left:
 

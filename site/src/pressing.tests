@@ -120,3 +120,13 @@ test "a press that slides off its control takes the number, and does nothing els
   plan.traffic.backup.schedule.speed = 500
   expect saved_plan(tab) == plan and not tab.is_visible("New spike")
 }
+
+test "a suggestion that's still being worked out doesn't replace a later trial" {
+  tab = open_wide(from_april(12))
+  tab.type("Size", "720")
+  tab.click("Show me")
+  tab.type("Trial speed", "300")
+  expect tab.count(css("#trial .out-of-date")) == 1
+  wait(1s)
+  expect tab.texts(css(".sliders strong")) == ["22:00", "300 Mbps"] and tab.is_visible("Show me")
+}

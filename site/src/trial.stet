@@ -86,15 +86,28 @@ task keep_survey {
 }
 
 pub fn attempt(next: Schedule) {
+  attempt_suggestion.stop()
+  set_trial(next)
+}
+
+// The click that asks for this may have just changed a number, so it waits for the map.
+pub action attempt_suggestion() {
+  restart if running
+
+  await until not @is_surveying
+  if @offered is some(it) { set_trial(it.schedule) }
+}
+
+fn set_trial(next: Schedule) {
   @tried = if next == @current { none } else { next }
 }
 
-pub fn abandon() { @tried = none }
+pub fn abandon() { attempt(@current) }
 
 pub fn adopt() {
   // So it saves nothing but a new schedule, as `Plan.reschedule` claims.
   claim never uses Storage except [state.reschedule]
 
   state.reschedule(@schedule)
-  @tried = none
+  abandon()
 }

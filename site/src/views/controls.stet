@@ -3,6 +3,7 @@ import icons { Icon }
 import router
 import time { TimeOfDay }
 import widgets/toasts
+import ../pressing
 import ../rules/units { MinuteOfDay }
 import ../words
 
@@ -32,8 +33,11 @@ pub view TimeField(label: Str, minute: MinuteOfDay, on.change: MinuteOfDay) {
     await ask_before_leaving()
   }
 
-  fn take_entry() {
+  action take_entry() {
+    queue if running
+
     @is_typing = false
+    await pressing.wait_for_click()
     text = @entry.take() else return
     if TimeOfDay.parse(text) is some(of_day) { return on.change(minute_of(of_day)) }
     toasts.show("{label}: Enter a whole time.", kind: :error, duration: 10s)

@@ -3,6 +3,7 @@
 // type.
 import fields
 import widgets/toasts
+import ../pressing
 import ./controls { Field, ask_before_leaving }
 
 data Entry<T> { number: T }
@@ -20,13 +21,21 @@ pub view NumberField<T: Shown + Copy + Owned + fields.Fields>(
 ) {
   var has_typing = false
 
+  // What was typed stays in the field while it waits to be taken.
+  var waiting: Text? = none
+
   task keep_typing {
-    run while @has_typing
+    run while @has_typing or @waiting is not none
 
     await ask_before_leaving()
   }
 
-  fn take_entry(typed: Str) {
+  action take_entry(typed: Text) {
+    queue if running
+
+    @waiting = typed
+    await pressing.wait_for_click()
+    @waiting = none
     texts = Map.of(["number"], name => (Text(name), without_commas(typed.trim())))
     if fields.read<Entry<T>>(texts) is some(entry) { return on.change(entry.number) }
 
@@ -45,7 +54,7 @@ pub view NumberField<T: Shown + Copy + Owned + fields.Fields>(
   >
     <input
       inputmode={if is_signed { "text" } else { "numeric" }}
-      value="{number}"
+      value={@waiting else "{number}"}
       on.change={take_entry(value)}
     />
   </Field>

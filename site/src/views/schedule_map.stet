@@ -48,7 +48,7 @@ view Squares() {
   live highest = @amounts.max() else @now
 
   <div class="map" role="group" aria-label="Schedules" aria-busy={trial.is_surveying}>
-    for i, row in trial.survey key i {
+    for row in trial.survey key row[0].schedule.speed {
       <RowLabel first={row[0]}/>
       for hour, candidate in row key hour {
         if trial.can_pick(candidate.schedule) {
@@ -66,8 +66,8 @@ view Squares() {
 }
 
 view Suggestion() {
-  if trial.offered is some(best) {
-    <button on.click={trial.attempt(best.schedule)}><Icon name={icons.star}/>"Try the best"</button>
+  if trial.offered is not none {
+    <button on.click={trial.attempt_suggestion()}><Icon name={icons.star}/>"Try the best"</button>
   } else if trial.suggestion is not none {
     <p class="badge success">"None of these beats your schedule"</p>
   } else if trial.can_suggest {

@@ -71,8 +71,8 @@ fn what_it_covers(offer: Offer) -> Text {
 
 // This row is always there, so that the charts below don't jump when a survey ends.
 view Saving() {
-  fn show(schedule: Schedule) {
-    trial.attempt(schedule)
+  fn show() {
+    trial.attempt_suggestion()
     Window.focus("trial")
     Window.scroll_to("trial")
   }
@@ -83,7 +83,7 @@ view Saving() {
     <Icon name={icons.moon_star}/>
     if trial.offered is some(best) {
       <Suggested schedule={best.schedule} saving={trial.amount_now - best.amount}/>
-      <button class="small" on.click={show(best.schedule)}>"Show me"</button>
+      <button class="small" on.click={show()}>"Show me"</button>
     } else if trial.suggestion is not none {
       <p>
         "None of the other backup schedules that were tried"
