@@ -108,14 +108,15 @@ Three rules are proved of the page itself:
 The proofs stop there. These are only tested:
 
 - That the page gives the calculations your saved numbers, and shows their answers. That includes
-  that no total depends on the open month, and that the warnings, the map and the fit go by the
-  largest backup. The tests read back the figures, tables and drawings for a month that's worked out
-  by hand, in site/src/helpers.tests, and for terms that begin with it.
+  that no total depends on the open month, and that the warnings, the map, the fit and the
+  suggestion go by the largest backup. The tests read back the figures, tables and drawings for a
+  month that's worked out by hand, in site/src/helpers.tests, and for terms that begin with it.
 - How much a trial or the suggestion is said to save, or to cost extra, and that the schedule that's
   adopted is the one that you tried.
 - That each change is saved in the browser, and that Undo takes it back.
 - That the earlier numbers stay until you agree to replace others, whatever two tabs do.
-- That a click or a tap straight after typing isn't lost, which is tried on each kind of control.
+- That a click straight after typing isn't lost, which is tried on buttons, labels, the switch, the
+  sliders, a square and the charts.
 - That the map and the verdicts are made again after a change, and marked until they are.
 - That each warning and notice is drawn when it's due, and that the months above the commitment are
   marked.
@@ -207,8 +208,8 @@ The brief leaves these open. Check the first three against any new contract.
   monthly spikes. Those from before there were windows have none, and nor does the example.
 - When you agree to replace your numbers, they're kept in the browser, for every tab, in place of
   any that were kept before. Bringing them back replaces yours as a link does, so doing it twice
-  swaps them again. There's no question if yours are the example or the very same numbers, and what's
-  kept then stays. It also stays if you replace a save that can't be read, which can't be brought back.
+  swaps them again. There's no question if yours are the example or the very same numbers, and
+  what's kept then stays. It also stays if you replace a save that can't be read, which is then gone.
 - If the browser won't keep your numbers, a notice says so, and they aren't replaced.
 - The notice of a damaged link stays until you dismiss it, or until your numbers give way to others,
   which includes Undo, Redo and another tab's change.
