@@ -221,6 +221,12 @@ The brief leaves these open. Check the first three against any new contract.
 - If another tab changes a spike or an offer while you're editing it, the dialog says so, and offers
   to save yours as a new one. Of two that are exactly alike, editing either changes the first.
 - There can be 20 spikes and 20 offers.
+- Going back to an earlier release loses what that release doesn't know. The one from before windows
+  drops the window at its first change, with no notice. Older ones show the example with a notice,
+  and their first change replaces all of your numbers.
+- Escape closes a dialog and drops what you've typed in it, without asking.
+- On paper without background graphics, the map has no squares, and "Month by month" has only the
+  open month's bars. The other bars vanish in a high-contrast theme too.
 
 ## The code
 
