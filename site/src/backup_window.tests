@@ -1,9 +1,10 @@
 import codec
-import test_tabs { BrowserTab, css, open_blank_tab, open_tab, wait }
+import test_tabs { BrowserTab, css, open_tab, wait }
 import ./rules/backup { Schedule }
 import ./rules/plan { Plan }
 import ./helpers {
-  april, billed_by_sorting, enter, from_april, open_plan, press_keys, saved_plan, with_window,
+  april, billed_by_sorting, enter, from_april, open_older, open_plan, press_keys, saved_plan, share,
+  with_window,
 }
 
 with test_tabs
@@ -31,14 +32,7 @@ fn growing() -> Plan {
 const windowless_april = `{"traffic":{"stet_version":2,"term":{"first":"2027-04","length":1},"daily":{"quiet":100,"weekday_peak":100,"weekend_peak":100,"busiest_at":900,"variation":0},"daily_growth":0.0,"backup":{"gigabytes":360,"schedule":{"start":1320,"speed":400},"top_speed":400},"backup_growth":0.0,"spikes":[{"stet_version":2,"name":"Sale","when":{"monthly":10},"start":1290,"minutes":60,"rate":600}]},"offers":[{"stet_version":2,"supplier":"Small","commitment":100,"fee":100.00,"excess_price":2.0000,"setup_fee":0.00},{"stet_version":2,"supplier":"Medium","commitment":300,"fee":200.00,"excess_price":1.0000,"setup_fee":0.00},{"stet_version":2,"supplier":"Large","commitment":1000,"fee":450.00,"excess_price":0.5000,"setup_fee":0.00}]}`
 
 test "older numbers have no window, and switching one on changes no bill and can be undone" {
-  tab = open_blank_tab()
-  if each(true, false) {
-    tab.store(:local, "plan", windowless_april)
-    tab.visit("/")
-  } else {
-    tab.visit("/#plan={codec.base64_url(windowless_april)}")
-  }
-
+  tab = open_older(windowless_april)
   all_day = "Run the backup at 34 Mbps from 22:00, and the cheapest bill falls by €232.00."
   expect saved_plan(tab) == april() and advice(tab) == all_day and tab.count(css(".square")) == 168
   expect not tab.is_checked("Backup window") and not tab.is_visible("Opens at")
@@ -64,10 +58,7 @@ test "a reload and a copied link keep the window, and so does undoing its remova
   enter(tab, "Opens at", "22:30")
   enter(tab, "Closes at", "05:30")
   tab.reload()
-  tab.click("More")
-  tab.click("Copy a link to these numbers")
-  link = tab.copied() else panic("nothing was copied")
-  theirs = open_tab("/#{link.cut('#').1 else ""}", browser: "phone")
+  theirs = share(tab)
   expect ["Opens at", "Closes at"].map(it => theirs.value(it)) == ["22:30", "05:30"]
 
   tab.click("Backup window")

@@ -1,9 +1,11 @@
+import codec
 import json
-import test_tabs { BrowserTab, css, open_blank_tab, wait }
+import test_tabs { BrowserTab, css, open_blank_tab, open_tab, wait }
 import time { Date, TimeOfDay, YearMonth }
 import ./rules/backup { Backup, Schedule }
 import ./rules/backup_window { BackupWindow }
 import ./rules/daily { Daily }
+import ./rules/export { fragment_for }
 import ./rules/offer { Offer }
 import ./rules/plan { Plan }
 import ./rules/spike { Spike, When }
@@ -106,6 +108,34 @@ pub fn open_plan(saved: Plan, language: Str = "en-US") -> BrowserTab {
   tab.store(:local, "plan", json.encode(saved))
   tab.visit("/")
   tab
+}
+
+// Opens numbers as an older release wrote them, once from a save and once from a link.
+pub fn open_older(written: Str) -> BrowserTab {
+  tab = open_blank_tab()
+  if each(true, false) {
+    tab.store(:local, "plan", written)
+    tab.visit("/")
+  } else {
+    tab.visit("/#plan={codec.base64_url(written)}")
+  }
+
+  tab
+}
+
+pub fn link_to(plan: Plan) -> Text { "/#{fragment_for(plan)}" }
+
+// Picks an item of the "…" menu.
+pub fn pick(tab: BrowserTab, item: Str) {
+  tab.click("More")
+  tab.click(item)
+}
+
+// Copies a link to the tab's numbers, and opens it in another browser.
+pub fn share(tab: BrowserTab) -> BrowserTab {
+  pick(tab, "Copy a link to these numbers")
+  link = tab.copied() else panic("nothing was copied")
+  open_tab("/#{link.cut('#').1 else ""}", browser: "phone")
 }
 
 pub fn saved_plan(tab: BrowserTab) -> Plan {

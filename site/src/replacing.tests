@@ -2,9 +2,8 @@ import json
 import random
 import test_tabs { BrowserTab, css, open_tab }
 import time { YearMonth }
-import ./helpers { april, open_plan, saved_plan, with_window }
+import ./helpers { april, link_to, open_plan, pick, saved_plan, with_window }
 import ./rules/backup { Gigabytes }
-import ./rules/export { fragment_for }
 import ./rules/plan { example }
 
 with test_tabs
@@ -15,13 +14,6 @@ fn april_of(gigabytes: Gigabytes) -> Plan {
   var plan = april()
   plan.traffic.backup.gigabytes = gigabytes
   plan
-}
-
-fn link_to(plan: Plan) -> Text { "/#{fragment_for(plan)}" }
-
-fn pick(tab: BrowserTab, item: Str) {
-  tab.click("More")
-  tab.click(item)
 }
 
 fn offers_earlier(tab: BrowserTab) -> Bool {

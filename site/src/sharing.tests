@@ -1,7 +1,7 @@
-import codec
 import test_tabs { css, open_blank_tab, open_tab, wait }
-import ./helpers { april, enter, from_april, open_plan, saved_plan }
-import ./rules/export { fragment_for }
+import ./helpers {
+  april, enter, from_april, link_to, open_older, open_plan, pick, saved_plan, share,
+}
 
 with test_tabs
 
@@ -9,10 +9,7 @@ const damaged = "That link is damaged, so your own numbers are shown."
 
 test "a copied link opens the same bill in another browser" {
   mine = open_plan(april())
-  mine.click("More")
-  mine.click("Copy a link to these numbers")
-  link = mine.copied() else panic("nothing was copied")
-  theirs = open_tab("/#{link.cut('#').1 else ""}", browser: "phone")
+  theirs = share(mine)
   expect theirs.texts(css(".total")) == ["€400.00"]
 
   // The link is used up, so a reload doesn't put its numbers back.
@@ -24,10 +21,10 @@ test "a copied link opens the same bill in another browser" {
 test "a link asks before it replaces saved numbers" {
   tab = open_plan(april())
   enter(tab, "Speed", "100")
-  tab.visit("/#{fragment_for(april())}")
+  tab.visit(link_to(april()))
   tab.click("Keep mine")
   expect tab.value("Speed") == "100"
-  tab.visit("/#{fragment_for(april())}")
+  tab.visit(link_to(april()))
   tab.click("Open them")
   expect tab.value("Speed") == "400"
   tab.click("Undo")
@@ -44,10 +41,10 @@ test "a damaged link says so, and changes nothing" {
 test "the notice of a damaged link goes once a good link has replaced the numbers" {
   tab = open_plan(april())
   tab.visit("/#plan=abc")
-  tab.visit("/#{fragment_for(from_april(3))}")
+  tab.visit(link_to(from_april(3)))
   tab.click("Keep mine")
   expect tab.is_visible(damaged)
-  tab.visit("/#{fragment_for(from_april(3))}")
+  tab.visit(link_to(from_april(3)))
   tab.click("Open them")
   expect tab.value("Term") == "3" and not tab.is_visible(damaged)
 }
@@ -57,7 +54,7 @@ type Means = link | unasked_link | start_again | bring_back | undo | redo | othe
 test "the notice of a damaged link stays for just as long as the numbers, however they go" {
   set_time_limit(120s)
   means = Means.all[each(0..Means.all.size)]
-  link = "/#{fragment_for(from_april(3))}"
+  link = link_to(from_april(3))
   tab = if means is :unasked_link { open_tab("/") } else { open_plan(april()) }
   if means is :bring_back | :undo | :redo {
     tab.visit(link)
@@ -76,11 +73,13 @@ test "the notice of a damaged link stays for just as long as the numbers, howeve
       tab.click("Open them")
     }
     :unasked_link => tab.visit(link)
-    :start_again => for step in ["More", "Start again from the example", "Start again"] {
-      tab.click(step)
+    :start_again => {
+      pick(tab, "Start again from the example")
+      tab.click("Start again")
     }
-    :bring_back => for step in ["More", "Bring back my earlier numbers", "Bring them back"] {
-      tab.click(step)
+    :bring_back => {
+      pick(tab, "Bring back my earlier numbers")
+      tab.click("Bring them back")
     }
     :undo => tab.click("Undo")
     :redo => tab.click("Redo")
@@ -99,8 +98,7 @@ test "the notice of a damaged link stays for just as long as the numbers, howeve
 
 test "the download has every reading in time order, and one that's billed" {
   tab = open_plan(april())
-  tab.click("More")
-  tab.click("Download the readings as CSV")
+  pick(tab, "Download the readings as CSV")
   [file] = tab.downloads() else panic("there should be one file")
   text = file.text()
   lines = text.lines()
@@ -114,7 +112,7 @@ test "the download has every reading in time order, and one that's billed" {
 test "a link asks before it replaces saved numbers that can't be read" {
   tab = open_blank_tab()
   tab.store(:local, "plan", `{"traffic": 7}`)
-  tab.visit("/#{fragment_for(april())}")
+  tab.visit(link_to(april()))
   tab.click("Keep mine")
   expect tab.stored(:local, "plan") == `{"traffic": 7}`
 }
@@ -123,14 +121,7 @@ test "a link asks before it replaces saved numbers that can't be read" {
 const old_april = `{"traffic":{"month":"2027-04","daily":{"quiet":100,"weekday_peak":100,"weekend_peak":100,"busiest_at":900,"variation":0},"backup":{"gigabytes":360,"schedule":{"start":1320,"speed":400},"top_speed":400},"spikes":[{"name":"Sale","day":10,"start":1290,"minutes":60,"rate":600}]},"offers":[{"supplier":"Small","commitment":100,"fee":100.00,"excess_price":2.00},{"supplier":"Medium","commitment":300,"fee":200.00,"excess_price":1.00},{"supplier":"Large","commitment":1000,"fee":450.00,"excess_price":0.50}]}`
 
 test "numbers that were saved or shared in whole cents open with the same bills" {
-  tab = open_blank_tab()
-  if each(true, false) {
-    tab.store(:local, "plan", old_april)
-    tab.visit("/")
-  } else {
-    tab.visit("/#plan={codec.base64_url(old_april)}")
-  }
-
+  tab = open_older(old_april)
   expect tab.texts(css("#offers td strong")) == ["€400.00", "€450.00", "€900.00"]
   expect saved_plan(tab) == april()
 
@@ -144,14 +135,7 @@ test "numbers that were saved or shared in whole cents open with the same bills"
 const one_month_april = `{"traffic":{"month":"2027-04","daily":{"quiet":100,"weekday_peak":100,"weekend_peak":100,"busiest_at":900,"variation":0},"backup":{"gigabytes":360,"schedule":{"start":1320,"speed":400},"top_speed":400},"spikes":[{"name":"Sale","day":10,"start":1290,"minutes":60,"rate":600}]},"offers":[{"stet_version":2,"supplier":"Small","commitment":100,"fee":100.00,"excess_price":2.0000},{"stet_version":2,"supplier":"Medium","commitment":300,"fee":200.00,"excess_price":1.0000},{"stet_version":2,"supplier":"Large","commitment":1000,"fee":450.00,"excess_price":0.5000}]}`
 
 test "numbers from before there were terms open as one month, and can be made a year" {
-  tab = open_blank_tab()
-  if each(true, false) {
-    tab.store(:local, "plan", one_month_april)
-    tab.visit("/")
-  } else {
-    tab.visit("/#plan={codec.base64_url(one_month_april)}")
-  }
-
+  tab = open_older(one_month_april)
   expect tab.texts(css(".advice h2, .total")) == ["Commit to 300 Mbps with Medium", "€400.00"]
   expect saved_plan(tab) == april()
   enter(tab, "Term", "12")
@@ -162,7 +146,7 @@ test "numbers from before there were terms open as one month, and can be made a 
 test "a link opens on its first month" {
   tab = open_plan(from_april(3))
   tab.type("Open month", "June 2027")
-  tab.visit("/#{fragment_for(from_april(12))}")
+  tab.visit(link_to(from_april(12)))
   tab.click("Open them")
   expect tab.is_visible("April 2027 in time order")
 }

@@ -1,6 +1,6 @@
 import test_tabs { css, wait }
 import time { YearMonth }
-import ./helpers { april, enter, from_april, in_bursts, open_plan, saved_plan, totals }
+import ./helpers { april, enter, from_april, in_bursts, open_plan, pick, saved_plan, totals }
 
 with test_tabs
 
@@ -27,8 +27,7 @@ test "a year is totaled, whichever month is open, and the open month is named" {
   }
 
   expect tab.has_text(css("#offers"), "The excess and the bill are for February 2028.")
-  tab.click("More")
-  tab.click("Download the readings as CSV (Feb 2028)")
+  pick(tab, "Download the readings as CSV (Feb 2028)")
   [file] = tab.downloads() else panic("there should be one file")
   text = file.text()
   expect file.name == "readings-2028-02.csv" and text.lines().size == 1 + 8352

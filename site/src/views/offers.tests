@@ -1,5 +1,5 @@
 import test_tabs { BrowserTab, css, open_tab, role, wait }
-import ../helpers { april, enter, open_plan, saved_plan }
+import ../helpers { april, enter, open_plan, saved_plan, share }
 import ../rules/offer { FineEuros }
 import ../rules/plan { Plan, example }
 
@@ -148,10 +148,7 @@ test "an excess price in parts of a cent is billed, saved and shared" {
   enter(mine, "Excess price", "0.085")
   expect mine.texts(css(".total")) == ["€217.00"]
   mine.reload()
-  mine.click("More")
-  mine.click("Copy a link to these numbers")
-  link = mine.copied() else panic("nothing was copied")
-  for tab in [mine, open_tab("/#{link.cut('#').1 else ""}", browser: "phone")] {
+  for tab in [mine, share(mine)] {
     expect cells(tab, 4) == ["200 × €0.085 = €17.00", "0 × €0.50 = €0.00", "400 × €2.00 = €800.00"]
     expect tab.texts(css(".total")) == ["€217.00"]
   }

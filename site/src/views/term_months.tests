@@ -1,5 +1,5 @@
-import test_tabs { BrowserTab, css, open_tab }
-import ../helpers { enter, from_april, open_plan, tenths, totals }
+import test_tabs { BrowserTab, css }
+import ../helpers { enter, from_april, open_plan, share, tenths, totals }
 import ../rules/plan { Plan }
 
 with test_tabs
@@ -36,10 +36,7 @@ test "a tie in the totals goes to the larger commitment, and a cent of setup fee
   mine.click("Edit Large, 1000 Mbps")
   enter(mine, "Setup fee", "337.01")
   mine.reload()
-  mine.click("More")
-  mine.click("Copy a link to these numbers")
-  link = mine.copied() else panic("nothing was copied")
-  for tab in [mine, open_tab("/#{link.cut('#').1 else ""}", browser: "phone")] {
+  for tab in [mine, share(mine)] {
     expect tab.texts(css(".advice h2")) == ["Commit to 300 Mbps with Medium"]
     expect totals(tab) == ["€5,737.00", "€5,737.01", "€12,674.00"]
     expect cells(tab, 2) == billed.map(rate => "Above {rate} Mbps")

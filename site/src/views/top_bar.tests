@@ -1,5 +1,5 @@
 import test_tabs { css, open_tab, wait }
-import ../helpers { april, enter, open_plan, saved_plan }
+import ../helpers { april, enter, open_plan, pick, saved_plan }
 
 with test_tabs
 
@@ -20,8 +20,7 @@ test "changes are undone and redone one at a time" {
 test "starting again can be undone, even if it's done twice" {
   tab = open_plan(april())
   for has_own_numbers in [true, false] {
-    tab.click("More")
-    tab.click("Start again from the example")
+    pick(tab, "Start again from the example")
     if has_own_numbers { tab.click("Start again") }
   }
 
@@ -47,8 +46,7 @@ test "two tabs keep each other's changes, and neither can undo the other's" {
 
 test "a slip onto Start again, and then a reload, loses nothing" {
   tab = open_plan(april())
-  tab.click("More")
-  tab.click("Start again from the example")
+  pick(tab, "Start again from the example")
   tab.reload()
   expect saved_plan(tab) == april()
 }
