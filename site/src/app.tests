@@ -1,5 +1,8 @@
-import test_tabs { css, open_blank_tab, open_tab, wait }
-import ./helpers { april, enter, from_april, in_bursts, open_plan, saved_plan, with_window }
+import test_tabs { css, open_blank_tab, open_tab }
+import ./helpers {
+  advice_so_far, april, enter, from_april, in_bursts, open_plan, saved_plan, sliders,
+  wait_for_map_and_verdicts, with_window,
+}
 import ./rules/backup { Backup, Schedule }
 import ./rules/daily { Daily }
 import ./rules/offer { Offer }
@@ -82,7 +85,7 @@ fn largest() -> Plan {
 test "the largest plan is billed to the cent" {
   set_time_limit(120s)
   tab = open_plan(largest())
-  wait(1s)
+  wait_for_map_and_verdicts(tab)
   expect tab.texts(css(".total")) == ["€8,400,001,000,000.00"]
   expect tab.count(css("#bursts tbody tr")) == 21 and tab.count(css("#costs polyline")) == 21
   expect tab.count(css(".square")) == 12 * 24
@@ -110,13 +113,12 @@ test "the largest plan is fitted to the longest window, and told what the shorte
   plan.traffic.term.length = 36
   tab = open_plan(plan)
   tab.click("Fit to window")
-  expect tab.texts(css(".sliders strong")) == ["00:00", "9,266 Mbps"]
-  wait(1s)
+  expect sliders(tab) == ["00:00", "9,266 Mbps"]
+  wait_for_map_and_verdicts(tab)
   expect tab.is_visible("Show me")
   enter(tab, "Closes at", "00:01")
-  expect tab.texts(css(".saving p")) == [
-    "The backup can't finish inside its window at 400,000 Mbps. Finishing inside it needs 13,333,334 Mbps.",
-  ]
+  expect advice_so_far(tab)
+    == "The backup can't finish inside its window at 400,000 Mbps. Finishing inside it needs 13,333,334 Mbps."
 }
 
 test "a month with no traffic costs the smallest fee" {
@@ -142,7 +144,7 @@ test "the page fits a phone" {
   for plan in [april(), largest(), from_april(36), with_window(largest(), "09:00", "17:00")] {
     tab = open_plan(plan)
     tab.resize(360, 740)
-    wait(1s)
+    wait_for_map_and_verdicts(tab)
     expect not tab.overflows_horizontally(css("html"))
     tab.close()
   }

@@ -1,24 +1,13 @@
 import codec
-import test_tabs { BrowserTab, css, open_tab, wait }
+import test_tabs { css, open_tab }
 import ./rules/backup { Schedule }
 import ./rules/plan { Plan }
 import ./helpers {
-  april, billed_by_sorting, enter, from_april, open_older, open_plan, press_keys, saved_plan, share,
-  with_window,
+  advice, all_warnings, april, billed_by_sorting, enter, from_april, open_older, open_plan,
+  press_keys, saved_plan, share, sliders, trial_figures, wait_for_map_and_verdicts, with_window,
 }
 
 with test_tabs
-
-// Those of the owner's schedule, and then those of the trial.
-fn warnings(tab: BrowserTab) -> List<Text> { tab.texts(css("aside .warning, #trial .alert")) }
-
-fn tried(tab: BrowserTab) -> List<Text> { tab.texts(css(".sliders strong")) }
-
-// The summary's advice on the backup, once the map has caught up.
-fn advice(tab: BrowserTab) -> Text {
-  wait(1s)
-  tab.texts(css(".saving p")).join("\n")
-}
 
 // The backup is 180, 198, 218 and 240 GB.
 fn growing() -> Plan {
@@ -40,7 +29,7 @@ test "older numbers have no window, and switching one on changes no bill and can
   tab.click("Backup window")
   expect ["Opens at", "Closes at"].map(it => tab.value(it)) == ["22:00", "06:00"]
   expect saved_plan(tab) == with_window(april(), "22:00", "06:00")
-  expect tab.texts(css(".total")) == ["€400.00"] and warnings(tab) == []
+  expect tab.texts(css(".total")) == ["€400.00"] and all_warnings(tab) == []
   expect tab.count(css(".square")) == 22 and tab.count(css(".out-of-date")) == 0
   expect advice(tab)
     == "Run the backup at 100 Mbps from 22:00, and the cheapest bill falls by €200.00."
@@ -97,7 +86,7 @@ test "a schedule that starts too early is warned of, and isn't moved" {
   tab = open_plan(with_window(april(), "22:00", "05:30"))
   enter(tab, "Opens at", "22:30")
   told = "is outside the window of 22:30 to 05:30, since it starts while that's closed."
-  expect warnings(tab) == ["Your schedule {told}", "The trial {told}"]
+  expect all_warnings(tab) == ["Your schedule {told}", "The trial {told}"]
   expect saved_plan(tab) == with_window(april(), "22:30", "05:30")
   expect tab.texts(css(".total")) == ["€400.00"]
 }
@@ -107,16 +96,17 @@ test "a trial that ends seconds late is warned of, isn't moved, and can still be
   tab = open_plan(april())
   tab.type("Trial speed", "399")
   tab.click("Backup window")
-  expect warnings(tab) == []
+  expect all_warnings(tab) == []
   enter(tab, "Closes at", "00:00")
   told = "is outside the window of 22:00 to 00:00, since it runs past the closing."
-  expect warnings(tab) == ["The trial {told}"]
+  expect all_warnings(tab) == ["The trial {told}"]
 
   tab.click("Adopt this schedule")
   plan.traffic.backup.schedule.speed = 399
-  expect saved_plan(tab) == plan and warnings(tab) == ["Your schedule {told}", "The trial {told}"]
+  expect saved_plan(tab) == plan
+    and all_warnings(tab) == ["Your schedule {told}", "The trial {told}"]
   tab.click("Backup window")
-  expect warnings(tab) == []
+  expect all_warnings(tab) == []
 }
 
 test "the warnings go by the largest backup, whichever month is open" {
@@ -124,21 +114,21 @@ test "the warnings go by the largest backup, whichever month is open" {
   plan.traffic.backup.schedule = Schedule { start: 23 * 60, speed: 400 }
   tab = open_plan(plan)
   tab.type("Open month", each("April 2027", "July 2027"))
-  expect warnings(tab) == []
+  expect all_warnings(tab) == []
 
   // At 67 Mbps, April's run ends at 04:59.
   tab.type("Trial speed", "67")
   told = "is outside the window of 23:00 to 05:00, since it runs past the closing when the backup is 240 GB."
-  expect warnings(tab) == ["The trial {told}"]
+  expect all_warnings(tab) == ["The trial {told}"]
   tab.click("Adopt this schedule")
-  expect warnings(tab) == ["Your schedule {told}", "The trial {told}"]
+  expect all_warnings(tab) == ["Your schedule {told}", "The trial {told}"]
   enter(tab, "Term", "1")
-  expect warnings(tab) == []
+  expect all_warnings(tab) == []
 }
 
 test "a backup of 0 GB isn't warned of" {
   tab = open_plan(with_window(april(), "09:00", "17:00"))
-  expect warnings(tab).size == 2
+  expect all_warnings(tab).size == 2
   enter(tab, "Size", "0")
   expect tab.count(css(".warning")) == 0 and advice(tab) == ""
 }
@@ -146,9 +136,9 @@ test "a backup of 0 GB isn't warned of" {
 test "a fitted trial starts at the opening, and is adopted like any other" {
   tab = open_plan(with_window(april(), "22:30", "05:30"))
   tab.click("Fit to window")
-  expect tried(tab) == ["22:30", "115 Mbps"] and tab.value("Speed") == "400"
+  expect sliders(tab) == ["22:30", "115 Mbps"] and tab.value("Speed") == "400"
   tab.click("Adopt this schedule")
-  expect tab.is_visible("It takes 6 h 58 min, and ends at 05:28.") and warnings(tab) == []
+  expect tab.is_visible("It takes 6 h 58 min, and ends at 05:28.") and all_warnings(tab) == []
   expect tab.texts(css(".figure"))[0] == "215 Mbps" and tab.texts(css(".total")) == ["€200.00"]
   tab.click("Backup window")
   expect not tab.is_visible("Fit to window")
@@ -158,10 +148,10 @@ test "a growing backup is fitted at its largest, whichever month is open" {
   tab = open_plan(growing())
   tab.type("Open month", each("April 2027", "June 2027", "July 2027"))
   tab.click("Fit to window")
-  expect tried(tab) == ["23:00", "89 Mbps"]
+  expect sliders(tab) == ["23:00", "89 Mbps"]
   tab.click("Adopt this schedule")
   expect billed_by_sorting(saved_plan(tab)) == List.filled(4, 189 * 300)
-  expect tab.texts(css(".figure"))[0] == "189 Mbps" and warnings(tab) == []
+  expect tab.texts(css(".figure"))[0] == "189 Mbps" and all_warnings(tab) == []
   expect tab.texts(css(".advice h2, .total")) == ["Commit to 300 Mbps with Medium", "€800.00"]
 }
 
@@ -170,7 +160,7 @@ test "a backup that can't fit isn't fitted, and says what the window needs" {
   top_speed = each(33, 99)
   tab = open_plan(with_window(april(), "22:00", "06:00"))
   enter(tab, "Fastest possible", "{top_speed}")
-  wait(1s)
+  wait_for_map_and_verdicts(tab)
   told = "The backup can't finish inside its window at {top_speed} Mbps. Finishing inside it needs 100 Mbps."
   expect tab.texts(css(".saving p, #trial .unfinished")) == [told, told]
   expect tab.is_disabled("Fit to window") and tab.count(css(".square, .out-of-date")) == 0
@@ -178,14 +168,14 @@ test "a backup that can't fit isn't fitted, and says what the window needs" {
 
   enter(tab, "Fastest possible", "100")
   tab.click("Fit to window")
-  expect tried(tab) == ["22:00", "100 Mbps"] and not tab.is_visible(told)
-  wait(1s)
+  expect sliders(tab) == ["22:00", "100 Mbps"] and not tab.is_visible(told)
+  wait_for_map_and_verdicts(tab)
   expect tab.is_visible("Show me") and tab.is_visible("Try the best")
 }
 
 test "the map keeps its rows and hours, and is blank outside the window" {
   tab = open_plan(with_window(april(), "22:00", "06:00"))
-  wait(1s)
+  wait_for_map_and_verdicts(tab)
   expect tab.count(css(".speed")) == 7 and tab.count(css(".hour")) == 6
 
   // The columns run from noon, so 22:00 is the eleventh.
@@ -195,9 +185,9 @@ test "the map keeps its rows and hours, and is blank outside the window" {
   })
 
   tab.click(css(".outside:nth-child(2)"))
-  expect tried(tab) == ["22:00", "400 Mbps"]
+  expect sliders(tab) == ["22:00", "400 Mbps"]
   tab.click("04:00 at 400 Mbps: €400.00")
-  expect tried(tab) == ["04:00", "400 Mbps"]
+  expect sliders(tab) == ["04:00", "400 Mbps"]
 }
 
 test "the suggestion is the best of the squares that are left and the fitted schedule" {
@@ -211,8 +201,8 @@ test "the suggestion is the best of the squares that are left and the fitted sch
     == "Run the backup at {speed} Mbps from {opens}, and the cheapest bill falls by {saving}."
   expect tab.count(css(".square")) == squares
   tab.click("Try the best")
-  expect tried(tab) == ["{opens}", "{speed} Mbps"]
-  expect tab.texts(css(".outcome:last-child dd"))[2] == "{100 + speed} Mbps"
+  expect sliders(tab) == ["{opens}", "{speed} Mbps"]
+  expect trial_figures(tab)[2] == "{100 + speed} Mbps"
 }
 
 test "a square or a run from the opening beats the fitted schedule, and a tie goes to the nearer" {
@@ -234,10 +224,10 @@ test "a window that's too short for any square is tried at the map's speeds from
   expect tab.count(css(".square")) == 0
   expect tab.texts(css(".total")) == ["€{(400 * months).with_commas()}.00"]
   tab.click("Fit to window")
-  expect tried(tab) == ["22:15", if months == 1 { "534 Mbps" } else { "589 Mbps" }]
+  expect sliders(tab) == ["22:15", if months == 1 { "534 Mbps" } else { "589 Mbps" }]
 
   tab.click(each("Show me", "Try the best"))
-  expect tried(tab) == ["22:15", "800 Mbps"]
+  expect sliders(tab) == ["22:15", "800 Mbps"]
   tab.click("Adopt this schedule")
   expect tab.texts(css(".advice h2, .total"))
     == ["Commit to 100 Mbps with Small", "€{100 * months}.00"]
@@ -260,16 +250,16 @@ test "a schedule that just fills the window is the only square, and the fitted o
   tab = open_plan(with_window(april(), "22:00", "00:00"))
   expect advice(tab)
     == "None of the other backup schedules that were tried inside the window is cheaper."
-  expect tab.is_visible("None of these beats your schedule") and warnings(tab) == []
+  expect tab.is_visible("None of these beats your schedule") and all_warnings(tab) == []
   expect tab.name_of(css(".square")) == "22:00 at 400 Mbps: €400.00"
   tab.type("Trial speed", "399")
   tab.click("Fit to window")
-  expect tried(tab) == ["22:00", "400 Mbps"] and tab.is_disabled("Adopt this schedule")
+  expect sliders(tab) == ["22:00", "400 Mbps"] and tab.is_disabled("Adopt this schedule")
 }
 
 test "a square that a larger backup no longer fits goes blank before the map is made again" {
   tab = open_plan(with_window(april(), "22:00", "06:00"))
-  wait(1s)
+  wait_for_map_and_verdicts(tab)
   expect tab.is_visible("04:00 at 400 Mbps: €400.00")
   enter(tab, "Size", "361")
   expect tab.count(css("#trial .out-of-date")) == 1 and not tab.is_visible("Show me")
@@ -294,21 +284,21 @@ test "a schedule that's outside is offered a dearer one, and told what that cost
   enter(tab, "Speed", "34")
   expect tab.texts(css(".total")) == ["€{168 * months}.00"]
   tab.click("Backup window")
-  expect warnings(tab).size == 2
+  expect all_warnings(tab).size == 2
   expect advice(tab)
     == "Run the backup at 100 Mbps from 22:00 to keep it inside its window. That costs {extra}."
 
   tab.click(each("Show me", "Try the best"))
-  expect tried(tab) == ["22:00", "100 Mbps"]
+  expect sliders(tab) == ["22:00", "100 Mbps"]
   tab.click("Adopt this schedule")
-  expect warnings(tab) == [] and tab.is_visible("None of these beats your schedule")
+  expect all_warnings(tab) == [] and tab.is_visible("None of these beats your schedule")
   expect not tab.is_visible("Show me")
 }
 
 test "a schedule that's outside is offered one that costs the same, and one that's inside isn't" {
   tab = open_plan(with_window(april(), "22:00", "06:00"))
   enter(tab, "Speed", "200")
-  wait(1s)
+  wait_for_map_and_verdicts(tab)
   expect not tab.is_visible("Show me") and not tab.is_visible("Try the best")
   enter(tab, "Starts at", "03:00")
   expect advice(tab)

@@ -2,7 +2,7 @@ import codec
 import json
 import test_tabs { BrowserTab, css, open_blank_tab, open_tab, wait }
 import time { Date, TimeOfDay, YearMonth }
-import ./rules/backup { Backup, Schedule }
+import ./rules/backup { Backup, Gigabytes, Schedule, Speed }
 import ./rules/backup_window { BackupWindow }
 import ./rules/daily { Daily }
 import ./rules/export { fragment_for }
@@ -61,6 +61,10 @@ pub fn with_window(plan: Plan, opens: Str, closes: Str) -> Plan {
 pub fn minute_at(clock: Str) -> MinuteOfDay {
   of_day = TimeOfDay.parse(clock) else panic("that's a time")
   of_day.hour * 60 + of_day.minute
+}
+
+pub fn backup_of(gigabytes: Gigabytes, start: Str, speed: Speed) -> Backup {
+  Backup { gigabytes, schedule: Schedule { start: minute_at(start), speed }, top_speed: 400 }
 }
 
 pub fn once_on(date: Str) -> When { :once(Date.parse(date) else panic("that's a date")) }
@@ -155,11 +159,47 @@ pub fn tenths(tab: BrowserTab, selector: Str, property: Str) -> Int? {
   ((try value.cut('%').0.trim().to_float()) * 10.0).round().to_int()
 }
 
+// The map and the verdicts are worked out after a pause, and are marked until then.
+pub fn wait_for_map_and_verdicts(tab: BrowserTab) {
+  wait(1s)
+  expect tab.count(css(".out-of-date")) == 0
+}
+
+// Gives each tab time to hear of what another has saved.
+pub fn wait_for_other_tabs() { wait(1s) }
+
 // The texts in the panel of bursts, once that has caught up.
 pub fn in_bursts(tab: BrowserTab, selector: Str) -> List<Text> {
-  wait(1s)
-  expect tab.count(css("#bursts .out-of-date")) == 0
+  wait_for_map_and_verdicts(tab)
   tab.texts(css("#bursts {selector}"))
+}
+
+// The summary's advice on the backup at this moment, while the map may be out of date.
+pub fn advice_so_far(tab: BrowserTab) -> Text { tab.texts(css(".saving p")).join("\n") }
+
+// The same, once the map has caught up.
+pub fn advice(tab: BrowserTab) -> Text {
+  wait_for_map_and_verdicts(tab)
+  advice_so_far(tab)
+}
+
+// The trial's start and speed, as its sliders give them.
+pub fn sliders(tab: BrowserTab) -> List<Text> { tab.texts(css(".sliders strong")) }
+
+// The figures under "Now", and those under "Trial".
+pub fn own_figures(tab: BrowserTab) -> List<Text> { tab.texts(css(".outcome:first-child dd")) }
+
+pub fn trial_figures(tab: BrowserTab) -> List<Text> { tab.texts(css(".outcome:last-child dd")) }
+
+pub fn form_warnings(tab: BrowserTab) -> List<Text> { tab.texts(css("aside .warning")) }
+
+pub fn trial_warnings(tab: BrowserTab) -> List<Text> { tab.texts(css("#trial .alert")) }
+
+pub fn all_warnings(tab: BrowserTab) -> List<Text> { form_warnings(tab) + trial_warnings(tab) }
+
+// One column of a panel's table, counting from 1.
+pub fn cells(tab: BrowserTab, panel: Str, place: Int) -> List<Text> {
+  tab.texts(css("{panel} tbody td:nth-child({place})"))
 }
 
 // Each offer's total, in the order of the table.

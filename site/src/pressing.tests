@@ -1,5 +1,7 @@
 import test_tabs { BrowserTab, css, wait }
-import ./helpers { april, from_april, open_plan, saved_plan, with_window }
+import ./helpers {
+  april, from_april, open_plan, saved_plan, sliders, wait_for_map_and_verdicts, with_window,
+}
 import ./rules/plan { Plan }
 
 with test_tabs
@@ -9,7 +11,7 @@ fn open_wide(plan: Plan) -> BrowserTab {
   tab = open_plan(plan)
   tab.resize(1400, 1000)
   _ = tab.bounding_box("More")
-  wait(1s)
+  wait_for_map_and_verdicts(tab)
   tab
 }
 
@@ -43,7 +45,7 @@ test "one click at the page's end takes a size, and fits that size to the window
   tab.type("Size", "720")
   tab.scroll_by(css("#trial h2"), 0.0, 10_000.0)
   hold_click(tab, "Fit to window")
-  expect tab.texts(css(".sliders strong")) == ["22:00", "200 Mbps"]
+  expect sliders(tab) == ["22:00", "200 Mbps"]
 }
 
 // Each kind of control, with an entry that moves it, changes what it does or takes it away.
@@ -69,7 +71,7 @@ const presses: List<(Text, Text, Text)> = [
 
 // All that the page says and saves, once it has caught up and the pointer is out of the way.
 fn outcome(tab: BrowserTab) -> (List<Text>, Plan) {
-  wait(1s)
+  wait_for_map_and_verdicts(tab)
   said = tab.texts(
     css(
       ".summary, aside, header:has(select), .segmented [aria-pressed=true], #trial, dialog, [role=menu], .toast"
@@ -85,11 +87,11 @@ test "whatever is clicked after typing does what it would have done after Enter"
   for is_entered in [true, false] {
     tab = open_wide(with_window(from_april(3), "22:00", "06:00"))
     tab.click("Next month")
-    wait(1s)
+    wait_for_map_and_verdicts(tab)
     tab.type(label, typed)
     if is_entered {
       tab.press("enter")
-      wait(1s)
+      wait_for_map_and_verdicts(tab)
     }
 
     hold_click(tab, target)
@@ -116,6 +118,8 @@ test "a press that slides off its control takes the number, and does nothing els
   expect tab.value("Speed") == "500"
   tab.hover(each("Redo", css("h1")))
   tab.pointer_up()
+
+  // With no click, the entry is taken at the next frame.
   wait(100ms)
   plan.traffic.backup.schedule.speed = 500
   expect saved_plan(tab) == plan and not tab.is_visible("New spike")
@@ -127,6 +131,6 @@ test "a suggestion that's still being worked out doesn't replace a later trial" 
   tab.click("Show me")
   tab.type("Trial speed", "300")
   expect tab.count(css("#trial .out-of-date")) == 1
-  wait(1s)
-  expect tab.texts(css(".sliders strong")) == ["22:00", "300 Mbps"] and tab.is_visible("Show me")
+  wait_for_map_and_verdicts(tab)
+  expect sliders(tab) == ["22:00", "300 Mbps"] and tab.is_visible("Show me")
 }

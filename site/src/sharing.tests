@@ -1,6 +1,6 @@
 import test_tabs { css, open_blank_tab, open_tab, wait }
 import ./helpers {
-  april, enter, from_april, link_to, open_older, open_plan, pick, saved_plan, share,
+  april, enter, from_april, link_to, open_older, open_plan, pick, saved_plan, share, totals,
 }
 
 with test_tabs
@@ -63,6 +63,8 @@ test "the notice of a damaged link stays for just as long as the numbers, howeve
 
   if means is :redo { tab.click("Undo") }
   for _ in 0..2 { tab.visit("/#plan=abc") }
+
+  // Any other notice would have gone by now.
   wait(1m)
   expect tab.is_visible(damaged)
 
@@ -122,13 +124,13 @@ const old_april = `{"traffic":{"month":"2027-04","daily":{"quiet":100,"weekday_p
 
 test "numbers that were saved or shared in whole cents open with the same bills" {
   tab = open_older(old_april)
-  expect tab.texts(css("#offers td strong")) == ["€400.00", "€450.00", "€900.00"]
+  expect totals(tab) == ["€400.00", "€450.00", "€900.00"]
   expect saved_plan(tab) == april()
 
   // Saving them again doesn't convert them twice.
   enter(tab, "Fastest possible", "500")
   tab.reload()
-  expect tab.texts(css("#offers td strong")) == ["€400.00", "€450.00", "€900.00"]
+  expect totals(tab) == ["€400.00", "€450.00", "€900.00"]
 }
 
 // April, as it was saved and shared before there were terms.

@@ -1,6 +1,9 @@
-import test_tabs { css, wait }
+import test_tabs { css }
 import time { YearMonth }
-import ./helpers { april, enter, from_april, in_bursts, open_plan, pick, saved_plan, totals }
+import ./helpers {
+  advice, all_warnings, april, cells, enter, from_april, in_bursts, open_plan, own_figures, pick,
+  saved_plan, totals, trial_figures,
+}
 
 with test_tabs
 
@@ -59,13 +62,12 @@ test "a growing year picks an offer that isn't the first month's, and a trial is
   tab = open_plan(from_april(12))
   enter(tab, "Traffic growth", "10")
   expect totals(tab) == ["€5,400.00", "€5,737.00", "€12,674.00"]
-  expect tab.texts(css("#offers td:nth-child(5)")) == ["€450.00", "€400.00", "€900.00"]
+  expect cells(tab, "#offers", 5) == ["€450.00", "€400.00", "€900.00"]
   expect tab.texts(css(".advice h2")) == ["Commit to 1,000 Mbps with Large"]
   expect in_bursts(tab, ".badge")[0] == "Adds €3,000.00"
 
   tab.type("Trial speed", "200")
-  expect tab.texts(css(".outcome:last-child dd"))[2..]
-    == ["300 Mbps", "300 Mbps, Medium", "€3,337.00"]
+  expect trial_figures(tab)[2..] == ["300 Mbps", "300 Mbps, Medium", "€3,337.00"]
   tab.click("Adopt this schedule")
   expect tab.texts(css(".advice h2, .total")) == ["Commit to 300 Mbps with Medium", "€3,337.00"]
   for _ in 0..2 { tab.click("Undo") }
@@ -83,23 +85,21 @@ test "the advice on a growing backup goes by its largest size, whichever month i
     ("July", 240, "500"), ("June", 218, "313.33"), ("May", 198, "100"), ("April", 180, "100"),
   ] {
     tab.type("Open month", "{month} 2027")
-    expect tab.texts(css(".outcome:first-child dd"))[1..3] == ["{size} GB a night", "{billed} Mbps"]
+    expect own_figures(tab)[1..3] == ["{size} GB a night", "{billed} Mbps"]
     expect tab.texts(css(".figure"))[0] == "{billed} Mbps"
   }
 
   enter(tab, "Fastest possible", "22")
-  wait(1s)
-  expect tab.texts(css(".saving p"))
-    == ["The backup can't finish within a day at 22 Mbps. Finishing within a day needs 23 Mbps."]
+  expect advice(tab)
+    == "The backup can't finish within a day at 22 Mbps. Finishing within a day needs 23 Mbps."
   expect tab.count(css(".square")) == 0
   enter(tab, "Fastest possible", "23")
-  wait(1s)
-  expect tab.texts(css(".saving p"))
-    == ["Run the backup at 23 Mbps from 22:00, and the cheapest total falls by €429.33."]
+  expect advice(tab)
+    == "Run the backup at 23 Mbps from 22:00, and the cheapest total falls by €429.33."
   expect tab.texts(css(".speed strong")) == ["23 h 12 min"]
 
   enter(tab, "Speed", "22")
-  expect tab.texts(css("aside .warning, #trial .alert")) == [
+  expect all_warnings(tab) == [
     "At its largest, 240 GB, it takes 24 h 15 min, so each run overlaps the next, and they add up.",
     "The trial takes more than a day when the backup is 240 GB, so each run overlaps the next, and they add up.",
   ]

@@ -1,27 +1,25 @@
-fn backup_of(gigabytes: Gigabytes, start: MinuteOfDay, speed: Speed) -> Backup {
-  Backup { gigabytes, schedule: Schedule { start, speed }, top_speed: speed }
-}
+import ../helpers { backup_of }
 
 test "a run that starts and ends inside readings fills part of each" {
   // 9 GB is 72,000 megabits, which is twelve minutes at 100 Mbps: from 01:02 to 01:14.
-  backup = backup_of(9, 62, 100)
+  backup = backup_of(9, "01:02", 100)
   expect backup.minutes() == 12
   expect backup.by_reading()[11..16] == [0, 18_000, 30_000, 24_000, 0]
 }
 
 test "a run that passes midnight ends at the start of the day" {
-  day = backup_of(9, 1435, 100).by_reading()
+  day = backup_of(9, "23:55", 100).by_reading()
   expect day[286..] == [0, 30_000]
   expect day[..3] == [30_000, 12_000, 0]
 }
 
 test "a run of more than a day overlaps the next one" {
   // 135 GB takes thirty hours at 10 Mbps, so two runs are going from midnight until six.
-  expect backup_of(135, 0, 10).by_reading() == List.filled(72, 6000) + List.filled(216, 3000)
+  expect backup_of(135, "00:00", 10).by_reading() == List.filled(72, 6000) + List.filled(216, 3000)
 }
 
 test "the largest backup at the slowest speed still sends everything" {
-  expect backup_of(100_000, 1439, 1).by_reading().sum() == 800_000_000
+  expect backup_of(100_000, "23:59", 1).by_reading().sum() == 800_000_000
 }
 
 test "a day matches one run, followed minute by minute" (size: u8, start: MinuteOfDay, rate: u8) {
@@ -33,7 +31,7 @@ test "a day matches one run, followed minute by minute" (size: u8, start: Minute
     minute += 1
   }
 
-  backup = backup_of(size, start, speed)
+  backup = Backup { gigabytes: size, schedule: Schedule { start, speed }, top_speed: speed }
   expect backup.by_reading() == expected
   expect backup.minutes() == minute - start
 }

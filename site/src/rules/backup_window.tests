@@ -1,12 +1,8 @@
-import ../helpers { minute_at }
+import ../helpers { backup_of, minute_at }
 import ./backup { Gigabytes, Speed }
 
 fn between(opens: Str, closes: Str) -> BackupWindow {
   BackupWindow { opens: minute_at(opens), closes: minute_at(closes) }
-}
-
-fn backup_of(gigabytes: Gigabytes, start: Str, speed: Speed) -> Backup {
-  Backup { gigabytes, schedule: Schedule { start: minute_at(start), speed }, top_speed: 400 }
 }
 
 test "a run may start at the opening and end at the closing, and not a moment beyond" {
@@ -24,7 +20,8 @@ test "a run that ends in the next night's window is outside" {
   expect between("00:01", "00:00").excludes(backup_of(432, "00:01", 40))
 }
 
-// The ticket's words, on a clock that doesn't wrap. The window may have opened the day before.
+// A run starts at or after an opening, which may be yesterday's, and ends by the closing that
+// follows. This works that out on a clock that doesn't wrap.
 fn is_inside_plainly(window: BackupWindow, backup: Backup) -> Bool {
   (start, speed) = (backup.schedule.start, backup.schedule.speed)
   [window.opens - 1440, window.opens].any(opening => {

@@ -1,19 +1,12 @@
-// A flat 100 Mbps, and a backup that adds 200 Mbps from 23:30 until 00:30.
-fn april(spikes: List<Spike>) -> List<Reading> {
-  Traffic {
-    term: Term { first: YearMonth { year: 2027, month: 4 }, length: 1 },
-    daily: Daily { quiet: 100, weekday_peak: 100, weekend_peak: 100, busiest_at: 0, variation: 0 },
-    backup: Backup {
-      gigabytes: 90,
-      schedule: Schedule { start: 1410, speed: 200 },
-      top_speed: 200,
-    },
-    spikes,
-  }.in_month(0).readings()
+import ../helpers { april, backup_of }
+
+// April's flat 100 Mbps with these spikes, and a backup that adds 200 Mbps from 23:30 until 00:30.
+fn readings_with(spikes: List<Spike>) -> List<Reading> {
+  Traffic { ..april().traffic, backup: backup_of(90, "23:30", 200), spikes }.in_month(0).readings()
 }
 
 test "traffic that overlaps is added" {
-  readings = april([
+  readings = readings_with([
     Spike { name: "Sale", when: :monthly(2), start: 25, minutes: 10, rate: 400 },
     Spike { name: "Attack", when: :monthly(2), start: 20, minutes: 10, rate: 800 },
   ])
@@ -21,11 +14,11 @@ test "traffic that overlaps is added" {
 }
 
 test "a month has as many whole backups as nights" {
-  expect april([]).sum(it => it.backup) == 30 * 90 * 8000
+  expect readings_with([]).sum(it => it.backup) == 30 * 90 * 8000
 }
 
 test "the part of a spike that's after the term's end is left out" {
-  readings = april([
+  readings = readings_with([
     Spike { name: "Late", when: :monthly(30), start: 1430, minutes: 60, rate: 10 },
     Spike { name: "Never", when: :monthly(31), start: 0, minutes: 60, rate: 10 },
   ])

@@ -1,5 +1,5 @@
 import test_tabs { BrowserTab, css }
-import ../helpers { april, open_plan, tenths, top_of, with_window }
+import ../helpers { april, open_plan, sliders, tenths, top_of, with_window }
 
 with test_tabs
 
@@ -24,7 +24,7 @@ test "dragging moves the backup until the button is let go" {
   tab.point_at(css("#night"), 180.5 * reading, 50.0)
   tab.pointer_up()
   tab.point_at(css("#night"), 20.5 * reading, 50.0)
-  expect tab.texts(css(".sliders strong")) == ["02:00", "400 Mbps"]
+  expect sliders(tab) == ["02:00", "400 Mbps"]
 }
 
 test "a touch that turns into a scroll leaves the backup where it was" {
@@ -32,7 +32,7 @@ test "a touch that turns into a scroll leaves the backup where it was" {
   tab.finger_down(css("#night"), 20.0, 50.0)
   expect tab.is_enabled("Reset the trial")
   tab.cancel_touch()
-  expect tab.texts(css(".sliders strong")) == ["22:00", "400 Mbps"]
+  expect sliders(tab) == ["22:00", "400 Mbps"]
 }
 
 test "midnight is in the middle of the night" {

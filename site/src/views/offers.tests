@@ -1,13 +1,9 @@
-import test_tabs { BrowserTab, css, open_tab, role, wait }
-import ../helpers { april, enter, open_plan, saved_plan, share }
+import test_tabs { BrowserTab, css, open_tab, role }
+import ../helpers { april, cells, enter, open_plan, saved_plan, share, wait_for_other_tabs }
 import ../rules/offer { FineEuros }
 import ../rules/plan { Plan, example }
 
 with test_tabs
-
-fn cells(tab: BrowserTab, place: Int) -> List<Text> {
-  tab.texts(css("#offers tbody td:nth-child({place})"))
-}
 
 fn fill_in(tab: BrowserTab, commitment: Str, fee: Str) {
   tab.type("Supplier", "New")
@@ -18,11 +14,12 @@ fn fill_in(tab: BrowserTab, commitment: Str, fee: Str) {
 
 test "each offer's bill is worked out, cheapest first" {
   tab = open_plan(april())
-  expect cells(tab, 1) == ["Medium Cheapest", "Large", "Small"]
-  expect cells(tab, 2) == ["300 Mbps", "1,000 Mbps", "100 Mbps"]
-  expect cells(tab, 3) == ["€200.00", "€450.00", "€100.00"]
-  expect cells(tab, 4) == ["200 × €1.00 = €200.00", "0 × €0.50 = €0.00", "400 × €2.00 = €800.00"]
-  expect cells(tab, 5) == ["€400.00", "€450.00", "€900.00"]
+  expect cells(tab, "#offers", 1) == ["Medium Cheapest", "Large", "Small"]
+  expect cells(tab, "#offers", 2) == ["300 Mbps", "1,000 Mbps", "100 Mbps"]
+  expect cells(tab, "#offers", 3) == ["€200.00", "€450.00", "€100.00"]
+  expect cells(tab, "#offers", 4)
+    == ["200 × €1.00 = €200.00", "0 × €0.50 = €0.00", "400 × €2.00 = €800.00"]
+  expect cells(tab, "#offers", 5) == ["€400.00", "€450.00", "€900.00"]
 }
 
 test "a new offer that's cheaper is picked" {
@@ -31,7 +28,7 @@ test "a new offer that's cheaper is picked" {
   fill_in(tab, "400", "310.50")
   tab.click("Save")
   expect tab.texts(css(".advice h2")) == ["Commit to 400 Mbps with New"]
-  expect cells(tab, 5) == ["€345.50", "€400.00", "€450.00", "€900.00"]
+  expect cells(tab, "#offers", 5) == ["€345.50", "€400.00", "€450.00", "€900.00"]
 }
 
 test "an offer that's half filled, wrong or canceled isn't added" {
@@ -44,7 +41,7 @@ test "an offer that's half filled, wrong or canceled isn't added" {
   }
 
   tab.click("Cancel")
-  expect cells(tab, 1).size == 3
+  expect cells(tab, "#offers", 1).size == 3
   tab.click("Add offer")
   expect tab.value("Supplier") == ""
 }
@@ -53,12 +50,12 @@ test "an offer is edited in place, and a removal can be undone" {
   tab = open_plan(april())
   tab.click("Edit Large, 1000 Mbps")
   enter(tab, "Price of the commitment", "399.99")
-  expect cells(tab, 5) == ["€399.99", "€400.00", "€900.00"]
+  expect cells(tab, "#offers", 5) == ["€399.99", "€400.00", "€900.00"]
   tab.click("Edit Large, 1000 Mbps")
   tab.click("Remove")
-  expect cells(tab, 1) == ["Medium Cheapest", "Small"]
+  expect cells(tab, "#offers", 1) == ["Medium Cheapest", "Small"]
   tab.click("Undo")
-  expect cells(tab, 1) == ["Large Cheapest", "Medium", "Small"]
+  expect cells(tab, "#offers", 1) == ["Large Cheapest", "Medium", "Small"]
 }
 
 test "a list that another tab has filled takes no more" {
@@ -70,9 +67,9 @@ test "a list that another tab has filled takes no more" {
   }
 
   first.click("Save")
-  wait(1s)
+  wait_for_other_tabs()
   second.click("Save")
-  expect first.is_disabled("Add offer") and cells(first, 1).size == 20
+  expect first.is_disabled("Add offer") and cells(first, "#offers", 1).size == 20
   expect second.texts(role(:alert)) == ["There's no room for another offer. Remove one first."]
 }
 
@@ -149,7 +146,8 @@ test "an excess price in parts of a cent is billed, saved and shared" {
   expect mine.texts(css(".total")) == ["€217.00"]
   mine.reload()
   for tab in [mine, share(mine)] {
-    expect cells(tab, 4) == ["200 × €0.085 = €17.00", "0 × €0.50 = €0.00", "400 × €2.00 = €800.00"]
+    expect cells(tab, "#offers", 4)
+      == ["200 × €0.085 = €17.00", "0 × €0.50 = €0.00", "400 × €2.00 = €800.00"]
     expect tab.texts(css(".total")) == ["€217.00"]
   }
 }
@@ -159,10 +157,12 @@ test "half a cent of excess rounds up, and less rounds down" {
   tab.click("Edit Medium, 300 Mbps")
   tab.type("Commitment", "499")
   enter(tab, "Excess price", "0.005")
-  expect tab.texts(css(".total")) == ["€200.01"] and cells(tab, 4)[0] == "1 × €0.005 = €0.01"
+  expect tab.texts(css(".total")) == ["€200.01"]
+    and cells(tab, "#offers", 4)[0] == "1 × €0.005 = €0.01"
   tab.click("Edit Medium, 499 Mbps")
   enter(tab, "Excess price", "0.0049")
-  expect tab.texts(css(".total")) == ["€200.00"] and cells(tab, 4)[0] == "1 × €0.0049 = €0.00"
+  expect tab.texts(css(".total")) == ["€200.00"]
+    and cells(tab, "#offers", 4)[0] == "1 × €0.0049 = €0.00"
 }
 
 test "the dialog shows an excess price with the decimals that it needs, and saves it unchanged" {
@@ -182,10 +182,10 @@ test "a setup fee counts in the total and in the range, and a blank one is nothi
   tab = open_plan(april())
   tab.click("Edit Medium, 300 Mbps")
   enter(tab, "Setup fee", "50.01")
-  expect cells(tab, 1) == ["Large Cheapest", "Medium", "Small"]
-  expect cells(tab, 5) == ["€450.00", "€400.00", "€900.00"]
-  expect cells(tab, 6) == ["€0.00", "€50.01", "€0.00"]
-  expect cells(tab, 7) == ["€450.00", "€450.01", "€900.00"]
+  expect cells(tab, "#offers", 1) == ["Large Cheapest", "Medium", "Small"]
+  expect cells(tab, "#offers", 5) == ["€450.00", "€400.00", "€900.00"]
+  expect cells(tab, "#offers", 6) == ["€0.00", "€50.01", "€0.00"]
+  expect cells(tab, "#offers", 7) == ["€450.00", "€450.01", "€900.00"]
   expect tab.texts(css(".leeway"))
     == ["The cheapest offer holds from 0% below the billed reading to at least twice it."]
 

@@ -1,13 +1,16 @@
 import sim { always }
-import test_tabs { BrowserTab, css, wait }
-import ../helpers { april, enter, from_april, open_plan, saved_plan, with_window }
+import test_tabs { BrowserTab, css }
+import ../helpers {
+  advice, advice_so_far, april, enter, from_april, open_plan, saved_plan, sliders,
+  wait_for_map_and_verdicts, with_window,
+}
 import ../rules/plan { Plan }
 
 with test_tabs
 
 test "each square has the bill for its speed, and picking one tries it" {
   tab = open_plan(april())
-  wait(1s)
+  wait_for_map_and_verdicts(tab)
   expect tab.texts(css(".speed strong"))
     == ["2 h", "3 h", "4 h", "5 h 59 min", "8 h", "11 h 57 min", "23 h 32 min"]
 
@@ -17,17 +20,17 @@ test "each square has the bill for its speed, and picking one tries it" {
   expect tab.texts(css(".square")) == expected
   expect tab.count(css(".dearer")) == 0
   tab.click("03:00 at 267 Mbps: €267.00")
-  expect tab.texts(css(".sliders strong")) == ["03:00", "267 Mbps"]
+  expect sliders(tab) == ["03:00", "267 Mbps"]
   expect tab.texts(css(".square[aria-pressed=true]")) == ["267"]
 }
 
 test "the best schedule is offered until it's adopted" {
   tab = open_plan(april())
-  wait(1s)
+  wait_for_map_and_verdicts(tab)
   tab.click("Try the best")
-  expect tab.texts(css(".sliders strong")) == ["22:00", "34 Mbps"]
+  expect sliders(tab) == ["22:00", "34 Mbps"]
   tab.click("Adopt this schedule")
-  wait(1s)
+  wait_for_map_and_verdicts(tab)
   expect tab.texts(css(".total")) == ["€168.00"]
   expect tab.is_visible("None of these beats your schedule")
   expect tab.count(css(".dearer")) == 6 * 24
@@ -37,37 +40,34 @@ test "a faster link makes a backup short enough to be free" {
   tab = open_plan(april())
   enter(tab, "Fastest possible", "2000")
   enter(tab, "Fastest possible", "800")
-  wait(1s)
+  wait_for_map_and_verdicts(tab)
   tab.click("Try the best")
-  expect tab.texts(css(".sliders strong")) == ["22:00", "800 Mbps"]
+  expect sliders(tab) == ["22:00", "800 Mbps"]
   expect tab.texts(css(".outcome strong")) == ["€400.00", "€100.00"]
 }
 
 test "the map follows the traffic, and shows rates when there are no offers" {
   tab = open_plan(Plan { ..april(), offers: [] })
-  wait(1s)
+  wait_for_map_and_verdicts(tab)
   expect tab.is_visible("14:00 at 400 Mbps: 500 Mbps")
   for label in ["Weekday peak", "Weekend peak"] { enter(tab, label, "140") }
-  wait(1s)
+  wait_for_map_and_verdicts(tab)
   expect tab.is_visible("14:00 at 400 Mbps: 540 Mbps")
     and tab.is_visible("02:00 at 400 Mbps: 500 Mbps")
 }
 
 test "the summary points to a saving, for as long as there is one" {
   tab = open_plan(april())
-  wait(1s)
-  expect tab.texts(css(".saving p"))
-    == ["Run the backup at 34 Mbps from 22:00, and the cheapest bill falls by €232.00."]
+  expect advice(tab)
+    == "Run the backup at 34 Mbps from 22:00, and the cheapest bill falls by €232.00."
   tab.click("Show me")
   tab.click("Adopt this schedule")
-  wait(1s)
-  expect tab.texts(css(".saving p"))
-    == ["None of the other backup schedules that were tried is cheaper."]
+  expect advice(tab) == "None of the other backup schedules that were tried is cheaper."
 }
 
 test "the columns run from noon to noon, under their labels" {
   tab = open_plan(april())
-  wait(1s)
+  wait_for_map_and_verdicts(tab)
   expect tab.texts(css(".hour")) == ["12:00", "16:00", "20:00", "00:00", "04:00", "08:00"]
   expect tab.bounding_box("00:00 at 400 Mbps: €400.00").x == tab.bounding_boxes(css(".hour"))[3].x
 }
@@ -79,7 +79,7 @@ test "the map follows the backup's size, even when its speeds stay the same" {
   // At 2 Mbps, 1 GB takes 67 minutes, which are thrown away with the sale. 2 GB takes twice that.
   for (size, fastest) in [("1", "100"), ("2", "104")] {
     enter(tab, "Size", size)
-    wait(1s)
+    wait_for_map_and_verdicts(tab)
     expect tab.texts(css(".speed span")) == ["2 Mbps", "1 Mbps"]
     expect tab.texts(css(".square"))
       == List<Text>.filled(24, fastest) + List<Text>.filled(24, "102")
@@ -88,15 +88,15 @@ test "the map follows the backup's size, even when its speeds stay the same" {
 
 test "a tie goes to the start nearest the saved one, whatever is being tried" {
   tab = open_plan(april())
-  wait(1s)
+  wait_for_map_and_verdicts(tab)
   tab.click("03:00 at 267 Mbps: €267.00")
   tab.click("Try the best")
-  expect tab.texts(css(".sliders strong")) == ["22:00", "34 Mbps"]
+  expect sliders(tab) == ["22:00", "34 Mbps"]
 }
 
 test "after Show me, Tab goes on from the trial" {
   tab = open_plan(april())
-  wait(1s)
+  wait_for_map_and_verdicts(tab)
   tab.press_in("Show me", "enter")
   tab.press("tab")
   expect tab.is_focused("Trial start")
@@ -107,18 +107,17 @@ test "a backup that can't finish within a day has no suggestion, and says what i
   tab = open_plan(april())
   for top_speed in ["10", "33"] {
     enter(tab, "Fastest possible", top_speed)
-    wait(1s)
+    wait_for_map_and_verdicts(tab)
     told = "The backup can't finish within a day at {top_speed} Mbps. Finishing within a day needs 34 Mbps."
-    expect tab.texts(css(".saving p")) == [told] and tab.texts(css("#trial .unfinished")) == [told]
+    expect advice_so_far(tab) == told and tab.texts(css("#trial .unfinished")) == [told]
     expect tab.count(css(".square")) == 0
     expect not tab.is_visible("Show me") and not tab.is_visible("Try the best")
     expect tab.texts(css(".total")) == ["€400.00"]
   }
 
   enter(tab, "Fastest possible", "34")
-  wait(1s)
-  expect tab.texts(css(".saving p"))
-    == ["Run the backup at 34 Mbps from 22:00, and the cheapest bill falls by €232.00."]
+  expect advice(tab)
+    == "Run the backup at 34 Mbps from 22:00, and the cheapest bill falls by €232.00."
   expect tab.count(css(".square")) == 24 and tab.count(css("#trial .unfinished")) == 0
   expect tab.is_visible("Show me") and tab.is_visible("Try the best")
 }
@@ -128,7 +127,7 @@ test "a backup that can't finish says so before there are any offers, unless its
   enter(tab, "Size", "100000")
   told =
     "The backup can't finish within a day at 400 Mbps. Finishing within a day needs 9,260 Mbps."
-  expect tab.texts(css(".saving p")) == [told] and tab.texts(css("#trial .unfinished")) == [told]
+  expect advice_so_far(tab) == told and tab.texts(css("#trial .unfinished")) == [told]
   enter(tab, "Size", "0")
   expect not tab.is_visible(told)
 }
@@ -137,9 +136,8 @@ test "a run of exactly 24 hours is suggested" {
   tab = open_plan(april())
   enter(tab, "Size", "432")
   enter(tab, "Fastest possible", "40")
-  wait(1s)
-  expect tab.texts(css(".saving p"))
-    == ["Run the backup at 40 Mbps from 22:00, and the cheapest bill falls by €220.00."]
+  expect advice(tab)
+    == "Run the backup at 40 Mbps from 22:00, and the cheapest bill falls by €220.00."
 }
 
 test "a schedule that can't be run is offered one that can, with the reason and the cost" {
@@ -151,10 +149,9 @@ test "a schedule that can't be run is offered one that can, with the reason and 
   )
   tab = open_plan(april())
   enter(tab, "Speed", speed)
-  wait(1s)
+  wait_for_map_and_verdicts(tab)
   expect tab.texts(css(".total")) == [bill]
-  expect tab.texts(css(".saving p"))
-    == ["Run the backup at 34 Mbps from 22:00, since your schedule {why}"]
+  expect advice_so_far(tab) == "Run the backup at 34 Mbps from 22:00, since your schedule {why}"
   expect not tab.is_visible("None of these beats your schedule")
 
   tab.click(each("Show me", "Try the best"))
@@ -170,28 +167,25 @@ test "a schedule that's too fast is only said to be outside the window if it is"
   enter(tab, "Fastest possible", "600")
   enter(tab, "Speed", "2000")
   enter(tab, "Starts at", start)
-  wait(1s)
-  expect tab.texts(css(".saving p"))
-    == ["Run the backup at 534 Mbps from 22:00{why}. That costs €350.00 more a month."]
+  expect advice(tab)
+    == "Run the backup at 534 Mbps from 22:00{why}. That costs €350.00 more a month."
 }
 
 test "a schedule that can't be run is offered another before there are any prices" {
   tab = open_plan(Plan { ..april(), offers: [] })
   enter(tab, "Speed", "33")
-  wait(1s)
-  expect tab.texts(css(".saving p")) == [
-    "Run the backup at 34 Mbps from 22:00, since your schedule takes more than a day. Add an offer to see what that costs.",
-  ]
+  expect advice(tab)
+    == "Run the backup at 34 Mbps from 22:00, since your schedule takes more than a day. Add an offer to see what that costs."
   expect tab.is_visible("Show me") and tab.is_visible("Try the best")
   enter(tab, "Size", "0")
-  wait(1s)
+  wait_for_map_and_verdicts(tab)
   expect tab.count(css(".saving")) == 0
 }
 
 // The speed in each of the map's rows and in the summary's advice.
 fn offered_speeds(tab: BrowserTab) -> List<Int> {
-  advice = tab.texts(css(".saving p")).filter(it => it.starts_with("Run "))
-  (tab.texts(css(".speed span")) + advice).map(text => {
+  suggested = advice_so_far(tab).lines().filter(it => it.starts_with("Run ")).map(it => Text(it))
+  (tab.texts(css(".speed span")) + suggested).map(text => {
     number = text.cut_text(" Mbps").0.split(' ').list().last() else ""
     number.replace(",", "").to_int() else panic("there's no speed in it")
   })
@@ -212,13 +206,13 @@ test "only what can be run is offered, even while the map is made again" {
   gigabytes = each(1, 360, 432, 100_000)
   top_speed = max(gigabytes * 8000 / 86_400 + each(-1, 0, 1, 50), 1)
   tab = open_plan(april())
-  wait(1s)
+  wait_for_map_and_verdicts(tab)
   always(
     () => offers_only_what_can_be_run(tab),
     () => {
       enter(tab, "Fastest possible", "{top_speed}")
       enter(tab, "Size", "{gigabytes}")
-      wait(1s)
+      wait_for_map_and_verdicts(tab)
     },
   )
 
@@ -227,16 +221,16 @@ test "only what can be run is offered, even while the map is made again" {
 
 test "the map and the saving are for the whole term, and say when they're out of date" {
   tab = open_plan(april())
-  wait(1s)
+  wait_for_map_and_verdicts(tab)
   expect tab.count(css("#trial .out-of-date")) == 0
   enter(tab, "Term", "12")
   expect tab.count(css("#trial .out-of-date")) == 1
-  expect tab.texts(css(".saving p")) == ["Trying other backup schedules…"]
+  expect advice_so_far(tab) == "Trying other backup schedules…"
 
-  wait(1s)
+  wait_for_map_and_verdicts(tab)
   expect tab.count(css("#trial .out-of-date")) == 0
-  expect tab.texts(css(".saving p"))
-    == ["Run the backup at 34 Mbps from 22:00, and the cheapest total falls by €2,784.00."]
+  expect advice_so_far(tab)
+    == "Run the backup at 34 Mbps from 22:00, and the cheapest total falls by €2,784.00."
   expect tab.is_visible("03:00 at 267 Mbps: €3,204.00")
   tab.click("Show me")
   expect tab.texts(css(".decision p")) == [
@@ -246,7 +240,7 @@ test "the map and the saving are for the whole term, and say when they're out of
 
 test "without offers, the sum of the billed readings stands in for the total" {
   tab = open_plan(Plan { ..from_april(3), offers: [] })
-  wait(1s)
+  wait_for_map_and_verdicts(tab)
   expect tab.is_visible("14:00 at 400 Mbps: 1,500 Mbps")
   tab.click("Try the best")
   expect tab.texts(css(".outcome strong")) == ["1,500 Mbps", "402 Mbps"]

@@ -1,12 +1,8 @@
-import test_tabs { BrowserTab, css }
-import ../helpers { enter, from_april, open_plan, share, tenths, totals }
+import test_tabs { css }
+import ../helpers { cells, enter, from_april, open_plan, share, tenths, totals }
 import ../rules/plan { Plan }
 
 with test_tabs
-
-fn cells(tab: BrowserTab, place: Int) -> List<Text> {
-  tab.texts(css("#months tbody td:nth-child({place})"))
-}
 
 fn growing_year() -> Plan {
   var plan = from_april(12)
@@ -18,9 +14,9 @@ const billed = [500, 510, 521, 533, 546, 561, 577, 595, 614, 636, 659, 685]
 
 test "each month has its billed reading, and its bill under the picked offer" {
   tab = open_plan(growing_year())
-  expect cells(tab, 1)[8..] == ["Dec 2027", "Jan 2028", "Feb 2028", "Mar 2028"]
-  expect cells(tab, 2) == billed.map(rate => "{rate} Mbps")
-  expect cells(tab, 3) == List<Text>.filled(12, "€450.00")
+  expect cells(tab, "#months", 1)[8..] == ["Dec 2027", "Jan 2028", "Feb 2028", "Mar 2028"]
+  expect cells(tab, "#months", 2) == billed.map(rate => "{rate} Mbps")
+  expect cells(tab, "#months", 3) == List<Text>.filled(12, "€450.00")
   expect tab.count(css("#months .month.above")) == 0
   expect tab.is_visible("With Large, no month is above the commitment. Pick a month to open it.")
 }
@@ -39,8 +35,8 @@ test "a tie in the totals goes to the larger commitment, and a cent of setup fee
   for tab in [mine, share(mine)] {
     expect tab.texts(css(".advice h2")) == ["Commit to 300 Mbps with Medium"]
     expect totals(tab) == ["€5,737.00", "€5,737.01", "€12,674.00"]
-    expect cells(tab, 2) == billed.map(rate => "Above {rate} Mbps")
-    expect cells(tab, 3) == billed.map(rate => "€{rate - 100}.00")
+    expect cells(tab, "#months", 2) == billed.map(rate => "Above {rate} Mbps")
+    expect cells(tab, "#months", 3) == billed.map(rate => "€{rate - 100}.00")
     expect tab.count(css("#months .month.above")) == 2 * 12
   }
 }
@@ -51,7 +47,7 @@ test "the bars stand for the readings and the bills, and one at the commitment i
   plan.offers = [plan.offers[1]]
   plan.offers[0].commitment = 510
   tab = open_plan(plan)
-  expect cells(tab, 2) == ["500 Mbps", "510 Mbps", "Above 521 Mbps"]
+  expect cells(tab, "#months", 2) == ["500 Mbps", "510 Mbps", "Above 521 Mbps"]
   expect tab.name_of(css("#month-bills .above"))
     == "June 2027: 521 Mbps, €211.00, above the commitment"
 
@@ -70,12 +66,13 @@ test "the bars stand for the readings and the bills, and one at the commitment i
 
 test "every month of the longest term has a row, and a row or a bar opens its month" {
   tab = open_plan(Plan { ..from_april(36), offers: [] })
-  expect cells(tab, 2) == List<Text>.filled(36, "500 Mbps") and cells(tab, 3) == []
+  expect cells(tab, "#months", 2) == List<Text>.filled(36, "500 Mbps")
+    and cells(tab, "#months", 3) == []
   tab.click("Open March 2030")
   expect tab.is_visible("March 2030 in time order")
   tab.click("June 2027: 500 Mbps")
   expect tab.is_visible("June 2027 in time order")
   expect tab.texts(css("#months [aria-current=true]")) == ["Jun 2027"]
   enter(tab, "Term", "2")
-  expect cells(tab, 1) == ["Apr 2027", "May 2027"]
+  expect cells(tab, "#months", 1) == ["Apr 2027", "May 2027"]
 }

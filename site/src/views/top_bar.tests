@@ -1,5 +1,5 @@
-import test_tabs { css, open_tab, wait }
-import ../helpers { april, enter, open_plan, pick, saved_plan }
+import test_tabs { css, open_tab }
+import ../helpers { april, enter, open_plan, pick, saved_plan, wait_for_other_tabs }
 
 with test_tabs
 
@@ -36,7 +36,7 @@ test "two tabs keep each other's changes, and neither can undo the other's" {
   second.type("Size", "720")
   first.press("enter")
   second.press("enter")
-  wait(1s)
+  wait_for_other_tabs()
   for tab in [first, second] {
     expect (tab.value("Speed"), tab.value("Size")) == ("800", "720")
   }

@@ -1,5 +1,7 @@
 import test_tabs { BrowserTab, css }
-import ../helpers { april, enter, from_april, open_plan, press_keys, saved_plan, with_window }
+import ../helpers {
+  april, enter, form_warnings, from_april, open_plan, press_keys, saved_plan, with_window,
+}
 
 with test_tabs
 
@@ -122,7 +124,7 @@ test "a time that's left unfinished gives way to the one before it" {
 test "a speed above the fastest possible is billed as typed, with a warning" {
   tab = open_plan(april())
   enter(tab, "Speed", "401")
-  expect tab.texts(css("aside .warning"))
+  expect form_warnings(tab)
     == ["This speed is faster than the 400 Mbps that's possible. It's billed as typed."]
   expect tab.texts(css(".figure"))[0] == "501 Mbps" and tab.texts(css(".total")) == ["€401.00"]
   enter(tab, "Speed", "400")
@@ -133,7 +135,7 @@ test "a backup can have both warnings, and has neither once its size is 0" {
   tab = open_plan(april())
   enter(tab, "Speed", "20")
   enter(tab, "Fastest possible", "10")
-  expect tab.texts(css("aside .warning")) == [
+  expect form_warnings(tab) == [
     "This speed is faster than the 10 Mbps that's possible. It's billed as typed.",
     "It takes 40 h, so each run overlaps the next, and they add up.",
   ]
@@ -163,9 +165,9 @@ test "a number that would grow past its limit says when it stops" {
   enter(tab, "Fastest possible", "10000")
   enter(tab, "Speed", "10000")
   told = "The weekend peak would pass the limit of 400,000 Mbps in June 2027, so it stays there."
-  expect tab.texts(css("aside .warning")) == [told]
+  expect form_warnings(tab) == [told]
   enter(tab, "Backup growth", "0.1")
-  expect tab.texts(css("aside .warning"))
+  expect form_warnings(tab)
     == [told, "The size would pass the limit of 100,000 GB in May 2027, so it stays there."]
   enter(tab, "Term", "1")
   expect tab.count(css("aside .warning")) == 0
