@@ -58,6 +58,14 @@ pub fn with_window(plan: Plan, opens: Str, closes: Str) -> Plan {
   Plan { ..plan, window: BackupWindow { opens: minute_at(opens), closes: minute_at(closes) } }
 }
 
+// Four months with a window of 23:00 to 05:00. The backup is 180, 198, 218 and 240 GB.
+pub fn growing_backup() -> Plan {
+  var plan = with_window(from_april(4), "23:00", "05:00")
+  plan.traffic.backup.gigabytes = 180
+  plan.traffic.backup_growth = 10.0
+  plan
+}
+
 pub fn minute_at(clock: Str) -> MinuteOfDay {
   of_day = TimeOfDay.parse(clock) else panic("that's a time")
   of_day.hour * 60 + of_day.minute

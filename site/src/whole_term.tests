@@ -1,8 +1,7 @@
 import test_tabs { css }
 import time { YearMonth }
 import ./helpers {
-  advice, all_warnings, april, cells, enter, from_april, in_bursts, open_plan, own_figures, pick,
-  saved_plan, totals, trial_figures,
+  april, cells, enter, from_april, in_bursts, open_plan, pick, saved_plan, totals, trial_figures,
 }
 
 with test_tabs
@@ -72,35 +71,4 @@ test "a growing year picks an offer that isn't the first month's, and a trial is
   expect tab.texts(css(".advice h2, .total")) == ["Commit to 300 Mbps with Medium", "€3,337.00"]
   for _ in 0..2 { tab.click("Undo") }
   expect saved_plan(tab) == from_april(12)
-}
-
-test "the advice on a growing backup goes by its largest size, whichever month is open" {
-  tab = open_plan(from_april(4))
-  enter(tab, "Size", "180")
-  enter(tab, "Backup growth", "10")
-  expect tab.texts(css(".advice h2, .total")) == ["Commit to 300 Mbps with Medium", "€1,013.33"]
-  expect in_bursts(tab, "td")[2..4] == ["No higher", "Adds €613.33"]
-  expect tab.is_visible("At its largest, 240 GB, it takes 1 h 20 min, and ends at 23:20.")
-  for (month, size, billed) in [
-    ("July", 240, "500"), ("June", 218, "313.33"), ("May", 198, "100"), ("April", 180, "100"),
-  ] {
-    tab.type("Open month", "{month} 2027")
-    expect own_figures(tab)[1..3] == ["{size} GB a night", "{billed} Mbps"]
-    expect tab.texts(css(".figure"))[0] == "{billed} Mbps"
-  }
-
-  enter(tab, "Fastest possible", "22")
-  expect advice(tab)
-    == "The backup can't finish within a day at 22 Mbps. Finishing within a day needs 23 Mbps."
-  expect tab.count(css(".square")) == 0
-  enter(tab, "Fastest possible", "23")
-  expect advice(tab)
-    == "Run the backup at 23 Mbps from 22:00, and the cheapest total falls by €429.33."
-  expect tab.texts(css(".speed strong")) == ["23 h 12 min"]
-
-  enter(tab, "Speed", "22")
-  expect all_warnings(tab) == [
-    "At its largest, 240 GB, it takes 24 h 15 min, so each run overlaps the next, and they add up.",
-    "The trial takes more than a day when the backup is 240 GB, so each run overlaps the next, and they add up.",
-  ]
 }
