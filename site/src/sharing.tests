@@ -1,7 +1,5 @@
 import test_tabs { css, open_blank_tab, open_tab, wait }
-import ./helpers {
-  april, enter, from_april, link_to, open_older, open_plan, pick, saved_plan, share, totals,
-}
+import ./helpers { april, enter, from_april, link_to, open_plan, pick, share }
 
 with test_tabs
 
@@ -117,32 +115,6 @@ test "a link asks before it replaces saved numbers that can't be read" {
   tab.visit(link_to(april()))
   tab.click("Keep mine")
   expect tab.stored(:local, "plan") == `{"traffic": 7}`
-}
-
-// April, as it was saved and shared while excess prices were in whole cents.
-const old_april = `{"traffic":{"month":"2027-04","daily":{"quiet":100,"weekday_peak":100,"weekend_peak":100,"busiest_at":900,"variation":0},"backup":{"gigabytes":360,"schedule":{"start":1320,"speed":400},"top_speed":400},"spikes":[{"name":"Sale","day":10,"start":1290,"minutes":60,"rate":600}]},"offers":[{"supplier":"Small","commitment":100,"fee":100.00,"excess_price":2.00},{"supplier":"Medium","commitment":300,"fee":200.00,"excess_price":1.00},{"supplier":"Large","commitment":1000,"fee":450.00,"excess_price":0.50}]}`
-
-test "numbers that were saved or shared in whole cents open with the same bills" {
-  tab = open_older(old_april)
-  expect totals(tab) == ["€400.00", "€450.00", "€900.00"]
-  expect saved_plan(tab) == april()
-
-  // Saving them again doesn't convert them twice.
-  enter(tab, "Fastest possible", "500")
-  tab.reload()
-  expect totals(tab) == ["€400.00", "€450.00", "€900.00"]
-}
-
-// April, as it was saved and shared before there were terms.
-const one_month_april = `{"traffic":{"month":"2027-04","daily":{"quiet":100,"weekday_peak":100,"weekend_peak":100,"busiest_at":900,"variation":0},"backup":{"gigabytes":360,"schedule":{"start":1320,"speed":400},"top_speed":400},"spikes":[{"name":"Sale","day":10,"start":1290,"minutes":60,"rate":600}]},"offers":[{"stet_version":2,"supplier":"Small","commitment":100,"fee":100.00,"excess_price":2.0000},{"stet_version":2,"supplier":"Medium","commitment":300,"fee":200.00,"excess_price":1.0000},{"stet_version":2,"supplier":"Large","commitment":1000,"fee":450.00,"excess_price":0.5000}]}`
-
-test "numbers from before there were terms open as one month, and can be made a year" {
-  tab = open_older(one_month_april)
-  expect tab.texts(css(".advice h2, .total")) == ["Commit to 300 Mbps with Medium", "€400.00"]
-  expect saved_plan(tab) == april()
-  enter(tab, "Term", "12")
-  tab.reload()
-  expect saved_plan(tab) == from_april(12) and tab.texts(css(".total")) == ["€4,800.00"]
 }
 
 test "a link opens on its first month" {

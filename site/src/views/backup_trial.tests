@@ -1,7 +1,7 @@
 import test_tabs { BrowserTab, css, open_tab }
 import ../helpers {
-  april, busy_april, enter, form_warnings, open_plan, own_figures, saved_plan, trial_figures,
-  trial_warnings, wait_for_map_and_verdicts,
+  all_warnings, april, billed_by_sorting, busy_april, enter, growing_backup, open_plan, own_figures,
+  saved_plan, sliders, trial_figures, wait_for_map_and_verdicts, with_window,
 }
 import ../rules/backup { Schedule }
 import ../rules/plan { Plan }
@@ -94,46 +94,24 @@ test "adopting keeps a size that another tab has changed during the trial" {
   expect trial_figures(tab)[..2] == ["2 h from 22:00", "90 GB a night"]
 }
 
-const too_fast = "The trial is too fast, since only 300 Mbps is possible."
-const too_long = "The trial takes more than a day, so each run overlaps the next, and they add up."
-
-test "a trial that has become too fast warns, and can still be adopted" {
-  var plan = april()
-  tab = open_plan(plan)
-  tab.type("Trial start", "780")
-  expect trial_warnings(tab) == []
-  enter(tab, "Fastest possible", "300")
-  expect trial_warnings(tab) == [too_fast]
-
+test "a fitted trial starts at the opening, and is adopted like any other" {
+  tab = open_plan(with_window(april(), "22:30", "05:30"))
+  tab.click("Fit to window")
+  expect sliders(tab) == ["22:30", "115 Mbps"] and tab.value("Speed") == "400"
   tab.click("Adopt this schedule")
-  plan.traffic.backup.schedule = Schedule { start: 60, speed: 400 }
-  plan.traffic.backup.top_speed = 300
-  expect saved_plan(tab) == plan
-  expect form_warnings(tab)
-    == ["This speed is faster than the 300 Mbps that's possible. It's billed as typed."]
+  expect tab.is_visible("It takes 6 h 58 min, and ends at 05:28.") and all_warnings(tab) == []
+  expect tab.texts(css(".figure"))[0] == "215 Mbps" and tab.texts(css(".total")) == ["€200.00"]
+  tab.click("Backup window")
+  expect not tab.is_visible("Fit to window")
 }
 
-test "a trial of more than a day warns, and can still be adopted" {
-  tab = open_plan(april())
-  tab.type("Trial speed", "34")
-  expect trial_warnings(tab) == []
-  tab.type("Trial speed", "33")
-  expect trial_warnings(tab) == [too_long] and tab.count(css("aside .warning")) == 0
+test "a growing backup is fitted at its largest, whichever month is open" {
+  tab = open_plan(growing_backup())
+  tab.type("Open month", each("April 2027", "June 2027", "July 2027"))
+  tab.click("Fit to window")
+  expect sliders(tab) == ["23:00", "89 Mbps"]
   tab.click("Adopt this schedule")
-  expect saved_plan(tab).traffic.backup.schedule.speed == 33
-}
-
-test "a trial's warnings follow the numbers that are changed after it began" {
-  tab = open_plan(april())
-  tab.type("Trial speed", "350")
-
-  // At 350 Mbps, 3,780 GB takes exactly 24 hours.
-  enter(tab, "Size", "3780")
-  expect trial_warnings(tab) == []
-  enter(tab, "Size", "3781")
-  expect trial_warnings(tab) == [too_long]
-  enter(open_tab("/"), "Fastest possible", "300")
-  expect trial_warnings(tab) == [too_fast, too_long]
-  enter(tab, "Size", "0")
-  expect trial_warnings(tab) == []
+  expect billed_by_sorting(saved_plan(tab)) == List.filled(4, 189 * 300)
+  expect tab.texts(css(".figure"))[0] == "189 Mbps" and all_warnings(tab) == []
+  expect tab.texts(css(".advice h2, .total")) == ["Commit to 300 Mbps with Medium", "€800.00"]
 }

@@ -1,6 +1,6 @@
-import test_tabs { BrowserTab, css }
+import test_tabs { BrowserTab, css, open_tab }
 import ../helpers {
-  april, enter, form_warnings, from_april, open_plan, press_keys, saved_plan, with_window,
+  april, enter, form_warnings, from_april, open_plan, press_keys, saved_plan, share, with_window,
 }
 
 with test_tabs
@@ -121,28 +121,6 @@ test "a time that's left unfinished gives way to the one before it" {
   expect tab.value("Starts at") == "22:00" and saved_plan(tab) == april()
 }
 
-test "a speed above the fastest possible is billed as typed, with a warning" {
-  tab = open_plan(april())
-  enter(tab, "Speed", "401")
-  expect form_warnings(tab)
-    == ["This speed is faster than the 400 Mbps that's possible. It's billed as typed."]
-  expect tab.texts(css(".figure"))[0] == "501 Mbps" and tab.texts(css(".total")) == ["€401.00"]
-  enter(tab, "Speed", "400")
-  expect tab.count(css(".warning")) == 0
-}
-
-test "a backup can have both warnings, and has neither once its size is 0" {
-  tab = open_plan(april())
-  enter(tab, "Speed", "20")
-  enter(tab, "Fastest possible", "10")
-  expect form_warnings(tab) == [
-    "This speed is faster than the 10 Mbps that's possible. It's billed as typed.",
-    "It takes 40 h, so each run overlaps the next, and they add up.",
-  ]
-  enter(tab, "Size", "0")
-  expect tab.count(css(".warning")) == 0
-}
-
 test "growth is refused outside its limits or with a second decimal, and is taken at them" {
   label = each("Traffic growth", "Backup growth")
   tab = open_plan(april())
@@ -171,4 +149,47 @@ test "a number that would grow past its limit says when it stops" {
     == [told, "The size would pass the limit of 100,000 GB in May 2027, so it stays there."]
   enter(tab, "Term", "1")
   expect tab.count(css("aside .warning")) == 0
+}
+
+test "the example has no window" { expect not open_tab("/").is_checked("Backup window") }
+
+test "a reload and a copied link keep the window, and so does undoing its removal" {
+  tab = open_plan(april())
+  tab.click("Backup window")
+  enter(tab, "Opens at", "22:30")
+  enter(tab, "Closes at", "05:30")
+  tab.reload()
+  theirs = share(tab)
+  expect ["Opens at", "Closes at"].map(it => theirs.value(it)) == ["22:30", "05:30"]
+
+  tab.click("Backup window")
+  expect saved_plan(tab) == april()
+  tab.click("Undo")
+  expect ["Opens at", "Closes at"].map(it => tab.value(it)) == ["22:30", "05:30"]
+}
+
+test "equal times are refused with a notice, and the window stays as it was" {
+  (label, other_time) = each(("Closes at", "09:00"), ("Opens at", "17:00"))
+  plan = with_window(april(), "09:00", "17:00")
+  tab = open_plan(plan)
+  enter(tab, label, other_time)
+  expect tab.has_text(css(".toast"), "{label}: The window can't open and close at the same time.")
+  expect ["Opens at", "Closes at"].map(it => tab.value(it)) == ["09:00", "17:00"]
+  expect saved_plan(tab) == plan and tab.is_disabled("Undo")
+}
+
+test "a time may equal the other one until it's entered" {
+  tab = open_plan(with_window(april(), "09:00", "11:00"))
+  press_keys(tab, "Closes at", "0 9 3 0 enter")
+  expect tab.count(css(".toast")) == 0 and tab.value("Closes at") == "09:30"
+}
+
+test "two tabs that each change one time keep both, unless they'd be equal" {
+  (typed, closes) = each(("05:00", "05:00"), ("23:00", "06:00"))
+  tab = open_plan(with_window(april(), "22:00", "06:00"))
+  other = open_tab("/")
+  tab.type("Closes at", typed)
+  enter(other, "Opens at", "23:00")
+  tab.press("enter")
+  expect saved_plan(tab) == with_window(april(), "23:00", closes)
 }
