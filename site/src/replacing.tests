@@ -1,8 +1,8 @@
 import json
 import random
-import test_tabs { BrowserTab, css, open_tab }
+import test_tabs { BrowserTab, css, open_blank_tab, open_tab }
 import time { YearMonth }
-import ./helpers { april, link_to, open_plan, pick, saved_plan, with_window }
+import ./helpers { april, enter, from_april, link_to, open_plan, pick, saved_plan, with_window }
 import ./rules/backup { Gigabytes }
 import ./rules/plan { example }
 
@@ -21,6 +21,54 @@ fn offers_earlier(tab: BrowserTab) -> Bool {
   is_offered = tab.is_visible(bring_back)
   tab.press("escape")
   is_offered
+}
+
+test "a link asks before it replaces saved numbers" {
+  tab = open_plan(april())
+  enter(tab, "Speed", "100")
+  tab.visit(link_to(april()))
+  tab.click("Keep mine")
+  expect tab.value("Speed") == "100"
+  tab.visit(link_to(april()))
+  tab.click("Open them")
+  expect tab.value("Speed") == "400"
+  tab.click("Undo")
+  expect tab.value("Speed") == "100"
+}
+
+test "a link asks before it replaces saved numbers that can't be read" {
+  tab = open_blank_tab()
+  tab.store(:local, "plan", `{"traffic": 7}`)
+  tab.visit(link_to(april()))
+  tab.click("Keep mine")
+  expect tab.stored(:local, "plan") == `{"traffic": 7}`
+}
+
+test "a link opens on its first month" {
+  tab = open_plan(from_april(3))
+  tab.type("Open month", "June 2027")
+  tab.visit(link_to(from_april(12)))
+  tab.click("Open them")
+  expect tab.is_visible("April 2027 in time order")
+}
+
+test "starting again can be undone, even if it's done twice" {
+  tab = open_plan(april())
+  for has_own_numbers in [true, false] {
+    pick(tab, "Start again from the example")
+    if has_own_numbers { tab.click("Start again") }
+  }
+
+  expect tab.value("Size") == "720"
+  tab.click("Undo")
+  expect tab.value("Size") == "360"
+}
+
+test "a slip onto Start again, and then a reload, loses nothing" {
+  tab = open_plan(april())
+  pick(tab, "Start again from the example")
+  tab.reload()
+  expect saved_plan(tab) == april()
 }
 
 test "numbers that a link replaced come back after another tab's change and a reload" {

@@ -1,5 +1,5 @@
 import test_tabs { css, open_tab }
-import ../helpers { april, enter, open_plan, pick, saved_plan, wait_for_other_tabs }
+import ../helpers { april, enter, open_plan, wait_for_other_tabs }
 
 with test_tabs
 
@@ -17,18 +17,6 @@ test "changes are undone and redone one at a time" {
   expect (tab.value("Speed"), tab.value("Size")) == ("800", "360")
 }
 
-test "starting again can be undone, even if it's done twice" {
-  tab = open_plan(april())
-  for has_own_numbers in [true, false] {
-    pick(tab, "Start again from the example")
-    if has_own_numbers { tab.click("Start again") }
-  }
-
-  expect tab.value("Size") == "720"
-  tab.click("Undo")
-  expect tab.value("Size") == "360"
-}
-
 test "two tabs keep each other's changes, and neither can undo the other's" {
   first = open_plan(april())
   second = open_tab("/")
@@ -42,11 +30,4 @@ test "two tabs keep each other's changes, and neither can undo the other's" {
   }
 
   expect first.is_disabled("Undo")
-}
-
-test "a slip onto Start again, and then a reload, loses nothing" {
-  tab = open_plan(april())
-  pick(tab, "Start again from the example")
-  tab.reload()
-  expect saved_plan(tab) == april()
 }
