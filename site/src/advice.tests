@@ -2,9 +2,9 @@
 import sim { always }
 import test_tabs { BrowserTab, css }
 import ./helpers {
-  advice, advice_so_far, all_warnings, april, enter, from_april, growing_backup, in_bursts,
-  open_plan, own_figures, saved_plan, sliders, trial_figures, wait_for_map_and_verdicts,
-  with_window,
+  advice, advice_so_far, all_warnings, april, cells, decision, enter, form_warnings, from_april,
+  growing_backup, in_bursts, open_plan, own_figures, saved_plan, sliders, trial_figures,
+  wait_for_map_and_verdicts, with_window,
 }
 import ./rules/backup { Schedule }
 import ./rules/plan { Plan }
@@ -81,9 +81,8 @@ test "the map and the saving are for the whole term, and say when they're out of
     == "Run the backup at 34 Mbps from 22:00, and the cheapest total falls by €2,784.00."
   expect tab.is_visible("03:00 at 267 Mbps: €3,204.00")
   tab.click("Show me")
-  expect tab.texts(css(".decision p")) == [
-    "This saves €2,784.00 over the term. If you stay on 300 Mbps with Medium, the total is €2,400.00.",
-  ]
+  expect decision(tab)
+    == "This saves €2,784.00 over the term. If you stay on 300 Mbps with Medium, the total is €2,400.00."
 }
 
 test "the advice on a growing backup goes by its largest size, whichever month is open" {
@@ -115,6 +114,20 @@ test "the advice on a growing backup goes by its largest size, whichever month i
     "At its largest, 240 GB, it takes 24 h 15 min, so each run overlaps the next, and they add up.",
     "The trial takes more than a day when the backup is 240 GB, so each run overlaps the next, and they add up.",
   ]
+}
+
+test "a backup that shrinks is at its largest in the first month, whichever is open" {
+  var plan = from_april(3)
+  plan.traffic.backup_growth = -20.0
+  tab = open_plan(plan)
+  tab.type("Open month", "June 2027")
+  expect tab.is_visible("At its largest, 360 GB, it takes 2 h, and ends at 00:00.")
+  expect tab.has_text(css("#trial"), "The lengths are for the largest backup, of 360 GB.")
+  expect own_figures(tab)[..2] == ["1 h 17 min from 22:00", "230 GB a night"]
+  expect cells(tab, "#months", 2) == List<Text>.filled(3, "Above 500 Mbps")
+  expect tab.texts(css(".total")) == ["€1,200.00"]
+  expect advice(tab)
+    == "Run the backup at 34 Mbps from 22:00, and the cheapest total falls by €696.00."
 }
 
 test "the suggestion is the best of the squares that are left and the fitted schedule" {
@@ -192,6 +205,16 @@ test "the map and the suggestion go by the largest backup" {
   // At 400 Mbps, April's run takes an hour, and July's takes 20 minutes more.
   expect tab.is_visible("03:00 at 400 Mbps: €1,013.33")
   expect not tab.is_visible("04:00 at 400 Mbps: €1,013.33")
+}
+
+test "a schedule that's too fast is given no reason if the suggestion saves money" {
+  tab = open_plan(april())
+  enter(tab, "Speed", "401")
+  expect tab.texts(css(".total")) == ["€401.00"]
+  expect form_warnings(tab)
+    == ["This speed is faster than the 400 Mbps that's possible. It's billed as typed."]
+  expect advice(tab)
+    == "Run the backup at 34 Mbps from 22:00, and the cheapest bill falls by €233.00."
 }
 
 test "a schedule that can't be run is offered one that can, with the reason and the cost" {

@@ -1,5 +1,5 @@
 import test_tabs { css, open_tab, wait }
-import ./helpers { april, enter, from_april, link_to, open_plan, pick }
+import ./helpers { april, enter, from_april, link_to, open_plan, pick, saved_plan }
 
 with test_tabs
 
@@ -9,6 +9,14 @@ test "a damaged link says so, and changes nothing" {
   tab = open_plan(april())
   tab.visit("/#plan=abc")
   expect tab.is_visible(damaged)
+  expect tab.texts(css(".total")) == ["€400.00"]
+}
+
+test "OK takes down the notice of a damaged link, and leaves the numbers" {
+  tab = open_plan(april())
+  tab.visit("/#plan=abc")
+  tab.click("OK")
+  expect not tab.is_visible(damaged) and saved_plan(tab) == april()
   expect tab.texts(css(".total")) == ["€400.00"]
 }
 

@@ -199,6 +199,9 @@ pub fn own_figures(tab: BrowserTab) -> List<Text> { tab.texts(css(".outcome:firs
 
 pub fn trial_figures(tab: BrowserTab) -> List<Text> { tab.texts(css(".outcome:last-child dd")) }
 
+// What the trial is said to save or cost.
+pub fn decision(tab: BrowserTab) -> Text { tab.texts(css(".decision p"))[0] }
+
 pub fn form_warnings(tab: BrowserTab) -> List<Text> { tab.texts(css("aside .warning")) }
 
 pub fn trial_warnings(tab: BrowserTab) -> List<Text> { tab.texts(css("#trial .alert")) }

@@ -1,7 +1,9 @@
 import test_tabs { BrowserTab, css, wait }
 import ./helpers {
-  april, from_april, open_plan, saved_plan, sliders, wait_for_map_and_verdicts, with_window,
+  advice, april, backup_of, from_april, open_plan, saved_plan, sliders, wait_for_map_and_verdicts,
+  with_window,
 }
+import ./rules/backup { Backup }
 import ./rules/plan { Plan }
 
 with test_tabs
@@ -133,4 +135,26 @@ test "a suggestion that's still being worked out doesn't replace a later trial" 
   expect tab.count(css("#trial .out-of-date")) == 1
   wait_for_map_and_verdicts(tab)
   expect sliders(tab) == ["22:00", "300 Mbps"] and tab.is_visible("Show me")
+}
+
+test "Show me tries nothing if the number just typed leaves nothing to suggest" {
+  tab = open_wide(april())
+  tab.type("Speed", "34")
+  hold_click(tab, "Show me")
+  expect advice(tab) == "None of the other backup schedules that were tried is cheaper."
+  expect saved_plan(tab).traffic.backup.schedule.speed == 34
+  expect sliders(tab) == ["22:00", "34 Mbps"] and tab.is_disabled("Reset the trial")
+}
+
+test "clicking from one field into the next saves each number" {
+  var plan = april()
+  tab = open_wide(plan)
+  tab.type("Speed", "500")
+  for (label, keys) in [("Fastest possible", "ctrl+a 9 0 0"), ("Size", "ctrl+a 9 0 tab")] {
+    hold_click(tab, label)
+    for key in keys.split(' ') { tab.press(key) }
+  }
+
+  plan.traffic.backup = Backup { ..backup_of(90, "22:00", 500), top_speed: 900 }
+  expect saved_plan(tab) == plan
 }

@@ -142,6 +142,18 @@ test "a save that can't be read is promised nothing, and leaves the earlier numb
   expect saved_plan(tab) == april()
 }
 
+test "earlier numbers that can't be read aren't offered, until others take their place" {
+  tab = open_plan(april())
+  tab.store(:local, "earlier", `{"traffic": 7}`)
+  tab.reload()
+  expect not offers_earlier(tab)
+  pick(tab, "Start again from the example")
+  tab.click("Start again")
+  expect offers_earlier(tab) and tab.value("Size") == "720"
+  pick(tab, bring_back)
+  expect saved_plan(tab) == april()
+}
+
 test "numbers that the browser won't keep aren't replaced, and the page says so" {
   tab = open_plan(april())
   tab.visit(link_to(april_of(111)))

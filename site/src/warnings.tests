@@ -124,3 +124,18 @@ test "a backup of 0 GB isn't warned of" {
   enter(tab, "Size", "0")
   expect tab.count(css(".warning")) == 0 and advice(tab) == ""
 }
+
+test "a schedule that has every fault has three warnings, in the form and in the trial" {
+  tab = open_plan(with_window(april(), "22:00", "06:00"))
+  enter(tab, "Speed", "20")
+  enter(tab, "Fastest possible", "10")
+  expect tab.texts(css(".advice h2, .total")) == ["Commit to 100 Mbps with Small", "€180.00"]
+  outside = "is outside the window of 22:00 to 06:00, since it runs past the closing."
+  expect form_warnings(tab) == [
+    "This speed is faster than the 10 Mbps that's possible. It's billed as typed.",
+    "It takes 40 h, so each run overlaps the next, and they add up.",
+    "Your schedule {outside}",
+  ]
+  expect trial_warnings(tab)
+    == ["The trial is too fast, since only 10 Mbps is possible.", too_long, "The trial {outside}"]
+}

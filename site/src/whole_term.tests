@@ -1,7 +1,8 @@
 import test_tabs { css }
 import time { YearMonth }
 import ./helpers {
-  april, cells, enter, from_april, in_bursts, open_plan, pick, saved_plan, totals, trial_figures,
+  advice, april, cells, decision, enter, from_april, in_bursts, open_plan, pick, saved_plan, totals,
+  trial_figures,
 }
 
 with test_tabs
@@ -71,4 +72,20 @@ test "a growing year picks an offer that isn't the first month's, and a trial is
   expect tab.texts(css(".advice h2, .total")) == ["Commit to 300 Mbps with Medium", "€3,337.00"]
   for _ in 0..2 { tab.click("Undo") }
   expect saved_plan(tab) == from_april(12)
+}
+
+test "one month with a setup fee has a total, and not a bill" {
+  var plan = april()
+  plan.offers[1].setup_fee = 10.00
+  tab = open_plan(plan)
+  expect tab.texts(css(".sum p")) == ["Total for 1 month, with €10.00 setup", "€410.00"]
+  expect advice(tab)
+    == "Run the backup at 34 Mbps from 22:00, and the cheapest total falls by €242.00."
+  expect in_bursts(tab, ".badge")[0] == "Adds €310.00"
+  expect in_bursts(tab, ".note")
+    == ["Together, the bursts lift the billed reading by 400 Mbps and the total by €310.00."]
+  expect tab.texts(css("#costs .marker, #offers .caption"))
+    == ["April 2027: €410.00", "One month's bill for each billed reading, in Mbps, with setup fees"]
+  tab.type("Trial speed", "100")
+  expect decision(tab) == "This saves €200.00 over the term."
 }

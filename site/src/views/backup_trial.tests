@@ -1,14 +1,12 @@
-import test_tabs { BrowserTab, css, open_tab }
+import test_tabs { css, open_tab }
 import ../helpers {
-  all_warnings, april, billed_by_sorting, busy_april, enter, growing_backup, open_plan, own_figures,
-  saved_plan, sliders, trial_figures, wait_for_map_and_verdicts, with_window,
+  all_warnings, april, billed_by_sorting, busy_april, decision, enter, growing_backup, open_plan,
+  own_figures, saved_plan, sliders, trial_figures, wait_for_map_and_verdicts, with_window,
 }
 import ../rules/backup { Schedule }
 import ../rules/plan { Plan }
 
 with test_tabs
-
-fn decision(tab: BrowserTab) -> Text { tab.texts(css(".decision p"))[0] }
 
 test "slowing the backup lowers the trial's bill, and sends just as much" {
   tab = open_plan(april())

@@ -1,7 +1,7 @@
 import sim { always }
 import test_tabs { css }
 import ../helpers {
-  april, enter, from_april, open_plan, sliders, wait_for_map_and_verdicts, with_window,
+  advice, april, enter, from_april, open_plan, sliders, wait_for_map_and_verdicts, with_window,
 }
 import ../rules/plan { Plan }
 
@@ -88,4 +88,27 @@ test "a square that a larger backup no longer fits goes blank before the map is 
 
   // Each row but the one for 134 Mbps loses its latest start.
   expect tab.count(css(".square")) == 18 and not tab.is_visible("04:00 at 400 Mbps: €400.00")
+}
+
+test "a backup that can't fit its window has a blank map, or none if it needs more than a day" {
+  tab = open_plan(with_window(april(), "22:00", "06:00"))
+  enter(tab, "Speed", "20")
+  for (top_speed, maps, blanks) in [(10, 0, 0), (99, 1, 72)] {
+    enter(tab, "Fastest possible", "{top_speed}")
+    expect advice(tab)
+      == "The backup can't finish inside its window at {top_speed} Mbps. Finishing inside it needs 100 Mbps."
+    expect [".map", ".outside", ".square"].map(it => tab.count(css(it))) == [maps, blanks, 0]
+  }
+
+  expect tab.texts(css(".speed span")) == ["99 Mbps", "67 Mbps", "34 Mbps"]
+}
+
+test "a total of five figures is shortened in its square, and exact in the square's name" {
+  set_time_limit(120s)
+  tab = open_plan(from_april(36))
+  expect advice(tab)
+    == "Run the backup at 34 Mbps from 22:00, and the cheapest total falls by €8,352.00."
+  rows = ["14k", "9612", "7200", "7200", "7200", "7200", "6048"]
+  expect tab.texts(css(".square")) == rows.flat_map(it => List<Text>.filled(24, it))
+  expect tab.name_of(css(".square:nth-child(2)")) == "12:00 at 400 Mbps: €14,400.00"
 }

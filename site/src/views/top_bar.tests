@@ -31,3 +31,15 @@ test "two tabs keep each other's changes, and neither can undo the other's" {
 
   expect first.is_disabled("Undo")
 }
+
+test "Undo takes back the last 200 changes, and a new change ends Redo" {
+  set_time_limit(5m)
+  tab = open_plan(april())
+  for _ in 0..201 { tab.click("Next month") }
+  for _ in 0..200 { tab.click("Undo") }
+  expect tab.is_disabled("Undo") and tab.texts(css(".month strong")) == ["May 2027"]
+  tab.click("Redo")
+  expect tab.is_enabled("Redo") and tab.texts(css(".month strong")) == ["June 2027"]
+  enter(tab, "Size", "90")
+  expect tab.is_disabled("Redo")
+}
