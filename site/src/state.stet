@@ -4,6 +4,7 @@ import time
 import extra/undo { History }
 import ./rules/backup { Backup, Schedule }
 import ./rules/daily { Daily }
+import ./rules/fault { faults_of }
 import ./rules/growth { Growth }
 import ./rules/load { billed_on, loads_of }
 import ./rules/offer { Offer, cheapest }
@@ -37,7 +38,7 @@ pub live backup_window = @plan.window
 pub live term = @traffic.term
 pub live largest_backup = @traffic.largest_backup()
 pub live does_backup_vary = @traffic.backup_in(@term.length - 1) != @traffic.backup
-pub live is_outside_window = @backup_window is some(window) and window.excludes(@largest_backup)
+pub live faults = faults_of(@largest_backup, @backup_window)
 pub live loads = loads_of(@traffic)
 pub live billed_by_month = billed_on(@loads, @traffic.backup.schedule)
 pub live chosen_at = cheapest(@offers, @billed_by_month)

@@ -1,11 +1,10 @@
 // The backup schedule that's being tried. It changes nothing until it's adopted.
 import ./background { in_background }
 import ./rules/backup { Schedule }
+import ./rules/fault { can_offer, faults_of, main_fault }
 import ./rules/load { billed_on }
 import ./rules/offer { amount_owed }
-import ./rules/survey {
-  Candidate, Priced, best, can_offer, contenders, fault_of, speeds_to_try, survey_of,
-}
+import ./rules/survey { Candidate, Priced, best, contenders, speeds_to_try, survey_of }
 import ./rules/traffic { Traffic }
 import ./state
 
@@ -15,6 +14,7 @@ pub live current = state.traffic.backup.schedule
 pub live schedule = @tried else @current
 pub live is_different = @schedule != @current
 pub live billed_by_month = billed_on(state.loads, @schedule)
+pub live faults = faults_of(state.largest_backup.rescheduled(@schedule), state.backup_window)
 
 // These two are of the open month.
 pub live backup = state.month_traffic.backup.rescheduled(@schedule)
@@ -56,7 +56,7 @@ pub live suggestion = if @is_surveying {
 // What the squares and the suggestion are compared with.
 pub live amount_now = amount_owed(state.offers, state.billed_by_month)
 
-pub live fault = fault_of(state.largest_backup, state.backup_window)
+pub live fault = main_fault(state.faults)
 
 // The suggestion, if the owner has a reason to take it.
 pub live offered: Priced? = if @suggestion is some(it)

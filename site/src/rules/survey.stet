@@ -1,6 +1,7 @@
 // The map of schedules: which are tried, what each would cost over the term, and which is best.
 import ./backup { Backup, Schedule, Speed }
 import ./backup_window { BackupWindow, less_stays_inside, sends_outside }
+import ./fault { can_offer }
 import ./load { Load, billed_on, each_month_is_ranked_alone, is_billed, loads_of }
 import ./month { MonthTraffic }
 import ./offer { Offer, amount_owed, owed }
@@ -72,38 +73,6 @@ pub fn Candidate.priced(self, offers: [Offer]) -> Priced {
   claim result.amount == owed(offers, @billed) and result.billed_sum == @billed.sum()
 
   Priced { schedule: @schedule, amount: amount_owed(offers, @billed), billed_sum: @billed.sum() }
-}
-
-// Whether a schedule may be picked on the map or suggested.
-pub fn can_offer(schedule: Schedule, largest: Backup, window: BackupWindow?) -> Bool {
-  claim result
-    == (largest.can_run_at(schedule.speed)
-      and (if window is some(allowed) {
-        not sends_outside(Backup { ..largest, schedule }, allowed)
-      }))
-
-  if window is some(allowed) and allowed.excludes(largest.rescheduled(schedule)) { return false }
-  largest.can_run_at(schedule.speed)
-}
-
-// What's wrong with the owner's schedule, so that another is offered even if it saves nothing.
-pub type Fault = outside_window | too_fast | over_a_day
-
-pub fn fault_of(largest: Backup, window: BackupWindow?) -> Fault? {
-  // The page never leaves the owner on a schedule that it wouldn't offer them.
-  claim (result is none) == (largest.gigabytes == 0 or can_offer(largest.schedule, largest, window))
-  claim if result is some(fault) {
-    match fault {
-      :outside_window => window is some(allowed) and sends_outside(largest, allowed)
-      :too_fast => largest.schedule.speed > largest.top_speed
-      :over_a_day => largest.gigabytes * 8000 > largest.schedule.speed * 24 * 60 * 60
-    }
-  }
-
-  if window is some(allowed) and allowed.excludes(largest) { return :outside_window }
-  if largest.is_too_fast() { return :too_fast }
-  if largest.takes_over_a_day() { return :over_a_day }
-  none
 }
 
 // What's tried from a window's opening: each of the map's speeds, and the fitted one. They're all

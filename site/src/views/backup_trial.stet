@@ -31,7 +31,7 @@ pub view BackupTrial() {
           <Outcome title="Trial" backup={trial.backup} billed={trial.billed_by_month}/>
         </div>
       </div>
-      <Warnings backup={state.largest_backup.rescheduled(trial.schedule)}/>
+      <Warnings/>
       <Decision/>
       <ScheduleMap/>
     }
@@ -100,23 +100,25 @@ view Outcome(title: Str, backup: Backup, billed: List<Megabits>) {
   </div>
 }
 
-view Warnings(backup: Backup) {
+view Warnings() {
+  live largest = state.largest_backup.rescheduled(trial.schedule)
+
   <div role="status">
-    if backup.is_too_fast() {
+    for fault in trial.faults key fault {
       <p class="alert warning">
-        "The trial is too fast, since only {backup.top_speed.with_commas()} Mbps is possible."
-      </p>
-    }
-    if backup.takes_over_a_day() {
-      <p class="alert warning">
-        "The trial takes more than a day"
-        if state.does_backup_vary { " when the backup is {backup.gigabytes.with_commas()} GB" }
-        ", so each run overlaps the next, and they add up."
-      </p>
-    }
-    if state.backup_window is some(window) and window.excludes(backup) {
-      <p class="alert warning">
-        "The trial is {words.outside(window, backup, state.does_backup_vary)}."
+        match fault {
+          :too_fast => "The trial is too fast, since only {@largest.top_speed.with_commas()} Mbps is possible."
+          :over_a_day => {
+            "The trial takes more than a day"
+            if state.does_backup_vary {
+              " when the backup is {@largest.gigabytes.with_commas()} GB"
+            }
+            ", so each run overlaps the next, and they add up."
+          }
+          :outside_window(
+            window
+          ) => "The trial is {words.outside(window, @largest, state.does_backup_vary)}."
+        }
       </p>
     }
   </div>

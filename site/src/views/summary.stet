@@ -1,8 +1,8 @@
 // The answer: what to commit to, what it costs, and the figures that it rests on.
 import icons { Icon }
 import ../rules/backup { Schedule }
+import ../rules/fault { Fault }
 import ../rules/offer { Offer }
-import ../rules/survey { Fault }
 import ../rules/units { minutes_per_reading }
 import ../state
 import ../trial
@@ -118,7 +118,7 @@ view Suggested(schedule: Schedule, saving: Int) {
 }
 
 table reason_for(fault: Fault) -> Str {
-  :outside_window => " to keep it inside its window"
-  :too_fast       => ", since your schedule is too fast"
-  :over_a_day     => ", since your schedule takes more than a day"
+  :outside_window(_) => " to keep it inside its window"
+  :too_fast          => ", since your schedule is too fast"
+  :over_a_day        => ", since your schedule takes more than a day"
 }

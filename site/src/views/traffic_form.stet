@@ -148,14 +148,14 @@ pub view BackupForm() {
       limit={max_gigabytes}
       unit="GB"
     />
-    if @largest.is_too_fast() {
+    if state.faults.has(:too_fast) {
       <p class="note warning">
         "This speed is faster than the {@backup.top_speed.with_commas()} Mbps that's possible. It's billed as typed."
       </p>
     }
     if @backup.gigabytes == 0 {
       <p class="note">"There's no backup."</p>
-    } else if @largest.takes_over_a_day() {
+    } else if state.faults.has(:over_a_day) {
       <p class="note warning">"{@takes}, so each run overlaps the next, and they add up."</p>
     } else {
       <p class="note">
@@ -194,7 +194,7 @@ view WindowFields() {
         on.change={if not state.move_window(closes: value) { refuse("Closes at") }}
       />
     </div>
-    if state.is_outside_window {
+    if state.faults.has(:outside_window(window)) {
       <p class="note warning">
         "Your schedule is {words.outside(window, state.largest_backup, state.does_backup_vary)}."
       </p>
