@@ -4,7 +4,8 @@ import ./rules/backup { Schedule }
 import ./rules/fault { can_offer, faults_of, main_fault }
 import ./rules/load { billed_on }
 import ./rules/offer { amount_owed }
-import ./rules/survey { Candidate, Priced, best, contenders, speeds_to_try, survey_of }
+import ./rules/suggestion { best, contenders }
+import ./rules/survey { Candidate, Priced, speeds_to_try, survey_of }
 import ./rules/traffic { Traffic }
 import ./state
 

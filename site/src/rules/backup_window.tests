@@ -1,5 +1,4 @@
 import ../helpers { backup_of, minute_at }
-import ./backup { Gigabytes, Speed }
 
 fn between(opens: Str, closes: Str) -> BackupWindow {
   BackupWindow { opens: minute_at(opens), closes: minute_at(closes) }
