@@ -7,7 +7,7 @@ import ./rules/daily { Daily }
 import ./rules/fault { faults_of }
 import ./rules/growth { Growth }
 import ./rules/load { billed_on, loads_of }
-import ./rules/offer { Offer, cheapest }
+import ./rules/offer { Offer, amount_owed, cheapest }
 import ./rules/plan { Plan, example }
 import ./rules/ranking { Ranking }
 import ./rules/spike { Spike }
@@ -43,6 +43,9 @@ pub live loads = loads_of(@traffic)
 pub live billed_by_month = billed_on(@loads, @traffic.backup.schedule)
 pub live chosen_at = cheapest(@offers, @billed_by_month)
 pub live chosen: Offer? = @chosen_at.map(at => @offers[at])
+
+// What the map's squares and the suggestion are compared with.
+pub live amount_now = amount_owed(@offers, @billed_by_month)
 
 // Whether every total is just one month's bill, and can be called that.
 pub live is_one_bill = @term.length == 1 and @offers.all(offer => offer.setup_fee == 0)

@@ -1,9 +1,11 @@
 // A heat map of the total, with start times across and speeds down. The sliders reach the same
 // schedules from the keyboard, so its hundreds of cells stay out of the tab order.
 import icons { Icon }
+import ../advice
 import ../rules/reschedule { start_after_noon }
 import ../rules/survey { Priced }
 import ../rules/units { seconds_per_reading }
+import ../squares
 import ../state
 import ../trial
 import ../words
@@ -21,7 +23,7 @@ pub view ScheduleMap() {
           "The sum of the months' billed Mbps on each schedule"
         }
       </h3>
-      if trial.can_suggest {
+      if advice.due is not :cannot_finish {
         <p>
           "Green is less than now, and red is more. Pick a square to try it."
           if state.backup_window is not none { " The blank ones are outside the window." }
@@ -33,25 +35,25 @@ pub view ScheduleMap() {
     </hgroup>
     <Suggestion/>
   </div>
-  if not trial.can_suggest {
+  if advice.due is :cannot_finish {
     <p class="note warning unfinished">
       {words.cannot_finish(state.largest_backup, state.backup_window)}
     </p>
   }
-  if trial.can_finish { <Squares/> }
+  if squares.has_speeds { <Squares/> }
 }
 
 view Squares() {
-  live now = trial.amount_now
-  live amounts = trial.squares.filter(it => trial.can_pick(it.schedule)).map(it => it.amount)
+  live now = state.amount_now
+  live amounts = squares.all.filter(it => squares.can_pick(it.schedule)).map(it => it.amount)
   live lowest = @amounts.min() else @now
   live highest = @amounts.max() else @now
 
-  <div class="map" role="group" aria-label="Schedules" aria-busy={trial.is_surveying}>
-    for row in trial.survey key row[0].schedule.speed {
+  <div class="map" role="group" aria-label="Schedules" aria-busy={squares.is_out_of_date}>
+    for row in squares.rows key row[0].schedule.speed {
       <RowLabel first={row[0]}/>
       for hour, candidate in row key hour {
-        if trial.can_pick(candidate.schedule) {
+        if squares.can_pick(candidate.schedule) {
           <Square candidate={candidate} shade={shade(candidate.amount, @now, @lowest, @highest)}/>
         } else {
           <span class="outside"></span>
@@ -66,12 +68,13 @@ view Squares() {
 }
 
 view Suggestion() {
-  if trial.offered is not none {
-    <button on.click={trial.attempt_suggestion()}><Icon name={icons.star}/>"Try the best"</button>
-  } else if trial.suggestion is not none {
-    <p class="badge success">"None of these beats your schedule"</p>
-  } else if trial.can_suggest {
-    <OutOfDate/>
+  match advice.due {
+    :cannot_finish => {}
+    :pending => <OutOfDate/>
+    :unbeaten => <p class="badge success">"None of these beats your schedule"</p>
+    :change_to(_, _) => <button on.click={trial.attempt_suggestion()}>
+      <Icon name={icons.star}/>"Try the best"
+    </button>
   }
 }
 

@@ -1,6 +1,8 @@
 // The answer: what to commit to, what it costs, and the figures that it rests on.
 import icons { Icon }
+import ../advice
 import ../rules/backup { Schedule }
+import ../rules/backup_advice { Reason }
 import ../rules/fault { Fault }
 import ../rules/offer { Offer }
 import ../rules/units { minutes_per_reading }
@@ -14,7 +16,7 @@ pub view Summary() {
   live month = words.month(state.month)
 
   <section class="summary" aria-label="The bill">
-    <Advice/>
+    <PickedOffer/>
     <dl class="figures">
       <div>
         <dt>"Billed reading in {@month}"</dt>
@@ -32,18 +34,11 @@ pub view Summary() {
         <dd>{words.moment(state.month, @tallest.at)}</dd>
       </div>
     </dl>
-    if trial.can_suggest {
-      <Saving/>
-    } else {
-      <div class="saving">
-        <Icon name={icons.triangle_alert}/>
-        <p>{words.cannot_finish(state.largest_backup, state.backup_window)}</p>
-      </div>
-    }
+    <BackupAdvice/>
   </section>
 }
 
-view Advice() {
+view PickedOffer() {
   <div class="advice">
     if state.chosen is some(offer) {
       <div>
@@ -69,50 +64,56 @@ fn what_it_covers(offer: Offer) -> Text {
   }
 }
 
-// This row is always there, so that the charts below don't jump when a survey ends.
-view Saving() {
+// This row stays while the map is made again, so that the charts below don't jump.
+view BackupAdvice() {
+  // With no fault to mend, it's only about money, which needs a backup and some prices.
+  live is_wanted = not state.faults.is_empty()
+    or (state.traffic.backup.gigabytes > 0 and not state.offers.is_empty())
+
   fn show() {
     trial.attempt_suggestion()
     Window.focus("trial")
     Window.scroll_to("trial")
   }
 
-  if state.traffic.backup.gigabytes == 0 { return }
-  if state.offers.is_empty() and trial.fault is none { return }
+  if not @is_wanted { return }
   <div class="saving">
-    <Icon name={icons.moon_star}/>
-    if trial.offered is some(best) {
-      <Suggested schedule={best.schedule} saving={trial.amount_now - best.amount}/>
-      <button class="small" on.click={show()}>"Show me"</button>
-    } else if trial.suggestion is not none {
-      <p>
+    <Icon name={if advice.due is :cannot_finish { icons.triangle_alert } else { icons.moon_star }}/>
+    match advice.due {
+      :cannot_finish => <p>{words.cannot_finish(state.largest_backup, state.backup_window)}</p>
+      :pending => <p>"Trying other backup schedules…"</p>
+      :unbeaten => <p>
         "None of the other backup schedules that were tried"
         if state.backup_window is not none { " inside the window" }
         " is cheaper."
       </p>
-    } else {
-      <p>"Trying other backup schedules…"</p>
+      :change_to(schedule, reason) => {
+        <Suggested schedule={schedule} reason={reason}/>
+        <button class="small" on.click={show()}>"Show me"</button>
+      }
     }
   </div>
 }
 
-// A suggestion that saves nothing is only made when the owner's schedule has a fault.
-view Suggested(schedule: Schedule, saving: Int) {
+view Suggested(schedule: Schedule, reason: Reason) {
   <p>
     "Run the backup at {schedule.speed.with_commas()} Mbps from {words.clock(schedule.start)}"
-    if trial.fault is some(fault) and (state.offers.is_empty() or saving <= 0) {
-      "{reason_for(fault)}. "
-      if state.offers.is_empty() {
-        "Add an offer to see what that costs."
-      } else if saving < 0 {
-        "That costs " <strong>{words.euros(-saving)}</strong> " more {state.sum_period}."
-      } else {
-        "That costs the same."
+    match reason {
+      :saves(amount) => {
+        ", and the cheapest {state.sum_noun} falls by "
+        <strong>{words.euros(amount)}</strong>
+        "."
       }
-    } else {
-      ", and the cheapest {state.sum_noun} falls by "
-      <strong>{words.euros(saving)}</strong>
-      "."
+      :mends(fault, extra) => {
+        "{reason_for(fault)}. "
+        match extra {
+          none => "Add an offer to see what that costs."
+          some(0) => "That costs the same."
+          some(cost) => {
+            "That costs " <strong>{words.euros(cost)}</strong> " more {state.sum_period}."
+          }
+        }
+      }
     }
   </p>
 }
