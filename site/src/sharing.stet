@@ -2,21 +2,10 @@
 import browser
 import router
 import widgets/toasts
+import ./damaged_link
 import ./replacing { replace_numbers }
 import ./rules/export { fragment_for, link_prefix, plan_in, readings_csv }
 import ./state
-
-// What `state.replacements` was when a damaged link came, until its notice is dismissed.
-var damaged_at: Int? = none
-
-// Only a toast that has a button goes when its task is stopped.
-task tell_of_damage {
-  run while @damaged_at == state.replacements
-
-  notice = "That link is damaged, so your own numbers are shown."
-  _ = await toasts.show_with_button(notice, "OK", kind: :error, duration: 0s)
-  @damaged_at = none
-}
 
 pub action copy_link() {
   skip if running
@@ -40,7 +29,7 @@ pub fn open_link(fragment: Str) {
     if state.would_lose_numbers(shared) { _ = await Window.next_frame() }
     await replace_numbers(shared, "Open the shared numbers?", "Open them")
   } else {
-    @damaged_at = state.replacements
+    damaged_link.show_notice()
   }
 
   router.replace("/")

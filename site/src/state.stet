@@ -2,6 +2,7 @@
 import storage
 import time
 import extra/undo { History }
+import ./damaged_link
 import ./rules/backup { Backup, Schedule }
 import ./rules/daily { Daily }
 import ./rules/fault { faults_of }
@@ -20,9 +21,6 @@ var this_month = time.date(Clock.now()).year_month()
 var opened: Size = 0
 
 var history = History<Plan>.new(max_steps: 200)
-
-// How often the plan has given way to another, as against being edited in this tab.
-pub var replacements = 0
 
 live store = storage.slot("plan", example(@this_month), on.outside_change: follow_other_tab())
 
@@ -71,12 +69,12 @@ fn change<R: Owned>(make_change: pure fn(edit Plan) -> R) -> R {
 // Undoing past a change that another tab made would erase it, so the history ends there.
 fn follow_other_tab() {
   @history.clear()
-  @replacements += 1
+  damaged_link.take_down_notice()
 }
 
 fn restore(other: Plan) {
   @store.set(other)
-  @replacements += 1
+  damaged_link.take_down_notice()
 }
 
 pub fn undo() {
@@ -105,7 +103,7 @@ pub fn load(other: Plan) {
 
   // The example stands in for a save that can't be read, so loading it isn't seen as a change.
   if @is_unreadable { @store.set(other) }
-  @replacements += 1
+  damaged_link.take_down_notice()
   @opened = 0
 }
 
