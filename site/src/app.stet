@@ -2,8 +2,7 @@ import router
 import widgets/dialog
 import widgets/toasts
 import widgets/tooltips
-import ./earlier
-import ./sharing
+import ./replacing
 import ./state
 import ./views/backup_trial { BackupTrial }
 import ./views/free_bursts { FreeBursts }
@@ -16,16 +15,12 @@ import ./views/top_bar { TopBar }
 import ./views/traffic_form { BackupForm, DailyForm, TermForm }
 
 // The owner's numbers are only replaced once they've said yes.
-claim before state.load(other) {
-  state.would_lose_numbers(other) returned false or dialog.confirm returned true
+claim before state.replace_plan(other) {
+  replacing.reread_and_find_loss(other) returned :nothing or dialog.confirm returned true
 }
 
 // Undo can end at any time, so the browser has to have taken a copy of them first.
-claim before state.load(other) {
-  any state.numbers_lost_to(given) returned lost {
-    given == other and if lost is some(numbers) { earlier.keep(numbers) returned true }
-  }
-}
+claim before state.replace_plan(other) { replacing.keep_what_is_lost_to(other) returned true }
 
 view Page() {
   live fragment = router.fragment()
@@ -33,7 +28,7 @@ view Page() {
   task follow_links {
     restart on @fragment
 
-    await sharing.open_link(@fragment)
+    await replacing.open_link(@fragment)
   }
 
   <div class="page">

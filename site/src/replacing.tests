@@ -8,7 +8,7 @@ import ./rules/plan { example }
 
 with test_tabs
 
-const bring_back = "Bring back my earlier numbers"
+const bring_back_item = "Bring back my earlier numbers"
 
 fn april_of(gigabytes: Gigabytes) -> Plan {
   var plan = april()
@@ -18,7 +18,7 @@ fn april_of(gigabytes: Gigabytes) -> Plan {
 
 fn offers_earlier(tab: BrowserTab) -> Bool {
   tab.click("More")
-  is_offered = tab.is_visible(bring_back)
+  is_offered = tab.is_visible(bring_back_item)
   tab.press("escape")
   is_offered
 }
@@ -82,14 +82,14 @@ test "numbers that a link replaced come back after another tab's change and a re
   first.reload()
   in_may = saved_plan(first)
 
-  pick(first, bring_back)
+  pick(first, bring_back_item)
   first.click("Keep mine")
   expect saved_plan(first) == in_may
-  pick(first, bring_back)
+  pick(first, bring_back_item)
   first.click("Bring them back")
   expect saved_plan(first) == april() and [first, second].all(it => it.value("Size") == "360")
 
-  pick(second, bring_back)
+  pick(second, bring_back_item)
   second.click("Bring them back")
   expect saved_plan(first) == in_may and first.value("Size") == "111"
   expect first.is_visible("May 2027")
@@ -101,7 +101,7 @@ test "replaced numbers outlast Undo's 200 steps" {
   tab.visit(link_to(april_of(111)))
   tab.click("Open them")
   for _ in 0..200 { tab.click("Next month") }
-  pick(tab, bring_back)
+  pick(tab, bring_back_item)
   tab.click("Bring them back")
   expect saved_plan(tab) == april()
 }
@@ -113,7 +113,7 @@ test "a replacement that needs no question leaves the earlier numbers alone" {
   tab.click("Start again")
   tab.visit(link_to(april_of(111)))
   expect tab.value("Size") == "111"
-  pick(tab, bring_back)
+  pick(tab, bring_back_item)
   tab.click("Bring them back")
   expect saved_plan(tab) == with_window(april(), "22:00", "06:00")
   tab.click("Undo")
@@ -137,7 +137,7 @@ test "a save that can't be read is promised nothing, and leaves the earlier numb
   tab.click(if is_link { "Open them" } else { "Start again" })
   expect saved_plan(tab).traffic.backup.gigabytes == if is_link { 222 } else { 720 }
 
-  pick(tab, bring_back)
+  pick(tab, bring_back_item)
   if is_link { tab.click("Bring them back") }
   expect saved_plan(tab) == april()
 }
@@ -150,7 +150,7 @@ test "earlier numbers that can't be read aren't offered, until others take their
   pick(tab, "Start again from the example")
   tab.click("Start again")
   expect offers_earlier(tab) and tab.value("Size") == "720"
-  pick(tab, bring_back)
+  pick(tab, bring_back_item)
   expect saved_plan(tab) == april()
 }
 
@@ -167,7 +167,7 @@ test "numbers that the browser won't keep aren't replaced, and the page says so"
   expect tab.value("Size") == "111" and saved_plan(tab) == april_of(111)
 
   tab.set_storage_full(false)
-  pick(tab, bring_back)
+  pick(tab, bring_back_item)
   tab.click("Bring them back")
   expect saved_plan(tab) == april()
 }
@@ -178,11 +178,11 @@ test "a tab that has missed another's saves keeps and brings back the newest num
   pick(tab, "Start again from the example")
   tab.store(:local, "plan", json.encode(april_of(111)), is_heard: false)
   tab.click("Start again")
-  pick(tab, bring_back)
+  pick(tab, bring_back_item)
   expect saved_plan(tab) == april_of(111)
 
   tab.store(:local, "earlier", json.encode(april_of(222)), is_heard: false)
-  pick(tab, bring_back)
+  pick(tab, bring_back_item)
   tab.click("Bring them back")
   expect saved_plan(tab) == april_of(222)
 }
@@ -191,7 +191,7 @@ test "agreeing to the same link in two tabs keeps the numbers that it replaced" 
   first = open_plan(april())
   tabs = [open_tab(link_to(april_of(111))), open_tab(link_to(april_of(111)))]
   for tab in tabs { tab.click("Open them") }
-  pick(first, bring_back)
+  pick(first, bring_back_item)
   first.click("Bring them back")
   expect saved_plan(first) == april()
 }
@@ -228,7 +228,7 @@ test "whatever two tabs do, the last numbers that the owner agreed to replace co
       3 | 4 => {
         expect offers_earlier(tab) == (earlier is not none)
         other = earlier else continue
-        pick(tab, bring_back)
+        pick(tab, bring_back_item)
       }
       5 => {
         tab.click("Next month")
@@ -252,7 +252,7 @@ test "whatever two tabs do, the last numbers that the owner agreed to replace co
   }
 
   last = open_tab("/")
-  pick(last, bring_back)
+  pick(last, bring_back_item)
   if saved_plan(last) != earlier { last.click("Bring them back") }
   expect saved_plan(last) == earlier
 }

@@ -1,10 +1,7 @@
-// Takes a plan out of the browser, as a link or as a file of its readings, and opens such a link.
+// Takes a plan out of the browser, as a link or as a file of its readings.
 import browser
-import router
 import widgets/toasts
-import ./damaged_link
-import ./replacing { replace_numbers }
-import ./rules/export { fragment_for, link_prefix, plan_in, readings_csv }
+import ./rules/export { fragment_for, readings_csv }
 import ./state
 
 pub action copy_link() {
@@ -20,17 +17,4 @@ pub action copy_link() {
 
 pub fn download_readings() {
   Files.download(File([readings_csv(state.month, state.ranked)], "readings-{state.month}.csv"))
-}
-
-pub fn open_link(fragment: Str) {
-  if not fragment.starts_with(link_prefix) { return }
-  if plan_in(fragment) is some(shared) {
-    // A question is declined when the address changes, so let the link's own arrival pass first.
-    if state.would_lose_numbers(shared) { _ = await Window.next_frame() }
-    await replace_numbers(shared, "Open the shared numbers?", "Open them")
-  } else {
-    damaged_link.show_notice()
-  }
-
-  router.replace("/")
 }

@@ -87,21 +87,13 @@ pub fn redo() {
   if @history.redo(edit restored) { restore(restored) }
 }
 
-pub fn would_lose_numbers(other: Plan) -> Bool {
-  // A tab that was asleep may have missed another's saves.
-  @store.read_again()
-  @is_unreadable or (@plan != @example_plan and @plan != other)
-}
+pub fn reread_plan() { @store.read_again() }
 
-// The numbers that `other` would lose, if they can be read.
-pub fn numbers_lost_to(other: Plan) -> Plan? {
-  if would_lose_numbers(other) and not @is_unreadable { @plan } else { none }
-}
-
-pub fn load(other: Plan) {
+// This asks nothing and keeps no copy, so call it by way of replacing.stet.
+pub fn replace_plan(other: Plan) {
   change(it => it = copy other)
 
-  // The example stands in for a save that can't be read, so loading it isn't seen as a change.
+  // The example stands in for a save that can't be read, so taking it isn't seen as a change.
   if @is_unreadable { @store.set(other) }
   damaged_link.take_down_notice()
   @opened = 0

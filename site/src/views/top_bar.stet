@@ -1,7 +1,6 @@
 import icons { Icon }
 import widgets/menus
-import ../earlier
-import ../replacing { replace_numbers }
+import ../replacing
 import ../sharing
 import ../state
 import ../words
@@ -43,9 +42,13 @@ pub view TopBar() {
           "Download the readings as CSV"
           if state.term.length > 1 { " ({words.short_month(state.month)})" }
         </menus.MenuItem>
-        <menus.MenuItem on.click={start_again()}>"Start again from the example"</menus.MenuItem>
-        if earlier.are_kept {
-          <menus.MenuItem on.click={bring_back()}>"Bring back my earlier numbers"</menus.MenuItem>
+        <menus.MenuItem on.click={replacing.start_again()}>
+          "Start again from the example"
+        </menus.MenuItem>
+        if replacing.can_bring_back {
+          <menus.MenuItem on.click={replacing.bring_back()}>
+            "Bring back my earlier numbers"
+          </menus.MenuItem>
         }
       </menus.Menu>
     </div>
@@ -61,18 +64,4 @@ view MonthPicker() {
       }
     </select>
   </label>
-}
-
-action start_again() {
-  skip if running
-
-  example = copy state.example_plan
-  await replace_numbers(example, "Start again from the example?", "Start again")
-}
-
-action bring_back() {
-  skip if running
-
-  numbers = earlier.numbers() else return
-  await replace_numbers(numbers, "Bring back your earlier numbers?", "Bring them back")
 }
