@@ -44,6 +44,7 @@ view Page() {
         <TermMonths/>
         <MonthCharts/>
       </div>
+      // pressing.stet finds the field that's being typed in by this tag.
       <aside aria-label="Your traffic">
         <TermForm/>
         <DailyForm/>

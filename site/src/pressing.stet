@@ -9,11 +9,13 @@ pub fn wait_for_click() {
   if @is_pressing { await until not @is_pressing }
 }
 
-// These don't wait for the click, so they need the entry before the press reaches them.
+// These don't wait for the click, so they need the entry before the press reaches them. The class
+// is the night chart's.
 fn acts_at_once(press: MouseEvent) -> Bool {
   press.target_element?.closest("select, input[type=range], .draggable") is not none
 }
 
+// The fields that hold an entry are those of views/entry_fields.stet, and they're all in the aside.
 task follow_presses {
   document.on_pointerdown(
     press => if acts_at_once(press)

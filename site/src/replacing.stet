@@ -5,8 +5,8 @@ import json
 import router
 import storage
 import widgets/dialog
-import widgets/toasts
 import ./damaged_link
+import ./refusals
 import ./rules/export { link_prefix, plan_in }
 import ./rules/plan { Plan }
 import ./state
@@ -60,8 +60,7 @@ fn replace_numbers(other: Plan, question: Str, accept: Str) {
   }
 
   if not keep_what_is_lost_to(other) {
-    notice = "This browser wouldn't keep a copy of your numbers, so they weren't replaced."
-    toasts.show(notice, kind: :error, duration: 10s)
+    refusals.show("This browser wouldn't keep a copy of your numbers, so they weren't replaced.")
     return
   }
 

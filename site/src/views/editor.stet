@@ -2,7 +2,7 @@
 // Its fields are named and not tied to vars, since only then does a refusal give the type's
 // sentence.
 import widgets/dialog
-import ./controls { ask_before_leaving }
+import ./controls { LeaveGuard }
 
 // An item is outdated if the list no longer has the one that the dialog was opened on.
 pub view Editor(
@@ -18,12 +18,7 @@ pub view Editor(
   var has_typing = false
   live title = if is_new { "New {noun}" } else { "Edit {noun}" }
 
-  task keep_typing {
-    run while @has_typing
-
-    await ask_before_leaving()
-  }
-
+  <LeaveGuard has_unsaved_typing={@has_typing}/>
   <dialog.AlertDialog aria-label={@title} on.close={on.close()}>
     <h2>{@title}</h2>
     <form ...>

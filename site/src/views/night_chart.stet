@@ -31,6 +31,7 @@ pub view NightChart() {
     })
   }
 
+  // A press moves the backup at once. pressing.stet knows that by the class "draggable".
   <Plot
     id="night"
     class="draggable"

@@ -1,19 +1,18 @@
 // The few numbers that describe the owner's term, daily traffic and backup. Each is taken when its
 // field is left, or at Enter, so the page never bills a number that's half typed.
-import widgets/toasts
+import ../refusals
 import ../rules/backup { Schedule, max_gigabytes }
 import ../rules/growth { Growth, first_held }
 import ../rules/term { MonthCount }
 import ../rules/units { max_mbps }
 import ../state { change_backup, change_daily }
 import ../words
-import ./controls { TimeField }
-import ./number_field { NumberField }
+import ./entry_fields { NumberField, TimeField }
 
 pub view TermForm() {
   fn set_length(length: MonthCount) {
     if state.set_length(length) { return }
-    toasts.show("Term: It has to end by December 9999.", kind: :error, duration: 10s)
+    refusals.show("Term: It has to end by December 9999.")
   }
 
   <section class="panel">
@@ -168,8 +167,7 @@ pub view BackupForm() {
 
 view WindowFields() {
   fn refuse(label: Str) {
-    notice = "{label}: The window can't open and close at the same time."
-    toasts.show(notice, kind: :error, duration: 10s)
+    refusals.show("{label}: The window can't open and close at the same time.")
   }
 
   <label class="switch">
