@@ -4,42 +4,60 @@
 import widgets/dialog
 import ./controls { LeaveGuard }
 
-// An item is outdated if the list no longer has the one that the dialog was opened on.
-pub view Editor(
-  noun: Str,
-  is_new: Bool,
-  is_outdated: Bool,
-  is_full: Bool,
-  children: view(),
-  on.remove,
+// The editing of `original`, which is none for a new item of the list `items`.
+pub helper item_edit<T: Equal + Copy + Owned>(
+  original: T?,
+  items: List<T>,
+  on.remove: T,
   on.close,
-  ...form,
 ) {
+  pub live is_new = original is none
+
+  // Another tab has changed or removed the item since the dialog was opened on it.
+  pub live is_outdated = original is some(item) and not items.has(item)
+
+  pub var is_full = false
+
+  pub fn finish_saving(had_room: Bool) {
+    if had_room { on.close() } else { @is_full = true }
+  }
+
+  pub fn remove() {
+    if original is some(item) { on.remove(item) }
+    on.close()
+  }
+
+  pub fn cancel() { on.close() }
+}
+
+pub view Editor<T: Equal + Copy + Owned>(noun: Str, item: item_edit<T>, children: view(), ...form) {
   var has_typing = false
-  live title = if is_new { "New {noun}" } else { "Edit {noun}" }
+  live title = if item.is_new { "New {noun}" } else { "Edit {noun}" }
 
   <LeaveGuard has_unsaved_typing={@has_typing}/>
-  <dialog.AlertDialog aria-label={@title} on.close={on.close()}>
+  <dialog.AlertDialog aria-label={@title} on.close={item.cancel()}>
     <h2>{@title}</h2>
     <form ...>
       <div class="fields" on.input={@has_typing = true}>children()</div>
-      if is_outdated {
+      if item.is_outdated {
         <p class="alert warning" role="alert">
           "This {noun} has been changed or removed since you opened it. Saving adds yours as another {noun}."
         </p>
       }
-      if is_full {
+      if item.is_full {
         <p class="alert danger" role="alert">
           "There's no room for another {noun}. Remove one first."
         </p>
       }
       <footer>
-        if not is_new and not is_outdated {
-          <button type="button" class="ghost danger remove" on.click={on.remove()}>"Remove"</button>
+        if not item.is_new and not item.is_outdated {
+          <button type="button" class="ghost danger remove" on.click={item.remove()}>
+            "Remove"
+          </button>
         }
-        <button type="button" on.click={on.close()}>"Cancel"</button>
+        <button type="button" on.click={item.cancel()}>"Cancel"</button>
         <button class="primary">
-          if is_outdated { "Save as new" } else { "Save" }
+          if item.is_outdated { "Save as new" } else { "Save" }
         </button>
       </footer>
     </form>

@@ -2,11 +2,12 @@ import ../rules/offer { ExcessPrice, Offer, Price }
 import ../rules/units { Mbps, Name }
 import ../state
 import ../words
-import ./editor { Editor }
+import ./editor { Editor, item_edit }
 import ./controls { Field }
 
 pub view OfferEditor(original: Offer?, on.close) {
-  var is_full = false
+  live item =
+    item_edit(original, state.offers, on.remove: state.remove_offer(value), on.close: on.close())
 
   fn save(
     supplier: Name,
@@ -16,24 +17,11 @@ pub view OfferEditor(original: Offer?, on.close) {
     setup_fee: Price?,
   ) {
     offer = Offer { supplier, commitment, fee, excess_price, setup_fee: setup_fee else 0.00 }
-    if state.put_offer(original, offer) { on.close() } else { @is_full = true }
-  }
-
-  fn remove() {
-    if original is some(offer) { state.remove_offer(offer) }
-    on.close()
+    @item.finish_saving(state.put_offer(original, offer))
   }
 
   // allow(unchecked-edit): a save only replaces an item that still equals `original`.
-  <Editor
-    noun="offer"
-    is_new={original is none}
-    is_outdated={original is some(offer) and not state.offers.has(offer)}
-    is_full={@is_full}
-    on.submit={save(form)}
-    on.remove={remove()}
-    on.close={on.close()}
-  >
+  <Editor noun="offer" item={@item} on.submit={save(form)}>
     <div>
       <label>"Supplier" <input required name="supplier" value={original?.supplier}/></label>
     </div>

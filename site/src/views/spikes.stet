@@ -9,7 +9,7 @@ import ../rules/units { Mbps, Name }
 import ../state
 import ../words
 import ./controls { Field, IconButton, minute_of, time_at }
-import ./editor { Editor }
+import ./editor { Editor, item_edit }
 
 // The editor is open while this is set. It holds none for a new spike.
 var editing: Spike?? = none
@@ -61,7 +61,12 @@ pub view Spikes() {
 type Repeat = monthly | once
 
 view SpikeEditor(original: Spike?, on.close) {
-  var is_full = false
+  live item = item_edit(
+    original,
+    state.traffic.spikes,
+    on.remove: state.remove_spike(value),
+    on.close: on.close(),
+  )
   var repeat: Repeat = if original?.when is some(:once(_)) { :once } else { :monthly }
 
   // The fields start from the spike's own day or date, which is kept if the other kind is chosen.
@@ -90,24 +95,11 @@ view SpikeEditor(original: Spike?, on.close) {
     }
 
     spike = Spike { name, when, start: minute_of(start), minutes, rate }
-    if state.put_spike(original, spike) { on.close() } else { @is_full = true }
-  }
-
-  fn remove() {
-    if original is some(spike) { state.remove_spike(spike) }
-    on.close()
+    @item.finish_saving(state.put_spike(original, spike))
   }
 
   // allow(unchecked-edit): a save only replaces an item that still equals `original`.
-  <Editor
-    noun="spike"
-    is_new={original is none}
-    is_outdated={original is some(spike) and not state.traffic.spikes.has(spike)}
-    is_full={@is_full}
-    on.submit={save(form)}
-    on.remove={remove()}
-    on.close={on.close()}
-  >
+  <Editor noun="spike" item={@item} on.submit={save(form)}>
     <div>
       <label>"Name" <input required name="name" value={original?.name}/></label>
     </div>
