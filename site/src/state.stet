@@ -14,6 +14,7 @@ import ./rules/ranking { Ranking }
 import ./rules/spike { Spike }
 import ./rules/term { MonthCount }
 import ./rules/units { MinuteOfDay }
+import ./term_words { sum_for }
 
 var this_month = time.date(Clock.now()).year_month()
 
@@ -45,10 +46,8 @@ pub live chosen: Offer? = @chosen_at.map(at => @offers[at])
 // What the map's squares and the suggestion are compared with.
 pub live amount_now = amount_owed(@offers, @billed_by_month)
 
-// Whether every total is just one month's bill, and can be called that.
-pub live is_one_bill = @term.length == 1 and @offers.all(offer => offer.setup_fee == 0)
-pub live sum_noun = if @is_one_bill { "bill" } else { "total" }
-pub live sum_period = if @is_one_bill { "a month" } else { "over the term" }
+// Whether the page speaks of a bill or of a total.
+pub live sum = sum_for(@term, @offers)
 
 // These are of the open month, and no total depends on them.
 pub live open_at: Size = if @opened < @term.length { @opened } else { 0 }

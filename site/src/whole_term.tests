@@ -4,6 +4,7 @@ import ./helpers {
   advice, april, cells, decision, enter, from_april, in_bursts, open_plan, pick, saved_plan, totals,
   trial_figures,
 }
+import ./rules/plan { Plan }
 
 with test_tabs
 
@@ -88,4 +89,19 @@ test "one month with a setup fee has a total, and not a bill" {
     == ["April 2027: €410.00", "One month's bill for each billed reading, in Mbps, with setup fees"]
   tab.type("Trial speed", "100")
   expect decision(tab) == "This saves €200.00 over the term."
+}
+
+test "the headings speak of one month's bill, or of the term's total" {
+  cases: List<(Int, List<Text>, Text)> = [
+    (1, ["Cost", "Bill"], "The billed Mbps on each schedule"),
+    (
+      2,
+      ["Term's cost", "Total for the term"],
+      "The sum of the months' billed Mbps on each schedule",
+    ),
+  ]
+  (months, headings, without_prices) = cases[each(0..cases.size)]
+  tab = open_plan(from_april(months))
+  expect in_bursts(tab, "th")[3..] + tab.texts(css(".outcome:first-child dt"))[4..] == headings
+  expect open_plan(Plan { ..from_april(months), offers: [] }).is_visible(without_prices)
 }

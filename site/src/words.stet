@@ -4,8 +4,6 @@ import ./rules/backup { Backup }
 import ./rules/backup_window { BackupWindow }
 import ./rules/calendar
 import ./rules/offer { Cents, ExcessPrice, FineEuros }
-import ./rules/spike { Spike }
-import ./rules/term { Term }
 import ./rules/units { Megabits, minutes_per_day, minutes_per_reading, seconds_per_reading }
 
 const weekdays: [Str; 7] = ["Mon", "Tue", "Wed", "Thu", "Fri", "Sat", "Sun"]
@@ -49,16 +47,6 @@ pub fn short_month(shown: YearMonth) -> Text {
   "{time.month_names[shown.month - 1].first_bytes(3)} {shown.year}"
 }
 
-pub fn span(term: Term) -> Text {
-  if term.length == 1 { return month(term.first) }
-  "{month(term.first)} to {month(term.month(term.length - 1))}"
-}
-
-pub fn short_span(term: Term) -> Text {
-  if term.length == 1 { return month(term.first) }
-  "{short_month(term.first)} to {short_month(term.month(term.length - 1))}"
-}
-
 pub fn date(day: Date) -> Text {
   "{weekdays[day.weekday() - 1]} {day.day} {time.month_names[day.month - 1].first_bytes(3)}"
 }
@@ -66,39 +54,6 @@ pub fn date(day: Date) -> Text {
 // When a reading begins.
 pub fn moment(within: YearMonth, reading: Int) -> Text {
   "{date(calendar.date_of(within, reading))}, {clock(reading * minutes_per_reading)}"
-}
-
-pub fn spike_start(term: Term, spike: Spike) -> Text {
-  match spike.when {
-    :once(day) => "Once, on {date(day)} {day.year}, {clock(spike.start)}"
-    :monthly(day) if term.length > 1 => "Monthly, on day {day}, {clock(spike.start)}"
-    :monthly(day) => {
-      only = Date.of(term.first.year, term.first.month, day)
-        else return "Day {day}, which this month doesn't have"
-
-      "{date(only)}, {clock(spike.start)}"
-    }
-  }
-}
-
-// What a spike's entry says of the months that it doesn't happen in, if it needs to.
-pub fn skipped(term: Term, spike: Spike) -> Text? {
-  months = spike.skipped(term.months())
-  if months.size == term.length { return "It doesn't begin in the term, so it isn't counted." }
-  :monthly(day) = spike.when else return none
-  match months {
-    [] => none
-    [only] => "Skips {month(only)}, which has no day {day}."
-    else => "Skips the {months.size} months that have no day {day}."
-  }
-}
-
-pub fn period(term: Term) -> Str {
-  if term.length == 1 { "month" } else { "term" }
-}
-
-pub fn overrun(minutes: Int, term: Term) -> Text {
-  "Runs {duration(minutes)} past the {period(term)}'s end, and that part isn't counted."
 }
 
 pub fn cannot_finish(backup: Backup, window: BackupWindow?) -> Text {

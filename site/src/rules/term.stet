@@ -16,6 +16,8 @@ pub fn Term.starting(first: YearMonth, length: MonthCount) -> Term? {
   Term { first, length }
 }
 
+pub fn Term.is_one_month(self) -> Bool { @length == 1 }
+
 // `at` is a month's place in the term, from 0.
 pub fn Term.month(self, at: Size) -> YearMonth {
   require at < @length

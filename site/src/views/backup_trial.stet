@@ -1,6 +1,6 @@
 // Moves and slows the backup, and sets the result beside the present total.
 import widgets/toasts
-import ../rules/backup { Backup, Schedule, Speed }
+import ../rules/backup { Backup, Schedule }
 import ../rules/offer { cheapest, lowest_total }
 import ../rules/reschedule { minutes_after_noon, start_after_noon }
 import ../rules/units { Megabits, megabits_per_gigabyte }
@@ -88,11 +88,9 @@ view Outcome(title: Str, backup: Backup, billed: List<Megabits>) {
         offer = state.offers[at]
         <dt>"Commit to"</dt>
         <dd>"{offer.commitment.with_commas()} Mbps, {offer.supplier}"</dd>
-        <dt>
-          if state.is_one_bill { "Bill" } else { "Total for the term" }
-        </dt>
+        <dt>{state.sum.heading}</dt>
         <dd><strong>{words.euros(offer.total(billed))}</strong></dd>
-      } else if billed.size > 1 {
+      } else if not state.term.is_one_month() {
         <dt>"Sum for the term"</dt>
         <dd><strong>{words.rate(billed.sum())}</strong></dd>
       }
@@ -154,15 +152,15 @@ fn difference() -> Text {
   now = held.total(state.billed_by_month)
   lowest = lowest_total(state.offers, trial.billed_by_month) else panic("there's an offer")
   verdict = if lowest < now {
-    "This saves {words.euros(now - lowest)} {state.sum_period}."
+    "This saves {words.euros(now - lowest)} {state.sum.how_often}."
   } else if lowest > now {
-    "This costs {words.euros(lowest - now)} more {state.sum_period}."
+    "This costs {words.euros(lowest - now)} more {state.sum.how_often}."
   } else {
-    "The {state.sum_noun} stays the same."
+    "The {state.sum.noun} stays the same."
   }
 
   // A commitment is made in advance, so the owner may not be free to switch.
   unswitched = held.total(trial.billed_by_month)
   if unswitched == lowest { return verdict }
-  "{verdict} If you stay on {held.commitment.with_commas()} Mbps with {held.supplier}, the {state.sum_noun} is {words.euros(unswitched)}."
+  "{verdict} If you stay on {held.commitment.with_commas()} Mbps with {held.supplier}, the {state.sum.noun} is {words.euros(unswitched)}."
 }

@@ -7,12 +7,16 @@ import ../state
 import ../words
 import ./plot { Marker, Plot }
 
+// Only a term of one month has a leeway. Its setup fees count, so that the lines cross where that
+// ends.
+live draws_totals = state.term.is_one_month()
+
 pub view CostChart(chosen: Offer) {
   live billed = state.billed.height
   live across = Axis(max(2 * @billed, reading_at(chosen.commitment)), seconds_per_reading)
   live up = Axis(drawn_cost(chosen, @across.top), 100)
 
-  if state.term.length == 1 {
+  if @draws_totals {
     <p class="leeway">{describe(chosen.leeway(state.offers, @billed))}</p>
   } else {
     <p class="heading">"Each offer's bill in {words.month(state.month)}, before its setup fee."</p>
@@ -40,16 +44,15 @@ pub view CostChart(chosen: Offer) {
   <ul class="legend">
     <li class="caption">
       "One month's bill for each billed reading, in Mbps"
-      if state.term.length == 1 and not state.is_one_bill { ", with setup fees" }
+      if @draws_totals and state.sum is :total { ", with setup fees" }
     </li>
     <li class="line chosen">"{chosen.supplier}, {chosen.commitment.with_commas()} Mbps"</li>
     if state.offers.size > 1 { <li class="line other">"The other offers"</li> }
   </ul>
 }
 
-// In a term of one month the setup fee counts, so that the lines cross where the leeway ends.
 fn drawn_cost(offer: Offer, billed: Megabits) -> Cents {
-  if state.term.length == 1 { offer.total([billed]) } else { offer.cost(billed) }
+  if @draws_totals { offer.total([billed]) } else { offer.cost(billed) }
 }
 
 // A bill is flat up to the commitment, and then climbs in a straight line.

@@ -1,10 +1,10 @@
 import fields
 import extra/data_table { column }
-import ../rules/bursts { Effect, Finding }
+import ../rules/bursts { Finding }
 import ../rules/offer { Cents }
-import ../rules/term { Term }
 import ../rules/units { Megabits }
 import ../state
+import ../term_words
 import ../verdicts { Judged }
 import ../words
 import ./controls { OutOfDate }
@@ -18,7 +18,7 @@ pub view FreeBursts() {
     <header>
       <hgroup>
         <h2>"Which bursts are free?"</h2>
-        <p>"A burst is free if the cheapest {state.sum_noun} would be the same without it."</p>
+        <p>"A burst is free if the cheapest {state.sum.noun} would be the same without it."</p>
       </hgroup>
       if verdicts.is_out_of_date { <OutOfDate/> }
     </header>
@@ -26,10 +26,11 @@ pub view FreeBursts() {
   </section>
 }
 
-// All of this is of the plan that was judged, which may be from before the last change.
+// All of these figures are of the plan that was judged, which may be from before the last change.
 view Verdicts(judged: Judged) {
   live findings = judged.findings
   live term = judged.plan.traffic.term
+  live period = term_words.period_of(@term)
   live open_at: Size = if state.open_at < @term.length { state.open_at } else { 0 }
   live month = @term.month(@open_at)
   live rows = List.filled_by(@findings.each.size, at => row_for(judged, at, @open_at))
@@ -37,7 +38,7 @@ view Verdicts(judged: Judged) {
     column("name", "Burst"),
     column("thrown_away", "Thrown away in {words.short_month(@month)}"),
     column("lift", "Billed reading in {words.short_month(@month)}"),
-    column("cost", if @term.length == 1 { "Cost" } else { "Term's cost" }),
+    column("cost", @period.cost_heading),
   ]
   live table = data_table.table(@rows, row => "{row.at}", @columns)
 
@@ -50,7 +51,7 @@ view Verdicts(judged: Judged) {
           "name" => {
             "{row.name}"
             if overrun_of(judged, row.at) is some(minutes) {
-              <small class="uncounted warning">{words.overrun(minutes, @term)}</small>
+              <small class="uncounted warning">{term_words.overrun(minutes, @term)}</small>
             }
           }
           "thrown_away" => "{tally.thrown_away} of {tally.readings.with_commas()} readings"
@@ -58,15 +59,15 @@ view Verdicts(judged: Judged) {
           else => <Badge
             finding={finding}
             runs_on={overrun_of(judged, row.at) is not none}
-            period={words.period(@term)}
+            period={@period.noun}
           />
         }
       }
     </data_table.Table>
-    <p class="note">{together(@findings.together, @term, @open_at)}</p>
+    <p class="note">{term_words.together(@findings.together, @term, @open_at, state.sum)}</p>
     if @findings.each.any(it => it.verdict is :shared) {
       <p class="note">
-        "Removing one burst whose cost is shared saves nothing, since the others keep the {state.sum_noun} up."
+        "Removing one burst whose cost is shared saves nothing, since the others keep the {state.sum.noun} up."
       </p>
     }
     if @findings.each.any(it => it.verdict is :free_alone) {
@@ -112,20 +113,5 @@ fn row_for(judged: Judged, at: Int, open_at: Size) -> Row {
     thrown_away: finding.tallies[open_at].thrown_away,
     lift: finding.effect.lifts[open_at],
     cost: finding.effect.cost,
-  }
-}
-
-fn together(effect: Effect, term: Term, open_at: Size) -> Text {
-  if effect.lifts.all(lift => lift == 0) {
-    return "Daily traffic alone sets {if term.length == 1 { "the" } else { "every" }} billed reading."
-  }
-
-  whose = if term.length == 1 { Text("the") } else { "{words.month(term.month(open_at))}'s" }
-  lift = "Together, the bursts lift {whose} billed reading by {words.rate(effect.lifts[open_at])}"
-  match effect.cost {
-    some(cost) if term.length == 1 => "{lift} and the {state.sum_noun} by {words.euros(cost)}."
-    some(cost) => "{lift} and the term's total by {words.euros(cost)}."
-    none if term.length == 1 => "{lift}."
-    none => "{lift} and the sum of the term's by {words.rate(effect.lifts.sum())}."
   }
 }

@@ -184,6 +184,12 @@ test "a spike that runs past the end of several months is only free this term" {
   expect in_bursts(tab, ".badge") == ["No traffic", "Free"] and notices(tab) == ([], [])
 }
 
+test "daily traffic alone is said to set every reading of a longer term" {
+  var plan = from_april(2)
+  plan.traffic.backup.gigabytes = 0
+  expect in_bursts(open_plan(plan), ".note") == ["Daily traffic alone sets every billed reading."]
+}
+
 test "a monthly spike of 31 days fills the months after its first" {
   var plan = from_april(3)
   plan.traffic.term.first.month = 1

@@ -7,6 +7,7 @@ import ../rules/survey { Priced }
 import ../rules/units { seconds_per_reading }
 import ../squares
 import ../state
+import ../term_words
 import ../trial
 import ../words
 import ./controls { OutOfDate }
@@ -16,11 +17,9 @@ pub view ScheduleMap() {
     <hgroup>
       <h3>
         if not state.offers.is_empty() {
-          "The cheapest {state.sum_noun} on each schedule, in euros"
-        } else if state.term.length == 1 {
-          "The billed Mbps on each schedule"
+          "The cheapest {state.sum.noun} on each schedule, in euros"
         } else {
-          "The sum of the months' billed Mbps on each schedule"
+          "{term_words.period_of(state.term).billed_heading} on each schedule"
         }
       </h3>
       if advice.due is not :cannot_finish {

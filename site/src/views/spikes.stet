@@ -7,6 +7,7 @@ import ../rules/run { Minutes }
 import ../rules/spike { Spike, When }
 import ../rules/units { Mbps, Name }
 import ../state
+import ../term_words
 import ../words
 import ./controls { Field, IconButton, minute_of, time_at }
 import ./editor { Editor, item_edit }
@@ -35,13 +36,13 @@ pub view Spikes() {
         <li>
           <div>
             <strong>{spike.name}</strong>
-            <small>{words.spike_start(state.term, spike)}</small>
+            <small>{term_words.spike_start(state.term, spike)}</small>
             <small>"+{spike.rate.with_commas()} Mbps for {words.duration(spike.minutes)}"</small>
-            if words.skipped(state.term, spike) is some(notice) {
+            if term_words.skipped(state.term, spike) is some(notice) {
               <small class="skipped warning">{notice}</small>
             }
             if spike.overrun(state.term.months()) is some(minutes) {
-              <small class="uncounted warning">{words.overrun(minutes, state.term)}</small>
+              <small class="uncounted warning">{term_words.overrun(minutes, state.term)}</small>
             }
           </div>
           <IconButton

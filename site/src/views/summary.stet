@@ -4,9 +4,9 @@ import ../advice
 import ../rules/backup { Schedule }
 import ../rules/backup_advice { Reason }
 import ../rules/fault { Fault }
-import ../rules/offer { Offer }
 import ../rules/units { minutes_per_reading }
 import ../state
+import ../term_words
 import ../trial
 import ../words
 
@@ -42,26 +42,19 @@ view PickedOffer() {
   <div class="advice">
     if state.chosen is some(offer) {
       <div>
-        <p class="eyebrow">"Cheapest for {words.span(state.term)}"</p>
+        <p class="eyebrow">"Cheapest for {term_words.span(state.term)}"</p>
         <h2>"Commit to {offer.commitment.with_commas()} Mbps with {offer.supplier}"</h2>
       </div>
       <div class="sum">
-        if not state.is_one_bill { <p class="eyebrow">{what_it_covers(offer)}</p> }
+        if state.sum is :total {
+          <p class="eyebrow">{term_words.what_total_covers(state.term, offer)}</p>
+        }
         <p class="total">{words.euros(offer.total(state.billed_by_month))}</p>
       </div>
     } else {
       <h2>"Add a supplier's offer to see the bill"</h2>
     }
   </div>
-}
-
-fn what_it_covers(offer: Offer) -> Text {
-  months = "Total for {state.term.length.with_noun("month", "months")}"
-  if offer.setup_fee == 0 {
-    months
-  } else {
-    "{months}, with {words.euros(offer.setup_fee.units)} setup"
-  }
 }
 
 // This row stays while the map is made again, so that the charts below don't jump.
@@ -100,7 +93,7 @@ view Suggested(schedule: Schedule, reason: Reason) {
     "Run the backup at {schedule.speed.with_commas()} Mbps from {words.clock(schedule.start)}"
     match reason {
       :saves(amount) => {
-        ", and the cheapest {state.sum_noun} falls by "
+        ", and the cheapest {state.sum.noun} falls by "
         <strong>{words.euros(amount)}</strong>
         "."
       }
@@ -110,7 +103,7 @@ view Suggested(schedule: Schedule, reason: Reason) {
           none => "Add an offer to see what that costs."
           some(0) => "That costs the same."
           some(cost) => {
-            "That costs " <strong>{words.euros(cost)}</strong> " more {state.sum_period}."
+            "That costs " <strong>{words.euros(cost)}</strong> " more {state.sum.how_often}."
           }
         }
       }

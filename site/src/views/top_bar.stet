@@ -3,10 +3,13 @@ import widgets/menus
 import ../replacing
 import ../sharing
 import ../state
+import ../term_words
 import ../words
 import ./controls { IconButton }
 
 pub view TopBar() {
+  live has_several_months = not state.term.is_one_month()
+
   <header>
     <hgroup>
       <h1>"Bandwidth Bills by Percentile"</h1>
@@ -14,12 +17,12 @@ pub view TopBar() {
     </hgroup>
     <div class="month" role="group" aria-label="Billing months">
       <IconButton label="Previous month" icon={icons.chevron_left} on.click={state.step_month(-1)}/>
-      <strong aria-live="polite" class.several={state.term.length > 1}>
-        {words.short_span(state.term)}
+      <strong aria-live="polite" class.several={@has_several_months}>
+        {term_words.short_span(state.term)}
       </strong>
       <IconButton label="Next month" icon={icons.chevron_right} on.click={state.step_month(1)}/>
     </div>
-    if state.term.length > 1 { <MonthPicker/> }
+    if @has_several_months { <MonthPicker/> }
     <div class="tools">
       <IconButton
         label="Undo"
@@ -40,7 +43,7 @@ pub view TopBar() {
         </menus.MenuItem>
         <menus.MenuItem on.click={sharing.download_readings()}>
           "Download the readings as CSV"
-          if state.term.length > 1 { " ({words.short_month(state.month)})" }
+          if @has_several_months { " ({words.short_month(state.month)})" }
         </menus.MenuItem>
         <menus.MenuItem on.click={replacing.start_again()}>
           "Start again from the example"
