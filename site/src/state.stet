@@ -50,7 +50,7 @@ pub live amount_now = amount_owed(@offers, @billed_by_month)
 pub live sum = sum_for(@term, @offers)
 
 // These are of the open month, and no total depends on them.
-pub live open_at: Size = if @opened < @term.length { @opened } else { 0 }
+pub live open_at = @term.place_or_first(@opened)
 pub live month_traffic = @traffic.in_month(@open_at)
 pub live month = @month_traffic.month
 pub live ranked = Ranking(@month_traffic.readings())

@@ -5,6 +5,7 @@ import ./percentile { billed_height, discard_count, height_after, less_traffic_n
 import ./ranking { Ranking }
 import ./removals { Removals, billed_without }
 import ./shared_cost { billed_in_each, look_for_cost }
+import ./spike { Spike }
 import ./traffic { Traffic }
 import ./units { Megabits }
 
@@ -115,6 +116,14 @@ pub fn months_to_judge(traffic: Traffic) -> List<Month> {
     ranked: Ranking(month.readings()),
     bursts: [Burst.backup] + month.spikes.map(it => Burst.spike(it)),
   })
+}
+
+// The spike that's at this position among the bursts, and so among the findings. There's none at
+// the backup's.
+pub fn spike_judged_at(traffic: Traffic, at: Size) -> Spike? {
+  require at <= traffic.spikes.size
+
+  if at == 0 { none } else { traffic.spikes[at - 1] }
 }
 
 pub fn judge(months: [Month], offers: [Offer]) -> Findings {

@@ -3,7 +3,6 @@ import ../helpers { april, busy_april, with_spikes }
 import ./offer { Euros }
 import ./plan { Plan, example }
 import ./run { Run, Runs }
-import ./spike { Spike }
 import ./month { Reading }
 
 fn findings(plan: Plan) -> Findings { judge(months_to_judge(plan.traffic), plan.offers) }

@@ -26,6 +26,11 @@ pub fn Term.month(self, at: Size) -> YearMonth {
   @first.plus_months(at) else panic("a term ends within the calendar")
 }
 
+// A place that the term is too short for gives way to the first.
+pub fn Term.place_or_first(self, at: Size) -> Size {
+  if at < @length { at } else { 0 }
+}
+
 pub fn Term.months(self) -> List<YearMonth> {
   claim result.size == @length
   claim every at, month in result { @first.months_until(month) == at }

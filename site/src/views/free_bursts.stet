@@ -1,6 +1,6 @@
 import fields
 import extra/data_table { column }
-import ../rules/bursts { Finding }
+import ../rules/bursts { Finding, spike_judged_at }
 import ../rules/offer { Cents }
 import ../rules/units { Megabits }
 import ../state
@@ -9,8 +9,9 @@ import ../verdicts { Judged }
 import ../words
 import ./controls { OutOfDate }
 
-// `at` is the position among the findings. The other fields are what the columns sort by.
-data Row { at: Int, name: Text, thrown_away: Int, lift: Megabits, cost: Cents? }
+// `at` is the position among the findings, and `overrun` is the minutes past the term's end. The
+// other fields are what the columns sort by.
+data Row { at: Int, overrun: Int?, name: Text, thrown_away: Int, lift: Megabits, cost: Cents? }
 Row is fields.Fields
 
 pub view FreeBursts() {
@@ -31,7 +32,7 @@ view Verdicts(judged: Judged) {
   live findings = judged.findings
   live term = judged.plan.traffic.term
   live period = term_words.period_of(@term)
-  live open_at: Size = if state.open_at < @term.length { state.open_at } else { 0 }
+  live open_at = @term.place_or_first(state.open_at)
   live month = @term.month(@open_at)
   live rows = List.filled_by(@findings.each.size, at => row_for(judged, at, @open_at))
   live columns = [
@@ -50,17 +51,13 @@ view Verdicts(judged: Judged) {
         match field {
           "name" => {
             "{row.name}"
-            if overrun_of(judged, row.at) is some(minutes) {
+            if row.overrun is some(minutes) {
               <small class="uncounted warning">{term_words.overrun(minutes, @term)}</small>
             }
           }
           "thrown_away" => "{tally.thrown_away} of {tally.readings.with_commas()} readings"
           "lift" => if row.lift == 0 { "No higher" } else { "{words.rate(row.lift)} higher" }
-          else => <Badge
-            finding={finding}
-            runs_on={overrun_of(judged, row.at) is not none}
-            period={@period.noun}
-          />
+          else => <Badge finding={finding} runs_on={row.overrun is not none} period={@period.noun}/>
         }
       }
     </data_table.Table>
@@ -99,17 +96,14 @@ view Badge(finding: Finding, runs_on: Bool, period: Str) {
   }
 }
 
-// The backup's finding is the first, and the spikes' follow.
-fn overrun_of(judged: Judged, at: Int) -> Int? {
-  traffic = judged.plan.traffic
-  (try traffic.spikes.get(at - 1)).overrun(traffic.term.months())
-}
-
-fn row_for(judged: Judged, at: Int, open_at: Size) -> Row {
+fn row_for(judged: Judged, at: Size, open_at: Size) -> Row {
   finding = judged.findings.each[at]
+  traffic = judged.plan.traffic
+  spike = spike_judged_at(traffic, at)
   Row {
     at,
-    name: if at == 0 { "Nightly backup" } else { judged.plan.traffic.spikes[at - 1].name },
+    overrun: spike?.overrun(traffic.term.months()),
+    name: spike?.name else "Nightly backup",
     thrown_away: finding.tallies[open_at].thrown_away,
     lift: finding.effect.lifts[open_at],
     cost: finding.effect.cost,
