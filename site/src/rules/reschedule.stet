@@ -1,13 +1,9 @@
 // What the month would be billed if the backup ran on another schedule.
-import time { YearMonth }
 import ./backup { Backup, Schedule }
 import ./percentile { billed_height, comes_after, discard_count, less_traffic_never_bills_more }
 import ./ranking { Ranking }
 import ./month { MonthTraffic, Reading }
-import ./units { Megabits, MinuteOfDay, minutes_per_day, minutes_per_reading, readings_per_day }
-
-const noon = 720
-const tuesday = 2
+import ./units { Megabits, readings_per_day }
 
 // Whether `billed` is the billed reading once the backup has been added to every day of `other`.
 pub spec fn is_billed_with(other: [Megabits], backup: Backup, billed: Megabits) -> Bool {
@@ -38,32 +34,13 @@ pub fn with_backup(readings: [Reading], backup: Backup) -> List<Reading> {
   readings.map(it => Reading(it.at, it.daily, day[it.at % readings_per_day], it.spikes))
 }
 
-// The reading at noon on the month's first Tuesday, where an ordinary night's chart can begin.
-pub fn first_weeknight(month: YearMonth) -> Int {
-  days_before = (tuesday - month.first_day().weekday()).floor_mod(7)
-  days_before * readings_per_day + noon / minutes_per_reading
+// A trial's readings are the very ones that the page would show once it's adopted.
+pub proof fn trial_is_drawn_as_the_month_would_be(traffic: MonthTraffic, schedule: Schedule) {
+  claim with_backup(traffic.readings(), traffic.backup.rescheduled(schedule))
+    == traffic.on_schedule(schedule).readings()
 }
 
-// Start times are shown from noon to noon, which keeps a night in one piece.
-pub fn minutes_after_noon(start: MinuteOfDay) -> MinuteOfDay { (start + noon) % minutes_per_day }
-
-pub fn start_after_noon(minutes: Int) -> MinuteOfDay { (minutes + noon).floor_mod(minutes_per_day) }
-
-// A trial's readings and its figure are the very ones that the page would show once it's adopted.
-pub proof fn trial_is_billed_as_the_month_would_be(traffic: MonthTraffic, schedule: Schedule) {
-  spec tried = traffic.backup.rescheduled(schedule)
-  spec adopted = traffic.on_schedule(schedule).readings()
-  claim if traffic.other_traffic() returns other {
-    billed_with(other, tried) == Ranking(adopted).billed().height
-  }
-
-  claim with_backup(traffic.readings(), tried) == adopted
-
-  if traffic.other_traffic() returns other {
-    only_one_figure_fits(traffic, other, schedule, billed_with(other, tried))
-  }
-}
-
+// So the figure that `billed_with` gives is the one that ranking the whole month would.
 pub proof fn only_one_figure_fits(
   traffic: MonthTraffic,
   other: List<Megabits>,

@@ -8,7 +8,3 @@ test "a trial is billed just as the month would be on that schedule" {
   traffic.backup.schedule = schedule
   expect billed_with(other, traffic.backup) == Ranking(traffic.readings()).billed().height
 }
-
-test "a start time comes back from its place after noon" (start: MinuteOfDay) {
-  expect start_after_noon(minutes_after_noon(start)) == start
-}

@@ -1,8 +1,8 @@
 // The map of schedules: which are tried, and what each would cost over the term.
 import ./backup { Backup, Schedule, Speed }
 import ./load { Load, billed_on, each_month_is_ranked_alone, is_billed, loads_of }
+import ./night { start_after_noon }
 import ./offer { Offer, amount_owed, owed }
-import ./reschedule { start_after_noon }
 import ./traffic { Traffic }
 import ./units { Megabits }
 

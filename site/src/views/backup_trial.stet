@@ -1,8 +1,8 @@
 // Moves and slows the backup, and sets the result beside the present total.
 import widgets/toasts
 import ../rules/backup { Backup, Schedule }
+import ../rules/night { minutes_after_noon, start_after_noon }
 import ../rules/offer { cheapest, lowest_total }
-import ../rules/reschedule { minutes_after_noon, start_after_noon }
 import ../rules/units { Megabits, megabits_per_gigabyte }
 import ../state
 import ../trial

@@ -2,7 +2,8 @@
 import ../drawing { Axis, Tick, column_at, drawing_size, percent_of, skyline }
 import ../rules/backup { Schedule }
 import ../rules/backup_window { BackupWindow }
-import ../rules/reschedule { first_weeknight, minutes_after_noon, start_after_noon, with_backup }
+import ../rules/night { first_weeknight, minutes_after_noon, start_after_noon }
+import ../rules/reschedule { with_backup }
 import ../rules/units {
   minutes_per_day, minutes_per_reading, readings_per_day, seconds_per_reading,
 }

@@ -2,7 +2,7 @@
 // schedules from the keyboard, so its hundreds of cells stay out of the tab order.
 import icons { Icon }
 import ../advice
-import ../rules/reschedule { start_after_noon }
+import ../rules/night { start_after_noon }
 import ../rules/survey { Priced }
 import ../rules/units { seconds_per_reading }
 import ../squares
