@@ -152,7 +152,7 @@ fn check_against_every_choice(months: [List<Bump>], slope: Small, offers: [Offer
   all = (1 << months[0].size) - 1
   totals = List.filled_by(all + 1, kept => {
     billed = months.map(bumps => billed_with_bumps(daily, bumps, kept))
-    offers.map(it => it.setup_fee.units + billed.sum(reading => it.cost(reading))).min()
+    offers.map(it => it.setup_fee.units + billed.sum(reading => it.bill(reading))).min()
       else billed.sum()
   })
 

@@ -42,20 +42,21 @@ pub OfferV1 is Json
 
 pub fn Offer.excess(self, billed: Megabits) -> Megabits { max(billed - reading_at(@commitment), 0) }
 
-// The bill, in numbers that have no limit.
-pub spec fn Offer.bill(self, billed: Megabits) -> Cents {
+// What `bill` has to give for one month, in numbers that have no limit.
+pub spec fn Offer.bill_spec(self, billed: Megabits) -> Cents {
   @fee.units + (max(billed - @commitment * 300, 0) * @excess_price.units + 15_000) / 30_000
 }
 
-// The total for a term, in the same numbers. `billed` has each month's billed reading.
-pub spec fn Offer.term_bill(self, billed: [Megabits]) -> Cents {
-  @setup_fee.units + billed.sum(reading => @bill(reading))
+// What `total` has to give for a term, in the same numbers. `billed` has each month's billed
+// reading.
+pub spec fn Offer.total_spec(self, billed: [Megabits]) -> Cents {
+  @setup_fee.units + billed.sum(reading => @bill_spec(reading))
 }
 
 // Whether some offer's total is `cost`, and none is less.
 pub spec fn is_lowest_total(offers: [Offer], billed: [Megabits], cost: Cents) -> Bool {
-  (any offer in offers { offer.term_bill(billed) == cost })
-    and every offer in offers { cost <= offer.term_bill(billed) }
+  (any offer in offers { offer.total_spec(billed) == cost })
+    and every offer in offers { cost <= offer.total_spec(billed) }
 }
 
 // Part of an Mbps is charged in proportion, to the nearest cent, and half a cent rounds up.
@@ -66,9 +67,9 @@ pub fn Offer.excess_cost(self, billed: Megabits) -> Cents {
   Int((i128(@excess(billed)) * @excess_price.units + parts_per_cent / 2) / parts_per_cent)
 }
 
-pub fn Offer.cost(self, billed: Megabits) -> Cents {
+pub fn Offer.bill(self, billed: Megabits) -> Cents {
   claim result == @fee.units + @excess_cost(billed)
-  claim result == @bill(billed)
+  claim result == @bill_spec(billed)
   claim result >= @fee.units
   claim if billed <= @commitment * 300 { result == @fee.units }
 
@@ -76,15 +77,15 @@ pub fn Offer.cost(self, billed: Megabits) -> Cents {
 }
 
 pub proof fn less_traffic_never_costs_more(offer: Offer, less: Megabits, more: Megabits) {
-  claim if less <= more { offer.cost(less) <= offer.cost(more) }
   claim if less <= more { offer.bill(less) <= offer.bill(more) }
+  claim if less <= more { offer.bill_spec(less) <= offer.bill_spec(more) }
 }
 
 pub fn Offer.total(self, billed: [Megabits]) -> Cents {
-  claim result == @term_bill(billed)
+  claim result == @total_spec(billed)
 
   var total: Cents = @setup_fee.units
-  for reading in billed { total += @cost(reading) }
+  for reading in billed { total += @bill(reading) }
 
   total
 }
@@ -94,13 +95,14 @@ pub fn Offer.total(self, billed: [Megabits]) -> Cents {
 pub fn cheapest(offers: [Offer], billed: [Megabits]) -> Size? {
   claim (result is none) == offers.is_empty()
   claim if result is some(chosen) {
-    chosen < offers.size
-      and every other in offers { offers[chosen].term_bill(billed) <= other.term_bill(billed) }
+    chosen < offers.size and every other in offers {
+      offers[chosen].total_spec(billed) <= other.total_spec(billed)
+    }
   }
 
   claim if result is some(chosen) {
     every at, other in offers {
-      if other.term_bill(billed) == offers[chosen].term_bill(billed) {
+      if other.total_spec(billed) == offers[chosen].total_spec(billed) {
         other.commitment < offers[chosen].commitment
           or (other.commitment == offers[chosen].commitment and at >= chosen)
       }
@@ -138,8 +140,8 @@ pub spec fn owed(offers: [Offer], billed: [Megabits]) -> Int {
   }
 
   last = offers.last() else return billed.sum()
-  if offers.size == 1 { return last.term_bill(billed) }
-  min(owed(offers[..offers.size - 1], billed), last.term_bill(billed))
+  if offers.size == 1 { return last.total_spec(billed) }
+  min(owed(offers[..offers.size - 1], billed), last.total_spec(billed))
 }
 
 pub fn amount_owed(offers: [Offer], billed: [Megabits]) -> Int {
@@ -153,7 +155,7 @@ pub spec fn is_never_taller(less: [Megabits], more: [Megabits]) -> Bool {
 }
 
 pub proof fn less_traffic_never_totals_more(offer: Offer, less: [Megabits], more: [Megabits]) {
-  claim if is_never_taller(less, more) { offer.term_bill(less) <= offer.term_bill(more) }
+  claim if is_never_taller(less, more) { offer.total_spec(less) <= offer.total_spec(more) }
 }
 
 // So no burst has a cost below zero.
@@ -188,9 +190,9 @@ pub spec fn Offer.holds(self, offers: [Offer], low: Megabits, high: Megabits) ->
 }
 
 spec fn Offer.only_bill(self, billed: Megabits) -> Cents {
-  claim result == @term_bill([billed])
+  claim result == @total_spec([billed])
 
-  @setup_fee.units + @bill(billed)
+  @setup_fee.units + @bill_spec(billed)
 }
 
 // Each percent is only looked at once, since two bills can be within a cent for 30,000 readings.

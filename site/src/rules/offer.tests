@@ -3,7 +3,7 @@ const medium = Offer { supplier: "Medium", commitment: 300, fee: 200.00, excess_
 const large = Offer { supplier: "Large", commitment: 1000, fee: 400.00, excess_price: 0.50 }
 
 test "only the traffic above the commitment is charged as excess" {
-  expect [0, 100, 101, 250].map(rate => small.cost(rate * 300)) == [10_000, 10_000, 10_200, 40_000]
+  expect [0, 100, 101, 250].map(rate => small.bill(rate * 300)) == [10_000, 10_000, 10_200, 40_000]
 }
 
 test "part of an Mbps is charged to the nearest cent" {

@@ -10,7 +10,8 @@ import ./term { MonthCount, Term }
 import ./traffic { Traffic }
 import ./units { MinuteOfDay }
 
-// The page bills the month afresh for each spike at every change, so their number has a limit.
+// After each change, the verdicts bill the whole term again for each spike, so their number has a
+// limit.
 pub const max_spikes = 20
 pub const max_offers = 20
 
@@ -74,7 +75,7 @@ pub fn Plan.put_offer(edit self, original: Offer?, offer: Offer) -> Bool {
   claim if result { is_put(old @offers, original, offer, @offers) } else { @offers == old @offers }
   claim result == has_room(old @offers, original, max_offers)
 
-  @offers = with_item(@offers, original, offer, max_offers) else return false
+  @offers = put_within_limit(@offers, original, offer, max_offers) else return false
   true
 }
 
@@ -94,7 +95,7 @@ pub fn Plan.put_spike(edit self, original: Spike?, spike: Spike) -> Bool {
 
   claim result == has_room(old @traffic.spikes, original, max_spikes)
 
-  @traffic.spikes = with_item(@traffic.spikes, original, spike, max_spikes) else return false
+  @traffic.spikes = put_within_limit(@traffic.spikes, original, spike, max_spikes) else return false
   true
 }
 
@@ -124,7 +125,12 @@ pub spec fn is_removed<T: Exact + Equal>(before: [T], item: T, after: [T]) -> Bo
   any at, it in before { it == item and after == before.without(at) }
 }
 
-fn with_item<T: Equal + Copy + Owned>(items: [T], original: T?, item: T, limit: Int) -> List<T>? {
+fn put_within_limit<T: Equal + Copy + Owned>(
+  items: [T],
+  original: T?,
+  item: T,
+  limit: Int,
+) -> List<T>? {
   var changed: List<T> = items
   if original is some(replaced) and items.find(replaced) is some(at) {
     changed[at] = item
@@ -135,9 +141,9 @@ fn with_item<T: Equal + Copy + Owned>(items: [T], original: T?, item: T, limit: 
   if changed.size <= limit { changed } else { none }
 }
 
-expect with_item([1, 2, 2], 2, 7, 3) == [1, 7, 2]
-expect with_item([1, 2], 5, 7, 3) == [1, 2, 7]
-expect with_item([1, 2, 3], none, 7, 3) is none
+expect put_within_limit([1, 2, 2], 2, 7, 3) == [1, 7, 2]
+expect put_within_limit([1, 2], 5, 7, 3) == [1, 2, 7]
+expect put_within_limit([1, 2, 3], none, 7, 3) is none
 
 // A small, growing reseller whose backup is just long enough to be billed. The suppliers are made
 // up.

@@ -50,20 +50,21 @@ pub type Removals {
 
 pub spec fn Removals.stands_for(self, readings: [Reading], bursts: [Burst]) -> Bool {
   @weights.size == bursts.size
-    and every gone: List<Bool> { @billed(gone) == billed_without(readings, bursts, gone) }
+    and every gone: List<Bool> { @billed_spec(gone) == billed_without(readings, bursts, gone) }
 }
 
-pub spec fn Removals.billed(self, gone: [Bool]) -> Megabits {
+// The billed reading under that choice, which `billed` finds more quickly.
+pub spec fn Removals.billed_spec(self, gone: [Bool]) -> Megabits {
   height_after(@rows.map(row => row.left(gone)), @skipped)
 }
 
-pub fn Removals.bill(self, gone: [Bool]) -> Megabits {
-  claim result == @billed(gone)
+pub fn Removals.billed(self, gone: [Bool]) -> Megabits {
+  claim result == @billed_spec(gone)
 
   heights = @rows.map(row => row.without(gone))
   prove heights == @rows.map(row => row.left(gone))
   billed = tallest_after(heights, @skipped)
-  proof less_traffic_never_bills_more(heights, heights, @skipped, billed, @billed(gone))
+  proof less_traffic_never_bills_more(heights, heights, @skipped, billed, @billed_spec(gone))
   billed
 }
 

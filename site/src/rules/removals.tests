@@ -9,12 +9,12 @@ fn removals_for(plan: Plan) -> Removals {
 test "each choice of bursts is billed as the month would be with those deleted" {
   plan = busy_april()
   gone = [each(false, true), each(false, true), each(false, true), each(false, true)]
-  expect removals_for(plan).bill(gone) == billed_by_sorting(with_bursts_removed(plan, gone))[0]
+  expect removals_for(plan).billed(gone) == billed_by_sorting(with_bursts_removed(plan, gone))[0]
 }
 
 test "a reading that no burst lifts above the daily traffic's bill has no row" {
   // The backup and the sale cover 726 readings, and 433 rows stand for the rest.
   removals = removals_for(april())
   expect removals.rows.size == 726 + 433
-  expect [[false, true], [true, false]].map(gone => removals.bill(gone) / 300) == [500, 100]
+  expect [[false, true], [true, false]].map(gone => removals.billed(gone) / 300) == [500, 100]
 }

@@ -12,7 +12,7 @@ part proofs/shared_cost
 pub type Answer = costs_without(gone: List<Bool>) | never_costs | too_many_choices
 
 pub spec fn billed_in_each(months: [Removals], gone: [Bool]) -> [Megabits] {
-  months.map(month => month.billed(gone))
+  months.map(month => month.billed_spec(gone))
 }
 
 // Whether removing `burst` lowers the total of a term that has already lost the bursts in `gone`.
@@ -70,21 +70,21 @@ spec fn removes_no_more(fewer: [Bool], more: [Bool]) -> Bool {
 }
 
 spec fn moves(month: Removals, burst: Size, gone: [Bool]) -> Bool {
-  burst < gone.size and month.billed(gone.with_item_at(burst, true)) < month.billed(gone)
+  burst < gone.size and month.billed_spec(gone.with_item_at(burst, true)) < month.billed_spec(gone)
 }
 
 spec fn Reach.is_true(self, month: Removals, burst: Size, choice: [Bool]) -> Bool {
   burst < choice.size
-    and @billed == month.billed(choice)
-    and @without == month.billed(choice.with_item_at(burst, true))
+    and @billed == month.billed_spec(choice)
+    and @without == month.billed_spec(choice.with_item_at(burst, true))
     and (every gone: List<Bool> {
       if removes_no_more(gone, choice) and moves(month, burst, gone) {
-        @floor <= month.billed(gone.with_item_at(burst, true))
+        @floor <= month.billed_spec(gone.with_item_at(burst, true))
       }
     })
     and every gone: List<Bool> {
       if removes_no_more(choice, gone) and moves(month, burst, gone) {
-        month.billed(gone) <= @ceiling
+        month.billed_spec(gone) <= @ceiling
       }
     }
 }
@@ -133,10 +133,10 @@ fn Search.between(self, full: Probe, empty: Probe, edit tries: Size) -> Answer {
   if tries == 0 { return :too_many_choices }
   tries -= 1
 
-  with_next = @probe(with_item(empty.gone, next, false))
+  with_next = @probe(replaced_at(empty.gone, next, false))
   if with_next.costs { return :costs_without(copy with_next.gone) }
 
-  if_removed = @between(@probe(with_item(full.gone, next, true)), empty, edit tries)
+  if_removed = @between(@probe(replaced_at(full.gone, next, true)), empty, edit tries)
   if if_removed is not :never_costs { return if_removed }
   @between(full, with_next, edit tries)
 }
@@ -173,9 +173,9 @@ fn could_cost(offers: [Offer], full: [Reach], empty: [Reach]) -> Bool {
     if floor >= ceiling { continue }
     if offers.is_empty() { return true }
 
-    least = with_item(lowest, at, floor)
-    most = amount_owed(offers, with_item(highest, at, ceiling))
-    if offers.any(it => it.cost(floor) < it.cost(ceiling) and it.total(least) < most) {
+    least = replaced_at(lowest, at, floor)
+    most = amount_owed(offers, replaced_at(highest, at, ceiling))
+    if offers.any(it => it.bill(floor) < it.bill(ceiling) and it.total(least) < most) {
       return true
     }
   }
@@ -190,7 +190,7 @@ spec fn could_cost_in(offers: [Offer], full: [Reach], empty: [Reach], at: Int) -
   most = owed(offers, full.map(it => it.billed).with_item_at(at, ceiling))
   floor < ceiling
     and (offers.is_empty() or any offer in offers {
-      offer.bill(floor) < offer.bill(ceiling) and offer.term_bill(least) < most
+      offer.bill_spec(floor) < offer.bill_spec(ceiling) and offer.total_spec(least) < most
     })
 }
 
@@ -209,8 +209,8 @@ fn reach_in(month: Removals, burst: Size, gone: [Bool]) -> Reach {
   proved require burst < gone.size
   claim result.is_true(month, burst, gone)
 
-  also_gone = with_item(gone, burst, true)
-  (billed, without) = (month.bill(gone), month.bill(also_gone))
+  also_gone = replaced_at(gone, burst, true)
+  (billed, without) = (month.billed(gone), month.billed(also_gone))
 
   // If the burst has no rows, this leaves the floor above the ceiling.
   var shortest = Int.max_value(), tallest = Int.min_value()
@@ -229,7 +229,7 @@ fn reach_in(month: Removals, burst: Size, gone: [Bool]) -> Reach {
 
   prove every fewer: List<Bool> {
     if removes_no_more(fewer, gone) and moves(month, burst, fewer) {
-      max(without, shortest) <= month.billed(fewer.with_item_at(burst, true))
+      max(without, shortest) <= month.billed_spec(fewer.with_item_at(burst, true))
     }
   } by {
     floor_holds(month, burst, fewer, gone, shortest)
@@ -237,7 +237,7 @@ fn reach_in(month: Removals, burst: Size, gone: [Bool]) -> Reach {
 
   prove every more: List<Bool> {
     if removes_no_more(gone, more) and moves(month, burst, more) {
-      month.billed(more) <= min(billed, tallest)
+      month.billed_spec(more) <= min(billed, tallest)
     }
   } by {
     ceiling_holds(month, burst, gone, more, tallest)
@@ -246,7 +246,7 @@ fn reach_in(month: Removals, burst: Size, gone: [Bool]) -> Reach {
   Reach { billed, without, floor: max(without, shortest), ceiling: min(billed, tallest) }
 }
 
-fn with_item<T: Equal + Copy + Owned>(items: [T], at: Size, item: T) -> List<T> {
+fn replaced_at<T: Equal + Copy + Owned>(items: [T], at: Size, item: T) -> List<T> {
   require at < items.size
   claim result == items.with_item_at(at, item)
 

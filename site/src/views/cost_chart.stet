@@ -52,7 +52,7 @@ pub view CostChart(chosen: Offer) {
 }
 
 fn drawn_cost(offer: Offer, billed: Megabits) -> Cents {
-  if @draws_totals { offer.total([billed]) } else { offer.cost(billed) }
+  if @draws_totals { offer.total([billed]) } else { offer.bill(billed) }
 }
 
 // A bill is flat up to the commitment, and then climbs in a straight line.

@@ -103,7 +103,7 @@ fn row_for(at: Int) -> Row {
     commitment: offer.commitment,
     fee: offer.fee.units,
     excess: offer.excess_cost(state.billed.height),
-    bill: offer.cost(state.billed.height),
+    bill: offer.bill(state.billed.height),
     setup_fee: offer.setup_fee.units,
     total: offer.total(state.billed_by_month),
   }

@@ -117,7 +117,7 @@ fn row_for(at: Size) -> Row {
     at,
     billed,
     excess: state.chosen?.excess(billed) else 0,
-    bill: state.chosen.map(offer => offer.cost(billed)),
+    bill: state.chosen.map(offer => offer.bill(billed)),
   }
 }
 

@@ -15,7 +15,7 @@ proof fn floor_holds(
     if row.has(burst) { shortest <= row.left(more_too) }
   }
 
-  claim max(month.billed(more_too), shortest) <= month.billed(fewer_too)
+  claim max(month.billed_spec(more_too), shortest) <= month.billed_spec(fewer_too)
 
   removing_more_bills_less(month, fewer_too, more_too)
   one_of_its_rows_crosses(month, burst, fewer)
@@ -33,7 +33,7 @@ proof fn ceiling_holds(
     if row.has(burst) { row.left(fewer) <= tallest }
   }
 
-  claim month.billed(more) <= min(month.billed(fewer), tallest)
+  claim month.billed_spec(more) <= min(month.billed_spec(fewer), tallest)
 
   removing_more_bills_less(month, fewer, more)
   one_of_its_rows_crosses(month, burst, more)
@@ -42,7 +42,7 @@ proof fn ceiling_holds(
 proof fn removing_more_bills_less(month: Removals, fewer: [Bool], more: [Bool]) {
   require removes_no_more(fewer, more)
   claim every row in month.rows { row.left(more) <= row.left(fewer) }
-  claim month.billed(more) <= month.billed(fewer)
+  claim month.billed_spec(more) <= month.billed_spec(fewer)
 }
 
 // More than the discarded number of rows reach the higher reading, and no more than that number
@@ -51,7 +51,7 @@ proof fn one_of_its_rows_crosses(month: Removals, burst: Size, gone: [Bool]) {
   require moves(month, burst, gone)
 
   spec also_gone = gone.with_item_at(burst, true)
-  spec (lower, higher) = (month.billed(also_gone), month.billed(gone))
+  spec (lower, higher) = (month.billed_spec(also_gone), month.billed_spec(gone))
   claim any row in month.rows {
     row.has(burst) and row.left(also_gone) <= lower and higher <= row.left(gone)
   }
@@ -107,7 +107,12 @@ proof fn month_is_within(
 ) {
   require full.is_true(month, burst, fewer) and empty.is_true(month, burst, more)
   require removes_no_more(fewer, gone) and removes_no_more(gone, more)
-  claim is_within(full, empty, month.billed(gone.with_item_at(burst, true)), month.billed(gone))
+  claim is_within(
+    full,
+    empty,
+    month.billed_spec(gone.with_item_at(burst, true)),
+    month.billed_spec(gone),
+  )
 
   removing_more_bills_less(month, fewer, gone)
   removing_more_bills_less(month, gone, gone.with_item_at(burst, true))
@@ -127,9 +132,11 @@ proof fn nothing_within_costs(
   claim owed(offers, higher) <= owed(offers, lower)
 
   if not offers.is_empty() {
-    prove every offer in offers { owed(offers, higher) <= offer.term_bill(lower) } by {
-      if offer.term_bill(lower) < owed(offers, higher) {
-        prove every at in 0..full.size { offer.bill(higher[at]) <= offer.bill(lower[at]) } by {
+    prove every offer in offers { owed(offers, higher) <= offer.total_spec(lower) } by {
+      if offer.total_spec(lower) < owed(offers, higher) {
+        prove every at in 0..full.size {
+          offer.bill_spec(higher[at]) <= offer.bill_spec(lower[at])
+        } by {
           no_bill_rises(offers, offer, full, empty, lower, higher, at)
         }
       }
@@ -151,8 +158,8 @@ proof fn no_bill_rises(
   require full.size == empty.size and lower.size == full.size and higher.size == full.size
   require every i in 0..full.size { is_within(full[i], empty[i], lower[i], higher[i]) }
   require 0 <= at < full.size and not could_cost_in(offers, full, empty, at)
-  require offers.has(offer) and offer.term_bill(lower) < owed(offers, higher)
-  claim offer.bill(higher[at]) <= offer.bill(lower[at])
+  require offers.has(offer) and offer.total_spec(lower) < owed(offers, higher)
+  claim offer.bill_spec(higher[at]) <= offer.bill_spec(lower[at])
 
   if lower[at] < higher[at] {
     spec least = empty.map(it => it.without).with_item_at(at, empty[at].floor)
@@ -160,6 +167,6 @@ proof fn no_bill_rises(
     prove is_never_taller(least, lower) and is_never_taller(higher, most)
     less_traffic_never_totals_more(offer, least, lower)
     less_traffic_never_owes_more(offers, higher, most)
-    prove offer.bill(full[at].ceiling) <= offer.bill(empty[at].floor)
+    prove offer.bill_spec(full[at].ceiling) <= offer.bill_spec(empty[at].floor)
   }
 }
